@@ -1,0 +1,99 @@
+// The voltages and currents that a dock and a device talk about.
+
+pub type Milliwatts = u32
+
+// The voltages that a port can supply, from lowest to highest.
+pub table Voltage | volts: u8 {
+  v5              | 5
+  v9              | 9
+  v12             | 12
+  v15             | 15
+  v20             | 20
+  v28             | 28
+  v36             | 36
+  v48             | 48
+}
+
+// A voltage, and the most current that may be drawn at it.
+pub data Level { voltage: Voltage, milliamps: u16 }
+
+// Every device and every cable can take this, so it's supplied without asking.
+pub const starting_level = Level { voltage: :v5, milliamps: 500 }
+pub const starting_power: Milliwatts = 2_500
+
+pub fn Level.milliwatts(self) -> Milliwatts { u32(@voltage.volts) * u32(@milliamps) }
+
+pub Level is Shown {
+  fn text(self) -> Text { "{@voltage.volts} V at {@milliamps} mA" }
+}
+
+// The most that a port or a cable can carry, which is never less than the starting level.
+pub data Rating { voltage: Voltage, milliamps: u16 } where milliamps >= 500
+
+pub fn Rating.allows(self, level: Level) -> Bool {
+  level.voltage.volts <= @voltage.volts and level.milliamps <= @milliamps
+}
+
+// The rating of a port and a cable together.
+pub fn Rating.weaker(self, other: Rating) -> Rating {
+  Rating {
+    voltage: if @voltage.volts < other.voltage.volts { @voltage } else { other.voltage },
+    milliamps: min(@milliamps, other.milliamps),
+  }
+}
+
+pub Rating is Shown {
+  fn text(self) -> Text { "{@voltage.volts} V and {@milliamps} mA" }
+}
+
+// The milliamps that a device can use at one voltage. It can't use the voltage if `max` is 0 or is
+// below `min`.
+pub data Currents { min: u16 = 0, max: u16 = 0 }
+
+// All the levels that a device can use.
+pub data Levels {
+  v5: Currents = Currents {},
+  v9: Currents = Currents {},
+  v12: Currents = Currents {},
+  v15: Currents = Currents {},
+  v20: Currents = Currents {},
+  v28: Currents = Currents {},
+  v36: Currents = Currents {},
+  v48: Currents = Currents {},
+}
+
+pub fn Levels.at(self, voltage: Voltage) -> Currents {
+  match voltage {
+    :v5 => @v5
+    :v9 => @v9
+    :v12 => @v12
+    :v15 => @v15
+    :v20 => @v20
+    :v28 => @v28
+    :v36 => @v36
+    :v48 => @v48
+  }
+}
+
+// What a port can give its device.
+pub data Limits { rating: Rating, budget: Milliwatts }
+
+// Returns the most powerful level that the device can use within the limits, or none if there
+// isn't one. Of two that are equally powerful, it returns the one with the lower voltage.
+pub fn Levels.best(self, limits: Limits) -> Level? {
+  var best: Level? = none, best_power: Milliwatts = 0
+  for voltage in Voltage.all {
+    if voltage.volts > limits.rating.voltage.volts { break }
+    currents = @at(voltage)
+    if currents.max == 0 { continue }
+
+    carried = min(currents.max, limits.rating.milliamps)
+    level = Level { voltage, milliamps: u16(min(u32(carried), limits.budget / u32(voltage.volts))) }
+    if level.milliamps >= currents.min and level.milliwatts() > best_power {
+      best = level
+      best_power = level.milliwatts()
+    }
+  }
+
+  best
+}
