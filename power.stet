@@ -1,5 +1,7 @@
 // The voltages and currents that a dock and a device talk about.
 
+pub module
+
 pub type Milliwatts = u32
 
 // The voltages that a port can supply, from lowest to highest.
@@ -18,7 +20,7 @@ pub table Voltage | volts: u8 {
 pub data Level { voltage: Voltage, milliamps: u16 }
 
 // Every device and every cable can take this, so it's supplied without asking.
-pub const starting_level = Level { voltage: :v5, milliamps: 500 }
+pub const starting_level: Level = Level { voltage: :v5, milliamps: 500 }
 pub const starting_power: Milliwatts = 2_500
 
 pub fn Level.milliwatts(self) -> Milliwatts { u32(@voltage.volts) * u32(@milliamps) }

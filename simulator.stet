@@ -1,0 +1,183 @@
+// Simulated port controllers and devices, for tests and demos.
+//
+// The simulator also referees the driver. It keeps its own account of what each device has been
+// told and what each output is set to, and panics as soon as a command breaks one of the rules.
+
+pub module
+
+import ./controller { Controller, FromDevice, Plug, PortNumber, Reading, ToDevice }
+import ./power { Level, Levels, Milliwatts, Rating }
+
+const slew_millivolts_per_ms = 250
+const drain_millivolts_per_ms = 100
+const discharged_millivolts = 800
+
+pub data Device { levels: Levels, cable: Rating = Rating { voltage: :v20, milliamps: 5000 } }
+
+// What a device has been told, and has said, since it last lost power.
+data Dialog {
+  contract: Level? = none,
+  offer: Level? = none,
+  offer_lapses: Duration = 0s,
+  requests: List<Level> = [],
+  accepted: Level? = none,
+}
+
+type Socket {
+  device: Device? = none,
+  insertions: u32 = 0,
+  output: Level? = none,
+  microvolts: Int = 0,
+  is_draining: Bool = false,
+  needs_discharge: Bool = true,
+  inbox: Deque<FromDevice> = Deque(),
+  dialog: Dialog = Dialog {},
+}
+
+pub type Board { supply: Milliwatts, sockets: List<Socket>, pub readonly now: Duration = 0s }
+
+pub fn Board.new(supply: Milliwatts, port_count: Size) -> Board {
+  Board { supply, sockets: List.filled(port_count, Socket {}) }
+}
+
+// Plugs a device in, in place of any that's there.
+pub fn Board.plug(edit self, number: PortNumber, device: Device) {
+  @unplug(number)
+  @sockets[number].device = device
+  @sockets[number].insertions +%= 1
+}
+
+pub fn Board.unplug(edit self, number: PortNumber) {
+  edit socket = @sockets[number]
+  if socket.device.take() is none { return }
+  socket.switch_off()
+  socket.needs_discharge = true
+}
+
+// Lets time pass, in which the voltages move.
+pub fn Board.advance(edit self, elapsed: Duration) {
+  require elapsed >= 0s
+
+  @now += elapsed
+  for edit socket in @sockets { socket.advance(min(elapsed, 1s)) }
+}
+
+pub fn Board.millivolts(self, number: PortNumber) -> Int { @sockets[number].microvolts / 1000 }
+
+// The level that a port's output is set to, or none if it's off.
+pub fn Board.output(self, number: PortNumber) -> Level? { @sockets[number].output }
+
+pub Board is Controller {
+  fn read(edit self, number: PortNumber) -> Reading? {
+    millivolts = u16(@millivolts(number))
+    edit socket = @sockets[number]
+    Reading { plug: socket.plug(), millivolts, message: socket.inbox.pop_front() }
+  }
+
+  fn discharge(edit self, number: PortNumber) -> Bool {
+    @sockets[number].switch_off()
+    @sockets[number].is_draining = true
+    true
+  }
+
+  fn drive(edit self, number: PortNumber, plug: Plug, level: Level) -> Bool {
+    if @sockets[number].plug() != plug { return false }
+    @sockets[number].drive(level)
+    @check_supply()
+    true
+  }
+
+  fn send(edit self, number: PortNumber, plug: Plug, message: ToDevice) -> Bool {
+    if @sockets[number].plug() != plug { return false }
+    @sockets[number].deliver(message, @now)
+    @check_supply()
+    true
+  }
+}
+
+fn Board.check_supply(self) {
+  total = @sockets.sum(socket => socket.committed(@now))
+  if total > @supply {
+    panic("{total} mW are promised from a supply of {@supply} mW")
+  }
+}
+
+fn nominal_millivolts(level: Level) -> Int { Int(level.voltage.volts) * 1000 }
+
+fn milliwatts(level: Level?) -> Int {
+  some(held) = level else return 0
+  nominal_millivolts(held) * held.milliamps / 1000
+}
+
+// The most power that the device has been led to expect, or that the output could deliver.
+fn Socket.committed(self, now: Duration) -> Int {
+  offered = if now < @dialog.offer_lapses { milliwatts(@dialog.offer) } else { 0 }
+  told = max(offered, max(milliwatts(@dialog.contract), milliwatts(@dialog.accepted)))
+  output = @output else return told
+
+  // A voltage that's still well above its setting delivers more power at the same current.
+  millivolts = @microvolts / 1000
+  is_falling = millivolts > nominal_millivolts(output) * 105 / 100
+  max(told, if is_falling { millivolts * output.milliamps / 1000 } else { milliwatts(output) })
+}
+
+fn Socket.plug(self) -> Plug? { Plug { insertion: @insertions, cable: (try @device).cable } }
+
+fn Socket.switch_off(edit self) {
+  @output = none
+  @dialog = Dialog {}
+  @inbox.clear()
+}
+
+fn Socket.advance(edit self, elapsed: Duration) {
+  if @output is some(level) {
+    step = elapsed.micros() * slew_millivolts_per_ms
+    @microvolts += (nominal_millivolts(level) * 1000 - @microvolts).clamp(-step, step)
+  } else if @is_draining {
+    @microvolts = max(@microvolts - elapsed.micros() * drain_millivolts_per_ms, 0)
+    if @microvolts <= discharged_millivolts * 1000 { @needs_discharge = false }
+  }
+}
+
+fn Socket.drive(edit self, level: Level) {
+  if @needs_discharge { panic("a port was switched on before it was discharged") }
+  is_agreed = @dialog.requests.any(request => request.voltage == level.voltage)
+  if level.voltage != :v5 and not is_agreed { panic("the device didn't agree to {level}") }
+
+  @output = level
+  @is_draining = false
+}
+
+fn Socket.deliver(edit self, message: ToDevice, now: Duration) {
+  device = @device else return
+  if @needs_discharge { panic("a port spoke before it was discharged") }
+
+  match message {
+    :ask_levels => @inbox.push_back(:levels(device.levels))
+    :offer(level, time) => {
+      if level.voltage.volts > device.cable.voltage.volts
+          or level.milliamps > device.cable.milliamps {
+        panic("the cable can't carry {level}")
+      }
+
+      @dialog.offer = level
+      @dialog.offer_lapses = now + time
+      @dialog.requests.push(level)
+      @inbox.push_back(:request(level, level.milliamps))
+    }
+    :reject => {}
+    :accept(level) => {
+      @dialog.offer = none
+      @dialog.accepted = level
+    }
+    :ready(level) => {
+      error = (@microvolts / 1000 - nominal_millivolts(level)).abs()
+      if @output != level or error * 20 > nominal_millivolts(level) {
+        panic("the device was told that {level} is ready, and it isn't")
+      }
+
+      @dialog.accepted = none
+      @dialog.contract = level
+    }
+  }
+}
