@@ -1,3 +1,48 @@
 // Negotiates voltage and current with everything that's plugged into a dock.
+//
+// Make a `Dock`, provide `Controller`, and call `poll` every few milliseconds.
 
 pub module
+
+import ./controller { Controller }
+import ./power { Milliwatts, Rating, starting_power }
+import ./sharing
+import ./state { PortState }
+import ./timing { Timing }
+
+// A higher priority is served first, and a tie goes to the lower port number.
+pub data PortConfig { rating: Rating, priority: Int = 0 }
+
+// The supply has to cover the starting level on every port at once.
+pub data SupplyTooSmall { needed: Int }
+
+pub SupplyTooSmall is Shown {
+  fn text(self) -> Text { "these ports need a supply of at least {@needed} mW" }
+}
+
+pub type Dock {
+  pub readonly supply: Milliwatts,
+  timing: Timing,
+  ports: List<PortState>,  // in the order that they're served
+}
+
+// Makes a dock whose ports are numbered as they are in `ports`. It sends nothing until it's polled.
+pub fn Dock.new(supply: Milliwatts, ports: [PortConfig], timing: Timing = Timing {}) -> Dock
+    fails SupplyTooSmall {
+  needed = ports.size * starting_power
+  if supply < needed { fail SupplyTooSmall { needed } }
+
+  var numbers = List.filled_by(ports.size, number => number)
+  numbers.sort_with((a, b) => ports[a].priority > ports[b].priority)
+  Dock { supply, timing, ports: numbers.map(number => PortState.new(number, ports[number].rating)) }
+}
+
+// Reads each controller once, and takes the next step on each port. It never waits. `now` is the
+// time on any clock that doesn't go backward, such as the time since boot.
+pub fn Dock.poll(edit self, now: Duration) uses Controller {
+  for edit port in @ports { port.service(now, @timing) }
+  sharing.divide(edit @ports, @supply, now, @timing)
+}
+
+// The power that's promised to all the ports together.
+pub fn Dock.promised(self) -> Int { @ports.sum(port => Int(port.promised)) }

@@ -16,6 +16,11 @@ pub table Voltage | volts: u8 {
   v48             | 48
 }
 
+// An output has reached its voltage once it's within 5% of it.
+internal fn Voltage.is_reached(self, millivolts: u16) -> Bool {
+  Int(@volts) * 950 <= millivolts <= Int(@volts) * 1050
+}
+
 // A voltage, and the most current that may be drawn at it.
 pub data Level { voltage: Voltage, milliamps: u16 }
 
@@ -35,6 +40,8 @@ pub data Rating { voltage: Voltage, milliamps: u16 } where milliamps >= 500
 pub fn Rating.allows(self, level: Level) -> Bool {
   level.voltage.volts <= @voltage.volts and level.milliamps <= @milliamps
 }
+
+pub fn Rating.milliwatts(self) -> Milliwatts { u32(@voltage.volts) * u32(@milliamps) }
 
 // The rating of a port and a cable together.
 pub fn Rating.weaker(self, other: Rating) -> Rating {

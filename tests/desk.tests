@@ -1,0 +1,34 @@
+// A dock on a simulated board, and some devices to plug into it.
+import dockpower { Dock, PortConfig }
+import ../controller { Controller }
+import ../power { Currents, Levels, Milliwatts, Rating }
+import ../simulator { Board, Device }
+
+pub const port_rating = Rating { voltage: :v20, milliamps: 5000 }
+
+// It can use 30 W to 100 W.
+pub const laptop = Device {
+  levels: Levels { v15: Currents { min: 2000, max: 3000 }, v20: Currents { min: 2250, max: 5000 } },
+}
+
+// It can use up to 27 W.
+pub const phone = Device {
+  levels: Levels { v5: Currents { max: 3000 }, v9: Currents { min: 1000, max: 3000 } },
+}
+
+pub data Desk { dock: Dock, board: Board }
+
+// Makes a desk with one port for each priority.
+pub fn Desk.new(supply: Milliwatts, priorities: [Int]) -> Desk {
+  ports = priorities.map(priority => PortConfig { rating: port_rating, priority })
+  Desk { dock: Dock.new(supply, ports), board: Board.new(supply, ports.size) }
+}
+
+// Polls the dock after each period, for as long as `time`.
+pub fn Desk.run(edit self, time: Duration, period: Duration = 5ms) {
+  for _ in 0..time / period {
+    @board.advance(period)
+    now = @board.now
+    with Controller = edit @board { @dock.poll(now) }
+  }
+}

@@ -1,0 +1,19 @@
+// How long each step may take.
+
+pub module
+
+pub type Wait = Duration where it >= 0s
+
+pub data Timing {
+  // How long a new plug has to stay still before it's given power.
+  debounce: Wait = 100ms,
+
+  // The deadline for an output to reach its voltage.
+  voltage_change: Wait = 300ms,
+
+  // The deadline for a socket to drain once its output is off.
+  discharge: Wait = 650ms,
+
+  // The deadline for a controller to acknowledge a command, or to answer at all.
+  controller: Wait = 50ms,
+}
