@@ -1,5 +1,5 @@
 // The connection to one port's controller. Every call of `Controller` goes through here.
-import ./controller { Controller, Plug, PortNumber, Reading }
+import ./controller { Controller, Plug, PortNumber, Reading, ToDevice }
 import ./power { Level }
 
 // A socket counts as discharged at or below this.
@@ -21,4 +21,9 @@ pub fn Link.discharge(self) -> Bool { Controller.discharge(@number) }
 pub fn Link.drive(self, level: Level) -> Bool {
   plug = @plug else return false
   Controller.drive(@number, plug, level)
+}
+
+pub fn Link.send(self, message: ToDevice) -> Bool {
+  plug = @plug else return false
+  Controller.send(@number, plug, message)
 }

@@ -30,6 +30,10 @@ pub const starting_power: Milliwatts = 2_500
 
 pub fn Level.milliwatts(self) -> Milliwatts { u32(@voltage.volts) * u32(@milliamps) }
 
+// The power to set aside for a port on this level. It's never less than the starting power, so that
+// a port can always fall back to the starting level.
+internal fn Level.cost(self) -> Milliwatts { max(@milliwatts(), starting_power) }
+
 pub Level is Shown {
   fn text(self) -> Text { "{@voltage.volts} V at {@milliamps} mA" }
 }

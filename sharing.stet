@@ -14,7 +14,7 @@ pub fn divide(edit ports: [PortState], supply: Milliwatts, now: Duration, timing
 
   for edit port in ports {
     before = port.promised
-    port.pursue(free, now, timing)
+    port.pursue(port.target(before + free), free, now, timing)
     free -= port.promised - before
   }
 }

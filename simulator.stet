@@ -67,6 +67,17 @@ pub fn Board.millivolts(self, number: PortNumber) -> Int { @sockets[number].micr
 // The level that a port's output is set to, or none if it's off.
 pub fn Board.output(self, number: PortNumber) -> Level? { @sockets[number].output }
 
+// The level that the device has been told it may draw, or none if it has negotiated none.
+pub fn Board.contract(self, number: PortNumber) -> Level? { @sockets[number].dialog.contract }
+
+// Has a device change what it can use, and tell the dock.
+pub fn Board.change_levels(edit self, number: PortNumber, levels: Levels) {
+  edit socket = @sockets[number]
+  edit device = socket.device else panic("nothing is plugged into port {number}")
+  device.levels = levels
+  if socket.output is not none { socket.inbox.push_back(:levels(levels)) }
+}
+
 pub Board is Controller {
   fn read(edit self, number: PortNumber) -> Reading? {
     millivolts = u16(@millivolts(number))

@@ -2,9 +2,9 @@
 //
 // Most phases have one command, and then something to wait for. The command is repeated on each
 // poll until it's acknowledged, and the wait starts then. Each half has its own deadline.
-import ./controller { PortNumber, Reading }
+import ./controller { FromDevice, PortNumber, Reading }
 import ./link { Link, discharged_millivolts }
-import ./power { Level, Milliwatts, Rating, starting_level, starting_power }
+import ./power { Level, Levels, Limits, Milliwatts, Rating, starting_level, starting_power }
 import ./timing { Timing }
 
 pub type Phase =
@@ -14,7 +14,18 @@ pub type Phase =
   | off      // It's discharged. If there's a device, it waits until the deadline.
   | waiting  // The device is ready, but the starting power isn't free yet.
   | starting
+  | asking  // for the device's levels
   | steady
+  | offering(Level)
+
+  // The rest hold the level that the device requested.
+  | accepting(Level)  // The device is cutting its draw.
+  | changing(Level)   // The voltage is moving, under a current limit that suits both levels.
+  | opening(Level)    // The voltage has arrived, so the current limit can follow.
+  | confirming(Level)
+
+// What's known of the device that's plugged in. It's forgotten when the plug changes.
+pub data Device { levels: Levels? = none }
 
 pub type PortState {
   pub readonly link: Link,
@@ -23,6 +34,10 @@ pub type PortState {
   is_acknowledged: Bool = false,
   deadline: Duration = 0s,
   has_been_discharged: Bool = false,
+  pub readonly device: Device = Device {},
+
+  // What the device may draw. It only applies from `:asking` on.
+  contract: Level = starting_level,
 
   // This goes up before a device hears of more power, and down only once it can't be drawing it.
   pub readonly promised: Milliwatts = 0,
@@ -38,31 +53,77 @@ pub fn PortState.held(self) -> Milliwatts {
   if @has_been_discharged { @promised } else { @rating.milliwatts() }
 }
 
+// The level that this port should have, if it may use as much as `budget`.
+pub fn PortState.target(self, budget: Milliwatts) -> Level {
+  plug = @link.plug else return starting_level
+  levels = @device.levels else return starting_level
+  levels.best(Limits { rating: @rating.weaker(plug.cable), budget }) else starting_level
+}
+
 // Reads the controller, moves on if the reading or the time calls for it, and sends what's due.
 pub fn PortState.service(edit self, now: Duration, timing: Timing) {
   previous_plug = @link.plug
   reading = @link.read() else return
   if @phase is :unknown or reading.plug != previous_plug {
+    @device = Device {}
     @enter(:discharging, now, timing)
-  } else if @is_acknowledged {
-    @follow(reading, now, timing)
+  } else {
+    if reading.message is some(message) { @receive(message, now, timing) }
+    if @is_acknowledged { @follow(reading, now, timing) }
   }
 
   @send_command(now, timing)
 }
 
-// Starts the port if it's waiting, and enough power is free.
-pub fn PortState.pursue(edit self, free: Milliwatts, now: Duration, timing: Timing) {
+// Starts the port or makes an offer, if it's ready to and enough power is free.
+pub fn PortState.pursue(edit self, target: Level, free: Milliwatts, now: Duration, timing: Timing) {
   if @phase is :waiting and free >= starting_power {
     @promised = starting_power
+    @contract = starting_level
     @enter(:starting, now, timing)
+  } else if @phase is :steady and target != @contract and Int(target.cost()) - @promised <= free {
+    // The device may stay where it is or take the offer, so both have to be covered.
+    @promised = max(@promised, target.cost())
+    @enter(:offering(target), now, timing)
   }
 }
 
 fn PortState.enter(edit self, phase: Phase, now: Duration, timing: Timing) {
   @phase = phase
   @is_acknowledged = false
-  @deadline = now + timing.controller
+  @deadline = now + if phase is :offering(_) { timing.offer } else { timing.controller }
+}
+
+// Ends a negotiation, and gives back any power that the contract doesn't need.
+fn PortState.settle(edit self, contract: Level, now: Duration, timing: Timing) {
+  @contract = contract
+  @promised = contract.cost()
+  @enter(:steady, now, timing)
+}
+
+fn PortState.receive(edit self, message: FromDevice, now: Duration, timing: Timing) {
+  match message {
+    :levels(levels) => {
+      @device.levels = levels
+      if @phase is :asking { @enter(:steady, now, timing) }
+    }
+    :request(offer, milliamps) => {
+      // Anything else is a repeat, or answers an offer that has lapsed.
+      if @phase != :offering(offer) { return }
+
+      if 0 < milliamps <= offer.milliamps {
+        @enter(:accepting(Level { voltage: offer.voltage, milliamps }), now, timing)
+      } else {
+        _ = @link.send(:reject)  // It's only a courtesy, since the offer lapses anyway.
+      }
+    }
+  }
+}
+
+// The setting for a change between two levels. At any voltage between theirs, the lower of their
+// currents delivers no more power than one of them does.
+fn bridge(from: Level, to: Level) -> Level {
+  Level { voltage: to.voltage, milliamps: min(from.milliamps, to.milliamps) }
 }
 
 fn PortState.send_command(edit self, now: Duration, timing: Timing) {
@@ -71,6 +132,12 @@ fn PortState.send_command(edit self, now: Duration, timing: Timing) {
   @is_acknowledged = match @phase {
     :discharging | :stuck => @link.discharge()
     :starting => @link.drive(starting_level)
+    :asking => @link.send(:ask_levels)
+    :offering(level) => @link.send(:offer(level, timing.request))
+    :accepting(level) => @link.send(:accept(level))
+    :changing(level) => @link.drive(bridge(@contract, level))
+    :opening(level) => @link.drive(level)
+    :confirming(level) => @link.send(:ready(level))
     :unknown | :off | :waiting | :steady => true
   }
 
@@ -82,8 +149,11 @@ fn PortState.wait(self, timing: Timing) -> Duration {
   match @phase {
     :discharging | :stuck => timing.discharge
     :off => timing.debounce
-    :starting => timing.voltage_change
-    :unknown | :waiting | :steady => 0s
+    :starting | :changing(_) => timing.voltage_change
+    :asking => timing.attachment
+    :offering(_) => timing.request
+    :accepting(_) => timing.easing
+    :unknown | :waiting | :steady | :opening(_) | :confirming(_) => 0s
   }
 }
 
@@ -101,10 +171,19 @@ fn PortState.follow(edit self, reading: Reading, now: Duration, timing: Timing) 
     }
     :off => if is_late and reading.plug is not none { @enter(:waiting, now, timing) }
     :starting => if starting_level.voltage.is_reached(reading.millivolts) {
-      @enter(:steady, now, timing)
+      @enter(:asking, now, timing)
     } else if is_late {
       @enter(:discharging, now, timing)
     }
+    :asking | :offering(_) => if is_late { @settle(@contract, now, timing) }
+    :accepting(level) => if is_late { @enter(:changing(level), now, timing) }
+    :changing(level) => if level.voltage.is_reached(reading.millivolts) {
+      @enter(:opening(level), now, timing)
+    } else if is_late {
+      @enter(:discharging, now, timing)
+    }
+    :opening(level) => @enter(:confirming(level), now, timing)
+    :confirming(level) => @settle(level, now, timing)
     :unknown | :waiting | :steady => {}
   }
 }

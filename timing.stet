@@ -8,12 +8,24 @@ pub data Timing {
   // How long a new plug has to stay still before it's given power.
   debounce: Wait = 100ms,
 
+  // The deadline for a device that has just been powered to list its levels.
+  attachment: Wait = 500ms,
+
+  // The deadline for an offer to be delivered.
+  offer: Wait = 50ms,
+
+  // The deadline for a device to answer an offer with a request.
+  request: Wait = 500ms,
+
+  // How long a device has to cut its draw before the voltage changes.
+  easing: Wait = 25ms,
+
   // The deadline for an output to reach its voltage.
   voltage_change: Wait = 300ms,
 
   // The deadline for a socket to drain once its output is off.
   discharge: Wait = 650ms,
 
-  // The deadline for a controller to acknowledge a command, or to answer at all.
+  // The deadline for a controller to acknowledge any other command, or to answer at all.
   controller: Wait = 50ms,
 }

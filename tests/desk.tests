@@ -1,7 +1,7 @@
 // A dock on a simulated board, and some devices to plug into it.
 import dockpower { Dock, PortConfig }
 import ../controller { Controller }
-import ../power { Currents, Levels, Milliwatts, Rating }
+import ../power { Currents, Level, Levels, Milliwatts, Rating, Voltage }
 import ../simulator { Board, Device }
 
 pub const port_rating = Rating { voltage: :v20, milliamps: 5000 }
@@ -15,6 +15,8 @@ pub const laptop = Device {
 pub const phone = Device {
   levels: Levels { v5: Currents { max: 3000 }, v9: Currents { min: 1000, max: 3000 } },
 }
+
+pub fn level(voltage: Voltage, milliamps: u16) -> Level { Level { voltage, milliamps } }
 
 pub data Desk { dock: Dock, board: Board }
 
