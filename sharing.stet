@@ -1,5 +1,9 @@
 // Divides the supply among the ports.
-import ./power { Milliwatts }
+//
+// Shares say where the ports should end up. They're worked out afresh on each poll, and take no
+// account of who has the power now. A port that has more than its share is offered less at once,
+// while one that has less has to wait until the difference is really free.
+import ./power { Milliwatts, starting_power }
 import ./state { PortState }
 import ./timing { Timing }
 
@@ -9,12 +13,21 @@ fn remainder(power: Milliwatts, used: Milliwatts) -> Milliwatts { power - min(us
 // Lets each port move toward its share, as far as the power that's free allows. The ports are in
 // order of priority.
 pub fn divide(edit ports: [PortState], supply: Milliwatts, now: Duration, timing: Timing) {
-  var free = supply
-  for port in ports { free = remainder(free, port.held()) }
+  var free = supply   // what no port holds
+  var spare = supply  // what's left to share, once every device has the starting power
+  for port in ports {
+    free = remainder(free, port.held())
+    spare = remainder(spare, if port.is_served() { starting_power } else { port.held() })
+  }
 
   for edit port in ports {
+    if not port.is_served() { continue }
+    budget = spare + starting_power
+    target = port.target(budget)
+    spare = budget - target.cost()
+
     before = port.promised
-    port.pursue(port.target(before + free), free, now, timing)
+    port.pursue(target, free, now, timing)
     free -= port.promised - before
   }
 }

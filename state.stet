@@ -25,7 +25,7 @@ pub type Phase =
   | confirming(Level)
 
 // What's known of the device that's plugged in. It's forgotten when the plug changes.
-pub data Device { levels: Levels? = none }
+pub data Device { is_debounced: Bool = false, levels: Levels? = none }
 
 pub type PortState {
   pub readonly link: Link,
@@ -52,6 +52,9 @@ pub fn PortState.new(number: PortNumber, rating: Rating) -> PortState {
 pub fn PortState.held(self) -> Milliwatts {
   if @has_been_discharged { @promised } else { @rating.milliwatts() }
 }
+
+// Whether this port has a share of the supply coming to it.
+pub fn PortState.is_served(self) -> Bool { @device.is_debounced and @phase is not :stuck }
 
 // The level that this port should have, if it may use as much as `budget`.
 pub fn PortState.target(self, budget: Milliwatts) -> Level {
@@ -169,7 +172,10 @@ fn PortState.follow(edit self, reading: Reading, now: Duration, timing: Timing) 
     } else if is_late {
       @enter(:stuck, now, timing)
     }
-    :off => if is_late and reading.plug is not none { @enter(:waiting, now, timing) }
+    :off => if is_late and reading.plug is not none {
+      @device.is_debounced = true
+      @enter(:waiting, now, timing)
+    }
     :starting => if starting_level.voltage.is_reached(reading.millivolts) {
       @enter(:asking, now, timing)
     } else if is_late {

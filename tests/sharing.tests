@@ -1,0 +1,83 @@
+import ../power { Currents, Levels, starting_level }
+import ./desk { Desk, laptop, level, phone }
+
+// A 100 W dock on which a laptop has all the power, on port 1.
+fn busy_desk(priorities: [Int]) -> Desk {
+  var desk = Desk.new(100_000, priorities)
+  desk.board.plug(1, laptop)
+  desk.run(1s)
+  expect desk.board.contract(1) == level(:v20, 5000)
+  desk
+}
+
+test "a laptop gives way to a phone of higher priority, and gets its power back afterward" {
+  var desk = busy_desk([2, 1])
+  desk.board.plug(0, phone)
+  desk.run(1s)
+  expect desk.board.contract(0) == level(:v9, 3000) and desk.board.contract(1) == level(:v20, 3650)
+
+  desk.board.unplug(0)
+  desk.run(1s)
+  expect desk.board.contract(1) == level(:v20, 5000)
+}
+
+test "a device of lower priority takes only the starting power" {
+  var desk = busy_desk([1, 2])
+  desk.board.plug(0, phone)
+  desk.run(1s)
+  expect desk.board.output(0) == starting_level and desk.board.contract(1) == level(:v20, 4875)
+}
+
+test "a newcomer isn't switched on until the laptop has stepped down" {
+  var desk = busy_desk([2, 1])
+  desk.board.plug(0, phone)
+  while desk.board.contract(1) == level(:v20, 5000) {
+    expect desk.board.output(0) is none
+    desk.run(1ms, period: 1ms)
+  }
+}
+
+test "a laptop never loses power while it gives way" {
+  var desk = busy_desk([2, 1])
+  desk.board.plug(0, laptop)
+  for _ in 0..200 {
+    desk.run(5ms)
+    expect desk.board.millivolts(1) >= 5000
+  }
+
+  expect desk.board.contract(0) == level(:v20, 4875) and desk.board.contract(1) == starting_level
+}
+
+test "a tie goes to the lower port, whichever was plugged in first" {
+  var desk = busy_desk([0, 0])
+  desk.board.plug(0, laptop)
+  desk.run(1s)
+  expect desk.board.contract(0) == level(:v20, 4875)
+}
+
+test "power that one device can't use goes to the next" {
+  var desk = Desk.new(56_000, [Int.max_value(), 0, Int.min_value()])
+  for number, device in [phone, laptop, phone] { desk.board.plug(number, device) }
+  desk.run(1s)
+  expect desk.board.output(0) == level(:v9, 3000)
+  expect desk.board.output(1) == starting_level
+  expect desk.board.output(2) == level(:v9, 2944)
+}
+
+test "a laptop that's full leaves its power to the others" {
+  var desk = busy_desk([1, 2])
+  desk.board.plug(0, phone)
+  desk.run(1s)
+  desk.board.change_levels(1, Levels { v20: Currents { max: 1000 } })
+  desk.run(1s)
+  expect desk.board.contract(0) == level(:v9, 3000) and desk.board.contract(1) == level(:v20, 1000)
+}
+
+test "a bouncing plug takes nothing from the others" {
+  var desk = busy_desk([2, 1])
+  for _ in 0..10 {
+    desk.board.plug(0, phone)
+    desk.run(90ms)
+    expect desk.board.contract(1) == level(:v20, 5000)
+  }
+}
