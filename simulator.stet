@@ -12,7 +12,20 @@ const slew_millivolts_per_ms = 250
 const drain_millivolts_per_ms = 100
 const discharged_millivolts = 800
 
-pub data Device { levels: Levels, cable: Rating = Rating { voltage: :v20, milliamps: 5000 } }
+// How a device answers the dock.
+pub type Manner =
+  | cooperative
+  | modest      // It requests half of the current that it's offered.
+  | greedy      // It requests more than it's offered.
+  | stubborn    // It ignores an offer of less than it has.
+  | indecisive  // It lists its levels, but ignores offers.
+  | silent      // It never says anything, like a lamp.
+
+pub data Device {
+  levels: Levels,
+  cable: Rating = Rating { voltage: :v20, milliamps: 5000 },
+  manner: Manner = :cooperative,
+}
 
 // What a device has been told, and has said, since it last lost power.
 data Dialog {
@@ -72,10 +85,19 @@ pub fn Board.contract(self, number: PortNumber) -> Level? { @sockets[number].dia
 
 // Has a device change what it can use, and tell the dock.
 pub fn Board.change_levels(edit self, number: PortNumber, levels: Levels) {
-  edit socket = @sockets[number]
-  edit device = socket.device else panic("nothing is plugged into port {number}")
+  edit device = @sockets[number].device else panic("nothing is plugged into port {number}")
   device.levels = levels
-  if socket.output is not none { socket.inbox.push_back(:levels(levels)) }
+  if device.manner is not :silent { @say(number, :levels(levels)) }
+}
+
+pub fn Board.change_manner(edit self, number: PortNumber, manner: Manner) {
+  edit device = @sockets[number].device else panic("nothing is plugged into port {number}")
+  device.manner = manner
+}
+
+// Has a device send any message at all, if it has power.
+pub fn Board.say(edit self, number: PortNumber, message: FromDevice) {
+  if @sockets[number].output is not none { @sockets[number].say(message) }
 }
 
 pub Board is Controller {
@@ -159,12 +181,31 @@ fn Socket.drive(edit self, level: Level) {
   @is_draining = false
 }
 
+fn Socket.say(edit self, message: FromDevice) {
+  if message is :request(offer, milliamps) {
+    @dialog.requests.push(Level { voltage: offer.voltage, milliamps })
+  }
+
+  @inbox.push_back(message)
+}
+
+// The milliamps that a device requests from an offer, or none if it doesn't answer.
+fn answer(manner: Manner, offer: Level, contract: Level?) -> u16? {
+  match manner {
+    :cooperative => offer.milliamps
+    :modest => offer.milliamps - offer.milliamps / 2
+    :greedy => offer.milliamps.checked_add(1)
+    :stubborn => if milliwatts(offer) < milliwatts(contract) { none } else { offer.milliamps }
+    :indecisive | :silent => none
+  }
+}
+
 fn Socket.deliver(edit self, message: ToDevice, now: Duration) {
   device = @device else return
   if @needs_discharge { panic("a port spoke before it was discharged") }
 
   match message {
-    :ask_levels => @inbox.push_back(:levels(device.levels))
+    :ask_levels => if device.manner is not :silent { @say(:levels(device.levels)) }
     :offer(level, time) => {
       if level.voltage.volts > device.cable.voltage.volts
           or level.milliamps > device.cable.milliamps {
@@ -173,11 +214,13 @@ fn Socket.deliver(edit self, message: ToDevice, now: Duration) {
 
       @dialog.offer = level
       @dialog.offer_lapses = now + time
-      @dialog.requests.push(level)
-      @inbox.push_back(:request(level, level.milliamps))
+      if answer(device.manner, level, @dialog.contract) is some(milliamps) {
+        @say(:request(level, milliamps))
+      }
     }
     :reject => {}
     :accept(level) => {
+      if not @dialog.requests.has(level) { panic("the device didn't request {level}") }
       @dialog.offer = none
       @dialog.accepted = level
     }

@@ -24,8 +24,24 @@ pub type Phase =
   | opening(Level)    // The voltage has arrived, so the current limit can follow.
   | confirming(Level)
 
+// How a device's latest answer fell short. It's forgotten when the device lists its levels.
+pub type Shortfall =
+  | no_levels
+
+  // These hold the offer, and then the level that the device was left with.
+  | no_request(Level, Level)
+  | took_less(Level, Level)
+
+// Why a port's output was cut while its device was still plugged in.
+pub type Fault = kept_power
+
 // What's known of the device that's plugged in. It's forgotten when the plug changes.
-pub data Device { is_debounced: Bool = false, levels: Levels? = none }
+pub data Device {
+  is_debounced: Bool = false,
+  levels: Levels? = none,
+  shortfall: Shortfall? = none,
+  fault: Fault? = none,  // until the port has started again
+}
 
 pub type PortState {
   pub readonly link: Link,
@@ -56,8 +72,17 @@ pub fn PortState.held(self) -> Milliwatts {
 // Whether this port has a share of the supply coming to it.
 pub fn PortState.is_served(self) -> Bool { @device.is_debounced and @phase is not :stuck }
 
-// The level that this port should have, if it may use as much as `budget`.
+// The level that this port should have, if it may use as much as `budget`. An offer that the device
+// didn't take in full isn't repeated, so the rest of it goes to the other ports.
 pub fn PortState.target(self, budget: Milliwatts) -> Level {
+  offer = @best_offer(budget)
+  match @device.shortfall {
+    some(:no_request(made, kept) | :took_less(made, kept)) if made == offer => kept
+    else => offer
+  }
+}
+
+fn PortState.best_offer(self, budget: Milliwatts) -> Level {
   plug = @link.plug else return starting_level
   levels = @device.levels else return starting_level
   levels.best(Limits { rating: @rating.weaker(plug.cable), budget }) else starting_level
@@ -87,6 +112,7 @@ pub fn PortState.pursue(edit self, target: Level, free: Milliwatts, now: Duratio
   } else if @phase is :steady and target != @contract and Int(target.cost()) - @promised <= free {
     // The device may stay where it is or take the offer, so both have to be covered.
     @promised = max(@promised, target.cost())
+    @device.shortfall = none
     @enter(:offering(target), now, timing)
   }
 }
@@ -104,10 +130,18 @@ fn PortState.settle(edit self, contract: Level, now: Duration, timing: Timing) {
   @enter(:steady, now, timing)
 }
 
+// Cuts the output. The device starts again from the starting level, after a rest.
+fn PortState.restart(edit self, fault: Fault, now: Duration, timing: Timing) {
+  @device.fault = fault
+  @device.shortfall = none
+  @enter(:discharging, now, timing)
+}
+
 fn PortState.receive(edit self, message: FromDevice, now: Duration, timing: Timing) {
   match message {
     :levels(levels) => {
       @device.levels = levels
+      @device.shortfall = none
       if @phase is :asking { @enter(:steady, now, timing) }
     }
     :request(offer, milliamps) => {
@@ -115,7 +149,9 @@ fn PortState.receive(edit self, message: FromDevice, now: Duration, timing: Timi
       if @phase != :offering(offer) { return }
 
       if 0 < milliamps <= offer.milliamps {
-        @enter(:accepting(Level { voltage: offer.voltage, milliamps }), now, timing)
+        level = Level { voltage: offer.voltage, milliamps }
+        if level != offer { @device.shortfall = :took_less(offer, level) }
+        @enter(:accepting(level), now, timing)
       } else {
         _ = @link.send(:reject)  // It's only a courtesy, since the offer lapses anyway.
       }
@@ -151,12 +187,13 @@ fn PortState.send_command(edit self, now: Duration, timing: Timing) {
 fn PortState.wait(self, timing: Timing) -> Duration {
   match @phase {
     :discharging | :stuck => timing.discharge
-    :off => timing.debounce
+    :off => if @device.fault is none { timing.debounce } else { timing.rest }
     :starting | :changing(_) => timing.voltage_change
     :asking => timing.attachment
     :offering(_) => timing.request
     :accepting(_) => timing.easing
-    :unknown | :waiting | :steady | :opening(_) | :confirming(_) => 0s
+    :steady => timing.ask_again
+    :unknown | :waiting | :opening(_) | :confirming(_) => 0s
   }
 }
 
@@ -177,11 +214,19 @@ fn PortState.follow(edit self, reading: Reading, now: Duration, timing: Timing) 
       @enter(:waiting, now, timing)
     }
     :starting => if starting_level.voltage.is_reached(reading.millivolts) {
+      @device.fault = none
       @enter(:asking, now, timing)
     } else if is_late {
       @enter(:discharging, now, timing)
     }
-    :asking | :offering(_) => if is_late { @settle(@contract, now, timing) }
+    :asking => if is_late {
+      if @device.levels is none { @device.shortfall = :no_levels }
+      @enter(:steady, now, timing)
+    }
+    :steady => if is_late and @device.shortfall is some(:no_levels | :no_request(_, _)) {
+      @enter(:asking, now, timing)
+    }
+    :offering(offer) => if is_late { @lapse(offer, now, timing) }
     :accepting(level) => if is_late { @enter(:changing(level), now, timing) }
     :changing(level) => if level.voltage.is_reached(reading.millivolts) {
       @enter(:opening(level), now, timing)
@@ -190,6 +235,16 @@ fn PortState.follow(edit self, reading: Reading, now: Duration, timing: Timing) 
     }
     :opening(level) => @enter(:confirming(level), now, timing)
     :confirming(level) => @settle(level, now, timing)
-    :unknown | :waiting | :steady => {}
+    :unknown | :waiting => {}
+  }
+}
+
+// Ends an offer that got no request. A device may ignore an offer of more, but not one of less.
+fn PortState.lapse(edit self, offer: Level, now: Duration, timing: Timing) {
+  if offer.cost() < @contract.cost() {
+    @restart(:kept_power, now, timing)
+  } else {
+    @device.shortfall = :no_request(offer, @contract)
+    @settle(@contract, now, timing)
   }
 }

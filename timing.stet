@@ -28,4 +28,10 @@ pub data Timing {
 
   // The deadline for a controller to acknowledge any other command, or to answer at all.
   controller: Wait = 50ms,
+
+  // How long a port stays off after a fault.
+  rest: Wait = 1s,
+
+  // How often a device that didn't answer is asked for its levels again.
+  ask_again: Wait = 10s,
 }

@@ -1,0 +1,82 @@
+// Devices that don't answer as they should.
+import ../controller { Controller }
+import ../power { starting_level }
+import ../simulator { Device, Manner }
+import ./desk { Desk, laptop, level, phone }
+
+// A 100 W dock, with a laptop on port 0 and a phone of lower priority on port 1.
+fn laptop_and_phone(manner: Manner) -> Desk {
+  var desk = Desk.new(100_000, [2, 1])
+  desk.board.plug(0, Device { ..laptop, manner })
+  desk.board.plug(1, phone)
+  desk.run(2s)
+  desk
+}
+
+test "a device that makes no valid request stays on 5 V, and the next one gets the power" {
+  desk = laptop_and_phone(each(Manner.silent, :indecisive, :greedy))
+  expect desk.board.output(0) == starting_level and desk.board.output(1) == level(:v9, 3000)
+  expect desk.dock.promised() == 29_500
+}
+
+test "what a device doesn't request goes to the next one" {
+  desk = laptop_and_phone(:modest)
+  expect desk.board.output(0) == level(:v20, 2438) and desk.board.output(1) == level(:v9, 3000)
+  expect desk.dock.promised() == 48_760 + 27_000
+}
+
+test "a device that wakes up late is asked again" {
+  var desk = laptop_and_phone(each(Manner.silent, :indecisive))
+  desk.board.change_manner(0, :cooperative)
+  desk.run(8s, period: 20ms)
+  expect desk.board.output(0) == starting_level
+  desk.run(2s)
+  expect desk.board.output(0) == level(:v20, 4875)
+}
+
+test "a device that won't give power back is cut off, and then starts again with its share" {
+  var desk = Desk.new(100_000, [1, 2])
+  desk.board.plug(0, Device { ..laptop, manner: :stubborn })
+  desk.run(1s)
+  desk.board.plug(1, phone)
+  desk.run(600ms)
+  expect desk.board.output(0) == level(:v20, 5000) and desk.board.output(1) is none
+  desk.run(50ms)
+  expect desk.board.output(0) is none and desk.board.output(1) is none
+  desk.run(1s)
+  expect desk.board.output(0) is none and desk.board.output(1) == level(:v9, 3000)
+  desk.run(1s)
+  expect desk.board.output(0) == level(:v20, 3650)
+}
+
+test "listing its levels again and again doesn't let a device keep its power" {
+  var desk = Desk.new(100_000, [1, 2])
+  desk.board.plug(0, Device { ..laptop, manner: :stubborn })
+  desk.run(1s)
+  desk.board.plug(1, phone)
+  for _ in 0..300 {
+    desk.board.say(0, :levels(laptop.levels))
+    desk.run(5ms)
+  }
+
+  expect desk.board.output(1) == level(:v9, 3000)
+}
+
+test "a request counts only if it's for some of the offer that's open" {
+  var desk = Desk.new(60_000, [0])
+  desk.board.plug(0, Device { ..laptop, manner: :indecisive })
+  desk.run(200ms)
+  offer = level(:v20, 3000)
+  expect desk.dock.promised() == 60_000
+
+  desk.board.say(0, :request(level(:v15, 3000), 3000))
+  desk.board.say(0, :request(offer, 0))
+  desk.board.say(0, :request(offer, 3001))
+  desk.run(500ms)
+  expect desk.dock.promised() == 2500
+
+  desk.board.say(0, :request(offer, 3000))
+  desk.run(500ms)
+  expect desk.board.output(0) == starting_level
+  expect Controller.send.calls.count(call => call.args.message is :reject) == 2
+}
