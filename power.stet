@@ -21,6 +21,10 @@ internal fn Voltage.is_reached(self, millivolts: u16) -> Bool {
   Int(@volts) * 950 <= millivolts <= Int(@volts) * 1050
 }
 
+// After that it may stray by 10%, so that noise at the edge of the 5% isn't taken for a fault.
+internal fn Voltage.min_millivolts(self) -> Int { Int(@volts) * 900 }
+internal fn Voltage.max_millivolts(self) -> Int { Int(@volts) * 1100 }
+
 // A voltage, and the most current that may be drawn at it.
 pub data Level { voltage: Voltage, milliamps: u16 }
 
@@ -89,7 +93,11 @@ pub fn Levels.at(self, voltage: Voltage) -> Currents {
 }
 
 // What a port can give its device.
-pub data Limits { rating: Rating, budget: Milliwatts }
+pub data Limits {
+  rating: Rating,
+  budget: Milliwatts,
+  failed: [Bool; 8] = [false; 8],  // for each voltage, whether the port has failed to supply it
+}
 
 // Returns the most powerful level that the device can use within the limits, or none if there
 // isn't one. Of two that are equally powerful, it returns the one with the lower voltage.
@@ -98,7 +106,7 @@ pub fn Levels.best(self, limits: Limits) -> Level? {
   for voltage in Voltage.all {
     if voltage.volts > limits.rating.voltage.volts { break }
     currents = @at(voltage)
-    if currents.max == 0 { continue }
+    if currents.max == 0 or limits.failed[Int(voltage)] { continue }
 
     carried = min(currents.max, limits.rating.milliamps)
     level = Level { voltage, milliamps: u16(min(u32(carried), limits.budget / u32(voltage.volts))) }

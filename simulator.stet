@@ -27,6 +27,15 @@ pub data Device {
   manner: Manner = :cooperative,
 }
 
+// What can be wrong with a port.
+pub type Defect =
+  | dead                   // The controller doesn't answer or obey.
+  | deaf                   // It answers readings, but ignores commands.
+  | loses_acknowledgments  // It obeys, but doesn't say so.
+  | welded                 // A live output won't switch off.
+  | sags(u16)              // The voltage goes no higher than these millivolts.
+  | overshoots             // The voltage is a fifth too high.
+
 // What a device has been told, and has said, since it last lost power.
 data Dialog {
   contract: Level? = none,
@@ -38,6 +47,7 @@ data Dialog {
 
 type Socket {
   device: Device? = none,
+  defect: Defect? = none,
   insertions: u32 = 0,
   output: Level? = none,
   microvolts: Int = 0,
@@ -64,7 +74,14 @@ pub fn Board.unplug(edit self, number: PortNumber) {
   edit socket = @sockets[number]
   if socket.device.take() is none { return }
   socket.switch_off()
+  socket.end_dialog()
   socket.needs_discharge = true
+}
+
+// Breaks a port, or mends it if `defect` is none.
+pub fn Board.set_defect(edit self, number: PortNumber, defect: Defect?) {
+  @sockets[number].defect = defect
+  @sockets[number].advance(0s)
 }
 
 // Lets time pass, in which the voltages move.
@@ -75,7 +92,7 @@ pub fn Board.advance(edit self, elapsed: Duration) {
   for edit socket in @sockets { socket.advance(min(elapsed, 1s)) }
 }
 
-pub fn Board.millivolts(self, number: PortNumber) -> Int { @sockets[number].microvolts / 1000 }
+pub fn Board.millivolts(self, number: PortNumber) -> Int { @sockets[number].millivolts() }
 
 // The level that a port's output is set to, or none if it's off.
 pub fn Board.output(self, number: PortNumber) -> Level? { @sockets[number].output }
@@ -102,30 +119,40 @@ pub fn Board.say(edit self, number: PortNumber, message: FromDevice) {
 
 pub Board is Controller {
   fn read(edit self, number: PortNumber) -> Reading? {
+    if @sockets[number].defect is some(:dead) { return none }
     millivolts = u16(@millivolts(number))
     edit socket = @sockets[number]
     Reading { plug: socket.plug(), millivolts, message: socket.inbox.pop_front() }
   }
 
   fn discharge(edit self, number: PortNumber) -> Bool {
-    @sockets[number].switch_off()
+    if not @obeys(number) { return false }
     @sockets[number].is_draining = true
-    true
+    @sockets[number].advance(0s)
+    @acknowledges(number)
   }
 
   fn drive(edit self, number: PortNumber, plug: Plug, level: Level) -> Bool {
-    if @sockets[number].plug() != plug { return false }
+    if not @obeys(number) or @sockets[number].plug() != plug { return false }
     @sockets[number].drive(level)
     @check_supply()
-    true
+    @acknowledges(number)
   }
 
   fn send(edit self, number: PortNumber, plug: Plug, message: ToDevice) -> Bool {
-    if @sockets[number].plug() != plug { return false }
+    if not @obeys(number) or @sockets[number].plug() != plug { return false }
     @sockets[number].deliver(message, @now)
     @check_supply()
-    true
+    @acknowledges(number)
   }
+}
+
+fn Board.obeys(self, number: PortNumber) -> Bool {
+  @sockets[number].defect is not some(:dead | :deaf)
+}
+
+fn Board.acknowledges(self, number: PortNumber) -> Bool {
+  @sockets[number].defect is not some(:loses_acknowledgments)
 }
 
 fn Board.check_supply(self) {
@@ -156,20 +183,32 @@ fn Socket.committed(self, now: Duration) -> Int {
 
 fn Socket.plug(self) -> Plug? { Plug { insertion: @insertions, cable: (try @device).cable } }
 
+fn Socket.millivolts(self) -> Int {
+  if @defect is some(:overshoots) { @microvolts * 6 / 5000 } else { @microvolts / 1000 }
+}
+
 fn Socket.switch_off(edit self) {
+  if @defect is some(:welded) and @millivolts() > discharged_millivolts { return }
   @output = none
+  @end_dialog()
+}
+
+fn Socket.end_dialog(edit self) {
   @dialog = Dialog {}
   @inbox.clear()
 }
 
 fn Socket.advance(edit self, elapsed: Duration) {
+  if @is_draining { @switch_off() }
   if @output is some(level) {
     step = elapsed.micros() * slew_millivolts_per_ms
     @microvolts += (nominal_millivolts(level) * 1000 - @microvolts).clamp(-step, step)
   } else if @is_draining {
     @microvolts = max(@microvolts - elapsed.micros() * drain_millivolts_per_ms, 0)
-    if @microvolts <= discharged_millivolts * 1000 { @needs_discharge = false }
   }
+
+  if @defect is some(:sags(limit)) { @microvolts = min(@microvolts, Int(limit) * 1000) }
+  if @is_draining and @millivolts() <= discharged_millivolts { @needs_discharge = false }
 }
 
 fn Socket.drive(edit self, level: Level) {
@@ -225,8 +264,8 @@ fn Socket.deliver(edit self, message: ToDevice, now: Duration) {
       @dialog.accepted = level
     }
     :ready(level) => {
-      error = (@microvolts / 1000 - nominal_millivolts(level)).abs()
-      if @output != level or error * 20 > nominal_millivolts(level) {
+      error = (@millivolts() - nominal_millivolts(level)).abs()
+      if @output != level or error * 10 > nominal_millivolts(level) {
         panic("the device was told that {level} is ready, and it isn't")
       }
 

@@ -33,14 +33,15 @@ pub type Shortfall =
   | took_less(Level, Level)
 
 // Why a port's output was cut while its device was still plugged in.
-pub type Fault = kept_power
+pub type Fault = kept_power | bad_voltage | no_response
 
 // What's known of the device that's plugged in. It's forgotten when the plug changes.
 pub data Device {
   is_debounced: Bool = false,
   levels: Levels? = none,
   shortfall: Shortfall? = none,
-  fault: Fault? = none,  // until the port has started again
+  failed: [Bool; 8] = [false; 8],  // for each voltage, whether the port has failed to supply it
+  fault: Fault? = none,            // until the port has started again
 }
 
 pub type PortState {
@@ -49,6 +50,7 @@ pub type PortState {
   pub readonly phase: Phase = :unknown,
   is_acknowledged: Bool = false,
   deadline: Duration = 0s,
+  silence_deadline: Duration? = none,  // while the controller isn't answering
   has_been_discharged: Bool = false,
   pub readonly device: Device = Device {},
 
@@ -85,16 +87,25 @@ pub fn PortState.target(self, budget: Milliwatts) -> Level {
 fn PortState.best_offer(self, budget: Milliwatts) -> Level {
   plug = @link.plug else return starting_level
   levels = @device.levels else return starting_level
-  levels.best(Limits { rating: @rating.weaker(plug.cable), budget }) else starting_level
+  limits = Limits { rating: @rating.weaker(plug.cable), budget, failed: @device.failed }
+  levels.best(limits) else starting_level
 }
 
 // Reads the controller, moves on if the reading or the time calls for it, and sends what's due.
 pub fn PortState.service(edit self, now: Duration, timing: Timing) {
+  if @phase is :unknown { @enter(:discharging, now, timing) }
   previous_plug = @link.plug
-  reading = @link.read() else return
-  if @phase is :unknown or reading.plug != previous_plug {
+  reading = @link.read() else {
+    @miss_reading(now, timing)
+    return
+  }
+
+  @silence_deadline = none
+  if reading.plug != previous_plug {
     @device = Device {}
     @enter(:discharging, now, timing)
+  } else if not @expects(reading.millivolts) {
+    @fail_voltage(now, timing)
   } else {
     if reading.message is some(message) { @receive(message, now, timing) }
     if @is_acknowledged { @follow(reading, now, timing) }
@@ -135,6 +146,53 @@ fn PortState.restart(edit self, fault: Fault, now: Duration, timing: Timing) {
   @device.fault = fault
   @device.shortfall = none
   @enter(:discharging, now, timing)
+}
+
+// Without a reading there's no telling what's plugged in, so the only safe command is to discharge.
+fn PortState.miss_reading(edit self, now: Duration, timing: Timing) {
+  if @phase is :discharging | :stuck {
+    if @is_acknowledged and now >= @deadline { @enter(:stuck, now, timing) }
+    @send_command(now, timing)
+  } else if @silence_deadline is some(deadline) {
+    if now >= deadline { @restart(:no_response, now, timing) }
+  } else {
+    @silence_deadline = now + timing.controller
+  }
+}
+
+// Whether the socket's voltage is what it should be in this phase.
+fn PortState.expects(self, millivolts: u16) -> Bool {
+  match @phase {
+    :unknown | :discharging | :stuck => true
+    :off | :waiting => millivolts <= discharged_millivolts
+    :starting => millivolts <= starting_level.voltage.max_millivolts()
+    :asking | :steady | :offering(_) | :accepting(_) => is_between(millivolts, @contract, @contract)
+    :changing(level) => is_between(millivolts, @contract, level)
+    :opening(level) | :confirming(level) => is_between(millivolts, level, level)
+  }
+}
+
+fn is_between(millivolts: u16, a: Level, b: Level) -> Bool {
+  millivolts >= min(a.voltage.min_millivolts(), b.voltage.min_millivolts())
+    and millivolts <= max(a.voltage.max_millivolts(), b.voltage.max_millivolts())
+}
+
+// Restarts a port whose voltage is wrong, and keeps it from failing in the same way again.
+fn PortState.fail_voltage(edit self, now: Duration, timing: Timing) {
+  level = match @phase {
+    :unknown | :discharging | :stuck | :off | :waiting | :starting => starting_level
+    :asking | :steady | :offering(_) | :accepting(_) => @contract
+    :changing(next) | :opening(next) | :confirming(next) => next
+  }
+
+  if level == starting_level {
+    // There's nothing lower to try. The device's share goes to the others until it can start.
+    @device.levels = none
+  } else {
+    @device.failed[Int(level.voltage)] = true
+  }
+
+  @restart(:bad_voltage, now, timing)
 }
 
 fn PortState.receive(edit self, message: FromDevice, now: Duration, timing: Timing) {
@@ -180,6 +238,16 @@ fn PortState.send_command(edit self, now: Duration, timing: Timing) {
     :unknown | :off | :waiting | :steady => true
   }
 
+  if not @is_acknowledged and now >= @deadline {
+    match @phase {
+      :discharging | :stuck => @phase = :stuck
+
+      // The message may have arrived even so, so its answer is given the full time.
+      :asking | :offering(_) => @is_acknowledged = true
+      else => @restart(:no_response, now, timing)
+    }
+  }
+
   if @is_acknowledged { @deadline = now + @wait(timing) }
 }
 
@@ -217,7 +285,7 @@ fn PortState.follow(edit self, reading: Reading, now: Duration, timing: Timing) 
       @device.fault = none
       @enter(:asking, now, timing)
     } else if is_late {
-      @enter(:discharging, now, timing)
+      @fail_voltage(now, timing)
     }
     :asking => if is_late {
       if @device.levels is none { @device.shortfall = :no_levels }
@@ -231,7 +299,7 @@ fn PortState.follow(edit self, reading: Reading, now: Duration, timing: Timing) 
     :changing(level) => if level.voltage.is_reached(reading.millivolts) {
       @enter(:opening(level), now, timing)
     } else if is_late {
-      @enter(:discharging, now, timing)
+      @fail_voltage(now, timing)
     }
     :opening(level) => @enter(:confirming(level), now, timing)
     :confirming(level) => @settle(level, now, timing)

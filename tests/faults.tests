@@ -1,0 +1,119 @@
+// Ports and controllers that are broken.
+import ../power { starting_level }
+import ../simulator { Defect }
+import ./desk { Desk, laptop, level, phone }
+
+// A 100 W dock on which a laptop has all the power, on port 0. Port 1 has the higher priority.
+fn busy_desk() -> Desk {
+  var desk = Desk.new(100_000, [1, 2])
+  desk.board.plug(0, laptop)
+  desk.run(1s)
+  desk
+}
+
+test "a voltage that can't be reached is given up until the device is plugged in again" {
+  var desk = Desk.new(100_000, [0])
+  desk.board.set_defect(0, :sags(17_000))
+  desk.board.plug(0, laptop)
+  desk.run(3s)
+  expect desk.board.contract(0) == level(:v15, 3000)
+
+  desk.board.set_defect(0, none)
+  desk.run(1s)
+  expect desk.board.contract(0) == level(:v15, 3000)
+  desk.board.plug(0, laptop)
+  desk.run(1s)
+  expect desk.board.contract(0) == level(:v20, 5000)
+}
+
+test "an output that strays by more than a tenth is cut on the next poll" {
+  var desk = busy_desk()
+  desk.board.set_defect(0, :sags(18_000))
+  desk.run(100ms)
+  expect desk.board.output(0) == level(:v20, 5000)
+  desk.board.set_defect(0, each(Defect.sags(17_999), :overshoots))
+  desk.run(5ms)
+  expect desk.board.output(0) is none
+}
+
+test "a shorted port leaves its share to the others, and recovers by itself" {
+  var desk = busy_desk()
+  desk.board.plug(1, phone)
+  desk.run(1s)
+  desk.board.set_defect(1, :sags(0))
+  desk.run(3s)
+  expect desk.board.contract(0) == level(:v20, 4875)
+
+  desk.board.set_defect(1, none)
+  desk.run(3s)
+  expect desk.board.contract(1) == level(:v5, 3000)
+}
+
+test "a port that won't switch off keeps its power until it does" {
+  var desk = busy_desk()
+  desk.board.set_defect(0, each(Defect.welded, :dead, :deaf, :loses_acknowledgments))
+  desk.board.unplug(0)
+  desk.board.plug(1, phone)
+  desk.run(3s)
+  expect desk.dock.promised() == 100_000 and desk.board.output(1) is none
+
+  desk.board.set_defect(0, none)
+  desk.run(2s)
+  expect desk.board.contract(1) == level(:v9, 3000)
+}
+
+test "the other ports share what a stuck one leaves" {
+  var desk = Desk.new(100_000, [2, 1])
+  desk.board.plug(0, phone)
+  desk.run(1s)
+  desk.board.set_defect(0, :dead)
+  desk.board.plug(1, laptop)
+  desk.run(2s)
+  expect desk.board.contract(1) == level(:v20, 3650)
+}
+
+test "a controller may miss readings for a moment, but no longer" {
+  var desk = busy_desk()
+  for _ in 0..3 {
+    desk.board.set_defect(0, :dead)
+    desk.run(50ms)
+    desk.board.set_defect(0, none)
+    desk.run(5ms)
+    expect desk.board.output(0) == level(:v20, 5000)
+  }
+
+  desk.board.set_defect(0, :dead)
+  desk.run(55ms)
+  desk.board.set_defect(0, none)
+  desk.run(5ms)
+  expect desk.board.output(0) is none
+}
+
+test "a port that has never been seen discharged is assumed to supply its rating" {
+  var desk = Desk.new(130_000, [0, 0])
+  desk.board.set_defect(0, :dead)
+  desk.board.plug(1, laptop)
+  desk.run(1s)
+  expect desk.board.contract(1) == level(:v15, 2000)
+}
+
+test "a new driver switches off what the last one left on" {
+  var desk = busy_desk()
+  desk.dock = Desk.new(100_000, [1, 2]).dock
+  desk.board.plug(1, laptop)
+  desk.run(5ms)
+  expect desk.board.output(0) is none
+  desk.run(2s)
+  expect desk.board.output(0) == starting_level and desk.board.output(1) == level(:v20, 4875)
+}
+
+test "a negotiation recovers if its controller fails at any moment" {
+  var desk = Desk.new(100_000, [0])
+  desk.board.plug(0, laptop)
+  desk.run(each(18..52) * 5ms)
+  desk.board.set_defect(0, each(Defect.dead, :deaf, :loses_acknowledgments))
+  desk.run(100ms)
+  desk.board.set_defect(0, none)
+  desk.run(13s, period: 25ms)
+  expect desk.board.contract(0) == level(:v20, 5000)
+}
