@@ -4,10 +4,11 @@
 
 pub module
 
-import ./controller { Controller }
+import ./controller { Controller, PortNumber }
 import ./power { Milliwatts, Rating, starting_power }
 import ./sharing
 import ./state { PortState }
+import ./status { Status }
 import ./timing { Timing }
 
 // A higher priority is served first, and a tie goes to the lower port number.
@@ -46,3 +47,19 @@ pub fn Dock.poll(edit self, now: Duration) uses Controller {
 
 // The power that's promised to all the ports together.
 pub fn Dock.promised(self) -> Int { @ports.sum(port => Int(port.promised)) }
+
+// How a port stood at the latest poll, or none if the dock has no such port.
+pub fn Dock.status(self, number: PortNumber) -> Status? {
+  port = try @ports.first_where(each => each.link.number == number)
+  status.of(port, @supply, sharing.held_by_stuck_ports(@ports))
+}
+
+// A line for the supply and one for each port, which says why any device is charging slowly.
+pub fn Dock.report(self) -> Text {
+  var text = "{status.watts(@promised())} of {status.watts(@supply)} promised"
+  for number in 0..@ports.size {
+    if @status(number) is some(line) { text.add("\n{line}") }
+  }
+
+  text
+}

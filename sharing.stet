@@ -22,12 +22,16 @@ pub fn divide(edit ports: [PortState], supply: Milliwatts, now: Duration, timing
 
   for edit port in ports {
     if not port.is_served() { continue }
-    budget = spare + starting_power
-    target = port.target(budget)
-    spare = budget - target.cost()
+    port.budget = spare + starting_power
+    target = port.target()
+    spare = port.budget - target.cost()
 
     before = port.promised
     port.pursue(target, free, now, timing)
     free -= port.promised - before
   }
+}
+
+pub fn held_by_stuck_ports(ports: [PortState]) -> Int {
+  ports.sum(port => if port.phase is :stuck { Int(port.held()) } else { 0 })
 }

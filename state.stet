@@ -24,6 +24,12 @@ pub type Phase =
   | opening(Level)    // The voltage has arrived, so the current limit can follow.
   | confirming(Level)
 
+// Whether the device has a contract that it can draw on.
+pub table Phase.is_powered(self) -> Bool {
+  :unknown or :discharging or :stuck or :off or :waiting or :starting => false
+  _ => true
+}
+
 // How a device's latest answer fell short. It's forgotten when the device lists its levels.
 pub type Shortfall =
   | no_levels
@@ -55,10 +61,13 @@ pub type PortState {
   pub readonly device: Device = Device {},
 
   // What the device may draw. It only applies from `:asking` on.
-  contract: Level = starting_level,
+  pub readonly contract: Level = starting_level,
 
   // This goes up before a device hears of more power, and down only once it can't be drawing it.
   pub readonly promised: Milliwatts = 0,
+
+  // What higher priorities left for this port on the latest poll.
+  pub budget: Milliwatts = 0,
 }
 
 pub fn PortState.new(number: PortNumber, rating: Rating) -> PortState {
@@ -74,20 +83,20 @@ pub fn PortState.held(self) -> Milliwatts {
 // Whether this port has a share of the supply coming to it.
 pub fn PortState.is_served(self) -> Bool { @device.is_debounced and @phase is not :stuck }
 
-// The level that this port should have, if it may use as much as `budget`. An offer that the device
+// The level that this port should have, given its budget. An offer that the device
 // didn't take in full isn't repeated, so the rest of it goes to the other ports.
-pub fn PortState.target(self, budget: Milliwatts) -> Level {
-  offer = @best_offer(budget)
+pub fn PortState.target(self) -> Level {
+  offer = @best_offer()
   match @device.shortfall {
     some(:no_request(made, kept) | :took_less(made, kept)) if made == offer => kept
     else => offer
   }
 }
 
-fn PortState.best_offer(self, budget: Milliwatts) -> Level {
+pub fn PortState.best_offer(self) -> Level {
   plug = @link.plug else return starting_level
   levels = @device.levels else return starting_level
-  limits = Limits { rating: @rating.weaker(plug.cable), budget, failed: @device.failed }
+  limits = Limits { rating: @rating.weaker(plug.cable), budget: @budget, failed: @device.failed }
   levels.best(limits) else starting_level
 }
 

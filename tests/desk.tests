@@ -1,8 +1,9 @@
 // A dock on a simulated board, and some devices to plug into it.
 import dockpower { Dock, PortConfig }
-import ../controller { Controller }
+import ../controller { Controller, PortNumber }
 import ../power { Currents, Level, Levels, Milliwatts, Rating, Voltage }
 import ../simulator { Board, Device }
+import ../status { Status }
 
 pub const port_rating = Rating { voltage: :v20, milliamps: 5000 }
 
@@ -33,4 +34,8 @@ pub fn Desk.run(edit self, time: Duration, period: Duration = 5ms) {
     now = @board.now
     with Controller = edit @board { @dock.poll(now) }
   }
+}
+
+pub fn Desk.status(self, number: PortNumber) -> Status {
+  @dock.status(number) else panic("there's no port {number}")
 }

@@ -1,0 +1,156 @@
+// Says what each port is supplying, and why that's less than its device could use.
+
+pub module
+
+import ./controller { PortNumber }
+import ./power { Level, Limits, Milliwatts, Rating, Voltage }
+import ./state { PortState }
+
+pub type Reason =
+  // These pass by themselves.
+  | connecting
+  | negotiating
+  | waiting_for_power
+
+  // The output was cut, and the port will start again.
+  | kept_power
+  | bad_voltage
+  | no_response
+
+  // The port couldn't be discharged.
+  | stuck
+
+  // Each of these rules out the level that the device wants.
+  | port_rating(Rating)
+  | cable_rating(Rating)
+  | failed_voltage(Voltage)
+  | small_supply(Milliwatts)
+  | shared_supply(Milliwatts)  // It holds what's left for this port.
+  | stuck_elsewhere
+
+  // These are the device's own doing.
+  | no_levels
+  | no_request
+  | took_less
+
+pub Reason is Shown {
+  fn text(self) -> Text {
+    match self {
+      :connecting => "it's still connecting"
+      :negotiating => "a new level is being negotiated"
+      :waiting_for_power => "it's waiting for another port to give power back"
+      :kept_power => "it was cut off for not giving power back"
+      :bad_voltage => "it was cut off because the voltage was wrong"
+      :no_response => "it was cut off because its controller didn't respond"
+      :stuck => "the port couldn't be discharged"
+      :port_rating(rating) => "the port supplies at most {rating}"
+      :cable_rating(rating) => "the cable carries at most {rating}"
+      :failed_voltage(voltage) => "the port failed to hold {voltage.volts} V"
+      :small_supply(supply) => "the dock's supply is only {watts(supply)}"
+      :shared_supply(left) => "other ports leave only {watts(left)}"
+      :stuck_elsewhere => "power is held for a faulty port"
+      :no_levels => "the device didn't list its levels"
+      :no_request => "the device didn't take up an offer"
+      :took_less => "the device requested less than it was offered"
+    }
+  }
+}
+
+pub data Status {
+  number: PortNumber,
+  is_attached: Bool,
+  level: Level?,   // what the device has now, or none if it has no power
+  wanted: Level?,  // the most powerful level that it listed
+  promised: Milliwatts,
+  reasons: List<Reason>,  // empty if the device has all that it wants
+}
+
+pub Status is Shown {
+  fn text(self) -> Text {
+    var text = "port {@number}: "
+    text.add(match @level {
+      some(level) => "{watts(level.milliwatts())} ({level})"
+      none => if @is_attached { "no power" } else { "empty" }
+    })
+
+    if @wanted is some(wanted) and not @reasons.is_empty() {
+      text.add(", but it can use {watts(wanted.milliwatts())}")
+    }
+
+    for at, reason in @reasons { text.add("{if at == 0 { ":" } else { ";" }} {reason}") }
+    text
+  }
+}
+
+// Writes a power exactly, as in "100 W" or "26.496 W".
+internal fn watts(milliwatts: Int) -> Text {
+  if milliwatts % 1000 == 0 { return "{milliwatts / 1000} W" }
+  "{milliwatts / 1000}.{(milliwatts % 1000).zero_pad(3).trim_end_chars("0")} W"
+}
+
+const unlimited = Limits {
+  rating: Rating { voltage: :v48, milliamps: u16.max_value() },
+  budget: u32.max_value(),
+}
+
+// `stuck_power` is what's held for all the ports that are stuck.
+internal fn of(port: PortState, supply: Milliwatts, stuck_power: Int) -> Status {
+  wanted = if port.device.levels is some(levels) { levels.best(unlimited) } else { none }
+  Status {
+    number: port.link.number,
+    is_attached: port.link.plug is not none,
+    level: if port.phase.is_powered() { port.contract } else { none },
+    wanted,
+    promised: port.promised,
+    reasons: explain(port, wanted, supply, stuck_power),
+  }
+}
+
+fn explain(port: PortState, wanted: Level?, supply: Milliwatts, stuck_power: Int) -> List<Reason> {
+  if port.phase is :stuck { return [:stuck] }
+  plug = port.link.plug else return []
+  if not port.phase.is_powered() { return [why_unpowered(port, stuck_power)] }
+  if port.device.levels is none {
+    return [if port.device.shortfall is none { :connecting } else { :no_levels }]
+  }
+
+  wish = wanted else return []
+  if port.contract.milliwatts() >= wish.milliwatts() { return [] }
+
+  // Every obstacle is listed, since the device stays slow until all of them are gone.
+  var reasons = List<Reason>()
+  if not port.rating.allows(wish) { reasons.push(:port_rating(port.rating)) }
+  if not plug.cable.allows(wish) { reasons.push(:cable_rating(plug.cable)) }
+  if port.device.failed[Int(wish.voltage)] { reasons.push(:failed_voltage(wish.voltage)) }
+  if port.budget < wish.milliwatts() {
+    if supply < wish.milliwatts() { reasons.push(:small_supply(supply)) }
+    if Int(supply) - port.budget > stuck_power { reasons.push(:shared_supply(port.budget)) }
+    if stuck_power > 0 { reasons.push(:stuck_elsewhere) }
+  }
+
+  target = port.target()
+  if target != port.best_offer() {
+    reasons.push(
+      if port.device.shortfall is some(:took_less(_, _)) { :took_less } else { :no_request }
+    )
+  }
+
+  if target != port.contract {
+    reasons.push(if port.phase is :steady { :waiting_for_power } else { :negotiating })
+  }
+
+  reasons
+}
+
+fn why_unpowered(port: PortState, stuck_power: Int) -> Reason {
+  if port.phase is :waiting {
+    return if stuck_power > 0 { :stuck_elsewhere } else { :waiting_for_power }
+  }
+
+  match port.device.fault {
+    none => :connecting
+    some(:kept_power) => :kept_power
+    some(:bad_voltage) => :bad_voltage
+    some(:no_response) => :no_response
+  }
+}

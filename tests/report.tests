@@ -1,0 +1,106 @@
+import ../power { Currents, Levels, Rating }
+import ../simulator { Device, Manner }
+import ./desk { Desk, laptop, phone }
+
+// The line for a device, once it has settled by itself on a dock of one port.
+fn line_for(device: Device, supply: u32 = 100_000) -> Text {
+  var desk = Desk.new(supply, [0])
+  desk.board.plug(0, device)
+  desk.run(1s)
+  "{desk.status(0)}"
+}
+
+const thin_cable = Rating { voltage: :v20, milliamps: 3000 }
+
+test "the report lists the ports by number, whatever their priorities" {
+  var desk = Desk.new(100_000, [1, 0, 2])
+  desk.board.plug(0, laptop)
+  desk.board.plug(2, phone)
+  desk.run(1s)
+  expect desk.dock.status(3) is none
+  expect desk.dock.report() == """
+    100 W of 100 W promised
+    port 0: 73 W (20 V at 3650 mA), but it can use 100 W: other ports leave only 73 W
+    port 1: empty
+    port 2: 27 W (9 V at 3000 mA)
+    """
+}
+
+test "every obstacle to full speed is named" {
+  expect line_for(Device { ..laptop, cable: thin_cable }, 65_050)
+    == "port 0: 60 W (20 V at 3000 mA), but it can use 100 W: "
+      + "the cable carries at most 20 V and 3000 mA; the dock's supply is only 65.05 W"
+
+  workstation = Device {
+    levels: Levels { ..laptop.levels, v28: Currents { max: 5000 } },
+    cable: Rating { voltage: :v48, milliamps: 5000 },
+  }
+
+  expect line_for(workstation, 240_000)
+    == "port 0: 100 W (20 V at 5000 mA), but it can use 140 W: "
+      + "the port supplies at most 20 V and 5000 mA"
+}
+
+test "a limit that the device doesn't feel isn't named" {
+  expect line_for(Device { ..phone, cable: thin_cable }, 27_000) == "port 0: 27 W (9 V at 3000 mA)"
+  expect line_for(Device { levels: Levels {} }) == "port 0: 2.5 W (5 V at 500 mA)"
+}
+
+test "a device that's slow by its own doing is said to be" {
+  expect line_for(Device { ..laptop, manner: :silent })
+    == "port 0: 2.5 W (5 V at 500 mA): the device didn't list its levels"
+
+  expect line_for(Device { ..laptop, manner: each(Manner.indecisive, :greedy) })
+    == "port 0: 2.5 W (5 V at 500 mA), but it can use 100 W: the device didn't take up an offer"
+
+  expect line_for(Device { ..laptop, manner: :modest })
+    == "port 0: 50 W (20 V at 2500 mA), but it can use 100 W: "
+      + "the device requested less than it was offered"
+}
+
+test "the reasons follow a device as it connects, waits and negotiates" {
+  var desk = Desk.new(100_000, [2, 1])
+  desk.board.plug(1, Device { ..laptop, manner: :stubborn })
+  desk.run(1s)
+  desk.board.plug(0, phone)
+
+  var seen = List<Text>()
+  for _ in 0..300 {
+    desk.run(5ms)
+    seen.push(desk.status(0).reasons.map(reason => "{reason}").join("; "))
+  }
+
+  seen.dedup()
+  expect seen == [
+    "it's still connecting",
+    "it's waiting for another port to give power back",
+    "it's still connecting",
+    "a new level is being negotiated",
+    "",
+  ]
+
+  expect desk.status(1).reasons == [:kept_power]
+}
+
+test "a faulty voltage is reported while the port rests, and afterward" {
+  var desk = Desk.new(100_000, [0])
+  desk.board.set_defect(0, :sags(17_000))
+  desk.board.plug(0, laptop)
+  desk.run(1s)
+  expect desk.status(0).reasons == [:bad_voltage] and desk.status(0).level is none
+  desk.run(2s)
+  expect desk.status(0).reasons == [:failed_voltage(:v20)]
+}
+
+test "a stuck port is reported on itself, and on the ports that it slows" {
+  var desk = Desk.new(100_000, [2, 1])
+  desk.board.plug(0, phone)
+  desk.board.plug(1, laptop)
+  desk.run(1s)
+  desk.board.set_defect(0, :dead)
+  desk.run(70ms)
+  expect desk.status(0).reasons == [:no_response]
+  desk.run(1s)
+  expect desk.status(0).reasons == [:stuck] and desk.status(0).promised == 27_000
+  expect desk.status(1).reasons == [:stuck_elsewhere]
+}
