@@ -5,8 +5,9 @@
 
 pub module
 
+import random
 import ./controller { Controller, FromDevice, Plug, PortNumber, Reading, ToDevice }
-import ./power { Level, Levels, Milliwatts, Rating }
+import ./power { Level, Levels, Milliwatts, Rating, starting_level }
 
 const slew_millivolts_per_ms = 250
 const drain_millivolts_per_ms = 100
@@ -47,6 +48,8 @@ data Dialog {
 
 type Socket {
   device: Device? = none,
+  next_device: Device? = none,
+  listed: List<Levels> = [],  // by the device that's plugged in
   defect: Defect? = none,
   insertions: u32 = 0,
   output: Level? = none,
@@ -57,7 +60,13 @@ type Socket {
   dialog: Dialog = Dialog {},
 }
 
-pub type Board { supply: Milliwatts, sockets: List<Socket>, pub readonly now: Duration = 0s }
+pub type Board {
+  supply: Milliwatts,
+  sockets: List<Socket>,
+  pub readonly now: Duration = 0s,
+  loss: F64 = 0.0,
+  rng: random.Rng = random.new(0),
+}
 
 pub fn Board.new(supply: Milliwatts, port_count: Size) -> Board {
   Board { supply, sockets: List.filled(port_count, Socket {}) }
@@ -70,11 +79,17 @@ pub fn Board.plug(edit self, number: PortNumber, device: Device) {
   @sockets[number].insertions +%= 1
 }
 
+// Plugs a device in just after the port's next reading, before the driver can act on that.
+pub fn Board.plug_after_reading(edit self, number: PortNumber, device: Device) {
+  @sockets[number].next_device = device
+}
+
 pub fn Board.unplug(edit self, number: PortNumber) {
   edit socket = @sockets[number]
   if socket.device.take() is none { return }
   socket.switch_off()
   socket.end_dialog()
+  socket.listed.clear()
   socket.needs_discharge = true
 }
 
@@ -82,6 +97,14 @@ pub fn Board.unplug(edit self, number: PortNumber) {
 pub fn Board.set_defect(edit self, number: PortNumber, defect: Defect?) {
   @sockets[number].defect = defect
   @sockets[number].advance(0s)
+}
+
+// Loses this fraction of all readings, commands and acknowledgments, at random.
+pub fn Board.set_loss(edit self, fraction: F64, seed: Int = 0) {
+  require 0.0 <= fraction <= 1.0
+
+  @loss = fraction
+  @rng = random.new(seed)
 }
 
 // Lets time pass, in which the voltages move.
@@ -119,10 +142,12 @@ pub fn Board.say(edit self, number: PortNumber, message: FromDevice) {
 
 pub Board is Controller {
   fn read(edit self, number: PortNumber) -> Reading? {
-    if @sockets[number].defect is some(:dead) { return none }
+    if @sockets[number].defect is some(:dead) or @is_lost() { return none }
     millivolts = u16(@millivolts(number))
     edit socket = @sockets[number]
-    Reading { plug: socket.plug(), millivolts, message: socket.inbox.pop_front() }
+    reading = Reading { plug: socket.plug(), millivolts, message: socket.inbox.pop_front() }
+    if socket.next_device.take() is some(device) { @plug(number, device) }
+    reading
   }
 
   fn discharge(edit self, number: PortNumber) -> Bool {
@@ -147,12 +172,14 @@ pub Board is Controller {
   }
 }
 
-fn Board.obeys(self, number: PortNumber) -> Bool {
-  @sockets[number].defect is not some(:dead | :deaf)
+fn Board.is_lost(edit self) -> Bool { @loss > 0.0 and @rng.chance(@loss) }
+
+fn Board.obeys(edit self, number: PortNumber) -> Bool {
+  @sockets[number].defect is not some(:dead | :deaf) and not @is_lost()
 }
 
-fn Board.acknowledges(self, number: PortNumber) -> Bool {
-  @sockets[number].defect is not some(:loses_acknowledgments)
+fn Board.acknowledges(edit self, number: PortNumber) -> Bool {
+  @sockets[number].defect is not some(:loses_acknowledgments) and not @is_lost()
 }
 
 fn Board.check_supply(self) {
@@ -221,8 +248,9 @@ fn Socket.drive(edit self, level: Level) {
 }
 
 fn Socket.say(edit self, message: FromDevice) {
-  if message is :request(offer, milliamps) {
-    @dialog.requests.push(Level { voltage: offer.voltage, milliamps })
+  match message {
+    :levels(levels) => @listed.push_unique(levels)
+    :request(offer, milliamps) => @dialog.requests.push_unique(Level { ..offer, milliamps })
   }
 
   @inbox.push_back(message)
@@ -251,6 +279,11 @@ fn Socket.deliver(edit self, message: ToDevice, now: Duration) {
         panic("the cable can't carry {level}")
       }
 
+      is_listed = @listed.any(levels => {
+        levels.at(level.voltage).min <= level.milliamps <= levels.at(level.voltage).max
+      })
+
+      if level != starting_level and not is_listed { panic("the device didn't list {level}") }
       @dialog.offer = level
       @dialog.offer_lapses = now + time
       if answer(device.manner, level, @dialog.contract) is some(milliamps) {

@@ -17,6 +17,8 @@ fn started_board(supply: Milliwatts) -> Board {
     _ = board.discharge(number)
     board.advance(1ms)
     _ = board.drive(number, plug_of(board, number), starting_level)
+    _ = board.send(number, plug_of(board, number), :ask_levels)
+    _ = board.read(number)
   }
 
   board.advance(20ms)
@@ -83,4 +85,9 @@ test "the referee stops an offer from a port that wasn't discharged" {
     board.advance(10s)
     offer_full_speed(edit board)
   })
+}
+
+test "the referee stops an offer that the device didn't list" {
+  level = Level { voltage: :v9, milliamps: 1000 }
+  expect is_stopped(200_000, (edit board) => board.send(0, plug_of(board, 0), :offer(level, 1s)))
 }

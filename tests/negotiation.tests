@@ -66,6 +66,15 @@ test "a phone that replaces a laptop at any moment doesn't inherit its agreement
   expect desk.board.output(0) == level(:v9, 3000)
 }
 
+test "a device that's swapped between a reading and a command doesn't get that command" {
+  var desk = Desk.new(100_000, [0])
+  desk.board.plug(0, laptop)
+  desk.run(each(0..60) * 5ms)
+  desk.board.plug_after_reading(0, phone)
+  desk.run(1s)
+  expect desk.board.output(0) == level(:v9, 3000)
+}
+
 test "a dock that's polled only once a second still gets there" {
   var desk = Desk.new(100_000, [0])
   desk.board.plug(0, laptop)

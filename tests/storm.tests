@@ -1,0 +1,143 @@
+// Random docks on which everything happens at once. The simulator referees each command, and once
+// the storm is over the dock has to settle where the model says.
+import dockpower { Dock, PortConfig }
+import random { Rng }
+import ../power { Currents, Level, Levels, Rating, Voltage }
+import ../simulator { Board, Defect, Device, Manner }
+import ./desk { Desk }
+import ./model
+
+fn pick<T: Copy>(edit rng: Rng, choices: [T]) -> T { choices[rng.below(choices.size)] }
+
+fn some_rating(edit rng: Rng) -> Rating {
+  Rating {
+    voltage: pick(edit rng, [Voltage.v5, :v12, :v20, :v20, :v48, :v48]),
+    milliamps: pick(edit rng, [u16(500), 3000, 5000, 5000]),
+  }
+}
+
+fn some_currents(edit rng: Rng) -> Currents {
+  if rng.chance(0.6) { return Currents {} }
+  Currents {
+    min: pick(edit rng, [u16(0), 0, 1500, 3000]),
+    max: pick(edit rng, [u16(100), 1500, 3000, 5001]),
+  }
+}
+
+fn some_levels(edit rng: Rng) -> Levels {
+  Levels {
+    v5: some_currents(edit rng),
+    v9: some_currents(edit rng),
+    v12: some_currents(edit rng),
+    v15: some_currents(edit rng),
+    v20: some_currents(edit rng),
+    v28: some_currents(edit rng),
+    v36: some_currents(edit rng),
+    v48: some_currents(edit rng),
+  }
+}
+
+fn some_device(edit rng: Rng) -> Device {
+  manner = if rng.chance(0.5) { Manner.cooperative } else { pick(edit rng, Manner.all) }
+  Device { levels: some_levels(edit rng), cable: some_rating(edit rng), manner }
+}
+
+type Storm {
+  rng: Rng,
+  desk: Desk,
+  ports: List<PortConfig>,
+  devices: List<Device?>,
+  had_bad_voltage: List<Bool>,
+}
+
+fn Storm.new(seed: Int) -> Storm {
+  var rng = random.new(seed), ports = List<PortConfig>()
+  for _ in 0..2 + rng.below(3) {
+    ports.push(PortConfig { rating: some_rating(edit rng), priority: rng.below(3) })
+  }
+
+  supply = pick(edit rng, [u32(10_000), 30_000, 65_000, 100_001, 240_000])
+  desk = Desk { dock: Dock.new(supply, ports), board: Board.new(supply, ports.size) }
+  devices = List<Device?>.filled(ports.size, none)
+  Storm { rng, desk, ports, devices, had_bad_voltage: List.filled(ports.size, false) }
+}
+
+fn Storm.disturb(edit self) {
+  number = @rng.below(@ports.size)
+  edit board = @desk.board
+  match @rng.below(12) {
+    0..=2 => {
+      device = some_device(edit @rng)
+      @devices[number] = device
+      board.plug(number, device)
+    }
+    3 => {
+      @devices[number] = none
+      board.unplug(number)
+    }
+    4..=5 => if edit @devices[number] is some(device) {
+      device.levels = some_levels(edit @rng)
+      board.change_levels(number, device.levels)
+    }
+    6 => if @devices[number] is not none {
+      level = Level { voltage: pick(edit @rng, Voltage.all), milliamps: 3000 }
+      board.say(number, :request(level, u16(@rng.below(4000))))
+    }
+    7 => {
+      sag = Defect.sags(u16(@rng.below(25_000)))
+      defect = pick(edit @rng, [sag, :overshoots, :dead, :deaf, :loses_acknowledgments, :welded])
+      if defect is :sags(_) | :overshoots { @had_bad_voltage[number] = true }
+      board.set_defect(number, defect)
+    }
+    8 => board.set_loss(pick(edit @rng, [0.0, 0.0, 0.1, 0.5]), @rng.below(1000))
+    else => board.set_defect(number, none)
+  }
+}
+
+fn Storm.poll(edit self, period: Duration) {
+  @desk.run(period, period)
+  expect @desk.dock.promised() <= @desk.dock.supply
+  for number, port in @ports {
+    if @desk.board.output(number) is some(level) {
+      expect level.voltage.volts <= port.rating.voltage.volts
+      expect level.milliamps <= port.rating.milliamps
+    }
+
+    status = @desk.status(number)
+    is_slow = (status.level?.milliwatts() else 0) < (status.wanted?.milliwatts() else 0)
+    if is_slow or (status.is_attached and status.level is none) { expect status.reasons != [] }
+  }
+}
+
+// Mends everything. A voltage that has failed is only tried again for a new plug, but any other
+// device has to recover where it is.
+fn Storm.calm(edit self) {
+  edit board = @desk.board
+  board.set_loss(0.0)
+  for number in 0..@ports.size {
+    board.set_defect(number, none)
+    device = @devices[number] else continue
+    if @had_bad_voltage[number] { board.plug(number, device) }
+    board.change_manner(number, :cooperative)
+    board.change_levels(number, device.levels)
+  }
+}
+
+test "no storm breaks a rule, and afterward each device has its share" (seed: u32) {
+  set_time_limit(120s)
+  var storm = Storm.new(seed)
+  for _ in 0..40 {
+    storm.disturb()
+    period = pick(edit storm.rng, [1ms, 10ms, 10ms, 40ms, 700ms])
+    for _ in 0..storm.rng.below(25) { storm.poll(period) }
+  }
+
+  storm.calm()
+  storm.desk.run(16s, period: 40ms)
+
+  expected = model.settled_outputs(storm.desk.dock.supply, storm.ports, storm.devices)
+  for _ in 0..20 {
+    storm.poll(40ms)
+    expect List.filled_by(expected.size, number => storm.desk.board.output(number)) == expected
+  }
+}
