@@ -32,7 +32,11 @@ pub data Level { voltage: Voltage, milliamps: u16 }
 pub const starting_level: Level = Level { voltage: :v5, milliamps: 500 }
 pub const starting_power: Milliwatts = 2_500
 
-pub fn Level.milliwatts(self) -> Milliwatts { u32(@voltage.volts) * u32(@milliamps) }
+pub fn Level.milliwatts(self) -> Milliwatts {
+  claim result == @voltage.volts * @milliamps
+
+  u32(@voltage.volts) * u32(@milliamps)
+}
 
 // The power to set aside for a port on this level. It's never less than the starting power, so that
 // a port can always fall back to the starting level.
@@ -99,14 +103,42 @@ pub data Limits {
   failed: [Bool; 8] = [false; 8],  // for each voltage, whether the port has failed to supply it
 }
 
+// Whether a device can use a level, and the port can give it.
+pub spec fn Levels.permits(self, level: Level, limits: Limits) -> Bool {
+  currents = @at(level.voltage)
+  level.milliamps > 0
+    and currents.min <= level.milliamps <= currents.max
+    and level.voltage.volts <= limits.rating.voltage.volts
+    and level.milliamps <= limits.rating.milliamps
+    and not limits.failed[Int(level.voltage)]
+    and level.voltage.volts * level.milliamps <= limits.budget
+}
+
 // Returns the most powerful level that the device can use within the limits, or none if there
 // isn't one. Of two that are equally powerful, it returns the one with the lower voltage.
 pub fn Levels.best(self, limits: Limits) -> Level? {
+  claim if result is some(level) { @permits(level, limits) }
+  claim every other: Level {
+    if @permits(other, limits) {
+      result is some(level) and level.milliwatts() >= other.milliwatts()
+    }
+  }
+
   var best: Level? = none, best_power: Milliwatts = 0
-  for voltage in Voltage.all {
+  for at, voltage in Voltage.all {
+    invariant if best is some(level) {
+      @permits(level, limits) and best_power == level.milliwatts()
+    } else {
+      best_power == 0
+    }
+
+    invariant every other: Level {
+      if Int(other.voltage) < at and @permits(other, limits) { other.milliwatts() <= best_power }
+    }
+
     if voltage.volts > limits.rating.voltage.volts { break }
     currents = @at(voltage)
-    if currents.max == 0 or limits.failed[Int(voltage)] { continue }
+    if currents.max == 0 or limits.failed[at] { continue }
 
     carried = min(currents.max, limits.rating.milliamps)
     level = Level { voltage, milliamps: u16(min(u32(carried), limits.budget / u32(voltage.volts))) }
