@@ -5,6 +5,7 @@
 pub module
 
 import ./controller { Controller, PortNumber }
+import ./link { Link }
 import ./power { Milliwatts, Rating, starting_power }
 import ./sharing
 import ./state { PortState }
@@ -26,6 +27,9 @@ pub type Dock {
   timing: Timing,
   ports: List<PortState>,  // in the order that they're served
 }
+  // Promised milliwatts never total more than the supply provides.
+  claim sharing.total_promised(@ports) <= @supply
+  claim every port in @ports { port.is_valid() }
 
 // Makes a dock whose ports are numbered as they are in `ports`. It sends nothing until it's polled.
 pub fn Dock.new(supply: Milliwatts, ports: [PortConfig], timing: Timing = Timing {}) -> Dock
@@ -41,12 +45,19 @@ pub fn Dock.new(supply: Milliwatts, ports: [PortConfig], timing: Timing = Timing
 // Reads each controller once, and takes the next step on each port. It never waits. `now` is the
 // time on any clock that doesn't go backward, such as the time since boot.
 pub fn Dock.poll(edit self, now: Duration) uses Controller {
+  // No command can get around the rules in link.stet.
+  claim never uses Controller except [Link.read, Link.discharge, Link.drive, Link.send]
+
   for edit port in @ports { port.service(now, @timing) }
   sharing.divide(edit @ports, @supply, now, @timing)
 }
 
 // The power that's promised to all the ports together.
-pub fn Dock.promised(self) -> Int { @ports.sum(port => Int(port.promised)) }
+pub fn Dock.promised(self) -> Int {
+  claim result == sharing.total_promised(@ports) and result <= @supply
+
+  @ports.sum(port => Int(port.link.promised))
+}
 
 // How a port stood at the latest poll, or none if the dock has no such port.
 pub fn Dock.status(self, number: PortNumber) -> Status? {

@@ -1,29 +1,169 @@
-// The connection to one port's controller. Every call of `Controller` goes through here.
+// The connection to one port's controller. Every call of `Controller` goes through here, so this is
+// where the rules about commands are stated.
 import ./controller { Controller, Plug, PortNumber, Reading, ToDevice }
-import ./power { Level }
+import ./power { Level, Milliwatts, Rating, starting_level }
 
 // A socket counts as discharged at or below this.
 pub const discharged_millivolts = 800
 
-// Commands go to the plug that the latest reading showed.
-pub type Link { pub readonly number: PortNumber, pub readonly plug: Plug? = none }
+// What the calls so far show about a port. It's only for proofs, so it takes no memory. A command
+// that wasn't acknowledged is taken to have done whatever would be worse.
+pub spec data Evidence {
+  // These start again whenever a reading shows that the plug has changed.
+  requests: List<Level> = [],  // the levels that this plug has asked for
+  is_off: Bool = false,  // `discharge` was acknowledged, and there's been no `drive` since
+  was_discharged: Bool = false,  // a reading was low while it was off
+  setting: Level? = none,  // the latest command to the output, if it was an acknowledged `drive`
 
-pub fn Link.new(number: PortNumber) -> Link { Link { number } }
+  // These go down only on proof that the output, or the device, has done so.
+  peak_volts: Int = 0,  // the highest voltage that the output may be at
+  peak_power: Int = 0,  // the most milliwatts that it may be able to deliver
+  granted: Int = 0,     // the most milliwatts that the device may think it has been given
+}
+
+// Commands go to the plug that the latest reading showed.
+pub type Link {
+  pub readonly number: PortNumber,
+  pub readonly rating: Rating,
+  pub readonly plug: Plug? = none,
+  pub readonly promised: Milliwatts = 0,
+  pub readonly evidence: ProofOnly<Evidence> = proof_only(Evidence {}),
+}
+  // The promise covers all that the output can deliver, and all that the device has been given.
+  claim @evidence.peak_power <= @promised and @evidence.granted <= @promised
+
+pub fn Link.new(number: PortNumber, rating: Rating) -> Link { Link { number, rating } }
+
+pub fn Link.promise(edit self, power: Milliwatts) {
+  proved require @evidence.peak_power <= power and @evidence.granted <= power
+
+  @promised = power
+}
 
 pub fn Link.read(edit self) -> Reading? {
+  claim Controller.read.calls.size == 1
+    and last Controller.read(@number) returned answer
+    and answer == result
+
   reading = try Controller.read(@number)
+  @evidence = proof_only(@evidence.after_reading(reading, reading.plug != @plug))
   @plug = reading.plug
   reading
 }
 
-pub fn Link.discharge(self) -> Bool { Controller.discharge(@number) }
+pub fn Link.discharge(edit self) -> Bool {
+  claim Controller.discharge(@number) returned result
 
-pub fn Link.drive(self, level: Level) -> Bool {
-  plug = @plug else return false
-  Controller.drive(@number, plug, level)
+  is_acknowledged = Controller.discharge(@number)
+  @evidence =
+    proof_only(Evidence { ..@evidence, is_off: @evidence.is_off or is_acknowledged, setting: none })
+
+  is_acknowledged
 }
 
-pub fn Link.send(self, message: ToDevice) -> Bool {
+pub fn Link.drive(edit self, level: Level) -> Bool {
+  // A port that has been unplugged stays off until it has been discharged.
+  proved require @evidence.was_discharged
+
+  // It goes beyond the starting level only as far as this very plug has asked.
+  proved require level == starting_level or @evidence.has_request_for(level)
+
+  // The promise covers the new current even at the old voltage, which takes time to fall.
+  proved require max(@evidence.peak_volts, level.voltage.volts) * level.milliamps <= @promised
+
+  claim before Controller.drive(number, plug, sent) {
+    number == old @number and plug == old @plug and sent == level
+  }
+
+  claim result == Controller.drive returned true
+
   plug = @plug else return false
-  Controller.send(@number, plug, message)
+  is_acknowledged = Controller.drive(@number, plug, level)
+  @evidence = proof_only(@evidence.after_drive(level, is_acknowledged))
+  is_acknowledged
+}
+
+pub fn Link.send(edit self, message: ToDevice) -> Bool {
+  // A port that has been unplugged says nothing until it has been discharged.
+  proved require @evidence.was_discharged
+
+  // Power is set aside before the device hears of it, and both the port and the cable can carry it.
+  proved require if message is :offer(level, _) | :accept(level) | :ready(level) {
+    level.milliwatts() <= @promised and @can_carry(level)
+  }
+
+  claim before Controller.send(number, plug, sent) {
+    number == old @number and plug == old @plug and sent == message
+  }
+
+  claim result == Controller.send returned true
+
+  plug = @plug else return false
+  is_acknowledged = Controller.send(@number, plug, message)
+  @evidence = proof_only(@evidence.after_message(message, is_acknowledged))
+  is_acknowledged
+}
+
+pub spec fn Link.can_carry(self, level: Level) -> Bool {
+  level.voltage.volts <= @rating.voltage.volts
+    and level.milliamps <= @rating.milliamps
+    and if @plug is some(plug) {
+      level.voltage.volts <= plug.cable.voltage.volts and level.milliamps <= plug.cable.milliamps
+    }
+}
+
+pub spec fn Evidence.has_request_for(self, level: Level) -> Bool {
+  any request in @requests {
+    request.voltage == level.voltage and request.milliamps >= level.milliamps
+  }
+}
+
+spec fn Evidence.after_reading(self, reading: Reading, has_plug_changed: Bool) -> Evidence {
+  if has_plug_changed {
+    return Evidence { peak_volts: @peak_volts, peak_power: @peak_power, granted: @granted }
+  }
+
+  if @is_off and reading.millivolts <= 800 {
+    return Evidence { is_off: true, was_discharged: true }
+  }
+
+  requests = match reading.message {
+    some(:request(offer, milliamps)) => @requests + [Level { voltage: offer.voltage, milliamps }]
+    else => @requests
+  }
+
+  // An output that's no more than 5% above its setting has finished falling.
+  if @setting is some(level) and reading.millivolts <= level.voltage.volts * 1050 {
+    peak_volts = min(@peak_volts, level.voltage.volts)
+    return Evidence {
+      ..self,
+      requests,
+      peak_volts,
+      peak_power: min(@peak_power, level.milliwatts()),
+    }
+  }
+
+  Evidence { ..self, requests }
+}
+
+spec fn Evidence.after_drive(self, level: Level, is_acknowledged: Bool) -> Evidence {
+  peak_volts = max(@peak_volts, level.voltage.volts)
+  Evidence {
+    ..self,
+    is_off: false,
+    setting: if is_acknowledged { level } else { none },
+    peak_volts,
+    peak_power: max(@peak_power, peak_volts * level.milliamps),
+  }
+}
+
+spec fn Evidence.after_message(self, message: ToDevice, is_acknowledged: Bool) -> Evidence {
+  match message {
+    :ready(level) if is_acknowledged => Evidence { ..self, granted: level.milliwatts() }
+    :accept(level) | :ready(level) => Evidence {
+      ..self,
+      granted: max(@granted, level.milliwatts()),
+    }
+    :ask_levels | :offer(_, _) | :reject => self
+  }
 }

@@ -7,28 +7,41 @@ import ./power { Milliwatts, starting_power }
 import ./state { PortState }
 import ./timing { Timing }
 
+pub spec fn total_promised(ports: [PortState]) -> Int { ports.sum(port => port.link.promised) }
+
 // What's left of `power` after `used` is taken from it.
 fn remainder(power: Milliwatts, used: Milliwatts) -> Milliwatts { power - min(used, power) }
 
 // Lets each port move toward its share, as far as the power that's free allows. The ports are in
 // order of priority.
 pub fn divide(edit ports: [PortState], supply: Milliwatts, now: Duration, timing: Timing) {
+  proved require every port in ports { port.is_valid() }
+  proved require total_promised(ports) <= supply
+  claim every port in ports { port.is_valid() }
+  claim total_promised(ports) <= supply
+
   var free = supply   // what no port holds
   var spare = supply  // what's left to share, once every device has the starting power
-  for port in ports {
+  for at, port in ports {
+    invariant free + total_promised(ports[..at]) <= supply or free == 0
+
     free = remainder(free, port.held())
     spare = remainder(spare, if port.is_served() { starting_power } else { port.held() })
   }
 
-  for edit port in ports {
+  for at in 0..ports.size {
+    invariant total_promised(ports) + free <= supply
+    invariant every port in ports { port.is_valid() }
+
+    edit port = ports[at]
     if not port.is_served() { continue }
     port.budget = spare + starting_power
     target = port.target()
     spare = port.budget - target.cost()
 
-    before = port.promised
+    before = port.link.promised
     port.pursue(target, free, now, timing)
-    free -= port.promised - before
+    free -= port.link.promised - before
   }
 }
 

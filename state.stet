@@ -52,7 +52,6 @@ pub data Device {
 
 pub type PortState {
   pub readonly link: Link,
-  pub readonly rating: Rating,
   pub readonly phase: Phase = :unknown,
   is_acknowledged: Bool = false,
   deadline: Duration = 0s,
@@ -63,21 +62,75 @@ pub type PortState {
   // What the device may draw. It only applies from `:asking` on.
   pub readonly contract: Level = starting_level,
 
-  // This goes up before a device hears of more power, and down only once it can't be drawing it.
-  pub readonly promised: Milliwatts = 0,
-
   // What higher priorities left for this port on the latest poll.
   pub budget: Milliwatts = 0,
 }
 
+// What each phase knows, which is enough to show that its command keeps to the rules in link.stet.
+pub spec fn PortState.is_valid(self) -> Bool {
+  evidence = @link.evidence
+  promised = @link.promised
+  is_untouched = promised == 0 and @phase is :unknown | :discharging | :stuck
+  (@has_been_discharged or is_untouched) and @has_fair_shortfall() and match @phase {
+    :unknown => true
+    :discharging | :stuck => if @is_acknowledged { evidence.is_off }
+    :off | :waiting => evidence.was_discharged and evidence.peak_volts == 0 and promised == 0
+    :starting =>
+      @contract == starting_level and @is_within(@contract) and promised == starting_power
+    :asking | :steady => @is_within(@contract) and promised == @contract.cost()
+    :offering(level) => @is_within(@contract) and @covers(level)
+    :accepting(level) => @has_output_within(@contract) and @is_agreed(level)
+    :changing(level) => @is_agreed(level)
+      and evidence.peak_volts <= max(@contract.voltage.volts, level.voltage.volts)
+      and if @is_acknowledged { evidence.setting == bridge(@contract, level) }
+    :opening(level) => @is_agreed(level) and @has_output_within(level)
+    :confirming(level) => @is_agreed(level)
+      and @has_output_within(level)
+      and if @is_acknowledged { @is_within(level) }
+  }
+}
+
+spec fn PortState.has_output_within(self, level: Level) -> Bool {
+  @link.evidence.peak_volts <= level.voltage.volts
+    and @link.evidence.peak_power <= level.milliwatts()
+}
+
+// Neither the output nor the device is beyond this level.
+spec fn PortState.is_within(self, level: Level) -> Bool {
+  @link.evidence.was_discharged
+    and @link.can_carry(level)
+    and @has_output_within(level)
+    and @link.evidence.granted <= level.milliwatts()
+}
+
+// The port is able to stay on its contract or to move to this level.
+spec fn PortState.covers(self, level: Level) -> Bool {
+  @link.evidence.was_discharged
+    and @link.can_carry(level)
+    and @link.promised >= max(@contract.cost(), level.cost())
+}
+
+spec fn PortState.is_agreed(self, level: Level) -> Bool {
+  @covers(level) and @link.evidence.requests.has(level)
+}
+
+// What a device was left with is no more than it was offered.
+spec fn PortState.has_fair_shortfall(self) -> Bool {
+  if @device.shortfall is some(:no_request(made, kept) | :took_less(made, kept)) {
+    kept.cost() <= made.cost() and @link.can_carry(kept)
+  }
+}
+
 pub fn PortState.new(number: PortNumber, rating: Rating) -> PortState {
-  PortState { link: Link.new(number), rating }
+  claim result.is_valid() and result.link.promised == 0
+
+  PortState { link: Link.new(number, rating) }
 }
 
 // The power that no other port may be promised. Until a port has been seen discharged, it may still
 // be supplying whatever it was before the driver started.
 pub fn PortState.held(self) -> Milliwatts {
-  if @has_been_discharged { @promised } else { @rating.milliwatts() }
+  if @has_been_discharged { @link.promised } else { @link.rating.milliwatts() }
 }
 
 // Whether this port has a share of the supply coming to it.
@@ -86,6 +139,10 @@ pub fn PortState.is_served(self) -> Bool { @device.is_debounced and @phase is no
 // The level that this port should have, given its budget. An offer that the device
 // didn't take in full isn't repeated, so the rest of it goes to the other ports.
 pub fn PortState.target(self) -> Level {
+  claim if @is_valid() {
+    @link.can_carry(result) and result.cost() <= max(@budget, starting_power)
+  }
+
   offer = @best_offer()
   match @device.shortfall {
     some(:no_request(made, kept) | :took_less(made, kept)) if made == offer => kept
@@ -96,12 +153,20 @@ pub fn PortState.target(self) -> Level {
 pub fn PortState.best_offer(self) -> Level {
   plug = @link.plug else return starting_level
   levels = @device.levels else return starting_level
-  limits = Limits { rating: @rating.weaker(plug.cable), budget: @budget, failed: @device.failed }
+  limits = Limits {
+    rating: @link.rating.weaker(plug.cable),
+    budget: @budget,
+    failed: @device.failed,
+  }
+
   levels.best(limits) else starting_level
 }
 
 // Reads the controller, moves on if the reading or the time calls for it, and sends what's due.
 pub fn PortState.service(edit self, now: Duration, timing: Timing) {
+  proved require @is_valid()
+  claim @is_valid() and @link.promised <= old @link.promised
+
   if @phase is :unknown { @enter(:discharging, now, timing) }
   previous_plug = @link.plug
   reading = @link.read() else {
@@ -125,13 +190,18 @@ pub fn PortState.service(edit self, now: Duration, timing: Timing) {
 
 // Starts the port or makes an offer, if it's ready to and enough power is free.
 pub fn PortState.pursue(edit self, target: Level, free: Milliwatts, now: Duration, timing: Timing) {
+  proved require @is_valid() and @link.can_carry(target)
+  claim @is_valid() and 0 <= @link.promised - old @link.promised <= free
+
   if @phase is :waiting and free >= starting_power {
-    @promised = starting_power
+    @link.promise(starting_power)
     @contract = starting_level
     @enter(:starting, now, timing)
-  } else if @phase is :steady and target != @contract and Int(target.cost()) - @promised <= free {
+  } else if @phase is :steady
+      and target != @contract
+      and Int(target.cost()) - @link.promised <= free {
     // The device may stay where it is or take the offer, so both have to be covered.
-    @promised = max(@promised, target.cost())
+    @link.promise(max(@link.promised, target.cost()))
     @device.shortfall = none
     @enter(:offering(target), now, timing)
   }
@@ -145,8 +215,10 @@ fn PortState.enter(edit self, phase: Phase, now: Duration, timing: Timing) {
 
 // Ends a negotiation, and gives back any power that the contract doesn't need.
 fn PortState.settle(edit self, contract: Level, now: Duration, timing: Timing) {
+  proved require @is_within(contract)
+
   @contract = contract
-  @promised = contract.cost()
+  @link.promise(contract.cost())
   @enter(:steady, now, timing)
 }
 
@@ -159,6 +231,8 @@ fn PortState.restart(edit self, fault: Fault, now: Duration, timing: Timing) {
 
 // Without a reading there's no telling what's plugged in, so the only safe command is to discharge.
 fn PortState.miss_reading(edit self, now: Duration, timing: Timing) {
+  proved require @is_valid()
+
   if @phase is :discharging | :stuck {
     if @is_acknowledged and now >= @deadline { @enter(:stuck, now, timing) }
     @send_command(now, timing)
@@ -205,6 +279,8 @@ fn PortState.fail_voltage(edit self, now: Duration, timing: Timing) {
 }
 
 fn PortState.receive(edit self, message: FromDevice, now: Duration, timing: Timing) {
+  proved require @is_valid()
+
   match message {
     :levels(levels) => {
       @device.levels = levels
@@ -233,6 +309,9 @@ fn bridge(from: Level, to: Level) -> Level {
 }
 
 fn PortState.send_command(edit self, now: Duration, timing: Timing) {
+  proved require @is_valid()
+  claim @is_valid() and @link.promised == old @link.promised
+
   if @is_acknowledged { return }
 
   @is_acknowledged = match @phase {
@@ -277,11 +356,16 @@ fn PortState.wait(self, timing: Timing) -> Duration {
 // Moves on if what this phase waits for has happened, or if it's too late. The reading comes first,
 // so that a device isn't blamed for a poll that was late.
 fn PortState.follow(edit self, reading: Reading, now: Duration, timing: Timing) {
+  proved require @is_valid() and @is_acknowledged
+  proved require if @link.evidence.is_off and reading.millivolts <= discharged_millivolts {
+    @link.evidence.peak_power == 0 and @link.evidence.granted == 0
+  }
+
   is_late = now >= @deadline
   match @phase {
     :discharging | :stuck => if reading.millivolts <= discharged_millivolts {
       @has_been_discharged = true
-      @promised = 0
+      @link.promise(0)
       @enter(:off, now, timing)
     } else if is_late {
       @enter(:stuck, now, timing)
@@ -318,6 +402,8 @@ fn PortState.follow(edit self, reading: Reading, now: Duration, timing: Timing) 
 
 // Ends an offer that got no request. A device may ignore an offer of more, but not one of less.
 fn PortState.lapse(edit self, offer: Level, now: Duration, timing: Timing) {
+  proved require @is_within(@contract)
+
   if offer.cost() < @contract.cost() {
     @restart(:kept_power, now, timing)
   } else {

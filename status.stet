@@ -101,7 +101,7 @@ internal fn of(port: PortState, supply: Milliwatts, stuck_power: Int) -> Status 
     is_attached: port.link.plug is not none,
     level: if port.phase.is_powered() { port.contract } else { none },
     wanted,
-    promised: port.promised,
+    promised: port.link.promised,
     reasons: explain(port, wanted, supply, stuck_power),
   }
 }
@@ -119,7 +119,7 @@ fn explain(port: PortState, wanted: Level?, supply: Milliwatts, stuck_power: Int
 
   // Every obstacle is listed, since the device stays slow until all of them are gone.
   var reasons = List<Reason>()
-  if not port.rating.allows(wish) { reasons.push(:port_rating(port.rating)) }
+  if not port.link.rating.allows(wish) { reasons.push(:port_rating(port.link.rating)) }
   if not plug.cable.allows(wish) { reasons.push(:cable_rating(plug.cable)) }
   if port.device.failed[Int(wish.voltage)] { reasons.push(:failed_voltage(wish.voltage)) }
   if port.budget < wish.milliwatts() {
