@@ -30,6 +30,7 @@ pub type Dock {
   // Promised milliwatts never total more than the supply provides.
   claim sharing.total_promised(@ports) <= @supply
   claim every port in @ports { port.is_valid() }
+  claim @ports.size * starting_power <= @supply
 
 // Makes a dock whose ports are numbered as they are in `ports`. It sends nothing until it's polled.
 pub fn Dock.new(supply: Milliwatts, ports: [PortConfig], timing: Timing = Timing {}) -> Dock

@@ -24,6 +24,10 @@ pub fn divide(edit ports: [PortState], supply: Milliwatts, now: Duration, timing
   var spare = supply  // what's left to share, once every device has the starting power
   for at, port in ports {
     invariant free + total_promised(ports[..at]) <= supply or free == 0
+    invariant spare <= supply
+    invariant every i in 0..at {
+      if ports[i].is_served() { spare <= max(supply - starting_power, 0) }
+    }
 
     free = remainder(free, port.held())
     spare = remainder(spare, if port.is_served() { starting_power } else { port.held() })
@@ -31,6 +35,10 @@ pub fn divide(edit ports: [PortState], supply: Milliwatts, now: Duration, timing
 
   for at in 0..ports.size {
     invariant total_promised(ports) + free <= supply
+    invariant every i in at..ports.size {
+      if ports[i].is_served() { spare <= max(supply - starting_power, 0) }
+    }
+
     invariant every port in ports { port.is_valid() }
 
     edit port = ports[at]

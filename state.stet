@@ -2,6 +2,8 @@
 //
 // Most phases have one command, and then something to wait for. The command is repeated on each
 // poll until it's acknowledged, and the wait starts then. Each half has its own deadline.
+part proofs/phases
+
 import ./controller { FromDevice, PortNumber, Reading }
 import ./link { Link, discharged_millivolts }
 import ./power { Level, Levels, Limits, Milliwatts, Rating, starting_level, starting_power }
@@ -66,61 +68,6 @@ pub type PortState {
   pub budget: Milliwatts = 0,
 }
 
-// What each phase knows, which is enough to show that its command keeps to the rules in link.stet.
-pub spec fn PortState.is_valid(self) -> Bool {
-  evidence = @link.evidence
-  promised = @link.promised
-  is_untouched = promised == 0 and @phase is :unknown | :discharging | :stuck
-  (@has_been_discharged or is_untouched) and @has_fair_shortfall() and match @phase {
-    :unknown => true
-    :discharging | :stuck => if @is_acknowledged { evidence.is_off }
-    :off | :waiting => evidence.was_discharged and evidence.peak_volts == 0 and promised == 0
-    :starting =>
-      @contract == starting_level and @is_within(@contract) and promised == starting_power
-    :asking | :steady => @is_within(@contract) and promised == @contract.cost()
-    :offering(level) => @is_within(@contract) and @covers(level)
-    :accepting(level) => @has_output_within(@contract) and @is_agreed(level)
-    :changing(level) => @is_agreed(level)
-      and evidence.peak_volts <= max(@contract.voltage.volts, level.voltage.volts)
-      and if @is_acknowledged { evidence.setting == bridge(@contract, level) }
-    :opening(level) => @is_agreed(level) and @has_output_within(level)
-    :confirming(level) => @is_agreed(level)
-      and @has_output_within(level)
-      and if @is_acknowledged { @is_within(level) }
-  }
-}
-
-spec fn PortState.has_output_within(self, level: Level) -> Bool {
-  @link.evidence.peak_volts <= level.voltage.volts
-    and @link.evidence.peak_power <= level.milliwatts()
-}
-
-// Neither the output nor the device is beyond this level.
-spec fn PortState.is_within(self, level: Level) -> Bool {
-  @link.evidence.was_discharged
-    and @link.can_carry(level)
-    and @has_output_within(level)
-    and @link.evidence.granted <= level.milliwatts()
-}
-
-// The port is able to stay on its contract or to move to this level.
-spec fn PortState.covers(self, level: Level) -> Bool {
-  @link.evidence.was_discharged
-    and @link.can_carry(level)
-    and @link.promised >= max(@contract.cost(), level.cost())
-}
-
-spec fn PortState.is_agreed(self, level: Level) -> Bool {
-  @covers(level) and @link.evidence.requests.has(level)
-}
-
-// What a device was left with is no more than it was offered.
-spec fn PortState.has_fair_shortfall(self) -> Bool {
-  if @device.shortfall is some(:no_request(made, kept) | :took_less(made, kept)) {
-    kept.cost() <= made.cost() and @link.can_carry(kept)
-  }
-}
-
 pub fn PortState.new(number: PortNumber, rating: Rating) -> PortState {
   claim result.is_valid() and result.link.promised == 0
 
@@ -136,8 +83,8 @@ pub fn PortState.held(self) -> Milliwatts {
 // Whether this port has a share of the supply coming to it.
 pub fn PortState.is_served(self) -> Bool { @device.is_debounced and @phase is not :stuck }
 
-// The level that this port should have, given its budget. An offer that the device
-// didn't take in full isn't repeated, so the rest of it goes to the other ports.
+// The level that this port should have, given its budget. An offer that the device didn't take in
+// full isn't repeated, so the rest of it goes to the other ports.
 pub fn PortState.target(self) -> Level {
   claim if @is_valid() {
     @link.can_carry(result) and result.cost() <= max(@budget, starting_power)
@@ -232,6 +179,7 @@ fn PortState.restart(edit self, fault: Fault, now: Duration, timing: Timing) {
 // Without a reading there's no telling what's plugged in, so the only safe command is to discharge.
 fn PortState.miss_reading(edit self, now: Duration, timing: Timing) {
   proved require @is_valid()
+  claim @is_valid() and @link.promised <= old @link.promised
 
   if @phase is :discharging | :stuck {
     if @is_acknowledged and now >= @deadline { @enter(:stuck, now, timing) }
@@ -356,10 +304,8 @@ fn PortState.wait(self, timing: Timing) -> Duration {
 // Moves on if what this phase waits for has happened, or if it's too late. The reading comes first,
 // so that a device isn't blamed for a poll that was late.
 fn PortState.follow(edit self, reading: Reading, now: Duration, timing: Timing) {
-  proved require @is_valid() and @is_acknowledged
-  proved require if @link.evidence.is_off and reading.millivolts <= discharged_millivolts {
-    @link.evidence.peak_power == 0 and @link.evidence.granted == 0
-  }
+  proved require @is_valid() and @is_acknowledged and @has_just_read(reading.millivolts)
+  claim @is_valid() and @link.promised <= old @link.promised
 
   is_late = now >= @deadline
   match @phase {

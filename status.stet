@@ -95,6 +95,14 @@ const unlimited = Limits {
 
 // `stuck_power` is what's held for all the ports that are stuck.
 internal fn of(port: PortState, supply: Milliwatts, stuck_power: Int) -> Status {
+  // A device that has no power, or less than it could use, is never left without a reason.
+  claim if result.is_attached and result.level is none { not result.reasons.is_empty() }
+  claim if result.level is some(level) and result.wanted is some(wish) {
+    if result.is_attached and level.milliwatts() < wish.milliwatts() {
+      not result.reasons.is_empty()
+    }
+  }
+
   wanted = if port.device.levels is some(levels) { levels.best(unlimited) } else { none }
   Status {
     number: port.link.number,

@@ -1,0 +1,71 @@
+// The facts that the proofs carry from one poll to the next.
+part of state
+
+// What each phase knows, which is enough to show that its command keeps to the rules in link.stet.
+pub spec fn PortState.is_valid(self) -> Bool {
+  evidence = @link.evidence
+  promised = @link.promised
+  is_untouched = promised == 0 and @phase is :unknown | :discharging | :stuck
+  (@has_been_discharged or is_untouched) and @has_fair_shortfall() and match @phase {
+    :unknown => true
+    :discharging | :stuck => if @is_acknowledged { evidence.is_off }
+    :off | :waiting => evidence.was_discharged and evidence.peak_volts == 0 and promised == 0
+    :starting =>
+      @contract == starting_level and @is_within(@contract) and promised == starting_power
+    :asking | :steady => @is_within(@contract) and promised == @contract.cost()
+    :offering(level) => @is_within(@contract) and @covers(level)
+    :accepting(level) => @has_output_within(@contract) and @is_agreed(level)
+    :changing(level) => @is_agreed(level)
+      and evidence.peak_volts <= max(@contract.voltage.volts, level.voltage.volts)
+      and if @is_acknowledged { evidence.setting == bridge(@contract, level) }
+    :opening(level) => @is_agreed(level) and @has_output_within(level)
+    :confirming(level) => @is_agreed(level)
+      and @has_output_within(level)
+      and if @is_acknowledged { @is_within(level) }
+  }
+}
+
+spec fn PortState.has_output_within(self, level: Level) -> Bool {
+  @link.evidence.peak_volts <= level.voltage.volts
+    and @link.evidence.peak_power <= level.milliwatts()
+}
+
+// Neither the output nor the device is beyond this level.
+spec fn PortState.is_within(self, level: Level) -> Bool {
+  @link.evidence.was_discharged
+    and @link.can_carry(level)
+    and @has_output_within(level)
+    and @link.evidence.granted <= level.milliwatts()
+}
+
+// The port is able to stay on its contract or to move to this level.
+spec fn PortState.covers(self, level: Level) -> Bool {
+  @link.evidence.was_discharged
+    and @link.can_carry(level)
+    and @link.promised >= max(@contract.cost(), level.cost())
+}
+
+spec fn PortState.is_agreed(self, level: Level) -> Bool {
+  @covers(level) and @link.evidence.requests.has(level)
+}
+
+// What a device was left with is no more than it was offered.
+spec fn PortState.has_fair_shortfall(self) -> Bool {
+  if @device.shortfall is some(:no_request(made, kept) | :took_less(made, kept)) {
+    kept.cost() <= made.cost() and @link.can_carry(kept)
+  }
+}
+
+// What the evidence shows just after a reading of this voltage.
+spec fn PortState.has_just_read(self, millivolts: u16) -> Bool {
+  evidence = @link.evidence
+  is_drained = evidence.was_discharged
+    and evidence.peak_volts == 0
+    and evidence.peak_power == 0
+    and evidence.granted == 0
+
+  (if evidence.is_off and millivolts <= discharged_millivolts { is_drained })
+    and if evidence.setting is some(level) and level.voltage.is_reached(millivolts) {
+      @has_output_within(level)
+    }
+}
