@@ -69,9 +69,9 @@ pub fn Dock.status(self, number: PortNumber) -> Status? {
 // A line for the supply and one for each port, which says why any device is charging slowly.
 pub fn Dock.report(self) -> Text {
   var text = "{status.watts(@promised())} of {status.watts(@supply)} promised"
-  for number in 0..@ports.size {
-    if @status(number) is some(line) { text.add("\n{line}") }
-  }
-
+  stuck_power = sharing.held_by_stuck_ports(@ports)
+  var lines = @ports.map(port => status.of(port, @supply, stuck_power))
+  lines.sort_by_int(line => line.number)
+  for line in lines { text.add("\n{line}") }
   text
 }

@@ -1,0 +1,41 @@
+// Times a poll on docks of several sizes. The times include the simulated controllers.
+import dockpower { Dock, PortConfig }
+import ../controller { Controller }
+import ../power { Currents, Levels, Rating }
+import ../simulator { Board, Device }
+
+const laptop = Device {
+  levels: Levels {
+    v5: Currents { max: 3000 },
+    v9: Currents { max: 3000 },
+    v15: Currents { max: 3000 },
+    v20: Currents { min: 2250, max: 5000 },
+  },
+}
+
+// Every port has a laptop, the supply is enough for half of them, and one is replugged each second.
+fn measure(port_count: Size, polls: Int) {
+  supply = u32(port_count * 50_000)
+  rating = Rating { voltage: :v20, milliamps: 5000 }
+  ports = List.filled_by(port_count, number => PortConfig { rating, priority: number % 3 })
+  var dock = Dock.new(supply, ports), board = Board.new(supply, port_count)
+  for number in 0..port_count { board.plug(number, laptop) }
+
+  start = Clock.monotonic()
+  for poll in 0..polls {
+    if poll % 1000 == 0 { board.plug(poll / 1000 % port_count, laptop) }
+    board.advance(1ms)
+    now = board.now
+    with Controller = edit board { dock.poll(now) }
+  }
+
+  nanoseconds = (Clock.monotonic() - start).micros() * 1000 / polls
+  summary = dock.report().cut('\n').0
+  Console.print("{port_count} ports: {nanoseconds} ns a poll, with {summary}")
+}
+
+fn main() {
+  measure(4, 3_600_000)
+  measure(16, 3_600_000)
+  measure(1000, 60_000)
+}
