@@ -22,7 +22,8 @@ pub SupplyTooSmall is Shown {
   fn text(self) -> Text { "these ports need a supply of at least {@needed} mW" }
 }
 
-pub type Dock {
+// It can't be copied, since two copies would each promise the same power.
+pub unique type Dock {
   pub readonly supply: Milliwatts,
   timing: Timing,
   ports: List<PortState>,  // in the order that they're served

@@ -5,6 +5,7 @@ import ./desk { Desk, laptop, phone, port_rating }
 test "a supply has to cover the starting level on every port" {
   ports = [PortConfig { rating: port_rating }; 3]
   expect Dock.new(7499, ports) fails SupplyTooSmall { needed: 7500 }
+  expect "{SupplyTooSmall { needed: 7500 }}" == "these ports need a supply of at least 7500 mW"
   expect Dock.new(7500, ports).promised() == 0
 }
 
@@ -52,4 +53,10 @@ test "a port is discharged even if its device is swapped between two polls" {
   expect desk.board.millivolts(0) == 0
   desk.run(1s)
   expect desk.board.output(0) == starting_level
+}
+
+test "a dock may have no ports" {
+  var desk = Desk.new(0, [])
+  desk.run(1s)
+  expect desk.dock.report() == "0 W of 0 W promised"
 }

@@ -1,5 +1,6 @@
+import dockpower { Dock, PortConfig }
 import ../power { Currents, Levels, Rating, starting_level }
-import ../simulator { Device }
+import ../simulator { Board, Device }
 import ./desk { Desk, laptop, level, phone }
 
 // A dock of one port, a second after the device was plugged in.
@@ -80,4 +81,14 @@ test "a dock that's polled only once a second still gets there" {
   desk.board.plug(0, laptop)
   desk.run(15s, period: 1s)
   expect desk.board.contract(0) == level(:v20, 5000)
+}
+
+test "the largest supply, ratings and levels are negotiated in full" {
+  rating = Rating { voltage: :v48, milliamps: u16.max_value() }
+  supply = u32.max_value()
+  var desk = Desk { dock: Dock.new(supply, [PortConfig { rating }]), board: Board.new(supply, 1) }
+  levels = Levels { v48: Currents { max: u16.max_value() } }
+  desk.board.plug(0, Device { levels, cable: rating })
+  desk.run(1s)
+  expect "{desk.status(0)}" == "port 0: 3145.68 W (48 V at 65535 mA)"
 }

@@ -87,9 +87,12 @@ test "a faulty voltage is reported while the port rests, and afterward" {
   desk.board.set_defect(0, :sags(17_000))
   desk.board.plug(0, laptop)
   desk.run(1s)
-  expect desk.status(0).reasons == [:bad_voltage] and desk.status(0).level is none
+  expect "{desk.status(0)}"
+    == "port 0: no power, but it can use 100 W: it was cut off because the voltage was wrong"
+
   desk.run(2s)
-  expect desk.status(0).reasons == [:failed_voltage(:v20)]
+  expect "{desk.status(0)}"
+    == "port 0: 45 W (15 V at 3000 mA), but it can use 100 W: the port failed to hold 20 V"
 }
 
 test "a stuck port is reported on itself, and on the ports that it slows" {
