@@ -13,3 +13,16 @@
 5. No device or controller can keep the dock waiting: every step has a deadline.
 6. Once things settle, each device has the most that it can use of what higher priorities have left.
 7. When a device is charging slowly, the status report says why.
+
+## Other rules
+- A device that requests less than it's offered keeps that, and the rest goes to other ports. It gets a new offer when its share changes or it lists its levels again.
+- A device that ignores an offer of more is asked for its levels every 10 s. Each answer brings the offer again, so lower priorities may be stepped down for a moment each time.
+- A request for no current, or for more than the offer, is rejected, and the offer stays open. A request for any other offer is ignored.
+- A device with no level that fits is left on the starting level, or is offered it.
+- Of two levels that are equally powerful, the lower voltage is offered.
+- A powered port is always promised at least 2.5 W, even if its device takes less.
+- A voltage has arrived once it's within 5%. One reading that's more than 10% off cuts the port, and that voltage isn't offered again until the plug changes. The starting level is always tried again.
+- A port is cut off if its controller goes 50 ms without answering a reading, or without acknowledging a change of output or the messages that go with one.
+- A new driver switches every port off, so devices lose power for a moment when it restarts.
+- An answer that's there when a late poll arrives still counts, even if its deadline has passed.
+- A status names every limit that rules out the device's best level, and not only the tightest.

@@ -1,2 +1,80 @@
 # dockpower
-A driver for a dock's port controllers. It negotiates voltage and current with everything that's plugged in, and takes power back from one device before it promises it to another.
+A driver for a dock's port controllers. It negotiates voltage and current with everything that's plugged in, divides a limited supply by priority, and takes power back from one device before it promises it to another. Its report says why a device is charging slowly.
+
+The controllers and their protocol are invented. They resemble USB Power Delivery, but don't speak it.
+
+## Using it
+Add the package with `stet add PATH/TO/THIS/FOLDER desk/dockpower`. This program charges a laptop on a simulated board:
+
+```stet
+import desk/dockpower { Dock, PortConfig }
+import desk/dockpower/controller { Controller }
+import desk/dockpower/power { Currents, Levels, Rating }
+import desk/dockpower/simulator { Board, Device }
+
+fn main() {
+  rating = Rating { voltage: :v20, milliamps: 5000 }
+  var dock = Dock.new(65_000, [PortConfig { rating, priority: 1 }, PortConfig { rating }])
+
+  var board = Board.new(65_000, 2)
+  board.plug(0, Device { levels: Levels { v20: Currents { min: 1500, max: 5000 } } })
+
+  for _ in 0..200 {
+    board.advance(5ms)
+    now = board.now
+    with Controller = edit board { dock.poll(now) }
+  }
+
+  Console.print(dock.report())
+}
+```
+```text
+65 W of 65 W promised
+port 0: 65 W (20 V at 3250 mA), but it can use 100 W: the dock's supply is only 65 W
+port 1: empty
+```
+
+demo/main.stet goes further, with three devices and a fault. Build it with `stet build demo/main.stet -o tmp/demo`, and run `tmp/demo`.
+
+| Call | What it does |
+|-|-|
+| `Dock.new(supply, ports, timing)` | Takes the supply in milliwatts, each port's rating and priority, and optionally your own `Timing`. It fails if the supply is under 2.5 W for each port. |
+| `dock.poll(now)` | Reads each controller once, and takes the next step on each port. Call it every few milliseconds. It never waits. |
+| `dock.status(number)` | Returns a port's level, the level that its device wants, and the reasons for any gap, as values. |
+| `dock.report()` | Returns the same for every port, as text. |
+| `dock.promised()` | Returns the milliwatts that are promised now. |
+
+For real hardware, provide the four operations of `Controller` in controller.stet: `read`, `discharge`, `drive` and `send`. A plug can be pulled between any two calls, so **the controller has to switch its output off by itself on an unplug, and ignore commands for a plug that has gone.**
+
+## How it works
+| Step | What happens | Deadline | If that's missed |
+|-|-|-|-|
+| Discharge | At startup, and whenever the plug changes, the socket is drained to 0.8 V. | 650 ms | The port is stuck, and its power goes to nobody else until it drains. |
+| Attachment | A plug that has been still for 100 ms gets the starting level, 5 V at 500 mA. The device is asked for its levels. | 500 ms | It stays on that level, and is asked again every 10 s. |
+| Offer | Power is set aside, and one level is offered. | 50 ms to deliver it | It's treated as sent, in case it was. |
+| Request | The device asks for some or all of the offer. | 500 ms | If the offer was of less than it has, the port is cut off. Otherwise it keeps what it had. |
+| Voltage change | The device has 25 ms to cut its draw. Then the voltage moves, and the device is told when it's ready. | 300 ms | The port is cut off, and that voltage is given up for this plug. |
+
+Every device gets the starting level. The rest of the supply goes out in order of priority, with ties to the lower port number, and each device gets the most powerful of its levels that fits its port, its cable and what's left. A port that was cut off is discharged, rests for a second and starts again.
+
+A port's state is 144 bytes. In bench/main.stet, a poll took about 150 ns for 4 ports and 33 µs for 1,000, including the simulated controllers.
+
+## What's proved
+These hold for any number of ports, any readings and messages, and any lost acknowledgments. They're about the commands that the driver sends, so they take it that readings are true and that an acknowledged command was carried out. Power is counted at the nominal voltage.
+
+- After every poll, the ports' promises total no more than the supply (dockpower.stet).
+- A port's promise covers each offer as it's sent, each level that the device was granted, and all that its output could deliver, even while a voltage is still falling (link.stet, as are the next three).
+- An output is set beyond the starting level only to a voltage that the present plug has requested, and to no more current than it requested.
+- Once a reading shows that the plug has changed, the port isn't switched on and sends nothing until it has been switched off and measured at 0.8 V or less.
+- No offer is more than the port or the cable is rated for.
+- For a given budget, the level that's chosen is the most powerful one that the device listed and the limits allow (power.stet).
+- The status of a device that has no power, or less than its best level, has at least one reason (status.stet).
+- A poll ends, and doesn't panic or allocate, as long as the controller doesn't (proved.stet).
+
+## What's only tested
+- That devices do get their power, that the budgets follow priority, and that the level that's offered is the one that was chosen. Random storms of plugs, bad devices, faults and lost messages have to settle where a plain model says.
+- That each deadline is kept, and so that power stays set aside for as long as an offer is open.
+- That a port with a wrong voltage is cut off, and that power is held back for a port that hasn't been seen discharged since startup.
+- That the reasons in a status are the right ones, and the report's wording.
+
+In all of these, the simulator keeps its own account of the commands, and panics if one breaks a rule. It's the only part of the package that's meant to panic.
