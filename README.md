@@ -73,6 +73,7 @@ These hold for any number of ports, any readings and messages, and any lost ackn
 
 ## What's only tested
 - That devices do get their power, that the budgets follow priority, and that the level that's offered is the one that was chosen. Random storms of plugs, bad devices, faults and lost messages have to settle where a plain model says.
+- That each port is given the rating and the priority that it was configured with.
 - That each deadline is kept, and so that power stays set aside for as long as an offer is open.
 - That a port with a wrong voltage is cut off, and that power is held back for a port that hasn't been seen discharged since startup.
 - That the reasons in a status are the right ones, and the report's wording.

@@ -36,6 +36,9 @@ pub unique type Dock {
 // Makes a dock whose ports are numbered as they are in `ports`. It sends nothing until it's polled.
 pub fn Dock.new(supply: Milliwatts, ports: [PortConfig], timing: Timing = Timing {}) -> Dock
     fails SupplyTooSmall {
+  claim fails == (supply < ports.size * 2500)
+  claim if succeeds { result.supply == supply }
+
   needed = ports.size * starting_power
   if supply < needed { fail SupplyTooSmall { needed } }
 
@@ -47,6 +50,8 @@ pub fn Dock.new(supply: Milliwatts, ports: [PortConfig], timing: Timing = Timing
 // Reads each controller once, and takes the next step on each port. It never waits. `now` is the
 // time on any clock that doesn't go backward, such as the time since boot.
 pub fn Dock.poll(edit self, now: Duration) uses Controller {
+  claim @supply == old @supply
+
   // No command can get around the rules in link.stet.
   claim never uses Controller except [Link.read, Link.discharge, Link.drive, Link.send]
 
