@@ -37,13 +37,21 @@ pub type Defect =
   | sags(u16)              // The voltage goes no higher than these millivolts.
   | overshoots             // The voltage is a fifth too high.
 
+// An offer, and when the time to request it ends.
+data Offer { level: Level, lapses: Duration }
+
 // What a device has been told, and has said, since it last lost power.
 data Dialog {
   contract: Level? = none,
-  offer: Level? = none,
-  offer_lapses: Duration = 0s,
-  requests: List<Level> = [],
+  offer: Offer? = none,  // that the device has heard
   accepted: Level? = none,
+
+  // The offer that the driver has sent and had no answer to. It may have been lost on the way,
+  // which the driver can't tell.
+  unanswered: Offer? = none,
+
+  // The answer to the latest offer. It's good for one change of level.
+  request: Level? = none,
 }
 
 type Socket {
@@ -146,6 +154,7 @@ pub Board is Controller {
     millivolts = u16(@millivolts(number))
     edit socket = @sockets[number]
     reading = Reading { plug: socket.plug(), millivolts, message: socket.inbox.pop_front() }
+    socket.note_reading(reading.message, @now)
     if socket.next_device.take() is some(device) { @plug(number, device) }
     reading
   }
@@ -165,7 +174,9 @@ pub Board is Controller {
   }
 
   fn send(edit self, number: PortNumber, plug: Plug, message: ToDevice) -> Bool {
-    if not @obeys(number) or @sockets[number].plug() != plug { return false }
+    if @sockets[number].plug() != plug { return false }
+    @sockets[number].note_sending(message, @now)
+    if not @obeys(number) { return false }
     @sockets[number].deliver(message, @now)
     @check_supply()
     @acknowledges(number)
@@ -198,7 +209,12 @@ fn milliwatts(level: Level?) -> Int {
 
 // The most power that the device has been led to expect, or that the output could deliver.
 fn Socket.committed(self, now: Duration) -> Int {
-  offered = if now < @dialog.offer_lapses { milliwatts(@dialog.offer) } else { 0 }
+  offered = if @dialog.offer is some(offer) and now < offer.lapses {
+    milliwatts(offer.level)
+  } else {
+    0
+  }
+
   told = max(offered, max(milliwatts(@dialog.contract), milliwatts(@dialog.accepted)))
   output = @output else return told
 
@@ -240,20 +256,46 @@ fn Socket.advance(edit self, elapsed: Duration) {
 
 fn Socket.drive(edit self, level: Level) {
   if @needs_discharge { panic("a port was switched on before it was discharged") }
-  is_agreed = @dialog.requests.any(request => request.voltage == level.voltage)
-  if level.voltage != :v5 and not is_agreed { panic("the device didn't agree to {level}") }
+  if not @dialog.allows(level) {
+    if level != starting_level { panic("the device didn't agree to {level}") }
+    @dialog.request = none
+  }
 
   @output = level
   @is_draining = false
 }
 
-fn Socket.say(edit self, message: FromDevice) {
-  match message {
-    :levels(levels) => @listed.push_unique(levels)
-    :request(offer, milliamps) => @dialog.requests.push_unique(Level { ..offer, milliamps })
-  }
+// Whether the device is waiting for the output to change to this level, or to more current.
+fn Dialog.allows(self, level: Level) -> Bool {
+  @request is some(request)
+    and @accepted == request
+    and level.voltage == request.voltage
+    and level.milliamps <= request.milliamps
+}
 
+fn Socket.say(edit self, message: FromDevice) {
+  if message is :levels(levels) { @listed.push_unique(levels) }
   @inbox.push_back(message)
+}
+
+// A message counts from when the driver reads it. An answer that's there when a late poll arrives
+// is in time.
+fn Socket.note_reading(edit self, message: FromDevice?, now: Duration) {
+  offer = @dialog.unanswered else return
+  if message is some(:request(level, milliamps))
+      and level == offer.level
+      and 0 < milliamps <= level.milliamps {
+    @dialog.request = Level { ..level, milliamps }
+    @dialog.unanswered = none
+  } else if now >= offer.lapses {
+    @dialog.unanswered = none
+  }
+}
+
+// Records a message that the driver is sending, whether or not it will arrive.
+fn Socket.note_sending(edit self, message: ToDevice, now: Duration) {
+  if message is :offer(_, _) | :reject { @dialog.request = none }
+  if message is :offer(level, time) { @dialog.unanswered = Offer { level, lapses: now + time } }
 }
 
 // The milliamps that a device requests from an offer, or none if it doesn't answer.
@@ -284,15 +326,14 @@ fn Socket.deliver(edit self, message: ToDevice, now: Duration) {
       })
 
       if level != starting_level and not is_listed { panic("the device didn't list {level}") }
-      @dialog.offer = level
-      @dialog.offer_lapses = now + time
+      @dialog.offer = Offer { level, lapses: now + time }
       if answer(device.manner, level, @dialog.contract) is some(milliamps) {
         @say(:request(level, milliamps))
       }
     }
     :reject => {}
     :accept(level) => {
-      if not @dialog.requests.has(level) { panic("the device didn't request {level}") }
+      if @dialog.request != level { panic("the device didn't request {level}") }
       @dialog.offer = none
       @dialog.accepted = level
     }
@@ -302,6 +343,7 @@ fn Socket.deliver(edit self, message: ToDevice, now: Duration) {
         panic("the device was told that {level} is ready, and it isn't")
       }
 
+      @dialog.request = none
       @dialog.accepted = none
       @dialog.contract = level
     }

@@ -30,7 +30,7 @@ test "a device answers an offer, and the voltage takes time to rise" {
   plug = plug_of(board, 0)
   expect board.send(0, plug, :offer(full_speed, 500ms))
   expect board.read(0) == Reading { plug, millivolts: 5000, message: :request(full_speed, 5000) }
-  expect board.drive(0, plug, full_speed)
+  expect board.send(0, plug, :accept(full_speed)) and board.drive(0, plug, full_speed)
   board.advance(20ms)
   expect board.millivolts(0) == 10_000
 }
@@ -66,8 +66,14 @@ fn is_stopped(supply: Milliwatts, act: concurrent fn(edit Board) -> Bool) -> Boo
   false
 }
 
-fn offer_full_speed(edit board: Board) -> Bool {
-  board.send(0, plug_of(board, 0), :offer(full_speed, 500ms))
+// These act on port 0.
+fn tell(edit board: Board, message: ToDevice) -> Bool { board.send(0, plug_of(board, 0), message) }
+fn drive(edit board: Board, level: Level) -> Bool { board.drive(0, plug_of(board, 0), level) }
+fn offer_full_speed(edit board: Board) -> Bool { tell(edit board, :offer(full_speed, 500ms)) }
+fn read(edit board: Board) -> Bool { board.read(0) is not none }
+
+fn go_to_full_speed(edit board: Board) -> Bool {
+  tell(edit board, :accept(full_speed)) and drive(edit board, full_speed)
 }
 
 test "the referee stops an offer that the supply can't cover" {
@@ -77,6 +83,72 @@ test "the referee stops an offer that the supply can't cover" {
 
 test "the referee stops a voltage that the device didn't request" {
   expect is_stopped(200_000, (edit board) => board.drive(0, plug_of(board, 0), full_speed))
+}
+
+test "the referee allows a request that a late poll finds, but not one that comes after that" {
+  is_too_late = each(false, true)
+  expect is_too_late == is_stopped(200_000, (edit board) => {
+    board.change_manner(0, :indecisive)
+    _ = offer_full_speed(edit board)
+    board.advance(500ms)
+    if is_too_late { _ = read(edit board) }
+    board.say(0, :request(full_speed, 5000))
+    read(edit board) and go_to_full_speed(edit board)
+  })
+}
+
+test "the referee stops a request that answered no offer" {
+  other_offer = each(none, Level { voltage: :v20, milliamps: 3000 })
+  expect is_stopped(200_000, (edit board) => {
+    board.change_manner(0, :indecisive)
+    if other_offer is some(level) { _ = tell(edit board, :offer(level, 500ms)) }
+    board.say(0, :request(full_speed, 5000))
+    read(edit board) and go_to_full_speed(edit board)
+  })
+}
+
+test "the referee stops a request for more than was offered" {
+  expect is_stopped(200_000, (edit board) => {
+    board.change_manner(0, :greedy)
+    offer_full_speed(edit board)
+      and read(edit board)
+      and tell(edit board, :accept(Level { voltage: :v20, milliamps: 5001 }))
+  })
+}
+
+test "the referee stops a request that was rejected, or that a new offer has replaced" {
+  message = each(ToDevice.reject, :offer(starting_level, 500ms))
+  expect is_stopped(200_000, (edit board) => {
+    offer_full_speed(edit board)
+      and read(edit board)
+      and tell(edit board, message)
+      and go_to_full_speed(edit board)
+  })
+}
+
+test "the referee stops a change that the device wasn't warned of" {
+  expect is_stopped(200_000, (edit board) => {
+    offer_full_speed(edit board) and read(edit board) and drive(edit board, full_speed)
+  })
+}
+
+test "the referee stops a return to a voltage after a step down to 5 V" {
+  has_stepped_down = each(false, true)
+  expect has_stepped_down == is_stopped(200_000, (edit board) => {
+    _ = offer_full_speed(edit board) and read(edit board) and go_to_full_speed(edit board)
+    if has_stepped_down { _ = drive(edit board, starting_level) }
+    drive(edit board, full_speed)
+  })
+}
+
+test "the referee stops more current than the device requested" {
+  expect is_stopped(200_000, (edit board) => {
+    board.change_manner(0, :modest)
+    offer_full_speed(edit board)
+      and read(edit board)
+      and tell(edit board, :accept(Level { voltage: :v20, milliamps: 2500 }))
+      and drive(edit board, Level { voltage: :v20, milliamps: 2501 })
+  })
 }
 
 test "the referee stops an offer from a port that wasn't discharged" {

@@ -145,12 +145,16 @@ pub fn PortState.pursue(edit self, target: Level, free: Milliwatts, now: Duratio
     @contract = starting_level
     @enter(:starting, now, timing)
   } else if @phase is :steady
+      and @silence_deadline is none
       and target != @contract
       and Int(target.cost()) - @link.promised <= free {
     // The device may stay where it is or take the offer, so both have to be covered.
     @link.promise(max(@link.promised, target.cost()))
     @device.shortfall = none
     @enter(:offering(target), now, timing)
+
+    // This can't wait for the next poll, whose reading might hold a request that answers nothing.
+    @send_command(now, timing)
   }
 }
 

@@ -53,13 +53,14 @@ test "attachment" {
 test "a request" {
   var desk = desk_with(Device { ..laptop, manner: :indecisive })
   _ = time_until(edit desk, is_offering)
-  expect time_until(edit desk, d => not is_offering(d)) == times.request + 1ms
+  expect time_until(edit desk, d => not is_offering(d)) == times.request
 }
 
 test "an offer that may not have arrived is still covered until its request is due" {
   var desk = desk_with(laptop)
-  _ = time_until(edit desk, is_offering)
+  _ = time_until(edit desk, d => d.status(0).level is not none)
   desk.board.set_defect(0, :deaf)
+  _ = time_until(edit desk, is_offering)
   expect time_until(edit desk, d => not is_offering(d)) == times.offer + times.request
 }
 
@@ -67,7 +68,7 @@ test "a voltage change, and the rest after it fails" {
   var desk = desk_with(laptop)
   desk.board.set_defect(0, :sags(5000))
   _ = time_until(edit desk, is_offering)
-  expect time_until(edit desk, d => d.board.output(0) != starting_level) == times.easing + 2ms
+  expect time_until(edit desk, d => d.board.output(0) != starting_level) == times.easing + 1ms
   expect desk.board.output(0) == level(:v20, 500)
   expect time_until(edit desk, d => not is_on(d)) == times.voltage_change
 

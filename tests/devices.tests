@@ -1,6 +1,6 @@
 // Devices that don't answer as they should.
-import ../controller { Controller }
-import ../power { starting_level }
+import ../controller { Controller, Reading }
+import ../power { Levels, starting_level }
 import ../simulator { Device, Manner }
 import ./desk { Desk, laptop, level, phone }
 
@@ -79,4 +79,34 @@ test "a request counts only if it's for some of the offer that's open" {
   desk.run(500ms)
   expect desk.board.output(0) == starting_level
   expect Controller.send.calls.count(call => call.args.message is :reject) == 2
+}
+
+test "a request that's made at any moment counts only if it's read after its offer was sent" {
+  var desk = Desk.new(60_000, [0])
+  desk.board.plug(0, Device { ..laptop, manner: :indecisive })
+  desk.run(each(20..36) * 5ms)
+  desk.board.say(0, :request(level(:v20, 3000), 3000))
+
+  var expected = starting_level
+  for _ in 0..60 {
+    was_offered = Controller.send.calls.any(call => call.args.message is :offer(_, _))
+    desk.run(5ms)
+    answer = Controller.read.calls.last()?.result
+    if was_offered and answer is some(some(Reading { message: some(:request(_, _)), .. })) {
+      expected = level(:v20, 3000)
+    }
+  }
+
+  expect desk.board.output(0) == expected
+}
+
+test "a device that has stepped down to 5 V can't go back up by repeating its old request" {
+  var desk = Desk.new(60_000, [0])
+  desk.board.plug(0, laptop)
+  desk.run(1s)
+  desk.board.change_levels(0, Levels {})
+  desk.run(1s)
+  desk.board.say(0, :request(level(:v20, 3000), 3000))
+  desk.run(1s)
+  expect desk.board.output(0) == starting_level
 }

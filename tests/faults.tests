@@ -1,4 +1,5 @@
 // Ports and controllers that are broken.
+import ../controller { Controller }
 import ../power { starting_level }
 import ../simulator { Defect }
 import ./desk { Desk, laptop, level, phone }
@@ -116,4 +117,14 @@ test "a negotiation recovers if its controller fails at any moment" {
   desk.board.set_defect(0, none)
   desk.run(13s, period: 25ms)
   expect desk.board.contract(0) == level(:v20, 5000)
+}
+
+test "no offer is made on a poll that got no reading" {
+  var desk = busy_desk()
+  desk.board.plug(1, phone)
+  desk.run(100ms)
+  desk.board.set_defect(0, :dead)
+  desk.run(40ms)
+  expect desk.status(1).reasons == [:waiting_for_power]
+  expect Controller.send.calls.count(call => call.args.message is :offer(_, _)) == 1
 }
