@@ -18,6 +18,7 @@
 - A device that requests less than it's offered keeps that, and the rest goes to other ports. It gets a new offer when its share changes or it lists its levels again.
 - A device that ignores an offer of more is asked for its levels every 10 s. Each answer brings the offer again, so lower priorities may be stepped down for a moment each time.
 - A request for no current, or for more than the offer, is rejected, and the offer stays open. A request for any other offer is ignored, and so is one that's read before its offer is sent.
+- An offer comes from the latest list that the driver has read. If a new list drops an offer that's open, it isn't repeated, but it can still be requested until it lapses, and ignoring it counts as ignoring any other offer.
 - A device with no level that fits is left on the starting level, or is offered it.
 - Of two levels that are equally powerful, the lower voltage is offered.
 - A powered port is always promised at least 2.5 W, even if its device takes less.

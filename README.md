@@ -57,7 +57,7 @@ For real hardware, provide the four operations of `Controller` in controller.ste
 
 Every device gets the starting level. The rest of the supply goes out in order of priority, with ties to the lower port number, and each device gets the most powerful of its levels that fits its port, its cable and what's left. A port that was cut off is discharged, rests for a second and starts again.
 
-A port's state is 144 bytes. In bench/main.stet, a poll took about 150 ns for 4 ports and 33 µs for 1,000, including the simulated controllers.
+A port's state is 160 bytes. In bench/main.stet, a poll took about 150 ns for 4 ports and 33 µs for 1,000, including the simulated controllers.
 
 ## What's proved
 These hold for any number of ports, any readings and messages, and any lost acknowledgments. They're about the commands that the driver sends, so they take it that readings are true and that an acknowledged command was carried out. Power is counted at the nominal voltage.

@@ -96,6 +96,12 @@ pub fn Levels.at(self, voltage: Voltage) -> Currents {
   }
 }
 
+// Whether the device can use this level.
+internal fn Levels.has(self, level: Level) -> Bool {
+  currents = @at(level.voltage)
+  currents.min <= level.milliamps <= currents.max
+}
+
 // What a port can give its device.
 pub data Limits {
   rating: Rating,

@@ -57,7 +57,7 @@ data Dialog {
 type Socket {
   device: Device? = none,
   next_device: Device? = none,
-  listed: List<Levels> = [],  // by the device that's plugged in
+  listed: Levels = Levels {},  // the latest that the driver has read from this plug
   defect: Defect? = none,
   insertions: u32 = 0,
   output: Level? = none,
@@ -97,7 +97,7 @@ pub fn Board.unplug(edit self, number: PortNumber) {
   if socket.device.take() is none { return }
   socket.switch_off()
   socket.end_dialog()
-  socket.listed.clear()
+  socket.listed = Levels {}
   socket.needs_discharge = true
 }
 
@@ -273,14 +273,12 @@ fn Dialog.allows(self, level: Level) -> Bool {
     and level.milliamps <= request.milliamps
 }
 
-fn Socket.say(edit self, message: FromDevice) {
-  if message is :levels(levels) { @listed.push_unique(levels) }
-  @inbox.push_back(message)
-}
+fn Socket.say(edit self, message: FromDevice) { @inbox.push_back(message) }
 
 // A message counts from when the driver reads it. An answer that's there when a late poll arrives
 // is in time.
 fn Socket.note_reading(edit self, message: FromDevice?, now: Duration) {
+  if message is some(:levels(levels)) { @listed = levels }
   offer = @dialog.unanswered else return
   if message is some(:request(level, milliamps))
       and level == offer.level
@@ -321,10 +319,8 @@ fn Socket.deliver(edit self, message: ToDevice, now: Duration) {
         panic("the cable can't carry {level}")
       }
 
-      is_listed = @listed.any(levels => {
-        levels.at(level.voltage).min <= level.milliamps <= levels.at(level.voltage).max
-      })
-
+      currents = @listed.at(level.voltage)
+      is_listed = currents.min <= level.milliamps <= currents.max
       if level != starting_level and not is_listed { panic("the device didn't list {level}") }
       @dialog.offer = Offer { level, lapses: now + time }
       if answer(device.manner, level, @dialog.contract) is some(milliamps) {

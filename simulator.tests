@@ -163,3 +163,12 @@ test "the referee stops an offer that the device didn't list" {
   level = Level { voltage: :v9, milliamps: 1000 }
   expect is_stopped(200_000, (edit board) => board.send(0, plug_of(board, 0), :offer(level, 1s)))
 }
+
+test "the referee stops an offer from an older list, once the driver has read the new one" {
+  is_read = each(false, true)
+  expect is_read == is_stopped(200_000, (edit board) => {
+    board.change_levels(0, Levels { v9: Currents { max: 3000 } })
+    if is_read { _ = read(edit board) }
+    offer_full_speed(edit board)
+  })
+}

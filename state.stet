@@ -58,6 +58,7 @@ pub type PortState {
   is_acknowledged: Bool = false,
   deadline: Duration = 0s,
   silence_deadline: Duration? = none,  // while the controller isn't answering
+  offer_lapses: Duration = 0s,         // counting from the latest attempt to send it
   has_been_discharged: Bool = false,
   pub readonly device: Device = Device {},
 
@@ -126,6 +127,8 @@ pub fn PortState.service(edit self, now: Duration, timing: Timing) {
     @device = Device {}
     @enter(:discharging, now, timing)
   } else if not @expects(reading.millivolts) {
+    // The device's levels are remembered through the restart, so they have to be its latest.
+    if reading.message is some(:levels(levels)) { @device.levels = levels }
     @fail_voltage(now, timing)
   } else {
     if reading.message is some(message) { @receive(message, now, timing) }
@@ -238,6 +241,12 @@ fn PortState.receive(edit self, message: FromDevice, now: Duration, timing: Timi
       @device.levels = levels
       @device.shortfall = none
       if @phase is :asking { @enter(:steady, now, timing) }
+
+      // An offer that's no longer listed isn't repeated. It may have arrived, so it stays open.
+      if @phase is :offering(offer) and offer != starting_level and not levels.has(offer) {
+        @is_acknowledged = true
+        @deadline = @offer_lapses
+      }
     }
     :request(offer, milliamps) => {
       // Anything else is a repeat, or answers an offer that has lapsed.
@@ -265,6 +274,7 @@ fn PortState.send_command(edit self, now: Duration, timing: Timing) {
   claim @is_valid() and @link.promised == old @link.promised
 
   if @is_acknowledged { return }
+  if @phase is :offering(_) { @offer_lapses = now + timing.request }
 
   @is_acknowledged = match @phase {
     :discharging | :stuck => @link.discharge()

@@ -1,7 +1,7 @@
 // Devices that don't answer as they should.
 import ../controller { Controller, Reading }
 import ../power { Levels, starting_level }
-import ../simulator { Device, Manner }
+import ../simulator { Defect, Device, Manner }
 import ./desk { Desk, laptop, level, phone }
 
 // A 100 W dock, with a laptop on port 0 and a phone of lower priority on port 1.
@@ -60,6 +60,21 @@ test "listing its levels again and again doesn't let a device keep its power" {
   }
 
   expect desk.board.output(1) == level(:v9, 3000)
+}
+
+test "changing its levels on every poll doesn't let a device keep its power" {
+  var desk = Desk.new(100_000, [1, 2])
+  desk.board.plug(0, laptop)
+  desk.run(1s)
+  desk.board.change_manner(0, :indecisive)
+  desk.board.set_defect(0, each(none, Defect.loses_acknowledgments))
+  desk.board.plug(1, phone)
+  for poll in 0..130 {
+    desk.board.change_levels(0, if poll % 2 == 0 { phone.levels } else { laptop.levels })
+    desk.run(5ms)
+  }
+
+  expect desk.board.output(0) is none
 }
 
 test "a request counts only if it's for some of the offer that's open" {

@@ -1,7 +1,7 @@
 // Ports and controllers that are broken.
 import ../controller { Controller }
-import ../power { starting_level }
-import ../simulator { Defect }
+import ../power { Currents, Levels, starting_level }
+import ../simulator { Defect, Device }
 import ./desk { Desk, laptop, level, phone }
 
 // A 100 W dock on which a laptop has all the power, on port 0. Port 1 has the higher priority.
@@ -10,6 +10,10 @@ fn busy_desk() -> Desk {
   desk.board.plug(0, laptop)
   desk.run(1s)
   desk
+}
+
+fn offers_sent() -> Int {
+  Controller.send.calls.count(call => call.args.message is :offer(_, _))
 }
 
 test "a voltage that can't be reached is given up until the device is plugged in again" {
@@ -126,5 +130,41 @@ test "no offer is made on a poll that got no reading" {
   desk.board.set_defect(0, :dead)
   desk.run(40ms)
   expect desk.status(1).reasons == [:waiting_for_power]
-  expect Controller.send.calls.count(call => call.args.message is :offer(_, _)) == 1
+  expect offers_sent() == 1
+}
+
+// A desk whose laptop has just heard an offer of 100 W. The controller didn't say that it was sent.
+fn desk_with_unacknowledged_offer() -> Desk {
+  var desk = Desk.new(100_000, [0])
+  desk.board.plug(0, Device { ..laptop, manner: :indecisive })
+  while desk.status(0).level is none { desk.run(5ms) }
+  desk.board.set_defect(0, :loses_acknowledgments)
+  desk.run(5ms)
+  expect offers_sent() == 1 and desk.dock.promised() == 100_000
+  desk
+}
+
+test "an offer is repeated if the device's new list still has it" {
+  var desk = desk_with_unacknowledged_offer()
+  desk.board.change_levels(0, Levels { v20: Currents { min: 5000, max: 5000 } })
+  desk.run(5ms)
+  expect offers_sent() == 2
+}
+
+test "an offer that's no longer listed isn't repeated, but is covered until it lapses" {
+  var desk = desk_with_unacknowledged_offer()
+  desk.board.change_levels(0, phone.levels)
+  desk.run(495ms)
+  expect offers_sent() == 1 and desk.dock.promised() == 100_000
+  desk.run(5ms)
+  expect offers_sent() == 2 and desk.dock.promised() == 27_000
+}
+
+test "a list that's read along with a bad voltage replaces the old one" {
+  var desk = busy_desk()
+  desk.board.change_levels(0, phone.levels)
+  desk.board.change_manner(0, :silent)
+  desk.board.set_defect(0, :sags(16_000))
+  desk.run(3s)
+  expect desk.status(0).wanted == level(:v9, 3000)
 }

@@ -92,3 +92,12 @@ test "the largest supply, ratings and levels are negotiated in full" {
   desk.run(1s)
   expect "{desk.status(0)}" == "port 0: 3145.68 W (48 V at 65535 mA)"
 }
+
+test "a device may change its levels at any moment" {
+  var desk = Desk.new(100_000, [0])
+  desk.board.plug(0, laptop)
+  desk.run(each(20..52) * 5ms)
+  desk.board.change_levels(0, phone.levels)
+  desk.run(1s)
+  expect desk.board.contract(0) == level(:v9, 3000)
+}
