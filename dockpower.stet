@@ -55,6 +55,10 @@ pub fn Dock.poll(edit self, now: Duration) uses Controller {
   // No command can get around the rules in link.stet.
   claim never uses Controller except [Link.read, Link.discharge, Link.drive, Link.send]
 
+  // Those rules are told the true time.
+  claim before Link.read(_, time) { time == now }
+  claim before Link.send(_, _, time) { time == now }
+
   for edit port in @ports { port.service(now, @timing) }
   sharing.divide(edit @ports, @supply, now, @timing)
 }

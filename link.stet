@@ -19,6 +19,17 @@ pub spec data Evidence {
   peak_volts: Int = 0,  // the highest voltage that the output may be at
   peak_power: Int = 0,  // the most milliwatts that it may be able to deliver
   granted: Int = 0,     // the most milliwatts that the device may think it has been given
+
+  // The offer that the device may still request. It's open until the device has been told that its
+  // request is accepted, its power has been cut, or there's a reading after its time is up.
+  offer: Level? = none,
+  offer_lapses: Duration = 0s,  // each repeat starts its time again
+}
+
+// The most milliwatts that the port may be supplying, or may be called on to supply.
+pub spec fn Evidence.liability(self) -> Int {
+  offered = if @offer is some(level) { level.milliwatts() } else { 0 }
+  max(max(@peak_power, @granted), offered)
 }
 
 // Commands go to the plug that the latest reading showed.
@@ -29,24 +40,25 @@ pub type Link {
   pub readonly promised: Milliwatts = 0,
   pub readonly evidence: ProofOnly<Evidence> = proof_only(Evidence {}),
 }
-  // The promise covers all that the output can deliver, and all that the device has been given.
-  claim @evidence.peak_power <= @promised and @evidence.granted <= @promised
+  // The promise covers all that the output can deliver, and all that the device has been given or
+  // may still request.
+  claim @evidence.liability() <= @promised
 
 pub fn Link.new(number: PortNumber, rating: Rating) -> Link { Link { number, rating } }
 
 pub fn Link.promise(edit self, power: Milliwatts) {
-  proved require @evidence.peak_power <= power and @evidence.granted <= power
+  proved require @evidence.liability() <= power
 
   @promised = power
 }
 
-pub fn Link.read(edit self) -> Reading? {
+pub fn Link.read(edit self, now: Duration) -> Reading? {
   claim Controller.read.calls.size == 1
     and last Controller.read(@number) returned answer
     and answer == result
 
   reading = try Controller.read(@number)
-  @evidence = proof_only(@evidence.after_reading(reading, reading.plug != @plug))
+  @evidence = proof_only(@evidence.after_reading(reading, reading.plug != @plug, now))
   @plug = reading.plug
   reading
 }
@@ -83,7 +95,7 @@ pub fn Link.drive(edit self, level: Level) -> Bool {
   is_acknowledged
 }
 
-pub fn Link.send(edit self, message: ToDevice) -> Bool {
+pub fn Link.send(edit self, message: ToDevice, now: Duration) -> Bool {
   // A port that has been unplugged says nothing until it has been discharged.
   proved require @evidence.was_discharged
 
@@ -91,6 +103,9 @@ pub fn Link.send(edit self, message: ToDevice) -> Bool {
   proved require if message is :offer(level, _) | :accept(level) | :ready(level) {
     level.milliwatts() <= @promised and @can_carry(level)
   }
+
+  // Only one offer is open at a time.
+  proved require if message is :offer(level, _) and @evidence.offer is some(open) { level == open }
 
   claim before Controller.send(number, plug, sent) {
     number == old @number and plug == old @plug and sent == message
@@ -100,7 +115,7 @@ pub fn Link.send(edit self, message: ToDevice) -> Bool {
 
   plug = @plug else return false
   is_acknowledged = Controller.send(@number, plug, message)
-  @evidence = proof_only(@evidence.after_message(message, is_acknowledged))
+  @evidence = proof_only(@evidence.after_message(message, is_acknowledged, now))
   is_acknowledged
 }
 
@@ -118,9 +133,14 @@ pub spec fn Evidence.has_request_for(self, level: Level) -> Bool {
   }
 }
 
-spec fn Evidence.after_reading(self, reading: Reading, has_plug_changed: Bool) -> Evidence {
+spec fn Evidence.after_reading(
+  self,
+  reading: Reading,
+  has_plug_changed: Bool,
+  now: Duration,
+) -> Evidence {
   if has_plug_changed {
-    return Evidence { peak_volts: @peak_volts, peak_power: @peak_power, granted: @granted }
+    return Evidence { ..self, requests: [], is_off: false, was_discharged: false, setting: none }
   }
 
   if @is_off and reading.millivolts <= 800 {
@@ -132,18 +152,21 @@ spec fn Evidence.after_reading(self, reading: Reading, has_plug_changed: Bool) -
     else => @requests
   }
 
+  offer = if now < @offer_lapses { @offer } else { none }
+
   // An output that's no more than 5% above its setting has finished falling.
   if @setting is some(level) and reading.millivolts <= level.voltage.volts * 1050 {
     peak_volts = min(@peak_volts, level.voltage.volts)
     return Evidence {
       ..self,
       requests,
+      offer,
       peak_volts,
       peak_power: min(@peak_power, level.milliwatts()),
     }
   }
 
-  Evidence { ..self, requests }
+  Evidence { ..self, requests, offer }
 }
 
 spec fn Evidence.after_drive(self, level: Level, is_acknowledged: Bool) -> Evidence {
@@ -157,13 +180,21 @@ spec fn Evidence.after_drive(self, level: Level, is_acknowledged: Bool) -> Evide
   }
 }
 
-spec fn Evidence.after_message(self, message: ToDevice, is_acknowledged: Bool) -> Evidence {
+spec fn Evidence.after_message(
+  self,
+  message: ToDevice,
+  is_acknowledged: Bool,
+  now: Duration,
+) -> Evidence {
   match message {
     :ready(level) if is_acknowledged => Evidence { ..self, granted: level.milliwatts() }
-    :accept(level) | :ready(level) => Evidence {
+    :ready(level) => Evidence { ..self, granted: max(@granted, level.milliwatts()) }
+    :accept(level) => Evidence {
       ..self,
       granted: max(@granted, level.milliwatts()),
+      offer: if is_acknowledged { none } else { @offer },
     }
-    :ask_levels | :offer(_, _) | :reject => self
+    :offer(level, time) => Evidence { ..self, offer: level, offer_lapses: now + time }
+    :ask_levels | :reject => self
   }
 }

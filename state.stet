@@ -117,7 +117,7 @@ pub fn PortState.service(edit self, now: Duration, timing: Timing) {
 
   if @phase is :unknown { @enter(:discharging, now, timing) }
   previous_plug = @link.plug
-  reading = @link.read() else {
+  reading = @link.read(now) else {
     @miss_reading(now, timing)
     return
   }
@@ -142,6 +142,7 @@ pub fn PortState.service(edit self, now: Duration, timing: Timing) {
 pub fn PortState.pursue(edit self, target: Level, free: Milliwatts, now: Duration, timing: Timing) {
   proved require @is_valid() and @link.can_carry(target)
   claim @is_valid() and 0 <= @link.promised - old @link.promised <= free
+  claim before Link.send(_, _, time) { time == now }
 
   if @phase is :waiting and free >= starting_power {
     @link.promise(starting_power)
@@ -169,7 +170,7 @@ fn PortState.enter(edit self, phase: Phase, now: Duration, timing: Timing) {
 
 // Ends a negotiation, and gives back any power that the contract doesn't need.
 fn PortState.settle(edit self, contract: Level, now: Duration, timing: Timing) {
-  proved require @is_within(contract)
+  proved require @is_within(contract) and @link.evidence.offer is none
 
   @contract = contract
   @link.promise(contract.cost())
@@ -257,7 +258,7 @@ fn PortState.receive(edit self, message: FromDevice, now: Duration, timing: Timi
         if level != offer { @device.shortfall = :took_less(offer, level) }
         @enter(:accepting(level), now, timing)
       } else {
-        _ = @link.send(:reject)  // It's only a courtesy, since the offer lapses anyway.
+        _ = @link.send(:reject, now)  // It's only a courtesy, since the offer lapses anyway.
       }
     }
   }
@@ -279,12 +280,12 @@ fn PortState.send_command(edit self, now: Duration, timing: Timing) {
   @is_acknowledged = match @phase {
     :discharging | :stuck => @link.discharge()
     :starting => @link.drive(starting_level)
-    :asking => @link.send(:ask_levels)
-    :offering(level) => @link.send(:offer(level, timing.request))
-    :accepting(level) => @link.send(:accept(level))
+    :asking => @link.send(:ask_levels, now)
+    :offering(level) => @link.send(:offer(level, timing.request), now)
+    :accepting(level) => @link.send(:accept(level), now)
     :changing(level) => @link.drive(bridge(@contract, level))
     :opening(level) => @link.drive(level)
-    :confirming(level) => @link.send(:ready(level))
+    :confirming(level) => @link.send(:ready(level), now)
     :unknown | :off | :waiting | :steady => true
   }
 
@@ -318,7 +319,7 @@ fn PortState.wait(self, timing: Timing) -> Duration {
 // Moves on if what this phase waits for has happened, or if it's too late. The reading comes first,
 // so that a device isn't blamed for a poll that was late.
 fn PortState.follow(edit self, reading: Reading, now: Duration, timing: Timing) {
-  proved require @is_valid() and @is_acknowledged and @has_just_read(reading.millivolts)
+  proved require @is_valid() and @is_acknowledged and @has_just_read(reading, now)
   claim @is_valid() and @link.promised <= old @link.promised
 
   is_late = now >= @deadline
@@ -362,7 +363,7 @@ fn PortState.follow(edit self, reading: Reading, now: Duration, timing: Timing) 
 
 // Ends an offer that got no request. A device may ignore an offer of more, but not one of less.
 fn PortState.lapse(edit self, offer: Level, now: Duration, timing: Timing) {
-  proved require @is_within(@contract)
+  proved require @is_within(@contract) and @link.evidence.offer is none
 
   if offer.cost() < @contract.cost() {
     @restart(:kept_power, now, timing)

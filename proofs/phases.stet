@@ -6,22 +6,39 @@ pub spec fn PortState.is_valid(self) -> Bool {
   evidence = @link.evidence
   promised = @link.promised
   is_untouched = promised == 0 and @phase is :unknown | :discharging | :stuck
-  (@has_been_discharged or is_untouched) and @has_fair_shortfall() and match @phase {
-    :unknown => true
-    :discharging | :stuck => if @is_acknowledged { evidence.is_off }
-    :off | :waiting => evidence.was_discharged and evidence.peak_volts == 0 and promised == 0
-    :starting =>
-      @contract == starting_level and @is_within(@contract) and promised == starting_power
-    :asking | :steady => @is_within(@contract) and promised == @contract.cost()
-    :offering(level) => @is_within(@contract) and @covers(level)
-    :accepting(level) => @has_output_within(@contract) and @is_agreed(level)
-    :changing(level) => @is_agreed(level)
-      and evidence.peak_volts <= max(@contract.voltage.volts, level.voltage.volts)
-      and if @is_acknowledged { evidence.setting == bridge(@contract, level) }
-    :opening(level) => @is_agreed(level) and @has_output_within(level)
-    :confirming(level) => @is_agreed(level)
-      and @has_output_within(level)
-      and if @is_acknowledged { @is_within(level) }
+  (@has_been_discharged or is_untouched)
+    and (@link.plug is not none or @phase is :unknown | :discharging | :stuck | :off)
+    and @has_fair_shortfall()
+    and @knows_offer()
+    and match @phase {
+      :unknown => true
+      :discharging | :stuck => if @is_acknowledged { evidence.is_off }
+      :off | :waiting => evidence.was_discharged and evidence.peak_volts == 0 and promised == 0
+      :starting =>
+        @contract == starting_level and @is_within(@contract) and promised == starting_power
+      :asking | :steady => @is_within(@contract) and promised == @contract.cost()
+      :offering(level) => @is_within(@contract) and @covers(level)
+      :accepting(level) => @has_output_within(@contract) and @is_agreed(level)
+      :changing(level) => @is_agreed(level)
+        and evidence.peak_volts <= max(@contract.voltage.volts, level.voltage.volts)
+        and if @is_acknowledged { evidence.setting == bridge(@contract, level) }
+      :opening(level) => @is_agreed(level) and @has_output_within(level)
+      :confirming(level) => @is_agreed(level)
+        and @has_output_within(level)
+        and if @is_acknowledged { @is_within(level) }
+    }
+}
+
+// An offer is only open in the phases that keep power for it.
+spec fn PortState.knows_offer(self) -> Bool {
+  some(offer) = @link.evidence.offer else return true
+  match @phase {
+    :unknown | :discharging | :stuck => true
+    :offering(level) => level == offer
+      and @offer_lapses == @link.evidence.offer_lapses
+      and if @is_acknowledged { @deadline == @offer_lapses }
+    :accepting(_) => not @is_acknowledged
+    else => false
   }
 }
 
@@ -56,16 +73,18 @@ spec fn PortState.has_fair_shortfall(self) -> Bool {
   }
 }
 
-// What the evidence shows just after a reading of this voltage.
-spec fn PortState.has_just_read(self, millivolts: u16) -> Bool {
+// What the evidence shows just after a reading.
+spec fn PortState.has_just_read(self, reading: Reading, now: Duration) -> Bool {
   evidence = @link.evidence
   is_drained = evidence.was_discharged
     and evidence.peak_volts == 0
-    and evidence.peak_power == 0
-    and evidence.granted == 0
+    and evidence.liability() == 0
+    and evidence.offer is none
 
-  (if evidence.is_off and millivolts <= discharged_millivolts { is_drained })
-    and if evidence.setting is some(level) and level.voltage.is_reached(millivolts) {
+  reading.plug == @link.plug
+    and (if evidence.is_off and reading.millivolts <= discharged_millivolts { is_drained })
+    and (if now >= evidence.offer_lapses { evidence.offer is none })
+    and if evidence.setting is some(level) and level.voltage.is_reached(reading.millivolts) {
       @has_output_within(level)
     }
 }

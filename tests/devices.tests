@@ -125,3 +125,16 @@ test "a device that has stepped down to 5 V can't go back up by repeating its ol
   desk.run(1s)
   expect desk.board.output(0) == starting_level
 }
+
+test "an offer's power goes to nobody else while the device may still request it" {
+  var desk = Desk.new(60_000, [1, 2])
+  desk.board.plug(0, Device { ..laptop, manner: :indecisive })
+  while desk.dock.promised() < 60_000 { desk.run(5ms) }
+  desk.board.plug(1, phone)
+  desk.run(495ms)
+  expect desk.dock.promised() == 60_000 and desk.board.output(1) is none
+
+  desk.board.say(0, :request(level(:v20, 3000), 3000))
+  desk.run(100ms)
+  expect desk.board.output(0) == level(:v20, 3000) and desk.board.output(1) is none
+}
