@@ -64,7 +64,7 @@ These hold for any number of ports, any readings and messages, and any lost ackn
 
 - After every poll, the ports' promises total no more than the supply (dockpower.stet).
 - A port's promise covers each offer for as long as the device may request it, each level that the device was granted, and all that its output could deliver, even while a voltage is still falling (link.stet, as are the next three).
-- An output is set beyond the starting level only to a voltage that the present plug has requested, and to no more current than it requested.
+- An output is set beyond the starting level only when the present plug has requested that voltage, and at least that current, in answer to the offer that was open, and has been told that it's accepted. A request is good for one change, and for none after a rejection, a new offer, a step down or a discharge.
 - Once a reading shows that the plug has changed, the port isn't switched on and sends nothing until it has been switched off and measured at 0.8 V or less.
 - No offer is more than the port or the cable is rated for.
 - For a given budget, the level that's chosen is the most powerful one that the device listed and the limits allow (power.stet).

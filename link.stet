@@ -1,16 +1,20 @@
 // The connection to one port's controller. Every call of `Controller` goes through here, so this is
 // where the rules about commands are stated.
-import ./controller { Controller, Plug, PortNumber, Reading, ToDevice }
+import ./controller { Controller, FromDevice, Plug, PortNumber, Reading, ToDevice }
 import ./power { Level, Milliwatts, Rating, starting_level }
 
 // A socket counts as discharged at or below this.
 pub const discharged_millivolts = 800
 
+// The device's answer to its latest offer. It's good for one change of level, and goes back to
+// `nothing` once that's confirmed, or on a rejection, a new offer, a step down or a discharge.
+pub type Answer = nothing | requested(Level) | accepted(Level)
+
 // What the calls so far show about a port. It's only for proofs, so it takes no memory. A command
 // that wasn't acknowledged is taken to have done whatever would be worse.
 pub spec data Evidence {
   // These start again whenever a reading shows that the plug has changed.
-  requests: List<Level> = [],  // the levels that this plug has asked for
+  answer: Answer = :nothing,
   is_off: Bool = false,  // `discharge` was acknowledged, and there's been no `drive` since
   was_discharged: Bool = false,  // a reading was low while it was off
   setting: Level? = none,  // the latest command to the output, if it was an acknowledged `drive`
@@ -67,9 +71,7 @@ pub fn Link.discharge(edit self) -> Bool {
   claim Controller.discharge(@number) returned result
 
   is_acknowledged = Controller.discharge(@number)
-  @evidence =
-    proof_only(Evidence { ..@evidence, is_off: @evidence.is_off or is_acknowledged, setting: none })
-
+  @evidence = proof_only(@evidence.after_discharge(is_acknowledged))
   is_acknowledged
 }
 
@@ -77,8 +79,8 @@ pub fn Link.drive(edit self, level: Level) -> Bool {
   // A port that has been unplugged stays off until it has been discharged.
   proved require @evidence.was_discharged
 
-  // It goes beyond the starting level only as far as this very plug has asked.
-  proved require level == starting_level or @evidence.has_request_for(level)
+  // It goes beyond the starting level only as far as this very plug has just agreed.
+  proved require level == starting_level or @evidence.has_agreed_to(level)
 
   // The promise covers the new current even at the old voltage, which takes time to fall.
   proved require max(@evidence.peak_volts, level.voltage.volts) * level.milliamps <= @promised
@@ -107,6 +109,12 @@ pub fn Link.send(edit self, message: ToDevice, now: Duration) -> Bool {
   // Only one offer is open at a time.
   proved require if message is :offer(level, _) and @evidence.offer is some(open) { level == open }
 
+  // A device is granted exactly what it requested, and may draw it only once the output is set so.
+  proved require if message is :accept(level) { @evidence.answer == :requested(level) }
+  proved require if message is :ready(level) {
+    @evidence.answer == :accepted(level) and @evidence.setting == level
+  }
+
   claim before Controller.send(number, plug, sent) {
     number == old @number and plug == old @plug and sent == message
   }
@@ -127,10 +135,10 @@ pub spec fn Link.can_carry(self, level: Level) -> Bool {
     }
 }
 
-pub spec fn Evidence.has_request_for(self, level: Level) -> Bool {
-  any request in @requests {
-    request.voltage == level.voltage and request.milliamps >= level.milliamps
-  }
+pub spec fn Evidence.has_agreed_to(self, level: Level) -> Bool {
+  @answer is :accepted(request)
+    and request.voltage == level.voltage
+    and request.milliamps >= level.milliamps
 }
 
 spec fn Evidence.after_reading(
@@ -140,18 +148,21 @@ spec fn Evidence.after_reading(
   now: Duration,
 ) -> Evidence {
   if has_plug_changed {
-    return Evidence { ..self, requests: [], is_off: false, was_discharged: false, setting: none }
+    return Evidence {
+      ..self,
+      answer: :nothing,
+      is_off: false,
+      was_discharged: false,
+      setting: none,
+    }
   }
 
   if @is_off and reading.millivolts <= 800 {
     return Evidence { is_off: true, was_discharged: true }
   }
 
-  requests = match reading.message {
-    some(:request(offer, milliamps)) => @requests + [Level { voltage: offer.voltage, milliamps }]
-    else => @requests
-  }
-
+  // An answer that's there when a late poll arrives still counts.
+  answer = @answer_with(reading.message)
   offer = if now < @offer_lapses { @offer } else { none }
 
   // An output that's no more than 5% above its setting has finished falling.
@@ -159,20 +170,32 @@ spec fn Evidence.after_reading(
     peak_volts = min(@peak_volts, level.voltage.volts)
     return Evidence {
       ..self,
-      requests,
+      answer,
       offer,
       peak_volts,
       peak_power: min(@peak_power, level.milliwatts()),
     }
   }
 
-  Evidence { ..self, requests, offer }
+  Evidence { ..self, answer, offer }
+}
+
+// Only the first request for some or all of the open offer is an answer.
+spec fn Evidence.answer_with(self, message: FromDevice?) -> Answer {
+  some(:request(offer, milliamps)) = message else return @answer
+  is_answer = @answer is :nothing and @offer == offer and 0 < milliamps <= offer.milliamps
+  if is_answer { :requested(Level { voltage: offer.voltage, milliamps }) } else { @answer }
+}
+
+spec fn Evidence.after_discharge(self, is_acknowledged: Bool) -> Evidence {
+  Evidence { ..self, answer: :nothing, is_off: @is_off or is_acknowledged, setting: none }
 }
 
 spec fn Evidence.after_drive(self, level: Level, is_acknowledged: Bool) -> Evidence {
   peak_volts = max(@peak_volts, level.voltage.volts)
   Evidence {
     ..self,
+    answer: if @has_agreed_to(level) { @answer } else { :nothing },
     is_off: false,
     setting: if is_acknowledged { level } else { none },
     peak_volts,
@@ -187,14 +210,28 @@ spec fn Evidence.after_message(
   now: Duration,
 ) -> Evidence {
   match message {
-    :ready(level) if is_acknowledged => Evidence { ..self, granted: level.milliwatts() }
-    :ready(level) => Evidence { ..self, granted: max(@granted, level.milliwatts()) }
-    :accept(level) => Evidence {
+    :ask_levels => self
+    :offer(level, time) => Evidence {
+      ..self,
+      answer: :nothing,
+      offer: level,
+      offer_lapses: now + time,
+    }
+    :reject => Evidence { ..self, answer: :nothing }
+    :accept(level) if is_acknowledged => Evidence {
+      ..self,
+      answer: :accepted(level),
+      offer: none,
+      granted: max(@granted, level.milliwatts()),
+    }
+    :ready(level) if is_acknowledged => Evidence {
+      ..self,
+      answer: :nothing,
+      granted: level.milliwatts(),
+    }
+    :accept(level) | :ready(level) => Evidence {
       ..self,
       granted: max(@granted, level.milliwatts()),
-      offer: if is_acknowledged { none } else { @offer },
     }
-    :offer(level, time) => Evidence { ..self, offer: level, offer_lapses: now + time }
-    :ask_levels | :reject => self
   }
 }

@@ -5,7 +5,7 @@
 part proofs/phases
 
 import ./controller { FromDevice, PortNumber, Reading }
-import ./link { Link, discharged_millivolts }
+import ./link { Answer, Link, discharged_millivolts }
 import ./power { Level, Levels, Limits, Milliwatts, Rating, starting_level, starting_power }
 import ./timing { Timing }
 
@@ -114,6 +114,8 @@ pub fn PortState.best_offer(self) -> Level {
 pub fn PortState.service(edit self, now: Duration, timing: Timing) {
   proved require @is_valid()
   claim @is_valid() and @link.promised <= old @link.promised
+  claim before Link.read(_, time) { time == now }
+  claim before Link.send(_, _, time) { time == now }
 
   if @phase is :unknown { @enter(:discharging, now, timing) }
   previous_plug = @link.plug
@@ -235,7 +237,7 @@ fn PortState.fail_voltage(edit self, now: Duration, timing: Timing) {
 }
 
 fn PortState.receive(edit self, message: FromDevice, now: Duration, timing: Timing) {
-  proved require @is_valid()
+  proved require if @phase is :offering(_) { @link.evidence.was_discharged }
 
   match message {
     :levels(levels) => {
@@ -271,8 +273,9 @@ fn bridge(from: Level, to: Level) -> Level {
 }
 
 fn PortState.send_command(edit self, now: Duration, timing: Timing) {
-  proved require @is_valid()
+  proved require @is_consistent() and if @is_acknowledged { @is_offer_open() }
   claim @is_valid() and @link.promised == old @link.promised
+  claim before Link.send(_, _, time) { time == now }
 
   if @is_acknowledged { return }
   if @phase is :offering(_) { @offer_lapses = now + timing.request }
@@ -319,7 +322,8 @@ fn PortState.wait(self, timing: Timing) -> Duration {
 // Moves on if what this phase waits for has happened, or if it's too late. The reading comes first,
 // so that a device isn't blamed for a poll that was late.
 fn PortState.follow(edit self, reading: Reading, now: Duration, timing: Timing) {
-  proved require @is_valid() and @is_acknowledged and @has_just_read(reading, now)
+  proved require @is_consistent() and @is_acknowledged and @has_just_read(reading, now)
+  proved require if now < @deadline { @is_offer_open() }
   claim @is_valid() and @link.promised <= old @link.promised
 
   is_late = now >= @deadline

@@ -1,8 +1,16 @@
 // The facts that the proofs carry from one poll to the next.
 part of state
 
+// What's true of a port between polls.
+pub spec fn PortState.is_valid(self) -> Bool { @is_consistent() and @is_offer_open() }
+
+// A reading can close an offer, and then the same poll either repeats it or leaves this phase.
+spec fn PortState.is_offer_open(self) -> Bool {
+  if @phase is :offering(_) { @link.evidence.offer is not none }
+}
+
 // What each phase knows, which is enough to show that its command keeps to the rules in link.stet.
-pub spec fn PortState.is_valid(self) -> Bool {
+spec fn PortState.is_consistent(self) -> Bool {
   evidence = @link.evidence
   promised = @link.promised
   is_untouched = promised == 0 and @phase is :unknown | :discharging | :stuck
@@ -13,19 +21,28 @@ pub spec fn PortState.is_valid(self) -> Bool {
     and match @phase {
       :unknown => true
       :discharging | :stuck => if @is_acknowledged { evidence.is_off }
-      :off | :waiting => evidence.was_discharged and evidence.peak_volts == 0 and promised == 0
+      :off | :waiting => @is_drained() and promised == 0
       :starting =>
         @contract == starting_level and @is_within(@contract) and promised == starting_power
       :asking | :steady => @is_within(@contract) and promised == @contract.cost()
       :offering(level) => @is_within(@contract) and @covers(level)
-      :accepting(level) => @has_output_within(@contract) and @is_agreed(level)
+      :accepting(level) => @has_output_within(@contract)
+        and @covers(level)
+        and evidence.answer
+          == if @is_acknowledged { Answer.accepted(level) } else { :requested(level) }
       :changing(level) => @is_agreed(level)
         and evidence.peak_volts <= max(@contract.voltage.volts, level.voltage.volts)
         and if @is_acknowledged { evidence.setting == bridge(@contract, level) }
-      :opening(level) => @is_agreed(level) and @has_output_within(level)
-      :confirming(level) => @is_agreed(level)
+      :opening(level) => @is_agreed(level)
         and @has_output_within(level)
-        and if @is_acknowledged { @is_within(level) }
+        and if @is_acknowledged { evidence.setting == level }
+      :confirming(level) => @has_output_within(level)
+        and @covers(level)
+        and if @is_acknowledged {
+          @is_within(level)
+        } else {
+          @is_agreed(level) and evidence.setting == level
+        }
     }
 }
 
@@ -42,17 +59,27 @@ spec fn PortState.knows_offer(self) -> Bool {
   }
 }
 
+spec fn PortState.is_drained(self) -> Bool {
+  evidence = @link.evidence
+  evidence.was_discharged
+    and evidence.peak_volts == 0
+    and evidence.liability() == 0
+    and evidence.offer is none
+    and evidence.answer is :nothing
+}
+
 spec fn PortState.has_output_within(self, level: Level) -> Bool {
   @link.evidence.peak_volts <= level.voltage.volts
     and @link.evidence.peak_power <= level.milliwatts()
 }
 
-// Neither the output nor the device is beyond this level.
+// Neither the output nor the device is beyond this level, and no other level has been requested.
 spec fn PortState.is_within(self, level: Level) -> Bool {
   @link.evidence.was_discharged
     and @link.can_carry(level)
     and @has_output_within(level)
     and @link.evidence.granted <= level.milliwatts()
+    and @link.evidence.answer is :nothing
 }
 
 // The port is able to stay on its contract or to move to this level.
@@ -63,7 +90,7 @@ spec fn PortState.covers(self, level: Level) -> Bool {
 }
 
 spec fn PortState.is_agreed(self, level: Level) -> Bool {
-  @covers(level) and @link.evidence.requests.has(level)
+  @covers(level) and @link.evidence.answer == :accepted(level)
 }
 
 // What a device was left with is no more than it was offered.
@@ -76,13 +103,8 @@ spec fn PortState.has_fair_shortfall(self) -> Bool {
 // What the evidence shows just after a reading.
 spec fn PortState.has_just_read(self, reading: Reading, now: Duration) -> Bool {
   evidence = @link.evidence
-  is_drained = evidence.was_discharged
-    and evidence.peak_volts == 0
-    and evidence.liability() == 0
-    and evidence.offer is none
-
   reading.plug == @link.plug
-    and (if evidence.is_off and reading.millivolts <= discharged_millivolts { is_drained })
+    and (if evidence.is_off and reading.millivolts <= discharged_millivolts { @is_drained() })
     and (if now >= evidence.offer_lapses { evidence.offer is none })
     and if evidence.setting is some(level) and level.voltage.is_reached(reading.millivolts) {
       @has_output_within(level)
