@@ -66,7 +66,7 @@ These hold for any number of ports, any readings and messages, and any lost ackn
 - A port's promise covers each offer for as long as the device may request it, each level that the device was granted, and all that its output could deliver, even while a voltage is still falling (link.stet, as are the next three).
 - An output is set beyond the starting level only when the present plug has requested that voltage, and at least that current, in answer to the offer that was open, and has been told that it's accepted. A request is good for one change, and for none after a rejection, a new offer, a step down or a discharge.
 - Once a reading shows that the plug has changed, the port isn't switched on and sends nothing until it has been switched off and measured at 0.8 V or less.
-- No offer is more than the port or the cable is rated for.
+- No offer is more than the port or the cable is rated for. Each is either the starting level, or is on the latest list that the driver has read from the present plug.
 - For a given budget, the level that's chosen is the most powerful one that the device listed and the limits allow (power.stet).
 - The status of a device that has no power, or less than its best level, has at least one reason (status.stet).
 - A poll ends, and doesn't panic or allocate, as long as the controller doesn't (proved.stet).

@@ -1,7 +1,7 @@
 // The connection to one port's controller. Every call of `Controller` goes through here, so this is
 // where the rules about commands are stated.
 import ./controller { Controller, FromDevice, Plug, PortNumber, Reading, ToDevice }
-import ./power { Level, Milliwatts, Rating, starting_level }
+import ./power { Level, Levels, Milliwatts, Rating, starting_level }
 
 // A socket counts as discharged at or below this.
 pub const discharged_millivolts = 800
@@ -14,6 +14,7 @@ pub type Answer = nothing | requested(Level) | accepted(Level)
 // that wasn't acknowledged is taken to have done whatever would be worse.
 pub spec data Evidence {
   // These start again whenever a reading shows that the plug has changed.
+  listed: Levels = Levels {},  // the latest list that has been read from this plug
   answer: Answer = :nothing,
   is_off: Bool = false,  // `discharge` was acknowledged, and there's been no `drive` since
   was_discharged: Bool = false,  // a reading was low while it was off
@@ -106,6 +107,9 @@ pub fn Link.send(edit self, message: ToDevice, now: Duration) -> Bool {
     level.milliwatts() <= @promised and @can_carry(level)
   }
 
+  // Apart from the starting level, a device is offered only what's on its latest list.
+  proved require if message is :offer(level, _) { @evidence.may_offer(level) }
+
   // Only one offer is open at a time.
   proved require if message is :offer(level, _) and @evidence.offer is some(open) { level == open }
 
@@ -135,6 +139,12 @@ pub spec fn Link.can_carry(self, level: Level) -> Bool {
     }
 }
 
+pub spec fn Evidence.may_offer(self, level: Level) -> Bool {
+  currents = @listed.at(level.voltage)
+  level == starting_level
+    or (level.milliamps > 0 and currents.min <= level.milliamps <= currents.max)
+}
+
 pub spec fn Evidence.has_agreed_to(self, level: Level) -> Bool {
   @answer is :accepted(request)
     and request.voltage == level.voltage
@@ -150,6 +160,7 @@ spec fn Evidence.after_reading(
   if has_plug_changed {
     return Evidence {
       ..self,
+      listed: Levels {},
       answer: :nothing,
       is_off: false,
       was_discharged: false,
@@ -157,8 +168,9 @@ spec fn Evidence.after_reading(
     }
   }
 
+  listed = if reading.message is some(:levels(levels)) { levels } else { @listed }
   if @is_off and reading.millivolts <= 800 {
-    return Evidence { is_off: true, was_discharged: true }
+    return Evidence { listed, is_off: true, was_discharged: true }
   }
 
   // An answer that's there when a late poll arrives still counts.
@@ -170,6 +182,7 @@ spec fn Evidence.after_reading(
     peak_volts = min(@peak_volts, level.voltage.volts)
     return Evidence {
       ..self,
+      listed,
       answer,
       offer,
       peak_volts,
@@ -177,7 +190,7 @@ spec fn Evidence.after_reading(
     }
   }
 
-  Evidence { ..self, answer, offer }
+  Evidence { ..self, listed, answer, offer }
 }
 
 // Only the first request for some or all of the open offer is an answer.

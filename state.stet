@@ -91,6 +91,10 @@ pub fn PortState.target(self) -> Level {
     @link.can_carry(result) and result.cost() <= max(@budget, starting_power)
   }
 
+  claim if @is_valid() and @phase is :steady and result != @contract {
+    @link.evidence.may_offer(result)
+  }
+
   offer = @best_offer()
   match @device.shortfall {
     some(:no_request(made, kept) | :took_less(made, kept)) if made == offer => kept
@@ -134,6 +138,9 @@ pub fn PortState.service(edit self, now: Duration, timing: Timing) {
     @fail_voltage(now, timing)
   } else {
     if reading.message is some(message) { @receive(message, now, timing) }
+
+    // Taking the phases one at a time keeps the proof short.
+    prove @is_consistent() by { cases old @phase }
     if @is_acknowledged { @follow(reading, now, timing) }
   }
 
@@ -143,6 +150,7 @@ pub fn PortState.service(edit self, now: Duration, timing: Timing) {
 // Starts the port or makes an offer, if it's ready to and enough power is free.
 pub fn PortState.pursue(edit self, target: Level, free: Milliwatts, now: Duration, timing: Timing) {
   proved require @is_valid() and @link.can_carry(target)
+  proved require if @phase is :steady and target != @contract { @link.evidence.may_offer(target) }
   claim @is_valid() and 0 <= @link.promised - old @link.promised <= free
   claim before Link.send(_, _, time) { time == now }
 

@@ -18,6 +18,7 @@ spec fn PortState.is_consistent(self) -> Bool {
     and (@link.plug is not none or @phase is :unknown | :discharging | :stuck | :off)
     and @has_fair_shortfall()
     and @knows_offer()
+    and (if @device.levels is some(levels) { levels == evidence.listed })
     and match @phase {
       :unknown => true
       :discharging | :stuck => if @is_acknowledged { evidence.is_off }
@@ -25,7 +26,10 @@ spec fn PortState.is_consistent(self) -> Bool {
       :starting =>
         @contract == starting_level and @is_within(@contract) and promised == starting_power
       :asking | :steady => @is_within(@contract) and promised == @contract.cost()
-      :offering(level) => @is_within(@contract) and @covers(level)
+      :offering(level) => @is_within(@contract)
+        and @covers(level)
+        and (evidence.may_offer(level) or @is_acknowledged)
+        and level.milliamps > 0
       :accepting(level) => @has_output_within(@contract)
         and @covers(level)
         and evidence.answer
@@ -93,10 +97,14 @@ spec fn PortState.is_agreed(self, level: Level) -> Bool {
   @covers(level) and @link.evidence.answer == :accepted(level)
 }
 
-// What a device was left with is no more than it was offered.
+// What a device was left with is no more than it was offered, and is what it has or is moving to.
 spec fn PortState.has_fair_shortfall(self) -> Bool {
   if @device.shortfall is some(:no_request(made, kept) | :took_less(made, kept)) {
-    kept.cost() <= made.cost() and @link.can_carry(kept)
+    kept.cost() <= made.cost() and @link.can_carry(kept) and match @phase {
+      :asking | :steady => kept == @contract
+      :accepting(level) | :changing(level) | :opening(level) | :confirming(level) => kept == level
+      else => false
+    }
   }
 }
 
