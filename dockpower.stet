@@ -30,6 +30,10 @@ pub unique type Dock {
 }
   // Promised milliwatts never total more than the supply provides.
   claim sharing.total_promised(@ports) <= @supply
+
+  // Nor do they when they're added to what any port may be supplying from before the driver
+  // started.
+  claim sharing.is_covered(@ports, @supply)
   claim every port in @ports { port.is_valid() }
   claim @ports.size * starting_power <= @supply
 

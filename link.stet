@@ -43,18 +43,30 @@ pub type Link {
   pub readonly rating: Rating,
   pub readonly plug: Plug? = none,
   pub readonly promised: Milliwatts = 0,
-  pub readonly evidence: ProofOnly<Evidence> = proof_only(Evidence {}),
-}
-  // The promise covers all that the output can deliver, and all that the device has been given or
-  // may still request.
-  claim @evidence.liability() <= @promised
 
-pub fn Link.new(number: PortNumber, rating: Rating) -> Link { Link { number, rating } }
+  // The power that no other port may be promised. It's the whole rating until the port has been
+  // seen discharged, and the promise from then on.
+  pub readonly held: Milliwatts,
+  pub readonly evidence: ProofOnly<Evidence>,
+}
+  // What's held covers all that the output can deliver, and all that the device has been given or
+  // may still request.
+  claim @evidence.liability() <= @held and @promised <= @held
+
+pub fn Link.new(number: PortNumber, rating: Rating) -> Link {
+  // The port may still be supplying whatever it was before the driver started.
+  claim result.evidence.liability() == rating.voltage.volts * rating.milliamps
+
+  held = rating.milliwatts()
+  spec unknown = Evidence { peak_volts: rating.voltage.volts, peak_power: held, granted: held }
+  Link { number, rating, held, evidence: proof_only(unknown) }
+}
 
 pub fn Link.promise(edit self, power: Milliwatts) {
   proved require @evidence.liability() <= power
 
   @promised = power
+  @held = power
 }
 
 pub fn Link.read(edit self, now: Duration) -> Reading? {

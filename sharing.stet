@@ -8,6 +8,13 @@ import ./state { PortState }
 import ./timing { Timing }
 
 pub spec fn total_promised(ports: [PortState]) -> Int { ports.sum(port => port.link.promised) }
+pub spec fn total_held(ports: [PortState]) -> Int { ports.sum(port => port.link.held) }
+
+// At startup the ports may hold more than the supply, since each is taken to be supplying its whole
+// rating. Nothing can be promised until that's no longer so.
+pub spec fn is_covered(ports: [PortState], supply: Milliwatts) -> Bool {
+  total_held(ports) <= supply or total_promised(ports) == 0
+}
 
 // What's left of `power` after `used` is taken from it.
 fn remainder(power: Milliwatts, used: Milliwatts) -> Milliwatts { power - min(used, power) }
@@ -16,25 +23,27 @@ fn remainder(power: Milliwatts, used: Milliwatts) -> Milliwatts { power - min(us
 // order of priority.
 pub fn divide(edit ports: [PortState], supply: Milliwatts, now: Duration, timing: Timing) {
   proved require every port in ports { port.is_valid() }
-  proved require total_promised(ports) <= supply
+  proved require total_promised(ports) <= supply and is_covered(ports, supply)
   claim every port in ports { port.is_valid() }
-  claim total_promised(ports) <= supply
+  claim total_promised(ports) <= supply and is_covered(ports, supply)
 
   var free = supply   // what no port holds
   var spare = supply  // what's left to share, once every device has the starting power
   for at, port in ports {
     invariant free + total_promised(ports[..at]) <= supply or free == 0
+    invariant free == max(supply - total_held(ports[..at]), 0)
     invariant spare <= supply
     invariant every i in 0..at {
       if ports[i].is_served() { spare <= max(supply - starting_power, 0) }
     }
 
-    free = remainder(free, port.held())
-    spare = remainder(spare, if port.is_served() { starting_power } else { port.held() })
+    free = remainder(free, port.link.held)
+    spare = remainder(spare, if port.is_served() { starting_power } else { port.link.held })
   }
 
   for at in 0..ports.size {
     invariant total_promised(ports) + free <= supply
+    invariant total_held(ports) + free <= supply or (free == 0 and total_promised(ports) == 0)
     invariant every i in at..ports.size {
       if ports[i].is_served() { spare <= max(supply - starting_power, 0) }
     }
@@ -54,5 +63,5 @@ pub fn divide(edit ports: [PortState], supply: Milliwatts, now: Duration, timing
 }
 
 pub fn held_by_stuck_ports(ports: [PortState]) -> Int {
-  ports.sum(port => if port.phase is :stuck { Int(port.held()) } else { 0 })
+  ports.sum(port => if port.phase is :stuck { Int(port.link.held) } else { 0 })
 }

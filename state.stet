@@ -59,7 +59,6 @@ pub type PortState {
   deadline: Duration = 0s,
   silence_deadline: Duration? = none,  // while the controller isn't answering
   offer_lapses: Duration = 0s,         // counting from the latest attempt to send it
-  has_been_discharged: Bool = false,
   pub readonly device: Device = Device {},
 
   // What the device may draw. It only applies from `:asking` on.
@@ -73,12 +72,6 @@ pub fn PortState.new(number: PortNumber, rating: Rating) -> PortState {
   claim result.is_valid() and result.link.promised == 0
 
   PortState { link: Link.new(number, rating) }
-}
-
-// The power that no other port may be promised. Until a port has been seen discharged, it may still
-// be supplying whatever it was before the driver started.
-pub fn PortState.held(self) -> Milliwatts {
-  if @has_been_discharged { @link.promised } else { @link.rating.milliwatts() }
 }
 
 // Whether this port has a share of the supply coming to it.
@@ -117,7 +110,7 @@ pub fn PortState.best_offer(self) -> Level {
 // Reads the controller, moves on if the reading or the time calls for it, and sends what's due.
 pub fn PortState.service(edit self, now: Duration, timing: Timing) {
   proved require @is_valid()
-  claim @is_valid() and @link.promised <= old @link.promised
+  claim @is_valid() and @link.promised <= old @link.promised and @link.held <= old @link.held
   claim before Link.read(_, time) { time == now }
   claim before Link.send(_, _, time) { time == now }
 
@@ -152,6 +145,7 @@ pub fn PortState.pursue(edit self, target: Level, free: Milliwatts, now: Duratio
   proved require @is_valid() and @link.can_carry(target)
   proved require if @phase is :steady and target != @contract { @link.evidence.may_offer(target) }
   claim @is_valid() and 0 <= @link.promised - old @link.promised <= free
+  claim @link.held - old @link.held == @link.promised - old @link.promised
   claim before Link.send(_, _, time) { time == now }
 
   if @phase is :waiting and free >= starting_power {
@@ -197,7 +191,7 @@ fn PortState.restart(edit self, fault: Fault, now: Duration, timing: Timing) {
 // Without a reading there's no telling what's plugged in, so the only safe command is to discharge.
 fn PortState.miss_reading(edit self, now: Duration, timing: Timing) {
   proved require @is_valid()
-  claim @is_valid() and @link.promised <= old @link.promised
+  claim @is_valid() and @link.promised <= old @link.promised and @link.held <= old @link.held
 
   if @phase is :discharging | :stuck {
     if @is_acknowledged and now >= @deadline { @enter(:stuck, now, timing) }
@@ -282,7 +276,7 @@ fn bridge(from: Level, to: Level) -> Level {
 
 fn PortState.send_command(edit self, now: Duration, timing: Timing) {
   proved require @is_consistent() and if @is_acknowledged { @is_offer_open() }
-  claim @is_valid() and @link.promised == old @link.promised
+  claim @is_valid() and @link.promised == old @link.promised and @link.held == old @link.held
   claim before Link.send(_, _, time) { time == now }
 
   if @is_acknowledged { return }
@@ -332,12 +326,11 @@ fn PortState.wait(self, timing: Timing) -> Duration {
 fn PortState.follow(edit self, reading: Reading, now: Duration, timing: Timing) {
   proved require @is_consistent() and @is_acknowledged and @has_just_read(reading, now)
   proved require if now < @deadline { @is_offer_open() }
-  claim @is_valid() and @link.promised <= old @link.promised
+  claim @is_valid() and @link.promised <= old @link.promised and @link.held <= old @link.held
 
   is_late = now >= @deadline
   match @phase {
     :discharging | :stuck => if reading.millivolts <= discharged_millivolts {
-      @has_been_discharged = true
       @link.promise(0)
       @enter(:off, now, timing)
     } else if is_late {

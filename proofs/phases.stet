@@ -14,7 +14,7 @@ spec fn PortState.is_consistent(self) -> Bool {
   evidence = @link.evidence
   promised = @link.promised
   is_untouched = promised == 0 and @phase is :unknown | :discharging | :stuck
-  (@has_been_discharged or is_untouched)
+  (@link.held == promised or is_untouched)
     and (@link.plug is not none or @phase is :unknown | :discharging | :stuck | :off)
     and @has_fair_shortfall()
     and @knows_offer()

@@ -112,6 +112,20 @@ test "a new driver switches off what the last one left on" {
   expect desk.board.output(0) == starting_level and desk.board.output(1) == level(:v20, 4875)
 }
 
+test "a new driver promises nothing that a port which it can't switch off may be using" {
+  var desk = busy_desk()
+  desk.board.set_defect(0, each(Defect.welded, :dead, :deaf))
+  desk.dock = Desk.new(100_000, [1, 2]).dock
+  desk.board.plug(1, phone)
+  desk.run(2s)
+  expect desk.board.output(0) == level(:v20, 5000) and desk.dock.promised() == 0
+  expect desk.status(1).reasons == [:stuck_elsewhere]
+
+  desk.board.set_defect(0, none)
+  desk.run(2s)
+  expect desk.board.contract(1) == level(:v9, 3000)
+}
+
 test "a negotiation recovers if its controller fails at any moment" {
   var desk = Desk.new(100_000, [0])
   desk.board.plug(0, laptop)

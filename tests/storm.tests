@@ -65,7 +65,7 @@ fn Storm.new(seed: Int) -> Storm {
 fn Storm.disturb(edit self) {
   number = @rng.below(@ports.size)
   edit board = @desk.board
-  match @rng.below(12) {
+  match @rng.below(13) {
     0..=2 => {
       device = some_device(edit @rng)
       @devices[number] = device
@@ -90,6 +90,7 @@ fn Storm.disturb(edit self) {
       board.set_defect(number, defect)
     }
     8 => board.set_loss(pick(edit @rng, [0.0, 0.0, 0.1, 0.5]), @rng.below(1000))
+    9 => @desk.dock = Dock.new(@desk.dock.supply, @ports)  // The driver restarts.
     else => board.set_defect(number, none)
   }
 }
