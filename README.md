@@ -63,6 +63,7 @@ A port's state is 160 bytes. In bench/main.stet, a poll took about 150 ns for 4 
 These hold for any number of ports, any readings and messages, and any lost acknowledgments. They're about the commands that the driver sends, so they take it that readings are true and that an acknowledged command was carried out. Power is counted at the nominal voltage.
 
 - After every poll, the ports' promises total no more than the supply (dockpower.stet). A port that hasn't been seen discharged since startup counts as supplying its whole rating, and nothing is promised unless it fits beside that.
+- Each port that `Dock.new` was given has one record, with its own number and rating, and the records stay in order of priority. `status` answers for just those numbers (dockpower.stet).
 - A port's promise covers each offer for as long as the device may request it, each level that the device was granted, and all that its output could deliver, even while a voltage is still falling (link.stet, as are the next three).
 - An output is set beyond the starting level only when the present plug has requested that voltage, and at least that current, in answer to the offer that was open, and has been told that it's accepted. A request is good for one change, and for none after a rejection, a new offer, a step down or a discharge.
 - Once a reading shows that the plug has changed, the port isn't switched on and sends nothing until it has been switched off and measured at 0.8 V or less.
@@ -73,7 +74,6 @@ These hold for any number of ports, any readings and messages, and any lost ackn
 
 ## What's only tested
 - That devices do get their power, that the budgets follow priority, and that the level that's offered is the one that was chosen. Random storms of plugs, bad devices, faults and lost messages have to settle where a plain model says.
-- That each port is given the rating and the priority that it was configured with.
 - That each deadline is kept.
 - That a port with a wrong voltage is cut off.
 - That the reasons in a status are the right ones, and the report's wording.

@@ -26,7 +26,8 @@ pub SupplyTooSmall is Shown {
 pub unique type Dock {
   pub readonly supply: Milliwatts,
   timing: Timing,
-  ports: List<PortState>,  // in the order that they're served
+  ports: List<PortState>,                // in the order that they're served
+  configs: ProofOnly<List<PortConfig>>,  // what `Dock.new` was given
 }
   // Promised milliwatts never total more than the supply provides.
   claim sharing.total_promised(@ports) <= @supply
@@ -37,24 +38,50 @@ pub unique type Dock {
   claim every port in @ports { port.is_valid() }
   claim @ports.size * starting_power <= @supply
 
+  // Each port that was configured has one record, with the rating that it was given.
+  claim @ports.size == @configs.size
+  claim every number in 0..@configs.size {
+    any port in @ports { port.link.number == number }
+  }
+  claim every port in @ports {
+    port.link.number < @configs.size and port.link.rating == @configs[port.link.number].rating
+  }
+
+  // The records are in order of priority, so no number is there twice.
+  claim every later in 0..@ports.size {
+    every earlier in 0..later {
+      is_served_before(@configs, @ports[earlier].link.number, @ports[later].link.number)
+    }
+  }
+
+spec fn is_served_before(configs: [PortConfig], a: Int, b: Int) -> Bool {
+  0 <= a < configs.size
+    and 0 <= b < configs.size
+    and (configs[a].priority > configs[b].priority
+      or (configs[a].priority == configs[b].priority and a < b))
+}
+
 // Makes a dock whose ports are numbered as they are in `ports`. It sends nothing until it's polled.
 pub fn Dock.new(supply: Milliwatts, ports: [PortConfig], timing: Timing = Timing {}) -> Dock
     fails SupplyTooSmall {
   claim fails == (supply < ports.size * 2500)
-  claim if succeeds { result.supply == supply }
+  claim if succeeds {
+    result.supply == supply and result.timing == timing and result.configs == ports
+  }
 
   needed = ports.size * starting_power
   if supply < needed { fail SupplyTooSmall { needed } }
 
   var numbers = List.filled_by(ports.size, number => number)
   numbers.sort_with((a, b) => ports[a].priority > ports[b].priority)
-  Dock { supply, timing, ports: numbers.map(number => PortState.new(number, ports[number].rating)) }
+  states = numbers.map(number => PortState.new(number, ports[number].rating))
+  Dock { supply, timing, ports: states, configs: proof_only(copy ports) }
 }
 
 // Reads each controller once, and takes the next step on each port. It never waits. `now` is the
 // time on any clock that doesn't go backward, such as the time since boot.
 pub fn Dock.poll(edit self, now: Duration) uses Controller {
-  claim @supply == old @supply
+  claim @supply == old @supply and @timing == old @timing and @configs == old @configs
 
   // No command can get around the rules in link.stet.
   claim never uses Controller except [Link.read, Link.discharge, Link.drive, Link.send]
@@ -76,6 +103,9 @@ pub fn Dock.promised(self) -> Int {
 
 // How a port stood at the latest poll, or none if the dock has no such port.
 pub fn Dock.status(self, number: PortNumber) -> Status? {
+  claim (result is not none) == (number < @configs.size)
+  claim if result is some(found) { found.number == number }
+
   port = try @ports.first_where(each => each.link.number == number)
   status.of(port, @supply, sharing.held_by_stuck_ports(@ports))
 }

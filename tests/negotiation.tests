@@ -101,3 +101,20 @@ test "a device may change its levels at any moment" {
   desk.run(1s)
   expect desk.board.contract(0) == level(:v9, 3000)
 }
+
+test "each port keeps its own rating, whatever order the priorities put them in" {
+  ratings = [
+    Rating { voltage: :v15, milliamps: 2500 },
+    Rating { voltage: :v20, milliamps: 3000 },
+    Rating { voltage: :v20, milliamps: 4000 },
+  ]
+
+  priorities = [each(0..3), each(0..3), each(0..3)]
+  ports = List.filled_by(3, at => PortConfig { rating: ratings[at], priority: priorities[at] })
+  var desk = Desk { dock: Dock.new(300_000, ports), board: Board.new(300_000, 3) }
+  for number in 0..3 { desk.board.plug(number, laptop) }
+  desk.run(400ms)
+  for number, rating in ratings {
+    expect desk.board.contract(number) == level(rating.voltage, rating.milliamps)
+  }
+}
