@@ -68,12 +68,12 @@ These hold for any number of ports, any readings and messages, and any lost ackn
 - An output is set beyond the starting level only when the present plug has requested that voltage, and at least that current, in answer to the offer that was open, and has been told that it's accepted. A request is good for one change, and for none after a rejection, a new offer, a step down or a discharge.
 - Once a reading shows that the plug has changed, the port isn't switched on and sends nothing until it has been switched off and measured at 0.8 V or less.
 - No offer is more than the port or the cable is rated for. Each is either the starting level, or is on the latest list that the driver has read from the present plug.
-- For a given budget, the level that's chosen is the most powerful one that the device listed and the limits allow (power.stet).
+- Each device that's being served has a budget of 2.5 W and all that the ports before it left. The level that it's offered is the most powerful one that it listed and the limits allow. No poll ends with a port that's ready to start or to make that offer while the power for it is free (sharing.stet, state.stet and power.stet).
 - The status of a device that has no power, or less than its best level, has at least one reason (status.stet).
 - A poll ends, and doesn't panic or allocate, as long as the controller doesn't (proved.stet).
 
 ## What's only tested
-- That devices do get their power, that the budgets follow priority, and that the level that's offered is the one that was chosen. Random storms of plugs, bad devices, faults and lost messages have to settle where a plain model says.
+- That a device comes to be served, and that the steps add up to its getting its power. Random storms of plugs, bad devices, faults and lost messages have to settle where a plain model says.
 - That each deadline is kept.
 - That a port with a wrong voltage is cut off.
 - That the reasons in a status are the right ones, and the report's wording.

@@ -83,6 +83,10 @@ pub fn Dock.new(supply: Milliwatts, ports: [PortConfig], timing: Timing = Timing
 pub fn Dock.poll(edit self, now: Duration) uses Controller {
   claim @supply == old @supply and @timing == old @timing and @configs == old @configs
 
+  // The budgets follow priority, and no device is left waiting for power that's free.
+  claim every at in 0..@ports.size { sharing.has_its_budget(@ports, at, @supply) }
+  claim every port in @ports { not sharing.is_neglected(port, @ports, @supply) }
+
   // No command can get around the rules in link.stet.
   claim never uses Controller except [Link.read, Link.discharge, Link.drive, Link.send]
 

@@ -16,6 +16,28 @@ pub spec fn is_covered(ports: [PortState], supply: Milliwatts) -> Bool {
   total_held(ports) <= supply or total_promised(ports) == 0
 }
 
+// What a port counts for before the rest is shared out, and what it takes of that rest.
+spec fn reserved(port: PortState) -> Int {
+  if port.is_served() { starting_power } else { port.link.held }
+}
+
+spec fn extra(port: PortState) -> Int {
+  if port.is_served() { port.target().cost() - starting_power } else { 0 }
+}
+
+// A device's budget is the starting power, and whatever the ports before it left of the rest.
+pub spec fn has_its_budget(ports: [PortState], at: Int, supply: Milliwatts) -> Bool {
+  if 0 <= at < ports.size and ports[at].is_served() {
+    rest = max(supply - ports.sum(reserved), 0)
+    ports[at].budget == starting_power + rest - ports[..at].sum(extra)
+  }
+}
+
+// Whether a device is waiting for power that no port holds.
+pub spec fn is_neglected(port: PortState, ports: [PortState], supply: Milliwatts) -> Bool {
+  port.is_served() and port.can_pursue(port.target(), max(supply - total_held(ports), 0))
+}
+
 // What's left of `power` after `used` is taken from it.
 fn remainder(power: Milliwatts, used: Milliwatts) -> Milliwatts { power - min(used, power) }
 
@@ -26,13 +48,22 @@ pub fn divide(edit ports: [PortState], supply: Milliwatts, now: Duration, timing
   proved require total_promised(ports) <= supply and is_covered(ports, supply)
   claim every port in ports { port.is_valid() }
   claim total_promised(ports) <= supply and is_covered(ports, supply)
+  claim every at in 0..ports.size { has_its_budget(ports, at, supply) }
+  claim every port in ports { not is_neglected(port, ports, supply) }
+
+  // A new offer is of the level that was chosen for the port's budget.
+  claim every at in 0..ports.size {
+    if ports[at].phase is :offering(level) and ports[at].phase != (old ports)[at].phase {
+      level == ports[at].target()
+    }
+  }
 
   var free = supply   // what no port holds
   var spare = supply  // what's left to share, once every device has the starting power
   for at, port in ports {
     invariant free + total_promised(ports[..at]) <= supply or free == 0
     invariant free == max(supply - total_held(ports[..at]), 0)
-    invariant spare <= supply
+    invariant spare == max(supply - ports[..at].sum(reserved), 0)
     invariant every i in 0..at {
       if ports[i].is_served() { spare <= max(supply - starting_power, 0) }
     }
@@ -41,7 +72,27 @@ pub fn divide(edit ports: [PortState], supply: Milliwatts, now: Duration, timing
     spare = remainder(spare, if port.is_served() { starting_power } else { port.link.held })
   }
 
+  spec rest = spare
   for at in 0..ports.size {
+    invariant rest == max(supply - ports.sum(reserved), 0)
+    invariant spare == rest - ports[..at].sum(extra)
+    invariant every i in 0..at {
+      if ports[i].is_served() {
+        ports[i].budget == starting_power + rest - ports[..i].sum(extra)
+      }
+    }
+
+    invariant every i in 0..ports.size {
+      if ports[i].phase is :offering(level) and ports[i].phase != (old ports)[i].phase {
+        i < at and level == ports[i].target()
+      }
+    }
+
+    invariant free == max(supply - total_held(ports), 0)
+    invariant every i in 0..at {
+      if ports[i].is_served() { not ports[i].can_pursue(ports[i].target(), free) }
+    }
+
     invariant total_promised(ports) + free <= supply
     invariant total_held(ports) + free <= supply or (free == 0 and total_promised(ports) == 0)
     invariant every i in at..ports.size {

@@ -88,11 +88,31 @@ pub fn PortState.target(self) -> Level {
     @link.evidence.may_offer(result)
   }
 
+  // It's the most powerful level that fits, unless the device has passed up an offer of that much.
+  claim every other: Level {
+    if @could_have(other) {
+      other.milliwatts() <= result.milliwatts()
+        or (@device.shortfall is some(:no_request(made, _) | :took_less(made, _))
+          and other.milliwatts() <= made.milliwatts())
+    }
+  }
+
   offer = @best_offer()
   match @device.shortfall {
     some(:no_request(made, kept) | :took_less(made, kept)) if made == offer => kept
     else => offer
   }
+}
+
+// Whether the device has listed a level, and the port could give it that within its budget.
+pub spec fn PortState.could_have(self, level: Level) -> Bool {
+  some(levels) = @device.levels else return false
+  currents = levels.at(level.voltage)
+  @link.plug is not none
+    and currents.min <= level.milliamps <= currents.max
+    and @link.can_carry(level)
+    and not @device.failed[Int(level.voltage)]
+    and level.milliwatts() <= @budget
 }
 
 pub fn PortState.best_offer(self) -> Level {
@@ -140,6 +160,17 @@ pub fn PortState.service(edit self, now: Duration, timing: Timing) {
   @send_command(now, timing)
 }
 
+// Whether the port is ready to start or to make an offer, and enough power is free.
+pub spec fn PortState.can_pursue(self, target: Level, free: Int) -> Bool {
+  match @phase {
+    :waiting => free >= 2500
+    :steady => @silence_deadline is none
+      and target != @contract
+      and max(target.milliwatts(), 2500) <= @link.promised + free
+    else => false
+  }
+}
+
 // Starts the port or makes an offer, if it's ready to and enough power is free.
 pub fn PortState.pursue(edit self, target: Level, free: Milliwatts, now: Duration, timing: Timing) {
   proved require @is_valid() and @link.can_carry(target)
@@ -147,6 +178,13 @@ pub fn PortState.pursue(edit self, target: Level, free: Milliwatts, now: Duratio
   claim @is_valid() and 0 <= @link.promised - old @link.promised <= free
   claim @link.held - old @link.held == @link.promised - old @link.promised
   claim before Link.send(_, _, time) { time == now }
+  claim @is_served() == (old self).is_served() and @budget == old @budget
+  claim if target == (old self).target() { @target() == target }
+  claim if (old self).can_pursue(target, free) {
+    @phase == if old @phase is :waiting { Phase.starting } else { :offering(target) }
+  } else {
+    identical(self, old self)
+  }
 
   if @phase is :waiting and free >= starting_power {
     @link.promise(starting_power)
