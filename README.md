@@ -69,12 +69,13 @@ These hold for any number of ports, any readings and messages, and any lost ackn
 - Once a reading shows that the plug has changed, the port isn't switched on and sends nothing until it has been switched off and measured at 0.8 V or less.
 - No offer is more than the port or the cable is rated for. Each is either the starting level, or is on the latest list that the driver has read from the present plug.
 - Each device that's being served has a budget of 2.5 W and all that the ports before it left. The level that it's offered is the most powerful one that it listed and the limits allow. No poll ends with a port that's ready to start or to make that offer while the power for it is free (sharing.stet, state.stet and power.stet).
+- Each step in the table, up to the point where a port is off, stuck or steady, gets no more than its own time. Nothing that a device sends extends it, and the first reading after its deadline ends it (state.stet).
 - The status of a device that has no power, or less than its best level, has at least one reason (status.stet).
 - A poll ends, and doesn't panic or allocate, as long as the controller doesn't (proved.stet).
 
 ## What's only tested
 - That a device comes to be served, and that the steps add up to its getting its power. Random storms of plugs, bad devices, faults and lost messages have to settle where a plain model says.
-- That each deadline is kept.
+- What follows a missed deadline, that no step is given too little time, and that a port whose controller stops answering is cut off.
 - That a port with a wrong voltage is cut off.
 - That the reasons in a status are the right ones, and the report's wording.
 

@@ -2,7 +2,7 @@
 //
 // Most phases have one command, and then something to wait for. The command is repeated on each
 // poll until it's acknowledged, and the wait starts then. Each half has its own deadline.
-part proofs/phases
+part proofs/deadlines, proofs/phases
 
 import ./controller { FromDevice, PortNumber, Reading }
 import ./link { Answer, Link, discharged_millivolts }
@@ -133,6 +133,17 @@ pub fn PortState.service(edit self, now: Duration, timing: Timing) {
   claim @is_valid() and @link.promised <= old @link.promised and @link.held <= old @link.held
   claim before Link.read(_, time) { time == now }
   claim before Link.send(_, _, time) { time == now }
+
+  // Nothing that a device sends gets a step more time, and a reading after its deadline ends it.
+  claim if @is_timed() and @is_on_same_step(old self) {
+    @deadline == old @deadline and (now < @deadline or Link.read returned none)
+  }
+
+  // A new step gets no more than its own time, which for an offer starts when it was last sent.
+  claim if @is_timed() and not @is_on_same_step(old self) {
+    @deadline <= now + @time_allowed(timing)
+      or (@phase is :offering(_) and @deadline == old @offer_lapses)
+  }
 
   if @phase is :unknown { @enter(:discharging, now, timing) }
   previous_plug = @link.plug
