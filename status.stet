@@ -103,6 +103,15 @@ internal fn of(port: PortState, supply: Milliwatts, stuck_power: Int) -> Status 
     }
   }
 
+  // Those are judged by the port's own plug and level, and by every level that the device listed.
+  claim result.is_attached == (port.link.plug is not none)
+  claim if result.level is some(level) { level == port.contract and port.phase.is_powered() }
+  claim every level: Level {
+    if port.device.levels is some(levels) and level.milliamps > 0 and levels.has(level) {
+      result.wanted is some(wish) and wish.milliwatts() >= level.milliwatts()
+    }
+  }
+
   wanted = if port.device.levels is some(levels) { levels.best(unlimited) } else { none }
   Status {
     number: port.link.number,

@@ -80,6 +80,7 @@ test "the reasons follow a device as it connects, waits and negotiates" {
   ]
 
   expect desk.status(1).reasons == [:kept_power]
+  expect "{desk.status(1)}".ends_with(": it was cut off for not giving power back")
 }
 
 test "a faulty voltage is reported while the port rests, and afterward" {
@@ -103,6 +104,7 @@ test "a stuck port is reported on itself, and on the ports that it slows" {
   desk.board.set_defect(0, :dead)
   desk.run(70ms)
   expect desk.status(0).reasons == [:no_response]
+  expect "{desk.status(0)}".ends_with(": it was cut off because its controller didn't respond")
   desk.run(1s)
   expect desk.status(0).reasons == [:stuck] and desk.status(0).promised == 27_000
   expect desk.status(1).reasons == [:stuck_elsewhere]

@@ -140,5 +140,6 @@ test "no storm breaks a rule, and afterward each device has its share" (seed: u3
   for _ in 0..20 {
     storm.poll(40ms)
     expect List.filled_by(expected.size, number => storm.desk.board.output(number)) == expected
+    expect List.filled_by(expected.size, number => storm.desk.status(number).level) == expected
   }
 }
