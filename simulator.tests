@@ -81,6 +81,15 @@ test "the referee stops an offer that the supply can't cover" {
   expect not is_stopped(102_500, offer_full_speed)
 }
 
+test "the referee counts an offer against the supply until it lapses" {
+  wait = each(499ms, 500ms)
+  expect (wait == 499ms) == is_stopped(102_500, (edit board) => {
+    _ = offer_full_speed(edit board)
+    board.advance(wait)
+    board.send(1, plug_of(board, 1), :offer(full_speed, 500ms))
+  })
+}
+
 test "the referee stops a voltage that the device didn't request" {
   expect is_stopped(200_000, (edit board) => board.drive(0, plug_of(board, 0), full_speed))
 }
@@ -156,6 +165,42 @@ test "the referee stops an offer from a port that wasn't discharged" {
     board.plug(0, laptop)
     board.advance(10s)
     offer_full_speed(edit board)
+  })
+}
+
+// No other rule applies to the starting level, so only this one can stop these.
+test "the referee stops even the starting level, until the port has been discharged" {
+  is_discharged = each(false, true)
+  is_offer = each(false, true)
+  expect is_discharged != is_stopped(200_000, (edit board) => {
+    board.plug(0, laptop)
+    if is_discharged { _ = board.discharge(0) }
+    board.advance(10s)
+    if is_offer { return tell(edit board, :offer(starting_level, 1s)) }
+    drive(edit board, starting_level)
+  })
+}
+
+test "the referee stops an offer that the cable can't carry" {
+  thin = Rating { voltage: :v20, milliamps: 4999 }
+  cable = each(laptop.cable, thin, Rating { voltage: :v15, milliamps: 5000 })
+  expect (cable != laptop.cable) == is_stopped(200_000, (edit board) => {
+    board.plug(0, Device { ..laptop, cable })
+    _ = board.discharge(0)
+    board.advance(1s)
+    drive(edit board, starting_level)
+      and tell(edit board, :ask_levels)
+      and read(edit board)
+      and offer_full_speed(edit board)
+  })
+}
+
+test "the referee stops a device from being told to draw before the voltage has arrived" {
+  wait = each(50ms, 60ms)
+  expect (wait == 50ms) == is_stopped(200_000, (edit board) => {
+    _ = offer_full_speed(edit board) and read(edit board) and go_to_full_speed(edit board)
+    board.advance(wait)
+    tell(edit board, :ready(full_speed))
   })
 }
 
