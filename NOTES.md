@@ -4,12 +4,13 @@
 - **Is priority strict?** SPEC.md doesn't say whether a device of low priority is owed a fair part. Here it's owed only the starting level (5 V at 500 mA), so a laptop that can use the whole supply leaves a phone on 2.5 W. Give the phone's port the higher priority, or the laptop's a lower rating, to avoid that.
 - **Whose priority is it?** Here it belongs to the port, and the dock's owner sets it, so that a device can't promote itself.
 - **What is a port drawing when its controller doesn't answer?** Here it's assumed to draw all that it was promised, or its whole rating if it hasn't been seen discharged since the driver started. So one dead controller can leave the other ports without power, which seemed better than overloading the supply.
+- **When does a device's message count?** Here it counts from when the driver reads it, one on each poll. Messages have no sequence numbers, so a request that was queued before an offer went out, and names exactly that offer, is taken as its answer. Likewise an offer can cross with a newer list that hasn't been read. Telling these apart would need a change to the protocol.
 
 ## Rules that must always hold
-1. The dock never promises more milliwatts than its supply provides, even while it renegotiates. Power is taken back from one device before it's offered to another.
-2. A port rises above 5 V only after the device that's plugged into it now has agreed to that voltage.
+1. The dock never promises more milliwatts than its supply provides, even while it renegotiates. Power is taken back from one device before it's offered to another. That counts an offer that may still be requested, and what a port may be supplying from before the driver started.
+2. A port rises above 5 V only after the device that's plugged into it now has agreed to that voltage, by requesting the offer that's open. A request is good for one change.
 3. An unplugged port is discharged before it makes another offer.
-4. No device is offered more than its port or its cable can carry, or a voltage that it didn't list.
+4. No device is offered more than its port or its cable can carry, or a voltage that isn't on its latest list, apart from the starting level.
 5. No device or controller can keep the dock waiting: every step has a deadline.
 6. Once things settle, each device has the most that it can use of what higher priorities have left.
 7. When a device is charging slowly, the status report says why.
@@ -18,7 +19,7 @@
 - A device that requests less than it's offered keeps that, and the rest goes to other ports. It gets a new offer when its share changes or it lists its levels again.
 - A device that ignores an offer of more is asked for its levels every 10 s. Each answer brings the offer again, so lower priorities may be stepped down for a moment each time.
 - A request for no current, or for more than the offer, is rejected, and the offer stays open. A request for any other offer is ignored, and so is one that's read before its offer is sent.
-- An offer comes from the latest list that the driver has read. If a new list drops an offer that's open, it isn't repeated, but it can still be requested until it lapses, and ignoring it counts as ignoring any other offer.
+- If a new list drops an offer that's open, the offer isn't repeated, but it can still be requested until it lapses, and ignoring it counts as ignoring any other offer.
 - A device with no level that fits is left on the starting level, or is offered it.
 - Of two levels that are equally powerful, the lower voltage is offered.
 - A powered port is always promised at least 2.5 W, even if its device takes less.

@@ -60,23 +60,37 @@ Every device gets the starting level. The rest of the supply goes out in order o
 A port's state is 160 bytes. In bench/main.stet, a poll took about 150 ns for 4 ports and 33 µs for 1,000, including the simulated controllers.
 
 ## What's proved
-These hold for any number of ports, any readings and messages, and any lost acknowledgments. They're about the commands that the driver sends, so they take it that readings are true and that an acknowledged command was carried out. Power is counted at the nominal voltage.
+These hold for any number of ports, any readings and messages, and any lost acknowledgments.
 
-- After every poll, the ports' promises total no more than the supply (dockpower.stet). A port that hasn't been seen discharged since startup counts as supplying its whole rating, and nothing is promised unless it fits beside that.
-- Each port that `Dock.new` was given has one record, with its own number and rating, and the records stay in order of priority. `status` answers for just those numbers (dockpower.stet).
-- A port's promise covers each offer for as long as the device may request it, each level that the device was granted, and all that its output could deliver, even while a voltage is still falling (link.stet, as are the next three).
+**The supply** (dockpower.stet and link.stet)
+- After every poll, the ports' promises total no more than the supply.
+- A port that hasn't been seen discharged since startup counts as supplying its whole rating, and nothing is promised unless it fits beside that.
+- From then on, its promise covers each offer for as long as the device may request it, each level that the device was granted, and all that its output could deliver, even while a voltage is still falling.
+
+**Each port** (link.stet, and dockpower.stet for the first)
+- Each port that `Dock.new` was given has one record, with its own number and rating, and the records stay in order of priority. `status` answers for just those numbers.
 - An output is set beyond the starting level only when the present plug has requested that voltage, and at least that current, in answer to the offer that was open, and has been told that it's accepted. A request is good for one change, and for none after a rejection, a new offer, a step down or a discharge.
-- Once a reading shows that the plug has changed, the port isn't switched on and sends nothing until it has been switched off and measured at 0.8 V or less.
+- At startup, and once a reading shows that the plug has changed, the port isn't switched on and sends nothing until it has been switched off and measured at 0.8 V or less.
 - No offer is more than the port or the cable is rated for. Each is either the starting level, or is on the latest list that the driver has read from the present plug.
-- Each device that's being served has a budget of 2.5 W and all that the ports before it left. The level that it's offered is the most powerful one that it listed and the limits allow. No poll ends with a port that's ready to start or to make that offer while the power for it is free (sharing.stet, state.stet and power.stet).
-- Each step in the table, up to the point where a port is off, stuck or steady, gets no more than its own time. Nothing that a device sends extends it, and the first reading after its deadline ends it (state.stet).
-- The status of a device that has no power, or less than its best level, has at least one reason (status.stet).
+
+**Sharing, deadlines and reasons** (sharing.stet, state.stet and status.stet)
+- Each device that's being served has a budget of 2.5 W, and of what's left once every port has its minimum and the ports before it have their shares.
+- A new offer is the most powerful level that fits the device's list, the ratings and that budget, at a voltage that hasn't been given up. No poll ends with a port that's ready to start or to make such an offer while the power for it is free.
+- Each command, and each wait for a discharge, a list, a request or a voltage, gets no more than its own time. Nothing that a device sends extends it, and the first reading after its deadline ends it.
+- The status of a device that has no power, or less than its best level, has at least one reason.
 - A poll ends, and doesn't panic or allocate, as long as the controller doesn't (proved.stet).
 
-## What's only tested
-- That a device comes to be served, and that the steps add up to its getting its power. Random storms of plugs, bad devices, faults and lost messages have to settle where a plain model says.
-- What follows a missed deadline, that no step is given too little time, and that a port whose controller stops answering is cut off.
-- That a port with a wrong voltage is cut off.
-- That the reasons in a status are the right ones, and the report's wording.
+### Where the proofs stop
+- They're about the commands that the driver sends. They take it that readings are true, that an acknowledged command was carried out, and that the controller deals with an unplug as described above. `Evidence` in link.stet says what each call is taken to show.
+- A device's message counts from when the driver reads it. So a list that's still in the controller's queue isn't yet the latest, and a request that was made early counts if it's read while the very offer that it names is open.
+- Time is the `now` that each poll is given, which mustn't go backward. An offer's time runs from the poll that last sent it.
+- Power is counted at the nominal voltage. What an earlier driver left on is taken to be within the port's rating.
 
-In all of these, the simulator keeps its own account of the commands, and panics if one breaks a rule. It's the only part of the package that's meant to panic.
+## What's only tested
+- That a device comes to be served, and that the steps add up to its getting its power. Random storms of plugs, bad devices, faults, lost messages and restarts of the driver have to settle where a plain model says.
+- What follows a missed deadline, that no step gets too little time, and the pauses for a new plug, after a fault and before a device is asked again.
+- That a port is cut off if its voltage is wrong or its controller stops answering, and which voltages are then given up.
+- That the reasons in a status are the right ones, and the report's wording.
+- The tables in power.stet that give each voltage its volts and its place in a list, which the claims rely on too.
+
+In all of these, the simulator keeps its own account of the commands, and panics if one breaks a rule about the supply, agreement, discharging, the cable or the device's list. It's the only part of the package that's meant to panic.
