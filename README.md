@@ -75,7 +75,7 @@ These hold for any number of ports, any readings and messages, and any lost ackn
 
 **Sharing, deadlines and reasons** (sharing.stet, state.stet and status.stet)
 - Each device that's being served has a budget of 2.5 W, and of what's left once every port has its minimum and the ports before it have their shares.
-- A new offer is the most powerful level that fits the device's list, the ratings and that budget, at a voltage that hasn't been given up. No poll ends with a port that's ready to start or to make such an offer while the power for it is free.
+- A new offer is the most powerful level that fits the device's list, the ratings and that budget, at a voltage that hasn't been given up. No poll ends with a port that's ready to start or to make such an offer while the power for it is free, unless the device has passed that offer up.
 - Each command, and each wait for a discharge, a list, a request or a voltage, gets no more than its own time. Nothing that a device sends extends it, and the first reading after its deadline ends it.
 - The status of a device that has no power, or less than its best level, has at least one reason.
 - A poll ends, and doesn't panic or allocate, as long as the controller doesn't (proved.stet).
@@ -87,7 +87,7 @@ These hold for any number of ports, any readings and messages, and any lost ackn
 - Power is counted at the nominal voltage. What an earlier driver left on is taken to be within the port's rating.
 
 ## What's only tested
-- That a device comes to be served, and that the steps add up to its getting its power. Random storms of plugs, bad devices, faults, lost messages and restarts of the driver have to settle where a plain model says.
+- That every poll reads every port, that a device comes to be served, that its list is remembered, and that the steps add up to its getting its power. Random storms of plugs, bad devices, faults, lost messages and restarts of the driver have to settle where a plain model says.
 - What follows a missed deadline, that no step gets too little time, and the pauses for a new plug, after a fault and before a device is asked again.
 - That a port is cut off if its voltage is wrong or its controller stops answering, and which voltages are then given up.
 - That the reasons in a status are the right ones, and the report's wording.
