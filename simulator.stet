@@ -33,6 +33,7 @@ pub type Defect =
   | dead                   // The controller doesn't answer or obey.
   | deaf                   // It answers readings, but ignores commands.
   | loses_acknowledgments  // It obeys, but doesn't say so.
+  | refuses_to_drive       // It ignores `drive`, and obeys the other commands.
   | welded                 // A live output won't switch off.
   | sags(u16)              // The voltage goes no higher than these millivolts.
   | overshoots             // The voltage is a fifth too high.
@@ -168,6 +169,7 @@ pub Board is Controller {
 
   fn drive(edit self, number: PortNumber, plug: Plug, level: Level) -> Bool {
     if not @obeys(number) or @sockets[number].plug() != plug { return false }
+    if @sockets[number].defect is some(:refuses_to_drive) { return false }
     @sockets[number].drive(level)
     @check_supply()
     @acknowledges(number)

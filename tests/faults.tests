@@ -54,6 +54,40 @@ test "a shorted port leaves its share to the others, and recovers by itself" {
   expect desk.board.contract(1) == level(:v5, 3000)
 }
 
+// A 100 W dock with two laptops. Port 0 has the higher priority, and has just been cut off.
+fn desk_with_resting_port() -> Desk {
+  var desk = Desk.new(100_000, [2, 1])
+  for number in 0..2 { desk.board.plug(number, laptop) }
+  desk.run(1s)
+  desk.board.set_defect(0, :dead)
+  desk.run(55ms)
+  desk.board.set_defect(0, none)
+  desk
+}
+
+test "a port that won't switch on leaves its share to the others, and recovers by itself" {
+  var desk = desk_with_resting_port()
+  desk.board.set_defect(0, :refuses_to_drive)
+  desk.run(3s)
+  expect desk.board.output(0) is none and desk.board.contract(1) == level(:v20, 4875)
+
+  desk.board.set_defect(0, none)
+  desk.run(3s)
+  expect desk.board.contract(0) == level(:v20, 4875)
+}
+
+test "a port whose controller keeps dropping out before it can start leaves its share too" {
+  var desk = desk_with_resting_port()
+  for _ in 0..6 {
+    desk.run(500ms)
+    desk.board.set_defect(0, :dead)
+    desk.run(55ms)
+    desk.board.set_defect(0, none)
+  }
+
+  expect desk.board.output(0) is none and desk.board.contract(1) == level(:v20, 4875)
+}
+
 test "a port that won't switch off keeps its power until it does" {
   var desk = busy_desk()
   desk.board.set_defect(0, each(Defect.welded, :dead, :deaf, :loses_acknowledgments))
