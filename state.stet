@@ -145,6 +145,11 @@ pub fn PortState.service(edit self, now: Duration, timing: Timing) {
       or (@phase is :offering(_) and @deadline == old @offer_lapses)
   }
 
+  // A port that fails to start, for any reason, leaves all but the starting power to the others.
+  claim if old @phase is :off | :waiting | :starting and @phase is :discharging {
+    @target() == starting_level
+  }
+
   if @phase is :unknown { @enter(:discharging, now, timing) }
   previous_plug = @link.plug
   reading = @link.read(now) else {

@@ -85,7 +85,16 @@ fn Storm.disturb(edit self) {
     }
     7 => {
       sag = Defect.sags(u16(@rng.below(25_000)))
-      defect = pick(edit @rng, [sag, :overshoots, :dead, :deaf, :loses_acknowledgments, :welded])
+      defect = pick(edit @rng, [
+        sag,
+        :overshoots,
+        :dead,
+        :deaf,
+        :loses_acknowledgments,
+        :refuses_to_drive,
+        :welded,
+      ])
+
       if defect is :sags(_) | :overshoots { @had_bad_voltage[number] = true }
       board.set_defect(number, defect)
     }
