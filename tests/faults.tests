@@ -41,6 +41,28 @@ test "an output that strays by more than a tenth is cut on the next poll" {
   expect desk.board.output(0) is none
 }
 
+test "an output that has strayed by less than a tenth can still change its current" {
+  var desk = busy_desk()
+  desk.board.set_defect(0, :sags(each(u16(18_000), 18_999)))
+  desk.board.plug(1, phone)
+  desk.run(1s)
+  expect desk.board.contract(0) == level(:v20, 3650)
+
+  desk.board.unplug(1)
+  desk.run(1s)
+  expect desk.board.contract(0) == level(:v20, 5000)
+}
+
+test "a new voltage has to come within a twentieth" {
+  var desk = Desk.new(100_000, [0])
+  millivolts = each(u16(18_999), 19_000)
+  desk.board.set_defect(0, :sags(millivolts))
+  desk.board.plug(0, laptop)
+  desk.run(3s)
+  expect desk.board.contract(0)
+    == if millivolts < 19_000 { level(:v15, 3000) } else { level(:v20, 5000) }
+}
+
 test "a shorted port leaves its share to the others, and recovers by itself" {
   var desk = busy_desk()
   desk.board.plug(1, phone)
