@@ -150,6 +150,12 @@ pub fn PortState.service(edit self, now: Duration, timing: Timing) {
     @target() == starting_level
   }
 
+  // While its voltage isn't being moved, a port isn't blamed for one that's within 10%.
+  claim if last Link.read returned some(reading) and (old self).is_holding_voltage(reading) {
+    @device.failed == old @device.failed
+      and if @device.fault is some(:bad_voltage) { @device.fault == old @device.fault }
+  }
+
   if @phase is :unknown { @enter(:discharging, now, timing) }
   previous_plug = @link.plug
   reading = @link.read(now) else {
@@ -174,6 +180,16 @@ pub fn PortState.service(edit self, now: Duration, timing: Timing) {
   }
 
   @send_command(now, timing)
+}
+
+// Whether a reading shows the output within 10% of the device's voltage, where it's meant to stay.
+spec fn PortState.is_holding_voltage(self, reading: Reading) -> Bool {
+  @phase.is_powered()
+    and reading.plug == @link.plug
+    and @contract.voltage.volts * 900 <= reading.millivolts <= @contract.voltage.volts * 1100
+    and if @phase is :changing(next) | :opening(next) | :confirming(next) {
+      next.voltage == @contract.voltage
+    }
 }
 
 // Whether the port is ready to start or to make an offer, and enough power is free.
