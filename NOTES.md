@@ -23,7 +23,7 @@
 - A device with no level that fits is left on the starting level, or is offered it.
 - Of two levels that are equally powerful, the lower voltage is offered.
 - A powered port is always promised at least 2.5 W, even if its device takes less.
-- A voltage has arrived once it's within 5%. One reading that's more than 10% off cuts the port, and that voltage isn't offered again until the plug changes. The starting level is always tried again.
+- A voltage has arrived once it's within 5%, and needn't do so again for a change of current alone. One reading that's more than 10% off cuts the port, and that voltage isn't offered again until the plug changes. The starting level is always tried again.
 - A port is cut off if its controller goes 50 ms without answering a reading, or without acknowledging a change of output or the messages that go with one.
 - A port that's cut off keeps its share while it rests. If it then fails to start, all but 2.5 W goes to the other ports until it does.
 - A new driver switches every port off, so devices lose power for a moment when it restarts.

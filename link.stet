@@ -189,8 +189,9 @@ spec fn Evidence.after_reading(
   answer = @answer_with(reading.message)
   offer = if now < @offer_lapses { @offer } else { none }
 
-  // An output that's no more than 5% above its setting has finished falling.
-  if @setting is some(level) and reading.millivolts <= level.voltage.volts * 1050 {
+  // An output is down to its setting if it's no more than 5% above it, or was never set higher.
+  if @setting is some(level)
+      and (reading.millivolts <= level.voltage.volts * 1050 or @peak_volts <= level.voltage.volts) {
     peak_volts = min(@peak_volts, level.voltage.volts)
     return Evidence {
       ..self,

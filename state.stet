@@ -427,7 +427,7 @@ fn PortState.follow(edit self, reading: Reading, now: Duration, timing: Timing) 
     }
     :offering(offer) => if is_late { @lapse(offer, now, timing) }
     :accepting(level) => if is_late { @enter(:changing(level), now, timing) }
-    :changing(level) => if level.voltage.is_reached(reading.millivolts) {
+    :changing(level) => if @has_arrived(level, reading.millivolts) {
       @enter(:opening(level), now, timing)
     } else if is_late {
       @fail_voltage(now, timing)
@@ -436,6 +436,11 @@ fn PortState.follow(edit self, reading: Reading, now: Duration, timing: Timing) 
     :confirming(level) => @settle(level, now, timing)
     :unknown | :waiting => {}
   }
+}
+
+// A voltage that isn't changing arrived long ago, and may have strayed since.
+fn PortState.has_arrived(self, level: Level, millivolts: u16) -> Bool {
+  level.voltage == @contract.voltage or level.voltage.is_reached(millivolts)
 }
 
 // Ends an offer that got no request. A device may ignore an offer of more, but not one of less.

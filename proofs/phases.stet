@@ -114,7 +114,10 @@ spec fn PortState.has_just_read(self, reading: Reading, now: Duration) -> Bool {
   reading.plug == @link.plug
     and (if evidence.is_off and reading.millivolts <= discharged_millivolts { @is_drained() })
     and (if now >= evidence.offer_lapses { evidence.offer is none })
-    and if evidence.setting is some(level) and level.voltage.is_reached(reading.millivolts) {
-      @has_output_within(level)
+    and if evidence.setting is some(level) {
+      if level.voltage.is_reached(reading.millivolts)
+          or evidence.peak_volts <= level.voltage.volts {
+        @has_output_within(level)
+      }
     }
 }
