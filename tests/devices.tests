@@ -34,6 +34,22 @@ test "a device that wakes up late is asked again" {
   expect desk.board.output(0) == level(:v20, 4875)
 }
 
+test "a device that wakes up late after a fault is asked again, though it has listed before" {
+  var desk = Desk.new(100_000, [0])
+  desk.board.plug(0, Device { levels: each(Levels {}, phone.levels) })
+  desk.run(1s)
+  desk.board.set_defect(0, :dead)
+  desk.run(55ms)
+  desk.board.set_defect(0, none)
+  desk.board.change_manner(0, :silent)
+  desk.board.change_levels(0, laptop.levels)
+  desk.run(1600ms)
+
+  desk.board.change_manner(0, :cooperative)
+  desk.run(11s, period: 20ms)
+  expect desk.board.contract(0) == level(:v20, 5000)
+}
+
 test "a device that won't give power back is cut off, and then starts again with its share" {
   var desk = Desk.new(100_000, [1, 2])
   desk.board.plug(0, Device { ..laptop, manner: :stubborn })
