@@ -4,7 +4,7 @@ import dockpower { Dock, PortConfig }
 import random { Rng }
 import ../power { Currents, Level, Levels, Rating, Voltage }
 import ../simulator { Board, Defect, Device, Manner }
-import ./desk { Desk }
+import ./desk { Desk, laptop, port_rating }
 import ./model
 
 fn pick<T: Copy>(edit rng: Rng, choices: [T]) -> T { choices[rng.below(choices.size)] }
@@ -48,6 +48,7 @@ type Storm {
   ports: List<PortConfig>,
   devices: List<Device?>,
   had_bad_voltage: List<Bool>,
+  may_have_taken_less: List<Bool>,
 }
 
 fn Storm.new(seed: Int) -> Storm {
@@ -59,7 +60,8 @@ fn Storm.new(seed: Int) -> Storm {
   supply = pick(edit rng, [u32(10_000), 30_000, 65_000, 100_001, 240_000])
   desk = Desk { dock: Dock.new(supply, ports), board: Board.new(supply, ports.size) }
   devices = List<Device?>.filled(ports.size, none)
-  Storm { rng, desk, ports, devices, had_bad_voltage: List.filled(ports.size, false) }
+  no_port = List.filled(ports.size, false)
+  Storm { rng, desk, ports, devices, had_bad_voltage: no_port, may_have_taken_less: no_port }
 }
 
 fn Storm.disturb(edit self) {
@@ -69,6 +71,7 @@ fn Storm.disturb(edit self) {
     0..=2 => {
       device = some_device(edit @rng)
       @devices[number] = device
+      @may_have_taken_less[number] = device.manner is :modest
       board.plug(number, device)
     }
     3 => {
@@ -82,6 +85,7 @@ fn Storm.disturb(edit self) {
     6 => if @devices[number] is not none {
       level = Level { voltage: pick(edit @rng, Voltage.all), milliamps: 3000 }
       board.say(number, :request(level, u16(@rng.below(4000))))
+      @may_have_taken_less[number] = true
     }
     7 => {
       sag = Defect.sags(u16(@rng.below(25_000)))
@@ -119,8 +123,8 @@ fn Storm.poll(edit self, period: Duration) {
   }
 }
 
-// Mends everything. A voltage that has failed is only tried again for a new plug, but any other
-// device has to recover where it is.
+// Mends everything. A voltage that has failed is only tried again for a new plug, and a device that
+// took less than it was offered has to ask for more. The dock has to see to any other by itself.
 fn Storm.calm(edit self) {
   edit board = @desk.board
   board.set_loss(0.0)
@@ -129,7 +133,7 @@ fn Storm.calm(edit self) {
     device = @devices[number] else continue
     if @had_bad_voltage[number] { board.plug(number, device) }
     board.change_manner(number, :cooperative)
-    board.change_levels(number, device.levels)
+    if @may_have_taken_less[number] { board.change_levels(number, device.levels) }
   }
 }
 
@@ -151,4 +155,32 @@ test "no storm breaks a rule, and afterward each device has its share" (seed: u3
     expect List.filled_by(expected.size, number => storm.desk.board.output(number)) == expected
     expect List.filled_by(expected.size, number => storm.desk.status(number).level) == expected
   }
+}
+
+// A storm seldom lines up a restart, a change of levels and a lost question, so this does.
+test "however a device's levels change around a fault, the dock finds out" (seed: u32) {
+  var rng = random.new(seed), desk = Desk.new(100_000, [0]), device = laptop
+  device.levels = some_levels(edit rng)
+  desk.board.plug(0, device)
+  desk.run(1s)
+
+  // The device announces the change if it has power, but answers nothing until it wakes up.
+  device.levels = some_levels(edit rng)
+  desk.board.change_manner(0, :silent)
+  changes_at = rng.below(100)
+  fails_at = rng.below(50)
+  for poll in 0..100 + rng.below(100) {
+    desk.board.set_defect(0, if 0 <= poll - fails_at < 5 { :dead } else { none })
+    if poll == changes_at {
+      desk.board.change_levels(0, device.levels)
+      desk.board.say(0, :levels(device.levels))
+    }
+
+    desk.run(20ms, period: 20ms)
+  }
+
+  desk.board.change_manner(0, :cooperative)
+  desk.run(16s, period: 40ms)
+  expected = model.settled_outputs(100_000, [PortConfig { rating: port_rating }], [device])
+  expect desk.board.output(0) == expected[0]
 }
