@@ -26,6 +26,7 @@
 - A voltage has arrived once it's within 5%, and needn't do so again for a change of current alone. One reading that's more than 10% off cuts the port, and that voltage isn't offered again until the plug changes. The starting level is always tried again.
 - A port is cut off if its controller goes 50 ms without answering a reading, or without acknowledging a change of output or the messages that go with one.
 - A port that's cut off keeps its share while it rests. If it then fails to start, all but 2.5 W goes to the other ports until it does.
+- A device that doesn't list its levels after a fault is served by its old list, and is asked every 10 s until it does.
 - A new driver switches every port off, so devices lose power for a moment when it restarts.
 - An answer that's there when a late poll arrives still counts, even if its deadline has passed.
 - A status names every limit that rules out the device's best level, and not only the tightest.

@@ -47,10 +47,14 @@ pub type Fault = kept_power | bad_voltage | no_response
 pub data Device {
   is_debounced: Bool = false,
   levels: Levels? = none,
+  has_listed: Bool = false,  // since the port last started, so its levels aren't just remembered
   shortfall: Shortfall? = none,
   failed: [Bool; 8] = [false; 8],  // for each voltage, whether the port has failed to supply it
   fault: Fault? = none,            // until the port has started again
 }
+
+// Whether the device has to be asked for its levels again.
+fn Device.owes_an_answer(self) -> Bool { not @has_listed or @shortfall is some(:no_request(_, _)) }
 
 pub type PortState {
   pub readonly link: Link,
@@ -221,6 +225,7 @@ pub fn PortState.pursue(edit self, target: Level, free: Milliwatts, now: Duratio
   if @phase is :waiting and free >= starting_power {
     @link.promise(starting_power)
     @contract = starting_level
+    @device.has_listed = false
     @enter(:starting, now, timing)
   } else if @phase is :steady
       and @silence_deadline is none
@@ -316,6 +321,7 @@ fn PortState.receive(edit self, message: FromDevice, now: Duration, timing: Timi
   match message {
     :levels(levels) => {
       @device.levels = levels
+      @device.has_listed = true
       @device.shortfall = none
       if @phase is :asking { @enter(:steady, now, timing) }
 
@@ -422,9 +428,7 @@ fn PortState.follow(edit self, reading: Reading, now: Duration, timing: Timing) 
       if @device.levels is none { @device.shortfall = :no_levels }
       @enter(:steady, now, timing)
     }
-    :steady => if is_late and @device.shortfall is some(:no_levels | :no_request(_, _)) {
-      @enter(:asking, now, timing)
-    }
+    :steady => if is_late and @device.owes_an_answer() { @enter(:asking, now, timing) }
     :offering(offer) => if is_late { @lapse(offer, now, timing) }
     :accepting(level) => if is_late { @enter(:changing(level), now, timing) }
     :changing(level) => if @has_arrived(level, reading.millivolts) {
