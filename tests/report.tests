@@ -41,6 +41,31 @@ test "every obstacle to full speed is named" {
       + "the port supplies at most 20 V and 5000 mA"
 }
 
+test "a failed voltage is named even if the port could never give the device its best" {
+  var desk = Desk.new(240_000, [0])
+  desk.board.set_defect(0, :sags(17_000))
+  desk.board.plug(0, Device {
+    levels: Levels { ..laptop.levels, v28: Currents { max: 5000 } },
+    cable: Rating { voltage: :v48, milliamps: 5000 },
+  })
+
+  desk.run(3s)
+  expect "{desk.status(0)}"
+    == "port 0: 45 W (15 V at 3000 mA), but it can use 140 W: "
+      + "the port supplies at most 20 V and 5000 mA; the port failed to hold 20 V"
+}
+
+test "a cable is named if it holds the device back at the voltage that the port has" {
+  workstation = Device {
+    levels: Levels { ..laptop.levels, v48: Currents { max: 3000 } },
+    cable: Rating { voltage: :v48, milliamps: 3000 },
+  }
+
+  expect line_for(workstation, 240_000)
+    == "port 0: 60 W (20 V at 3000 mA), but it can use 144 W: "
+      + "the port supplies at most 20 V and 5000 mA; the cable carries at most 48 V and 3000 mA"
+}
+
 test "a limit that the device doesn't feel isn't named" {
   expect line_for(Device { ..phone, cable: thin_cable }, 27_000) == "port 0: 27 W (9 V at 3000 mA)"
   expect line_for(Device { levels: Levels {} }) == "port 0: 2.5 W (5 V at 500 mA)"
