@@ -103,6 +103,15 @@ internal fn of(port: PortState, supply: Milliwatts, stuck_power: Int) -> Status 
     }
   }
 
+  // The reasons account for each faster level that the device listed, and not only for its best.
+  claim every level: Level {
+    if result.is_attached and result.level is some(present) and port.device.levels is some(levels) {
+      if levels.has(level) and level.milliwatts() > present.milliwatts() {
+        any reason in result.reasons { reason.accounts_for(level, port) }
+      }
+    }
+  }
+
   // Those are judged by the port's own plug and level, and by every level that the device listed.
   claim result.is_attached == (port.link.plug is not none)
   claim if result.level is some(level) { level == port.contract and port.phase.is_powered() }
@@ -120,6 +129,21 @@ internal fn of(port: PortState, supply: Milliwatts, stuck_power: Int) -> Status 
     wanted,
     promised: port.link.promised,
     reasons: explain(port, wanted, supply, stuck_power),
+  }
+}
+
+// Whether this would explain why a device that has power isn't on a level.
+spec fn Reason.accounts_for(self, level: Level, port: PortState) -> Bool {
+  match self {
+    :port_rating(rating) | :cable_rating(rating) => not rating.allows(level)
+    :failed_voltage(voltage) => level.voltage == voltage
+    :small_supply(power) | :shared_supply(power) => level.milliwatts() > power
+    :stuck_elsewhere => level.milliwatts() > port.budget
+
+    // These are no excuse for more than the port would offer.
+    :negotiating | :waiting_for_power | :no_request | :took_less =>
+      level.milliwatts() <= port.best_offer().milliwatts()
+    else => false
   }
 }
 
