@@ -102,6 +102,19 @@ internal fn Levels.has(self, level: Level) -> Bool {
   currents.min <= level.milliamps <= currents.max
 }
 
+// The device's highest current at each voltage where that's more powerful than `other`.
+internal fn Levels.tops_above(self, other: Level) -> List<Level> {
+  claim every level: Level {
+    if @has(level) and level.milliwatts() > other.milliwatts() {
+      result.has(Level { ..level, milliamps: @at(level.voltage).max })
+    }
+  }
+
+  Voltage.all
+    .map(voltage => Level { voltage, milliamps: @at(voltage).max })
+    .filter(level => @has(level) and level.milliwatts() > other.milliwatts())
+}
+
 // What a port can give its device.
 pub data Limits {
   rating: Rating,

@@ -20,7 +20,7 @@ pub type Reason =
   // The port couldn't be discharged.
   | stuck
 
-  // Each of these rules out the level that the device wants.
+  // Each of these rules out a level that the device listed, and that would be faster.
   | port_rating(Rating)
   | cable_rating(Rating)
   | failed_voltage(Voltage)
@@ -151,18 +151,15 @@ fn explain(port: PortState, wanted: Level?, supply: Milliwatts, stuck_power: Int
   if port.phase is :stuck { return [:stuck] }
   plug = port.link.plug else return []
   if not port.phase.is_powered() { return [why_unpowered(port, stuck_power)] }
-  if port.device.levels is none {
-    return [if port.device.shortfall is none { :connecting } else { :no_levels }]
-  }
+  levels = port.device.levels
+    else return [if port.device.shortfall is none { :connecting } else { :no_levels }]
 
   wish = wanted else return []
   if port.contract.milliwatts() >= wish.milliwatts() { return [] }
 
   // Every obstacle is listed, since the device stays slow until all of them are gone.
-  var reasons = List<Reason>()
-  if not port.link.rating.allows(wish) { reasons.push(:port_rating(port.link.rating)) }
-  if not plug.cable.allows(wish) { reasons.push(:cable_rating(plug.cable)) }
-  if port.device.failed[Int(wish.voltage)] { reasons.push(:failed_voltage(wish.voltage)) }
+  offer = port.best_offer()
+  var reasons = hardware_limits(port, plug.cable, levels.tops_above(offer))
   if port.budget < wish.milliwatts() {
     if supply < wish.milliwatts() { reasons.push(:small_supply(supply)) }
     if Int(supply) - port.budget > stuck_power { reasons.push(:shared_supply(port.budget)) }
@@ -170,7 +167,7 @@ fn explain(port: PortState, wanted: Level?, supply: Milliwatts, stuck_power: Int
   }
 
   target = port.target()
-  if target != port.best_offer() {
+  if target != offer {
     reasons.push(
       if port.device.shortfall is some(:took_less(_, _)) { :took_less } else { :no_request }
     )
@@ -181,6 +178,22 @@ fn explain(port: PortState, wanted: Level?, supply: Milliwatts, stuck_power: Int
   }
 
   reasons
+}
+
+// The ratings and failed voltages that rule out any of these levels.
+fn hardware_limits(port: PortState, cable: Rating, missed: [Level]) -> List<Reason> {
+  claim every level in missed {
+    (port.link.rating.allows(level) or result.has(:port_rating(port.link.rating)))
+      and (cable.allows(level) or result.has(:cable_rating(cable)))
+      and (not port.device.failed[Int(level.voltage)] or result.has(:failed_voltage(level.voltage)))
+  }
+
+  rating = port.link.rating
+  var reasons = List<Reason>()
+  if missed.any(level => not rating.allows(level)) { reasons.push(:port_rating(rating)) }
+  if missed.any(level => not cable.allows(level)) { reasons.push(:cable_rating(cable)) }
+  failed = missed.filter(level => port.device.failed[Int(level.voltage)])
+  reasons + failed.map(level => Reason.failed_voltage(level.voltage))
 }
 
 fn why_unpowered(port: PortState, stuck_power: Int) -> Reason {
