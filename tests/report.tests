@@ -121,6 +121,28 @@ test "a faulty voltage is reported while the port rests, and afterward" {
     == "port 0: 45 W (15 V at 3000 mA), but it can use 100 W: the port failed to hold 20 V"
 }
 
+test "a device isn't blamed for ignoring a question or an offer that never reached it" {
+  var desk = Desk.new(100_000, [0])
+  desk.board.plug(0, Device { levels: Levels {}, manner: each(Manner.silent, :cooperative) })
+  desk.run(200ms)
+  desk.board.set_defect(0, :deaf)
+  desk.board.change_levels(0, laptop.levels)
+  desk.run(15s, period: 20ms)
+  expect "{desk.status(0)}".ends_with(": its controller didn't acknowledge a message")
+}
+
+test "a device isn't blamed for keeping power that it was never asked to give back" {
+  var desk = Desk.new(100_000, [1, 2])
+  desk.board.plug(0, laptop)
+  desk.run(1s)
+  desk.board.set_defect(0, :deaf)
+  desk.board.plug(1, phone)
+  desk.run(300ms)
+  desk.board.set_defect(0, none)
+  desk.run(700ms)
+  expect desk.status(0).reasons == [:no_response]
+}
+
 test "a stuck port is reported on itself, and on the ports that it slows" {
   var desk = Desk.new(100_000, [2, 1])
   desk.board.plug(0, phone)
