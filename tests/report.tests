@@ -1,5 +1,5 @@
 import ../power { Currents, Levels, Rating }
-import ../simulator { Device, Manner }
+import ../simulator { Defect, Device, Manner }
 import ./desk { Desk, laptop, phone }
 
 // The line for a device, once it has settled by itself on a dock of one port.
@@ -141,6 +141,24 @@ test "a device isn't blamed for keeping power that it was never asked to give ba
   desk.board.set_defect(0, none)
   desk.run(700ms)
   expect desk.status(0).reasons == [:no_response]
+}
+
+test "a device that cooperates is never blamed, whenever and however its port fails" {
+  var desk = Desk.new(100_000, [1, 2])
+  desk.board.plug(0, laptop)
+  defect = each(Defect.dead, :deaf, :loses_acknowledgments, :refuses_to_drive, :welded, :overshoots)
+  fails_at = each(10..50)
+  mended_at = fails_at + each(4, 10, 150)
+
+  // The laptop is asked for its levels, is offered 100 W, and is then offered less.
+  for poll in 0..200 {
+    if poll == 30 { desk.board.plug(1, phone) }
+    desk.board.set_defect(0, if fails_at <= poll < mended_at { defect } else { none })
+    desk.run(10ms, period: 10ms)
+    for reason in desk.status(0).reasons {
+      expect reason is not :no_levels | :no_request | :took_less | :kept_power
+    }
+  }
 }
 
 test "a stuck port is reported on itself, and on the ports that it slows" {
