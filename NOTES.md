@@ -29,4 +29,5 @@
 - A device that doesn't list its levels after a fault is served by its old list, and is asked every 10 s until it does.
 - A new driver switches every port off, so devices lose power for a moment when it restarts.
 - An answer that's there when a late poll arrives still counts, even if its deadline has passed.
+- If a controller didn't acknowledge the latest question or offer, the status blames it and not the device for the missing answer. The deadline has the same effect either way.
 - A status names every limit that rules out a level that's faster than the port can offer, and not only the tightest.

@@ -65,6 +65,9 @@ pub type PortState {
   offer_lapses: Duration = 0s,         // counting from the latest attempt to send it
   pub readonly device: Device = Device {},
 
+  // Whether the latest question or offer was acknowledged. If not, it may never have arrived.
+  pub readonly was_delivered: Bool = true,
+
   // What the device may draw. It only applies from `:asking` on.
   pub readonly contract: Level = starting_level,
 
@@ -100,6 +103,8 @@ pub fn PortState.target(self) -> Level {
           and other.milliwatts() <= made.milliwatts())
     }
   }
+
+  claim result == @best_offer() or @device.shortfall is some(:no_request(_, _) | :took_less(_, _))
 
   offer = @best_offer()
   match @device.shortfall {
@@ -372,6 +377,7 @@ fn PortState.send_command(edit self, now: Duration, timing: Timing) {
     :unknown | :off | :waiting | :steady => true
   }
 
+  if @phase is :asking | :offering(_) { @was_delivered = @is_acknowledged }
   if not @is_acknowledged and now >= @deadline {
     match @phase {
       :discharging | :stuck => @phase = :stuck
@@ -452,7 +458,7 @@ fn PortState.lapse(edit self, offer: Level, now: Duration, timing: Timing) {
   proved require @is_within(@contract) and @link.evidence.offer is none
 
   if offer.cost() < @contract.cost() {
-    @restart(:kept_power, now, timing)
+    @restart(if @was_delivered { :kept_power } else { :no_response }, now, timing)
   } else {
     @device.shortfall = :no_request(offer, @contract)
     @settle(@contract, now, timing)

@@ -28,6 +28,9 @@ pub type Reason =
   | shared_supply(Milliwatts)  // It holds what's left for this port.
   | stuck_elsewhere
 
+  // The device didn't answer, but it may never have had the question or the offer.
+  | not_delivered
+
   // These are the device's own doing.
   | no_levels
   | no_request
@@ -49,6 +52,7 @@ pub Reason is Shown {
       :small_supply(supply) => "the dock's supply is only {watts(supply)}"
       :shared_supply(left) => "other ports leave only {watts(left)}"
       :stuck_elsewhere => "power is held for a faulty port"
+      :not_delivered => "its controller didn't acknowledge a message"
       :no_levels => "the device didn't list its levels"
       :no_request => "the device didn't take up an offer"
       :took_less => "the device requested less than it was offered"
@@ -141,7 +145,7 @@ spec fn Reason.accounts_for(self, level: Level, port: PortState) -> Bool {
     :stuck_elsewhere => level.milliwatts() > port.budget
 
     // These are no excuse for more than the port would offer.
-    :negotiating | :waiting_for_power | :no_request | :took_less =>
+    :negotiating | :waiting_for_power | :not_delivered | :no_request | :took_less =>
       level.milliwatts() <= port.best_offer().milliwatts()
     else => false
   }
@@ -151,9 +155,7 @@ fn explain(port: PortState, wanted: Level?, supply: Milliwatts, stuck_power: Int
   if port.phase is :stuck { return [:stuck] }
   plug = port.link.plug else return []
   if not port.phase.is_powered() { return [why_unpowered(port, stuck_power)] }
-  levels = port.device.levels
-    else return [if port.device.shortfall is none { :connecting } else { :no_levels }]
-
+  levels = port.device.levels else return [why_short(port)]
   wish = wanted else return []
   if port.contract.milliwatts() >= wish.milliwatts() { return [] }
 
@@ -167,12 +169,7 @@ fn explain(port: PortState, wanted: Level?, supply: Milliwatts, stuck_power: Int
   }
 
   target = port.target()
-  if target != offer {
-    reasons.push(
-      if port.device.shortfall is some(:took_less(_, _)) { :took_less } else { :no_request }
-    )
-  }
-
+  if target != offer { reasons.push(why_short(port)) }
   if target != port.contract {
     reasons.push(if port.phase is :steady { :waiting_for_power } else { :negotiating })
   }
@@ -194,6 +191,17 @@ fn hardware_limits(port: PortState, cable: Rating, missed: [Level]) -> List<Reas
   if missed.any(level => not cable.allows(level)) { reasons.push(:cable_rating(cable)) }
   failed = missed.filter(level => port.device.failed[Int(level.voltage)])
   reasons + failed.map(level => Reason.failed_voltage(level.voltage))
+}
+
+// Why a device has no list, or hasn't taken all of its offer.
+fn why_short(port: PortState) -> Reason {
+  match port.device.shortfall {
+    none => :connecting
+    some(:took_less(_, _)) => :took_less
+    some(_) if not port.was_delivered => :not_delivered
+    some(:no_levels) => :no_levels
+    some(:no_request(_, _)) => :no_request
+  }
 }
 
 fn why_unpowered(port: PortState, stuck_power: Int) -> Reason {
