@@ -93,6 +93,7 @@ pub fn PortState.target(self) -> Level {
 
   claim if @is_valid() and @phase is :steady and result != @contract {
     @link.evidence.may_offer(result)
+      and (result == starting_level or not @device.failed[Int(result.voltage)])
   }
 
   // It's the most powerful level that fits, unless the device has passed up an offer of that much.
