@@ -3,8 +3,13 @@
 ## Open questions
 - **Is priority strict?** SPEC.md doesn't say whether a device of low priority is owed a fair part. Here it's owed only the starting level (5 V at 500 mA), so a laptop that can use the whole supply leaves a phone on 2.5 W. Give the phone's port the higher priority, or the laptop's a lower rating, to avoid that.
 - **Whose priority is it?** Here it belongs to the port, and the dock's owner sets it, so that a device can't promote itself.
-- **What is a port drawing when its controller doesn't answer?** Here it's assumed to draw all that it was promised, or its whole rating if it hasn't been seen discharged since the driver started. So one dead controller can leave the other ports without power, which seemed better than overloading the supply.
-- **When does a device's message count?** Here it counts from when the driver reads it, one on each poll. Messages have no sequence numbers, so a request that was queued before an offer went out, and names exactly that offer, is taken as its answer. Likewise an offer can cross with a newer list that hasn't been read. Telling these apart would need a change to the protocol.
+- **What is a port drawing when its controller doesn't answer?** Here it's assumed to draw all that it was promised, or its whole rating if it hasn't been seen discharged since the driver started. So one dead controller can leave the other ports without power, which seemed better than overloading the supply. On a 100 W dock, one 100 W port that's dead at startup leaves every port off, and is reported as empty whatever is in it.
+- **When does a device's message count?** Here it counts from when the driver reads it, one on each poll. Messages have no sequence numbers, so a request that was queued before an offer went out, and names exactly that offer, is taken as its answer. Likewise an offer can cross with a newer list that hasn't been read. Telling these apart would need a change to the protocol. Until then, a device can be raised to a voltage that it requested early and has since dropped from its list, and one that ignores a lower offer from its old list is cut off.
+- **Should a late poll read more than one message?** Here it doesn't, so that a talkative device can't hold up a deadline. But if polls stop for 500 ms, a laptop that answered an offer of less in time, behind a list of its levels, is cut off and blamed.
+- **When should the dock give up on a controller that keeps failing a change?** Here it never does, since a refusal looks like a lost acknowledgment. If one starts at 5 V but never acknowledges 20 V, its laptop is switched off and on every 1.2 s, never gets 15 V, and keeps its whole share from the other ports. The alternative is to give the voltage up after a few tries.
+- **How often may a device that ignores offers disturb the others?** Here it's whenever it lists its levels. One of high priority steps the others down every 10 s, which cuts off any that won't step down, and if it lists every 400 ms they spend most of their time on 2.5 W. The alternative is to wait longer after each offer that it ignores.
+- **Who gets the last 2.5 W?** If a stuck port leaves too little to start every device, those that have started keep their 2.5 W, and a newcomer gets nothing even if its priority is higher. The alternative is to switch the lowest priority off.
+- **Should the supply have a margin?** Here power is counted at the nominal voltage, and an output may be 10% high, so the real load can be 10% more than is promised. Give `Dock.new` a smaller supply to allow for that.
 
 ## Rules that must always hold
 1. The dock never promises more milliwatts than its supply provides, even while it renegotiates. Power is taken back from one device before it's offered to another. That counts an offer that may still be requested, and what a port may be supplying from before the driver started.
@@ -28,6 +33,6 @@
 - A port that's cut off keeps its share while it rests. If it then fails to start, all but 2.5 W goes to the other ports until it does.
 - A device that doesn't list its levels after a fault is served by its old list, and is asked every 10 s until it does.
 - A new driver switches every port off, so devices lose power for a moment when it restarts.
-- An answer that's there when a late poll arrives still counts, even if its deadline has passed.
+- An answer that's the next message when a late poll arrives still counts, even if its deadline has passed.
 - If a controller didn't acknowledge the latest question or offer, the status blames it and not the device for the missing answer. The deadline has the same effect either way.
 - A status names every limit that rules out a level that's faster than the port can offer, and not only the tightest.

@@ -74,23 +74,24 @@ These hold for any number of ports, any readings and messages, and any lost ackn
 - No offer is more than the port or the cable is rated for. Each is either the starting level, or is on the latest list that the driver has read from the present plug.
 
 **Sharing, deadlines and reasons** (sharing.stet, state.stet and status.stet)
-- Each device that's being served has a budget of 2.5 W, and of what's left once every port has its minimum and the ports before it have their shares.
+- Each device that's being served has a budget: 2.5 W, plus what's left once every port has its minimum and higher priorities have their shares. A port that fails to start goes back to a share of 2.5 W.
 - A new offer is the most powerful level that fits the device's list, the ratings and that budget, at a voltage that hasn't been given up. No poll ends with a port that's ready to start or to make such an offer while the power for it is free, unless the device has passed that offer up.
 - Each command, and each wait for a discharge, a list, a request or a voltage, gets no more than its own time. Nothing that a device sends extends it, and the first reading after its deadline ends it.
-- The status of a device that has no power, or less than its best level, has at least one reason.
-- A poll ends, and doesn't panic or allocate, as long as the controller doesn't (proved.stet).
+- A voltage that has arrived, and isn't being changed, is never treated as a fault while it's within 10%.
+- The status of a device that has no power has a reason. If it has power, its reasons account for every faster level that it listed.
+- A poll ends, and doesn't panic or allocate, as long as the controller doesn't. This one is proved only for a poll in which all the controllers give the same answers (proved.stet).
 
 ### Where the proofs stop
 - They're about the commands that the driver sends. They take it that readings are true, that an acknowledged command was carried out, and that the controller deals with an unplug as described above. `Evidence` in link.stet says what each call is taken to show.
 - A device's message counts from when the driver reads it. So a list that's still in the controller's queue isn't yet the latest, and a request that was made early counts if it's read while the very offer that it names is open.
-- Time is the `now` that each poll is given, which mustn't go backward. An offer's time runs from the poll that last sent it.
+- Time is the `now` that each poll is given, which mustn't go backward. If it does, as a counter that wraps would, a step waits until the clock catches up. An offer's time runs from the poll that last sent it.
 - Power is counted at the nominal voltage. What an earlier driver left on is taken to be within the port's rating.
 
 ## What's only tested
-- That every poll reads every port, that a device comes to be served, that its list is remembered, and that the steps add up to its getting its power. Random storms of plugs, bad devices, faults, lost messages and restarts of the driver have to settle where a plain model says.
+- That every poll reads every port, that a device comes to be served, that its list is remembered or asked for again, and that the steps add up to its getting its power. Random storms of plugs, bad devices, faults, lost messages and restarts of the driver have to settle where a plain model says.
 - What follows a missed deadline, that no step gets too little time, and the pauses for a new plug, after a fault and before a device is asked again.
 - That a port is cut off if its voltage is wrong or its controller stops answering, and which voltages are then given up.
-- That the reasons in a status are the right ones, and the report's wording.
+- That a status gives no reason that's untrue, such as blaming a device for its controller's fault, and the report's wording.
 - The tables in power.stet that give each voltage its volts and its place in a list, which the claims rely on too.
 
 In all of these, the simulator keeps its own account of the commands, and panics if one breaks a rule about the supply, agreement, discharging, the cable or the device's list. It's the only part of the package that's meant to panic.

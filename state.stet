@@ -264,7 +264,7 @@ fn PortState.settle(edit self, contract: Level, now: Duration, timing: Timing) {
 
 // Cuts the output. The device starts again from the starting level, after a rest.
 fn PortState.restart(edit self, fault: Fault, now: Duration, timing: Timing) {
-  // A port that didn't even start may never do so. Its share goes to the others until it does.
+  // A port that fails before it has started may never start, so its share goes to the others.
   if not @phase.is_powered() { @device.levels = none }
   @device.fault = fault
   @device.shortfall = none
