@@ -1,15 +1,9 @@
 # Notes
 
 ## Open questions
-- **Is priority strict?** SPEC.md doesn't say whether a device of low priority is owed a fair part. Here it's owed only the starting level (5 V at 500 mA), so a laptop that can use the whole supply leaves a phone on 2.5 W. Give the phone's port the higher priority, or the laptop's a lower rating, to avoid that.
-- **Whose priority is it?** Here it belongs to the port, and the dock's owner sets it, so that a device can't promote itself.
-- **What is a port drawing when its controller doesn't answer?** Here it's assumed to draw all that it was promised, or its whole rating if it hasn't been seen discharged since the driver started. So one dead controller can leave the other ports without power, which seemed better than overloading the supply. On a 100 W dock, one 100 W port that's dead at startup leaves every port off, and is reported as empty whatever is in it.
-- **When does a device's message count?** Here it counts from when the driver reads it, one on each poll. Messages have no sequence numbers, so a request that was queued before an offer went out, and names exactly that offer, is taken as its answer. Likewise an offer can cross with a newer list that hasn't been read. Telling these apart would need a change to the protocol. Until then, a device can be raised to a voltage that it requested early and has since dropped from its list, and one that ignores a lower offer from its old list is cut off.
 - **Should a late poll read more than one message?** Here it doesn't, so that a talkative device can't hold up a deadline. But if polls stop for 500 ms, a laptop that answered an offer of less in time, behind a list of its levels, is cut off and blamed.
 - **When should the dock give up on a controller that keeps failing a change?** Here it never does, since a refusal looks like a lost acknowledgment. If one starts at 5 V but never acknowledges 20 V, its laptop is switched off and on every 1.2 s, never gets 15 V, and keeps its whole share from the other ports. The alternative is to give the voltage up after a few tries.
 - **How often may a device that ignores offers disturb the others?** Here it's whenever it lists its levels. One of high priority steps the others down every 10 s, which cuts off any that won't step down, and if it lists every 400 ms they spend most of their time on 2.5 W. The alternative is to wait longer after each offer that it ignores.
-- **Who gets the last 2.5 W?** If a stuck port leaves too little to start every device, those that have started keep their 2.5 W, and a newcomer gets nothing even if its priority is higher. The alternative is to switch the lowest priority off.
-- **Should the supply have a margin?** Here power is counted at the nominal voltage, and an output may be 10% high, so the real load can be 10% more than is promised. Give `Dock.new` a smaller supply to allow for that.
 
 ## Rules that must always hold
 1. The dock never promises more milliwatts than its supply provides, even while it renegotiates. Power is taken back from one device before it's offered to another. That counts an offer that may still be requested, and what a port may be supplying from before the driver started.
@@ -21,6 +15,11 @@
 7. When a device is charging slowly, the status report says why.
 
 ## Other rules
+- Priority is strict, and belongs to the port. A device of low priority is owed only the starting level, so a laptop that can use the whole supply leaves a phone on 2.5 W.
+- A device that has started keeps its 2.5 W from a newcomer, whatever their priorities.
+- A silent controller is taken to draw all that it might, even if that leaves the dock off. That's its promise, or its whole rating if it hasn't been seen discharged since the driver started.
+- Messages count from when they're read, one on each poll, and have no sequence numbers. So a request that was queued before an offer went out, and names exactly that offer, is taken as its answer.
+- Power is counted at the nominal voltage.
 - A device that requests less than it's offered keeps that, and the rest goes to other ports. It gets a new offer when its share changes or it lists its levels again.
 - A device that ignores an offer of more is asked for its levels every 10 s. Each answer brings the offer again, so lower priorities may be stepped down for a moment each time.
 - A request for no current, or for more than the offer, is rejected, and the offer stays open. A request for any other offer is ignored, and so is one that's read before its offer is sent.

@@ -44,6 +44,8 @@ demo/main.stet goes further, with three devices and a fault. Build it with `stet
 | `dock.report()` | Returns the same for every port, as text. |
 | `dock.promised()` | Returns the milliwatts that are promised now. |
 
+**Leave a margin in the supply.** Power is counted at the nominal voltage, and an output may be 10% high, so the real load can be 10% more than is promised. For a supply that can deliver 100 W, give `Dock.new` 90 W or less.
+
 For real hardware, provide the four operations of `Controller` in controller.stet: `read`, `discharge`, `drive` and `send`. A plug can be pulled between any two calls, so **the controller has to switch its output off by itself on an unplug, and ignore commands for a plug that has gone.**
 
 ## How it works
