@@ -7,7 +7,7 @@ pub module
 
 import random
 import ./controller { Controller, FromDevice, Plug, PortNumber, Reading, ToDevice }
-import ./power { Level, Levels, Milliwatts, Rating, starting_level }
+import ./power { Level, Levels, Milliwatts, Rating, Voltage, starting_level }
 
 const slew_millivolts_per_ms = 250
 const drain_millivolts_per_ms = 100
@@ -30,13 +30,14 @@ pub data Device {
 
 // What can be wrong with a port.
 pub type Defect =
-  | dead                   // The controller doesn't answer or obey.
-  | deaf                   // It answers readings, but ignores commands.
-  | loses_acknowledgments  // It obeys, but doesn't say so.
-  | refuses_to_drive       // It ignores `drive`, and obeys the other commands.
-  | welded                 // A live output won't switch off.
-  | sags(u16)              // The voltage goes no higher than these millivolts.
-  | overshoots             // The voltage is a fifth too high.
+  | dead                      // The controller doesn't answer or obey.
+  | deaf                      // It answers readings, but ignores commands.
+  | loses_acknowledgments     // It obeys, but doesn't say so.
+  | refuses_to_drive          // It ignores `drive`, and obeys the other commands.
+  | refuses_voltage(Voltage)  // It ignores only a `drive` to this voltage.
+  | welded                    // A live output won't switch off.
+  | sags(u16)                 // The voltage goes no higher than these millivolts.
+  | overshoots                // The voltage is a fifth too high.
 
 // An offer, and when the time to request it ends.
 data Offer { level: Level, lapses: Duration }
@@ -170,6 +171,7 @@ pub Board is Controller {
   fn drive(edit self, number: PortNumber, plug: Plug, level: Level) -> Bool {
     if not @obeys(number) or @sockets[number].plug() != plug { return false }
     if @sockets[number].defect is some(:refuses_to_drive) { return false }
+    if @sockets[number].defect == Defect.refuses_voltage(level.voltage) { return false }
     @sockets[number].drive(level)
     @check_supply()
     @acknowledges(number)

@@ -36,6 +36,18 @@ pub fn Desk.run(edit self, time: Duration, period: Duration = 5ms) {
   }
 }
 
+// Runs the dock for as long as `time`, and returns how often a port's output was switched off.
+pub fn Desk.count_cuts(edit self, number: PortNumber, time: Duration) -> Int {
+  var cuts = 0
+  for _ in 0..time / 5ms {
+    was_on = @board.output(number) is not none
+    @run(5ms)
+    if was_on and @board.output(number) is none { cuts += 1 }
+  }
+
+  cuts
+}
+
 pub fn Desk.status(self, number: PortNumber) -> Status {
   @dock.status(number) else panic("there's no port {number}")
 }

@@ -31,6 +31,47 @@ test "a voltage that can't be reached is given up until the device is plugged in
   expect desk.board.contract(0) == level(:v20, 5000)
 }
 
+test "a voltage that the controller won't set is given up after three cuts, for this plug" {
+  var desk = Desk.new(100_000, [2, 1])
+  desk.board.set_defect(0, :refuses_voltage(:v20))
+  for number in 0..2 { desk.board.plug(number, laptop) }
+  expect desk.count_cuts(0, 60s) == 3
+  expect desk.board.contract(0) == level(:v15, 3000) and desk.board.contract(1) == level(:v20, 2750)
+  expect desk.status(0).reasons.has(:failed_voltage(:v20))
+
+  desk.board.set_defect(0, none)
+  desk.board.plug(0, laptop)
+  desk.run(1s)
+  expect desk.board.contract(0) == level(:v20, 4875)
+}
+
+test "two failed changes don't give a voltage up, and a completed one clears the count" {
+  var desk = Desk.new(100_000, [0])
+  desk.board.plug(0, laptop)
+  for milliamps in [u16(5000), 4000, 3000] {
+    desk.board.set_defect(0, :refuses_voltage(:v20))
+    desk.board.change_levels(0, Levels { ..laptop.levels, v20: Currents { max: milliamps } })
+    expect desk.count_cuts(0, 2s) == 2
+    desk.board.set_defect(0, none)
+    desk.run(2s)
+    expect desk.board.contract(0) == level(:v20, milliamps)
+  }
+}
+
+test "a change to another voltage doesn't clear the count, whether it fails or not" {
+  var desk = Desk.new(100_000, [0])
+  desk.board.set_defect(0, :refuses_voltage(:v20))
+  desk.board.plug(0, laptop)
+  expect desk.count_cuts(0, 2s) == 2
+
+  desk.board.change_levels(0, phone.levels)
+  desk.board.set_defect(0, each(none, Defect.refuses_voltage(:v9)))
+  desk.run(1500ms)
+  desk.board.set_defect(0, :refuses_voltage(:v20))
+  desk.board.change_levels(0, laptop.levels)
+  expect desk.count_cuts(0, 5s) == 1 and desk.board.contract(0) == level(:v15, 3000)
+}
+
 test "an output that strays by more than a tenth is cut on the next poll" {
   var desk = busy_desk()
   desk.board.set_defect(0, :sags(18_000))
