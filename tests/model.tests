@@ -6,10 +6,11 @@ import ../simulator { Device }
 fn power_of(level: Level) -> Int { Int(level.voltage.volts) * level.milliamps }
 
 // Tries every level in turn, from the lowest voltage up.
-fn best_level(device: Device, port: PortConfig, budget: Int) -> Level {
+pub fn best_level(device: Device, port: PortConfig, budget: Int, except: [Voltage] = []) -> Level {
   var best: Level? = none, most = 0
   for voltage in Voltage.all {
     if voltage.volts > min(port.rating.voltage.volts, device.cable.voltage.volts) { continue }
+    if except.has(voltage) { continue }
     currents = device.levels.at(voltage)
     for milliamps in currents.min..=currents.max {
       level = Level { voltage, milliamps }

@@ -2,6 +2,7 @@
 // the storm is over the dock has to settle where the model says.
 import dockpower { Dock, PortConfig }
 import random { Rng }
+import ../controller { Controller }
 import ../power { Currents, Level, Levels, Rating, Voltage }
 import ../simulator { Board, Defect, Device, Manner }
 import ./desk { Desk, laptop, port_rating }
@@ -96,6 +97,7 @@ fn Storm.disturb(edit self) {
         :deaf,
         :loses_acknowledgments,
         :refuses_to_drive,
+        :refuses_voltage(pick(edit @rng, Voltage.all)),
         :welded,
       ])
 
@@ -183,4 +185,54 @@ test "however a device's levels change around a fault, the dock finds out" (seed
   desk.run(16s, period: 40ms)
   expected = model.settled_outputs(100_000, [PortConfig { rating: port_rating }], [device])
   expect desk.board.output(0) == expected[0]
+}
+
+// How far a change has come, as the board sees it.
+type Stage = offered | accepted | moving
+
+// The voltage that port 0 is changing to, if the change has come as far as `stage`.
+fn change_at(desk: Desk, stage: Stage) -> Voltage? {
+  output = try desk.board.output(0)
+  match (try Controller.send.calls.last()).args.message {
+    :offer(level, _) if stage is :offered => level.voltage
+    :accept(level) if stage is :accepted => level.voltage
+    :accept(level) if stage is :moving and output.voltage == level.voltage => level.voltage
+    else => none
+  }
+}
+
+test "however changes to some voltages fail, each costs three cuts, and the best other is used" (
+  seed: u32,
+) {
+  var rng = random.new(seed), desk = Desk.new(100_000, [0])
+  device = Device { levels: some_levels(edit rng) }
+  bad = [Voltage.v9, :v12, :v15, :v20].filter(_ => rng.chance(0.7))
+  desk.board.plug(0, device)
+
+  // Each change to a bad voltage fails in a way of its own, and the cut mends the controller.
+  var cuts = List<Voltage>(), failing: Voltage? = none, stage = Stage.offered
+  for _ in 0..2000 {
+    desk.run(10ms, period: 10ms)
+    if failing is some(voltage) {
+      if desk.status(0).level is not none { continue }
+      cuts.push(voltage)
+      failing = none
+      stage = pick(edit rng, Stage.all)
+      desk.board.set_defect(0, none)
+    } else if change_at(desk, stage) is some(voltage) and bad.has(voltage) {
+      failing = voltage
+      desk.board.set_defect(
+        0,
+        if stage is :offered {
+          pick(edit rng, [Defect.deaf, :loses_acknowledgments, :refuses_to_drive])
+        } else {
+          pick(edit rng, [Defect.dead, :deaf, :loses_acknowledgments, :refuses_to_drive])
+        },
+      )
+    }
+  }
+
+  for voltage in cuts { expect cuts.count(other => other == voltage) == 3 }
+  expect desk.board.output(0)
+    == model.best_level(device, PortConfig { rating: port_rating }, 100_000, except: bad)
 }
