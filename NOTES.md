@@ -2,7 +2,6 @@
 
 ## Open questions
 - **Should a late poll read more than one message?** Here it doesn't, so that a talkative device can't hold up a deadline. But if polls stop for 500 ms, a laptop that answered an offer of less in time, behind a list of its levels, is cut off and blamed.
-- **When should the dock give up on a controller that keeps failing a change?** Here it never does, since a refusal looks like a lost acknowledgment. If one starts at 5 V but never acknowledges 20 V, its laptop is switched off and on every 1.2 s, never gets 15 V, and keeps its whole share from the other ports. The alternative is to give the voltage up after a few tries.
 - **How often may a device that ignores offers disturb the others?** Here it's whenever it lists its levels. One of high priority steps the others down every 10 s, which cuts off any that won't step down, and if it lists every 400 ms they spend most of their time on 2.5 W. The alternative is to wait longer after each offer that it ignores.
 
 ## Rules that must always hold
@@ -29,6 +28,7 @@
 - A powered port is always promised at least 2.5 W, even if its device takes less.
 - A voltage has arrived once it's within 5%, and needn't do so again for a change of current alone. One reading that's more than 10% off cuts the port, and that voltage isn't offered again until the plug changes. The starting level is always tried again.
 - A port is cut off if its controller goes 50 ms without answering a reading, or without acknowledging a change of output or the messages that go with one.
+- If three changes in a row to one voltage each end in such a cut, that voltage is given up until the plug changes, and the status names it as a voltage that the port failed to hold. Each voltage has its own count, which only a completed change to it clears. A change runs from the device's request until it has been told that the level is ready, and a change of current alone is one too.
 - A port that's cut off keeps its share while it rests. If it then fails to start, all but 2.5 W goes to the other ports until it does.
 - A device that doesn't list its levels after a fault is served by its old list, and is asked every 10 s until it does.
 - A new driver switches every port off, so devices lose power for a moment when it restarts.

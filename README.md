@@ -57,7 +57,7 @@ For real hardware, provide the four operations of `Controller` in controller.ste
 | Request | The device asks for some or all of the offer. | 500 ms | If the offer was of less than it has, the port is cut off. Otherwise it keeps what it had. |
 | Voltage change | The device has 25 ms to cut its draw. Then the voltage moves, and the device is told when it's ready. | 300 ms | The port is cut off, and that voltage is given up for this plug. |
 
-Every device gets the starting level. The rest of the supply goes out in order of priority, with ties to the lower port number, and each device gets the most powerful of its levels that fits its port, its cable and what's left. A port that was cut off is discharged, rests for a second and starts again.
+Every device gets the starting level. The rest of the supply goes out in order of priority, with ties to the lower port number, and each device gets the most powerful of its levels that fits its port, its cable and what's left. A port that was cut off is discharged, rests for a second and starts again. A voltage is also given up if three changes to it in a row are cut because the controller didn't respond.
 
 A port's state is 160 bytes. In bench/main.stet, a poll took about 150 ns for 4 ports and 33 µs for 1,000, including the simulated controllers.
 

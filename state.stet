@@ -32,6 +32,14 @@ pub table Phase.is_powered(self) -> Bool {
   _ => true
 }
 
+// The level that the port is changing to, from the device's request until the change is complete.
+fn Phase.next_level(self) -> Level? {
+  match self {
+    :accepting(level) | :changing(level) | :opening(level) | :confirming(level) => level
+    else => none
+  }
+}
+
 // How a device's latest answer fell short. It's forgotten when the device lists its levels.
 pub type Shortfall =
   | no_levels
@@ -43,6 +51,9 @@ pub type Shortfall =
 // Why a port's output was cut while its device was still plugged in.
 pub type Fault = kept_power | bad_voltage | no_response
 
+// How often a change that the controller didn't respond to is tried again.
+const max_retries = 2
+
 // What's known of the device that's plugged in. It's forgotten when the plug changes.
 pub data Device {
   is_debounced: Bool = false,
@@ -50,6 +61,7 @@ pub data Device {
   has_listed: Bool = false,  // since the port last started, so its levels aren't just remembered
   shortfall: Shortfall? = none,
   failed: [Bool; 8] = [false; 8],  // for each voltage, whether the port has failed to supply it
+  retries: [u8; 8] = [0; 8],       // for each voltage, since a change to it was last completed
   fault: Fault? = none,            // until the port has started again
 }
 
@@ -162,7 +174,7 @@ pub fn PortState.service(edit self, now: Duration, timing: Timing) {
 
   // While its voltage isn't being moved, a port isn't blamed for one that's within 10%.
   claim if last Link.read returned some(reading) and (old self).is_holding_voltage(reading) {
-    @device.failed == old @device.failed
+    (@device.failed == old @device.failed or @device.fault is some(:no_response))
       and if @device.fault is some(:bad_voltage) { @device.fault == old @device.fault }
   }
 
@@ -271,6 +283,20 @@ fn PortState.restart(edit self, fault: Fault, now: Duration, timing: Timing) {
   @enter(:discharging, now, timing)
 }
 
+// Restarts a port whose controller didn't respond, and gives up a voltage that keeps failing so.
+fn PortState.fail_controller(edit self, now: Duration, timing: Timing) {
+  if @phase.next_level() is some(level) {
+    at = Int(level.voltage)
+    if @device.retries[at] < max_retries {
+      @device.retries[at] += 1
+    } else {
+      @device.failed[at] = true
+    }
+  }
+
+  @restart(:no_response, now, timing)
+}
+
 // Without a reading there's no telling what's plugged in, so the only safe command is to discharge.
 fn PortState.miss_reading(edit self, now: Duration, timing: Timing) {
   proved require @is_valid()
@@ -280,7 +306,7 @@ fn PortState.miss_reading(edit self, now: Duration, timing: Timing) {
     if @is_acknowledged and now >= @deadline { @enter(:stuck, now, timing) }
     @send_command(now, timing)
   } else if @silence_deadline is some(deadline) {
-    if now >= deadline { @restart(:no_response, now, timing) }
+    if now >= deadline { @fail_controller(now, timing) }
   } else {
     @silence_deadline = now + timing.controller
   }
@@ -385,7 +411,7 @@ fn PortState.send_command(edit self, now: Duration, timing: Timing) {
 
       // The message may have arrived even so, so its answer is given the full time.
       :asking | :offering(_) => @is_acknowledged = true
-      else => @restart(:no_response, now, timing)
+      else => @fail_controller(now, timing)
     }
   }
 
@@ -444,7 +470,10 @@ fn PortState.follow(edit self, reading: Reading, now: Duration, timing: Timing) 
       @fail_voltage(now, timing)
     }
     :opening(level) => @enter(:confirming(level), now, timing)
-    :confirming(level) => @settle(level, now, timing)
+    :confirming(level) => {
+      @device.retries[Int(level.voltage)] = 0
+      @settle(level, now, timing)
+    }
     :unknown | :waiting => {}
   }
 }

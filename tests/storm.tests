@@ -50,6 +50,7 @@ type Storm {
   devices: List<Device?>,
   had_bad_voltage: List<Bool>,
   may_have_taken_less: List<Bool>,
+  cuts: List<Int>,  // since each device was plugged in
 }
 
 fn Storm.new(seed: Int) -> Storm {
@@ -62,7 +63,8 @@ fn Storm.new(seed: Int) -> Storm {
   desk = Desk { dock: Dock.new(supply, ports), board: Board.new(supply, ports.size) }
   devices = List<Device?>.filled(ports.size, none)
   no_port = List.filled(ports.size, false)
-  Storm { rng, desk, ports, devices, had_bad_voltage: no_port, may_have_taken_less: no_port }
+  cuts = List.filled(ports.size, 0)
+  Storm { rng, desk, ports, devices, cuts, had_bad_voltage: no_port, may_have_taken_less: no_port }
 }
 
 fn Storm.disturb(edit self) {
@@ -73,6 +75,7 @@ fn Storm.disturb(edit self) {
       device = some_device(edit @rng)
       @devices[number] = device
       @may_have_taken_less[number] = device.manner is :modest
+      @cuts[number] = 0
       board.plug(number, device)
     }
     3 => {
@@ -111,6 +114,7 @@ fn Storm.disturb(edit self) {
 }
 
 fn Storm.poll(edit self, period: Duration) {
+  had_power = List.filled_by(@ports.size, number => @desk.status(number).level is not none)
   @desk.run(period, period)
   expect @desk.dock.promised() <= @desk.dock.supply
   for number, port in @ports {
@@ -120,6 +124,7 @@ fn Storm.poll(edit self, period: Duration) {
     }
 
     status = @desk.status(number)
+    if had_power[number] and status.level is none { @cuts[number] += 1 }
     is_slow = (status.level?.milliwatts() else 0) < (status.wanted?.milliwatts() else 0)
     if is_slow or (status.is_attached and status.level is none) { expect status.reasons != [] }
   }
@@ -133,7 +138,7 @@ fn Storm.calm(edit self) {
   for number in 0..@ports.size {
     board.set_defect(number, none)
     device = @devices[number] else continue
-    if @had_bad_voltage[number] { board.plug(number, device) }
+    if @had_bad_voltage[number] or @cuts[number] >= 3 { board.plug(number, device) }
     board.change_manner(number, :cooperative)
     if @may_have_taken_less[number] { board.change_levels(number, device.levels) }
   }
@@ -192,6 +197,8 @@ type Stage = offered | accepted | moving
 
 // The voltage that port 0 is changing to, if the change has come as far as `stage`.
 fn change_at(desk: Desk, stage: Stage) -> Voltage? {
+  // A port that's starting again has sent nothing since the change that was cut.
+  if desk.status(0).level is none { return none }
   output = try desk.board.output(0)
   match (try Controller.send.calls.last()).args.message {
     :offer(level, _) if stage is :offered => level.voltage
