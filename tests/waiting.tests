@@ -1,0 +1,123 @@
+// Devices that pass up an offer of more, and have to wait for the next.
+import ../power { Currents, Levels, starting_level }
+import ../simulator { Device, Manner }
+import ./desk { Desk, laptop, level, phone }
+
+// A 100 W dock on which a laptop had all the power, on port 1. Port 0 has the higher priority, and
+// has just been given a laptop too.
+fn desk_with_newcomer(manner: Manner) -> Desk {
+  var desk = Desk.new(100_000, [2, 1])
+  desk.board.plug(1, laptop)
+  desk.run(1s)
+  desk.board.plug(0, Device { ..laptop, manner })
+  desk
+}
+
+// Has port 0 list its levels every 400 ms, and returns the times when port 1 went down to 2.5 W.
+fn step_downs(edit desk: Desk, time: Duration) -> List<Duration> {
+  var times = List<Duration>()
+  for poll in 0..time / 5ms {
+    if poll % 80 == 79 { desk.board.say(0, :levels(laptop.levels)) }
+    was_down = desk.board.contract(1) == starting_level
+    desk.run(5ms)
+    if not was_down and desk.board.contract(1) == starting_level { times.push(desk.board.now) }
+  }
+
+  times
+}
+
+test "a device that ignores offers disturbs its neighbor less and less, however often it lists" {
+  var desk = desk_with_newcomer(:indecisive)
+
+  // Each round is a wait, and under a second for the neighbor to step down and the offer to lapse.
+  var times = List<Duration>()
+  for _ in 0..10 {
+    times += step_downs(edit desk, 60s)
+    expect desk.board.contract(1) == level(:v20, 4875)
+  }
+
+  expect times.count(time => time < 61s) == 3 and times.size == 7
+  expect List.filled_by(6, at => (times[at + 1] - times[at]).seconds())
+    == [10, 20, 40, 80, 160, 160]
+  expect desk.status(0).reasons == [:no_request]
+
+  desk.board.change_manner(0, :cooperative)
+  _ = step_downs(edit desk, 3m)
+  expect desk.board.contract(0) == level(:v20, 4875)
+}
+
+test "a device that's waiting is offered what nobody wants as soon as it lists its levels" {
+  var desk = Desk.new(100_000, [0])
+  desk.board.plug(0, Device { ..laptop, manner: :indecisive })
+  desk.run(60s)
+
+  // At some of these moments, an offer that it has ignored is still open.
+  desk.run(each(0..20) * 250ms)
+  desk.board.change_manner(0, :cooperative)
+  desk.board.change_levels(0, laptop.levels)
+  desk.run(1s)
+  expect desk.board.contract(0) == level(:v20, 5000)
+}
+
+test "a device that took part of an offer keeps that while it waits, and its status says why" {
+  var desk = desk_with_newcomer(:modest)
+  desk.run(1s)
+  desk.board.change_manner(0, :cooperative)
+  expect step_downs(edit desk, 9s) == []
+  expect desk.board.contract(0) == level(:v20, 2438) and desk.board.contract(1) == level(:v20, 2562)
+  expect desk.status(0).reasons == [:took_less]
+
+  desk.run(1s)
+  expect desk.board.contract(0) == level(:v20, 4875)
+}
+
+test "a device that's waiting gives way to a higher priority" {
+  var desk = Desk.new(60_000, [1, 2])
+  desk.board.plug(0, Device { ..laptop, manner: :modest })
+  desk.run(1s)
+  desk.board.change_manner(0, :cooperative)
+  desk.board.plug(1, laptop)
+  desk.run(1s)
+  expect desk.board.contract(0) == starting_level and desk.board.contract(1) == level(:v20, 2875)
+}
+
+test "a device that's waiting isn't left on a voltage that it has dropped" {
+  var desk = desk_with_newcomer(:modest)
+  desk.run(1s)
+  desk.board.change_manner(0, :cooperative)
+  desk.board.change_levels(0, Levels { v12: Currents { max: 5000 } })
+  desk.run(1s)
+  expect desk.board.contract(0) == level(:v12, 4063) and desk.board.contract(1) == level(:v20, 2562)
+}
+
+test "taking an offer in full ends the wait and the doubling, and so does a change of plug" {
+  var desk = desk_with_newcomer(:indecisive)
+  expect step_downs(edit desk, 35s).size == 3
+
+  desk.board.change_manner(0, :cooperative)
+  if each(false, true) {
+    desk.board.plug(0, laptop)
+  } else {
+    // This leaves port 0 an offer of 73 W, and it's owed more once it has taken that.
+    desk.board.change_levels(1, phone.levels)
+    _ = step_downs(edit desk, 1s)
+  }
+
+  desk.run(1s)
+  expect desk.board.contract(0) == level(:v20, 4875)
+
+  desk.board.change_levels(0, Levels {})
+  desk.board.change_levels(1, laptop.levels)
+  desk.run(1s)
+  desk.board.change_manner(0, :indecisive)
+  expect step_downs(edit desk, 12s).size == 2
+}
+
+test "a cut doesn't end the wait" {
+  var desk = desk_with_newcomer(:indecisive)
+  desk.run(2s)
+  desk.board.set_defect(0, :dead)
+  desk.run(55ms)
+  desk.board.set_defect(0, none)
+  expect step_downs(edit desk, 8s) == []
+}
