@@ -40,7 +40,7 @@ pub type Defect =
   | overshoots                // The voltage is a fifth too high.
 
 // An offer, and when the time to request it ends.
-data Offer { level: Level, lapses: Duration }
+pub data Offer { level: Level, lapses: Duration }
 
 // What a device has been told, and has said, since it last lost power.
 data Dialog {
@@ -132,6 +132,9 @@ pub fn Board.output(self, number: PortNumber) -> Level? { @sockets[number].outpu
 
 // The level that the device has been told it may draw, or none if it has negotiated none.
 pub fn Board.contract(self, number: PortNumber) -> Level? { @sockets[number].dialog.contract }
+
+// The latest offer that the device has heard, until it's told that a request is accepted.
+pub fn Board.offer(self, number: PortNumber) -> Offer? { @sockets[number].dialog.offer }
 
 // Has a device change what it can use, and tell the dock.
 pub fn Board.change_levels(edit self, number: PortNumber, levels: Levels) {
