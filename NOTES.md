@@ -2,7 +2,7 @@
 
 ## Open questions
 - **Should a late poll read more than one message?** Here it doesn't, so that a talkative device can't hold up a deadline. But if polls stop for 500 ms, a laptop that answered an offer of less in time, behind a list of its levels, is cut off and blamed.
-- **How often may a device that ignores offers disturb the others?** Here it's whenever it lists its levels. One of high priority steps the others down every 10 s, which cuts off any that won't step down, and if it lists every 400 ms they spend most of their time on 2.5 W. The alternative is to wait longer after each offer that it ignores.
+- **Should a device that keeps changing its list wait too?** Here only an offer that's passed up starts a wait. So a device of high priority that lists 100 W and then 15 W, again and again, still steps its neighbor down each time.
 
 ## Rules that must always hold
 1. The dock never promises more milliwatts than its supply provides, even while it renegotiates. Power is taken back from one device before it's offered to another. That counts an offer that may still be requested, and what a port may be supplying from before the driver started.
@@ -10,7 +10,7 @@
 3. An unplugged port is discharged before it makes another offer.
 4. No device is offered more than its port or its cable can carry, or a voltage that isn't on its latest list, apart from the starting level.
 5. No device or controller can keep the dock waiting: every step has a deadline.
-6. Once things settle, each device has the most that it can use of what higher priorities have left.
+6. Once things settle, and no device is waiting after an offer that it passed up, each device has the most that it can use of what higher priorities have left.
 7. When a device is charging slowly, the status report says why.
 
 ## Other rules
@@ -19,8 +19,12 @@
 - A silent controller is taken to draw all that it might, even if that leaves the dock off. That's its promise, or its whole rating if it hasn't been seen discharged since the driver started.
 - Messages count from when they're read, one on each poll, and have no sequence numbers. So a request that was queued before an offer went out, and names exactly that offer, is taken as its answer.
 - Power is counted at the nominal voltage.
-- A device that requests less than it's offered keeps that, and the rest goes to other ports. It gets a new offer when its share changes or it lists its levels again.
-- A device that ignores an offer of more is asked for its levels every 10 s. Each answer brings the offer again, so lower priorities may be stepped down for a moment each time.
+- A device that requests less than it's offered keeps that, and the rest goes to other ports. It gets a new offer when its share changes or it lists its levels again, as far as its wait allows.
+- A device that ignores an offer of more is asked for its levels every 10 s until it lists them. A list that was read while the offer was open counts.
+- While a device waits after passing up an offer of more, its status says how it passed the offer up. An offer of power that nobody else wants counts like any other, so passing it up starts the wait again, doubled. A cut doesn't end the wait.
+- An offer counts as taken, in full or in part, when the request is read.
+- A device that's waiting and drops its voltage from its list is offered its best level within the power that it has.
+- Power that nobody else wants goes to the waiting devices in order of priority.
 - A request for no current, or for more than the offer, is rejected, and the offer stays open. A request for any other offer is ignored, and so is one that's read before its offer is sent.
 - If a new list drops an offer that's open, the offer isn't repeated, but it can still be requested until it lapses, and ignoring it counts as ignoring any other offer.
 - A device with no level that fits is left on the starting level, or is offered it.
@@ -33,5 +37,5 @@
 - A device that doesn't list its levels after a fault is served by its old list, and is asked every 10 s until it does.
 - A new driver switches every port off, so devices lose power for a moment when it restarts.
 - An answer that's the next message when a late poll arrives still counts, even if its deadline has passed.
-- If a controller didn't acknowledge the latest question or offer, the status blames it and not the device for the missing answer. The deadline has the same effect either way.
+- If a controller didn't acknowledge the latest question or offer, the status blames it and not the device for the missing answer. The deadline has the same effect either way, including the wait.
 - A status names every limit that rules out a level that's faster than the port can offer, and not only the tightest.

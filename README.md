@@ -54,12 +54,14 @@ For real hardware, provide the four operations of `Controller` in controller.ste
 | Discharge | At startup, and whenever the plug changes, the socket is drained to 0.8 V. | 650 ms | The port is stuck, and its power goes to nobody else until it drains. |
 | Attachment | A plug that has been still for 100 ms gets the starting level, 5 V at 500 mA. The device is asked for its levels. | 500 ms | It stays on that level, and is asked again every 10 s. |
 | Offer | Power is set aside, and one level is offered. | 50 ms to deliver it | It's treated as sent, in case it was. |
-| Request | The device asks for some or all of the offer. | 500 ms | If the offer was of less than it has, the port is cut off. Otherwise it keeps what it had. |
+| Request | The device asks for some or all of the offer. | 500 ms | If the offer was of less than it has, the port is cut off. Otherwise it keeps what it had, and backs off. |
 | Voltage change | The device has 25 ms to cut its draw. Then the voltage moves, and the device is told when it's ready. | 300 ms | The port is cut off, and that voltage is given up for this plug. |
 
 Every device gets the starting level. The rest of the supply goes out in order of priority, with ties to the lower port number, and each device gets the most powerful of its levels that fits its port, its cable and what's left. A port that was cut off is discharged, rests for a second and starts again. A voltage is also given up if three changes to it in a row are cut because the controller didn't respond.
 
-A port's state is 160 bytes. In bench/main.stet, a poll took about 150 ns for 4 ports and 33 µs for 1,000, including the simulated controllers.
+A device that ignores an offer of more, or takes only part of one, backs off for 10 s, however often it lists its levels. Meanwhile it keeps what it has, as far as its priority allows, and is offered more only from power that no other device wants. Each further offer of more that it passes up doubles the wait, up to 160 s. Taking one in full, or a change of plug, ends the wait and the doubling.
+
+A port's state is 192 bytes. In bench/main.stet, a poll took about 150 ns for 4 ports and 33 µs for 1,000, including the simulated controllers.
 
 ## What's proved
 These hold for any number of ports, any readings and messages, and any lost acknowledgments.
@@ -77,7 +79,8 @@ These hold for any number of ports, any readings and messages, and any lost ackn
 
 **Sharing, deadlines and reasons** (sharing.stet, state.stet and status.stet)
 - Each device that's being served has a budget: 2.5 W, plus what's left once every port has its minimum and higher priorities have their shares. A port that fails to start goes back to a share of 2.5 W.
-- A new offer is the most powerful level that fits the device's list, the ratings and that budget, at a voltage that hasn't been given up. No poll ends with a port that's ready to start or to make such an offer while the power for it is free, unless the device has passed that offer up.
+- A device that's backing off has a share of no more than it has. Anything more that it's offered comes from what's left once every port has its share.
+- A new offer to any other device is the most powerful level that fits its list, the ratings and its budget. Apart from the starting level, no offer is at a voltage that has been given up. No poll ends with a port that's ready to start or to make an offer while the power for it is free, unless the device has passed that offer up.
 - Each command, and each wait for a discharge, a list, a request or a voltage, gets no more than its own time. Nothing that a device sends extends it, and the first reading after its deadline ends it.
 - A voltage that has arrived, and isn't being changed, is never treated as a fault while it's within 10%.
 - The status of a device that has no power has a reason. If it has power, its reasons account for every faster level that it listed.
@@ -92,6 +95,7 @@ These hold for any number of ports, any readings and messages, and any lost ackn
 ## What's only tested
 - That every poll reads every port, that a device comes to be served, that its list is remembered or asked for again, and that the steps add up to its getting its power. Random storms of plugs, bad devices, faults, lost messages and restarts of the driver have to settle where a plain model says.
 - What follows a missed deadline, that no step gets too little time, and the pauses for a new plug, after a fault and before a device is asked again.
+- When a device starts and stops backing off, and for how long.
 - That a port is cut off if its voltage is wrong or its controller stops answering, and which voltages are then given up.
 - That a status gives no reason that's untrue, such as blaming a device for its controller's fault, and the report's wording.
 - The tables in power.stet that give each voltage its volts and its place in a list, which the claims rely on too.

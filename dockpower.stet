@@ -85,6 +85,7 @@ pub fn Dock.poll(edit self, now: Duration) uses Controller {
 
   // The budgets follow priority, and no device is left waiting for power that's free.
   claim every at in 0..@ports.size { sharing.has_its_budget(@ports, at, @supply) }
+  claim every at in 0..@ports.size { sharing.has_only_unwanted_power(@ports, at, @supply) }
   claim every port in @ports { not sharing.is_neglected(port, @ports, @supply) }
 
   // No command can get around the rules in link.stet.

@@ -3,6 +3,8 @@
 // Shares say where the ports should end up. They're worked out afresh on each poll, and take no
 // account of who has the power now. A port that has more than its share is offered less at once,
 // while one that has less has to wait until the difference is really free.
+//
+// A device that's backing off has no share beyond what it has, so it comes last for anything more.
 import ./power { Milliwatts, starting_power }
 import ./state { PortState }
 import ./timing { Timing }
@@ -22,7 +24,16 @@ spec fn reserved(port: PortState) -> Int {
 }
 
 spec fn extra(port: PortState) -> Int {
-  if port.is_served() { port.target().cost() - starting_power } else { 0 }
+  if port.is_served() { port.share().cost() - starting_power } else { 0 }
+}
+
+// What a device that's backing off takes of the power that's in nobody's share.
+spec fn beyond_share(port: PortState) -> Int {
+  if port.is_served() and port.is_backing_off() {
+    port.target().cost() - port.share().cost()
+  } else {
+    0
+  }
 }
 
 // A device's budget is the starting power, and whatever the ports before it left of the rest.
@@ -30,6 +41,15 @@ pub spec fn has_its_budget(ports: [PortState], at: Int, supply: Milliwatts) -> B
   if 0 <= at < ports.size and ports[at].is_served() {
     rest = max(supply - ports.sum(reserved), 0)
     ports[at].budget == starting_power + rest - ports[..at].sum(extra)
+  }
+}
+
+// A device that's backing off can add to its share only what's left once every port has its own,
+// and those before it that are backing off have added to theirs.
+pub spec fn has_only_unwanted_power(ports: [PortState], at: Int, supply: Milliwatts) -> Bool {
+  if 0 <= at < ports.size and ports[at].is_served() and ports[at].is_backing_off() {
+    rest = max(supply - ports.sum(reserved), 0)
+    ports[at].unwanted == rest - ports.sum(extra) - ports[..at].sum(beyond_share)
   }
 }
 
@@ -49,6 +69,7 @@ pub fn divide(edit ports: [PortState], supply: Milliwatts, now: Duration, timing
   claim every port in ports { port.is_valid() }
   claim total_promised(ports) <= supply and is_covered(ports, supply)
   claim every at in 0..ports.size { has_its_budget(ports, at, supply) }
+  claim every at in 0..ports.size { has_only_unwanted_power(ports, at, supply) }
   claim every port in ports { not is_neglected(port, ports, supply) }
 
   // A new offer is of the level that was chosen for the port's budget.
@@ -84,13 +105,15 @@ pub fn divide(edit ports: [PortState], supply: Milliwatts, now: Duration, timing
 
     invariant every i in 0..ports.size {
       if ports[i].phase is :offering(level) and ports[i].phase != (old ports)[i].phase {
-        i < at and level == ports[i].target()
+        i < at and not ports[i].is_backing_off() and level == ports[i].target()
       }
     }
 
     invariant free == max(supply - total_held(ports), 0)
     invariant every i in 0..at {
-      if ports[i].is_served() { not ports[i].can_pursue(ports[i].target(), free) }
+      if ports[i].is_served() and not ports[i].is_backing_off() {
+        not ports[i].can_pursue(ports[i].target(), free)
+      }
     }
 
     invariant total_promised(ports) + free <= supply
@@ -104,12 +127,49 @@ pub fn divide(edit ports: [PortState], supply: Milliwatts, now: Duration, timing
     edit port = ports[at]
     if not port.is_served() { continue }
     port.budget = spare + starting_power
-    target = port.target()
-    spare = port.budget - target.cost()
+    share = port.share()
+    spare = port.budget - share.cost()
+    if not port.is_backing_off() { port.pursue(share, edit free, now, timing) }
+  }
 
-    before = port.link.promised
-    port.pursue(target, free, now, timing)
-    free -= port.link.promised - before
+  for at in 0..ports.size {
+    invariant rest == max(supply - ports.sum(reserved), 0)
+    invariant spare == rest - ports.sum(extra) - ports[..at].sum(beyond_share)
+    invariant every i in 0..ports.size {
+      if ports[i].is_served() {
+        ports[i].budget == starting_power + rest - ports[..i].sum(extra)
+      }
+    }
+
+    invariant every i in 0..at {
+      if ports[i].is_served() and ports[i].is_backing_off() {
+        ports[i].unwanted == rest - ports.sum(extra) - ports[..i].sum(beyond_share)
+      }
+    }
+
+    invariant every i in 0..ports.size {
+      if ports[i].phase is :offering(level) and ports[i].phase != (old ports)[i].phase {
+        (i < at or not ports[i].is_backing_off()) and level == ports[i].target()
+      }
+    }
+
+    invariant free == max(supply - total_held(ports), 0)
+    invariant every i in 0..ports.size {
+      if ports[i].is_served() and (i < at or not ports[i].is_backing_off()) {
+        not ports[i].can_pursue(ports[i].target(), free)
+      }
+    }
+
+    invariant total_promised(ports) + free <= supply
+    invariant total_held(ports) + free <= supply or (free == 0 and total_promised(ports) == 0)
+    invariant every port in ports { port.is_valid() }
+
+    edit port = ports[at]
+    if not port.is_served() or not port.is_backing_off() { continue }
+    port.unwanted = spare
+    target = port.target()
+    spare -= target.cost() - port.share().cost()
+    port.pursue(target, edit free, now, timing)
   }
 }
 

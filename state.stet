@@ -6,7 +6,9 @@ part proofs/deadlines, proofs/phases
 
 import ./controller { FromDevice, PortNumber, Reading }
 import ./link { Answer, Link, discharged_millivolts }
-import ./power { Level, Levels, Limits, Milliwatts, Rating, starting_level, starting_power }
+import ./power {
+  Level, Levels, Limits, Milliwatts, Rating, Voltage, starting_level, starting_power,
+}
 import ./timing { Timing }
 
 pub type Phase =
@@ -48,6 +50,14 @@ pub type Shortfall =
   | no_request(Level, Level)
   | took_less(Level, Level)
 
+// Why a device is backing off. Until that ends, it has no claim on more power than it has.
+pub type BackOff = ignored | never_delivered | took_part
+
+// How often the time that a device backs off may double.
+const max_doublings = 4
+
+pub type Doublings = u8 where it <= max_doublings
+
 // Why a port's output was cut while its device was still plugged in.
 pub type Fault = kept_power | bad_voltage | no_response
 
@@ -59,7 +69,11 @@ pub data Device {
   is_debounced: Bool = false,
   levels: Levels? = none,
   has_listed: Bool = false,  // since the port last started, so its levels aren't just remembered
+  has_listed_since_offer: Bool = false,
   shortfall: Shortfall? = none,
+  back_off: BackOff? = none,
+  back_off_ends: Duration = 0s,
+  doublings: Doublings = 0,        // of its next back-off
   failed: [Bool; 8] = [false; 8],  // for each voltage, whether the port has failed to supply it
   retries: [u8; 8] = [0; 8],       // for each voltage, since a change to it was last completed
   fault: Fault? = none,            // until the port has started again
@@ -67,6 +81,26 @@ pub data Device {
 
 // Whether the device has to be asked for its levels again.
 fn Device.owes_an_answer(self) -> Bool { not @has_listed or @shortfall is some(:no_request(_, _)) }
+
+// Whether the device's latest list has any current at this voltage.
+fn Device.lists(self, voltage: Voltage) -> Bool {
+  currents = (@levels else return false).at(voltage)
+  currents.max > 0 and currents.min <= currents.max
+}
+
+fn Device.start_back_off(edit self, cause: BackOff, now: Duration, timing: Timing) {
+  @back_off = cause
+  @back_off_ends = now + timing.back_off * (1 << @doublings)
+  if @doublings < max_doublings { @doublings += 1 }
+}
+
+// The level that the device was left with, if this is the offer that it didn't take in full.
+fn Device.kept_instead_of(self, offer: Level) -> Level? {
+  match @shortfall {
+    some(:no_request(made, kept) | :took_less(made, kept)) if made == offer => kept
+    else => none
+  }
+}
 
 pub type PortState {
   pub readonly link: Link,
@@ -85,6 +119,9 @@ pub type PortState {
 
   // What higher priorities left for this port on the latest poll.
   pub budget: Milliwatts = 0,
+
+  // If the device is backing off, what was left for it once every port had its share.
+  pub unwanted: Milliwatts = 0,
 }
 
 pub fn PortState.new(number: PortNumber, rating: Rating) -> PortState {
@@ -96,56 +133,104 @@ pub fn PortState.new(number: PortNumber, rating: Rating) -> PortState {
 // Whether this port has a share of the supply coming to it.
 pub fn PortState.is_served(self) -> Bool { @device.is_debounced and @phase is not :stuck }
 
-// The level that this port should have, given its budget. An offer that the device didn't take in
-// full isn't repeated, so the rest of it goes to the other ports.
-pub fn PortState.target(self) -> Level {
-  claim if @is_valid() {
-    @link.can_carry(result) and result.cost() <= max(@budget, starting_power)
-  }
+pub fn PortState.is_backing_off(self) -> Bool { @device.back_off is not none }
 
-  claim if @is_valid() and @phase is :steady and result != @contract {
-    @link.evidence.may_offer(result)
-      and (result == starting_level or not @device.failed[Int(result.voltage)])
-  }
+// The level that the device has, or is changing to.
+pub fn PortState.present_level(self) -> Level {
+  if @phase.is_powered() { @phase.next_level() else @contract } else { starting_level }
+}
 
-  // It's the most powerful level that fits, unless the device has passed up an offer of that much.
+// The level that this port's priority entitles it to, given its budget. An offer that the device
+// didn't take in full isn't repeated, so the rest of it goes to the other ports.
+pub fn PortState.share(self) -> Level {
+  claim if @is_valid() { @may_aim_for(result) }
+
+  // It's the most powerful level that fits, unless the device has passed up an offer.
   claim every other: Level {
-    if @could_have(other) {
-      other.milliwatts() <= result.milliwatts()
-        or (@device.shortfall is some(:no_request(made, _) | :took_less(made, _))
-          and other.milliwatts() <= made.milliwatts())
+    if @could_have(other, @budget) and not @is_backing_off() { @is_as_good(result, other) }
+  }
+
+  // A device that's backing off is entitled to no more than it has, and to all of that if its
+  // budget would allow more and it still lists the voltage.
+  claim if @is_valid() and @is_backing_off() { result.cost() <= @present_level().cost() }
+  claim every other: Level {
+    if @is_valid() and @is_backing_off() and @could_have(other, @budget) {
+      if other.cost() > @present_level().cost() and @device.lists(@present_level().voltage) {
+        result == @present_level()
+      }
     }
   }
 
-  claim result == @best_offer() or @device.shortfall is some(:no_request(_, _) | :took_less(_, _))
+  claim result == @best_offer(@budget)
+    or @is_backing_off()
+    or @device.shortfall is some(:no_request(_, _) | :took_less(_, _))
 
-  offer = @best_offer()
-  match @device.shortfall {
-    some(:no_request(made, kept) | :took_less(made, kept)) if made == offer => kept
-    else => offer
-  }
+  offer = @best_offer(@budget)
+  if @device.kept_instead_of(offer) is some(kept) { return kept }
+  if not @is_backing_off() { return offer }
+
+  present = @present_level()
+  if offer.cost() <= present.cost() { return offer }
+  if present == starting_level or @device.lists(present.voltage) { return present }
+  @best_offer(present.cost())
 }
 
-// Whether the device has listed a level, and the port could give it that within its budget.
-pub spec fn PortState.could_have(self, level: Level) -> Bool {
+// The level that this port should have. It's the port's share, unless the device is backing off and
+// can use some power that no other wants.
+pub fn PortState.target(self) -> Level {
+  claim if @is_valid() {
+    @may_aim_for(result) and result.cost() <= @share().cost() + @unwanted
+  }
+
+  claim if not @is_backing_off() { result == @share() }
+  claim every other: Level {
+    if @is_backing_off() and @could_have(other, min(@budget, @share().cost() + @unwanted)) {
+      other.cost() <= @share().cost() or @is_as_good(result, other)
+    }
+  }
+
+  share = @share()
+  if not @is_backing_off() or @device.kept_instead_of(@best_offer(@budget)) is not none {
+    return share
+  }
+
+  offer = @best_offer(u32(min(Int(@budget), Int(share.cost()) + @unwanted)))
+  if offer.cost() <= share.cost() { return share }
+  @device.kept_instead_of(offer) else offer
+}
+
+// Whether a level is within the port's limits, and could be offered if the port hasn't got it.
+spec fn PortState.may_aim_for(self, level: Level) -> Bool {
+  @link.can_carry(level)
+    and level.cost() <= max(@budget, starting_power)
+    and if @phase is :steady and level != @contract {
+      @link.evidence.may_offer(level)
+        and (level == starting_level or not @device.failed[Int(level.voltage)])
+    }
+}
+
+// Whether a level is as powerful as another, or the device has passed up an offer of that much.
+spec fn PortState.is_as_good(self, level: Level, other: Level) -> Bool {
+  other.milliwatts() <= level.milliwatts()
+    or (@device.shortfall is some(:no_request(made, _) | :took_less(made, _))
+      and other.milliwatts() <= made.milliwatts())
+}
+
+// Whether the device has listed a level, and the port could give it that within a budget.
+pub spec fn PortState.could_have(self, level: Level, budget: Int) -> Bool {
   some(levels) = @device.levels else return false
   currents = levels.at(level.voltage)
   @link.plug is not none
     and currents.min <= level.milliamps <= currents.max
     and @link.can_carry(level)
     and not @device.failed[Int(level.voltage)]
-    and level.milliwatts() <= @budget
+    and level.milliwatts() <= budget
 }
 
-pub fn PortState.best_offer(self) -> Level {
+pub fn PortState.best_offer(self, budget: Milliwatts) -> Level {
   plug = @link.plug else return starting_level
   levels = @device.levels else return starting_level
-  limits = Limits {
-    rating: @link.rating.weaker(plug.cable),
-    budget: @budget,
-    failed: @device.failed,
-  }
-
+  limits = Limits { rating: @link.rating.weaker(plug.cable), budget, failed: @device.failed }
   levels.best(limits) else starting_level
 }
 
@@ -179,6 +264,7 @@ pub fn PortState.service(edit self, now: Duration, timing: Timing) {
   }
 
   if @phase is :unknown { @enter(:discharging, now, timing) }
+  if now >= @device.back_off_ends { @device.back_off = none }
   previous_plug = @link.plug
   reading = @link.read(now) else {
     @miss_reading(now, timing)
@@ -225,21 +311,30 @@ pub spec fn PortState.can_pursue(self, target: Level, free: Int) -> Bool {
   }
 }
 
-// Starts the port or makes an offer, if it's ready to and enough power is free.
-pub fn PortState.pursue(edit self, target: Level, free: Milliwatts, now: Duration, timing: Timing) {
+// Starts the port or makes an offer, if it's ready to and enough power is free. What it promises is
+// taken out of `free`.
+pub fn PortState.pursue(
+  edit self,
+  target: Level,
+  edit free: Milliwatts,
+  now: Duration,
+  timing: Timing,
+) {
   proved require @is_valid() and @link.can_carry(target)
   proved require if @phase is :steady and target != @contract { @link.evidence.may_offer(target) }
-  claim @is_valid() and 0 <= @link.promised - old @link.promised <= free
+  claim @is_valid() and 0 <= @link.promised - old @link.promised == old free - free
   claim @link.held - old @link.held == @link.promised - old @link.promised
   claim before Link.send(_, _, time) { time == now }
   claim @is_served() == (old self).is_served() and @budget == old @budget
-  claim if target == (old self).target() { @target() == target }
-  claim if (old self).can_pursue(target, free) {
+  claim @is_backing_off() == (old self).is_backing_off() and @unwanted == old @unwanted
+  claim if target == (old self).target() { @target() == target and @share() == (old self).share() }
+  claim if (old self).can_pursue(target, old free) {
     @phase == if old @phase is :waiting { Phase.starting } else { :offering(target) }
   } else {
     identical(self, old self)
   }
 
+  before = @link.promised
   if @phase is :waiting and free >= starting_power {
     @link.promise(starting_power)
     @contract = starting_level
@@ -252,11 +347,14 @@ pub fn PortState.pursue(edit self, target: Level, free: Milliwatts, now: Duratio
     // The device may stay where it is or take the offer, so both have to be covered.
     @link.promise(max(@link.promised, target.cost()))
     @device.shortfall = none
+    @device.has_listed_since_offer = false
     @enter(:offering(target), now, timing)
 
     // This can't wait for the next poll, whose reading might hold a request that answers nothing.
     @send_command(now, timing)
   }
+
+  free -= @link.promised - before
 }
 
 fn PortState.enter(edit self, phase: Phase, now: Duration, timing: Timing) {
@@ -354,6 +452,7 @@ fn PortState.receive(edit self, message: FromDevice, now: Duration, timing: Timi
     :levels(levels) => {
       @device.levels = levels
       @device.has_listed = true
+      @device.has_listed_since_offer = true
       @device.shortfall = none
       if @phase is :asking { @enter(:steady, now, timing) }
 
@@ -368,14 +467,27 @@ fn PortState.receive(edit self, message: FromDevice, now: Duration, timing: Timi
       if @phase != :offering(offer) { return }
 
       if 0 < milliamps <= offer.milliamps {
-        level = Level { voltage: offer.voltage, milliamps }
-        if level != offer { @device.shortfall = :took_less(offer, level) }
-        @enter(:accepting(level), now, timing)
+        @accept(offer, Level { voltage: offer.voltage, milliamps }, now, timing)
       } else {
         _ = @link.send(:reject, now)  // It's only a courtesy, since the offer lapses anyway.
       }
     }
   }
+}
+
+// Starts a change to the level that the device has requested from an offer.
+fn PortState.accept(edit self, offer: Level, level: Level, now: Duration, timing: Timing) {
+  if level != offer { @device.shortfall = :took_less(offer, level) }
+  if offer.cost() > @contract.cost() {
+    if level == offer {
+      @device.back_off = none
+      @device.doublings = 0
+    } else {
+      @device.start_back_off(:took_part, now, timing)
+    }
+  }
+
+  @enter(:accepting(level), now, timing)
 }
 
 // The setting for a change between two levels. At any voltage between theirs, the lower of their
@@ -490,7 +602,12 @@ fn PortState.lapse(edit self, offer: Level, now: Duration, timing: Timing) {
   if offer.cost() < @contract.cost() {
     @restart(if @was_delivered { :kept_power } else { :no_response }, now, timing)
   } else {
-    @device.shortfall = :no_request(offer, @contract)
+    if offer.cost() > @contract.cost() {
+      @device.start_back_off(if @was_delivered { :ignored } else { :never_delivered }, now, timing)
+    }
+
+    // A list that crossed the offer counts just as one that follows it would.
+    if not @device.has_listed_since_offer { @device.shortfall = :no_request(offer, @contract) }
     @settle(@contract, now, timing)
   }
 }

@@ -146,7 +146,7 @@ spec fn Reason.accounts_for(self, level: Level, port: PortState) -> Bool {
 
     // These are no excuse for more than the port would offer.
     :negotiating | :waiting_for_power | :not_delivered | :no_request | :took_less =>
-      level.milliwatts() <= port.best_offer().milliwatts()
+      level.milliwatts() <= port.best_offer(port.budget).milliwatts()
     else => false
   }
 }
@@ -155,12 +155,12 @@ fn explain(port: PortState, wanted: Level?, supply: Milliwatts, stuck_power: Int
   if port.phase is :stuck { return [:stuck] }
   plug = port.link.plug else return []
   if not port.phase.is_powered() { return [why_unpowered(port, stuck_power)] }
-  levels = port.device.levels else return [why_short(port)]
+  levels = port.device.levels else return [why_unlisted(port)]
   wish = wanted else return []
   if port.contract.milliwatts() >= wish.milliwatts() { return [] }
 
   // Every obstacle is listed, since the device stays slow until all of them are gone.
-  offer = port.best_offer()
+  offer = port.best_offer(port.budget)
   var reasons = hardware_limits(port, plug.cable, levels.tops_above(offer))
   if port.budget < wish.milliwatts() {
     if supply < wish.milliwatts() { reasons.push(:small_supply(supply)) }
@@ -169,7 +169,10 @@ fn explain(port: PortState, wanted: Level?, supply: Milliwatts, stuck_power: Int
   }
 
   target = port.target()
-  if target != offer { reasons.push(why_short(port)) }
+  if (target != offer or port.is_backing_off()) and why_short(port) is some(reason) {
+    reasons.push(reason)
+  }
+
   if target != port.contract {
     reasons.push(if port.phase is :steady { :waiting_for_power } else { :negotiating })
   }
@@ -193,14 +196,21 @@ fn hardware_limits(port: PortState, cable: Rating, missed: [Level]) -> List<Reas
   reasons + failed.map(level => Reason.failed_voltage(level.voltage))
 }
 
-// Why a device has no list, or hasn't taken all of its offer.
-fn why_short(port: PortState) -> Reason {
+fn why_unlisted(port: PortState) -> Reason {
+  if port.device.shortfall is none { return :connecting }
+  if port.was_delivered { :no_levels } else { :not_delivered }
+}
+
+// How the device passed up an offer, if that's still held against it.
+fn why_short(port: PortState) -> Reason? {
   match port.device.shortfall {
-    none => :connecting
     some(:took_less(_, _)) => :took_less
-    some(_) if not port.was_delivered => :not_delivered
-    some(:no_levels) => :no_levels
-    some(:no_request(_, _)) => :no_request
+    some(:no_request(_, _)) => if port.was_delivered { :no_request } else { :not_delivered }
+    some(:no_levels) | none => match try port.device.back_off {
+      :ignored => :no_request
+      :never_delivered => :not_delivered
+      :took_part => :took_less
+    }
   }
 }
 

@@ -16,6 +16,7 @@ const times = Timing {
   controller: 7ms,
   rest: 330ms,
   ask_again: 400ms,
+  back_off: 70ms,
 }
 
 fn desk_with(device: Device) -> Desk {
@@ -54,6 +55,20 @@ test "a request" {
   var desk = desk_with(Device { ..laptop, manner: :indecisive })
   _ = time_until(edit desk, is_offering)
   expect time_until(edit desk, d => not is_offering(d)) == times.request
+}
+
+test "the wait after an offer that was passed up, which doubles four times" {
+  dock =
+    Dock.new(100_000, [PortConfig { rating: port_rating }; 2], Timing { ..times, ask_again: 0s })
+  var desk = Desk { dock, board: Board.new(100_000, 2) }
+  desk.board.plug(0, Device { ..laptop, manner: :indecisive })
+  desk.board.plug(1, laptop)
+  for factor in [1, 2, 4, 8, 16, 16] {
+    _ = time_until(edit desk, d => d.status(0).promised == 97_500)
+    _ = time_until(edit desk, d => d.status(0).promised == 2500)
+    expect time_until(edit desk, d => not d.status(0).reasons.has(:no_request))
+      == times.back_off * factor
+  }
 }
 
 test "an offer that may not have arrived is still covered until its request is due" {

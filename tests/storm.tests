@@ -144,6 +144,15 @@ fn Storm.calm(edit self) {
   }
 }
 
+// Whether a device is still paying for an offer that it passed up.
+fn Storm.has_device_waiting(self) -> Bool {
+  List
+    .filled_by(@ports.size, number => @desk.status(number))
+    .any(
+      status => status.reasons.any(reason => reason is :no_request | :took_less | :not_delivered)
+    )
+}
+
 test "no storm breaks a rule, and afterward each device has its share" (seed: u32) {
   set_time_limit(120s)
   var storm = Storm.new(seed)
@@ -155,6 +164,7 @@ test "no storm breaks a rule, and afterward each device has its share" (seed: u3
 
   storm.calm()
   storm.desk.run(16s, period: 40ms)
+  if storm.has_device_waiting() { storm.desk.run(160s, period: 40ms) }
 
   expected = model.settled_outputs(storm.desk.dock.supply, storm.ports, storm.devices)
   for _ in 0..20 {

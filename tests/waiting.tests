@@ -39,7 +39,7 @@ test "a device that ignores offers disturbs its neighbor less and less, however 
   expect times.count(time => time < 61s) == 3 and times.size == 7
   expect List.filled_by(6, at => (times[at + 1] - times[at]).seconds())
     == [10, 20, 40, 80, 160, 160]
-  expect desk.status(0).reasons == [:no_request]
+  expect desk.status(0).reasons == [:shared_supply(97_500), :no_request]
 
   desk.board.change_manner(0, :cooperative)
   _ = step_downs(edit desk, 3m)
@@ -65,7 +65,7 @@ test "a device that took part of an offer keeps that while it waits, and its sta
   desk.board.change_manner(0, :cooperative)
   expect step_downs(edit desk, 9s) == []
   expect desk.board.contract(0) == level(:v20, 2438) and desk.board.contract(1) == level(:v20, 2562)
-  expect desk.status(0).reasons == [:took_less]
+  expect desk.status(0).reasons == [:shared_supply(97_500), :took_less]
 
   desk.run(1s)
   expect desk.board.contract(0) == level(:v20, 4875)
