@@ -5,7 +5,7 @@ import random { Rng }
 import ../controller { Controller }
 import ../power { Currents, Level, Levels, Rating, Voltage }
 import ../simulator { Board, Defect, Device, Manner }
-import ./desk { Desk, laptop, port_rating }
+import ./desk { Desk, laptop, phone, port_rating }
 import ./model
 
 fn pick<T: Copy>(edit rng: Rng, choices: [T]) -> T { choices[rng.below(choices.size)] }
@@ -299,4 +299,39 @@ test "whatever a device lists and passes up, it takes from its neighbor only bet
       wait = min(wait * 2, 160s)
     }
   }
+}
+
+// A dock on which port 0 has all that it can use and has just heard an offer of less, which it
+// hasn't answered. Returns that offer too.
+fn desk_with_offer_of_less(edit rng: Rng) -> (Desk, Level) {
+  var desk = Desk.new(pick(edit rng, [u32(45_000), 60_000, 100_000]), [1, 2])
+  desk.board.plug(0, laptop)
+  desk.run(1s)
+  desk.board.change_manner(0, :indecisive)
+  desk.board.plug(1, phone)
+  loop {
+    desk.run(5ms)
+    if desk.board.offer(0) is some(offer) { return (desk, offer.level) }
+  }
+}
+
+test "whatever list crosses an offer of less, and however late the poll, nobody is cut off" (
+  seed: u32,
+) {
+  var rng = random.new(seed), device = laptop
+  (start, offer) = desk_with_offer_of_less(edit rng)
+  var desk = take start
+  desk.run(rng.below(100) * 5ms)
+  if rng.chance(0.7) { device.levels = some_levels(edit rng) }
+  for _ in 0..=rng.below(3) { desk.board.change_levels(0, device.levels) }
+  if rng.chance(0.5) { desk.board.say(0, :request(offer, offer.milliamps)) }
+  desk.board.change_manner(0, :cooperative)
+
+  delay = pick(edit rng, [5ms, 300ms, 600ms, 5s])
+  desk.run(delay, period: delay)
+  expect desk.board.output(0) is not none and desk.count_cuts(0, 3s) == 0
+
+  ports = [1, 2].map(priority => PortConfig { rating: port_rating, priority })
+  expected = model.settled_outputs(desk.dock.supply, ports, [device, phone])
+  expect [desk.board.output(0), desk.board.output(1)] == expected
 }
