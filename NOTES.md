@@ -1,7 +1,6 @@
 # Notes
 
 ## Open questions
-- **Should a late poll read more than one message?** Here it doesn't, so that a talkative device can't hold up a deadline. But if polls stop for 500 ms, a laptop that answered an offer of less in time, behind a list of its levels, is cut off and blamed.
 - **Should a device that keeps changing its list wait too?** Here only an offer that's passed up starts a wait. So a device of high priority that lists 100 W and then 15 W, again and again, still steps its neighbor down each time.
 
 ## Rules that must always hold
@@ -12,6 +11,7 @@
 5. No device or controller can keep the dock waiting: every step has a deadline.
 6. Once things settle, and no device is waiting after an offer that it passed up, each device has the most that it can use of what higher priorities have left.
 7. When a device is charging slowly, the status report says why.
+8. Whatever a device sends, it keeps power that's wanted back through two offers at most.
 
 ## Other rules
 - Priority is strict, and belongs to the port. A device of low priority is owed only the starting level, so a laptop that can use the whole supply leaves a phone on 2.5 W.
@@ -25,6 +25,7 @@
 - An offer counts as taken, in full or in part, when the request is read.
 - A device that's waiting and drops its voltage from its list is offered its best level within the power that it has.
 - Power that nobody else wants goes to the waiting devices in order of priority.
+- The list that earns a second offer of less may be any that's read after the first went out, even a repeat. If the power is no longer wanted by then, no offer is made, but the chance has been used.
 - A request for no current, or for more than the offer, is rejected, and the offer stays open. A request for any other offer is ignored, and so is one that's read before its offer is sent.
 - If a new list drops an offer that's open, the offer isn't repeated, but it can still be requested until it lapses, and ignoring it counts as ignoring any other offer.
 - A device with no level that fits is left on the starting level, or is offered it.

@@ -54,10 +54,12 @@ For real hardware, provide the four operations of `Controller` in controller.ste
 | Discharge | At startup, and whenever the plug changes, the socket is drained to 0.8 V. | 650 ms | The port is stuck, and its power goes to nobody else until it drains. |
 | Attachment | A plug that has been still for 100 ms gets the starting level, 5 V at 500 mA. The device is asked for its levels. | 500 ms | It stays on that level, and is asked again every 10 s. |
 | Offer | Power is set aside, and one level is offered. | 50 ms to deliver it | It's treated as sent, in case it was. |
-| Request | The device asks for some or all of the offer. | 500 ms | If the offer was of less than it has, the port is cut off. Otherwise it keeps what it had, and backs off. |
+| Request | The device asks for some or all of the offer. | 500 ms | If the offer was of less than it has, the port is cut off, unless it earns a second offer. Otherwise it keeps what it had, and backs off. |
 | Voltage change | The device has 25 ms to cut its draw. Then the voltage moves, and the device is told when it's ready. | 300 ms | The port is cut off, and that voltage is given up for this plug. |
 
 Every device gets the starting level. The rest of the supply goes out in order of priority, with ties to the lower port number, and each device gets the most powerful of its levels that fits its port, its cable and what's left. A port that was cut off is discharged, rests for a second and starts again. A voltage is also given up if three changes to it in a row are cut because the controller didn't respond.
+
+A new list can cross an offer. So if an offer of less lapses, and a list has been read since it was sent, the device gets one more offer, from its latest list, before it's cut off. It earns that chance again only by completing a change, or when its port restarts.
 
 A device that ignores an offer of more, or takes only part of one, backs off for 10 s, however often it lists its levels. Meanwhile it keeps what it has, as far as its priority allows, and is offered more only from power that no other device wants. Each further offer of more that it passes up doubles the wait, up to 160 s. Taking one in full, or a change of plug, ends the wait and the doubling.
 
@@ -76,6 +78,7 @@ These hold for any number of ports, any readings and messages, and any lost ackn
 - An output is set beyond the starting level only when the present plug has requested that voltage, and at least that current, in answer to the offer that was open, and has been told that it's accepted. A request is good for one change, and for none after a rejection, a new offer, a step down or a discharge.
 - At startup, and once a reading shows that the plug has changed, the port isn't switched on and sends nothing until it has been switched off and measured at 0.8 V or less.
 - No offer is more than the port or the cable is rated for. Each is either the starting level, or is on the latest list that the driver has read from the present plug.
+- Whatever a device sends, no more than two offers of less than it has are delivered to it before it completes a change or is cut off.
 
 **Sharing, deadlines and reasons** (sharing.stet, state.stet and status.stet)
 - Each device that's being served has a budget: 2.5 W, plus what's left once every port has its minimum and higher priorities have their shares. A port that fails to start goes back to a share of 2.5 W.
@@ -94,7 +97,7 @@ These hold for any number of ports, any readings and messages, and any lost ackn
 
 ## What's only tested
 - That every poll reads every port, that a device comes to be served, that its list is remembered or asked for again, and that the steps add up to its getting its power. Random storms of plugs, bad devices, faults, lost messages and restarts of the driver have to settle where a plain model says.
-- What follows a missed deadline, that no step gets too little time, and the pauses for a new plug, after a fault and before a device is asked again.
+- What follows a missed deadline, including who gets a second offer of less, that no step gets too little time, and the pauses for a new plug, after a fault and before a device is asked again.
 - When a device starts and stops backing off, and for how long.
 - That a port is cut off if its voltage is wrong or its controller stops answering, and which voltages are then given up.
 - That a status gives no reason that's untrue, such as blaming a device for its controller's fault, and the report's wording.

@@ -29,6 +29,11 @@ pub spec data Evidence {
   // request is accepted, its power has been cut, or there's a reading after its time is up.
   offer: Level? = none,
   offer_lapses: Duration = 0s,  // each repeat starts its time again
+
+  // The level that the device was last told it may draw, and how many offers of less than that it
+  // has been given since. Only messages that were acknowledged count.
+  confirmed: Level = starting_level,
+  offers_of_less: Int = 0,
 }
 
 // The most milliwatts that the port may be supplying, or may be called on to supply.
@@ -125,6 +130,11 @@ pub fn Link.send(edit self, message: ToDevice, now: Duration) -> Bool {
   // Only one offer is open at a time.
   proved require if message is :offer(level, _) and @evidence.offer is some(open) { level == open }
 
+  // Whatever a device sends, it keeps power that's wanted back through two offers at most.
+  proved require if message is :offer(level, _) and @evidence.is_less(level) {
+    @evidence.offers_of_less < 2
+  }
+
   // A device is granted exactly what it requested, and may draw it only once the output is set so.
   proved require if message is :accept(level) { @evidence.answer == :requested(level) }
   proved require if message is :ready(level) {
@@ -155,6 +165,11 @@ pub spec fn Evidence.may_offer(self, level: Level) -> Bool {
   currents = @listed.at(level.voltage)
   level == starting_level
     or (level.milliamps > 0 and currents.min <= level.milliamps <= currents.max)
+}
+
+// Whether a level would free some of what the device has. Every device is owed 2.5 W.
+pub spec fn Evidence.is_less(self, level: Level) -> Bool {
+  max(level.milliwatts(), 2500) < @confirmed.milliwatts()
 }
 
 pub spec fn Evidence.has_agreed_to(self, level: Level) -> Bool {
@@ -242,6 +257,7 @@ spec fn Evidence.after_message(
       answer: :nothing,
       offer: level,
       offer_lapses: now + time,
+      offers_of_less: @offers_of_less + if is_acknowledged and @is_less(level) { 1 } else { 0 },
     }
     :reject => Evidence { ..self, answer: :nothing }
     :accept(level) if is_acknowledged => Evidence {
@@ -254,6 +270,8 @@ spec fn Evidence.after_message(
       ..self,
       answer: :nothing,
       granted: level.milliwatts(),
+      confirmed: level,
+      offers_of_less: 0,
     }
     :accept(level) | :ready(level) => Evidence {
       ..self,

@@ -58,6 +58,9 @@ const max_doublings = 4
 
 pub type Doublings = u8 where it <= max_doublings
 
+// An offer of less may cross a new list, so a device can have a second before it's cut off.
+const max_offers_of_less = 2
+
 // Why a port's output was cut while its device was still plugged in.
 pub type Fault = kept_power | bad_voltage | no_response
 
@@ -70,6 +73,7 @@ pub data Device {
   levels: Levels? = none,
   has_listed: Bool = false,  // since the port last started, so its levels aren't just remembered
   has_listed_since_offer: Bool = false,
+  offers_of_less: u8 = 0,  // since it last completed a change, or the port started
   shortfall: Shortfall? = none,
   back_off: BackOff? = none,
   back_off_ends: Duration = 0s,
@@ -339,6 +343,7 @@ pub fn PortState.pursue(
     @link.promise(starting_power)
     @contract = starting_level
     @device.has_listed = false
+    @device.offers_of_less = 0
     @enter(:starting, now, timing)
   } else if @phase is :steady
       and @silence_deadline is none
@@ -348,6 +353,7 @@ pub fn PortState.pursue(
     @link.promise(max(@link.promised, target.cost()))
     @device.shortfall = none
     @device.has_listed_since_offer = false
+    if target.cost() < @contract.cost() { @device.offers_of_less += 1 }
     @enter(:offering(target), now, timing)
 
     // This can't wait for the next poll, whose reading might hold a request that answers nothing.
@@ -584,6 +590,7 @@ fn PortState.follow(edit self, reading: Reading, now: Duration, timing: Timing) 
     :opening(level) => @enter(:confirming(level), now, timing)
     :confirming(level) => {
       @device.retries[Int(level.voltage)] = 0
+      @device.offers_of_less = 0
       @settle(level, now, timing)
     }
     :unknown | :waiting => {}
@@ -595,12 +602,17 @@ fn PortState.has_arrived(self, level: Level, millivolts: u16) -> Bool {
   level.voltage == @contract.voltage or level.voltage.is_reached(millivolts)
 }
 
-// Ends an offer that got no request. A device may ignore an offer of more, but not one of less.
+// Ends an offer that got no request. A device may ignore an offer of more, but one of less only if
+// a list may have crossed it.
 fn PortState.lapse(edit self, offer: Level, now: Duration, timing: Timing) {
   proved require @is_within(@contract) and @link.evidence.offer is none
 
   if offer.cost() < @contract.cost() {
-    @restart(if @was_delivered { :kept_power } else { :no_response }, now, timing)
+    if @device.has_listed_since_offer and @device.offers_of_less < max_offers_of_less {
+      @settle(@contract, now, timing)
+    } else {
+      @restart(if @was_delivered { :kept_power } else { :no_response }, now, timing)
+    }
   } else {
     if offer.cost() > @contract.cost() {
       @device.start_back_off(if @was_delivered { :ignored } else { :never_delivered }, now, timing)

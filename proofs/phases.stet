@@ -18,6 +18,7 @@ spec fn PortState.is_consistent(self) -> Bool {
     and (@link.plug is not none or @phase is :unknown | :discharging | :stuck | :off)
     and @has_fair_shortfall()
     and @knows_offer()
+    and @counts_offers_of_less()
     and (if @device.levels is some(levels) { levels == evidence.listed })
     and match @phase {
       :unknown => true
@@ -63,6 +64,24 @@ spec fn PortState.knows_offer(self) -> Bool {
   }
 }
 
+// The port has counted each offer of less that was delivered, and one that's still being sent. The
+// last that it allows ends in a completed change or a cut.
+spec fn PortState.counts_offers_of_less(self) -> Bool {
+  evidence = @link.evidence
+  count = @device.offers_of_less
+  if @phase is :unknown | :discharging | :stuck | :off | :waiting { return true }
+  if @phase is :confirming(level) and @is_acknowledged {
+    return evidence.confirmed == level and evidence.offers_of_less == 0
+  }
+
+  evidence.confirmed == @contract and evidence.offers_of_less <= count and match @phase {
+    :offering(level) if evidence.is_less(level) =>
+      count <= 2 and (@is_acknowledged or evidence.offers_of_less < count)
+    :starting | :asking | :steady | :offering(_) => count < 2
+    else => count <= 2
+  }
+}
+
 spec fn PortState.is_drained(self) -> Bool {
   evidence = @link.evidence
   evidence.was_discharged
@@ -70,6 +89,8 @@ spec fn PortState.is_drained(self) -> Bool {
     and evidence.liability() == 0
     and evidence.offer is none
     and evidence.answer is :nothing
+    and evidence.confirmed == starting_level
+    and evidence.offers_of_less == 0
 }
 
 spec fn PortState.has_output_within(self, level: Level) -> Bool {

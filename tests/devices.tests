@@ -85,7 +85,7 @@ test "changing its levels on every poll doesn't let a device keep its power" {
   desk.board.change_manner(0, :indecisive)
   desk.board.set_defect(0, each(none, Defect.loses_acknowledgments))
   desk.board.plug(1, phone)
-  for poll in 0..130 {
+  for poll in 0..230 {
     desk.board.change_levels(0, if poll % 2 == 0 { phone.levels } else { laptop.levels })
     desk.run(5ms)
   }
