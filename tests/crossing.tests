@@ -1,6 +1,7 @@
 // Lists that cross an offer or a request.
-import ../power { Currents, Levels }
-import ../simulator { Device }
+import ../controller { Controller }
+import ../power { Currents, Level, Levels }
+import ../simulator { Defect, Device, Manner }
 import ./desk { Desk, laptop, level, phone }
 
 const full_laptop = Levels { v20: Currents { min: 500, max: 2000 } }
@@ -90,4 +91,111 @@ test "a list from before an offer of less earns no second one" {
   desk.run(1s)
   desk.board.change_levels(0, full_laptop)
   expect desk.count_cuts(0, 505ms) == 1
+}
+
+const only_5_volts = Levels { v5: Currents { max: 3000 } }
+
+// Runs the dock, and checks that port 0 stays on, at no more than these volts.
+fn run_within(edit desk: Desk, volts: Int, time: Duration) {
+  for _ in 0..time / 5ms {
+    desk.run(5ms)
+    expect desk.board.output(0) is some(output) and output.voltage.volts <= volts
+  }
+}
+
+// Runs the dock until port 0 has heard an offer of this level.
+fn run_until_offered(edit desk: Desk, offer: Level) {
+  while desk.board.offer(0)?.level != offer {
+    desk.run(5ms)
+    expect desk.board.now < 10s
+  }
+}
+
+test "a port isn't raised to a voltage that its device requested and dropped, in either order" {
+  var desk = Desk.new(100_000, [0])
+  desk.board.plug(0, Device { ..laptop, manner: :indecisive })
+  run_until_offered(edit desk, level(:v20, 5000))
+  is_list_first = each(false, true)
+  if is_list_first { desk.board.change_levels(0, only_5_volts) }
+  desk.board.say(0, :request(level(:v20, 5000), 5000))
+  if not is_list_first { desk.board.change_levels(0, only_5_volts) }
+  desk.board.change_manner(0, :cooperative)
+
+  run_within(edit desk, 5, 1s)
+  expect desk.board.contract(0) == level(:v5, 3000) and desk.dock.promised() == 15_000
+}
+
+test "a device that drops a rise is told that it may draw what it had, and the rest is freed" {
+  var desk = Desk.new(100_000, [2, 1])
+  only_15_volts = Levels { v15: laptop.levels.v15 }
+  desk.board.plug(0, Device { levels: only_15_volts })
+  desk.board.plug(1, laptop)
+  desk.run(1s)
+  desk.board.change_levels(0, laptop.levels)
+  run_until_offered(edit desk, level(:v20, 4875))
+  desk.board.change_levels(0, only_15_volts)
+
+  run_within(edit desk, 15, 1s)
+  expect Controller.send.calls.last_where(call => call.args.number == 0)?.args.message
+    == :ready(level(:v15, 3000))
+
+  expect desk.board.output(0) == level(:v15, 3000) and desk.board.contract(1) == level(:v20, 2750)
+}
+
+test "a rise that has begun finishes, and then the device gets a level from its new list" {
+  var desk = Desk.new(100_000, [0])
+  desk.board.plug(0, laptop)
+  while desk.board.output(0)?.voltage != :v20 { desk.run(5ms) }
+  desk.board.change_levels(0, only_5_volts)
+  run_within(edit desk, 20, 100ms)
+  expect desk.board.contract(0) == level(:v20, 5000)
+  run_within(edit desk, 20, 1s)
+  expect desk.board.contract(0) == level(:v5, 3000)
+}
+
+test "a rise that wasn't acknowledged isn't repeated once the voltage has been dropped" {
+  var desk = Desk.new(100_000, [0])
+  milliamps = each(u16(100), 5000)
+  desk.board.plug(0, Device { levels: Levels { v20: Currents { max: milliamps } } })
+  run_until_offered(edit desk, level(:v20, milliamps))
+  desk.run(5ms)
+  defect = each(Defect.deaf, :loses_acknowledgments)
+  desk.board.set_defect(0, defect)
+  desk.run(40ms)
+  desk.board.set_defect(0, none)
+  desk.board.change_levels(0, only_5_volts)
+
+  run_within(edit desk, 5, 1s)
+  expect desk.board.contract(0) == level(:v5, 3000)
+}
+
+// A dock whose device has 45 W at 9 V, and has just requested an offer of 20 W at 20 V.
+fn desk_with_rise_to_less() -> Desk {
+  var desk = Desk.new(45_000, [0])
+  desk.board.plug(0, Device { levels: Levels { v9: Currents { max: 5000 } } })
+  desk.run(1s)
+  desk.board.change_levels(0, Levels { v20: Currents { max: 1000 } })
+  run_until_offered(edit desk, level(:v20, 1000))
+  desk
+}
+
+test "an offer of less that's dropped after it was requested is one of the two" {
+  var desk = desk_with_rise_to_less()
+  levels = Levels { v12: Currents { max: 1000 } }
+  desk.board.change_levels(0, levels)
+
+  second_answer = each(Manner.cooperative, :indecisive)
+  desk.board.change_manner(0, second_answer)
+  run_within(edit desk, 12, 100ms)
+  desk.board.say(0, :levels(levels))
+  expect desk.count_cuts(0, 500ms) == if second_answer is :cooperative { 0 } else { 1 }
+}
+
+test "a device that drops both offers of less is cut off" {
+  var desk = desk_with_rise_to_less()
+  desk.board.change_levels(0, Levels { v15: Currents { max: 1000 } })
+  run_until_offered(edit desk, level(:v15, 1000))
+  desk.board.change_levels(0, only_5_volts)
+  run_within(edit desk, 9, 25ms)
+  expect desk.count_cuts(0, 5ms) == 1 and desk.status(0).reasons == [:kept_power]
 }
