@@ -1,7 +1,7 @@
 // The connection to one port's controller. Every call of `Controller` goes through here, so this is
 // where the rules about commands are stated.
 import ./controller { Controller, FromDevice, Plug, PortNumber, Reading, ToDevice }
-import ./power { Level, Levels, Milliwatts, Rating, starting_level }
+import ./power { Level, Levels, Milliwatts, Rating, Voltage, starting_level }
 
 // A socket counts as discharged at or below this.
 pub const discharged_millivolts = 800
@@ -19,6 +19,7 @@ pub spec data Evidence {
   is_off: Bool = false,  // `discharge` was acknowledged, and there's been no `drive` since
   was_discharged: Bool = false,  // a reading was low while it was off
   setting: Level? = none,  // the latest command to the output, if it was an acknowledged `drive`
+  least_volts: Int = 0,  // the lowest voltage that the output may be set to
 
   // These go down only on proof that the output, or the device, has done so.
   peak_volts: Int = 0,  // the highest voltage that the output may be at
@@ -100,6 +101,10 @@ pub fn Link.drive(edit self, level: Level) -> Bool {
   // It goes beyond the starting level only as far as this very plug has just agreed.
   proved require level == starting_level or @evidence.has_agreed_to(level)
 
+  // It never starts rising to a voltage that the device's latest list leaves out.
+  proved require level.voltage.volts <= max(@evidence.least_volts, 5)
+    or @evidence.lists(level.voltage)
+
   // The promise covers the new current even at the old voltage, which takes time to fall.
   proved require max(@evidence.peak_volts, level.voltage.volts) * level.milliamps <= @promised
 
@@ -167,6 +172,11 @@ pub spec fn Evidence.may_offer(self, level: Level) -> Bool {
     or (level.milliamps > 0 and currents.min <= level.milliamps <= currents.max)
 }
 
+pub spec fn Evidence.lists(self, voltage: Voltage) -> Bool {
+  currents = @listed.at(voltage)
+  max(currents.min, 1) <= currents.max
+}
+
 // Whether a level would free some of what the device has. Every device is owed 2.5 W.
 pub spec fn Evidence.is_less(self, level: Level) -> Bool {
   max(level.milliwatts(), 2500) < @confirmed.milliwatts()
@@ -192,6 +202,7 @@ spec fn Evidence.after_reading(
       is_off: false,
       was_discharged: false,
       setting: none,
+      least_volts: 0,
     }
   }
 
@@ -229,7 +240,13 @@ spec fn Evidence.answer_with(self, message: FromDevice?) -> Answer {
 }
 
 spec fn Evidence.after_discharge(self, is_acknowledged: Bool) -> Evidence {
-  Evidence { ..self, answer: :nothing, is_off: @is_off or is_acknowledged, setting: none }
+  Evidence {
+    ..self,
+    answer: :nothing,
+    is_off: @is_off or is_acknowledged,
+    setting: none,
+    least_volts: 0,
+  }
 }
 
 spec fn Evidence.after_drive(self, level: Level, is_acknowledged: Bool) -> Evidence {
@@ -239,6 +256,11 @@ spec fn Evidence.after_drive(self, level: Level, is_acknowledged: Bool) -> Evide
     answer: if @has_agreed_to(level) { @answer } else { :nothing },
     is_off: false,
     setting: if is_acknowledged { level } else { none },
+    least_volts: if is_acknowledged {
+      level.voltage.volts
+    } else {
+      min(@least_volts, level.voltage.volts)
+    },
     peak_volts,
     peak_power: max(@peak_power, peak_volts * level.milliamps),
   }

@@ -268,6 +268,12 @@ fn Socket.drive(edit self, level: Level) {
     @dialog.request = none
   }
 
+  currents = @listed.at(level.voltage)
+  is_rise = level.voltage.volts > (@output else starting_level).voltage.volts
+  if is_rise and (currents.max == 0 or currents.max < currents.min) {
+    panic("the device no longer lists {level.voltage.volts} V")
+  }
+
   @output = level
   @is_draining = false
 }

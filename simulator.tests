@@ -217,3 +217,16 @@ test "the referee stops an offer from an older list, once the driver has read th
     offer_full_speed(edit board)
   })
 }
+
+test "the referee stops a rise to a voltage that was dropped, unless it had begun" {
+  has_begun = each(false, true)
+  expect has_begun != is_stopped(200_000, (edit board) => {
+    _ = offer_full_speed(edit board) and read(edit board) and tell(edit board, :accept(full_speed))
+    if has_begun {
+      _ = drive(edit board, Level { ..full_speed, milliamps: 500 })
+    }
+
+    board.change_levels(0, Levels { v9: Currents { max: 3000 } })
+    read(edit board) and drive(edit board, full_speed)
+  })
+}

@@ -335,3 +335,23 @@ test "whatever list crosses an offer of less, and however late the poll, nobody 
   expected = model.settled_outputs(desk.dock.supply, ports, [device, phone])
   expect [desk.board.output(0), desk.board.output(1)] == expected
 }
+
+test "whatever a device sends, power that's wanted back is free after two offers" (seed: u32) {
+  var rng = random.new(seed)
+  (start, _) = desk_with_offer_of_less(edit rng)
+  var desk = take start, offers = 1
+  chatter = pick(edit rng, [0.02, 0.2, 0.9])
+  deadline = desk.board.now + 1500ms
+  while desk.status(0).promised == desk.dock.supply {
+    old_offer = desk.board.offer(0)
+    if rng.chance(chatter) { desk.board.change_levels(0, some_levels(edit rng)) }
+    if old_offer is some(offer) and rng.chance(chatter) {
+      desk.board.say(0, :request(offer.level, u16(rng.below(offer.level.milliamps + 2))))
+    }
+
+    desk.run(5ms)
+    has_all_it_had = desk.status(0).promised == desk.dock.supply
+    if has_all_it_had and desk.board.offer(0) is some(offer) and offer != old_offer { offers += 1 }
+    expect offers <= 2 and desk.board.now < deadline
+  }
+}
