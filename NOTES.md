@@ -11,7 +11,8 @@
 5. No device or controller can keep the dock waiting: every step has a deadline.
 6. Once things settle, and no device is waiting after an offer that it passed up, each device has the most that it can use of what higher priorities have left.
 7. When a device is charging slowly, the status report says why.
-8. Whatever a device sends, it keeps power that's wanted back through two offers at most.
+8. A port never starts rising to a voltage that its device's latest list leaves out, apart from the starting level.
+9. Whatever a device sends, it keeps power that's wanted back through two offers at most.
 
 ## Other rules
 - Priority is strict, and belongs to the port. A device of low priority is owed only the starting level, so a laptop that can use the whole supply leaves a phone on 2.5 W.
@@ -28,6 +29,9 @@
 - The list that earns a second offer of less may be any that's read after the first went out, even a repeat. If the power is no longer wanted by then, no offer is made, but the chance has been used.
 - A request for no current, or for more than the offer, is rejected, and the offer stays open. A request for any other offer is ignored, and so is one that's read before its offer is sent.
 - If a new list drops an offer that's open, the offer isn't repeated, but it can still be requested until it lapses, and ignoring it counts as ignoring any other offer.
+- A rise is abandoned if its voltage isn't on the latest list when the output is due to move. The device is told that it may draw what it had, and is then offered a level from its new list, with no wait. A fall, or a change of current alone, goes ahead.
+- A rise has begun once the controller has acknowledged it. If the voltage is dropped while that command is unacknowledged, the port goes down to the starting level, without being cut off, and negotiates from there.
+- A device is cut off if its second offer of less is abandoned, just as if that had lapsed.
 - A device with no level that fits is left on the starting level, or is offered it.
 - Of two levels that are equally powerful, the lower voltage is offered.
 - A powered port is always promised at least 2.5 W, even if its device takes less.

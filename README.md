@@ -59,7 +59,7 @@ For real hardware, provide the four operations of `Controller` in controller.ste
 
 Every device gets the starting level. The rest of the supply goes out in order of priority, with ties to the lower port number, and each device gets the most powerful of its levels that fits its port, its cable and what's left. A port that was cut off is discharged, rests for a second and starts again. A voltage is also given up if three changes to it in a row are cut because the controller didn't respond.
 
-A new list can cross an offer. So if an offer of less lapses, and a list has been read since it was sent, the device gets one more offer, from its latest list, before it's cut off. It earns that chance again only by completing a change, or when its port restarts.
+A new list can cross an offer. If it drops a voltage that the port hasn't begun rising to, the rise is abandoned, whatever was requested or accepted, and the device gets a level from the new list. If an offer of less lapses, and a list has been read since it was sent, the device gets one more offer, from its latest list, before it's cut off. An offer of less that's abandoned uses that chance too. The device earns that chance again only by completing a change, or when its port restarts.
 
 A device that ignores an offer of more, or takes only part of one, backs off for 10 s, however often it lists its levels. Meanwhile it keeps what it has, as far as its priority allows, and is offered more only from power that no other device wants. Each further offer of more that it passes up doubles the wait, up to 160 s. Taking one in full, or a change of plug, ends the wait and the doubling.
 
@@ -76,6 +76,7 @@ These hold for any number of ports, any readings and messages, and any lost ackn
 **Each port** (link.stet, and dockpower.stet for the first)
 - Each port that `Dock.new` was given has one record, with its own number and rating, and the records stay in order of priority. `status` answers for just those numbers.
 - An output is set beyond the starting level only when the present plug has requested that voltage, and at least that current, in answer to the offer that was open, and has been told that it's accepted. A request is good for one change, and for none after a rejection, a new offer, a step down or a discharge.
+- An output is never set to a higher voltage, beyond 5 V, that's missing from the latest list that the driver has read, unless the controller has already acknowledged that voltage.
 - At startup, and once a reading shows that the plug has changed, the port isn't switched on and sends nothing until it has been switched off and measured at 0.8 V or less.
 - No offer is more than the port or the cable is rated for. Each is either the starting level, or is on the latest list that the driver has read from the present plug.
 - Whatever a device sends, no more than two offers of less than it has are delivered to it before it completes a change or is cut off.
@@ -98,6 +99,7 @@ These hold for any number of ports, any readings and messages, and any lost ackn
 ## What's only tested
 - That every poll reads every port, that a device comes to be served, that its list is remembered or asked for again, and that the steps add up to its getting its power. Random storms of plugs, bad devices, faults, lost messages and restarts of the driver have to settle where a plain model says.
 - What follows a missed deadline, including who gets a second offer of less, that no step gets too little time, and the pauses for a new plug, after a fault and before a device is asked again.
+- That a device whose rise was abandoned stays on, and gets a level from its new list.
 - When a device starts and stops backing off, and for how long.
 - That a port is cut off if its voltage is wrong or its controller stops answering, and which voltages are then given up.
 - That a status gives no reason that's untrue, such as blaming a device for its controller's fault, and the report's wording.

@@ -20,7 +20,8 @@ pub type ToDevice =
   | reject
   // The output is about to change to this level. The device must cut its draw until it's ready.
   | accept(Level)
-  // The device may now draw this level, in place of the one that it had.
+  // The device may now draw this level, in place of the one that it had. If the change was
+  // abandoned, this is that same level again, or the starting level.
   | ready(Level)
 
 pub type FromDevice =

@@ -31,8 +31,8 @@ pub spec data Evidence {
   offer: Level? = none,
   offer_lapses: Duration = 0s,  // each repeat starts its time again
 
-  // The level that the device was last told it may draw, and how many offers of less than that it
-  // has been given since. Only messages that were acknowledged count.
+  // The level that the device was last told it may draw, and how many offers of less it has had
+  // since it last completed a change. Only messages that were acknowledged count.
   confirmed: Level = starting_level,
   offers_of_less: Int = 0,
 }
@@ -99,7 +99,7 @@ pub fn Link.drive(edit self, level: Level) -> Bool {
   proved require @evidence.was_discharged
 
   // It goes beyond the starting level only as far as this very plug has just agreed.
-  proved require level == starting_level or @evidence.has_agreed_to(level)
+  proved require (level.voltage is :v5 and level.milliamps <= 500) or @evidence.has_agreed_to(level)
 
   // It never starts rising to a voltage that the device's latest list leaves out.
   proved require level.voltage.volts <= max(@evidence.least_volts, 5)
@@ -141,9 +141,12 @@ pub fn Link.send(edit self, message: ToDevice, now: Duration) -> Bool {
   }
 
   // A device is granted exactly what it requested, and may draw it only once the output is set so.
+  // If that change is abandoned, it may draw what it had before, or the starting level.
   proved require if message is :accept(level) { @evidence.answer == :requested(level) }
   proved require if message is :ready(level) {
-    @evidence.answer == :accepted(level) and @evidence.setting == level
+    @evidence.setting == level
+      and (@evidence.completes_a_change(level)
+        or (@evidence.answer is :accepted(_) and level == @evidence.confirmed))
   }
 
   claim before Controller.send(number, plug, sent) {
@@ -180,6 +183,11 @@ pub spec fn Evidence.lists(self, voltage: Voltage) -> Bool {
 // Whether a level would free some of what the device has. Every device is owed 2.5 W.
 pub spec fn Evidence.is_less(self, level: Level) -> Bool {
   max(level.milliwatts(), 2500) < @confirmed.milliwatts()
+}
+
+// Whether `ready` would put the device on the level that it agreed to, or on the starting level.
+pub spec fn Evidence.completes_a_change(self, level: Level) -> Bool {
+  @answer == :accepted(level) or level == starting_level
 }
 
 pub spec fn Evidence.has_agreed_to(self, level: Level) -> Bool {
@@ -293,7 +301,7 @@ spec fn Evidence.after_message(
       answer: :nothing,
       granted: level.milliwatts(),
       confirmed: level,
-      offers_of_less: 0,
+      offers_of_less: if @completes_a_change(level) { 0 } else { @offers_of_less },
     }
     :accept(level) | :ready(level) => Evidence {
       ..self,

@@ -264,7 +264,9 @@ fn Socket.advance(edit self, elapsed: Duration) {
 fn Socket.drive(edit self, level: Level) {
   if @needs_discharge { panic("a port was switched on before it was discharged") }
   if not @dialog.allows(level) {
-    if level != starting_level { panic("the device didn't agree to {level}") }
+    is_safe =
+      level.voltage == starting_level.voltage and level.milliamps <= starting_level.milliamps
+    if not is_safe { panic("the device didn't agree to {level}") }
     @dialog.request = none
   }
 

@@ -22,11 +22,15 @@ pub type Phase =
   | steady
   | offering(Level)
 
-  // The rest hold the level that the device requested.
+  // These hold the level that the device requested.
   | accepting(Level)  // The device is cutting its draw.
   | changing(Level)   // The voltage is moving, under a current limit that suits both levels.
   | opening(Level)    // The voltage has arrived, so the current limit can follow.
   | confirming(Level)
+
+  // These abandon a rise to a voltage that the device has dropped from its list.
+  | resuming  // The output wasn't touched, so the device is told that it may draw its contract.
+  | retreating(Level)  // It may have been set to this, so it goes down to the starting level.
 
 // Whether the device has a contract that it can draw on.
 pub table Phase.is_powered(self) -> Bool {
@@ -38,6 +42,7 @@ pub table Phase.is_powered(self) -> Bool {
 fn Phase.next_level(self) -> Level? {
   match self {
     :accepting(level) | :changing(level) | :opening(level) | :confirming(level) => level
+    :retreating(_) => starting_level
     else => none
   }
 }
@@ -297,6 +302,7 @@ pub fn PortState.service(edit self, now: Duration, timing: Timing) {
 // Whether a reading shows the output within 10% of the device's voltage, where it's meant to stay.
 spec fn PortState.is_holding_voltage(self, reading: Reading) -> Bool {
   @phase.is_powered()
+    and @phase is not :retreating(_)
     and reading.plug == @link.plug
     and @contract.voltage.volts * 900 <= reading.millivolts <= @contract.voltage.volts * 1100
     and if @phase is :changing(next) | :opening(next) | :confirming(next) {
@@ -422,9 +428,11 @@ fn PortState.expects(self, millivolts: u16) -> Bool {
     :unknown | :discharging | :stuck => true
     :off | :waiting => millivolts <= discharged_millivolts
     :starting => millivolts <= starting_level.voltage.max_millivolts()
-    :asking | :steady | :offering(_) | :accepting(_) => is_between(millivolts, @contract, @contract)
+    :asking | :steady | :offering(_) | :accepting(_) | :resuming =>
+      is_between(millivolts, @contract, @contract)
     :changing(level) => is_between(millivolts, @contract, level)
     :opening(level) | :confirming(level) => is_between(millivolts, level, level)
+    :retreating(level) => is_between(millivolts, starting_level, level)
   }
 }
 
@@ -436,8 +444,9 @@ fn is_between(millivolts: u16, a: Level, b: Level) -> Bool {
 // Restarts a port whose voltage is wrong, and keeps it from failing in the same way again.
 fn PortState.fail_voltage(edit self, now: Duration, timing: Timing) {
   level = match @phase {
-    :unknown | :discharging | :stuck | :off | :waiting | :starting => starting_level
-    :asking | :steady | :offering(_) | :accepting(_) => @contract
+    :unknown | :discharging | :stuck | :off | :waiting | :starting | :retreating(_) =>
+      starting_level
+    :asking | :steady | :offering(_) | :accepting(_) | :resuming => @contract
     :changing(next) | :opening(next) | :confirming(next) => next
   }
 
@@ -466,6 +475,11 @@ fn PortState.receive(edit self, message: FromDevice, now: Duration, timing: Timi
       if @phase is :offering(offer) and offer != starting_level and not levels.has(offer) {
         @is_acknowledged = true
         @deadline = @offer_lapses
+      }
+
+      // Repeating this command might begin the rise, but the last try may have begun it already.
+      if @phase is :changing(level) and not @is_acknowledged and @is_unlisted_rise(level) {
+        @enter(:retreating(level), now, timing)
       }
     }
     :request(offer, milliamps) => {
@@ -496,6 +510,23 @@ fn PortState.accept(edit self, offer: Level, level: Level, now: Duration, timing
   @enter(:accepting(level), now, timing)
 }
 
+fn PortState.is_unlisted_rise(self, level: Level) -> Bool {
+  level.voltage.volts > @contract.voltage.volts and not @device.lists(level.voltage)
+}
+
+// Starts moving the output, now that the device has had time to cut its draw, unless it has dropped
+// the voltage. An offer of less that ends so has still been made.
+fn PortState.begin_change(edit self, level: Level, now: Duration, timing: Timing) {
+  if not @is_unlisted_rise(level) {
+    @enter(:changing(level), now, timing)
+  } else if @device.offers_of_less < max_offers_of_less {
+    @device.shortfall = none
+    @enter(:resuming, now, timing)
+  } else {
+    @restart(:kept_power, now, timing)
+  }
+}
+
 // The setting for a change between two levels. At any voltage between theirs, the lower of their
 // currents delivers no more power than one of them does.
 fn bridge(from: Level, to: Level) -> Level {
@@ -519,6 +550,8 @@ fn PortState.send_command(edit self, now: Duration, timing: Timing) {
     :changing(level) => @link.drive(bridge(@contract, level))
     :opening(level) => @link.drive(level)
     :confirming(level) => @link.send(:ready(level), now)
+    :resuming => @link.send(:ready(@contract), now)
+    :retreating(level) => @link.drive(bridge(level, starting_level))
     :unknown | :off | :waiting | :steady => true
   }
 
@@ -541,12 +574,12 @@ fn PortState.wait(self, timing: Timing) -> Duration {
   match @phase {
     :discharging | :stuck => timing.discharge
     :off => if @device.fault is none { timing.debounce } else { timing.rest }
-    :starting | :changing(_) => timing.voltage_change
+    :starting | :changing(_) | :retreating(_) => timing.voltage_change
     :asking => timing.attachment
     :offering(_) => timing.request
     :accepting(_) => timing.easing
     :steady => timing.ask_again
-    :unknown | :waiting | :opening(_) | :confirming(_) => 0s
+    :unknown | :waiting | :opening(_) | :confirming(_) | :resuming => 0s
   }
 }
 
@@ -581,7 +614,7 @@ fn PortState.follow(edit self, reading: Reading, now: Duration, timing: Timing) 
     }
     :steady => if is_late and @device.owes_an_answer() { @enter(:asking, now, timing) }
     :offering(offer) => if is_late { @lapse(offer, now, timing) }
-    :accepting(level) => if is_late { @enter(:changing(level), now, timing) }
+    :accepting(level) => if is_late { @begin_change(level, now, timing) }
     :changing(level) => if @has_arrived(level, reading.millivolts) {
       @enter(:opening(level), now, timing)
     } else if is_late {
@@ -592,6 +625,12 @@ fn PortState.follow(edit self, reading: Reading, now: Duration, timing: Timing) 
       @device.retries[Int(level.voltage)] = 0
       @device.offers_of_less = 0
       @settle(level, now, timing)
+    }
+    :resuming => @settle(@contract, now, timing)
+    :retreating(_) => if starting_level.voltage.is_reached(reading.millivolts) {
+      @enter(:opening(starting_level), now, timing)
+    } else if is_late {
+      @fail_voltage(now, timing)
     }
     :unknown | :waiting => {}
   }

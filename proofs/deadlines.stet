@@ -20,7 +20,7 @@ spec fn PortState.time_allowed(self, timing: Timing) -> Duration {
 
   match @phase {
     :discharging => timing.discharge
-    :starting | :changing(_) => timing.voltage_change
+    :starting | :changing(_) | :retreating(_) => timing.voltage_change
     :asking => timing.attachment
     :offering(_) => timing.request
     :accepting(_) => timing.easing

@@ -24,30 +24,47 @@ spec fn PortState.is_consistent(self) -> Bool {
       :unknown => true
       :discharging | :stuck => if @is_acknowledged { evidence.is_off }
       :off | :waiting => @is_drained() and promised == 0
-      :starting =>
-        @contract == starting_level and @is_within(@contract) and promised == starting_power
-      :asking | :steady => @is_within(@contract) and promised == @contract.cost()
+      :starting => @contract == starting_level
+        and @is_within(@contract)
+        and promised == starting_power
+        and if @is_acknowledged { @is_set_to(@contract) }
+      :asking | :steady =>
+        @is_within(@contract) and @is_set_to(@contract) and promised == @contract.cost()
       :offering(level) => @is_within(@contract)
+        and @is_set_to(@contract)
         and @covers(level)
         and (evidence.may_offer(level) or @is_acknowledged)
         and level.milliamps > 0
       :accepting(level) => @has_output_within(@contract)
+        and @covers(@contract)
+        and @is_set_to(@contract)
         and @covers(level)
         and evidence.answer
           == if @is_acknowledged { Answer.accepted(level) } else { :requested(level) }
       :changing(level) => @is_agreed(level)
         and evidence.peak_volts <= max(@contract.voltage.volts, level.voltage.volts)
-        and if @is_acknowledged { evidence.setting == bridge(@contract, level) }
-      :opening(level) => @is_agreed(level)
-        and @has_output_within(level)
-        and if @is_acknowledged { evidence.setting == level }
-      :confirming(level) => @has_output_within(level)
-        and @covers(level)
         and if @is_acknowledged {
-          @is_within(level)
+          @is_set_to(bridge(@contract, level))
         } else {
-          @is_agreed(level) and evidence.setting == level
+          evidence.least_volts >= min(@contract.voltage.volts, level.voltage.volts)
+            and not @is_unlisted_rise(level)
         }
+      :opening(level) => @may_finish_on(level)
+        and evidence.least_volts == level.voltage.volts
+        and if @is_acknowledged { @is_set_to(level) }
+      :confirming(level) => @covers(level)
+        and @is_set_to(level)
+        and if @is_acknowledged { @is_within(level) } else { @may_finish_on(level) }
+      :resuming => @covers(@contract)
+        and @is_set_to(@contract)
+        and if @is_acknowledged {
+          @is_within(@contract)
+        } else {
+          @has_output_within(@contract) and evidence.answer is :accepted(_)
+        }
+      :retreating(level) => @covers(level)
+        and evidence.peak_volts <= level.voltage.volts
+        and if @is_acknowledged { @is_set_to(bridge(level, starting_level)) }
     }
 }
 
@@ -77,7 +94,7 @@ spec fn PortState.counts_offers_of_less(self) -> Bool {
   evidence.confirmed == @contract and evidence.offers_of_less <= count and match @phase {
     :offering(level) if evidence.is_less(level) =>
       count <= 2 and (@is_acknowledged or evidence.offers_of_less < count)
-    :starting | :asking | :steady | :offering(_) => count < 2
+    :starting | :asking | :steady | :offering(_) | :resuming => count < 2
     else => count <= 2
   }
 }
@@ -116,6 +133,15 @@ spec fn PortState.covers(self, level: Level) -> Bool {
 
 spec fn PortState.is_agreed(self, level: Level) -> Bool {
   @covers(level) and @link.evidence.answer == :accepted(level)
+}
+
+// The voltage has arrived, and either the device has agreed to this level or it needn't.
+spec fn PortState.may_finish_on(self, level: Level) -> Bool {
+  @covers(level) and @has_output_within(level) and @link.evidence.completes_a_change(level)
+}
+
+spec fn PortState.is_set_to(self, level: Level) -> Bool {
+  @link.evidence.setting == level and @link.evidence.least_volts == level.voltage.volts
 }
 
 // What a device was left with is no more than it was offered, and is what it has or is moving to.
