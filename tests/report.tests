@@ -174,3 +174,43 @@ test "a stuck port is reported on itself, and on the ports that it slows" {
   expect desk.status(0).reasons == [:stuck] and desk.status(0).promised == 27_000
   expect desk.status(1).reasons == [:stuck_elsewhere]
 }
+
+test "a port that's dead at startup is reported as unknown, with what's held for it" {
+  var desk = Desk.new(100_000, [2, 1])
+  desk.board.set_defect(1, :dead)
+  for number in 0..2 { desk.board.plug(number, laptop) }
+  desk.run(1s)
+  expect desk.dock.report() == """
+    0 W of 100 W promised
+    port 0: no power: power is held for a faulty port
+    port 1: unknown: its controller doesn't answer, so 100 W is held for it
+    """
+}
+
+test "a port that dies once it has been seen empty is unknown too, but holds nothing" {
+  var desk = Desk.new(100_000, [2, 1])
+  desk.run(1s)
+  desk.board.set_defect(1, :dead)
+  for number in 0..2 { desk.board.plug(number, laptop) }
+  desk.run(1s)
+  expect desk.dock.report() == """
+    100 W of 100 W promised
+    port 0: 100 W (20 V at 5000 mA)
+    port 1: unknown: its controller doesn't answer
+    """
+}
+
+test "a dead port doesn't describe a laptop that may have gone, and is known at its next answer" {
+  var desk = Desk.new(65_000, [0])
+  desk.board.plug(0, laptop)
+  desk.run(1s)
+  desk.board.set_defect(0, :dead)
+  desk.board.unplug(0)
+  desk.run(55ms)
+  expect "{desk.status(0)}"
+    == "port 0: unknown: its controller doesn't answer, so 65 W is held for it"
+
+  desk.board.set_defect(0, none)
+  desk.run(5ms)
+  expect "{desk.status(0)}" == "port 0: empty"
+}
