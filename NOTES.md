@@ -37,6 +37,7 @@
 - A powered port is always promised at least 2.5 W, even if its device takes less.
 - A voltage has arrived once it's within 5%, and needn't do so again for a change of current alone. One reading that's more than 10% off cuts the port, and that voltage isn't offered again until the plug changes. The starting level is always tried again.
 - A port is cut off if its controller goes 50 ms without answering a reading, or without acknowledging a change of output or the messages that go with one.
+- A controller's silence counts from the first reading that it misses. Until 50 ms have passed, its port is described by the last reading, or as empty if there has been none.
 - If three changes in a row to one voltage each end in such a cut, that voltage is given up until the plug changes, and the status names it as a voltage that the port failed to hold. Each voltage has its own count, which only a completed change to it clears. A change runs from the device's request until it has been told that the level is ready, and a change of current alone is one too.
 - A port that's cut off keeps its share while it rests. If it then fails to start, all but 2.5 W goes to the other ports until it does.
 - A device that doesn't list its levels after a fault is served by its old list, and is asked every 10 s until it does.

@@ -46,6 +46,8 @@ demo/main.stet goes further, with three devices and a fault. Build it with `stet
 
 **Leave a margin in the supply.** Power is counted at the nominal voltage, and an output may be 10% high, so the real load can be 10% more than is promised. For a supply that can deliver 100 W, give `Dock.new` 90 W or less.
 
+If a controller goes 50 ms without answering a reading, its port's line is `port 1: unknown: its controller doesn't answer, so 100 W is held for it` until the next answer. Its status has `is_known` false and the one reason `:no_answer(milliwatts)`, and describes no device, so check `is_known` before you take a port to be empty.
+
 For real hardware, provide the four operations of `Controller` in controller.stet: `read`, `discharge`, `drive` and `send`. A plug can be pulled between any two calls, so **the controller has to switch its output off by itself on an unplug, and ignore commands for a plug that has gone.**
 
 ## How it works
@@ -87,7 +89,7 @@ These hold for any number of ports, any readings and messages, and any lost ackn
 - A new offer to any other device is the most powerful level that fits its list, the ratings and its budget. Apart from the starting level, no offer is at a voltage that has been given up. No poll ends with a port that's ready to start or to make an offer while the power for it is free, unless the device has passed that offer up.
 - Each command, and each wait for a discharge, a list, a request or a voltage, gets no more than its own time. Nothing that a device sends extends it, and the first reading after its deadline ends it.
 - A voltage that has arrived, and isn't being changed, is never treated as a fault while it's within 10%.
-- The status of a device that has no power has a reason. If it has power, its reasons account for every faster level that it listed.
+- The status of a device that has no power has a reason. If it has power, its reasons account for every faster level that it listed. A port that counts as silent gives only the power that's held for it.
 - A poll ends, and doesn't panic or allocate, as long as the controller doesn't. This one is proved only for a poll in which all the controllers give the same answers (proved.stet).
 
 ### Where the proofs stop
@@ -100,6 +102,7 @@ These hold for any number of ports, any readings and messages, and any lost ackn
 - That every poll reads every port, that a device comes to be served, that its list is remembered or asked for again, and that the steps add up to its getting its power. Random storms of plugs, bad devices, faults, lost messages and restarts of the driver have to settle where a plain model says.
 - What follows a missed deadline, including who gets a second offer of less, that no step gets too little time, and the pauses for a new plug, after a fault and before a device is asked again.
 - That a device whose rise was abandoned stays on, and gets a level from its new list.
+- When a port starts and stops counting as silent.
 - When a device starts and stops backing off, and for how long.
 - That a port is cut off if its voltage is wrong or its controller stops answering, and which voltages are then given up.
 - That a status gives no reason that's untrue, such as blaming a device for its controller's fault, and the report's wording.

@@ -111,13 +111,16 @@ fn Device.kept_instead_of(self, offer: Level) -> Level? {
   }
 }
 
+// Whether the controller is answering readings. One that isn't counts as silent from a deadline on.
+pub type Contact = answering | missing(Duration) | silent
+
 pub type PortState {
   pub readonly link: Link,
   pub readonly phase: Phase = :unknown,
   is_acknowledged: Bool = false,
   deadline: Duration = 0s,
-  silence_deadline: Duration? = none,  // while the controller isn't answering
-  offer_lapses: Duration = 0s,         // counting from the latest attempt to send it
+  pub readonly contact: Contact = :answering,
+  offer_lapses: Duration = 0s,  // counting from the latest attempt to send it
   pub readonly device: Device = Device {},
 
   // Whether the latest question or offer was acknowledged. If not, it may never have arrived.
@@ -280,7 +283,7 @@ pub fn PortState.service(edit self, now: Duration, timing: Timing) {
     return
   }
 
-  @silence_deadline = none
+  @contact = :answering
   if reading.plug != previous_plug {
     @device = Device {}
     @enter(:discharging, now, timing)
@@ -314,7 +317,7 @@ spec fn PortState.is_holding_voltage(self, reading: Reading) -> Bool {
 pub spec fn PortState.can_pursue(self, target: Level, free: Int) -> Bool {
   match @phase {
     :waiting => free >= 2500
-    :steady => @silence_deadline is none
+    :steady => @contact is :answering
       and target != @contract
       and max(target.milliwatts(), 2500) <= @link.promised + free
     else => false
@@ -352,7 +355,7 @@ pub fn PortState.pursue(
     @device.offers_of_less = 0
     @enter(:starting, now, timing)
   } else if @phase is :steady
-      and @silence_deadline is none
+      and @contact is :answering
       and target != @contract
       and Int(target.cost()) - @link.promised <= free {
     // The device may stay where it is or take the offer, so both have to be covered.
@@ -412,13 +415,17 @@ fn PortState.miss_reading(edit self, now: Duration, timing: Timing) {
   proved require @is_valid()
   claim @is_valid() and @link.promised <= old @link.promised and @link.held <= old @link.held
 
+  match @contact {
+    :answering => @contact = :missing(now + timing.controller)
+    :missing(deadline) => if now >= deadline { @contact = :silent }
+    :silent => {}
+  }
+
   if @phase is :discharging | :stuck {
     if @is_acknowledged and now >= @deadline { @enter(:stuck, now, timing) }
     @send_command(now, timing)
-  } else if @silence_deadline is some(deadline) {
-    if now >= deadline { @fail_controller(now, timing) }
-  } else {
-    @silence_deadline = now + timing.controller
+  } else if @contact is :silent {
+    @fail_controller(now, timing)
   }
 }
 

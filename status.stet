@@ -20,6 +20,9 @@ pub type Reason =
   // The port couldn't be discharged.
   | stuck
 
+  // Nothing is known of the port, since its controller doesn't answer. This much is held for it.
+  | no_answer(Milliwatts)
+
   // Each of these rules out a level that the device listed, and that would be faster.
   | port_rating(Rating)
   | cable_rating(Rating)
@@ -46,6 +49,8 @@ pub Reason is Shown {
       :bad_voltage => "it was cut off because the voltage was wrong"
       :no_response => "it was cut off because its controller didn't respond"
       :stuck => "the port couldn't be discharged"
+      :no_answer(0) => "its controller doesn't answer"
+      :no_answer(held) => "its controller doesn't answer, so {watts(held)} is held for it"
       :port_rating(rating) => "the port supplies at most {rating}"
       :cable_rating(rating) => "the cable carries at most {rating}"
       :failed_voltage(voltage) => "the port failed to hold {voltage.volts} V"
@@ -67,6 +72,10 @@ pub data Status {
   wanted: Level?,  // the most powerful level that it listed
   promised: Milliwatts,
   reasons: List<Reason>,  // empty if the device has all that it wants
+
+  // False while the controller doesn't answer. There may be a device then, though none is
+  // described.
+  is_known: Bool = true,
 }
 
 pub Status is Shown {
@@ -74,7 +83,7 @@ pub Status is Shown {
     var text = "port {@number}: "
     text.add(match @level {
       some(level) => "{watts(level.milliwatts())} ({level})"
-      none => if @is_attached { "no power" } else { "empty" }
+      none => if not @is_known { "unknown" } else if @is_attached { "no power" } else { "empty" }
     })
 
     if @wanted is some(wanted) and not @reasons.is_empty() {
@@ -117,11 +126,34 @@ internal fn of(port: PortState, supply: Milliwatts, stuck_power: Int) -> Status 
   }
 
   // Those are judged by the port's own plug and level, and by every level that the device listed.
-  claim result.is_attached == (port.link.plug is not none)
+  claim result.is_attached == (result.is_known and port.link.plug is not none)
   claim if result.level is some(level) { level == port.contract and port.phase.is_powered() }
   claim every level: Level {
-    if port.device.levels is some(levels) and level.milliamps > 0 and levels.has(level) {
+    if result.is_known
+        and port.device.levels is some(levels)
+        and level.milliamps > 0
+        and levels.has(level) {
       result.wanted is some(wish) and wish.milliwatts() >= level.milliwatts()
+    }
+  }
+
+  // A silent port is never described by an old reading.
+  claim result.is_known == (port.contact is not :silent)
+  claim if port.contact is :silent {
+    result.level is none
+      and result.wanted is none
+      and result.reasons == [:no_answer(port.link.held)]
+  }
+
+  if port.contact is :silent {
+    return Status {
+      number: port.link.number,
+      is_attached: false,
+      level: none,
+      wanted: none,
+      promised: port.link.promised,
+      reasons: [:no_answer(port.link.held)],
+      is_known: false,
     }
   }
 

@@ -1,5 +1,6 @@
 import ../power { Currents, Levels, Rating }
 import ../simulator { Defect, Device, Manner }
+import ../status { Status }
 import ./desk { Desk, laptop, phone }
 
 // The line for a device, once it has settled by itself on a dock of one port.
@@ -168,6 +169,9 @@ test "a stuck port is reported on itself, and on the ports that it slows" {
   desk.run(1s)
   desk.board.set_defect(0, :dead)
   desk.run(70ms)
+  expect desk.status(0).reasons == [:no_answer(27_000)]
+  desk.board.set_defect(0, :deaf)
+  desk.run(5ms)
   expect desk.status(0).reasons == [:no_response]
   expect "{desk.status(0)}".ends_with(": it was cut off because its controller didn't respond")
   desk.run(1s)
@@ -185,6 +189,16 @@ test "a port that's dead at startup is reported as unknown, with what's held for
     port 0: no power: power is held for a faulty port
     port 1: unknown: its controller doesn't answer, so 100 W is held for it
     """
+
+  expect desk.status(1) == Status {
+    number: 1,
+    is_attached: false,
+    level: none,
+    wanted: none,
+    promised: 0,
+    reasons: [:no_answer(100_000)],
+    is_known: false,
+  }
 }
 
 test "a port that dies once it has been seen empty is unknown too, but holds nothing" {
