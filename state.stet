@@ -4,7 +4,7 @@
 // poll until it's acknowledged, and the wait starts then. Each half has its own deadline.
 part proofs/deadlines, proofs/phases
 
-import ./controller { FromDevice, PortNumber, Reading }
+import ./controller { PortNumber, Reading }
 import ./link { Answer, Link, discharged_millivolts }
 import ./power {
   Level, Levels, Limits, Milliwatts, Rating, Voltage, starting_level, starting_power,
@@ -292,7 +292,11 @@ pub fn PortState.service(edit self, now: Duration, timing: Timing) {
     if reading.message is some(:levels(levels)) { @device.levels = levels }
     @fail_voltage(now, timing)
   } else {
-    if reading.message is some(message) { @receive(message, now, timing) }
+    match reading.message {
+      some(:levels(levels)) => @receive_levels(levels, now, timing)
+      some(:request(offer, milliamps)) => @receive_request(offer, milliamps, now, timing)
+      none => {}
+    }
 
     // Taking the phases one at a time keeps the proof short.
     prove @is_consistent() by { cases old @phase }
@@ -414,6 +418,8 @@ fn PortState.fail_controller(edit self, now: Duration, timing: Timing) {
 fn PortState.miss_reading(edit self, now: Duration, timing: Timing) {
   proved require @is_valid()
   claim @is_valid() and @link.promised <= old @link.promised and @link.held <= old @link.held
+  claim @link.plug == old @link.plug and @keeps_to_deadlines(old self, now, timing)
+  claim @yields_if_not_started(old self)
 
   match @contact {
     :answering => @contact = :missing(now + timing.controller)
@@ -467,38 +473,43 @@ fn PortState.fail_voltage(edit self, now: Duration, timing: Timing) {
   @restart(:bad_voltage, now, timing)
 }
 
-fn PortState.receive(edit self, message: FromDevice, now: Duration, timing: Timing) {
+fn PortState.receive_levels(edit self, levels: Levels, now: Duration, timing: Timing) {
+  @device.levels = levels
+  @device.has_listed = true
+  @device.has_listed_since_offer = true
+  @device.shortfall = none
+  match @phase {
+    :asking => @enter(:steady, now, timing)
+
+    // An offer that's no longer listed isn't repeated. It may have arrived, so it stays open.
+    :offering(offer) if offer != starting_level and not levels.has(offer) => {
+      @is_acknowledged = true
+      @deadline = @offer_lapses
+    }
+
+    // Repeating this command might begin the rise, but the last try may have begun it already.
+    :changing(level) if not @is_acknowledged and @is_unlisted_rise(level) =>
+      @enter(:retreating(level), now, timing)
+    else => {}
+  }
+}
+
+fn PortState.receive_request(
+  edit self,
+  offer: Level,
+  milliamps: u16,
+  now: Duration,
+  timing: Timing,
+) {
   proved require if @phase is :offering(_) { @link.evidence.was_discharged }
 
-  match message {
-    :levels(levels) => {
-      @device.levels = levels
-      @device.has_listed = true
-      @device.has_listed_since_offer = true
-      @device.shortfall = none
-      if @phase is :asking { @enter(:steady, now, timing) }
+  // Anything else is a repeat, or answers an offer that has lapsed.
+  if @phase != :offering(offer) { return }
 
-      // An offer that's no longer listed isn't repeated. It may have arrived, so it stays open.
-      if @phase is :offering(offer) and offer != starting_level and not levels.has(offer) {
-        @is_acknowledged = true
-        @deadline = @offer_lapses
-      }
-
-      // Repeating this command might begin the rise, but the last try may have begun it already.
-      if @phase is :changing(level) and not @is_acknowledged and @is_unlisted_rise(level) {
-        @enter(:retreating(level), now, timing)
-      }
-    }
-    :request(offer, milliamps) => {
-      // Anything else is a repeat, or answers an offer that has lapsed.
-      if @phase != :offering(offer) { return }
-
-      if 0 < milliamps <= offer.milliamps {
-        @accept(offer, Level { voltage: offer.voltage, milliamps }, now, timing)
-      } else {
-        _ = @link.send(:reject, now)  // It's only a courtesy, since the offer lapses anyway.
-      }
-    }
+  if 0 < milliamps <= offer.milliamps {
+    @accept(offer, Level { voltage: offer.voltage, milliamps }, now, timing)
+  } else {
+    _ = @link.send(:reject, now)  // It's only a courtesy, since the offer lapses anyway.
   }
 }
 
@@ -544,6 +555,20 @@ fn PortState.send_command(edit self, now: Duration, timing: Timing) {
   proved require @is_consistent() and if @is_acknowledged { @is_offer_open() }
   claim @is_valid() and @link.promised == old @link.promised and @link.held == old @link.held
   claim before Link.send(_, _, time) { time == now }
+  claim @link.plug == old @link.plug and @keeps_to_deadlines(old self, now, timing)
+  claim @yields_if_not_started(old self)
+  claim if old @is_acknowledged { identical(self, old self) }
+  claim if @is_timed() and not @is_acknowledged and @phase == old @phase { now < @deadline }
+
+  // Only a command to the output, or a message that goes with one, can end in a cut.
+  claim if @phase == old @phase or (@phase is :stuck and old @phase is :discharging) {
+    @device == old @device
+  } else {
+    @phase is :discharging
+      and not @is_acknowledged
+      and @device.fault is some(:no_response)
+      and (old @phase is :starting | :resuming or (old @phase).next_level() is not none)
+  }
 
   if @is_acknowledged { return }
   if @phase is :offering(_) { @offer_lapses = now + timing.request }
@@ -596,6 +621,21 @@ fn PortState.follow(edit self, reading: Reading, now: Duration, timing: Timing) 
   proved require @is_consistent() and @is_acknowledged and @has_just_read(reading, now)
   proved require if now < @deadline { @is_offer_open() }
   claim @is_valid() and @link.promised <= old @link.promised and @link.held <= old @link.held
+  claim @link.plug == old @link.plug and @keeps_to_deadlines(old self, now, timing)
+  claim @yields_if_not_started(old self)
+  claim if @is_timed() {
+    if @phase == old @phase { @is_acknowledged and now < @deadline } else { not @is_acknowledged }
+  }
+
+  claim if old @phase is :discharging { @phase is :discharging | :stuck | :off }
+  claim if old @phase is :off | :waiting | :starting {
+    @phase == old @phase or @phase is :discharging | :waiting | :asking
+  }
+
+  claim if (old self).is_holding_voltage(reading) {
+    @device.failed == old @device.failed
+      and if @device.fault is some(:bad_voltage) { @device.fault == old @device.fault }
+  }
 
   is_late = now >= @deadline
   match @phase {

@@ -27,3 +27,18 @@ spec fn PortState.time_allowed(self, timing: Timing) -> Duration {
     else => 0s
   }
 }
+
+// What each part of a poll keeps to: a step's deadline stays put, and a new step gets its own time.
+spec fn PortState.keeps_to_deadlines(
+  self,
+  earlier: PortState,
+  now: Duration,
+  timing: Timing,
+) -> Bool {
+  if not @is_timed() { return true }
+  if @is_on_same_step(earlier) {
+    @deadline == earlier.deadline
+  } else {
+    @deadline <= now + @time_allowed(timing)
+  }
+}

@@ -141,7 +141,8 @@ spec fn PortState.may_finish_on(self, level: Level) -> Bool {
 }
 
 spec fn PortState.is_set_to(self, level: Level) -> Bool {
-  @link.evidence.setting == level and @link.evidence.least_volts == level.voltage.volts
+  evidence = @link.evidence
+  evidence.setting == level and evidence.least_volts == level.voltage.volts and not evidence.is_off
 }
 
 // What a device was left with is no more than it was offered, and is what it has or is moving to.
@@ -167,4 +168,11 @@ spec fn PortState.has_just_read(self, reading: Reading, now: Duration) -> Bool {
         @has_output_within(level)
       }
     }
+}
+
+// A port that was cut off before it had started has nothing left that would give it a share.
+spec fn PortState.yields_if_not_started(self, earlier: PortState) -> Bool {
+  if earlier.phase is :off | :waiting | :starting and @phase is :discharging {
+    @device.levels is none and @device.shortfall is none
+  }
 }
