@@ -2,6 +2,7 @@
 
 ## Open questions
 - **Should a device that keeps changing its list wait too?** Here only an offer that's passed up starts a wait. So a device of high priority that lists 100 W and then 15 W, again and again, still steps its neighbor down each time.
+- **Should a device wait if its new list crossed an offer of more?** Here it does, since ignoring a dropped offer counts as ignoring any other, and excusing it would let a device dodge every wait. So a good laptop can wait 10 s for power that a lower priority is using.
 
 ## Rules that must always hold
 1. The dock never promises more milliwatts than its supply provides, even while it renegotiates. Power is taken back from one device before it's offered to another. That counts an offer that may still be requested, and what a port may be supplying from before the driver started.
@@ -23,7 +24,7 @@
 - A device that requests less than it's offered keeps that, and the rest goes to other ports. It gets a new offer when its share changes or it lists its levels again, as far as its wait allows.
 - A device that ignores an offer of more is asked for its levels every 10 s until it lists them. A list that was read while the offer was open counts.
 - While a device waits after passing up an offer of more, its status says how it passed the offer up. An offer of power that nobody else wants counts like any other, so passing it up starts the wait again, doubled. A cut doesn't end the wait.
-- An offer counts as taken, in full or in part, when the request is read.
+- An offer counts as taken, in full or in part, when the request is read, even if the change then fails or is abandoned.
 - A device that's waiting and drops its voltage from its list is offered its best level within the power that it has.
 - Power that nobody else wants goes to the waiting devices in order of priority.
 - The list that earns a second offer of less may be any that's read after the first went out, even a repeat. If the power is no longer wanted by then, no offer is made, but the chance has been used.
@@ -37,8 +38,8 @@
 - A powered port is always promised at least 2.5 W, even if its device takes less.
 - A voltage has arrived once it's within 5%, and needn't do so again for a change of current alone. One reading that's more than 10% off cuts the port, and that voltage isn't offered again until the plug changes. The starting level is always tried again.
 - A port is cut off if its controller goes 50 ms without answering a reading, or without acknowledging a change of output or the messages that go with one.
-- A controller's silence counts from the first reading that it misses. Until 50 ms have passed, its port is described by the last reading, or as empty if there has been none.
 - If three changes in a row to one voltage each end in such a cut, that voltage is given up until the plug changes, and the status names it as a voltage that the port failed to hold. Each voltage has its own count, which only a completed change to it clears. A change runs from the device's request until it has been told that the level is ready, and a change of current alone is one too.
+- A controller's silence counts from the first reading that it misses. Until 50 ms have passed, its port is described by the last reading, or as empty if there has been none.
 - A port that's cut off keeps its share while it rests. If it then fails to start, all but 2.5 W goes to the other ports until it does.
 - A device that doesn't list its levels after a fault is served by its old list, and is asked every 10 s until it does.
 - A new driver switches every port off, so devices lose power for a moment when it restarts.

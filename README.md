@@ -61,11 +61,11 @@ For real hardware, provide the four operations of `Controller` in controller.ste
 
 Every device gets the starting level. The rest of the supply goes out in order of priority, with ties to the lower port number, and each device gets the most powerful of its levels that fits its port, its cable and what's left. A port that was cut off is discharged, rests for a second and starts again. A voltage is also given up if three changes to it in a row are cut because the controller didn't respond.
 
-A new list can cross an offer. If it drops a voltage that the port hasn't begun rising to, the rise is abandoned, whatever was requested or accepted, and the device gets a level from the new list. If an offer of less lapses, and a list has been read since it was sent, the device gets one more offer, from its latest list, before it's cut off. An offer of less that's abandoned uses that chance too. The device earns that chance again only by completing a change, or when its port restarts.
+A new list can cross an offer. If it drops a voltage that the port hasn't begun rising to, the rise is abandoned, whatever was requested or accepted, and the device gets a level from the new list. If an offer of less lapses, and a list has been read since it was sent, the device gets one more offer, from its latest list, before it's cut off. An offer of less that's abandoned uses that chance too. The device earns it again only by completing a change, or when its port restarts.
 
 A device that ignores an offer of more, or takes only part of one, backs off for 10 s, however often it lists its levels. Meanwhile it keeps what it has, as far as its priority allows, and is offered more only from power that no other device wants. Each further offer of more that it passes up doubles the wait, up to 160 s. Taking one in full, or a change of plug, ends the wait and the doubling.
 
-A port's state is 192 bytes. In bench/main.stet, a poll took about 150 ns for 4 ports and 33 µs for 1,000, including the simulated controllers.
+A port's state is 192 bytes. In bench/main.stet, a poll took about 150 ns for 4 ports and 35 µs for 1,000, including the simulated controllers.
 
 ## What's proved
 These hold for any number of ports, any readings and messages, and any lost acknowledgments.
@@ -81,14 +81,14 @@ These hold for any number of ports, any readings and messages, and any lost ackn
 - An output is never set to a higher voltage, beyond 5 V, that's missing from the latest list that the driver has read, unless the controller has already acknowledged that voltage.
 - At startup, and once a reading shows that the plug has changed, the port isn't switched on and sends nothing until it has been switched off and measured at 0.8 V or less.
 - No offer is more than the port or the cable is rated for. Each is either the starting level, or is on the latest list that the driver has read from the present plug.
-- Whatever a device sends, no more than two offers of less than it has are delivered to it before it completes a change or is cut off.
+- Whatever a device sends, it's sent no further offer of less than it has once its controller has acknowledged two, until it completes a change or is cut off.
 
 **Sharing, deadlines and reasons** (sharing.stet, state.stet and status.stet)
 - Each device that's being served has a budget: 2.5 W, plus what's left once every port has its minimum and higher priorities have their shares. A port that fails to start goes back to a share of 2.5 W.
 - A device that's backing off has a share of no more than it has. Anything more that it's offered comes from what's left once every port has its share.
 - A new offer to any other device is the most powerful level that fits its list, the ratings and its budget. Apart from the starting level, no offer is at a voltage that has been given up. No poll ends with a port that's ready to start or to make an offer while the power for it is free, unless the device has passed that offer up.
 - Each command, and each wait for a discharge, a list, a request or a voltage, gets no more than its own time. Nothing that a device sends extends it, and the first reading after its deadline ends it.
-- A voltage that has arrived, and isn't being changed, is never treated as a fault while it's within 10%.
+- A voltage that has arrived, and isn't being changed, is never treated as wrong while it's within 10%.
 - The status of a device that has no power has a reason. If it has power, its reasons account for every faster level that it listed. A port that counts as silent gives only the power that's held for it.
 - A poll ends, and doesn't panic or allocate, as long as the controller doesn't. This one is proved only for a poll in which all the controllers give the same answers (proved.stet).
 
