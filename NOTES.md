@@ -23,7 +23,7 @@
 - Power is counted at the nominal voltage.
 - A device that requests less than it's offered keeps that, and the rest goes to other ports. It gets a new offer when its share changes or it lists its levels again, as far as its wait allows.
 - A device that ignores an offer of more is asked for its levels every 10 s until it lists them. A list that was read while the offer was open counts.
-- While a device waits after passing up an offer of more, its status says how it passed the offer up. An offer of power that nobody else wants counts like any other, so passing it up starts the wait again, doubled. A cut doesn't end the wait.
+- While a device waits after passing up an offer of more, its status says how it passed the offer up. An offer of power that nobody else wants counts like any other, so passing it up starts the wait again, doubled. A cut doesn't end the wait, and it doesn't run out while an offer is open.
 - An offer counts as taken, in full or in part, when the request is read, even if the change then fails or is abandoned.
 - A device that's waiting and drops its voltage from its list is offered its best level within the power that it has.
 - Power that nobody else wants goes to the waiting devices in order of priority.

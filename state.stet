@@ -276,7 +276,10 @@ pub fn PortState.service(edit self, now: Duration, timing: Timing) {
   }
 
   if @phase is :unknown { @enter(:discharging, now, timing) }
-  if now >= @device.back_off_ends { @device.back_off = none }
+
+  // The answer to an open offer may start another back-off, so nobody is stepped down before that.
+  if now >= @device.back_off_ends and @phase is not :offering(_) { @device.back_off = none }
+
   previous_plug = @link.plug
   reading = @link.read(now) else {
     @miss_reading(now, timing)

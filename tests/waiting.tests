@@ -121,3 +121,19 @@ test "a cut doesn't end the wait" {
   desk.board.set_defect(0, none)
   expect step_downs(edit desk, 8s) == []
 }
+
+test "a wait doesn't end in the middle of an offer, which would step the neighbor down for nothing" {
+  var desk = Desk.new(100_000, [2, 1])
+  levels = Levels { ..laptop.levels, v5: Currents { max: 3000 } }
+  desk.board.plug(0, Device { levels, manner: :indecisive })
+  desk.board.plug(1, Device { levels: Levels { v20: Currents { max: 4500 } } })
+  while not desk.status(0).reasons.has(:no_request) { desk.run(5ms) }
+  desk.run(9800ms)
+  desk.board.say(0, :levels(levels))
+  for _ in 0..200 {
+    desk.run(5ms)
+    expect desk.board.contract(1) == level(:v20, 4500)
+  }
+
+  expect desk.board.offer(0)?.level == level(:v5, 2000)
+}
