@@ -1,22 +1,29 @@
 # Notes
 
-## Open questions
-- **Should a device that keeps changing its list wait too?** Here only an offer that's passed up starts a wait. So a device of high priority that lists 100 W and then 15 W, again and again, still steps its neighbor down each time.
-- **Should a device wait if its new list crossed an offer of more?** Here it does, since ignoring a dropped offer counts as ignoring any other, and excusing it would let a device dodge every wait. So a good laptop can wait 10 s for power that a lower priority is using.
-
 ## Rules that must always hold
 1. The dock never promises more milliwatts than its supply provides, even while it renegotiates. Power is taken back from one device before it's offered to another. That counts an offer that may still be requested, and what a port may be supplying from before the driver started.
 2. A port rises above 5 V only after the device that's plugged into it now has agreed to that voltage, by requesting the offer that's open. A request is good for one change.
 3. An unplugged port is discharged before it makes another offer.
 4. No device is offered more than its port or its cable can carry, or a voltage that isn't on its latest list, apart from the starting level.
 5. No device or controller can keep the dock waiting: every step has a deadline.
-6. Once things settle, and no device is waiting after an offer that it passed up, each device has the most that it can use of what higher priorities have left.
+6. Once things settle, and no device is waiting after an offer that it passed up, each device has the most that it can use of what's left by the shares of equal and higher priorities and the floors of the rest. So no device that takes its offers in full could move up a level on power that's unused.
 7. When a device is charging slowly, the status report says why.
 8. A port never starts rising to a voltage that its device's latest list leaves out, apart from the starting level.
 9. Whatever a device sends, it keeps power that's wanted back through two offers at most.
+10. A device that has at least its floor is never offered less than its floor, whatever happens on other ports.
+11. Once things settle, with no faulty port, every device that takes its offers in full has at least its floor.
 
 ## Other rules
-- Priority is strict, and belongs to the port. A device of low priority is owed only the starting level, so a laptop that can use the whole supply leaves a phone on 2.5 W.
+- A port's guarantee counts as at least 2.5 W, which is the default, and at most its rating. A dock whose guarantees total more than its supply is refused, naming that total.
+- A device's floor is its most powerful usable level within its port's guarantee, or else the starting level. A usable level is on its latest list, fits its port and cable, and isn't at a voltage that was given up.
+- Every device gets its floor first. The rest of a guarantee, and all of an empty port's, is lent to the others, and is taken back by ordinary offers.
+- Beyond the floors, priority is strict, and belongs to the port. So a laptop that can use the whole supply leaves a phone of lower priority on its floor.
+- Within one priority, the outcome is as if the device with the least power, or the lower port in a tie, kept moving up to its next usable level. One whose move isn't covered stays where it is, and the others go on. Only the outcome is offered.
+- If faulty or discharging ports hold so much that the floors don't all fit, a device that has its floor keeps it, even if a newcomer can't start. The others get 2.5 W, and then their best level within their floor that fits, by priority and then port number.
+- Power that a device passes up goes to the others, even if it's guaranteed, and the dock then settles. A guarantee doesn't shorten a wait.
+- Changing a list starts no wait, so a device that keeps doing so can step a neighbor down to its floor each time. A device whose new list crosses an offer of more, and that doesn't request it, does wait.
+- "Other ports leave only" gives the supply, less the shares of the other devices of equal or higher priority, the floors of the rest, and what faulty or discharging ports hold. If a device has usable levels but none fits that, the reasons about the supply are followed by the least that it needs.
+- A port's state is at most 224 bytes. A poll doesn't allocate, and with 16 laptops it averages under 20 µs, however large the supply.
 - A device that has started keeps its 2.5 W from a newcomer, whatever their priorities.
 - A silent controller is taken to draw all that it might, even if that leaves the dock off. That's its promise, or its whole rating if it hasn't been seen discharged since the driver started.
 - Messages count from when they're read, one on each poll, and have no sequence numbers. So a request that was queued before an offer went out, and names exactly that offer, is taken as its answer.
