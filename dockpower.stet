@@ -13,9 +13,22 @@ import ./status { Status }
 import ./timing { Timing }
 
 // A higher priority is served first, and a tie goes to the lower port number.
-pub data PortConfig { rating: Rating, priority: Int = 0 }
+pub data PortConfig {
+  rating: Rating,
+  priority: Int = 0,
 
-// The supply has to cover the starting level on every port at once.
+  // The power that this port's device can count on, whatever its priority. It counts as at least
+  // the starting power, and at most the rating.
+  guarantee: Milliwatts = starting_power,
+}
+
+fn PortConfig.counted_guarantee(self) -> Milliwatts {
+  claim result == min(max(@guarantee, 2500), @rating.voltage.volts * @rating.milliamps)
+
+  @guarantee.clamp(starting_power, @rating.milliwatts())
+}
+
+// The supply has to cover every port's guarantee at once.
 pub data SupplyTooSmall { needed: Int }
 
 pub SupplyTooSmall is Shown {
@@ -37,14 +50,17 @@ pub unique type Dock {
   claim sharing.is_covered(@ports, @supply)
   claim every port in @ports { port.is_valid() }
   claim @ports.size * starting_power <= @supply
+  claim sharing.total_guaranteed(@ports) <= @supply
 
-  // Each port that was configured has one record, with the rating that it was given.
+  // Each port that was configured has one record, with the settings that it was given.
   claim @ports.size == @configs.size
   claim every number in 0..@configs.size {
     any port in @ports { port.link.number == number }
   }
   claim every port in @ports {
-    port.link.number < @configs.size and port.link.rating == @configs[port.link.number].rating
+    port.link.number < @configs.size
+      and port.link.rating == @configs[port.link.number].rating
+      and port.guarantee == @configs[port.link.number].counted_guarantee()
   }
 
   // The records are in order of priority, so no number is there twice.
@@ -64,17 +80,20 @@ spec fn is_served_before(configs: [PortConfig], a: Int, b: Int) -> Bool {
 // Makes a dock whose ports are numbered as they are in `ports`. It sends nothing until it's polled.
 pub fn Dock.new(supply: Milliwatts, ports: [PortConfig], timing: Timing = Timing {}) -> Dock
     fails SupplyTooSmall {
-  claim fails == (supply < ports.size * 2500)
+  claim fails == (supply < ports.sum(port => port.counted_guarantee()))
   claim if succeeds {
     result.supply == supply and result.timing == timing and result.configs == ports
   }
 
-  needed = ports.size * starting_power
+  needed = ports.sum(port => Int(port.counted_guarantee()))
   if supply < needed { fail SupplyTooSmall { needed } }
 
   var numbers = List.filled_by(ports.size, number => number)
   numbers.sort_with((a, b) => ports[a].priority > ports[b].priority)
-  states = numbers.map(number => PortState.new(number, ports[number].rating))
+  states = numbers.map(number => {
+    PortState.new(number, ports[number].rating, ports[number].counted_guarantee())
+  })
+
   Dock { supply, timing, ports: states, configs: proof_only(copy ports) }
 }
 

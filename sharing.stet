@@ -11,6 +11,7 @@ import ./timing { Timing }
 
 pub spec fn total_promised(ports: [PortState]) -> Int { ports.sum(port => port.link.promised) }
 pub spec fn total_held(ports: [PortState]) -> Int { ports.sum(port => port.link.held) }
+pub spec fn total_guaranteed(ports: [PortState]) -> Int { ports.sum(port => port.guarantee) }
 
 // At startup the ports may hold more than the supply, since each is taken to be supplying its whole
 // rating. Nothing can be promised until that's no longer so.

@@ -114,8 +114,11 @@ fn Device.kept_instead_of(self, offer: Level) -> Level? {
 // Whether the controller is answering readings. One that isn't counts as silent from a deadline on.
 pub type Contact = answering | missing(Duration) | silent
 
+pub type Guarantee = Milliwatts where it >= starting_power
+
 pub type PortState {
   pub readonly link: Link,
+  pub readonly guarantee: Guarantee,
   pub readonly phase: Phase = :unknown,
   is_acknowledged: Bool = false,
   deadline: Duration = 0s,
@@ -136,10 +139,10 @@ pub type PortState {
   pub unwanted: Milliwatts = 0,
 }
 
-pub fn PortState.new(number: PortNumber, rating: Rating) -> PortState {
+pub fn PortState.new(number: PortNumber, rating: Rating, guarantee: Guarantee) -> PortState {
   claim result.is_valid() and result.link.promised == 0
 
-  PortState { link: Link.new(number, rating) }
+  PortState { link: Link.new(number, rating), guarantee }
 }
 
 // Whether this port has a share of the supply coming to it.

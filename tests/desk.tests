@@ -23,7 +23,14 @@ pub data Desk { dock: Dock, board: Board }
 
 // Makes a desk with one port for each priority.
 pub fn Desk.new(supply: Milliwatts, priorities: [Int]) -> Desk {
-  ports = priorities.map(priority => PortConfig { rating: port_rating, priority })
+  Desk.of(supply, priorities.map(priority => PortConfig { rating: port_rating, priority }))
+}
+
+pub fn port(priority: Int, guarantee: Milliwatts) -> PortConfig {
+  PortConfig { rating: port_rating, priority, guarantee }
+}
+
+pub fn Desk.of(supply: Milliwatts, ports: [PortConfig]) -> Desk {
   Desk { dock: Dock.new(supply, ports), board: Board.new(supply, ports.size) }
 }
 
