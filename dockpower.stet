@@ -4,6 +4,7 @@
 
 pub module
 
+import ./allotment
 import ./controller { Controller, PortNumber }
 import ./link { Link }
 import ./power { Milliwatts, Rating, starting_power }
@@ -103,7 +104,7 @@ pub fn Dock.poll(edit self, now: Duration) uses Controller {
   claim @supply == old @supply and @timing == old @timing and @configs == old @configs
 
   // The budgets follow priority, and no device is left waiting for power that's free.
-  claim every at in 0..@ports.size { sharing.has_its_budget(@ports, at, @supply) }
+  claim every at in 0..@ports.size { allotment.has_its_budget(@ports, at, @supply) }
   claim every at in 0..@ports.size { sharing.has_only_unwanted_power(@ports, at, @supply) }
   claim every port in @ports { not sharing.is_neglected(port, @ports, @supply) }
 

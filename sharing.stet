@@ -1,11 +1,11 @@
-// Divides the supply among the ports.
+// Moves the ports toward their shares of the supply.
 //
-// Shares say where the ports should end up. They're worked out afresh on each poll, and take no
-// account of who has the power now. A port that has more than its share is offered less at once,
-// while one that has less has to wait until the difference is really free.
+// A port that has more than its share is offered less at once, while one that has less has to wait
+// until the difference is really free.
 //
 // A device that's backing off has no share beyond what it has, so it comes last for anything more.
-import ./power { Milliwatts, starting_power }
+import ./allotment { has_its_budget, remainder, unshared }
+import ./power { Milliwatts }
 import ./state { PortState }
 import ./timing { Timing }
 
@@ -19,29 +19,12 @@ pub spec fn is_covered(ports: [PortState], supply: Milliwatts) -> Bool {
   total_held(ports) <= supply or total_promised(ports) == 0
 }
 
-// What a port counts for before the rest is shared out, and what it takes of that rest.
-spec fn reserved(port: PortState) -> Int {
-  if port.is_served() { starting_power } else { port.link.held }
-}
-
-spec fn extra(port: PortState) -> Int {
-  if port.is_served() { port.share().cost() - starting_power } else { 0 }
-}
-
 // What a device that's backing off takes of the power that's in nobody's share.
 spec fn beyond_share(port: PortState) -> Int {
   if port.is_served() and port.is_backing_off() {
-    port.target().cost() - port.share().cost()
+    port.target().cost() - port.share.cost()
   } else {
     0
-  }
-}
-
-// A device's budget is the starting power, and whatever the ports before it left of the rest.
-pub spec fn has_its_budget(ports: [PortState], at: Int, supply: Milliwatts) -> Bool {
-  if 0 <= at < ports.size and ports[at].is_served() {
-    rest = max(supply - ports.sum(reserved), 0)
-    ports[at].budget == starting_power + rest - ports[..at].sum(extra)
   }
 }
 
@@ -49,8 +32,7 @@ pub spec fn has_its_budget(ports: [PortState], at: Int, supply: Milliwatts) -> B
 // and those before it that are backing off have added to theirs.
 pub spec fn has_only_unwanted_power(ports: [PortState], at: Int, supply: Milliwatts) -> Bool {
   if 0 <= at < ports.size and ports[at].is_served() and ports[at].is_backing_off() {
-    rest = max(supply - ports.sum(reserved), 0)
-    ports[at].unwanted == rest - ports.sum(extra) - ports[..at].sum(beyond_share)
+    ports[at].unwanted == unshared(ports, supply) - ports[..at].sum(beyond_share)
   }
 }
 
@@ -58,9 +40,6 @@ pub spec fn has_only_unwanted_power(ports: [PortState], at: Int, supply: Milliwa
 pub spec fn is_neglected(port: PortState, ports: [PortState], supply: Milliwatts) -> Bool {
   port.is_served() and port.can_pursue(port.target(), max(supply - total_held(ports), 0))
 }
-
-// What's left of `power` after `used` is taken from it.
-fn remainder(power: Milliwatts, used: Milliwatts) -> Milliwatts { power - min(used, power) }
 
 // Lets each port move toward its share, as far as the power that's free allows. The ports are in
 // order of priority.
@@ -80,30 +59,18 @@ pub fn divide(edit ports: [PortState], supply: Milliwatts, now: Duration, timing
     }
   }
 
-  var free = supply   // what no port holds
-  var spare = supply  // what's left to share, once every device has the starting power
+  var spare = allotment.allot(edit ports, supply)
+  var free = supply  // what no port holds
   for at, port in ports {
     invariant free + total_promised(ports[..at]) <= supply or free == 0
     invariant free == max(supply - total_held(ports[..at]), 0)
-    invariant spare == max(supply - ports[..at].sum(reserved), 0)
-    invariant every i in 0..at {
-      if ports[i].is_served() { spare <= max(supply - starting_power, 0) }
-    }
 
     free = remainder(free, port.link.held)
-    spare = remainder(spare, if port.is_served() { starting_power } else { port.link.held })
   }
 
-  spec rest = spare
   for at in 0..ports.size {
-    invariant rest == max(supply - ports.sum(reserved), 0)
-    invariant spare == rest - ports[..at].sum(extra)
-    invariant every i in 0..at {
-      if ports[i].is_served() {
-        ports[i].budget == starting_power + rest - ports[..i].sum(extra)
-      }
-    }
-
+    invariant spare == unshared(ports, supply)
+    invariant every i in 0..ports.size { has_its_budget(ports, i, supply) }
     invariant every i in 0..ports.size {
       if ports[i].phase is :offering(level) and ports[i].phase != (old ports)[i].phase {
         i < at and not ports[i].is_backing_off() and level == ports[i].target()
@@ -119,32 +86,19 @@ pub fn divide(edit ports: [PortState], supply: Milliwatts, now: Duration, timing
 
     invariant total_promised(ports) + free <= supply
     invariant total_held(ports) + free <= supply or (free == 0 and total_promised(ports) == 0)
-    invariant every i in at..ports.size {
-      if ports[i].is_served() { spare <= max(supply - starting_power, 0) }
-    }
-
     invariant every port in ports { port.is_valid() }
 
     edit port = ports[at]
-    if not port.is_served() { continue }
-    port.budget = spare + starting_power
-    share = port.share()
-    spare = port.budget - share.cost()
-    if not port.is_backing_off() { port.pursue(share, edit free, now, timing) }
+    if not port.is_served() or port.is_backing_off() { continue }
+    port.pursue(port.share, edit free, now, timing)
   }
 
   for at in 0..ports.size {
-    invariant rest == max(supply - ports.sum(reserved), 0)
-    invariant spare == rest - ports.sum(extra) - ports[..at].sum(beyond_share)
-    invariant every i in 0..ports.size {
-      if ports[i].is_served() {
-        ports[i].budget == starting_power + rest - ports[..i].sum(extra)
-      }
-    }
-
+    invariant spare == unshared(ports, supply) - ports[..at].sum(beyond_share)
+    invariant every i in 0..ports.size { has_its_budget(ports, i, supply) }
     invariant every i in 0..at {
       if ports[i].is_served() and ports[i].is_backing_off() {
-        ports[i].unwanted == rest - ports.sum(extra) - ports[..i].sum(beyond_share)
+        ports[i].unwanted == unshared(ports, supply) - ports[..i].sum(beyond_share)
       }
     }
 
@@ -169,7 +123,7 @@ pub fn divide(edit ports: [PortState], supply: Milliwatts, now: Duration, timing
     if not port.is_served() or not port.is_backing_off() { continue }
     port.unwanted = spare
     target = port.target()
-    spare -= target.cost() - port.share().cost()
+    spare -= target.cost() - port.share.cost()
     port.pursue(target, edit free, now, timing)
   }
 }

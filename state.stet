@@ -132,8 +132,12 @@ pub type PortState {
   // What the device may draw. It only applies from `:asking` on.
   pub readonly contract: Level = starting_level,
 
-  // What higher priorities left for this port on the latest poll.
+  // The rest are worked out on each poll. This is what was set aside for the device's floor.
+  pub reserved: Milliwatts = 0,
+
+  // What the other ports left for this one, and the level that the device is entitled to from that.
   pub budget: Milliwatts = 0,
+  pub share: Level = starting_level,
 
   // If the device is backing off, what was left for it once every port had its share.
   pub unwanted: Milliwatts = 0,
@@ -155,32 +159,32 @@ pub fn PortState.present_level(self) -> Level {
   if @phase.is_powered() { @phase.next_level() else @contract } else { starting_level }
 }
 
-// The level that this port's priority entitles it to, given its budget. An offer that the device
-// didn't take in full isn't repeated, so the rest of it goes to the other ports.
-pub fn PortState.share(self) -> Level {
-  claim if @is_valid() { @may_aim_for(result) }
+// The level that the device gets before any other port has more, whatever their priorities.
+pub fn PortState.floor(self) -> Level { @best_offer(@guarantee) }
 
-  // It's the most powerful level that fits, unless the device has passed up an offer.
-  claim every other: Level {
-    if @could_have(other, @budget) and not @is_backing_off() { @is_as_good(result, other) }
-  }
+// Most ports have no guarantee, and then there's no need to search the device's list.
+pub fn PortState.floor_cost(self) -> Milliwatts {
+  claim result == @floor().cost()
 
-  // A device that's backing off is entitled to no more than it has, and to all of that if its
-  // budget would allow more and it still lists the voltage.
+  if @guarantee == starting_power { starting_power } else { @floor().cost() }
+}
+
+// The device's share, if there's power for `offer`. An offer that it didn't take in full isn't
+// repeated, so the rest of it goes to the other ports.
+pub fn PortState.share_of(self, offer: Level) -> Level {
+  // A device that's backing off is entitled to no more than it has, and to all of that if there's
+  // power for more and it still lists the voltage.
   claim if @is_valid() and @is_backing_off() { result.cost() <= @present_level().cost() }
-  claim every other: Level {
-    if @is_valid() and @is_backing_off() and @could_have(other, @budget) {
-      if other.cost() > @present_level().cost() and @device.lists(@present_level().voltage) {
-        result == @present_level()
-      }
+  claim if @is_valid() and @is_backing_off() {
+    if offer.cost() > @present_level().cost() and @device.lists(@present_level().voltage) {
+      result == @present_level()
     }
   }
 
-  claim result == @best_offer(@budget)
+  claim result == offer
     or @is_backing_off()
     or @device.shortfall is some(:no_request(_, _) | :took_less(_, _))
 
-  offer = @best_offer(@budget)
   if @device.kept_instead_of(offer) is some(kept) { return kept }
   if not @is_backing_off() { return offer }
 
@@ -194,23 +198,22 @@ pub fn PortState.share(self) -> Level {
 // can use some power that no other wants.
 pub fn PortState.target(self) -> Level {
   claim if @is_valid() {
-    @may_aim_for(result) and result.cost() <= @share().cost() + @unwanted
+    @may_aim_for(result) and result.cost() <= @share.cost() + @unwanted
   }
 
-  claim if not @is_backing_off() { result == @share() }
+  claim if not @is_backing_off() { result == @share }
   claim every other: Level {
-    if @is_backing_off() and @could_have(other, min(@budget, @share().cost() + @unwanted)) {
-      other.cost() <= @share().cost() or @is_as_good(result, other)
+    if @is_backing_off() and @could_have(other, min(@budget, @share.cost() + @unwanted)) {
+      other.cost() <= @share.cost() or @is_as_good(result, other)
     }
   }
 
-  share = @share()
   if not @is_backing_off() or @device.kept_instead_of(@best_offer(@budget)) is not none {
-    return share
+    return @share
   }
 
-  offer = @best_offer(u32(min(Int(@budget), Int(share.cost()) + @unwanted)))
-  if offer.cost() <= share.cost() { return share }
+  offer = @best_offer(u32(min(Int(@budget), Int(@share.cost()) + @unwanted)))
+  if offer.cost() <= @share.cost() { return @share }
   @device.kept_instead_of(offer) else offer
 }
 
@@ -269,7 +272,7 @@ pub fn PortState.service(edit self, now: Duration, timing: Timing) {
 
   // A port that fails to start, for any reason, leaves all but the starting power to the others.
   claim if old @phase is :off | :waiting | :starting and @phase is :discharging {
-    @target() == starting_level
+    every budget: Milliwatts { @share_of(@best_offer(budget)) == starting_level }
   }
 
   // While its voltage isn't being moved, a port isn't blamed for one that's within 10%.
@@ -350,7 +353,7 @@ pub fn PortState.pursue(
   claim before Link.send(_, _, time) { time == now }
   claim @is_served() == (old self).is_served() and @budget == old @budget
   claim @is_backing_off() == (old self).is_backing_off() and @unwanted == old @unwanted
-  claim if target == (old self).target() { @target() == target and @share() == (old self).share() }
+  claim if target == (old self).target() { @target() == target }
   claim if (old self).can_pursue(target, old free) {
     @phase == if old @phase is :waiting { Phase.starting } else { :offering(target) }
   } else {

@@ -58,3 +58,33 @@ pub fn Desk.count_cuts(edit self, number: PortNumber, time: Duration) -> Int {
 pub fn Desk.status(self, number: PortNumber) -> Status {
   @dock.status(number) else panic("there's no port {number}")
 }
+
+fn Desk.port_count(self) -> Int {
+  var count = 0
+  while @dock.status(count) is not none { count += 1 }
+  count
+}
+
+// The milliwatts that each port's output is set to.
+pub fn Desk.powers(self) -> List<Int> {
+  List.filled_by(@port_count(), number => Int(@board.output(number)?.milliwatts() else 0))
+}
+
+// Runs the dock for as long as `time`, in which nobody may be cut off.
+pub fn Desk.settle(edit self, time: Duration = 3s) {
+  for _ in 0..time / 5ms {
+    @run(5ms)
+    for number in 0..@port_count() {
+      reasons = @status(number).reasons
+      expect not reasons.any(reason => reason is :kept_power | :bad_voltage | :no_response)
+    }
+  }
+}
+
+// The milliwatts of each offer that a port has been sent.
+pub fn offers_to(number: PortNumber) -> List<Int> {
+  Controller.send.calls.filter_map(call => match call.args.message {
+    :offer(offer, _) if call.args.number == number => Int(offer.milliwatts())
+    else => none
+  })
+}

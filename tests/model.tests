@@ -25,19 +25,28 @@ pub fn best_level(device: Device, port: PortConfig, budget: Int, except: [Voltag
   best else Level { voltage: :v5, milliamps: 500 }
 }
 
-// Each device in order of priority takes the most that it can, leaving 2.5 W for each later one.
-pub fn settled_outputs(supply: Int, ports: [PortConfig], devices: [Device?]) -> List<Level?> {
-  var outputs = List<Level?>.filled(ports.size, none), left = supply
-  queue = List
-    .filled_by(ports.size, number => number)
-    .filter(number => devices[number] is not none)
-    .sorted_by(number => (-ports[number].priority, number))
+pub fn guarantee_of(port: PortConfig) -> Int {
+  min(max(Int(port.guarantee), 2500), Int(port.rating.voltage.volts) * port.rating.milliamps)
+}
 
-  for place, number in queue {
-    device = devices[number] else panic("the queue has only ports that are in use")
-    level = best_level(device, ports[number], left - 2500 * (queue.size - place - 1))
-    outputs[number] = level
-    left -= max(power_of(level), 2500)
+pub fn floor_of(device: Device, port: PortConfig) -> Level {
+  best_level(device, port, guarantee_of(port))
+}
+
+fn cost_of(level: Level?) -> Int {
+  if level is some(held) { max(power_of(held), 2500) } else { 0 }
+}
+
+// Every device gets its floor, and then each in order of priority takes the most that it can.
+pub fn settled_outputs(supply: Int, ports: [PortConfig], devices: [Device?]) -> List<Level?> {
+  var outputs = List.filled_by(ports.size, number => {
+    devices[number].map(device => floor_of(device, ports[number]))
+  })
+
+  for number in List.filled_by(ports.size, at => at).sorted_by(at => (-ports[at].priority, at)) {
+    device = devices[number] else continue
+    budget = supply - outputs.sum(cost_of) + cost_of(outputs[number])
+    outputs[number] = best_level(device, ports[number], budget)
   }
 
   outputs

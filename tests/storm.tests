@@ -55,11 +55,16 @@ type Storm {
 
 fn Storm.new(seed: Int) -> Storm {
   var rng = random.new(seed), ports = List<PortConfig>()
-  for _ in 0..2 + rng.below(3) {
-    ports.push(PortConfig { rating: some_rating(edit rng), priority: rng.below(3) })
+  supply = pick(edit rng, [u32(10_000), 30_000, 65_000, 100_001, 240_000])
+  port_count = 2 + rng.below(3)
+  var unclaimed = supply - 2500 * port_count
+  for _ in 0..port_count {
+    extra = pick(edit rng, [0, 0, rng.below(unclaimed + 1), unclaimed])
+    unclaimed -= extra
+    rating = some_rating(edit rng)
+    ports.push(PortConfig { rating, priority: rng.below(3), guarantee: u32(2500 + extra) })
   }
 
-  supply = pick(edit rng, [u32(10_000), 30_000, 65_000, 100_001, 240_000])
   desk = Desk { dock: Dock.new(supply, ports), board: Board.new(supply, ports.size) }
   devices = List<Device?>.filled(ports.size, none)
   no_port = List.filled(ports.size, false)
