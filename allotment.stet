@@ -2,7 +2,7 @@
 //
 // Shares say where the ports should end up, and are worked out afresh on each poll. The floors are
 // set aside first, and the rest goes to each priority in turn.
-import ./power { Milliwatts, starting_power }
+import ./power { Level, Milliwatts, starting_power }
 import ./state { PortState }
 
 // What a port counts for before the rest is shared out, and what it takes of that rest.
@@ -23,10 +23,11 @@ pub spec fn unshared(ports: [PortState], supply: Milliwatts) -> Int {
   beyond_floors(ports, supply) - ports.sum(extra)
 }
 
-// A device's budget is its floor, and whatever the ports before it left of the rest.
+// A device's budget is its share, and whatever its own and higher priorities leave of the rest.
 pub spec fn has_its_budget(ports: [PortState], at: Int, supply: Milliwatts) -> Bool {
   if 0 <= at < ports.size and ports[at].is_served() {
-    ports[at].budget == ports[at].reserved + beyond_floors(ports, supply) - ports[..at].sum(extra)
+    taken = ports.sum(port => if port.priority >= ports[at].priority { extra(port) } else { 0 })
+    ports[at].budget == ports[at].share.cost() + beyond_floors(ports, supply) - taken
   }
 }
 
@@ -39,12 +40,11 @@ pub fn allot(edit ports: [PortState], supply: Milliwatts) -> Milliwatts {
   claim result == unshared(ports, supply)
   claim every at in 0..ports.size { has_its_budget(ports, at, supply) }
 
-  var spare = reserve_floors(edit ports, supply)
-  for edit port in ports {
-    if not port.is_served() { continue }
-    port.budget = port.reserved + spare
-    port.share = port.share_of(port.best_offer(port.budget))
-    spare = port.budget - port.share.cost()
+  var spare = reserve_floors(edit ports, supply), start = 0
+  for end in 1..=ports.size {
+    if end < ports.size and ports[end].priority == ports[start].priority { continue }
+    share_among(edit ports[start..end], edit spare)
+    start = end
   }
 
   spare
@@ -72,4 +72,103 @@ fn reserve_floors(edit ports: [PortState], supply: Milliwatts) -> Milliwatts {
   }
 
   spare
+}
+
+// Gives the devices of one priority their shares, and takes what's beyond their floors from
+// `spare`.
+fn share_among(edit peers: [PortState], edit spare: Milliwatts) {
+  if peers.size > 1 { raise_evenly(edit peers, edit spare) }
+  for edit port in peers {
+    if not port.is_served() { continue }
+    available = spare + if peers.size > 1 { port.share.cost() } else { port.reserved }
+    port.share = port.share_of(port.best_offer(available))
+    spare = available - port.share.cost()
+  }
+
+  for edit port in peers {
+    if port.is_served() { port.budget = port.share.cost() + spare }
+  }
+}
+
+// Raises the shares from the floors as if the device with the least power, or the lower port in a
+// tie, kept moving up to its next level, until no more than one of them can.
+//
+// There may be millions of those moves, but they come in order of the power that they start from.
+// So each round searches for the line up to which all are covered, and makes those at once. The
+// moves from just above it aren't all covered, so each round stops a device for good.
+fn raise_evenly(edit peers: [PortState], edit spare: Milliwatts) {
+  for edit port in peers {
+    if port.is_served() { port.share = port.best_offer(port.reserved) }
+  }
+
+  for _ in 0..peers.size {
+    var rising = 0, lowest = u32.max_value(), highest: Milliwatts = 0
+    for edit port in peers {
+      port.is_rising = port.is_served() and next_move(port, spare) is not none
+      if not port.is_rising { continue }
+      rising += 1
+      lowest = min(lowest, port.share.milliwatts())
+      highest = max(highest, port.share.cost())
+    }
+
+    if rising <= 1 { return }
+    line = highest_line(peers, spare, lowest, highest + spare)
+    for edit port in peers {
+      if port.is_rising { move_to(edit port, level_at(port, line), edit spare) }
+    }
+
+    for edit port in peers {
+      if port.is_rising
+          and port.share.milliwatts() == line
+          and next_move(port, spare) is some(level) {
+        move_to(edit port, level, edit spare)
+      }
+    }
+  }
+}
+
+// The level just above the port's share, if `spare` covers the move to it.
+fn next_move(port: PortState, spare: Milliwatts) -> Level? {
+  port.next_above(port.share.milliwatts(), port.share.cost() + spare)
+}
+
+fn move_to(edit port: PortState, level: Level, edit spare: Milliwatts) {
+  spare = spare + port.share.cost() - level.cost()
+  port.share = level
+}
+
+// Where a device would be once it had made every move from less power than `line`.
+fn level_at(port: PortState, line: Milliwatts) -> Level {
+  if port.share.milliwatts() >= line { return port.share }
+  port.next_above(line - 1, u32.max_value()) else port.best_offer(line)
+}
+
+// The highest line from `lowest` to `limit` that `spare` would bring all the rising devices to.
+fn highest_line(
+  peers: [PortState],
+  spare: Milliwatts,
+  lowest: Milliwatts,
+  limit: Milliwatts,
+) -> Milliwatts {
+  if covers_line(peers, spare, limit) { return limit }
+  var covered = lowest, too_high = limit
+  while covered + 1 < too_high {
+    line = covered + (too_high - covered) / 2
+    if covers_line(peers, spare, line) { covered = line } else { too_high = line }
+  }
+
+  covered
+}
+
+fn covers_line(peers: [PortState], spare: Milliwatts, line: Milliwatts) -> Bool {
+  var needed = 0
+  for port in peers {
+    if port.is_rising {
+      needed += Int(level_at(port, line).cost()) - port.share.cost()
+    }
+
+    if needed > spare { return false }
+  }
+
+  true
 }

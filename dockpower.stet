@@ -13,10 +13,9 @@ import ./state { PortState }
 import ./status { Status }
 import ./timing { Timing }
 
-// A higher priority is served first, and a tie goes to the lower port number.
 pub data PortConfig {
   rating: Rating,
-  priority: Int = 0,
+  priority: Int = 0,  // A higher one is served first, and equal ones share evenly.
 
   // The power that this port's device can count on, whatever its priority. It counts as at least
   // the starting power, and at most the rating.
@@ -61,6 +60,7 @@ pub unique type Dock {
   claim every port in @ports {
     port.link.number < @configs.size
       and port.link.rating == @configs[port.link.number].rating
+      and port.priority == @configs[port.link.number].priority
       and port.guarantee == @configs[port.link.number].counted_guarantee()
   }
 
@@ -92,7 +92,8 @@ pub fn Dock.new(supply: Milliwatts, ports: [PortConfig], timing: Timing = Timing
   var numbers = List.filled_by(ports.size, number => number)
   numbers.sort_with((a, b) => ports[a].priority > ports[b].priority)
   states = numbers.map(number => {
-    PortState.new(number, ports[number].rating, ports[number].counted_guarantee())
+    config = ports[number]
+    PortState.new(number, config.rating, config.priority, config.counted_guarantee())
   })
 
   Dock { supply, timing, ports: states, configs: proof_only(copy ports) }

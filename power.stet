@@ -169,3 +169,31 @@ pub fn Levels.best(self, limits: Limits) -> Level? {
 
   best
 }
+
+// Returns the least powerful level with more than `power` that the device can use within the
+// limits, or none if there isn't one. A tie goes to the lower voltage.
+internal fn Levels.next_above(self, power: Milliwatts, limits: Limits) -> Level? {
+  claim if result is some(level) { @permits(level, limits) and level.milliwatts() > power }
+  claim every other: Level {
+    if @permits(other, limits) and other.milliwatts() > power {
+      result is some(level) and level.milliwatts() <= other.milliwatts()
+    }
+  }
+
+  var next: Level? = none, most = Int(limits.budget)
+  for at, voltage in Voltage.all {
+    if voltage.volts > limits.rating.voltage.volts { break }
+    currents = @at(voltage)
+    if currents.max == 0 or limits.failed[at] { continue }
+
+    milliamps = max(Int(power / u32(voltage.volts)) + 1, Int(currents.min))
+    if milliamps > min(currents.max, limits.rating.milliamps) { continue }
+    level = Level { voltage, milliamps: u16(milliamps) }
+    if level.milliwatts() <= most {
+      next = level
+      most = Int(level.milliwatts()) - 1
+    }
+  }
+
+  next
+}

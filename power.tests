@@ -57,3 +57,12 @@ test "each voltage has its own currents" {
     expect levels.at(voltage).max == voltage.volts and voltage.name == "v{voltage.volts}"
   }
 }
+
+test "the next level up may be 1 mA more, at another voltage, or beyond a gap" {
+  limits = Limits { rating: ample, budget: 60_000 }
+  expect laptop.next_above(2500, limits) == Level { voltage: :v15, milliamps: 2000 }
+  expect laptop.next_above(30_000, limits) == Level { voltage: :v15, milliamps: 2001 }
+  expect laptop.next_above(44_999, limits) == Level { voltage: :v15, milliamps: 3000 }
+  expect laptop.next_above(45_000, limits) == Level { voltage: :v20, milliamps: 2251 }
+  expect laptop.next_above(60_000, limits) is none
+}

@@ -118,6 +118,7 @@ pub type Guarantee = Milliwatts where it >= starting_power
 
 pub type PortState {
   pub readonly link: Link,
+  pub readonly priority: Int,
   pub readonly guarantee: Guarantee,
   pub readonly phase: Phase = :unknown,
   is_acknowledged: Bool = false,
@@ -139,14 +140,22 @@ pub type PortState {
   pub budget: Milliwatts = 0,
   pub share: Level = starting_level,
 
+  // While its priority is being shared out, whether there may be power for its next level.
+  pub is_rising: Bool = false,
+
   // If the device is backing off, what was left for it once every port had its share.
   pub unwanted: Milliwatts = 0,
 }
 
-pub fn PortState.new(number: PortNumber, rating: Rating, guarantee: Guarantee) -> PortState {
+pub fn PortState.new(
+  number: PortNumber,
+  rating: Rating,
+  priority: Int,
+  guarantee: Guarantee,
+) -> PortState {
   claim result.is_valid() and result.link.promised == 0
 
-  PortState { link: Link.new(number, rating), guarantee }
+  PortState { link: Link.new(number, rating), priority, guarantee }
 }
 
 // Whether this port has a share of the supply coming to it.
@@ -250,6 +259,13 @@ pub fn PortState.best_offer(self, budget: Milliwatts) -> Level {
   levels = @device.levels else return starting_level
   limits = Limits { rating: @link.rating.weaker(plug.cable), budget, failed: @device.failed }
   levels.best(limits) else starting_level
+}
+
+// The device's least powerful usable level with more than `power`, if that's within the budget.
+pub fn PortState.next_above(self, power: Milliwatts, budget: Milliwatts) -> Level? {
+  plug = try @link.plug
+  limits = Limits { rating: @link.rating.weaker(plug.cable), budget, failed: @device.failed }
+  (try @device.levels).next_above(power, limits)
 }
 
 // Reads the controller, moves on if the reading or the time calls for it, and sends what's due.

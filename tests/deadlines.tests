@@ -58,8 +58,8 @@ test "a request" {
 }
 
 test "the wait after an offer that was passed up, which doubles four times" {
-  dock =
-    Dock.new(100_000, [PortConfig { rating: port_rating }; 2], Timing { ..times, ask_again: 0s })
+  ports = [1, 0].map(priority => PortConfig { rating: port_rating, priority })
+  dock = Dock.new(100_000, ports, Timing { ..times, ask_again: 0s })
   var desk = Desk { dock, board: Board.new(100_000, 2) }
   desk.board.plug(0, Device { ..laptop, manner: :indecisive })
   desk.board.plug(1, laptop)

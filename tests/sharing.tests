@@ -48,11 +48,11 @@ test "a laptop never loses power while it gives way" {
   expect desk.board.contract(0) == level(:v20, 4875) and desk.board.contract(1) == starting_level
 }
 
-test "a tie goes to the lower port, whichever was plugged in first" {
+test "equal priorities share evenly, whichever was plugged in first" {
   var desk = busy_desk([0, 0])
   desk.board.plug(0, laptop)
   desk.run(1s)
-  expect desk.board.contract(0) == level(:v20, 4875)
+  expect desk.board.contract(0) == level(:v20, 2500) and desk.board.contract(1) == level(:v20, 2500)
 }
 
 test "power that one device can't use goes to the next" {
