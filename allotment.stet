@@ -2,7 +2,7 @@
 //
 // Shares say where the ports should end up, and are worked out afresh on each poll. The floors are
 // set aside first, and the rest goes to each priority in turn.
-import ./power { Level, Milliwatts, starting_power }
+import ./power { Level, Milliwatts, starting_level, starting_power }
 import ./state { PortState }
 
 // What a port counts for before the rest is shared out, and what it takes of that rest.
@@ -40,6 +40,19 @@ pub fn allot(edit ports: [PortState], supply: Milliwatts) -> Milliwatts {
   claim result == unshared(ports, supply)
   claim every at in 0..ports.size { has_its_budget(ports, at, supply) }
 
+  for edit port in ports { port.due = none }
+  spare = share_out(edit ports, supply)
+
+  // A higher priority can have the guaranteed power that a device passes up, but that isn't known
+  // until the device's own turn has shown what's due to it.
+  if ports.any(port => port.is_served() and port.share.cost() < port.reserved) {
+    return share_out(edit ports, supply)
+  }
+
+  spare
+}
+
+fn share_out(edit ports: [PortState], supply: Milliwatts) -> Milliwatts {
   var spare = reserve_floors(edit ports, supply), start = 0
   for end in 1..=ports.size {
     if end < ports.size and ports[end].priority == ports[start].priority { continue }
@@ -65,29 +78,55 @@ fn reserve_floors(edit ports: [PortState], supply: Milliwatts) -> Milliwatts {
   }
 
   for edit port in ports {
-    if not port.is_served() or port.reserved == port.guarantee { continue }
+    if not port.is_served() { continue }
     available = port.reserved + spare
-    port.reserved = port.best_offer(min(port.guarantee, available)).cost()
+    budget = min(port.guarantee, available)
+    floor = if budget == starting_power { starting_level } else { port.best_offer(budget) }
+    port.is_curbed = port.due is not none and port.share_of(floor).cost() < floor.cost()
+    port.share = if port.is_curbed { port.share_of(floor) } else { floor }
+    port.reserved = port.share.cost()
     spare = available - port.reserved
   }
 
   spare
 }
 
+// Whether a device's share can still change.
+fn is_open(port: PortState) -> Bool { port.is_served() and not port.is_curbed }
+
 // Gives the devices of one priority their shares, and takes what's beyond their floors from
-// `spare`.
+// `spare`. Whenever some of them wouldn't take theirs, the others share again.
 fn share_among(edit peers: [PortState], edit spare: Milliwatts) {
-  if peers.size > 1 { raise_evenly(edit peers, edit spare) }
-  for edit port in peers {
-    if not port.is_served() { continue }
-    available = spare + if peers.size > 1 { port.share.cost() } else { port.reserved }
-    port.share = port.share_of(port.best_offer(available))
-    spare = available - port.share.cost()
+  loop {
+    if peers.size > 1 { raise_evenly(edit peers, edit spare) }
+    for edit port in peers {
+      if is_open(port) {
+        move_to(edit port, port.best_offer(port.share.cost() + spare), edit spare)
+      }
+    }
+
+    if not curb(edit peers, edit spare) { break }
   }
 
   for edit port in peers {
     if port.is_served() { port.budget = port.share.cost() + spare }
   }
+}
+
+// Takes back what the devices have passed up, and returns whether there was any.
+fn curb(edit peers: [PortState], edit spare: Milliwatts) -> Bool {
+  var is_any_curbed = false
+  for edit port in peers {
+    if not is_open(port) { continue }
+    if port.due is none { port.due = port.share }
+    share = port.share_of(port.share)
+    if share == port.share { continue }
+    move_to(edit port, share, edit spare)
+    port.is_curbed = true
+    is_any_curbed = true
+  }
+
+  is_any_curbed
 }
 
 // Raises the shares from the floors as if the device with the least power, or the lower port in a
@@ -98,13 +137,15 @@ fn share_among(edit peers: [PortState], edit spare: Milliwatts) {
 // moves from just above it aren't all covered, so each round stops a device for good.
 fn raise_evenly(edit peers: [PortState], edit spare: Milliwatts) {
   for edit port in peers {
-    if port.is_served() { port.share = port.best_offer(port.reserved) }
+    if is_open(port) {
+      move_to(edit port, port.best_offer(port.reserved), edit spare)
+    }
   }
 
   for _ in 0..peers.size {
     var rising = 0, lowest = u32.max_value(), highest: Milliwatts = 0
     for edit port in peers {
-      port.is_rising = port.is_served() and next_move(port, spare) is not none
+      port.is_rising = is_open(port) and next_move(port, spare) is not none
       if not port.is_rising { continue }
       rising += 1
       lowest = min(lowest, port.share.milliwatts())

@@ -26,6 +26,7 @@ pub data Device {
   levels: Levels,
   cable: Rating = Rating { voltage: :v20, milliamps: 5000 },
   manner: Manner = :cooperative,
+  request_limit: u16 = u16.max_value(),  // It never requests more milliamps, whatever it lists.
 }
 
 // What can be wrong with a port.
@@ -339,7 +340,7 @@ fn Socket.deliver(edit self, message: ToDevice, now: Duration) {
       if level != starting_level and not is_listed { panic("the device didn't list {level}") }
       @dialog.offer = Offer { level, lapses: now + time }
       if answer(device.manner, level, @dialog.contract) is some(milliamps) {
-        @say(:request(level, milliamps))
+        @say(:request(level, min(milliamps, device.request_limit)))
       }
     }
     :reject => {}

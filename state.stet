@@ -47,13 +47,14 @@ fn Phase.next_level(self) -> Level? {
   }
 }
 
-// How a device's latest answer fell short. It's forgotten when the device lists its levels.
+// How a device's answer fell short. It's forgotten when the device lists its levels, or gets an
+// offer after what's due to it has changed.
 pub type Shortfall =
   | no_levels
 
-  // These hold the offer, and then the level that the device was left with.
-  | no_request(Level, Level)
-  | took_less(Level, Level)
+  // These hold the level that the device was left with.
+  | no_request(Level)
+  | took_less(Level)
 
 // Why a device is backing off. Until that ends, it has no claim on more power than it has.
 pub type BackOff = ignored | never_delivered | took_part
@@ -80,6 +81,10 @@ pub data Device {
   has_listed_since_offer: Bool = false,
   offers_of_less: u8 = 0,  // since it last completed a change, or the port started
   shortfall: Shortfall? = none,
+
+  // What it passes up by falling short: what was due to it at its latest offer, or that offer if it
+  // was of less and came during a back-off.
+  at_stake: Level = starting_level,
   back_off: BackOff? = none,
   back_off_ends: Duration = 0s,
   doublings: Doublings = 0,        // of its next back-off
@@ -89,7 +94,7 @@ pub data Device {
 }
 
 // Whether the device has to be asked for its levels again.
-fn Device.owes_an_answer(self) -> Bool { not @has_listed or @shortfall is some(:no_request(_, _)) }
+fn Device.owes_an_answer(self) -> Bool { not @has_listed or @shortfall is some(:no_request(_)) }
 
 // Whether the device's latest list has any current at this voltage.
 fn Device.lists(self, voltage: Voltage) -> Bool {
@@ -103,10 +108,10 @@ fn Device.start_back_off(edit self, cause: BackOff, now: Duration, timing: Timin
   if @doublings < max_doublings { @doublings += 1 }
 }
 
-// The level that the device was left with, if this is the offer that it didn't take in full.
-fn Device.kept_instead_of(self, offer: Level) -> Level? {
+// The level that the device was left with, if this is the one that it passed up.
+fn Device.kept_instead_of(self, level: Level?) -> Level? {
   match @shortfall {
-    some(:no_request(made, kept) | :took_less(made, kept)) if made == offer => kept
+    some(:no_request(kept) | :took_less(kept)) if level == @at_stake => kept
     else => none
   }
 }
@@ -139,6 +144,13 @@ pub type PortState {
   // What the other ports left for this one, and the level that the device is entitled to from that.
   pub budget: Milliwatts = 0,
   pub share: Level = starting_level,
+
+  // What its share would be if no device of equal or lower priority had passed anything up. An
+  // offer is repeated only when this changes, so no two devices can keep setting off each other's.
+  pub due: Level? = none,
+
+  // Whether its share stops short of what there's power for, because it has passed up an offer.
+  pub is_curbed: Bool = false,
 
   // While its priority is being shared out, whether there may be power for its next level.
   pub is_rising: Bool = false,
@@ -178,8 +190,8 @@ pub fn PortState.floor_cost(self) -> Milliwatts {
   if @guarantee == starting_power { starting_power } else { @floor().cost() }
 }
 
-// The device's share, if there's power for `offer`. An offer that it didn't take in full isn't
-// repeated, so the rest of it goes to the other ports.
+// The device's share, if there's power for `offer`. If it has passed up what's due to it, that's no
+// more than it was left with, so the rest goes to the other ports.
 pub fn PortState.share_of(self, offer: Level) -> Level {
   // A device that's backing off is entitled to no more than it has, and to all of that if there's
   // power for more and it still lists the voltage.
@@ -192,15 +204,22 @@ pub fn PortState.share_of(self, offer: Level) -> Level {
 
   claim result == offer
     or @is_backing_off()
-    or @device.shortfall is some(:no_request(_, _) | :took_less(_, _))
+    or @device.shortfall is some(:no_request(_) | :took_less(_))
 
-  if @device.kept_instead_of(offer) is some(kept) { return kept }
-  if not @is_backing_off() { return offer }
+  level = @curb(offer, @due)
+  if not @is_backing_off() { return level }
 
   present = @present_level()
-  if offer.cost() <= present.cost() { return offer }
+  if level.cost() <= present.cost() { return level }
   if present == starting_level or @device.lists(present.voltage) { return present }
   @best_offer(present.cost())
+}
+
+// Cuts an offer down to what the device was left with, if `stake` is what it passed up.
+fn PortState.curb(self, offer: Level, stake: Level?) -> Level {
+  kept = @device.kept_instead_of(stake) else return offer
+  if offer.cost() < kept.cost() { return offer }
+  if kept == @present_level() { kept } else { @best_offer(kept.cost()) }
 }
 
 // The level that this port should have. It's the port's share, unless the device is backing off and
@@ -217,13 +236,11 @@ pub fn PortState.target(self) -> Level {
     }
   }
 
-  if not @is_backing_off() or @device.kept_instead_of(@best_offer(@budget)) is not none {
-    return @share
-  }
+  if not @is_backing_off() or @device.kept_instead_of(@due) is not none { return @share }
 
   offer = @best_offer(u32(min(Int(@budget), Int(@share.cost()) + @unwanted)))
   if offer.cost() <= @share.cost() { return @share }
-  @device.kept_instead_of(offer) else offer
+  @curb(offer, offer)
 }
 
 // Whether a level is within the port's limits, and could be offered if the port hasn't got it.
@@ -239,8 +256,9 @@ spec fn PortState.may_aim_for(self, level: Level) -> Bool {
 // Whether a level is as powerful as another, or the device has passed up an offer of that much.
 spec fn PortState.is_as_good(self, level: Level, other: Level) -> Bool {
   other.milliwatts() <= level.milliwatts()
-    or (@device.shortfall is some(:no_request(made, _) | :took_less(made, _))
-      and other.milliwatts() <= made.milliwatts())
+    or @device.kept_instead_of(@due) is not none
+    or (@device.shortfall is some(:no_request(_) | :took_less(_))
+      and other.milliwatts() <= @device.at_stake.milliwatts())
 }
 
 // Whether the device has listed a level, and the port could give it that within a budget.
@@ -389,7 +407,7 @@ pub fn PortState.pursue(
       and Int(target.cost()) - @link.promised <= free {
     // The device may stay where it is or take the offer, so both have to be covered.
     @link.promise(max(@link.promised, target.cost()))
-    @device.shortfall = none
+    @note_stake(target)
     @device.has_listed_since_offer = false
     if target.cost() < @contract.cost() { @device.offers_of_less += 1 }
     @enter(:offering(target), now, timing)
@@ -399,6 +417,15 @@ pub fn PortState.pursue(
   }
 
   free -= @link.promised - before
+}
+
+// Records what the device would be passing up. If it has passed up what's due to it already, then
+// this offer only follows other ports' needs, and doesn't earn it another try at the rest.
+fn PortState.note_stake(edit self, offer: Level) {
+  if @device.kept_instead_of(@due) is not none { return }
+  due = @due else offer
+  @device.shortfall = none
+  @device.at_stake = if @is_backing_off() and offer.cost() < due.cost() { offer } else { due }
 }
 
 fn PortState.enter(edit self, phase: Phase, now: Duration, timing: Timing) {
@@ -540,7 +567,7 @@ fn PortState.receive_request(
 
 // Starts a change to the level that the device has requested from an offer.
 fn PortState.accept(edit self, offer: Level, level: Level, now: Duration, timing: Timing) {
-  if level != offer { @device.shortfall = :took_less(offer, level) }
+  if level != offer { @device.shortfall = :took_less(level) }
   if offer.cost() > @contract.cost() {
     if level == offer {
       @device.back_off = none
@@ -730,7 +757,7 @@ fn PortState.lapse(edit self, offer: Level, now: Duration, timing: Timing) {
     }
 
     // A list that crossed the offer counts just as one that follows it would.
-    if not @device.has_listed_since_offer { @device.shortfall = :no_request(offer, @contract) }
+    if not @device.has_listed_since_offer { @device.shortfall = :no_request(@contract) }
     @settle(@contract, now, timing)
   }
 }

@@ -201,7 +201,7 @@ fn explain(port: PortState, wanted: Level?, supply: Milliwatts, stuck_power: Int
   }
 
   target = port.target()
-  if (target != offer or port.is_backing_off()) and why_short(port) is some(reason) {
+  if (port.is_curbed or port.is_backing_off()) and why_short(port) is some(reason) {
     reasons.push(reason)
   }
 
@@ -236,8 +236,8 @@ fn why_unlisted(port: PortState) -> Reason {
 // How the device passed up an offer, if that's still held against it.
 fn why_short(port: PortState) -> Reason? {
   match port.device.shortfall {
-    some(:took_less(_, _)) => :took_less
-    some(:no_request(_, _)) => if port.was_delivered { :no_request } else { :not_delivered }
+    some(:took_less(_)) => :took_less
+    some(:no_request(_)) => if port.was_delivered { :no_request } else { :not_delivered }
     some(:no_levels) | none => match try port.device.back_off {
       :ignored => :no_request
       :never_delivered => :not_delivered

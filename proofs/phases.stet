@@ -145,12 +145,14 @@ spec fn PortState.is_set_to(self, level: Level) -> Bool {
   evidence.setting == level and evidence.least_volts == level.voltage.volts and not evidence.is_off
 }
 
-// What a device was left with is no more than it was offered, and is what it has or is moving to.
+// A device has, and is offered, no more than it was left with, for as long as that's remembered.
 spec fn PortState.has_fair_shortfall(self) -> Bool {
-  if @device.shortfall is some(:no_request(made, kept) | :took_less(made, kept)) {
-    kept.cost() <= made.cost() and @link.can_carry(kept) and match @phase {
-      :asking | :steady => kept == @contract
-      :accepting(level) | :changing(level) | :opening(level) | :confirming(level) => kept == level
+  if @device.shortfall is some(:no_request(kept) | :took_less(kept)) {
+    match @phase {
+      :asking | :steady => @contract.cost() <= kept.cost()
+      :offering(level) => max(@contract.cost(), level.cost()) <= kept.cost()
+      :accepting(level) | :changing(level) | :opening(level) | :confirming(level) =>
+        level.cost() <= kept.cost()
       else => false
     }
   }
