@@ -31,6 +31,9 @@ pub type Reason =
   | shared_supply(Milliwatts)  // It holds what's left for this port.
   | stuck_elsewhere
 
+  // None of the device's usable levels fits what's left. It holds the least of them.
+  | needs_at_least(Level)
+
   // The device didn't answer, but it may never have had the question or the offer.
   | not_delivered
 
@@ -57,6 +60,7 @@ pub Reason is Shown {
       :small_supply(supply) => "the dock's supply is only {watts(supply)}"
       :shared_supply(left) => "other ports leave only {watts(left)}"
       :stuck_elsewhere => "power is held for a faulty port"
+      :needs_at_least(level) => "it needs at least {watts(level.milliwatts())}"
       :not_delivered => "its controller didn't acknowledge a message"
       :no_levels => "the device didn't list its levels"
       :no_request => "the device didn't take up an offer"
@@ -76,6 +80,10 @@ pub data Status {
   // False while the controller doesn't answer. There may be a device then, though none is
   // described.
   is_known: Bool = true,
+
+  // The device's most powerful usable level within the port's guarantee, or else the starting
+  // level. It's none if no device is described.
+  floor: Level? = none,
 }
 
 pub Status is Shown {
@@ -137,6 +145,8 @@ internal fn of(port: PortState, supply: Milliwatts, stuck_power: Int) -> Status 
     }
   }
 
+  claim result.floor == if result.is_attached { port.floor() } else { none }
+
   // A silent port is never described by an old reading.
   claim result.is_known == (port.contact is not :silent)
   claim if port.contact is :silent {
@@ -165,6 +175,7 @@ internal fn of(port: PortState, supply: Milliwatts, stuck_power: Int) -> Status 
     wanted,
     promised: port.link.promised,
     reasons: explain(port, wanted, supply, stuck_power),
+    floor: if port.link.plug is not none { port.floor() } else { none },
   }
 }
 
@@ -198,6 +209,9 @@ fn explain(port: PortState, wanted: Level?, supply: Milliwatts, stuck_power: Int
     if supply < wish.milliwatts() { reasons.push(:small_supply(supply)) }
     if Int(supply) - port.budget > stuck_power { reasons.push(:shared_supply(port.budget)) }
     if stuck_power > 0 { reasons.push(:stuck_elsewhere) }
+    if port.next_above(0, u32.max_value()) is some(least) and least.milliwatts() > port.budget {
+      reasons.push(:needs_at_least(least))
+    }
   }
 
   target = port.target()

@@ -1,7 +1,7 @@
-import ../power { Currents, Levels, Rating }
+import ../power { Currents, Levels, Rating, starting_level }
 import ../simulator { Defect, Device, Manner }
 import ../status { Status }
-import ./desk { Desk, laptop, phone }
+import ./desk { Desk, laptop, level, phone, port }
 
 // The line for a device, once it has settled by itself on a dock of one port.
 fn line_for(device: Device, supply: u32 = 100_000) -> Text {
@@ -40,6 +40,58 @@ test "every obstacle to full speed is named" {
   expect line_for(workstation, 240_000)
     == "port 0: 100 W (20 V at 5000 mA), but it can use 140 W: "
       + "the port supplies at most 20 V and 5000 mA"
+}
+
+test "a device that none of its levels fits is told the least that it needs" {
+  var desk = Desk.of(100_000, [port(1, 0), port(0, 20_000)])
+  for number in 0..2 { desk.board.plug(number, laptop) }
+  desk.settle()
+  expect "{desk.status(1)}"
+    == "port 1: 2.5 W (5 V at 500 mA), but it can use 100 W: "
+      + "other ports leave only 2.5 W; it needs at least 30 W"
+
+  expect desk.status(1).reasons == [:shared_supply(2500), :needs_at_least(level(:v15, 2000))]
+  expect line_for(laptop, 29_999)
+    .ends_with(": the dock's supply is only 29.999 W; it needs at least 30 W")
+  expect line_for(laptop, 30_000).ends_with(": the dock's supply is only 30 W")
+}
+
+test "the least that a device needs is of its usable levels, and follows the supply's reasons" {
+  var desk = Desk.new(60_000, [0, 0, 1])
+  desk.board.set_defect(0, :refuses_voltage(:v15))
+  desk.board.plug(0, laptop)
+  desk.board.plug(1, Device { levels: Levels { v5: Currents { max: 1000 } } })
+  desk.board.plug(2, Device { levels: Levels { v5: Currents { max: 3000 } } })
+  desk.run(6s)
+  desk.board.set_defect(1, :dead)
+  desk.run(1s)
+  expect "{desk.status(0)}"
+    == "port 0: 2.5 W (5 V at 500 mA), but it can use 100 W: the port failed to hold 15 V; "
+      + "the dock's supply is only 60 W; other ports leave only 40 W; "
+      + "power is held for a faulty port; it needs at least 45 W"
+}
+
+test "a device with no usable level isn't said to need more power" {
+  device = Device { ..laptop, cable: Rating { voltage: :v12, milliamps: 5000 } }
+  expect line_for(device, 20_000).ends_with("; the dock's supply is only 20 W")
+}
+
+test "other ports leave what equal and higher shares and lower floors don't take" {
+  ports = [port(2, 0), port(1, 0), port(1, 0), port(0, 20_000), port(0, 10_000)]
+  var desk = Desk.of(120_000, ports)
+  for number, device in [phone, laptop, laptop, phone] { desk.board.plug(number, device) }
+  desk.settle()
+  expect desk.powers() == [27_000, 36_495, 36_495, 20_007, 0]
+  expect desk.status(1).reasons == [:shared_supply(120_000 - 27_000 - 36_495 - 19_998)]
+  expect desk.status(3).reasons == [:shared_supply(120_000 - 27_000 - 2 * 36_495)]
+}
+
+test "the status gives each device's floor" {
+  var desk = Desk.of(100_000, [port(0, 50_010), port(0, 20_000), port(0, 15_000), port(0, 10_000)])
+  for number, device in [laptop, laptop, phone] { desk.board.plug(number, device) }
+  desk.settle()
+  expect List.filled_by(4, number => desk.status(number).floor)
+    == [level(:v20, 2500), starting_level, level(:v5, 3000), none]
 }
 
 test "a failed voltage is named even if the port could never give the device its best" {
