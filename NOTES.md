@@ -1,5 +1,8 @@
 # Notes
 
+## Open questions
+- **Should a dock with no guarantees and no equal priorities settle too, or share exactly as it used to?** It can't always do both. Waiting devices that each take part of every offer could leave each other new power for ever. Here every dock settles: a device that has taken part of 32 offers in one wait gets no more until the wait ends or it lists its levels. Short of that, such a dock shares as it used to.
+
 ## Rules that must always hold
 1. The dock never promises more milliwatts than its supply provides, even while it renegotiates. Power is taken back from one device before it's offered to another. That counts an offer that may still be requested, and what a port may be supplying from before the driver started.
 2. A port rises above 5 V only after the device that's plugged into it now has agreed to that voltage, by requesting the offer that's open. A request is good for one change.
@@ -28,12 +31,13 @@
 - A silent controller is taken to draw all that it might, even if that leaves the dock off. That's its promise, or its whole rating if it hasn't been seen discharged since the driver started.
 - Messages count from when they're read, one on each poll, and have no sequence numbers. So a request that was queued before an offer went out, and names exactly that offer, is taken as its answer.
 - Power is counted at the nominal voltage.
-- A device that requests less than it's offered keeps that, and the rest goes to other ports. It gets a new offer when its share changes or it lists its levels again, as far as its wait allows.
+- A device that requests less than it's offered keeps that, and the rest goes to other ports. It gets a new offer of more when its share changes or it lists its levels again, as far as its wait allows. What devices of equal or lower priority pass up doesn't count as such a change, and if it has to give way meanwhile, it later gets back no more than it had kept.
 - A device that ignores an offer of more is asked for its levels every 10 s until it lists them. A list that was read while the offer was open counts.
 - While a device waits after passing up an offer of more, its status says how it passed the offer up. An offer of power that nobody else wants counts like any other, so passing it up starts the wait again, doubled. A cut doesn't end the wait, and it doesn't run out while an offer is open.
 - An offer counts as taken, in full or in part, when the request is read, even if the change then fails or is abandoned.
 - A device that's waiting and drops its voltage from its list is offered its best level within the power that it has.
-- Power that nobody else wants goes to the waiting devices in order of priority.
+- Power that nobody else wants goes to the waiting devices by priority and then port number. One that has taken part of 32 offers in this wait, with no list since, gets none of it.
+- In "other ports leave only", a floor counts for only as much of it as fits and hasn't been passed up.
 - The list that earns a second offer of less may be any that's read after the first went out, even a repeat. If the power is no longer wanted by then, no offer is made, but the chance has been used.
 - A request for no current, or for more than the offer, is rejected, and the offer stays open. A request for any other offer is ignored, and so is one that's read before its offer is sent.
 - If a new list drops an offer that's open, the offer isn't repeated, but it can still be requested until it lapses, and ignoring it counts as ignoring any other offer.

@@ -64,6 +64,10 @@ const max_doublings = 4
 
 pub type Doublings = u8 where it <= max_doublings
 
+// Devices that are backing off, and take part of each offer, can leave each other new power for
+// ever. So each has this many tries at it, which is more than they usually need to settle.
+const max_partial_takes = 32
+
 // An offer of less may cross a new list, so a device can have a second before it's cut off.
 const max_offers_of_less = 2
 
@@ -87,6 +91,7 @@ pub data Device {
   at_stake: Level = starting_level,
   back_off: BackOff? = none,
   back_off_ends: Duration = 0s,
+  partial_takes: u8 = 0,           // during this back-off, since it last listed its levels
   doublings: Doublings = 0,        // of its next back-off
   failed: [Bool; 8] = [false; 8],  // for each voltage, whether the port has failed to supply it
   retries: [u8; 8] = [0; 8],       // for each voltage, since a change to it was last completed
@@ -103,10 +108,13 @@ fn Device.lists(self, voltage: Voltage) -> Bool {
 }
 
 fn Device.start_back_off(edit self, cause: BackOff, now: Duration, timing: Timing) {
+  if @back_off is none { @partial_takes = 0 }
   @back_off = cause
   @back_off_ends = now + timing.back_off * (1 << @doublings)
   if @doublings < max_doublings { @doublings += 1 }
 }
+
+fn Device.has_tries_left(self) -> Bool { @partial_takes < max_partial_takes }
 
 // The level that the device was left with, if this is the one that it passed up.
 fn Device.kept_instead_of(self, level: Level?) -> Level? {
@@ -232,11 +240,12 @@ pub fn PortState.target(self) -> Level {
   claim if not @is_backing_off() { result == @share }
   claim every other: Level {
     if @is_backing_off() and @could_have(other, min(@budget, @share.cost() + @unwanted)) {
-      other.cost() <= @share.cost() or @is_as_good(result, other)
+      other.cost() <= @share.cost() or @is_as_good(result, other) or not @device.has_tries_left()
     }
   }
 
   if not @is_backing_off() or @device.kept_instead_of(@due) is not none { return @share }
+  if not @device.has_tries_left() { return @share }
 
   offer = @best_offer(u32(min(Int(@budget), Int(@share.cost()) + @unwanted)))
   if offer.cost() <= @share.cost() { return @share }
@@ -529,6 +538,7 @@ fn PortState.receive_levels(edit self, levels: Levels, now: Duration, timing: Ti
   @device.levels = levels
   @device.has_listed = true
   @device.has_listed_since_offer = true
+  @device.partial_takes = 0
   @device.shortfall = none
   match @phase {
     :asking => @enter(:steady, now, timing)
@@ -573,6 +583,7 @@ fn PortState.accept(edit self, offer: Level, level: Level, now: Duration, timing
       @device.back_off = none
       @device.doublings = 0
     } else {
+      if @device.has_tries_left() { @device.partial_takes += 1 }
       @device.start_back_off(:took_part, now, timing)
     }
   }

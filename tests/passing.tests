@@ -10,10 +10,11 @@ import ./model
 // It takes 45 W of any offer at 20 V.
 const frugal = Device { ..laptop, request_limit: 2250 }
 
-fn expect_no_offers(edit desk: Desk, time: Duration, period: Duration) {
+// Runs the dock for as long as `time`, and returns whether it made an offer.
+fn makes_offers(edit desk: Desk, time: Duration, period: Duration) -> Bool {
   sent = Controller.send.calls.size
   desk.run(time, period)
-  expect not Controller.send.calls[sent..].any(call => call.args.message is :offer(_, _))
+  Controller.send.calls[sent..].any(call => call.args.message is :offer(_, _))
 }
 
 test "guaranteed power that's passed up goes to a neighbor of any priority, and the dock settles" {
@@ -30,7 +31,7 @@ test "guaranteed power that's passed up goes to a neighbor of any priority, and 
   // A neighbor of lower priority counts only for its floor.
   left: u32 = if priorities[newcomer] > priorities[neighbor] { 50_000 } else { 45_000 }
   expect desk.status(newcomer).reasons == [:shared_supply(left), :took_less]
-  expect_no_offers(edit desk, 9m, 5ms)
+  expect not makes_offers(edit desk, 9m, 5ms)
 }
 
 test "what a device passes up is shared evenly among its equals" {
@@ -76,7 +77,7 @@ test "power that was passed up isn't offered again just because a neighbor has u
   desk.board.plug(1, frugal)
   desk.settle()
   expect desk.powers() == [42_000, 45_000] and offers_to(1) == [70_000]
-  expect_no_offers(edit desk, 3m, 50ms)
+  expect not makes_offers(edit desk, 3m, 50ms)
 }
 
 test "a device that gave way gets back what it had taken, and no more" {
@@ -114,8 +115,8 @@ test "whatever devices pass up, the dock settles, and the others have all that t
     desk.run([0s, 1s, 12s][rng.below(3)], period: 100ms)
   }
 
-  desk.run(15m, period: 400ms)
-  expect_no_offers(edit desk, 170s, 400ms)
+  // It has settled once it makes no offer in more than the longest wait.
+  while makes_offers(edit desk, 170s, 400ms) { expect desk.board.now < 2h }
 
   unused = Int(desk.dock.supply) - desk.dock.promised()
   for number, device in devices {
@@ -125,4 +126,17 @@ test "whatever devices pass up, the dock settles, and the others have all that t
     expect desk.board.output(number)
       == model.best_level(device, ports[number], max(power, 2500) + unused)
   }
+}
+
+test "waiting devices that take part of each offer don't leave each other new power for ever" {
+  var desk = Desk.of(114_509, [port(0, 0), port(1, 0), port(0, 25_151)])
+  first = Levels { v9: Currents { min: 963, max: 2556 }, v15: Currents { min: 2648, max: 3302 } }
+  last = Levels { v15: Currents { min: 2751, max: 3859 }, v20: Currents { min: 349, max: 2198 } }
+  desk.board.plug(1, Device { ..laptop, manner: :modest })
+  desk.run(1s)
+  desk.board.plug(0, Device { levels: first, request_limit: 2508 })
+  desk.run(1s)
+  desk.board.plug(2, Device { levels: last, manner: :modest })
+  desk.run(10m, period: 100ms)
+  expect not makes_offers(edit desk, 3m, 100ms)
 }
