@@ -40,7 +40,7 @@
 - In "other ports leave only", a floor counts for only as much of it as fits and hasn't been passed up.
 - The list that earns a second offer of less may be any that's read after the first went out, even a repeat. If the power is no longer wanted by then, no offer is made, but the chance has been used.
 - A request for no current, or for more than the offer, is rejected, and the offer stays open. A request for any other offer is ignored, and so is one that's read before its offer is sent.
-- If a new list drops an offer that's open, the offer isn't repeated, but it can still be requested until it lapses, and ignoring it counts as ignoring any other offer.
+- If a new list drops an offer that's open, or puts it below a floor that the device has, the offer isn't repeated, but it can still be requested until it lapses, and ignoring it counts as ignoring any other offer.
 - A rise is abandoned if its voltage isn't on the latest list when the output is due to move. The device is told that it may draw what it had, and is then offered a level from its new list, with no wait. A fall, or a change of current alone, goes ahead.
 - A rise has begun once the controller has acknowledged it. If the voltage is dropped while that command is unacknowledged, the port goes down to the starting level, without being cut off, and negotiates from there.
 - A device is cut off if its second offer of less is abandoned, just as if that had lapsed.

@@ -543,8 +543,9 @@ fn PortState.receive_levels(edit self, levels: Levels, now: Duration, timing: Ti
   match @phase {
     :asking => @enter(:steady, now, timing)
 
-    // An offer that's no longer listed isn't repeated. It may have arrived, so it stays open.
-    :offering(offer) if offer != starting_level and not levels.has(offer) => {
+    // An offer that the new list rules out isn't repeated. It may have arrived, so it stays open.
+    :offering(offer)
+        if (offer != starting_level and not levels.has(offer)) or @takes_floor(offer) => {
       @is_acknowledged = true
       @deadline = @offer_lapses
     }
@@ -554,6 +555,11 @@ fn PortState.receive_levels(edit self, levels: Levels, now: Duration, timing: Ti
       @enter(:retreating(level), now, timing)
     else => {}
   }
+}
+
+// Whether an offer would take the device below a floor that it has.
+fn PortState.takes_floor(self, offer: Level) -> Bool {
+  offer.milliwatts() < @floor().milliwatts() <= @contract.milliwatts()
 }
 
 fn PortState.receive_request(

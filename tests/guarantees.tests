@@ -97,3 +97,20 @@ test "floors that don't all fit go by priority and then port number, each as far
   desk.settle()
   expect desk.powers() == [10_000, 2500, 19_998, 2500, 65_000]
 }
+
+test "an offer isn't repeated once a new list has put it below a floor that the device has" {
+  var desk = Desk.of(100_000, [port(1, 0), port(0, 20_000)])
+  desk.board.plug(1, laptop)
+  desk.settle()
+  desk.board.plug(0, laptop)
+  while desk.status(0).level is none { desk.run(5ms) }
+  desk.board.set_defect(1, :deaf)
+  desk.run(5ms)
+  sent = offers_to(1).size
+  expect offers_to(1).last() == 2500
+
+  desk.board.set_defect(1, none)
+  desk.board.change_levels(1, Levels { ..laptop.levels, v5: Currents { max: 3000 } })
+  desk.settle()
+  expect offers_to(1)[sent..] == [15_000] and desk.powers() == [85_000, 15_000]
+}

@@ -120,7 +120,16 @@ fn Storm.disturb(edit self) {
 
 fn Storm.poll(edit self, period: Duration) {
   had_power = List.filled_by(@ports.size, number => @desk.status(number).level is not none)
+  sent = Controller.send.calls.size
   @desk.run(period, period)
+  for call in Controller.send.calls[sent..] {
+    :offer(offer, _) = call.args.message else continue
+    status = @desk.status(call.args.number)
+    if status.level is some(level) and status.floor is some(floor) {
+      expect offer.milliwatts() >= floor.milliwatts() or level.milliwatts() < floor.milliwatts()
+    }
+  }
+
   expect @desk.dock.promised() <= @desk.dock.supply
   for number, port in @ports {
     if @desk.board.output(number) is some(level) {
