@@ -1,7 +1,7 @@
 // Works out each port's share of the supply.
 //
-// Shares say where the ports should end up, and are worked out afresh on each poll. The floors are
-// set aside first, and the rest goes to each priority in turn.
+// Shares say where the ports should end up, and are worked out afresh whenever a port changes. The
+// floors are set aside first, and the rest goes to each priority in turn.
 import ./power { Level, Milliwatts, starting_level, starting_power }
 import ./state { PortState }
 
@@ -20,7 +20,10 @@ spec fn beyond_floors(ports: [PortState], supply: Milliwatts) -> Int {
 
 // The power that's in nobody's share.
 pub spec fn unshared(ports: [PortState], supply: Milliwatts) -> Int {
-  beyond_floors(ports, supply) - ports.sum(extra)
+  max(
+    supply - ports.sum(port => if port.is_served() { port.share.cost() } else { port.link.held }),
+    0,
+  )
 }
 
 // A device's budget is its share, and whatever its own and higher priorities leave of the rest.
@@ -34,33 +37,27 @@ pub spec fn has_its_budget(ports: [PortState], at: Int, supply: Milliwatts) -> B
 // What's left of `power` after `used` is taken from it.
 pub fn remainder(power: Milliwatts, used: Milliwatts) -> Milliwatts { power - min(used, power) }
 
-// Gives each device its share, and returns the power that's in none. The ports are in order of
-// priority.
-pub fn allot(edit ports: [PortState], supply: Milliwatts) -> Milliwatts {
-  claim result == unshared(ports, supply)
+// Gives each device its share. The ports are in order of priority.
+pub fn allot(edit ports: [PortState], supply: Milliwatts) {
   claim every at in 0..ports.size { has_its_budget(ports, at, supply) }
 
   for edit port in ports { port.due = none }
-  spare = share_out(edit ports, supply)
+  share_out(edit ports, supply)
 
   // A higher priority can have the guaranteed power that a device passes up, but that isn't known
   // until the device's own turn has shown what's due to it.
   if ports.any(port => port.is_served() and port.share.cost() < port.reserved) {
-    return share_out(edit ports, supply)
+    share_out(edit ports, supply)
   }
-
-  spare
 }
 
-fn share_out(edit ports: [PortState], supply: Milliwatts) -> Milliwatts {
+fn share_out(edit ports: [PortState], supply: Milliwatts) {
   var spare = reserve_floors(edit ports, supply), start = 0
   for end in 1..=ports.size {
     if end < ports.size and ports[end].priority == ports[start].priority { continue }
     share_among(edit ports[start..end], edit spare)
     start = end
   }
-
-  spare
 }
 
 // Sets aside each device's floor, and returns what's left. If ports that aren't being served hold

@@ -116,7 +116,15 @@ pub fn Dock.poll(edit self, now: Duration) uses Controller {
   claim before Link.read(_, time) { time == now }
   claim before Link.send(_, _, time) { time == now }
 
-  for edit port in @ports { port.service(now, @timing) }
+  // Even shares take a search, which most polls can skip.
+  var has_changed = false
+  for edit port in @ports {
+    demand = port.demand()
+    port.service(now, @timing)
+    if port.demand() != demand { has_changed = true }
+  }
+
+  if has_changed { allotment.allot(edit @ports, @supply) }
   sharing.divide(edit @ports, @supply, now, @timing)
 }
 

@@ -59,13 +59,15 @@ pub fn divide(edit ports: [PortState], supply: Milliwatts, now: Duration, timing
     }
   }
 
-  var spare = allotment.allot(edit ports, supply)
-  var free = supply  // what no port holds
+  var free = supply   // what no port holds
+  var spare = supply  // what's in nobody's share
   for at, port in ports {
     invariant free + total_promised(ports[..at]) <= supply or free == 0
     invariant free == max(supply - total_held(ports[..at]), 0)
+    invariant spare == unshared(ports[..at], supply)
 
     free = remainder(free, port.link.held)
+    spare = remainder(spare, if port.is_served() { port.share.cost() } else { port.link.held })
   }
 
   for at in 0..ports.size {

@@ -4,7 +4,7 @@
 // poll until it's acknowledged, and the wait starts then. Each half has its own deadline.
 part proofs/deadlines, proofs/phases
 
-import ./controller { PortNumber, Reading }
+import ./controller { Plug, PortNumber, Reading }
 import ./link { Answer, Link, discharged_millivolts }
 import ./power {
   Level, Levels, Limits, Milliwatts, Rating, Voltage, starting_level, starting_power,
@@ -146,7 +146,7 @@ pub type PortState {
   // What the device may draw. It only applies from `:asking` on.
   pub readonly contract: Level = starting_level,
 
-  // The rest are worked out on each poll. This is what was set aside for the device's floor.
+  // The rest are worked out with the shares. This is what was set aside for the device's floor.
   pub reserved: Milliwatts = 0,
 
   // What the other ports left for this one, and the level that the device is entitled to from that.
@@ -176,6 +176,13 @@ pub fn PortState.new(
   claim result.is_valid() and result.link.promised == 0
 
   PortState { link: Link.new(number, rating), priority, guarantee }
+}
+
+// All that can change about a port, and that the shares depend on.
+pub data Demand { plug: Plug?, held: Milliwatts, phase: Phase, contract: Level, device: Device }
+
+pub fn PortState.demand(self) -> Demand {
+  Demand { plug: @link.plug, held: @link.held, phase: @phase, contract: @contract, device: @device }
 }
 
 // Whether this port has a share of the supply coming to it.

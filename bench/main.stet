@@ -1,7 +1,7 @@
 // Times a poll on docks of several sizes. The times include the simulated controllers.
 import dockpower { Dock, PortConfig }
 import ../controller { Controller }
-import ../power { Currents, Levels, Rating }
+import ../power { Currents, Levels, Milliwatts, Rating }
 import ../simulator { Board, Device }
 
 const laptop = Device {
@@ -13,11 +13,11 @@ const laptop = Device {
   },
 }
 
-// Every port has a laptop, the supply is enough for half of them, and one is replugged each second.
-fn measure(port_count: Size, polls: Int) {
-  supply = u32(port_count * 50_000)
+// Every port has a laptop, and one is replugged each second. The ports take turns at each priority.
+fn measure(port_count: Size, priority_count: Size, supply: Milliwatts, polls: Int) {
   rating = Rating { voltage: :v20, milliamps: 5000 }
-  ports = List.filled_by(port_count, number => PortConfig { rating, priority: number % 3 })
+  ports =
+    List.filled_by(port_count, number => PortConfig { rating, priority: number % priority_count })
   var dock = Dock.new(supply, ports), board = Board.new(supply, port_count)
   for number in 0..port_count { board.plug(number, laptop) }
 
@@ -31,11 +31,19 @@ fn measure(port_count: Size, polls: Int) {
 
   nanoseconds = (Clock.monotonic() - start).micros() * 1000 / polls
   summary = dock.report().cut('\n').0
-  Console.print("{port_count} ports: {nanoseconds} ns a poll, with {summary}")
+  Console.print(
+    "{port_count} ports, {priority_count.with_noun("priority", "priorities")}: {nanoseconds} ns a poll, with {summary}"
+  )
 }
 
 fn main() {
-  measure(4, 3_600_000)
-  measure(16, 3_600_000)
-  measure(1000, 60_000)
+  measure(4, 3, 200_000, 3_600_000)
+  measure(16, 16, 800_000, 3_600_000)
+  measure(16, 3, 800_000, 360_000)
+  for supply in [u32(100_000), 800_000, 1_599_999, u32.max_value()] {
+    measure(16, 1, supply, 360_000)
+  }
+
+  measure(1000, 1000, 50_000_000, 60_000)
+  measure(1000, 3, 50_000_000, 6000)
 }
