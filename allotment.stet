@@ -2,35 +2,73 @@
 //
 // Shares say where the ports should end up, and are worked out afresh whenever a port changes. The
 // floors are set aside first, and the rest goes to each priority in turn.
+part proofs/budgets
+
 import ./power { Level, Milliwatts, starting_level, starting_power }
 import ./state { PortState }
 
-// What a port counts for before the rest is shared out, and what it takes of that rest.
-spec fn set_aside(port: PortState) -> Int {
-  if port.is_served() { port.reserved } else { port.link.held }
+pub spec fn total_guaranteed(ports: [PortState]) -> Int { ports.sum(port => port.guarantee) }
+
+pub spec fn is_in_order(ports: [PortState]) -> Bool {
+  every later in 0..ports.size {
+    every earlier in 0..later { ports[earlier].priority >= ports[later].priority }
+  }
 }
 
-spec fn extra(port: PortState) -> Int {
-  if port.is_served() { port.share.cost() - port.reserved } else { 0 }
+// Each port counts for its share or its floor if it's being served, and else for what it holds.
+spec fn in_share(port: PortState) -> Int {
+  if port.is_served() { port.share.cost() } else { 0 }
 }
 
-spec fn beyond_floors(ports: [PortState], supply: Milliwatts) -> Int {
-  max(supply - ports.sum(set_aside), 0)
+spec fn in_floor(port: PortState) -> Int {
+  if port.is_served() { port.reserved } else { 0 }
+}
+
+spec fn withheld(port: PortState) -> Int {
+  if port.is_served() { 0 } else { port.link.held }
+}
+
+// The power that's shared out. However much is withheld, every device counts for 2.5 W, and for a
+// floor that it has.
+spec fn available(ports: [PortState], supply: Milliwatts) -> Int {
+  max(supply - ports.sum(withheld), ports.sum(in_floor))
+}
+
+// The shares of this priority and higher ones, and the floors of the rest.
+spec fn taken(ports: [PortState], priority: Int) -> Int {
+  ports.sum(port => if port.priority >= priority { in_share(port) } else { in_floor(port) })
+}
+
+// A device's budget is its share, and whatever else isn't taken.
+pub spec fn has_its_budget(ports: [PortState], at: Int, supply: Milliwatts) -> Bool {
+  if 0 <= at < ports.size and ports[at].is_served() {
+    ports[at].budget - ports[at].share.cost()
+      == available(ports, supply) - taken(ports, ports[at].priority)
+  }
+}
+
+// Unless power is withheld, the whole floor of each device that hasn't passed it up is set aside.
+pub spec fn has_its_floor(ports: [PortState], at: Int) -> Bool {
+  if 0 <= at < ports.size and is_open(ports[at]) and every port in ports { withheld(port) == 0 } {
+    ports[at].reserved == ports[at].floor().cost()
+  }
 }
 
 // The power that's in nobody's share.
 pub spec fn unshared(ports: [PortState], supply: Milliwatts) -> Int {
-  max(
-    supply - ports.sum(port => if port.is_served() { port.share.cost() } else { port.link.held }),
-    0,
-  )
+  max(supply - ports.sum(port => in_share(port) + withheld(port)), 0)
 }
 
-// A device's budget is its share, and whatever its own and higher priorities leave of the rest.
-pub spec fn has_its_budget(ports: [PortState], at: Int, supply: Milliwatts) -> Bool {
-  if 0 <= at < ports.size and ports[at].is_served() {
-    taken = ports.sum(port => if port.priority >= ports[at].priority { extra(port) } else { 0 })
-    ports[at].budget == ports[at].share.cost() + beyond_floors(ports, supply) - taken
+// What's true of the shares between polls.
+pub spec fn is_allotted(ports: [PortState], supply: Milliwatts) -> Bool {
+  is_shared_out(ports, supply) and every port in ports { in_floor(port) <= in_share(port) }
+}
+
+spec fn is_shared_out(ports: [PortState], supply: Milliwatts) -> Bool {
+  every at in 0..ports.size {
+    has_its_budget(ports, at, supply)
+      and has_its_floor(ports, at)
+      and if ports[at].is_served() { ports[at].has_fair_share() }
   }
 }
 
@@ -39,7 +77,8 @@ pub fn remainder(power: Milliwatts, used: Milliwatts) -> Milliwatts { power - mi
 
 // Gives each device its share. The ports are in order of priority.
 pub fn allot(edit ports: [PortState], supply: Milliwatts) {
-  claim every at in 0..ports.size { has_its_budget(ports, at, supply) }
+  proved require can_be_allotted(ports, supply)
+  claim are_reallotted(ports, old ports) and is_allotted(ports, supply)
 
   for edit port in ports { port.due = none }
   share_out(edit ports, supply)
@@ -52,19 +91,74 @@ pub fn allot(edit ports: [PortState], supply: Milliwatts) {
 }
 
 fn share_out(edit ports: [PortState], supply: Milliwatts) {
+  proved require can_be_allotted(ports, supply)
+  claim are_reallotted(ports, old ports) and is_shared_out(ports, supply)
+  claim every at in 0..ports.size {
+    if (old ports)[at].due is not none { keeps_reserve(ports[at]) }
+  }
+
   var spare = reserve_floors(edit ports, supply), start = 0
-  for end in 1..=ports.size {
-    if end < ports.size and ports[end].priority == ports[start].priority { continue }
+  spec floors = ports
+  spec rest = spare
+  for at in 0..ports.size {
+    invariant 0 <= start <= at and if at == ports.size { start == at }
+    invariant have_traded(ports, spare, floors, rest)
+    invariant every i in start..ports.size {
+      ports[i].share == floors[i].share
+        and if i <= at { ports[i].priority == ports[start].priority }
+    }
+
+    invariant every i in 0..start {
+      (if start < ports.size { ports[i].priority > ports[start].priority })
+        and if ports[i].is_served() {
+          ports[i].has_fair_share()
+            and ports[i].budget - ports[i].share.cost()
+              == available(floors, supply) - taken(ports, ports[i].priority)
+        }
+    }
+
+    end = at + 1
+    if end < ports.size and ports[end].priority == ports[at].priority { continue }
+    spec before = ports
     share_among(edit ports[start..end], edit spare)
+    prove ports.sum(in_share) + spare == available(floors, supply)
+    prove every i in 0..start {
+      taken(ports, ports[i].priority) == taken(before, ports[i].priority)
+    } by {
+      takes_the_same(ports, before, ports[i].priority)
+    }
+
+    proof takes_every_share(ports, ports[at].priority)
     start = end
   }
+
+  proof has_the_same_available(ports, floors, supply)
 }
 
 // Sets aside each device's floor, and returns what's left. If ports that aren't being served hold
 // so much that the floors don't all fit, those that the devices already have come first.
 fn reserve_floors(edit ports: [PortState], supply: Milliwatts) -> Milliwatts {
+  proved require can_be_allotted(ports, supply)
+  claim are_reallotted(ports, old ports)
+  claim result + ports.sum(in_share) == available(ports, supply) <= supply
+  claim every at in 0..ports.size {
+    is_sound(ports[at]) and has_its_floor(ports, at) and in_share(ports[at]) == in_floor(ports[at])
+  }
+
+  claim every at in 0..ports.size {
+    if (old ports)[at].due is not none { keeps_reserve(ports[at]) }
+  }
+
   var spare = supply
-  for edit port in ports {
+  for at in 0..ports.size {
+    invariant every i in 0..ports.size { ports[i].due == (old ports)[i].due }
+    invariant are_reallotted(ports, old ports)
+    invariant spare == max(supply - ports[..at].sum(withheld) - ports[..at].sum(in_floor), 0)
+    invariant every i in 0..at {
+      if ports[i].is_served() { has_first_claim(ports[i]) }
+    }
+
+    edit port = ports[at]
     if port.is_served() {
       floor = port.floor_cost()
       port.reserved = if port.present_level().cost() >= floor { floor } else { starting_power }
@@ -74,15 +168,32 @@ fn reserve_floors(edit ports: [PortState], supply: Milliwatts) -> Milliwatts {
     }
   }
 
-  for edit port in ports {
+  for at in 0..ports.size {
+    invariant are_reallotted(ports, old ports)
+    invariant spare + ports.sum(in_floor) == available(ports, supply)
+    invariant every i in at..ports.size {
+      if ports[i].is_served() { has_first_claim(ports[i]) }
+    }
+
+    invariant every i in 0..at {
+      is_sound(ports[i]) and has_its_floor(ports, i) and in_share(ports[i]) == in_floor(ports[i])
+    }
+
+    invariant every i in 0..ports.size {
+      ports[i].due == (old ports)[i].due
+        and if i < at and ports[i].due is not none { keeps_reserve(ports[i]) }
+    }
+
+    proof leaves_room(ports, at, supply)
+    edit port = ports[at]
     if not port.is_served() { continue }
-    available = port.reserved + spare
-    budget = min(port.guarantee, available)
+    within_reach = port.reserved + spare
+    budget = min(port.guarantee, within_reach)
     floor = if budget == starting_power { starting_level } else { port.best_offer(budget) }
     port.is_curbed = port.due is not none and port.share_of(floor).cost() < floor.cost()
     port.share = if port.is_curbed { port.share_of(floor) } else { floor }
     port.reserved = port.share.cost()
-    spare = available - port.reserved
+    spare = within_reach - port.reserved
   }
 
   spare
@@ -94,14 +205,23 @@ fn is_open(port: PortState) -> Bool { port.is_served() and not port.is_curbed }
 // Gives the devices of one priority their shares, and takes what's beyond their floors from
 // `spare`. Whenever some of them wouldn't take theirs, the others share again.
 fn share_among(edit peers: [PortState], edit spare: Milliwatts) {
-  loop {
-    if peers.size > 1 { raise_evenly(edit peers, edit spare) }
-    for edit port in peers {
-      if is_open(port) {
-        move_to(edit port, port.best_offer(port.share.cost() + spare), edit spare)
-      }
+  proved require can_trade(peers, spare)
+  claim terminates
+  claim have_traded(peers, spare, old peers, old spare)
+  claim every port in peers {
+    if port.is_served() {
+      port.has_fair_share() and port.budget == port.share.cost() + spare
     }
+  }
 
+  loop {
+    invariant have_traded(peers, spare, old peers, old spare)
+    decreases peers.count(is_open)
+
+    spec before = peers
+    if peers.size > 1 { raise_evenly(edit peers, edit spare) }
+    top_up(edit peers, edit spare)
+    proof opens_none(peers, before)
     if not curb(edit peers, edit spare) { break }
   }
 
@@ -110,15 +230,58 @@ fn share_among(edit peers: [PortState], edit spare: Milliwatts) {
   }
 }
 
+// Lets each device in turn have its best level on what's spare.
+fn top_up(edit peers: [PortState], edit spare: Milliwatts) {
+  proved require can_trade(peers, spare)
+  claim have_traded(peers, spare, old peers, old spare)
+  claim every at in 0..peers.size { peers[at].is_curbed == (old peers)[at].is_curbed }
+  claim every port in peers {
+    if is_open(port) { port.is_best_within(port.share, port.share.cost() + spare) }
+  }
+
+  for at in 0..peers.size {
+    invariant have_traded(peers, spare, old peers, old spare)
+    invariant every port in peers[..at] {
+      if is_open(port) { port.is_best_within(port.share, port.share.cost() + spare) }
+    }
+
+    invariant every i in 0..peers.size { peers[i].is_curbed == (old peers)[i].is_curbed }
+
+    if not is_open(peers[at]) { continue }
+    proof fits(peers, at, spare)
+    move_to(edit peers, at, peers[at].best_offer(peers[at].share.cost() + spare), edit spare)
+  }
+}
+
 // Takes back what the devices have passed up, and returns whether there was any.
 fn curb(edit peers: [PortState], edit spare: Milliwatts) -> Bool {
+  proved require can_trade(peers, spare)
+  claim have_traded(peers, spare, old peers, old spare)
+  claim if result {
+    peers.count(is_open) < (old peers).count(is_open)
+  } else {
+    spare == old spare and are_content(peers, old peers)
+  }
+
   var is_any_curbed = false
-  for edit port in peers {
+  for at in 0..peers.size {
+    invariant have_traded(peers, spare, old peers, old spare)
+    invariant peers.count(is_open) <= (old peers).count(is_open)
+    invariant every i in at..peers.size { identical(peers[i], (old peers)[i]) }
+    invariant if is_any_curbed {
+      peers.count(is_open) < (old peers).count(is_open)
+    } else {
+      spare == old spare and are_content(peers[..at], (old peers)[..at])
+    }
+
+    proof fits(peers, at, spare)
+    edit port = peers[at]
     if not is_open(port) { continue }
     if port.due is none { port.due = port.share }
     share = port.share_of(port.share)
     if share == port.share { continue }
-    move_to(edit port, share, edit spare)
+    spare += port.share.cost() - share.cost()
+    port.share = share
     port.is_curbed = true
     is_any_curbed = true
   }
@@ -133,36 +296,61 @@ fn curb(edit peers: [PortState], edit spare: Milliwatts) -> Bool {
 // So each round searches for the line up to which all are covered, and makes those at once. The
 // moves from just above it aren't all covered, so each round stops a device for good.
 fn raise_evenly(edit peers: [PortState], edit spare: Milliwatts) {
-  for edit port in peers {
-    if is_open(port) {
-      move_to(edit port, port.best_offer(port.reserved), edit spare)
+  proved require can_trade(peers, spare)
+  claim have_traded(peers, spare, old peers, old spare)
+
+  for at in 0..peers.size {
+    invariant have_traded(peers, spare, old peers, old spare)
+
+    if is_open(peers[at]) {
+      move_to(edit peers, at, peers[at].best_offer(peers[at].reserved), edit spare)
     }
   }
 
   for _ in 0..peers.size {
-    var rising = 0, lowest = u32.max_value(), highest: Milliwatts = 0
-    for edit port in peers {
-      port.is_rising = is_open(port) and next_move(port, spare) is not none
-      if not port.is_rising { continue }
-      rising += 1
-      lowest = min(lowest, port.share.milliwatts())
-      highest = max(highest, port.share.cost())
-    }
+    invariant have_traded(peers, spare, old peers, old spare)
 
-    if rising <= 1 { return }
+    (lowest, highest) = mark_rising(edit peers, spare) else return
     line = highest_line(peers, spare, lowest, highest + spare)
-    for edit port in peers {
-      if port.is_rising { move_to(edit port, level_at(port, line), edit spare) }
-    }
+    raise_to(edit peers, line, edit spare)
+    for at in 0..peers.size {
+      invariant have_traded(peers, spare, old peers, old spare)
 
-    for edit port in peers {
-      if port.is_rising
-          and port.share.milliwatts() == line
-          and next_move(port, spare) is some(level) {
-        move_to(edit port, level, edit spare)
-      }
+      if not is_open(peers[at]) or peers[at].share.milliwatts() != line { continue }
+      if next_move(peers[at], spare) is some(level) { move_to(edit peers, at, level, edit spare) }
     }
   }
+}
+
+// Marks the devices whose next move `spare` covers. Returns the least and the most power that they
+// have, or none if there aren't two of them.
+fn mark_rising(edit peers: [PortState], spare: Milliwatts) -> (Milliwatts, Milliwatts)? {
+  proved require can_trade(peers, spare)
+  claim have_traded(peers, spare, old peers, spare)
+  claim if result is some((lowest, highest)) {
+    highest + spare <= u32.max_value() and every port in peers {
+      if port.is_rising { is_open(port) and lowest <= port.share.milliwatts() }
+    }
+  }
+
+  var rising = 0, lowest = u32.max_value(), highest: Milliwatts = 0
+  for at in 0..peers.size {
+    invariant have_traded(peers, spare, old peers, spare)
+    invariant rising <= at and highest + spare <= u32.max_value()
+    invariant every i in 0..at {
+      if peers[i].is_rising { is_open(peers[i]) and lowest <= peers[i].share.milliwatts() }
+    }
+
+    proof fits(peers, at, spare)
+    edit port = peers[at]
+    port.is_rising = is_open(port) and next_move(port, spare) is not none
+    if not port.is_rising { continue }
+    rising += 1
+    lowest = min(lowest, port.share.milliwatts())
+    highest = max(highest, port.share.cost())
+  }
+
+  if rising > 1 { (lowest, highest) } else { none }
 }
 
 // The level just above the port's share, if `spare` covers the move to it.
@@ -170,15 +358,18 @@ fn next_move(port: PortState, spare: Milliwatts) -> Level? {
   port.next_above(port.share.milliwatts(), port.share.cost() + spare)
 }
 
-fn move_to(edit port: PortState, level: Level, edit spare: Milliwatts) {
-  spare = spare + port.share.cost() - level.cost()
-  port.share = level
-}
-
 // Where a device would be once it had made every move from less power than `line`.
 fn level_at(port: PortState, line: Milliwatts) -> Level {
+  claim if port.is_offerable(port.share) {
+    port.is_offerable(result) and result.cost() >= port.share.cost()
+  }
+
   if port.share.milliwatts() >= line { return port.share }
   port.next_above(line - 1, u32.max_value()) else port.best_offer(line)
+}
+
+fn cost_of_line(port: PortState, line: Milliwatts) -> Int {
+  if port.is_rising { Int(level_at(port, line).cost()) - port.share.cost() } else { 0 }
 }
 
 // The highest line from `lowest` to `limit` that `spare` would bring all the rising devices to.
@@ -188,9 +379,18 @@ fn highest_line(
   lowest: Milliwatts,
   limit: Milliwatts,
 ) -> Milliwatts {
+  proved require every port in peers { cost_of_line(port, lowest) == 0 }
+  proved require every port in peers {
+    if port.is_rising { port.is_offerable(port.share) }
+  }
+
+  claim peers.sum(port => cost_of_line(port, result)) <= spare
+
   if covers_line(peers, spare, limit) { return limit }
   var covered = lowest, too_high = limit
-  while covered + 1 < too_high {
+  while Int(too_high) - covered > 1 {
+    invariant peers.sum(port => cost_of_line(port, covered)) <= spare
+
     line = covered + (too_high - covered) / 2
     if covers_line(peers, spare, line) { covered = line } else { too_high = line }
   }
@@ -199,14 +399,54 @@ fn highest_line(
 }
 
 fn covers_line(peers: [PortState], spare: Milliwatts, line: Milliwatts) -> Bool {
-  var needed = 0
-  for port in peers {
-    if port.is_rising {
-      needed += Int(level_at(port, line).cost()) - port.share.cost()
-    }
+  proved require every port in peers {
+    if port.is_rising { port.is_offerable(port.share) }
+  }
 
+  claim if result { peers.sum(port => cost_of_line(port, line)) <= spare }
+
+  var needed = 0
+  for at, port in peers {
+    invariant 0 <= needed <= spare and needed == peers[..at].sum(each => cost_of_line(each, line))
+
+    needed += cost_of_line(port, line)
     if needed > spare { return false }
   }
 
   true
+}
+
+fn raise_to(edit peers: [PortState], line: Milliwatts, edit spare: Milliwatts) {
+  proved require can_trade(peers, spare) and peers.sum(port => cost_of_line(port, line)) <= spare
+  proved require every port in peers {
+    if port.is_rising { is_open(port) }
+  }
+
+  claim have_traded(peers, spare, old peers, old spare)
+
+  for at in 0..peers.size {
+    invariant have_traded(peers, spare, old peers, old spare)
+    invariant every i in at..peers.size { identical(peers[i], (old peers)[i]) }
+    invariant (old peers)[at..].sum(port => cost_of_line(port, line)) <= spare
+
+    prove (old peers)[at + 1..].sum(port => cost_of_line(port, line)) >= 0
+    if peers[at].is_rising {
+      move_to(edit peers, at, level_at(peers[at], line), edit spare)
+    }
+  }
+}
+
+// Changes one device's share, and takes the difference from `spare`.
+fn move_to(edit peers: [PortState], at: Size, level: Level, edit spare: Milliwatts) {
+  proved require can_trade(peers, spare) and at < peers.size and is_open(peers[at])
+  proved require peers[at].is_offerable(level)
+  proved require peers[at].reserved <= level.cost() <= peers[at].share.cost() + spare
+  claim have_traded(peers, spare, old peers, old spare)
+  claim spare + level.cost() == old spare + (old peers)[at].share.cost()
+  claim peers[at].share == level and is_open(peers[at])
+  claim every i in 0..peers.size { i == at or identical(peers[i], (old peers)[i]) }
+
+  proof fits(peers, at, spare)
+  spare = spare + peers[at].share.cost() - level.cost()
+  peers[at].share = level
 }

@@ -50,7 +50,10 @@ pub unique type Dock {
   claim sharing.is_covered(@ports, @supply)
   claim every port in @ports { port.is_valid() }
   claim @ports.size * starting_power <= @supply
-  claim sharing.total_guaranteed(@ports) <= @supply
+  claim allotment.total_guaranteed(@ports) <= @supply
+
+  // The shares are never out of date, though most polls don't work them out.
+  claim allotment.is_allotted(@ports, @supply)
 
   // Each port that was configured has one record, with the settings that it was given.
   claim @ports.size == @configs.size
@@ -96,6 +99,16 @@ pub fn Dock.new(supply: Milliwatts, ports: [PortConfig], timing: Timing = Timing
     PortState.new(number, config.rating, config.priority, config.counted_guarantee())
   })
 
+  spec guarantees = range_list(0, ports.size).map(number => ports[number].counted_guarantee())
+  prove guarantees == ports.map(port => port.counted_guarantee())
+  proof permutation_sum(
+    numbers,
+    range_list(0, ports.size),
+    number => ports[number].counted_guarantee(),
+  )
+  prove allotment.total_guaranteed(states)
+    == numbers.sum(number => ports[number].counted_guarantee())
+  prove allotment.total_guaranteed(states) == needed
   Dock { supply, timing, ports: states, configs: proof_only(copy ports) }
 }
 
@@ -109,6 +122,24 @@ pub fn Dock.poll(edit self, now: Duration) uses Controller {
   claim every at in 0..@ports.size { sharing.has_only_unwanted_power(@ports, at, @supply) }
   claim every port in @ports { not sharing.is_neglected(port, @ports, @supply) }
 
+  // A device that has its floor isn't aimed at less. Unless a port that isn't being served holds
+  // power, nor is any device that takes its offers.
+  claim every port in @ports {
+    if port.is_served()
+        and (port.has_floor()
+          or (port.takes_its_offers()
+            and every other in @ports { other.is_served() or other.link.held == 0 })) {
+      port.target().cost() >= port.floor().cost()
+    }
+  }
+
+  // No such device could have a better level on power that's in nobody's share.
+  claim every port in @ports {
+    if port.is_served() and port.takes_its_offers() {
+      port.is_best_within(port.target(), port.target().cost() + allotment.unshared(@ports, @supply))
+    }
+  }
+
   // No command can get around the rules in link.stet.
   claim never uses Controller except [Link.read, Link.discharge, Link.drive, Link.send]
 
@@ -118,14 +149,31 @@ pub fn Dock.poll(edit self, now: Duration) uses Controller {
 
   // Even shares take a search, which most polls can skip.
   var has_changed = false
-  for edit port in @ports {
+  for at in 0..@ports.size {
+    invariant every i in 0..@ports.size {
+      has_changed or allotment.is_allotted_alike(@ports[i], (old @ports)[i])
+    }
+
+    edit port = @ports[at]
     demand = port.demand()
     port.service(now, @timing)
     if port.demand() != demand { has_changed = true }
   }
 
-  if has_changed { allotment.allot(edit @ports, @supply) }
+  if has_changed {
+    allotment.allot(edit @ports, @supply)
+  } else {
+    proof allotment.stays_allotted(@ports, old @ports, @supply)
+  }
+
   sharing.divide(edit @ports, @supply, now, @timing)
+  prove every at in 0..@ports.size {
+    if @ports[at].is_served() {
+      @ports[at].share.cost() + allotment.unshared(@ports, @supply) <= @ports[at].budget
+    }
+  } by {
+    if @ports[at].is_served() { allotment.wastes_nothing(@ports, at, @supply) }
+  }
 }
 
 // The power that's promised to all the ports together.

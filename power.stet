@@ -182,6 +182,18 @@ internal fn Levels.next_above(self, power: Milliwatts, limits: Limits) -> Level?
 
   var next: Level? = none, most = Int(limits.budget)
   for at, voltage in Voltage.all {
+    invariant if next is some(level) {
+      @permits(level, limits) and level.milliwatts() > power and most == level.milliwatts() - 1
+    } else {
+      most == limits.budget
+    }
+
+    invariant every other: Level {
+      if Int(other.voltage) < at and @permits(other, limits) and other.milliwatts() > power {
+        other.milliwatts() > most
+      }
+    }
+
     if voltage.volts > limits.rating.voltage.volts { break }
     currents = @at(voltage)
     if currents.max == 0 or limits.failed[at] { continue }

@@ -4,14 +4,13 @@
 // until the difference is really free.
 //
 // A device that's backing off has no share beyond what it has, so it comes last for anything more.
-import ./allotment { has_its_budget, remainder, unshared }
+import ./allotment { is_allotted, is_allotted_alike, remainder, stays_allotted, unshared }
 import ./power { Milliwatts }
 import ./state { PortState }
 import ./timing { Timing }
 
 pub spec fn total_promised(ports: [PortState]) -> Int { ports.sum(port => port.link.promised) }
 pub spec fn total_held(ports: [PortState]) -> Int { ports.sum(port => port.link.held) }
-pub spec fn total_guaranteed(ports: [PortState]) -> Int { ports.sum(port => port.guarantee) }
 
 // At startup the ports may hold more than the supply, since each is taken to be supplying its whole
 // rating. Nothing can be promised until that's no longer so.
@@ -46,9 +45,10 @@ pub spec fn is_neglected(port: PortState, ports: [PortState], supply: Milliwatts
 pub fn divide(edit ports: [PortState], supply: Milliwatts, now: Duration, timing: Timing) {
   proved require every port in ports { port.is_valid() }
   proved require total_promised(ports) <= supply and is_covered(ports, supply)
+  proved require is_allotted(ports, supply)
   claim every port in ports { port.is_valid() }
   claim total_promised(ports) <= supply and is_covered(ports, supply)
-  claim every at in 0..ports.size { has_its_budget(ports, at, supply) }
+  claim is_allotted(ports, supply)
   claim every at in 0..ports.size { has_only_unwanted_power(ports, at, supply) }
   claim every port in ports { not is_neglected(port, ports, supply) }
 
@@ -72,7 +72,7 @@ pub fn divide(edit ports: [PortState], supply: Milliwatts, now: Duration, timing
 
   for at in 0..ports.size {
     invariant spare == unshared(ports, supply)
-    invariant every i in 0..ports.size { has_its_budget(ports, i, supply) }
+    invariant every i in 0..ports.size { is_allotted_alike(ports[i], (old ports)[i]) }
     invariant every i in 0..ports.size {
       if ports[i].phase is :offering(level) and ports[i].phase != (old ports)[i].phase {
         i < at and not ports[i].is_backing_off() and level == ports[i].target()
@@ -97,7 +97,7 @@ pub fn divide(edit ports: [PortState], supply: Milliwatts, now: Duration, timing
 
   for at in 0..ports.size {
     invariant spare == unshared(ports, supply) - ports[..at].sum(beyond_share)
-    invariant every i in 0..ports.size { has_its_budget(ports, i, supply) }
+    invariant every i in 0..ports.size { is_allotted_alike(ports[i], (old ports)[i]) }
     invariant every i in 0..at {
       if ports[i].is_served() and ports[i].is_backing_off() {
         ports[i].unwanted == unshared(ports, supply) - ports[..i].sum(beyond_share)
@@ -128,6 +128,8 @@ pub fn divide(edit ports: [PortState], supply: Milliwatts, now: Duration, timing
     spare -= target.cost() - port.share.cost()
     port.pursue(target, edit free, now, timing)
   }
+
+  proof stays_allotted(ports, old ports, supply)
 }
 
 pub fn held_by_stuck_ports(ports: [PortState]) -> Int {

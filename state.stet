@@ -2,7 +2,7 @@
 //
 // Most phases have one command, and then something to wait for. The command is repeated on each
 // poll until it's acknowledged, and the wait starts then. Each half has its own deadline.
-part proofs/deadlines, proofs/phases
+part proofs/deadlines, proofs/phases, proofs/shares
 
 import ./controller { Plug, PortNumber, Reading }
 import ./link { Answer, Link, discharged_millivolts }
@@ -208,40 +208,34 @@ pub fn PortState.floor_cost(self) -> Milliwatts {
 // The device's share, if there's power for `offer`. If it has passed up what's due to it, that's no
 // more than it was left with, so the rest goes to the other ports.
 pub fn PortState.share_of(self, offer: Level) -> Level {
-  // A device that's backing off is entitled to no more than it has, and to all of that if there's
-  // power for more and it still lists the voltage.
-  claim if @is_valid() and @is_backing_off() { result.cost() <= @present_level().cost() }
-  claim if @is_valid() and @is_backing_off() {
-    if offer.cost() > @present_level().cost() and @device.lists(@present_level().voltage) {
-      result == @present_level()
+  claim result.cost() <= offer.cost()
+  claim if @has_kept_its_level() and @is_offerable(offer) and @due is not none {
+    if result == offer { @would_take(result) } else { @is_curbed_to(result) }
+  }
+
+  // It takes no less than it has to, so whatever it has passed up, it keeps a floor that it has.
+  claim every other: Level {
+    if @is_offerable(other) and @would_take(other) and other.cost() <= offer.cost() {
+      other.cost() <= result.cost()
     }
   }
 
-  claim result == offer
-    or @is_backing_off()
-    or @device.shortfall is some(:no_request(_) | :took_less(_))
-
-  level = @curb(offer, @due)
-  if not @is_backing_off() { return level }
-
   present = @present_level()
-  if level.cost() <= present.cost() { return level }
-  if present == starting_level or @device.lists(present.voltage) { return present }
-  @best_offer(present.cost())
-}
+  kept = @device.kept_instead_of(@due)
+  if kept == present and offer.cost() >= present.cost() { return present }
+  if @is_backing_off() and offer.cost() > present.cost() {
+    if present == starting_level or @device.lists(present.voltage) { return present }
+    return @best_offer(present.cost())
+  }
 
-// Cuts an offer down to what the device was left with, if `stake` is what it passed up.
-fn PortState.curb(self, offer: Level, stake: Level?) -> Level {
-  kept = @device.kept_instead_of(stake) else return offer
-  if offer.cost() < kept.cost() { return offer }
-  if kept == @present_level() { kept } else { @best_offer(kept.cost()) }
+  if kept is some(most) and offer.cost() > most.cost() { @best_offer(most.cost()) } else { offer }
 }
 
 // The level that this port should have. It's the port's share, unless the device is backing off and
 // can use some power that no other wants.
 pub fn PortState.target(self) -> Level {
-  claim if @is_valid() {
-    @may_aim_for(result) and result.cost() <= @share.cost() + @unwanted
+  claim if @is_valid() and @has_fair_share() {
+    @may_aim_for(result) and @share.cost() <= result.cost() <= @share.cost() + @unwanted
   }
 
   claim if not @is_backing_off() { result == @share }
@@ -256,20 +250,27 @@ pub fn PortState.target(self) -> Level {
 
   offer = @best_offer(u32(min(Int(@budget), Int(@share.cost()) + @unwanted)))
   if offer.cost() <= @share.cost() { return @share }
-  @curb(offer, offer)
+  present = @present_level()
+  if @device.kept_instead_of(offer) == present and present.cost() <= offer.cost() {
+    present
+  } else {
+    offer
+  }
 }
 
 // Whether a level is within the port's limits, and could be offered if the port hasn't got it.
 spec fn PortState.may_aim_for(self, level: Level) -> Bool {
   @link.can_carry(level)
     and level.cost() <= max(@budget, starting_power)
+    and (if @device.kept_instead_of(@due) is some(kept) { level.cost() <= kept.cost() })
     and if @phase is :steady and level != @contract {
       @link.evidence.may_offer(level)
         and (level == starting_level or not @device.failed[Int(level.voltage)])
     }
 }
 
-// Whether a level is as powerful as another, or the device has passed up an offer of that much.
+// Whether a level is as powerful as another, or the device has passed up what's due to it or an
+// offer of that much.
 spec fn PortState.is_as_good(self, level: Level, other: Level) -> Bool {
   other.milliwatts() <= level.milliwatts()
     or @device.kept_instead_of(@due) is not none
@@ -289,6 +290,9 @@ pub spec fn PortState.could_have(self, level: Level, budget: Int) -> Bool {
 }
 
 pub fn PortState.best_offer(self, budget: Milliwatts) -> Level {
+  claim @is_offerable(result) and result.cost() <= max(budget, starting_power)
+  claim @is_best_within(result, budget)
+
   plug = @link.plug else return starting_level
   levels = @device.levels else return starting_level
   limits = Limits { rating: @link.rating.weaker(plug.cable), budget, failed: @device.failed }
@@ -297,6 +301,16 @@ pub fn PortState.best_offer(self, budget: Milliwatts) -> Level {
 
 // The device's least powerful usable level with more than `power`, if that's within the budget.
 pub fn PortState.next_above(self, power: Milliwatts, budget: Milliwatts) -> Level? {
+  claim if result is some(level) {
+    @is_offerable(level) and power < level.milliwatts() <= budget
+  }
+
+  claim every other: Level {
+    if @could_have(other, budget) and other.milliwatts() > power {
+      result is some(level) and level.milliwatts() <= other.milliwatts()
+    }
+  }
+
   plug = try @link.plug
   limits = Limits { rating: @link.rating.weaker(plug.cable), budget, failed: @device.failed }
   (try @device.levels).next_above(power, limits)
@@ -396,14 +410,15 @@ pub fn PortState.pursue(
   now: Duration,
   timing: Timing,
 ) {
-  proved require @is_valid() and @link.can_carry(target)
-  proved require if @phase is :steady and target != @contract { @link.evidence.may_offer(target) }
+  proved require @is_valid() and @may_aim_for(target)
   claim @is_valid() and 0 <= @link.promised - old @link.promised == old free - free
   claim @link.held - old @link.held == @link.promised - old @link.promised
   claim before Link.send(_, _, time) { time == now }
   claim @is_served() == (old self).is_served() and @budget == old @budget
   claim @is_backing_off() == (old self).is_backing_off() and @unwanted == old @unwanted
   claim if target == (old self).target() { @target() == target }
+  claim @floor() == (old self).floor() and @present_level() == (old self).present_level()
+  claim if (old self).has_fair_share() { @has_fair_share() }
   claim if (old self).can_pursue(target, old free) {
     @phase == if old @phase is :waiting { Phase.starting } else { :offering(target) }
   } else {
@@ -439,9 +454,11 @@ pub fn PortState.pursue(
 // this offer only follows other ports' needs, and doesn't earn it another try at the rest.
 fn PortState.note_stake(edit self, offer: Level) {
   if @device.kept_instead_of(@due) is not none { return }
-  due = @due else offer
   @device.shortfall = none
-  @device.at_stake = if @is_backing_off() and offer.cost() < due.cost() { offer } else { due }
+  @device.at_stake = match @due {
+    some(due) if not @is_backing_off() or offer.cost() >= due.cost() => due
+    else => offer
+  }
 }
 
 fn PortState.enter(edit self, phase: Phase, now: Duration, timing: Timing) {

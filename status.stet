@@ -116,6 +116,8 @@ const unlimited = Limits {
 
 // `stuck_power` is what's held for all the ports that are stuck.
 internal fn of(port: PortState, supply: Milliwatts, stuck_power: Int) -> Status {
+  proved require if port.phase.is_powered() { port.has_fair_share() }
+
   // A device that has no power, or less than it could use, is never left without a reason.
   claim if result.is_attached and result.level is none { not result.reasons.is_empty() }
   claim if result.level is some(level) and result.wanted is some(wish) {
@@ -204,23 +206,54 @@ fn explain(port: PortState, wanted: Level?, supply: Milliwatts, stuck_power: Int
 
   // Every obstacle is listed, since the device stays slow until all of them are gone.
   offer = port.best_offer(port.budget)
-  var reasons = hardware_limits(port, plug.cable, levels.tops_above(offer))
-  if port.budget < wish.milliwatts() {
-    if supply < wish.milliwatts() { reasons.push(:small_supply(supply)) }
-    if Int(supply) - port.budget > stuck_power { reasons.push(:shared_supply(port.budget)) }
-    if stuck_power > 0 { reasons.push(:stuck_elsewhere) }
-    if port.next_above(0, u32.max_value()) is some(least) and least.milliwatts() > port.budget {
-      reasons.push(:needs_at_least(least))
+  hardware_limits(port, plug.cable, levels.tops_above(offer))
+    + supply_limits(port, wish, supply, stuck_power)
+    + delays(port)
+}
+
+// Why the device hasn't got the best level that its budget allows.
+fn delays(port: PortState) -> List<Reason> {
+  claim every level: Level {
+    if port.has_fair_share()
+        and port.contract.milliwatts()
+          < level.milliwatts()
+          <= port.best_offer(port.budget).milliwatts() {
+      any reason in result { reason.accounts_for(level, port) }
     }
   }
 
-  target = port.target()
+  var reasons = List<Reason>()
   if (port.is_curbed or port.is_backing_off()) and why_short(port) is some(reason) {
     reasons.push(reason)
   }
 
-  if target != port.contract {
+  if port.target() != port.contract {
     reasons.push(if port.phase is :steady { :waiting_for_power } else { :negotiating })
+  }
+
+  reasons
+}
+
+// Why the port's budget is less than the device wants, and what it would take to start charging.
+fn supply_limits(
+  port: PortState,
+  wish: Level,
+  supply: Milliwatts,
+  stuck_power: Int,
+) -> List<Reason> {
+  claim every level: Level {
+    if port.budget < level.milliwatts() <= wish.milliwatts() {
+      any reason in result { reason.accounts_for(level, port) }
+    }
+  }
+
+  if port.budget >= wish.milliwatts() { return [] }
+  var reasons = List<Reason>()
+  if supply < wish.milliwatts() { reasons.push(:small_supply(supply)) }
+  if Int(supply) - port.budget > stuck_power { reasons.push(:shared_supply(port.budget)) }
+  if stuck_power > 0 { reasons.push(:stuck_elsewhere) }
+  if port.next_above(0, u32.max_value()) is some(least) and least.milliwatts() > port.budget {
+    reasons.push(:needs_at_least(least))
   }
 
   reasons
