@@ -90,6 +90,7 @@ pub fn allot(edit ports: [PortState], supply: Milliwatts) {
   }
 }
 
+// Works every share out from the floors. The first call of the two also settles what's due.
 fn share_out(edit ports: [PortState], supply: Milliwatts) {
   proved require can_be_allotted(ports, supply)
   claim are_reallotted(ports, old ports) and is_shared_out(ports, supply)
@@ -230,7 +231,7 @@ fn share_among(edit peers: [PortState], edit spare: Milliwatts) {
   }
 }
 
-// Lets each device in turn have its best level on what's spare.
+// Gives each device its best level on what's spare. By now, one at most can still move up.
 fn top_up(edit peers: [PortState], edit spare: Milliwatts) {
   proved require can_trade(peers, spare)
   claim have_traded(peers, spare, old peers, old spare)
@@ -300,8 +301,6 @@ fn raise_evenly(edit peers: [PortState], edit spare: Milliwatts) {
   claim have_traded(peers, spare, old peers, old spare)
 
   for at in 0..peers.size {
-    invariant have_traded(peers, spare, old peers, old spare)
-
     if is_open(peers[at]) {
       move_to(edit peers, at, peers[at].best_offer(peers[at].reserved), edit spare)
     }
@@ -389,8 +388,6 @@ fn highest_line(
   if covers_line(peers, spare, limit) { return limit }
   var covered = lowest, too_high = limit
   while Int(too_high) - covered > 1 {
-    invariant peers.sum(port => cost_of_line(port, covered)) <= spare
-
     line = covered + (too_high - covered) / 2
     if covers_line(peers, spare, line) { covered = line } else { too_high = line }
   }

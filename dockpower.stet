@@ -99,6 +99,7 @@ pub fn Dock.new(supply: Milliwatts, ports: [PortConfig], timing: Timing = Timing
     PortState.new(number, config.rating, config.priority, config.counted_guarantee())
   })
 
+  // Sorting the ports doesn't change what their guarantees total.
   spec guarantees = range_list(0, ports.size).map(number => ports[number].counted_guarantee())
   prove guarantees == ports.map(port => port.counted_guarantee())
   proof permutation_sum(
@@ -122,8 +123,8 @@ pub fn Dock.poll(edit self, now: Duration) uses Controller {
   claim every at in 0..@ports.size { sharing.has_only_unwanted_power(@ports, at, @supply) }
   claim every port in @ports { not sharing.is_neglected(port, @ports, @supply) }
 
-  // A device that has its floor isn't aimed at less. Unless a port that isn't being served holds
-  // power, nor is any device that takes its offers.
+  // A device that has its floor is meant to keep at least that. One that takes its offers is meant
+  // to get it, unless a port that isn't being served holds power.
   claim every port in @ports {
     if port.is_served()
         and (port.has_floor()
@@ -133,7 +134,7 @@ pub fn Dock.poll(edit self, now: Duration) uses Controller {
     }
   }
 
-  // No such device could have a better level on power that's in nobody's share.
+  // No device that takes its offers could have a better level on power that's in nobody's share.
   claim every port in @ports {
     if port.is_served() and port.takes_its_offers() {
       port.is_best_within(port.target(), port.target().cost() + allotment.unshared(@ports, @supply))

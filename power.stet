@@ -188,6 +188,7 @@ internal fn Levels.next_above(self, power: Milliwatts, limits: Limits) -> Level?
       most == limits.budget
     }
 
+    // No voltage so far has a level between `power` and the one that was found.
     invariant every other: Level {
       if Int(other.voltage) < at and @permits(other, limits) and other.milliwatts() > power {
         other.milliwatts() > most

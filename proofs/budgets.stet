@@ -134,10 +134,6 @@ pub spec fn is_allotted_alike(port: PortState, earlier: PortState) -> Bool {
 pub proof fn wastes_nothing(ports: [PortState], at: Int, supply: Milliwatts) {
   require is_allotted(ports, supply) and 0 <= at < ports.size and ports[at].is_served()
   claim ports[at].share.cost() + unshared(ports, supply) <= ports[at].budget
-
-  prove taken(ports, ports[at].priority) <= ports.sum(in_share)
-  prove ports.sum(port => in_share(port) + withheld(port))
-    == ports.sum(in_share) + ports.sum(withheld)
 }
 
 proof fn opens_none(ports: [PortState], earlier: [PortState]) {
