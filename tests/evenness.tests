@@ -1,7 +1,7 @@
 // Ports of equal priority.
 import dockpower { PortConfig }
 import random { Rng }
-import ../power { Currents, Levels }
+import ../power { Currents, Levels, Rating }
 import ../simulator { Device }
 import ./desk { Desk, laptop, level, offers_to, phone, port }
 import ./model
@@ -58,6 +58,16 @@ test "devices are offered the outcome, and none of the steps" {
   for number, device in [laptop, laptop, phone] { desk.board.plug(number, device) }
   desk.settle()
   expect offers_to(0) == [36_495] and offers_to(1) == [36_495] and offers_to(2) == [27_000]
+}
+
+test "the largest ratings and levels are shared, up to the largest supply" {
+  rating = Rating { voltage: :v48, milliamps: u16.max_value() }
+  (supply, milliamps) = each((u32.max_value(), u16.max_value()), (u32(48_000_000), u16(62_500)))
+  var desk = Desk.of(supply, [PortConfig { rating }; 16])
+  levels = Levels { v5: Currents { max: 3000 }, v48: Currents { max: u16.max_value() } }
+  for number in 0..16 { desk.board.plug(number, Device { levels, cable: rating }) }
+  desk.settle(1s)
+  for number in 0..16 { expect desk.board.contract(number) == level(:v48, milliamps) }
 }
 
 // Narrow ranges make many gaps, and round numbers make many ties.
