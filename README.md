@@ -1,5 +1,5 @@
 # dockpower
-A driver for a dock's port controllers. It negotiates voltage and current with everything that's plugged in, divides a limited supply by priority, and takes power back from one device before it promises it to another. Its report says why a device is charging slowly.
+A driver for a dock's port controllers. It negotiates voltage and current with everything that's plugged in, divides a limited supply by guarantees and priorities, and takes power back from one device before it promises it to another. Its report says why a device is charging slowly.
 
 The controllers and their protocol are invented. They resemble USB Power Delivery, but don't speak it.
 
@@ -38,9 +38,9 @@ demo/main.stet goes further, with three devices and a fault. Build it with `stet
 
 | Call | What it does |
 |-|-|
-| `Dock.new(supply, ports, timing)` | Takes the supply in milliwatts, each port's rating and priority, and optionally your own `Timing`. It fails if the supply is under 2.5 W for each port. |
+| `Dock.new(supply, ports, timing)` | Takes the supply in milliwatts, each port's rating, priority and guarantee, and optionally your own `Timing`. It fails if the guarantees total more than the supply. |
 | `dock.poll(now)` | Reads each controller once, and takes the next step on each port. Call it every few milliseconds. It never waits. |
-| `dock.status(number)` | Returns a port's level, the level that its device wants, and the reasons for any gap, as values. |
+| `dock.status(number)` | Returns a port's level, its floor, the level that its device wants, and the reasons for any gap, as values. |
 | `dock.report()` | Returns the same for every port, as text. |
 | `dock.promised()` | Returns the milliwatts that are promised now. |
 
@@ -49,6 +49,31 @@ demo/main.stet goes further, with three devices and a fault. Build it with `stet
 If a controller goes 50 ms without answering a reading, its port's line is `port 1: unknown: its controller doesn't answer, so 100 W is held for it` until the next answer. Its status has `is_known` false and the one reason `:no_answer(milliwatts)`, and describes no device, so check `is_known` before you take a port to be empty.
 
 For real hardware, provide the four operations of `Controller` in controller.stet: `read`, `discharge`, `drive` and `send`. A plug can be pulled between any two calls, so **the controller has to switch its output off by itself on an unplug, and ignore commands for a plug that has gone.**
+
+## Letting every device charge
+Without guarantees, a laptop on the highest priority can leave everything else on 2.5 W. This desk keeps some power for a second laptop and a phone:
+
+```stet
+rating = Rating { voltage: :v20, milliamps: 5000 }
+var dock = Dock.new(100_000, [
+  PortConfig { rating, priority: 3, guarantee: 45_000 },  // the owner's laptop
+  PortConfig { rating, priority: 2, guarantee: 30_000 },  // a second laptop
+  PortConfig { rating, priority: 1, guarantee: 15_000 },  // a phone
+])
+```
+
+| Plugged in | Port 0 | Port 1 | Port 2 |
+|-|-|-|-|
+| The owner's laptop | 100 W | | |
+| That and the phone | 85 W | | 15 W |
+| All three | 55 W | 30 W | 15 W |
+| The second laptop and the phone | | 85 W | 15 W |
+
+A guarantee is in milliwatts. It counts as at least 2.5 W, which is the default, and at most the port's rating. Every device first gets its *floor*, which is its most powerful usable level within the guarantee, or else the starting level. A usable level is on its list, fits its port and cable, and isn't at a voltage that was given up. What a device doesn't use of a guarantee is lent to the others.
+
+**Make a guarantee large enough for the device's least level.** A laptop that needs 30 W gets nothing from a guarantee of 20 W. Its line then ends `other ports leave only 2.5 W; it needs at least 30 W`, and its status has the reason `:needs_at_least(level)`.
+
+Ports of equal priority share evenly, so two laptops on 100 W have 50 W each. It's as if the device with the least power, or the lower port in a tie, kept moving up from its floor to its next usable level, for as long as what's left covers that.
 
 ## How it works
 | Step | What happens | Deadline | If that's missed |
@@ -59,34 +84,40 @@ For real hardware, provide the four operations of `Controller` in controller.ste
 | Request | The device asks for some or all of the offer. | 500 ms | If the offer was of less than it has, the port is cut off, unless it earns a second offer. Otherwise it keeps what it had, and backs off. |
 | Voltage change | The device has 25 ms to cut its draw. Then the voltage moves, and the device is told when it's ready. | 300 ms | The port is cut off, and that voltage is given up for this plug. |
 
-Every device gets the starting level. The rest of the supply goes out in order of priority, with ties to the lower port number, and each device gets the most powerful of its levels that fits its port, its cable and what's left. A port that was cut off is discharged, rests for a second and starts again. A voltage is also given up if three changes to it in a row are cut because the controller didn't respond.
+Every device gets its floor, and the rest of the supply goes to each priority in turn. If a faulty or discharging port holds so much that the floors don't all fit, a device that has its floor keeps it, even if a newcomer can't start. The others get 2.5 W, and then as much of their floors as fits, by priority and then port number.
+
+A port that was cut off is discharged, rests for a second and starts again. A voltage is also given up if three changes to it in a row are cut because the controller didn't respond.
 
 A new list can cross an offer. If it drops a voltage that the port hasn't begun rising to, the rise is abandoned, whatever was requested or accepted, and the device gets a level from the new list. If an offer of less lapses, and a list has been read since it was sent, the device gets one more offer, from its latest list, before it's cut off. An offer of less that's abandoned uses that chance too. The device earns it again only by completing a change, or when its port restarts.
 
-A device that ignores an offer of more, or takes only part of one, backs off for 10 s, however often it lists its levels. Meanwhile it keeps what it has, as far as its priority allows, and is offered more only from power that no other device wants. Each further offer of more that it passes up doubles the wait, up to 160 s. Taking one in full, or a change of plug, ends the wait and the doubling.
+A device that ignores an offer of more, or takes only part of one, backs off for 10 s, however often it lists its levels. Meanwhile it keeps what it has, as far as its priority allows, and is offered more only from power that no other device wants. Each further offer of more that it passes up doubles the wait, up to 160 s. Taking one in full, or a change of plug, ends the wait and the doubling. A guarantee doesn't shorten the wait, and what a device passes up goes to the others even if it's guaranteed.
 
-A port's state is 192 bytes. In bench/main.stet, a poll took about 150 ns for 4 ports and 35 µs for 1,000, including the simulated controllers.
+A port's state is 224 bytes. In bench/main.stet, a poll averaged about 150 ns for 4 ports, under 1 µs for 16 and 50 µs for 1,000, including the simulated controllers. The shares are worked out only on a poll in which a port has changed, which takes about 5 µs for 16 laptops of one priority, and several times that if they take only part of their offers.
 
 ## What's proved
 These hold for any number of ports, any readings and messages, and any lost acknowledgments.
 
 **The supply** (dockpower.stet and link.stet)
+- A dock is refused just when its guarantees total more than its supply.
 - After every poll, the ports' promises total no more than the supply.
 - A port that hasn't been seen discharged since startup counts as supplying its whole rating, and nothing is promised unless it fits beside that.
 - From then on, its promise covers each offer for as long as the device may request it, each level that the device was granted, and all that its output could deliver, even while a voltage is still falling.
 
 **Each port** (link.stet, and dockpower.stet for the first)
-- Each port that `Dock.new` was given has one record, with its own number and rating, and the records stay in order of priority. `status` answers for just those numbers.
+- Each port that `Dock.new` was given has one record, with its own number, rating, priority and guarantee, and the records stay in order of priority. `status` answers for just those numbers.
 - An output is set beyond the starting level only when the present plug has requested that voltage, and at least that current, in answer to the offer that was open, and has been told that it's accepted. A request is good for one change, and for none after a rejection, a new offer, a step down or a discharge.
 - An output is never set to a higher voltage, beyond 5 V, that's missing from the latest list that the driver has read, unless the controller has already acknowledged that voltage.
 - At startup, and once a reading shows that the plug has changed, the port isn't switched on and sends nothing until it has been switched off and measured at 0.8 V or less.
 - No offer is more than the port or the cable is rated for. Each is either the starting level, or is on the latest list that the driver has read from the present plug.
 - Whatever a device sends, it's sent no further offer of less than it has once its controller has acknowledged two, until it completes a change or is cut off.
 
-**Sharing, deadlines and reasons** (sharing.stet, state.stet and status.stet)
-- Each device that's being served has a budget: 2.5 W, plus what's left once every port has its minimum and higher priorities have their shares. A port that fails to start goes back to a share of 2.5 W.
+**Sharing, deadlines and reasons** (dockpower.stet, allotment.stet, sharing.stet, state.stet and status.stet)
+- A device that has at least its floor gets no new offer of less than its floor, whatever happens on other ports. Here and below, any level under 2.5 W counts as 2.5 W.
+- Unless an empty, stuck or newly plugged port holds power, the share of every device that hasn't passed up an offer is at least its floor.
+- No such device could have a better level on power that's in nobody's share, whatever is held.
+- Each device that's being served has a budget: the supply, less what those ports hold, the other shares of equal and higher priorities, and what's set aside for the floors of the rest. It's never less than the device's own share. A port that fails to start goes back to a share of 2.5 W.
 - A device that's backing off has a share of no more than it has. Anything more that it's offered comes from what's left once every port has its share.
-- A new offer to any other device is the most powerful level that fits its list, the ratings and its budget. Apart from the starting level, no offer is at a voltage that has been given up. No poll ends with a port that's ready to start or to make an offer while the power for it is free, unless the device has passed that offer up.
+- A new offer to a device that hasn't passed one up is the most powerful level that fits its list, the ratings and its budget. Apart from the starting level, no offer is at a voltage that has been given up. No poll ends with a port that's ready to start or to make an offer while the power for it is free, unless the device has passed that offer up.
 - Each command, and each wait for a discharge, a list, a request or a voltage, gets no more than its own time. Nothing that a device sends extends it, and the first reading after its deadline ends it.
 - A voltage that has arrived, and isn't being changed, is never treated as wrong while it's within 10%.
 - The status of a device that has no power has a reason. If it has power, its reasons account for every faster level that it listed. A port that counts as silent gives only the power that's held for it.
@@ -100,12 +131,15 @@ These hold for any number of ports, any readings and messages, and any lost ackn
 
 ## What's only tested
 - That every poll reads every port, that a device comes to be served, that its list is remembered or asked for again, and that the steps add up to its getting its power. Random storms of plugs, bad devices, faults, lost messages and restarts of the driver have to settle where a plain model says.
+- That equal priorities share evenly. The model makes the moves one at a time.
+- Who gets how much of a floor when they don't all fit, and that an offer isn't repeated once a new list has put it below a floor that the device has.
+- Who gets the power that a device passes up, when that device gets a new offer, and that the dock then settles.
 - What follows a missed deadline, including who gets a second offer of less, that no step gets too little time, and the pauses for a new plug, after a fault and before a device is asked again.
 - That a device whose rise was abandoned stays on, and gets a level from its new list.
 - When a port starts and stops counting as silent.
 - When a device starts and stops backing off, and for how long.
 - That a port is cut off if its voltage is wrong or its controller stops answering, and which voltages are then given up.
-- That a status gives no reason that's untrue, such as blaming a device for its controller's fault, and the report's wording.
+- That a status gives no reason that's untrue, such as blaming a device for its controller's fault, that it names the least that a device needs, and the report's wording.
 - The tables in power.stet that give each voltage its volts and its place in a list, which the claims rely on too.
 
 In all of these, the simulator keeps its own account of the commands, and panics if one breaks a rule about the supply, agreement, discharging, the cable or the device's list. It's the only part of the package that's meant to panic.
