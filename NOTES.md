@@ -1,7 +1,8 @@
 # Notes
 
 ## Open questions
-- **Should a dock with no guarantees and no equal priorities settle too, or share exactly as it used to?** It can't always do both. Waiting devices that each take part of every offer could leave each other new power for ever. Here every dock settles: a device that has taken part of 32 offers in one wait gets no more until the wait ends or it lists its levels. Short of that, such a dock shares as it used to.
+- **What should the supply read while more is promised than a new, lower figure?** The ticket has it follow the change, but sends nothing in the call and cuts nobody off, so following at once would break rule 1. Here the figure is accepted and shared out, and the supply comes down to it as the devices give power back. So a program has to wait for that before it takes power away, and the dock can't protect an adapter that's pulled without warning.
+- **Should a device lose its floor, or be cut off, if a faulty port holds too much for a lower figure to be reached?** Here it keeps its floor, by rules 10 and 14, and the supply stays above the figure until the fault clears.
 
 ## Rules that must always hold
 1. The dock never promises more milliwatts than its supply provides, even while it renegotiates. Power is taken back from one device before it's offered to another. That counts an offer that may still be requested, and what a port may be supplying from before the driver started.
@@ -15,8 +16,16 @@
 9. Whatever a device sends, it keeps power that's wanted back through two offers at most.
 10. A device that has at least its floor is never offered less than its floor, whatever happens on other ports.
 11. Once things settle, with no faulty port, every device that takes its offers in full has at least its floor.
+12. Every dock settles. To that end, a device that has taken part of 32 offers in one wait gets no further offer of more until the wait ends or it lists its levels.
+13. Once things settle, a dock with no faults, whose devices take their offers in full, has the same levels and report as one that was made with the latest figure that it accepted for its supply.
+14. A change of supply never cuts off a device that takes its offers.
 
 ## Other rules
+- A running dock can be given a new figure for its supply between any two polls. One below the guarantees' total is refused, naming that total, and changes nothing. The latest that was accepted counts, and giving it again changes nothing.
+- Giving a figure sends nothing and never waits. From the next poll, devices get to their shares of it by ordinary offers, and one that has its share gets none. An offer that's already open runs its course.
+- The supply that a program reads, and that heads the report, is the latest figure at once if that covers what the ports hold, or if nothing is promised. Otherwise it's what they still hold, and no promise grows until it's down to the figure.
+- A status gives its reasons by the latest figure at once. Until the next poll, a device that's about to get an offer reads as negotiating, and one that's about to start as connecting.
+- A change of supply doesn't shorten a wait, renew the 32 tries, or bring back a voltage that was given up. A waiting device can still be offered what nobody else wants of the new supply.
 - A port's guarantee counts as at least 2.5 W, which is the default, and at most its rating. A dock whose guarantees total more than its supply is refused, naming that total.
 - A device's floor is its most powerful usable level within its port's guarantee, or else the starting level. A usable level is on its latest list, fits its port and cable, and isn't at a voltage that was given up.
 - Every device gets its floor first. The rest of a guarantee, and all of an empty port's, is lent to the others, and is taken back by ordinary offers.
@@ -25,7 +34,7 @@
 - If faulty or discharging ports hold so much that the floors don't all fit, a device that has its floor keeps it, even if a newcomer can't start. The others get 2.5 W, and then their best level within their floor that fits, by priority and then port number.
 - Power that a device passes up goes to the others, even if it's guaranteed, and the dock then settles. A guarantee doesn't shorten a wait.
 - Changing a list starts no wait, so a device that keeps doing so can step a neighbor down to its floor each time. A device whose new list crosses an offer of more, and that doesn't request it, does wait.
-- "Other ports leave only" gives the supply, less the shares of the other devices of equal or higher priority, the floors of the rest, and what faulty or discharging ports hold. If a device has usable levels but none fits that, the reasons about the supply are followed by the least that it needs.
+- "Other ports leave only" gives the latest figure for the supply, less the shares of the other devices of equal or higher priority, the floors of the rest, and what faulty or discharging ports hold. If a device has usable levels but none fits that, the reasons about the supply are followed by the least that it needs.
 - A port's state is at most 224 bytes. A poll doesn't allocate, and with 16 laptops it averages under 20 µs, however large the supply.
 - A device that has started keeps its 2.5 W from a newcomer, whatever their priorities.
 - A silent controller is taken to draw all that it might, even if that leaves the dock off. That's its promise, or its whole rating if it hasn't been seen discharged since the driver started.
@@ -36,7 +45,7 @@
 - While a device waits after passing up an offer of more, its status says how it passed the offer up. An offer of power that nobody else wants counts like any other, so passing it up starts the wait again, doubled. A cut doesn't end the wait, and it doesn't run out while an offer is open.
 - An offer counts as taken, in full or in part, when the request is read, even if the change then fails or is abandoned.
 - A device that's waiting and drops its voltage from its list is offered its best level within the power that it has.
-- Power that nobody else wants goes to the waiting devices by priority and then port number. One that has taken part of 32 offers in this wait, with no list since, gets none of it.
+- Power that nobody else wants goes to the waiting devices by priority and then port number.
 - In "other ports leave only", a floor counts for only as much of it as fits and hasn't been passed up.
 - The list that earns a second offer of less may be any that's read after the first went out, even a repeat. If the power is no longer wanted by then, no offer is made, but the chance has been used.
 - A request for no current, or for more than the offer, is rejected, and the offer stays open. A request for any other offer is ignored, and so is one that's read before its offer is sent.
