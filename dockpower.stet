@@ -37,7 +37,11 @@ pub SupplyTooSmall is Shown {
 
 // It can't be copied, since two copies would each promise the same power.
 pub unique type Dock {
+  // What the dock relies on. It's above the target only until the ports have given enough back.
   pub readonly supply: Milliwatts,
+
+  // The latest figure that was accepted, which is what's shared out.
+  pub readonly target_supply: Milliwatts,
   timing: Timing,
   ports: List<PortState>,                // in the order that they're served
   configs: ProofOnly<List<PortConfig>>,  // what `Dock.new` was given
@@ -49,11 +53,11 @@ pub unique type Dock {
   // started.
   claim sharing.is_covered(@ports, @supply)
   claim every port in @ports { port.is_valid() }
-  claim @ports.size * starting_power <= @supply
-  claim allotment.total_guaranteed(@ports) <= @supply
+  claim @ports.size * starting_power <= @target_supply
+  claim allotment.total_guaranteed(@ports) <= @target_supply
 
   // The shares are never out of date, though most polls don't work them out.
-  claim allotment.is_allotted(@ports, @supply)
+  claim allotment.is_allotted(@ports, @target_supply)
 
   // Each port that was configured has one record, with the settings that it was given.
   claim @ports.size == @configs.size
@@ -110,18 +114,31 @@ pub fn Dock.new(supply: Milliwatts, ports: [PortConfig], timing: Timing = Timing
   prove allotment.total_guaranteed(states)
     == numbers.sum(number => ports[number].counted_guarantee())
   prove allotment.total_guaranteed(states) == needed
-  Dock { supply, timing, ports: states, configs: proof_only(copy ports) }
+  Dock { supply, target_supply: supply, timing, ports: states, configs: proof_only(copy ports) }
+}
+
+// Gives the dock a new supply to share out. It sends nothing and never waits, so it can't take back
+// what's promised: before you take power away, poll until the dock's `supply` is down to this one.
+pub fn Dock.set_supply(edit self, supply: Milliwatts) fails SupplyTooSmall uses nothing {
+  needed = @ports.sum(port => Int(port.guarantee))
+  if supply < needed { fail SupplyTooSmall { needed } }
+  if supply == @target_supply { return }
+
+  @target_supply = supply
+  @supply = sharing.supply_needed(@ports, supply)
+  allotment.allot(edit @ports, supply)
 }
 
 // Reads each controller once, and takes the next step on each port. It never waits. `now` is the
 // time on any clock that doesn't go backward, such as the time since boot.
 pub fn Dock.poll(edit self, now: Duration) uses Controller {
-  claim @supply == old @supply and @timing == old @timing and @configs == old @configs
+  claim @supply <= old @supply
+  claim @target_supply == old @target_supply and @timing == old @timing and @configs == old @configs
 
   // The budgets follow priority, and no device is left waiting for power that's free.
-  claim every at in 0..@ports.size { allotment.has_its_budget(@ports, at, @supply) }
-  claim every at in 0..@ports.size { sharing.has_only_unwanted_power(@ports, at, @supply) }
-  claim every port in @ports { not sharing.is_neglected(port, @ports, @supply) }
+  claim every at in 0..@ports.size { allotment.has_its_budget(@ports, at, @target_supply) }
+  claim every at in 0..@ports.size { sharing.has_only_unwanted_power(@ports, at, @target_supply) }
+  claim every port in @ports { not sharing.is_neglected(port, @ports, @target_supply) }
 
   // A device that has its floor is meant to keep at least that. One that takes its offers is meant
   // to get it, unless a port that isn't being served holds power.
@@ -137,7 +154,10 @@ pub fn Dock.poll(edit self, now: Duration) uses Controller {
   // No device that takes its offers could have a better level on power that's in nobody's share.
   claim every port in @ports {
     if port.is_served() and port.takes_its_offers() {
-      port.is_best_within(port.target(), port.target().cost() + allotment.unshared(@ports, @supply))
+      port.is_best_within(
+        port.target(),
+        port.target().cost() + allotment.unshared(@ports, @target_supply),
+      )
     }
   }
 
@@ -162,18 +182,19 @@ pub fn Dock.poll(edit self, now: Duration) uses Controller {
   }
 
   if has_changed {
-    allotment.allot(edit @ports, @supply)
+    allotment.allot(edit @ports, @target_supply)
   } else {
-    proof allotment.stays_allotted(@ports, old @ports, @supply)
+    proof allotment.stays_allotted(@ports, old @ports, @target_supply)
   }
 
-  sharing.divide(edit @ports, @supply, now, @timing)
+  sharing.divide(edit @ports, @target_supply, now, @timing)
+  if @supply > @target_supply { @supply = sharing.supply_needed(@ports, @target_supply) }
   prove every at in 0..@ports.size {
     if @ports[at].is_served() {
-      @ports[at].share.cost() + allotment.unshared(@ports, @supply) <= @ports[at].budget
+      @ports[at].share.cost() + allotment.unshared(@ports, @target_supply) <= @ports[at].budget
     }
   } by {
-    if @ports[at].is_served() { allotment.wastes_nothing(@ports, at, @supply) }
+    if @ports[at].is_served() { allotment.wastes_nothing(@ports, at, @target_supply) }
   }
 }
 
@@ -190,14 +211,14 @@ pub fn Dock.status(self, number: PortNumber) -> Status? {
   claim if result is some(found) { found.number == number }
 
   port = try @ports.first_where(each => each.link.number == number)
-  status.of(port, @supply, sharing.held_by_stuck_ports(@ports))
+  status.of(port, @target_supply, sharing.held_by_stuck_ports(@ports))
 }
 
 // A line for the supply and one for each port, which says why any device is charging slowly.
 pub fn Dock.report(self) -> Text {
   var text = "{status.watts(@promised())} of {status.watts(@supply)} promised"
   stuck_power = sharing.held_by_stuck_ports(@ports)
-  var lines = @ports.map(port => status.of(port, @supply, stuck_power))
+  var lines = @ports.map(port => status.of(port, @target_supply, stuck_power))
   lines.sort_by_int(line => line.number)
   for line in lines { text.add("\n{line}") }
   text

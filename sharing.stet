@@ -18,6 +18,12 @@ pub spec fn is_covered(ports: [PortState], supply: Milliwatts) -> Bool {
   total_held(ports) <= supply or total_promised(ports) == 0
 }
 
+// The least supply, from `target` up, that covers the ports.
+pub fn supply_needed(ports: [PortState], target: Milliwatts) -> Milliwatts {
+  if ports.all(port => port.link.promised == 0) { return target }
+  max(target, u32(ports.sum(port => Int(port.link.held))))
+}
+
 // What a device that's backing off takes of the power that's in nobody's share.
 spec fn beyond_share(port: PortState) -> Int {
   if port.is_served() and port.is_backing_off() {

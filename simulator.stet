@@ -72,7 +72,7 @@ type Socket {
 }
 
 pub type Board {
-  supply: Milliwatts,
+  pub readonly supply: Milliwatts,
   sockets: List<Socket>,
   pub readonly now: Duration = 0s,
   loss: F64 = 0.0,
@@ -82,6 +82,9 @@ pub type Board {
 pub fn Board.new(supply: Milliwatts, port_count: Size) -> Board {
   Board { supply, sockets: List.filled(port_count, Socket {}) }
 }
+
+// Changes the supply that each later command is checked against.
+pub fn Board.set_supply(edit self, supply: Milliwatts) { @supply = supply }
 
 // Plugs a device in, in place of any that's there.
 pub fn Board.plug(edit self, number: PortNumber, device: Device) {

@@ -81,6 +81,14 @@ test "the referee stops an offer that the supply can't cover" {
   expect not is_stopped(102_500, offer_full_speed)
 }
 
+test "the referee goes by the board's latest supply" {
+  supply = each(u32(102_499), 102_500)
+  expect (supply == 102_499) == is_stopped(each(5000, 200_000), (edit board) => {
+    board.set_supply(supply)
+    offer_full_speed(edit board)
+  })
+}
+
 test "the referee counts an offer against the supply until it lapses" {
   wait = each(499ms, 500ms)
   expect (wait == 499ms) == is_stopped(102_500, (edit board) => {

@@ -34,12 +34,22 @@ pub fn Desk.of(supply: Milliwatts, ports: [PortConfig]) -> Desk {
   Desk { dock: Dock.new(supply, ports), board: Board.new(supply, ports.size) }
 }
 
+pub fn Desk.set_supply(edit self, supply: Milliwatts) {
+  @dock.set_supply(supply)
+  @board.set_supply(max(@board.supply, supply))
+  @withdraw_power()
+}
+
+// Takes power away as soon as the dock stops relying on it, so that the referee holds it to that.
+fn Desk.withdraw_power(edit self) { @board.set_supply(min(@board.supply, @dock.supply)) }
+
 // Polls the dock after each period, for as long as `time`.
 pub fn Desk.run(edit self, time: Duration, period: Duration = 5ms) {
   for _ in 0..time / period {
     @board.advance(period)
     now = @board.now
     with Controller = edit @board { @dock.poll(now) }
+    @withdraw_power()
   }
 }
 
