@@ -126,7 +126,10 @@ pub fn Dock.set_supply(edit self, supply: Milliwatts) fails SupplyTooSmall uses 
 
   @target_supply = supply
   @supply = sharing.supply_needed(@ports, supply)
+
+  // The status relies on these, and may be read before the next poll.
   allotment.allot(edit @ports, supply)
+  sharing.share_unwanted(edit @ports, supply)
 }
 
 // Reads each controller once, and takes the next step on each port. It never waits. `now` is the
@@ -205,20 +208,23 @@ pub fn Dock.promised(self) -> Int {
   @ports.sum(port => Int(port.link.promised))
 }
 
-// How a port stood at the latest poll, or none if the dock has no such port.
+// How a port stood at the latest poll, or none if the dock has no such port. Its reasons go by the
+// target supply, even if that has been changed since.
 pub fn Dock.status(self, number: PortNumber) -> Status? {
   claim (result is not none) == (number < @configs.size)
   claim if result is some(found) { found.number == number }
 
   port = try @ports.first_where(each => each.link.number == number)
-  status.of(port, @target_supply, sharing.held_by_stuck_ports(@ports))
+  free = sharing.free_power(@ports, @target_supply)
+  status.of(port, @target_supply, sharing.held_by_stuck_ports(@ports), free)
 }
 
 // A line for the supply and one for each port, which says why any device is charging slowly.
 pub fn Dock.report(self) -> Text {
   var text = "{status.watts(@promised())} of {status.watts(@supply)} promised"
   stuck_power = sharing.held_by_stuck_ports(@ports)
-  var lines = @ports.map(port => status.of(port, @target_supply, stuck_power))
+  free = sharing.free_power(@ports, @target_supply)
+  var lines = @ports.map(port => status.of(port, @target_supply, stuck_power, free))
   lines.sort_by_int(line => line.number)
   for line in lines { text.add("\n{line}") }
   text

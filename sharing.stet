@@ -5,7 +5,7 @@
 //
 // A device that's backing off has no share beyond what it has, so it comes last for anything more.
 import ./allotment { is_allotted, is_allotted_alike, remainder, stays_allotted, unshared }
-import ./power { Milliwatts }
+import ./power { Level, Milliwatts }
 import ./state { PortState }
 import ./timing { Timing }
 
@@ -73,7 +73,7 @@ pub fn divide(edit ports: [PortState], supply: Milliwatts, now: Duration, timing
     invariant spare == unshared(ports[..at], supply)
 
     free = remainder(free, port.link.held)
-    spare = remainder(spare, if port.is_served() { port.share.cost() } else { port.link.held })
+    spare = remainder(spare, spoken_for(port))
   }
 
   for at in 0..ports.size {
@@ -129,13 +129,38 @@ pub fn divide(edit ports: [PortState], supply: Milliwatts, now: Duration, timing
 
     edit port = ports[at]
     if not port.is_served() or not port.is_backing_off() { continue }
-    port.unwanted = spare
-    target = port.target()
-    spare -= target.cost() - port.share.cost()
+    target = take_unwanted(edit port, edit spare)
     port.pursue(target, edit free, now, timing)
   }
 
   proof stays_allotted(ports, old ports, supply)
+}
+
+// Works out what the devices that are backing off can have, as `divide` does, but offers nothing.
+pub fn share_unwanted(edit ports: [PortState], supply: Milliwatts) {
+  var spare = supply
+  for port in ports { spare = remainder(spare, spoken_for(port)) }
+  for edit port in ports {
+    if port.is_served() and port.is_backing_off() { _ = take_unwanted(edit port, edit spare) }
+  }
+}
+
+fn spoken_for(port: PortState) -> Milliwatts {
+  if port.is_served() { port.share.cost() } else { port.link.held }
+}
+
+// Lets a device that's backing off add to its share from `spare`, and returns its target.
+fn take_unwanted(edit port: PortState, edit spare: Milliwatts) -> Level {
+  port.unwanted = spare
+  target = port.target()
+  spare -= target.cost() - port.share.cost()
+  target
+}
+
+pub fn free_power(ports: [PortState], supply: Milliwatts) -> Milliwatts {
+  var free = supply
+  for port in ports { free = remainder(free, port.link.held) }
+  free
 }
 
 pub fn held_by_stuck_ports(ports: [PortState]) -> Int {

@@ -391,12 +391,12 @@ spec fn PortState.is_holding_voltage(self, reading: Reading) -> Bool {
 }
 
 // Whether the port is ready to start or to make an offer, and enough power is free.
-pub spec fn PortState.can_pursue(self, target: Level, free: Int) -> Bool {
+pub fn PortState.can_pursue(self, target: Level, free: Int) -> Bool {
   match @phase {
     :waiting => free >= 2500
     :steady => @contact is :answering
       and target != @contract
-      and max(target.milliwatts(), 2500) <= @link.promised + free
+      and Int(max(target.milliwatts(), 2500)) - @link.promised <= free
     else => false
   }
 }

@@ -3,7 +3,7 @@
 pub module
 
 import ./controller { PortNumber }
-import ./power { Level, Limits, Milliwatts, Rating, Voltage }
+import ./power { Level, Limits, Milliwatts, Rating, Voltage, starting_power }
 import ./state { PortState }
 
 pub type Reason =
@@ -114,8 +114,8 @@ const unlimited = Limits {
   budget: u32.max_value(),
 }
 
-// `stuck_power` is what's held for all the ports that are stuck.
-internal fn of(port: PortState, supply: Milliwatts, stuck_power: Int) -> Status {
+// `stuck_power` is what's held for all the ports that are stuck, and `free` is what no port holds.
+internal fn of(port: PortState, supply: Milliwatts, stuck_power: Int, free: Milliwatts) -> Status {
   proved require if port.phase.is_powered() { port.has_fair_share() }
 
   // A device that has no power, or less than it could use, is never left without a reason.
@@ -176,7 +176,7 @@ internal fn of(port: PortState, supply: Milliwatts, stuck_power: Int) -> Status 
     level: if port.phase.is_powered() { port.contract } else { none },
     wanted,
     promised: port.link.promised,
-    reasons: explain(port, wanted, supply, stuck_power),
+    reasons: explain(port, wanted, supply, stuck_power, free),
     floor: if port.link.plug is not none { port.floor() } else { none },
   }
 }
@@ -196,10 +196,16 @@ spec fn Reason.accounts_for(self, level: Level, port: PortState) -> Bool {
   }
 }
 
-fn explain(port: PortState, wanted: Level?, supply: Milliwatts, stuck_power: Int) -> List<Reason> {
+fn explain(
+  port: PortState,
+  wanted: Level?,
+  supply: Milliwatts,
+  stuck_power: Int,
+  free: Milliwatts,
+) -> List<Reason> {
   if port.phase is :stuck { return [:stuck] }
   plug = port.link.plug else return []
-  if not port.phase.is_powered() { return [why_unpowered(port, stuck_power)] }
+  if not port.phase.is_powered() { return [why_unpowered(port, stuck_power, free)] }
   levels = port.device.levels else return [why_unlisted(port)]
   wish = wanted else return []
   if port.contract.milliwatts() >= wish.milliwatts() { return [] }
@@ -208,11 +214,11 @@ fn explain(port: PortState, wanted: Level?, supply: Milliwatts, stuck_power: Int
   offer = port.best_offer(port.budget)
   hardware_limits(port, plug.cable, levels.tops_above(offer))
     + supply_limits(port, wish, supply, stuck_power)
-    + delays(port)
+    + delays(port, free)
 }
 
 // Why the device hasn't got the best level that its budget allows.
-fn delays(port: PortState) -> List<Reason> {
+fn delays(port: PortState, free: Milliwatts) -> List<Reason> {
   claim every level: Level {
     if port.has_fair_share()
         and port.contract.milliwatts()
@@ -228,7 +234,9 @@ fn delays(port: PortState) -> List<Reason> {
   }
 
   if port.target() != port.contract {
-    reasons.push(if port.phase is :steady { :waiting_for_power } else { :negotiating })
+    // Just after a change of supply, the offer may only be waiting for the next poll.
+    is_waiting = port.phase is :steady and not port.can_pursue(port.target(), free)
+    reasons.push(if is_waiting { :waiting_for_power } else { :negotiating })
   }
 
   reasons
@@ -293,8 +301,8 @@ fn why_short(port: PortState) -> Reason? {
   }
 }
 
-fn why_unpowered(port: PortState, stuck_power: Int) -> Reason {
-  if port.phase is :waiting {
+fn why_unpowered(port: PortState, stuck_power: Int, free: Milliwatts) -> Reason {
+  if port.phase is :waiting and free < starting_power {
     return if stuck_power > 0 { :stuck_elsewhere } else { :waiting_for_power }
   }
 

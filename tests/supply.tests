@@ -180,3 +180,34 @@ test "what a port may be supplying from before counts only while something is pr
   desk.settle()
   expect heading(desk) == "0 W of 80 W promised"
 }
+
+test "before the next poll, a device is said to wait for another only if it has to" {
+  var desk = desk_with(50_000, [laptop, phone])
+  expect desk.powers() == [30_000, 19_998]
+  desk.set_supply(80_000)
+  expect desk.status(0).reasons == [:small_supply(80_000), :shared_supply(53_000), :negotiating]
+  expect desk.status(1).reasons == [:negotiating]
+
+  // The laptop can't use any of this, but the phone has to wait until it has stepped down.
+  desk.set_supply(30_000)
+  expect desk.status(1).reasons == [:waiting_for_power]
+}
+
+test "before the next poll, a faulty port isn't blamed for a device that can now start" {
+  var desk = Desk.new(100_000, [0, 0])
+  desk.board.set_defect(1, :dead)
+  plug_all(edit desk, [laptop])
+  desk.set_supply(102_499)
+  expect desk.status(0).reasons == [:stuck_elsewhere]
+  desk.set_supply(102_500)
+  expect desk.status(0).reasons == [:connecting]
+}
+
+test "before the next poll, a waiting device's status counts what nobody wants of the new supply" {
+  var desk = Desk.new(65_000, [1, 0])
+  plug_all(edit desk, [Device { ..laptop, manner: :indecisive }, laptop])
+  desk.set_supply(200_000)
+  expect desk.status(0).reasons == [:no_request, :negotiating]
+  desk.settle(5ms)
+  expect offers_to(0) == [62_500, 100_000]
+}
