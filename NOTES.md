@@ -16,7 +16,7 @@
 9. Whatever a device sends, it keeps power that's wanted back through two offers at most.
 10. A device that has at least its floor is never offered less than its floor, whatever happens on other ports.
 11. Once things settle, with no faulty port, every device that takes its offers in full has at least its floor.
-12. Every dock settles. To that end, a device that has taken part of 32 offers in one wait gets no further offer of more until the wait ends or it lists its levels.
+12. Every dock settles. To that end, a device that has taken part of 32 offers in one wait, not counting the one that began it, gets no further offer of more until the wait ends or it lists its levels.
 13. Once things settle, a dock with no faults, whose devices take their offers in full, has the same levels and report as one that was made with the latest figure that it accepted for its supply.
 14. A change of supply never cuts off a device that takes its offers.
 

@@ -1,9 +1,9 @@
 // Random docks on which everything happens at once. The simulator referees each command, and once
 // the storm is over the dock has to settle where the model says.
-import dockpower { Dock, PortConfig }
+import dockpower { Dock, PortConfig, SupplyTooSmall }
 import random { Rng }
 import ../controller { Controller }
-import ../power { Currents, Level, Levels, Rating, Voltage }
+import ../power { Currents, Level, Levels, Milliwatts, Rating, Voltage }
 import ../simulator { Board, Defect, Device, Manner }
 import ./desk { Desk, laptop, phone, port_rating }
 import ./model
@@ -46,6 +46,7 @@ fn some_device(edit rng: Rng) -> Device {
 type Storm {
   rng: Rng,
   desk: Desk,
+  supply: Milliwatts,  // the latest figure that the dock should have accepted
   ports: List<PortConfig>,
   devices: List<Device?>,
   had_bad_voltage: List<Bool>,
@@ -69,7 +70,16 @@ fn Storm.new(seed: Int) -> Storm {
   devices = List<Device?>.filled(ports.size, none)
   no_port = List.filled(ports.size, false)
   cuts = List.filled(ports.size, 0)
-  Storm { rng, desk, ports, devices, cuts, had_bad_voltage: no_port, may_have_taken_less: no_port }
+  Storm {
+    rng,
+    desk,
+    supply,
+    ports,
+    devices,
+    cuts,
+    had_bad_voltage: no_port,
+    may_have_taken_less: no_port,
+  }
 }
 
 fn Storm.disturb(edit self) {
@@ -113,8 +123,19 @@ fn Storm.disturb(edit self) {
       board.set_defect(number, defect)
     }
     8 => board.set_loss(pick(edit @rng, [0.0, 0.0, 0.1, 0.5]), @rng.below(1000))
-    9 => @desk.dock = Dock.new(@desk.dock.supply, @ports)  // The driver restarts.
+    9 => @desk.dock = Dock.new(@supply, @ports)  // The driver restarts.
     else => board.set_defect(number, none)
+  }
+}
+
+fn Storm.change_supply(edit self) {
+  needed = @ports.sum(model.guarantee_of)
+  supply = u32(needed + pick(edit @rng, [-1, 0, @rng.below(30_000), @rng.below(300_000)]))
+  if supply < needed {
+    expect @desk.set_supply(supply) fails SupplyTooSmall { .. }
+  } else {
+    @desk.set_supply(supply)
+    @supply = supply
   }
 }
 
@@ -172,6 +193,7 @@ test "no storm breaks a rule, and afterward each device has its share" (seed: u3
   var storm = Storm.new(seed)
   for _ in 0..40 {
     storm.disturb()
+    while storm.rng.chance(0.2) { storm.change_supply() }
     period = pick(edit storm.rng, [1ms, 10ms, 10ms, 40ms, 700ms])
     for _ in 0..storm.rng.below(25) { storm.poll(period) }
   }
@@ -180,11 +202,58 @@ test "no storm breaks a rule, and afterward each device has its share" (seed: u3
   storm.desk.run(16s, period: 40ms)
   if storm.has_device_waiting() { storm.desk.run(160s, period: 40ms) }
 
-  expected = model.settled_outputs(storm.desk.dock.supply, storm.ports, storm.devices)
+  expect storm.desk.dock.supply == storm.supply
+  expected = model.settled_outputs(storm.supply, storm.ports, storm.devices)
   for _ in 0..20 {
     storm.poll(40ms)
     expect List.filled_by(expected.size, number => storm.desk.board.output(number)) == expected
     expect List.filled_by(expected.size, number => storm.desk.status(number).level) == expected
+  }
+}
+
+test "changes of supply cut nobody off, and leave the dock as if it was made with the last" (
+  seed: u32,
+) {
+  var storm = Storm.new(seed)
+  devices = storm.ports.map(_ => Device { ..some_device(edit storm.rng), manner: :cooperative })
+  for number, device in devices { storm.desk.board.plug(number, device) }
+  storm.desk.run(10ms)
+  discharges = Controller.discharge.calls.size
+  for _ in 0..60 {
+    storm.change_supply()
+    period = pick(edit storm.rng, [1ms, 10ms, 10ms, 40ms, 700ms])
+    for _ in 0..storm.rng.below(12) { storm.poll(period) }
+  }
+
+  storm.desk.run(1s)
+  expect storm.desk.dock.supply == storm.supply
+  storm.desk.run(1s)
+  expect Controller.discharge.calls.size == discharges
+
+  var fresh = Desk.of(storm.supply, storm.ports)
+  for number, device in devices { fresh.board.plug(number, device) }
+  fresh.run(2s)
+  expect storm.desk.powers() == fresh.powers() and storm.desk.dock.report() == fresh.dock.report()
+}
+
+test "however the devices answer, the supply is down to a lower figure within three seconds" (
+  seed: u32,
+) {
+  var storm = Storm.new(seed)
+  storm.desk.set_supply(u32.max_value())
+  for number in 0..storm.ports.size { storm.desk.board.plug(number, some_device(edit storm.rng)) }
+  storm.desk.run(storm.rng.below(200) * 5ms)
+
+  storm.desk.set_supply(storm.supply)
+  deadline = storm.desk.board.now + 3s
+  chatter = pick(edit storm.rng, [0.0, 0.02, 0.9])
+  while storm.desk.dock.supply != storm.supply {
+    if storm.rng.chance(chatter) {
+      storm.desk.board.change_levels(storm.rng.below(storm.ports.size), some_levels(edit storm.rng))
+    }
+
+    storm.poll(5ms)
+    expect storm.desk.board.now < deadline
   }
 }
 

@@ -211,3 +211,18 @@ test "before the next poll, a waiting device's status counts what nobody wants o
   desk.settle(5ms)
   expect offers_to(0) == [62_500, 100_000]
 }
+
+test "a device that takes part of each offer has 32 tries in a wait, however the supply changes" {
+  var desk = desk_with(60_000, [Device { ..laptop, request_limit: 2250 }])
+  for step in 1..=40 {
+    desk.set_supply(u32(60_000 + step * 1000))
+    desk.settle(200ms)
+  }
+
+  // The first offer came before the wait, and started it.
+  expect offers_to(0).size == 1 + 32
+
+  // It still has to give way, and isn't cut off.
+  change(edit desk, 30_000)
+  expect desk.powers() == [30_000, 0] and heading(desk) == "30 W of 30 W promised"
+}
