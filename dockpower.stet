@@ -52,12 +52,22 @@ pub unique type Dock {
   // Nor do they when they're added to what any port may be supplying from before the driver
   // started.
   claim sharing.is_covered(@ports, @supply)
+
+  // The supply is the target, unless the ports hold too much for that to cover them.
+  claim @supply
+    == if sharing.is_covered(@ports, @target_supply) {
+      Int(@target_supply)
+    } else {
+      sharing.total_held(@ports)
+    }
+
   claim every port in @ports { port.is_valid() }
   claim @ports.size * starting_power <= @target_supply
   claim allotment.total_guaranteed(@ports) <= @target_supply
+  claim allotment.total_guaranteed(@ports) == @configs.sum(port => port.counted_guarantee())
 
   // The shares are never out of date, though most polls don't work them out.
-  claim allotment.is_allotted(@ports, @target_supply)
+  claim sharing.is_planned(@ports, @target_supply)
 
   // Each port that was configured has one record, with the settings that it was given.
   claim @ports.size == @configs.size
@@ -90,7 +100,10 @@ pub fn Dock.new(supply: Milliwatts, ports: [PortConfig], timing: Timing = Timing
     fails SupplyTooSmall {
   claim fails == (supply < ports.sum(port => port.counted_guarantee()))
   claim if succeeds {
-    result.supply == supply and result.timing == timing and result.configs == ports
+    result.supply == supply
+      and result.target_supply == supply
+      and result.timing == timing
+      and result.configs == ports
   }
 
   needed = ports.sum(port => Int(port.counted_guarantee()))
@@ -120,23 +133,40 @@ pub fn Dock.new(supply: Milliwatts, ports: [PortConfig], timing: Timing = Timing
 // Gives the dock a new supply to share out. It sends nothing and never waits, so it can't take back
 // what's promised: before you take power away, poll until the dock's `supply` is down to this one.
 pub fn Dock.set_supply(edit self, supply: Milliwatts) fails SupplyTooSmall uses nothing {
+  claim fails == (supply < @configs.sum(port => port.counted_guarantee()))
+  claim if fails or supply == old @target_supply { identical(self, old self) }
+  claim if succeeds {
+    @target_supply == supply and supply <= @supply <= max(supply, old @supply)
+  }
+
+  claim @timing == old @timing and @configs == old @configs
+  claim terminates
+  claim never panics
+  claim never allocates
+
+  // Only the shares change, so each port keeps its power, its step, its wait and its failed
+  // voltages.
+  claim every at in 0..@ports.size { @ports[at].is_replanned((old @ports)[at]) }
+
   needed = @ports.sum(port => Int(port.guarantee))
   if supply < needed { fail SupplyTooSmall { needed } }
   if supply == @target_supply { return }
 
   @target_supply = supply
   @supply = sharing.supply_needed(@ports, supply)
-
-  // The status relies on these, and may be read before the next poll.
-  allotment.allot(edit @ports, supply)
-  sharing.share_unwanted(edit @ports, supply)
+  sharing.plan(edit @ports, supply)
 }
 
 // Reads each controller once, and takes the next step on each port. It never waits. `now` is the
 // time on any clock that doesn't go backward, such as the time since boot.
 pub fn Dock.poll(edit self, now: Duration) uses Controller {
-  claim @supply <= old @supply
   claim @target_supply == old @target_supply and @timing == old @timing and @configs == old @configs
+
+  // The supply only moves down toward the target, and no promise grows until it's there.
+  claim @target_supply <= @supply <= old @supply
+  claim every at in 0..@ports.size {
+    @supply == @target_supply or @ports[at].link.promised <= (old @ports)[at].link.promised
+  }
 
   // The budgets follow priority, and no device is left waiting for power that's free.
   claim every at in 0..@ports.size { allotment.has_its_budget(@ports, at, @target_supply) }
@@ -175,8 +205,10 @@ pub fn Dock.poll(edit self, now: Duration) uses Controller {
   var has_changed = false
   for at in 0..@ports.size {
     invariant every i in 0..@ports.size {
-      has_changed or allotment.is_allotted_alike(@ports[i], (old @ports)[i])
+      has_changed or sharing.is_planned_alike(@ports[i], (old @ports)[i])
     }
+
+    invariant every i in 0..@ports.size { @ports[i].link.promised <= (old @ports)[i].link.promised }
 
     edit port = @ports[at]
     demand = port.demand()
@@ -185,13 +217,16 @@ pub fn Dock.poll(edit self, now: Duration) uses Controller {
   }
 
   if has_changed {
-    allotment.allot(edit @ports, @target_supply)
+    sharing.plan(edit @ports, @target_supply)
   } else {
-    proof allotment.stays_allotted(@ports, old @ports, @target_supply)
+    proof sharing.stays_planned(@ports, old @ports, @target_supply)
   }
 
   sharing.divide(edit @ports, @target_supply, now, @timing)
+  prove sharing.total_promised(@ports) <= sharing.total_held(@ports)
+  prove sharing.is_covered(@ports, @supply)
   if @supply > @target_supply { @supply = sharing.supply_needed(@ports, @target_supply) }
+  prove sharing.total_promised(@ports) <= @supply
   prove every at in 0..@ports.size {
     if @ports[at].is_served() {
       @ports[at].share.cost() + allotment.unshared(@ports, @target_supply) <= @ports[at].budget

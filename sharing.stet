@@ -4,8 +4,10 @@
 // until the difference is really free.
 //
 // A device that's backing off has no share beyond what it has, so it comes last for anything more.
-import ./allotment { is_allotted, is_allotted_alike, remainder, stays_allotted, unshared }
-import ./power { Level, Milliwatts }
+import ./allotment {
+  allot, can_be_allotted, is_allotted, is_allotted_alike, remainder, stays_allotted, unshared,
+}
+import ./power { Milliwatts }
 import ./state { PortState }
 import ./timing { Timing }
 
@@ -18,8 +20,19 @@ pub spec fn is_covered(ports: [PortState], supply: Milliwatts) -> Bool {
   total_held(ports) <= supply or total_promised(ports) == 0
 }
 
+spec fn hold_the_same(ports: [PortState], earlier: [PortState]) -> Bool {
+  ports.size == earlier.size and every at in 0..ports.size {
+    ports[at].link.promised == earlier[at].link.promised
+      and ports[at].link.held == earlier[at].link.held
+  }
+}
+
 // The least supply, from `target` up, that covers the ports.
 pub fn supply_needed(ports: [PortState], target: Milliwatts) -> Milliwatts {
+  proved require is_covered(ports, u32.max_value())
+  claim result == if is_covered(ports, target) { Int(target) } else { total_held(ports) }
+  claim total_promised(ports) <= result
+
   if ports.all(port => port.link.promised == 0) { return target }
   max(target, u32(ports.sum(port => Int(port.link.held))))
 }
@@ -41,22 +54,85 @@ pub spec fn has_only_unwanted_power(ports: [PortState], at: Int, supply: Milliwa
   }
 }
 
+// Whether every port's target is up to date.
+pub spec fn is_planned(ports: [PortState], supply: Milliwatts) -> Bool {
+  is_allotted(ports, supply)
+    and every at in 0..ports.size { has_only_unwanted_power(ports, at, supply) }
+}
+
+pub spec fn is_planned_alike(port: PortState, earlier: PortState) -> Bool {
+  is_allotted_alike(port, earlier)
+    and port.is_backing_off() == earlier.is_backing_off()
+    and port.unwanted == earlier.unwanted
+    and beyond_share(port) == beyond_share(earlier)
+}
+
+// The targets stay right for as long as no port's demand changes.
+pub proof fn stays_planned(ports: [PortState], earlier: [PortState], supply: Milliwatts) {
+  require is_planned(earlier, supply) and ports.size == earlier.size
+  require every at in 0..ports.size { is_planned_alike(ports[at], earlier[at]) }
+  claim is_planned(ports, supply)
+
+  stays_allotted(ports, earlier, supply)
+  prove every at in 0..ports.size {
+    ports[..at].sum(beyond_share) == earlier[..at].sum(beyond_share)
+  }
+}
+
 // Whether a device is waiting for power that no port holds.
 pub spec fn is_neglected(port: PortState, ports: [PortState], supply: Milliwatts) -> Bool {
   port.is_served() and port.can_pursue(port.target(), max(supply - total_held(ports), 0))
+}
+
+// Works out the shares, and what's then left for each device that's backing off. It offers nothing.
+pub fn plan(edit ports: [PortState], supply: Milliwatts) {
+  proved require can_be_allotted(ports, supply) and every port in ports { port.is_valid() }
+  claim every at in 0..ports.size { ports[at].is_replanned((old ports)[at]) }
+  claim is_planned(ports, supply)
+
+  allot(edit ports, supply)
+  spec allotted = ports
+
+  var spare = supply  // what's in nobody's share
+  for at, port in ports {
+    invariant spare == unshared(ports[..at], supply)
+
+    spare = remainder(spare, if port.is_served() { port.share.cost() } else { port.link.held })
+  }
+
+  for at in 0..ports.size {
+    invariant spare == unshared(ports, supply) - ports[..at].sum(beyond_share)
+    invariant every i in 0..ports.size {
+      is_allotted_alike(ports[i], allotted[i]) and ports[i].is_replanned((old ports)[i])
+    }
+
+    invariant every i in 0..at { has_only_unwanted_power(ports, i, supply) }
+
+    edit port = ports[at]
+    if not port.is_served() or not port.is_backing_off() { continue }
+    port.unwanted = spare
+    prove port.is_valid() and port.has_fair_share()
+    spare -= port.target().cost() - port.share.cost()
+  }
+
+  proof stays_allotted(ports, allotted, supply)
 }
 
 // Lets each port move toward its share, as far as the power that's free allows. The ports are in
 // order of priority.
 pub fn divide(edit ports: [PortState], supply: Milliwatts, now: Duration, timing: Timing) {
   proved require every port in ports { port.is_valid() }
-  proved require total_promised(ports) <= supply and is_covered(ports, supply)
-  proved require is_allotted(ports, supply)
+  proved require is_planned(ports, supply)
   claim every port in ports { port.is_valid() }
-  claim total_promised(ports) <= supply and is_covered(ports, supply)
   claim is_allotted(ports, supply)
   claim every at in 0..ports.size { has_only_unwanted_power(ports, at, supply) }
   claim every port in ports { not is_neglected(port, ports, supply) }
+
+  // The ports may hold more than a supply that has just been lowered, and then no promise grows.
+  claim total_held(ports) <= supply or hold_the_same(ports, old ports)
+  claim if is_covered(old ports, supply) {
+    total_promised(ports) <= supply and is_covered(ports, supply)
+  }
 
   // A new offer is of the level that was chosen for the port's budget.
   claim every at in 0..ports.size {
@@ -65,20 +141,9 @@ pub fn divide(edit ports: [PortState], supply: Milliwatts, now: Duration, timing
     }
   }
 
-  var free = supply   // what no port holds
-  var spare = supply  // what's in nobody's share
-  for at, port in ports {
-    invariant free + total_promised(ports[..at]) <= supply or free == 0
-    invariant free == max(supply - total_held(ports[..at]), 0)
-    invariant spare == unshared(ports[..at], supply)
-
-    free = remainder(free, port.link.held)
-    spare = remainder(spare, spoken_for(port))
-  }
-
+  var free = free_power(ports, supply)
   for at in 0..ports.size {
-    invariant spare == unshared(ports, supply)
-    invariant every i in 0..ports.size { is_allotted_alike(ports[i], (old ports)[i]) }
+    invariant every i in 0..ports.size { is_planned_alike(ports[i], (old ports)[i]) }
     invariant every i in 0..ports.size {
       if ports[i].phase is :offering(level) and ports[i].phase != (old ports)[i].phase {
         i < at and not ports[i].is_backing_off() and level == ports[i].target()
@@ -92,8 +157,7 @@ pub fn divide(edit ports: [PortState], supply: Milliwatts, now: Duration, timing
       }
     }
 
-    invariant total_promised(ports) + free <= supply
-    invariant total_held(ports) + free <= supply or (free == 0 and total_promised(ports) == 0)
+    invariant total_held(ports) <= supply or hold_the_same(ports, old ports)
     invariant every port in ports { port.is_valid() }
 
     edit port = ports[at]
@@ -102,14 +166,7 @@ pub fn divide(edit ports: [PortState], supply: Milliwatts, now: Duration, timing
   }
 
   for at in 0..ports.size {
-    invariant spare == unshared(ports, supply) - ports[..at].sum(beyond_share)
-    invariant every i in 0..ports.size { is_allotted_alike(ports[i], (old ports)[i]) }
-    invariant every i in 0..at {
-      if ports[i].is_served() and ports[i].is_backing_off() {
-        ports[i].unwanted == unshared(ports, supply) - ports[..i].sum(beyond_share)
-      }
-    }
-
+    invariant every i in 0..ports.size { is_planned_alike(ports[i], (old ports)[i]) }
     invariant every i in 0..ports.size {
       if ports[i].phase is :offering(level) and ports[i].phase != (old ports)[i].phase {
         (i < at or not ports[i].is_backing_off()) and level == ports[i].target()
@@ -123,43 +180,28 @@ pub fn divide(edit ports: [PortState], supply: Milliwatts, now: Duration, timing
       }
     }
 
-    invariant total_promised(ports) + free <= supply
-    invariant total_held(ports) + free <= supply or (free == 0 and total_promised(ports) == 0)
+    invariant total_held(ports) <= supply or hold_the_same(ports, old ports)
     invariant every port in ports { port.is_valid() }
 
     edit port = ports[at]
     if not port.is_served() or not port.is_backing_off() { continue }
-    target = take_unwanted(edit port, edit spare)
-    port.pursue(target, edit free, now, timing)
+    port.pursue(port.target(), edit free, now, timing)
   }
 
-  proof stays_allotted(ports, old ports, supply)
+  proof stays_planned(ports, old ports, supply)
 }
 
-// Works out what the devices that are backing off can have, as `divide` does, but offers nothing.
-pub fn share_unwanted(edit ports: [PortState], supply: Milliwatts) {
-  var spare = supply
-  for port in ports { spare = remainder(spare, spoken_for(port)) }
-  for edit port in ports {
-    if port.is_served() and port.is_backing_off() { _ = take_unwanted(edit port, edit spare) }
-  }
-}
-
-fn spoken_for(port: PortState) -> Milliwatts {
-  if port.is_served() { port.share.cost() } else { port.link.held }
-}
-
-// Lets a device that's backing off add to its share from `spare`, and returns its target.
-fn take_unwanted(edit port: PortState, edit spare: Milliwatts) -> Level {
-  port.unwanted = spare
-  target = port.target()
-  spare -= target.cost() - port.share.cost()
-  target
-}
-
+// What no port holds.
 pub fn free_power(ports: [PortState], supply: Milliwatts) -> Milliwatts {
+  claim result == max(supply - total_held(ports), 0)
+
   var free = supply
-  for port in ports { free = remainder(free, port.link.held) }
+  for at, port in ports {
+    invariant free == max(supply - total_held(ports[..at]), 0)
+
+    free = remainder(free, port.link.held)
+  }
+
   free
 }
 

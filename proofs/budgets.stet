@@ -1,7 +1,7 @@
 // The facts that the proofs carry from one step of working out the shares to the next.
 part of allotment
 
-spec fn can_be_allotted(ports: [PortState], supply: Milliwatts) -> Bool {
+pub spec fn can_be_allotted(ports: [PortState], supply: Milliwatts) -> Bool {
   is_in_order(ports)
     and total_guaranteed(ports) <= supply
     and every port in ports { port.has_kept_its_level() }

@@ -75,3 +75,8 @@ pub spec fn PortState.is_reallotted(self, earlier: PortState) -> Bool {
     is_rising: @is_rising,
   })
 }
+
+// The same, except that what's left for a device that's backing off may differ too.
+pub spec fn PortState.is_replanned(self, earlier: PortState) -> Bool {
+  @is_reallotted(PortState { ..earlier, unwanted: @unwanted })
+}
