@@ -223,10 +223,13 @@ pub fn Dock.poll(edit self, now: Duration) uses Controller {
   }
 
   sharing.divide(edit @ports, @target_supply, now, @timing)
+
+  // The supply still covers the ports, and comes down by what they've given back.
   prove sharing.total_promised(@ports) <= sharing.total_held(@ports)
   prove sharing.is_covered(@ports, @supply)
   if @supply > @target_supply { @supply = sharing.supply_needed(@ports, @target_supply) }
   prove sharing.total_promised(@ports) <= @supply
+
   prove every at in 0..@ports.size {
     if @ports[at].is_served() {
       @ports[at].share.cost() + allotment.unshared(@ports, @target_supply) <= @ports[at].budget

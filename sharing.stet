@@ -196,12 +196,7 @@ pub fn free_power(ports: [PortState], supply: Milliwatts) -> Milliwatts {
   claim result == max(supply - total_held(ports), 0)
 
   var free = supply
-  for at, port in ports {
-    invariant free == max(supply - total_held(ports[..at]), 0)
-
-    free = remainder(free, port.link.held)
-  }
-
+  for port in ports { free = remainder(free, port.link.held) }
   free
 }
 
