@@ -14,7 +14,14 @@ const laptop = Device {
 }
 
 // Every port has a laptop, and one is replugged each second. The ports take turns at each priority.
-fn measure(port_count: Size, priority_count: Size, supply: Milliwatts, polls: Int) {
+// With a `swing`, the supply goes down or back up by that much before every poll.
+fn measure(
+  port_count: Size,
+  priority_count: Size,
+  supply: Milliwatts,
+  polls: Int,
+  swing: Milliwatts = 0,
+) {
   rating = Rating { voltage: :v20, milliamps: 5000 }
   ports =
     List.filled_by(port_count, number => PortConfig { rating, priority: number % priority_count })
@@ -24,6 +31,10 @@ fn measure(port_count: Size, priority_count: Size, supply: Milliwatts, polls: In
   start = Clock.monotonic()
   for poll in 0..polls {
     if poll % 1000 == 0 { board.plug(poll / 1000 % port_count, laptop) }
+    if swing > 0 {
+      dock.set_supply(if poll % 2 == 0 { supply - swing } else { supply })
+    }
+
     board.advance(1ms)
     now = board.now
     with Controller = edit board { dock.poll(now) }
@@ -46,4 +57,9 @@ fn main() {
 
   measure(1000, 1000, 50_000_000, 60_000)
   measure(1000, 3, 50_000_000, 6000)
+
+  Console.print("With a change of supply before every poll:")
+  measure(16, 1, 800_000, 360_000, swing: 200_000)
+  measure(16, 1, u32.max_value(), 360_000, swing: u32.max_value() - 40_000)
+  measure(1000, 3, u32.max_value(), 6000, swing: u32.max_value() - 50_000_000)
 }
