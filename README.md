@@ -40,11 +40,13 @@ demo/main.stet goes further, with three devices and a fault. Build it with `stet
 |-|-|
 | `Dock.new(supply, ports, timing)` | Takes the supply in milliwatts, each port's rating, priority and guarantee, and optionally your own `Timing`. It fails if the guarantees total more than the supply. |
 | `dock.poll(now)` | Reads each controller once, and takes the next step on each port. Call it every few milliseconds. It never waits. |
+| `dock.set_supply(supply)` | Gives a running dock a new supply to share out. It fails, and changes nothing, if the guarantees total more. |
+| `dock.supply`, `dock.target_supply` | Hold the milliwatts that the dock relies on now, and the latest figure that it accepted. |
 | `dock.status(number)` | Returns a port's level, its floor, the level that its device wants, and the reasons for any gap, as values. |
 | `dock.report()` | Returns the same for every port, as text. |
 | `dock.promised()` | Returns the milliwatts that are promised now. |
 
-**Leave a margin in the supply.** Power is counted at the nominal voltage, and an output may be 10% high, so the real load can be 10% more than is promised. For a supply that can deliver 100 W, give `Dock.new` 90 W or less.
+**Leave a margin in the supply.** Power is counted at the nominal voltage, and an output may be 10% high, so the real load can be 10% more than is promised. For a supply that can deliver 100 W, give the dock 90 W or less.
 
 If a controller goes 50 ms without answering a reading, its port's line is `port 1: unknown: its controller doesn't answer, so 100 W is held for it` until the next answer. Its status has `is_known` false and the one reason `:no_answer(milliwatts)`, and describes no device, so check `is_known` before you take a port to be empty.
 
@@ -75,6 +77,35 @@ A guarantee is in milliwatts. It counts as at least 2.5 W, which is the default,
 
 Ports of equal priority share evenly, so two laptops on 100 W have 50 W each. It's as if the device with the least power, or the lower port in a tie, kept moving up from its floor to its next usable level, for as long as what's left covers that.
 
+## Changing the supply
+Call `set_supply` between any two polls. It sends nothing and never waits. From the next poll, devices get to their new shares by ordinary offers. This carries on from the first program:
+
+```stet
+fn step(edit dock: Dock, edit board: Board) {
+  board.advance(5ms)
+  now = board.now
+  with Controller = edit board { dock.poll(now) }
+}
+
+fn borrow_an_adapter(edit dock: Dock, edit board: Board) {
+  // Connect the power first, and then tell the dock.
+  board.set_supply(100_000)
+  dock.set_supply(100_000)
+  for _ in 0..200 { step(edit dock, edit board) }
+  Console.print(dock.report())  // 100 W of 100 W promised
+
+  // Tell the dock first, and take the power away once it's no longer relied on.
+  dock.set_supply(65_000)
+  while dock.supply > dock.target_supply { step(edit dock, edit board) }
+  board.set_supply(65_000)
+  Console.print(dock.report())  // 65 W of 65 W promised
+}
+```
+
+**Keep the old power available until `dock.supply` has come down.** A promise can't be taken back without asking. So if the ports hold more than the new figure, `dock.supply` and the report's first line give what they still hold, and fall as they give it back. The dock can't protect an adapter that's pulled without warning. A device that ignores its offer of less is cut off, as usual.
+
+A faulty port can keep the supply above the figure for as long as the fault lasts, since the other devices keep their floors, so don't hold up other work for it. If nothing at all is promised, the supply is the figure at once, as on a new dock, even if a silent port may still be on from before.
+
 ## How it works
 | Step | What happens | Deadline | If that's missed |
 |-|-|-|-|
@@ -92,14 +123,16 @@ A new list can cross an offer. If it drops a voltage that the port hasn't begun 
 
 A device that ignores an offer of more, or takes only part of one, backs off for 10 s, however often it lists its levels. Meanwhile it keeps what it has, as far as its priority allows, and is offered more only from power that no other device wants. Each further offer of more that it passes up doubles the wait, up to 160 s. Taking one in full, or a change of plug, ends the wait and the doubling. A guarantee doesn't shorten the wait, and what a device passes up goes to the others even if it's guaranteed.
 
-A port's state is 224 bytes. In bench/main.stet, a poll averaged about 150 ns for 4 ports, under 1 µs for 16 and 50 µs for 1,000, including the simulated controllers. The shares are worked out only on a poll in which a port has changed, which takes about 5 µs for 16 laptops of one priority, and several times that if they take only part of their offers.
+A port's state is 224 bytes. In bench/main.stet, a poll averaged about 150 ns for 4 ports, under 1 µs for 16 and 50 µs for 1,000, including the simulated controllers. The shares are worked out only when the supply is changed, or on a poll in which a port has, which takes about 5 µs for 16 laptops of one priority, and several times that if they take only part of their offers.
 
 ## What's proved
 These hold for any number of ports, any readings and messages, and any lost acknowledgments.
 
 **The supply** (dockpower.stet and link.stet)
-- A dock is refused just when its guarantees total more than its supply.
-- After every poll, the ports' promises total no more than the supply.
+- A supply is refused, for a new dock or a running one, just when the guarantees total more. A refusal changes nothing, and nor does giving the latest figure again.
+- After every poll and every change of supply, the ports' promises total no more than `dock.supply`.
+- That's the latest accepted figure if it covers what the ports hold, or if nothing is promised. Otherwise it's just what they hold. A poll never raises it, and one that leaves it above the figure adds to no port's promise.
+- `set_supply` sends nothing, ends, and doesn't panic or allocate. It leaves each port's level, step, wait and given-up voltages as they were.
 - A port that hasn't been seen discharged since startup counts as supplying its whole rating, and nothing is promised unless it fits beside that.
 - From then on, its promise covers each offer for as long as the device may request it, each level that the device was granted, and all that its output could deliver, even while a voltage is still falling.
 
@@ -111,7 +144,7 @@ These hold for any number of ports, any readings and messages, and any lost ackn
 - No offer is more than the port or the cable is rated for. Each is either the starting level, or is on the latest list that the driver has read from the present plug.
 - Whatever a device sends, it's sent no further offer of less than it has once its controller has acknowledged two, until it completes a change or is cut off.
 
-**Sharing, deadlines and reasons** (dockpower.stet, allotment.stet, sharing.stet, state.stet and status.stet)
+**Sharing, deadlines and reasons** (dockpower.stet, allotment.stet, sharing.stet, state.stet and status.stet). Here the supply is the latest accepted figure.
 - A device that has at least its floor gets no new offer of less than its floor, whatever happens on other ports. Here and below, any level under 2.5 W counts as 2.5 W.
 - Unless an empty, stuck or newly plugged port holds power, the share of every device that hasn't passed up an offer is at least its floor.
 - No such device could have a better level on power that's in nobody's share, whatever is held.
@@ -130,7 +163,10 @@ These hold for any number of ports, any readings and messages, and any lost ackn
 - Power is counted at the nominal voltage. What an earlier driver left on is taken to be within the port's rating.
 
 ## What's only tested
-- That every poll reads every port, that a device comes to be served, that its list is remembered or asked for again, and that the steps add up to its getting its power. Random storms of plugs, bad devices, faults, lost messages and restarts of the driver have to settle where a plain model says.
+- That every poll reads every port, that a device comes to be served, that its list is remembered or asked for again, and that the steps add up to its getting its power. Random storms of plugs, bad devices, faults, lost messages, changes of supply and restarts of the driver have to settle where a plain model says.
+- That changes of supply cut off no device that takes its offers, and leave the same levels and report as a dock that was made with the last figure.
+- That with no faults, the default timing and a poll every 5 ms, the supply is down to a lower figure within 3 s, however the devices answer.
+- The total that a refusal names.
 - That equal priorities share evenly. The model makes the moves one at a time.
 - Who gets how much of a floor when they don't all fit, and that an offer isn't repeated once a new list has put it below a floor that the device has.
 - Who gets the power that a device passes up, when that device gets a new offer, and that the dock then settles.

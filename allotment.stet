@@ -1,7 +1,7 @@
 // Works out each port's share of the supply.
 //
-// Shares say where the ports should end up, and are worked out afresh whenever a port changes. The
-// floors are set aside first, and the rest goes to each priority in turn.
+// Shares say where the ports should end up, and are worked out afresh whenever a port or the
+// supply changes. The floors are set aside first, and the rest goes to each priority in turn.
 part proofs/budgets
 
 import ./power { Level, Milliwatts, starting_level, starting_power }
