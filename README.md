@@ -131,7 +131,7 @@ These hold for any number of ports, any readings and messages, and any lost ackn
 **The supply** (dockpower.stet and link.stet)
 - A supply is refused, for a new dock or a running one, just when the guarantees total more. A refusal changes nothing, and nor does giving the latest figure again.
 - After every poll and every change of supply, the ports' promises total no more than `dock.supply`.
-- That's the latest accepted figure if it covers what the ports hold, or if nothing is promised. Otherwise it's just what they hold. A poll never raises it, and one that leaves it above the figure adds to no port's promise.
+- `dock.supply` is the latest accepted figure if that covers what the ports hold, or if nothing is promised. Otherwise it's just what they hold. A poll never raises it, and no promise grows while it stays above the figure.
 - `set_supply` sends nothing, ends, and doesn't panic or allocate. It leaves each port's level, step, wait and given-up voltages as they were.
 - A port that hasn't been seen discharged since startup counts as supplying its whole rating, and nothing is promised unless it fits beside that.
 - From then on, its promise covers each offer for as long as the device may request it, each level that the device was granted, and all that its output could deliver, even while a voltage is still falling.
@@ -142,30 +142,38 @@ These hold for any number of ports, any readings and messages, and any lost ackn
 - An output is never set to a higher voltage, beyond 5 V, that's missing from the latest list that the driver has read, unless the controller has already acknowledged that voltage.
 - At startup, and once a reading shows that the plug has changed, the port isn't switched on and sends nothing until it has been switched off and measured at 0.8 V or less.
 - No offer is more than the port or the cable is rated for. Each is either the starting level, or is on the latest list that the driver has read from the present plug.
-- Whatever a device sends, it's sent no further offer of less than it has once its controller has acknowledged two, until it completes a change or is cut off.
+- Once its controller has acknowledged two offers of less than a device has, the device is sent no more of them until it completes a change or is cut off. Any change counts, however little it gives back.
 
-**Sharing, deadlines and reasons** (dockpower.stet, allotment.stet, sharing.stet, state.stet and status.stet). Here the supply is the latest accepted figure.
-- A device that has at least its floor gets no new offer of less than its floor, whatever happens on other ports. Here and below, any level under 2.5 W counts as 2.5 W.
+**Sharing** (dockpower.stet, allotment.stet, sharing.stet and state.stet)
+
+These are about the dock's plan for the latest accepted supply. A device's *share* is the level that it's entitled to. Its *target* is the level that the dock means to offer it, which is its share unless it's backing off. That every offer is of the target, and that the device comes to have it, are only tested. Any level under 2.5 W counts as 2.5 W.
+- A device that has at least its floor has a target of at least its floor, whatever happens on other ports.
 - Unless an empty, stuck or newly plugged port holds power, the share of every device that hasn't passed up an offer is at least its floor.
-- No such device could have a better level on power that's in nobody's share, whatever is held.
-- Each device that's being served has a budget: the supply, less what those ports hold, the other shares of equal and higher priorities, and what's set aside for the floors of the rest. It's never less than the device's own share. A port that fails to start goes back to a share of 2.5 W.
-- A device that's backing off has a share of no more than it has. Anything more that it's offered comes from what's left once every port has its share.
-- A new offer to a device that hasn't passed one up is the most powerful level that fits its list, the ratings and its budget. Apart from the starting level, no offer is at a voltage that has been given up. No poll ends with a port that's ready to start or to make an offer while the power for it is free, unless the device has passed that offer up.
+- Each device that's being served has a *budget*: the supply, less what those ports hold, the other shares of equal and higher priorities, and what's set aside for the floors of the rest. It's never less than the device's own share.
+- If a device hasn't passed up an offer, its share is its most powerful usable level within its budget, and it couldn't have a better one on power that's in nobody's share.
+- A device that's backing off has a share of no more than it has. If its target is more, the difference comes from what's left once every port has its share.
+- A port that fails to start goes back to a share of 2.5 W.
+- Apart from the starting level, a target that's offered is never at a voltage that has been given up.
+- No poll ends with a port that's ready to start, or to offer its target, while the power for that is free.
+
+**Deadlines and reasons** (state.stet and status.stet)
 - Each command, and each wait for a discharge, a list, a request or a voltage, gets no more than its own time. Nothing that a device sends extends it, and the first reading after its deadline ends it.
 - A voltage that has arrived, and isn't being changed, is never treated as wrong while it's within 10%.
-- The status of a device that has no power has a reason. If it has power, its reasons account for every faster level that it listed. A port that counts as silent gives only the power that's held for it.
+- The status of a device that has no power has a reason. If it has power, its reasons account for every more powerful level that it listed. A port that counts as silent gives only the power that's held for it.
 - A poll ends, and doesn't panic or allocate, as long as the controller doesn't. This one is proved only for a poll in which all the controllers give the same answers (proved.stet).
 
 ### Where the proofs stop
+- They don't say that power which is wanted back ever comes back, and waiting for it has no deadline. Today a device that keeps sending well-timed lists can keep a guaranteed port off, or hold the supply above a lower figure (bug 1 in REVIEWS.md).
 - They're about the commands that the driver sends. They take it that readings are true, that an acknowledged command was carried out, and that the controller deals with an unplug as described above. `Evidence` in link.stet says what each call is taken to show.
 - A device's message counts from when the driver reads it. So a list that's still in the controller's queue isn't yet the latest, and a request that was made early counts if it's read while the very offer that it names is open.
 - Time is the `now` that each poll is given, which mustn't go backward. If it does, as a counter that wraps would, a step waits until the clock catches up. An offer's time runs from the poll that last sent it.
 - Power is counted at the nominal voltage. What an earlier driver left on is taken to be within the port's rating.
 
 ## What's only tested
-- That every poll reads every port, that a device comes to be served, that its list is remembered or asked for again, and that the steps add up to its getting its power. Random storms of plugs, bad devices, faults, lost messages, changes of supply and restarts of the driver have to settle where a plain model says.
+- That every poll reads every port, that a device comes to be served, that its list is remembered or asked for again, and that the steps add up to its getting its power. Random storms of plugs, bad devices, faults, lost messages, changes of supply and restarts of the driver have to settle where a plain model says. Today a device isn't asked again while changes of supply keep bringing it offers (bug 2 in REVIEWS.md).
+- That every offer is of the device's target, and so that a device which has its floor is never offered less.
 - That changes of supply cut off no device that takes its offers, and leave the same levels and report as a dock that was made with the last figure.
-- That with no faults, the default timing and a poll every 5 ms, the supply is down to a lower figure within 3 s, however the devices answer.
+- That with no faults, the default timing and a poll every 5 ms, the supply is down to a lower figure within 3 s. That's tried on random devices, and a hostile one can make it take far longer.
 - The total that a refusal names.
 - That equal priorities share evenly. The model makes the moves one at a time.
 - Who gets how much of a floor when they don't all fit, and that an offer isn't repeated once a new list has put it below a floor that the device has.
