@@ -39,6 +39,7 @@ pub type Defect =
   | welded                    // A live output won't switch off.
   | sags(u16)                 // The voltage goes no higher than these millivolts.
   | overshoots                // The voltage is a fifth too high.
+  | surges(u16)               // It reads these millivolts whenever the output is on.
 
 // An offer, and when the time to request it ends.
 pub data Offer { level: Level, lapses: Duration }
@@ -238,6 +239,7 @@ fn Socket.committed(self, now: Duration) -> Int {
 fn Socket.plug(self) -> Plug? { Plug { insertion: @insertions, cable: (try @device).cable } }
 
 fn Socket.millivolts(self) -> Int {
+  if @defect is some(:surges(millivolts)) and @output is not none { return millivolts }
   if @defect is some(:overshoots) { @microvolts * 6 / 5000 } else { @microvolts / 1000 }
 }
 
