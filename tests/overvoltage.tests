@@ -1,4 +1,5 @@
 // Ports whose voltage is too high for the starting level.
+import random
 import ../controller { Controller }
 import ../power { starting_level }
 import ../simulator { Device }
@@ -58,4 +59,62 @@ test "a port that can't rise to the starting level is tried until it can" {
   desk.board.set_defect(0, none)
   desk.run(3s)
   expect desk.powers() == [27_000]
+}
+
+// Whether port 0's device has been accepted for a change that isn't complete.
+fn is_changing(desk: Desk) -> Bool {
+  desk.status(0).level is not none
+    and Controller.send.calls.last()?.args.message is some(:accept(_))
+}
+
+test "whatever else cuts a port, it's kept off just from its third high start until the next plug" (
+  seed: u32,
+) {
+  var rng = random.new(seed), desk = Desk.new(100_000, [0])
+  devices = [
+    phone,
+    laptop,
+    Device { ..phone, manner: :silent },
+    Device { ..phone, manner: :greedy },
+  ]
+  desk.board.plug(0, devices[rng.below(4)])
+
+  // A port that has accepted a request may have left the starting level, so that cut needn't count.
+  var at_least = 0, at_most = 0
+  for _ in 0..60 {
+    match rng.below(20) {
+      0 => {
+        desk.board.plug(0, devices[rng.below(4)])
+        at_least = 0
+        at_most = 0
+      }
+      1..=2 => {
+        desk.board.set_defect(0, :dead)
+        desk.run(60ms)
+        desk.board.set_defect(0, none)
+      }
+      else => {
+        millivolts = [u16(4000), 5500, 5501, 6000, 20_000][rng.below(5)]
+        if millivolts > 5500 and desk.board.output(0) == starting_level {
+          at_most += 1
+          if not is_changing(desk) { at_least += 1 }
+        }
+
+        misread(edit desk, millivolts)
+      }
+    }
+
+    for _ in 0..[1, 20, 200][rng.below(3)] {
+      desk.run(10ms, period: 10ms)
+      if at_least >= 3 {
+        expect desk.board.output(0) is none and "{desk.status(0)}" == kept_off
+      }
+
+      if at_most < 3 { expect "{desk.status(0)}" != kept_off }
+      if desk.board.output(0) is not none and rng.chance(0.1) { break }
+    }
+  }
+
+  desk.run(3s, period: 10ms)
+  expect desk.board.output(0) is not none or at_most >= 3
 }
