@@ -19,6 +19,7 @@
 12. Every dock settles. To that end, a device that has taken part of 32 offers in one wait, not counting the one that began it, gets no further offer of more until the wait ends or it lists its levels.
 13. Once things settle, a dock with no faults, whose devices take their offers in full, has the same levels and report as one that was made with the latest figure that it accepted for its supply.
 14. A change of supply never cuts off a device that takes its offers.
+15. A port that has been cut three times for too high a starting voltage isn't switched on again for that plug.
 
 ## Other rules
 - A running dock can be given a new figure for its supply between any two polls. One below the guarantees' total is refused, naming that total, and changes nothing. The latest that was accepted counts, and giving it again changes nothing.
@@ -35,7 +36,7 @@
 - Power that a device passes up goes to the others, even if it's guaranteed, and the dock then settles. A guarantee doesn't shorten a wait.
 - Changing a list starts no wait, so a device that keeps doing so can step a neighbor down to its floor each time. A device whose new list crosses an offer of more, and that doesn't request it, does wait.
 - "Other ports leave only" gives the latest figure for the supply, less the shares of the other devices of equal or higher priority, the floors of the rest, and what faulty or discharging ports hold. If a device has usable levels but none fits that, the reasons about the supply are followed by the least that it needs.
-- A port's state is at most 224 bytes. A poll doesn't allocate, and with 16 laptops it averages under 20 µs, however large the supply.
+- A port's state is at most 256 bytes. A poll doesn't allocate, and with 16 laptops it averages under 20 µs, however large the supply.
 - A device that has started keeps its 2.5 W from a newcomer, whatever their priorities.
 - A silent controller is taken to draw all that it might, even if that leaves the dock off. That's its promise, or its whole rating if it hasn't been seen discharged since the driver started.
 - Messages count from when they're read, one on each poll, and have no sequence numbers. So a request that was queued before an offer went out, and names exactly that offer, is taken as its answer.
@@ -56,7 +57,8 @@
 - A device with no level that fits is left on the starting level, or is offered it.
 - Of two levels that are equally powerful, the lower voltage is offered.
 - A powered port is always promised at least 2.5 W, even if its device takes less.
-- A voltage has arrived once it's within 5%, and needn't do so again for a change of current alone. One reading that's more than 10% off cuts the port, and that voltage isn't offered again until the plug changes. The starting level is always tried again.
+- A voltage has arrived once it's within 5%, and needn't do so again for a change of current alone. One reading that's more than 10% off cuts the port, and that voltage isn't offered again until the plug changes. The starting level is tried again, unless rule 15 keeps the port off.
+- A cut counts toward rule 15 if it's for a reading above 5.5 V while the port is starting or holding the starting level, and not while its output is moving to or from another level. Only a change of plug, or a new driver, clears the count. Once the port is discharged, its power goes to the others, guaranteed or not.
 - A port is cut off if its controller goes 50 ms without answering a reading, or without acknowledging a change of output or the messages that go with one.
 - If three changes in a row to one voltage each end in such a cut, that voltage is given up until the plug changes, and the status names it as a voltage that the port failed to hold. Each voltage has its own count, which only a completed change to it clears. A change runs from the device's request until it has been told that the level is ready, and a change of current alone is one too.
 - A controller's silence counts from the first reading that it misses. Until 50 ms have passed, its port is described by the last reading, or as empty if there has been none.

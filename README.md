@@ -119,6 +119,8 @@ Every device gets its floor, and the rest of the supply goes to each priority in
 
 A port that was cut off is discharged, rests for a second and starts again. A voltage is also given up if three changes to it in a row are cut because the controller didn't respond.
 
+A port that reads above 5.5 V while it's starting, or holding the starting level, is started again only twice. After the third such cut it stays off until the plug changes, and its power goes to the others, guaranteed or not. Its status has the reason `:kept_off`, which reads `it's kept off because the voltage was too high`.
+
 A new list can cross an offer. If it drops a voltage that the port hasn't begun rising to, the rise is abandoned, whatever was requested or accepted, and the device gets a level from the new list. If an offer of less lapses, and a list has been read since it was sent, the device gets one more offer, from its latest list, before it's cut off. An offer of less that's abandoned uses that chance too. The device earns it again only by completing a change, or when its port restarts.
 
 A device that ignores an offer of more, or takes only part of one, backs off for 10 s, however often it lists its levels. Meanwhile it keeps what it has, as far as its priority allows, and is offered more only from power that no other device wants. Each further offer of more that it passes up doubles the wait, up to 160 s. Taking one in full, or a change of plug, ends the wait and the doubling. A guarantee doesn't shorten the wait, and what a device passes up goes to the others even if it's guaranteed.

@@ -77,6 +77,9 @@ pub type Fault = kept_power | bad_voltage | no_response
 // How often a change that the controller didn't respond to is tried again.
 const max_retries = 2
 
+// How often one plug may be given too high a voltage in place of the starting level.
+const max_overvoltages = 3
+
 // What's known of the device that's plugged in. It's forgotten when the plug changes.
 pub data Device {
   is_debounced: Bool = false,
@@ -96,7 +99,11 @@ pub data Device {
   failed: [Bool; 8] = [false; 8],  // for each voltage, whether the port has failed to supply it
   retries: [u8; 8] = [0; 8],       // for each voltage, since a change to it was last completed
   fault: Fault? = none,            // until the port has started again
+  overvoltages: u8 = 0,            // cuts for too high a voltage on the starting level
 }
+
+// There's no lower level to try, so starting again would only harm the device.
+pub fn Device.is_kept_off(self) -> Bool { @overvoltages >= max_overvoltages }
 
 // Whether the device has to be asked for its levels again.
 fn Device.owes_an_answer(self) -> Bool { not @has_listed or @shortfall is some(:no_request(_)) }
@@ -186,7 +193,9 @@ pub fn PortState.demand(self) -> Demand {
 }
 
 // Whether this port has a share of the supply coming to it.
-pub fn PortState.is_served(self) -> Bool { @device.is_debounced and @phase is not :stuck }
+pub fn PortState.is_served(self) -> Bool {
+  @device.is_debounced and not @device.is_kept_off() and @phase is not :stuck
+}
 
 pub fn PortState.is_backing_off(self) -> Bool { @device.back_off is not none }
 
@@ -363,6 +372,10 @@ pub fn PortState.service(edit self, now: Duration, timing: Timing) {
   } else if not @expects(reading.millivolts) {
     // The device's levels are remembered through the restart, so they have to be its latest.
     if reading.message is some(:levels(levels)) { @device.levels = levels }
+    if @is_on_starting_level() and reading.millivolts > starting_level.voltage.max_millivolts() {
+      @device.overvoltages += 1
+    }
+
     @fail_voltage(now, timing)
   } else {
     match reading.message {
@@ -537,6 +550,16 @@ fn PortState.expects(self, millivolts: u16) -> Bool {
 fn is_between(millivolts: u16, a: Level, b: Level) -> Bool {
   millivolts >= min(a.voltage.min_millivolts(), b.voltage.min_millivolts())
     and millivolts <= max(a.voltage.max_millivolts(), b.voltage.max_millivolts())
+}
+
+// Whether the port is starting, or is holding the starting level.
+fn PortState.is_on_starting_level(self) -> Bool {
+  match @phase {
+    :starting => true
+    :asking | :steady | :offering(_) | :accepting(_) | :resuming => @contract == starting_level
+    :opening(level) | :confirming(level) => level == starting_level
+    else => false
+  }
 }
 
 // Restarts a port whose voltage is wrong, and keeps it from failing in the same way again.
@@ -738,7 +761,7 @@ fn PortState.follow(edit self, reading: Reading, now: Duration, timing: Timing) 
     } else if is_late {
       @enter(:stuck, now, timing)
     }
-    :off => if is_late and reading.plug is not none {
+    :off => if is_late and reading.plug is not none and not @device.is_kept_off() {
       @device.is_debounced = true
       @enter(:waiting, now, timing)
     }

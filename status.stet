@@ -17,6 +17,9 @@ pub type Reason =
   | bad_voltage
   | no_response
 
+  // Its starting voltage was too high three times, so it stays off until the plug changes.
+  | kept_off
+
   // The port couldn't be discharged.
   | stuck
 
@@ -51,6 +54,7 @@ pub Reason is Shown {
       :kept_power => "it was cut off for not giving power back"
       :bad_voltage => "it was cut off because the voltage was wrong"
       :no_response => "it was cut off because its controller didn't respond"
+      :kept_off => "it's kept off because the voltage was too high"
       :stuck => "the port couldn't be discharged"
       :no_answer(0) => "its controller doesn't answer"
       :no_answer(held) => "its controller doesn't answer, so {watts(held)} is held for it"
@@ -302,6 +306,7 @@ fn why_short(port: PortState) -> Reason? {
 }
 
 fn why_unpowered(port: PortState, stuck_power: Int, free: Milliwatts) -> Reason {
+  if port.device.is_kept_off() { return :kept_off }
   if port.phase is :waiting and free < starting_power {
     return if stuck_power > 0 { :stuck_elsewhere } else { :waiting_for_power }
   }
