@@ -181,6 +181,35 @@ test "what a port may be supplying from before counts only while something is pr
   expect heading(desk) == "0 W of 80 W promised"
 }
 
+test "the supply stays at what a silent port may be using, until it's seen discharged" {
+  var desk = Desk.new(200_000, [0, 0])
+  desk.board.set_defect(0, :dead)
+  desk.board.plug(1, laptop)
+  desk.settle()
+  expect desk.powers() == [0, 100_000]
+  change(edit desk, 65_000)
+  expect heading(desk) == "2.5 W of 102.5 W promised"
+  desk.board.unplug(1)
+  desk.settle()
+  expect heading(desk) == "0 W of 100 W promised"
+
+  desk.board.set_defect(0, none)
+  desk.settle()
+  expect heading(desk) == "0 W of 65 W promised"
+}
+
+test "a supply that's already less than the ports hold doesn't fall, but rises at once" {
+  var desk = Desk.new(80_000, [0, 0])
+  desk.board.set_defect(0, :dead)
+  expect desk.dock.supply == 80_000
+  change(edit desk, 60_000)
+  expect desk.dock.supply == 80_000
+  desk.set_supply(90_000)
+  expect desk.dock.supply == 90_000
+  change(edit desk, 85_000)
+  expect desk.dock.supply == 90_000
+}
+
 test "before the next poll, a device is said to wait for another only if it has to" {
   var desk = desk_with(50_000, [laptop, phone])
   expect desk.powers() == [30_000, 19_998]
