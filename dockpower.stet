@@ -61,6 +61,9 @@ pub unique type Dock {
       sharing.total_held(@ports)
     }
 
+  // Power that a port may be using is never said to be free to take away.
+  claim every pub method { @supply >= min(old @supply, sharing.total_held(@ports)) }
+
   claim every port in @ports { port.is_valid() }
   claim @ports.size * starting_power <= @target_supply
   claim allotment.total_guaranteed(@ports) <= @target_supply
