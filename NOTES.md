@@ -1,9 +1,5 @@
 # Notes
 
-## Open questions
-- **What should the supply read while more is promised than a new, lower figure?** The ticket has it follow the change, but sends nothing in the call and cuts nobody off, so following at once would break rule 1. Here the figure is accepted and shared out, and the supply comes down to it as the devices give power back. So a program has to wait for that before it takes power away, and the dock can't protect an adapter that's pulled without warning.
-- **Should a device lose its floor, or be cut off, if a faulty port holds too much for a lower figure to be reached?** Here it keeps its floor, by rules 10 and 14, and the supply stays above the figure until the fault clears.
-
 ## Rules that must always hold
 1. The dock never promises more milliwatts than its supply provides, even while it renegotiates. Power is taken back from one device before it's offered to another. That counts an offer that may still be requested, and what a port may be supplying from before the driver started.
 2. A port rises above 5 V only after the device that's plugged into it now has agreed to that voltage, by requesting the offer that's open. A request is good for one change.
@@ -20,11 +16,13 @@
 13. Once things settle, a dock with no faults, whose devices take their offers in full, has the same levels and report as one that was made with the latest figure that it accepted for its supply.
 14. A change of supply never cuts off a device that takes its offers.
 15. A port that has been cut three times for too high a starting voltage isn't switched on again for that plug.
+16. The supply never falls to less than the ports hold, even if nothing is promised. It comes down to a lower figure only as power is given back.
 
 ## Other rules
 - A running dock can be given a new figure for its supply between any two polls. One below the guarantees' total is refused, naming that total, and changes nothing. The latest that was accepted counts, and giving it again changes nothing.
 - Giving a figure sends nothing and never waits. From the next poll, devices get to their shares of it by ordinary offers, and one that has its share gets none. An offer that's already open runs its course.
-- The supply that a program reads, and that heads the report, is the latest figure at once if that covers what the ports hold, or if nothing is promised. Otherwise it's what they still hold, and no promise grows until it's down to the figure.
+- The supply that a program reads, and that heads the report, is the latest figure at once if that covers what the ports hold, or is above the present supply. Otherwise it falls with what they still hold, and no promise grows until it's down to the figure. A new dock starts with the figure that it's given, and while the ports hold more than the supply, it doesn't fall at all.
+- Devices keep their floors even if a faulty port then holds the supply above the figure, for as long as the fault lasts.
 - A status gives its reasons by the latest figure at once. Until the next poll, a device that's about to get an offer reads as negotiating, and one that's about to start as connecting.
 - A change of supply doesn't shorten a wait, renew the 32 tries, or bring back a voltage that was given up. A waiting device can still be offered what nobody else wants of the new supply.
 - A port's guarantee counts as at least 2.5 W, which is the default, and at most its rating. A dock whose guarantees total more than its supply is refused, naming that total.

@@ -96,7 +96,17 @@ fn borrow_an_adapter(edit dock: Dock, edit board: Board) {
 
   // Tell the dock first, and take the power away once it's no longer relied on.
   dock.set_supply(65_000)
-  while dock.supply > dock.target_supply { step(edit dock, edit board) }
+  deadline = board.now + 15s
+  while dock.supply > dock.target_supply {
+    // A faulty port can hold the supply up for good, and then the power has to stay connected.
+    if board.now >= deadline {
+      Console.print("The adapter is still needed:\n{dock.report()}")
+      return
+    }
+
+    step(edit dock, edit board)
+  }
+
   board.set_supply(65_000)
   Console.print(dock.report())  // 65 W of 65 W promised
 }
@@ -104,7 +114,9 @@ fn borrow_an_adapter(edit dock: Dock, edit board: Board) {
 
 **Keep the old power available until `dock.supply` has come down.** A promise can't be taken back without asking. So if the ports hold more than the new figure, `dock.supply` and the report's first line give what they still hold, and fall as they give it back. The dock can't protect an adapter that's pulled without warning. A device that ignores its offer of less is cut off, as usual.
 
-A faulty port can keep the supply above the figure for as long as the fault lasts, since the other devices keep their floors, so don't hold up other work for it. If nothing at all is promised, the supply is the figure at once, as on a new dock, even if a silent port may still be on from before.
+A faulty port can keep the supply above the figure for as long as the fault lasts, since the other devices keep their floors, so give up after a time, as above, and leave the power connected. That goes for a silent port that may still be on from before, even if nothing is promised.
+
+A new dock starts with the figure that it's given, though each port counts as holding its whole rating until it's seen discharged. While the ports hold more than `dock.supply`, it doesn't fall at all. A figure above it always counts at once.
 
 ## How it works
 | Step | What happens | Deadline | If that's missed |
@@ -133,7 +145,7 @@ These hold for any number of ports, any readings and messages, and any lost ackn
 **The supply** (dockpower.stet and link.stet)
 - A supply is refused, for a new dock or a running one, just when the guarantees total more. A refusal changes nothing, and nor does giving the latest figure again.
 - After every poll and every change of supply, the ports' promises total no more than `dock.supply`.
-- `dock.supply` is the latest accepted figure if that covers what the ports hold, or if nothing is promised. Otherwise it's just what they hold. A poll never raises it, and no promise grows while it stays above the figure.
+- `dock.supply` never falls to less than the ports hold, and doesn't fall at all while they hold more. It's never below the latest accepted figure, and is above that only as far as the ports hold more. A poll never raises it, and no promise grows while it stays above the figure.
 - `set_supply` sends nothing, ends, and doesn't panic or allocate. It leaves each port's level, step, wait and given-up voltages as they were.
 - A port that hasn't been seen discharged since startup counts as supplying its whole rating, and nothing is promised unless it fits beside that.
 - From then on, its promise covers each offer for as long as the device may request it, each level that the device was granted, and all that its output could deliver, even while a voltage is still falling.

@@ -53,13 +53,8 @@ pub unique type Dock {
   // started.
   claim sharing.is_covered(@ports, @supply)
 
-  // The supply is the target, unless the ports hold too much for that to cover them.
-  claim @supply
-    == if sharing.is_covered(@ports, @target_supply) {
-      Int(@target_supply)
-    } else {
-      sharing.total_held(@ports)
-    }
+  // The supply is the target, unless the ports hold more, and then it's no more than they hold.
+  claim @target_supply <= @supply <= max(@target_supply, sharing.total_held(@ports))
 
   // Power that a port may be using is never said to be free to take away.
   claim every pub method { @supply >= min(old @supply, sharing.total_held(@ports)) }
@@ -156,7 +151,7 @@ pub fn Dock.set_supply(edit self, supply: Milliwatts) fails SupplyTooSmall uses 
   if supply == @target_supply { return }
 
   @target_supply = supply
-  @supply = sharing.supply_needed(@ports, supply)
+  @supply = sharing.supply_needed(@ports, @supply, supply)
   sharing.plan(edit @ports, supply)
 }
 
@@ -230,7 +225,10 @@ pub fn Dock.poll(edit self, now: Duration) uses Controller {
   // The supply still covers the ports, and comes down by what they've given back.
   prove sharing.total_promised(@ports) <= sharing.total_held(@ports)
   prove sharing.is_covered(@ports, @supply)
-  if @supply > @target_supply { @supply = sharing.supply_needed(@ports, @target_supply) }
+  if @supply > @target_supply {
+    @supply = sharing.supply_needed(@ports, @supply, @target_supply)
+  }
+
   prove sharing.total_promised(@ports) <= @supply
 
   prove every at in 0..@ports.size {

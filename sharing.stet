@@ -27,14 +27,11 @@ spec fn hold_the_same(ports: [PortState], earlier: [PortState]) -> Bool {
   }
 }
 
-// The least supply, from `target` up, that covers the ports.
-pub fn supply_needed(ports: [PortState], target: Milliwatts) -> Milliwatts {
-  proved require is_covered(ports, u32.max_value())
-  claim result == if is_covered(ports, target) { Int(target) } else { total_held(ports) }
-  claim total_promised(ports) <= result
+// Brings `supply` to `target`, but never down to less than the ports hold.
+pub fn supply_needed(ports: [PortState], supply: Milliwatts, target: Milliwatts) -> Milliwatts {
+  claim result == max(target, min(supply, total_held(ports)))
 
-  if ports.all(port => port.link.promised == 0) { return target }
-  max(target, u32(ports.sum(port => Int(port.link.held))))
+  max(target, u32(min(Int(supply), ports.sum(port => Int(port.link.held)))))
 }
 
 // What a device that's backing off takes of the power that's in nobody's share.

@@ -168,17 +168,19 @@ test "a faulty port keeps the supply above the figure, and its neighbor keeps it
   expect desk.powers() == [73_000, 0, 27_000] and heading(desk) == "100 W of 100 W promised"
 }
 
-test "what a port may be supplying from before counts only while something is promised" {
+test "what a port may be supplying from before counts even if nothing is promised" {
   var desk = Desk.new(200_000, [0, 0])
   desk.board.set_defect(1, :dead)
   desk.set_supply(165_000)
+  expect heading(desk) == "0 W of 200 W promised"
+  desk.settle()
   expect heading(desk) == "0 W of 165 W promised"
   plug_all(edit desk, [laptop])
   change(edit desk, 80_000)
   expect desk.powers() == [2500, 0] and heading(desk) == "2.5 W of 102.5 W promised"
   desk.board.unplug(0)
   desk.settle()
-  expect heading(desk) == "0 W of 80 W promised"
+  expect heading(desk) == "0 W of 100 W promised"
 }
 
 test "the supply stays at what a silent port may be using, until it's seen discharged" {
