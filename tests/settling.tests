@@ -1,15 +1,24 @@
 // Docks that have a faulty port, and devices that take only part of their offers.
+import dockpower { Dock, PortConfig }
+import random { Rng }
 import ../controller { Controller }
 import ../power { Currents, Levels }
-import ../simulator { Device }
+import ../simulator { Board, Device }
+import ../timing { Timing }
 import ./desk { Desk, laptop, offers_to, phone, port }
+
+const monitor = Device { levels: Levels { v20: Currents { max: 5000 } } }
+
+fn expect_no_offers(edit desk: Desk, time: Duration) {
+  sent = Controller.send.calls.size
+  desk.run(time, period: 50ms)
+  expect not Controller.send.calls[sent..].any(call => call.args.message is :offer(_, _))
+}
 
 // Runs the dock for an hour, in which no offer may come after the first five minutes.
 fn expect_to_settle(edit desk: Desk) {
   desk.run(5m)
-  sent = Controller.send.calls.size
-  desk.run(55m, period: 50ms)
-  expect not Controller.send.calls[sent..].any(call => call.args.message is :offer(_, _))
+  expect_no_offers(edit desk, 55m)
 }
 
 test "beside a dead controller, a phone isn't switched between two voltages for ever" {
@@ -33,6 +42,33 @@ test "beside a dead controller, a phone isn't stepped down again after each of a
   desk.run(12s)
   desk.board.set_defect(2, :dead)
   desk.run(12s)
-  desk.board.plug(0, Device { levels: Levels { v20: Currents { max: 5000 } }, request_limit: 1750 })
+  desk.board.plug(0, Device { ..monitor, request_limit: 1750 })
   expect_to_settle(edit desk)
+}
+
+test "however little a dead controller leaves, and whatever the devices take of it, offers stop" (
+  seed: u32,
+) {
+  set_time_limit(120s)
+
+  // The dead port holds 100 W, so the floors of a large guarantee and a small one seldom both fit.
+  var rng = random.new(seed), ports: List<PortConfig> = [port(0, 0)]
+  ports.push(port(rng.below(2), [u32(45_000), 60_000][rng.below(2)]))
+  for _ in 0..=rng.below(2) { ports.push(port(rng.below(2), 15_000)) }
+
+  // The longest wait is 4 s here, so that the test needn't run for minutes.
+  supply = u32(105_000 + 5000 * rng.below(14))
+  dock = Dock.new(supply, ports, Timing { back_off: 250ms })
+  var desk = Desk { dock, board: Board.new(supply, ports.size) }
+  desk.board.plug(0, laptop)
+  desk.run(500ms, period: 25ms)
+  desk.board.set_defect(0, :dead)
+  for number in 1..ports.size {
+    device = if number == 2 { phone } else { [laptop, phone, monitor][rng.below(3)] }
+    desk.board.plug(number, Device { ..device, request_limit: u16(250 * (1 + rng.below(11))) })
+    desk.run([25ms, 300ms, 1s][rng.below(3)], period: 25ms)
+  }
+
+  desk.run(15s, period: 25ms)
+  expect_no_offers(edit desk, 5s)
 }
