@@ -12,7 +12,7 @@
 9. Whatever a device sends, it keeps power that's wanted back through two offers at most.
 10. A device that has at least its floor is never offered less than its floor, whatever happens on other ports.
 11. Once things settle, with no faulty port, every device that takes its offers in full has at least its floor.
-12. Every dock settles. To that end, a device that has taken part of 32 offers in one wait, not counting the one that began it, gets no further offer of more until the wait ends or it lists its levels.
+12. Every dock settles, faults or not. To that end, a device that has taken part of 32 offers in one wait, not counting the one that began it, gets no further offer of more until the wait ends or it lists its levels.
 13. Once things settle, a dock with no faults, whose devices take their offers in full, has the same levels and report as one that was made with the latest figure that it accepted for its supply.
 14. A change of supply never cuts off a device that takes its offers.
 15. A port that has been cut three times for too high a starting voltage isn't switched on again for that plug.
@@ -40,6 +40,7 @@
 - Messages count from when they're read, one on each poll, and have no sequence numbers. So a request that was queued before an offer went out, and names exactly that offer, is taken as its answer.
 - Power is counted at the nominal voltage.
 - A device that requests less than it's offered keeps that, and the rest goes to other ports. It gets a new offer of more when its share changes or it lists its levels again, as far as its wait allows. What devices of equal or lower priority pass up doesn't count as such a change, and if it has to give way meanwhile, it later gets back no more than it had kept.
+- While the floors don't all fit, a device that has had its floor isn't given another try just because a request, its own or a neighbor's, took it above or below that floor.
 - A device that ignores an offer of more is asked for its levels every 10 s until it lists them. A list that was read while the offer was open counts.
 - While a device waits after passing up an offer of more, its status says how it passed the offer up. An offer of power that nobody else wants counts like any other, so passing it up starts the wait again, doubled. A cut doesn't end the wait, and it doesn't run out while an offer is open.
 - An offer counts as taken, in full or in part, when the request is read, even if the change then fails or is abandoned.

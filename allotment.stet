@@ -85,9 +85,12 @@ pub fn allot(edit ports: [PortState], supply: Milliwatts) {
 
   // A higher priority can have the guaranteed power that a device passes up, but that isn't known
   // until the device's own turn has shown what's due to it.
-  if ports.any(port => port.is_served() and port.share.cost() < port.reserved) {
-    share_out(edit ports, supply)
-  }
+  if ports.any(has_too_much_reserved) { share_out(edit ports, supply) }
+}
+
+// Whether power was set aside for a device that has passed it up, or for a floor that it has lost.
+fn has_too_much_reserved(port: PortState) -> Bool {
+  port.is_served() and (port.share.cost() < port.reserved or port.has_lost(port.reserved))
 }
 
 // Works every share out from the floors. The first call of the two also settles what's due.
@@ -161,8 +164,11 @@ fn reserve_floors(edit ports: [PortState], supply: Milliwatts) -> Milliwatts {
 
     edit port = ports[at]
     if port.is_served() {
+      // What's due mustn't turn on how a device answers, or each answer could earn another offer.
+      // So until that's settled, a floor counts as the device's if it has ever had it.
       floor = port.floor_cost()
-      port.reserved = if port.present_level().cost() >= floor { floor } else { starting_power }
+      is_first = port.present_level().cost() >= floor or (port.due is none and port.has_lost(floor))
+      port.reserved = if is_first { floor } else { starting_power }
       spare = remainder(spare, port.reserved)
     } else {
       spare = remainder(spare, port.link.held)

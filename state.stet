@@ -100,6 +100,7 @@ pub data Device {
   retries: [u8; 8] = [0; 8],       // for each voltage, since a change to it was last completed
   fault: Fault? = none,            // until the port has started again
   overvoltages: u8 = 0,            // cuts for too high a voltage on the starting level
+  most_had: Milliwatts = 0,        // the most power that it has been left with
 }
 
 // There's no lower level to try, so starting again would only harm the device.
@@ -212,6 +213,11 @@ pub fn PortState.floor_cost(self) -> Milliwatts {
   claim result == @floor().cost()
 
   if @guarantee == starting_power { starting_power } else { @floor().cost() }
+}
+
+// Whether the device has had this much power, and has less now.
+pub fn PortState.has_lost(self, power: Milliwatts) -> Bool {
+  @present_level().cost() < power <= @device.most_had
 }
 
 // The device's share, if there's power for `offer`. If it has passed up what's due to it, that's no
@@ -485,6 +491,7 @@ fn PortState.settle(edit self, contract: Level, now: Duration, timing: Timing) {
   proved require @is_within(contract) and @link.evidence.offer is none
 
   @contract = contract
+  @device.most_had = max(@device.most_had, contract.cost())
   @link.promise(contract.cost())
   @enter(:steady, now, timing)
 }
