@@ -72,3 +72,17 @@ test "however little a dead controller leaves, and whatever the devices take of 
   desk.run(15s, period: 25ms)
   expect_no_offers(edit desk, 5s)
 }
+
+test "after a change of supply, a waiting device isn't sent the same offer again and again" {
+  var desk = Desk.of(80_000, [port(0, 15_000), port(0, 60_000)])
+  desk.board.plug(0, Device { ..laptop, manner: :modest })
+  desk.run(3s)
+  desk.board.plug(1, laptop)
+  desk.run(3s)
+  expect desk.powers() == [1250, 77_500]
+
+  sent = offers_to(0).size
+  desk.set_supply(90_000)
+  desk.run(5s)
+  expect offers_to(0).size <= sent + 1
+}
