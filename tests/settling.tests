@@ -86,3 +86,19 @@ test "after a change of supply, a waiting device isn't sent the same offer again
   desk.run(5s)
   expect offers_to(0).size <= sent + 1
 }
+
+test "however the supply changes, a device that takes part of its offers isn't pestered" (
+  seed: u32,
+) {
+  var rng = random.new(seed), desk = Desk.of(80_000, [port(0, 15_000), port(rng.below(2), 60_000)])
+  device = [laptop, phone, monitor][rng.below(3)]
+  desk.board.plug(0, Device { ..device, request_limit: u16(100 * (1 + rng.below(8))) })
+  desk.run(1s, period: 20ms)
+  desk.board.plug(1, [laptop, monitor][rng.below(2)])
+  for _ in 0..5 {
+    sent = offers_to(0).size
+    desk.run(2s, period: 20ms)
+    expect offers_to(0).size <= sent + 5
+    desk.set_supply(u32(75_000 + 5000 * rng.below(12)))
+  }
+}
