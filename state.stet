@@ -261,10 +261,9 @@ pub fn PortState.target(self) -> Level {
   }
 
   if not @is_backing_off() or @device.kept_instead_of(@due) is not none { return @share }
-  if not @device.has_tries_left() { return @share }
 
-  offer = @best_offer(u32(min(Int(@budget), Int(@share.cost()) + @unwanted)))
-  if offer.cost() <= @share.cost() { return @share }
+  best = @best_offer(u32(min(Int(@budget), Int(@share.cost()) + @unwanted)))
+  offer = if @device.has_tries_left() and best.cost() > @share.cost() { best } else { @share }
   present = @present_level()
   if @device.kept_instead_of(offer) == present and present.cost() <= offer.cost() {
     present
