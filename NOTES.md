@@ -17,6 +17,7 @@
 14. A change of supply never cuts off a device that takes its offers.
 15. A port that has been cut three times for too high a starting voltage isn't switched on again for that plug.
 16. The supply never falls to less than the ports hold, even if nothing is promised. It comes down to a lower figure only as power is given back.
+17. No device can keep another from its floor. With the default timing, a poll every 5 ms and no faulty port, a newcomer that takes its offers has its floor, and a lower figure is reached, within 10 s, whatever the other devices send.
 
 ## Other rules
 - A running dock can be given a new figure for its supply between any two polls. One below the guarantees' total is refused, naming that total, and changes nothing. The latest that was accepted counts, and giving it again changes nothing.
@@ -32,6 +33,9 @@
 - Within one priority, the outcome is as if the device with the least power, or the lower port in a tie, kept moving up to its next usable level. One whose move isn't covered stays where it is, and the others go on. Only the outcome is offered.
 - If faulty or discharging ports hold so much that the floors don't all fit, a device that has its floor keeps it, even if a newcomer can't start. The others get 2.5 W, and then their best level within their floor that fits, by priority and then port number.
 - Power that a device passes up goes to the others, even if it's guaranteed, and the dock then settles. A guarantee doesn't shorten a wait.
+- Power is rationed once a device has waited 2.95 s for the power to start or to have its floor, or the supply has been above one figure for that long. It ends when that device has been offered its floor, or the supply is down to the latest figure.
+- Those 2.95 s are twice the deadlines for a request, easing, a voltage change and a discharge. A gap between polls counts for at most a 64th of them, and no time counts while stuck ports leave too little for every device that's served.
+- While power is rationed, a device whose share is beyond its guarantee is offered its floor, whatever its priority, and then reads as waiting for another port. That's an ordinary offer, so ignoring it can mean a cut, but taking part of it doesn't pass up the share.
 - Changing a list starts no wait, so a device that keeps doing so can step a neighbor down to its floor each time. A device whose new list crosses an offer of more, and that doesn't request it, does wait.
 - "Other ports leave only" gives the latest figure for the supply, less the shares of the other devices of equal or higher priority, the floors of the rest, and what faulty or discharging ports hold. If a device has usable levels but none fits that, the reasons about the supply are followed by the least that it needs.
 - A port's state is at most 256 bytes. A poll doesn't allocate, and with 16 laptops it averages under 20 µs, however large the supply.

@@ -129,6 +129,8 @@ A new dock starts with the figure that it's given, though each port counts as ho
 
 Every device gets its floor, and the rest of the supply goes to each priority in turn. If a faulty or discharging port holds so much that the floors don't all fit, a device that has its floor keeps it, even if a newcomer can't start. The others get 2.5 W, and then as much of their floors as fits, by priority and then port number.
 
+A device can keep every share moving by changing its list. So if a floor or a lower figure has been waited for for about 3 s, power is *rationed*: until that wait is over, no device is offered more than its guarantee. With the default timing, a poll every 5 ms and no faulty port, a newcomer that takes its offers has its floor, and a lower figure is reached, within 10 s.
+
 A port that was cut off is discharged, rests for a second and starts again. A voltage is also given up if three changes to it in a row are cut because the controller didn't respond.
 
 A port that reads above 5.5 V while it's starting, or holding the starting level, is started again only twice. After the third such cut it stays off until the plug changes, and its power goes to the others, guaranteed or not. Its status has the reason `:kept_off`, which reads `it's kept off because the voltage was too high`.
@@ -177,7 +179,7 @@ These are about the dock's plan for the latest accepted supply. A device's *shar
 - A poll ends, and doesn't panic or allocate, as long as the controller doesn't. This one is proved only for a poll in which all the controllers give the same answers (proved.stet).
 
 ### Where the proofs stop
-- They don't say that power which is wanted back ever comes back, and waiting for it has no deadline. Today a device that keeps sending well-timed lists can keep a guaranteed port off, or hold the supply above a lower figure (bug 1 in REVIEWS.md).
+- They don't say how soon power which is wanted back comes back.
 - They're about the commands that the driver sends. They take it that readings are true, that an acknowledged command was carried out, and that the controller deals with an unplug as described above. `Evidence` in link.stet says what each call is taken to show.
 - A device's message counts from when the driver reads it. So a list that's still in the controller's queue isn't yet the latest, and a request that was made early counts if it's read while the very offer that it names is open.
 - Time is the `now` that each poll is given, which mustn't go backward. If it does, as a counter that wraps would, a step waits until the clock catches up. An offer's time runs from the poll that last sent it.
@@ -187,7 +189,8 @@ These are about the dock's plan for the latest accepted supply. A device's *shar
 - That every poll reads every port, that a device comes to be served, that its list is remembered or asked for again, and that the steps add up to its getting its power. Random storms of plugs, bad devices, faults, lost messages, changes of supply and restarts of the driver have to settle where a plain model says. Today a device isn't asked again while changes of supply keep bringing it offers (bug 2 in REVIEWS.md).
 - That every offer is of the device's target, and so that a device which has its floor is never offered less.
 - That changes of supply cut off no device that takes its offers, and leave the same levels and report as a dock that was made with the last figure.
-- That with no faults, the default timing and a poll every 5 ms, the supply is down to a lower figure within 3 s. That's tried on random devices, and a hostile one can make it take far longer.
+- That with no faults, the default timing and a poll every 5 ms, the supply is down to a lower figure within 3 s. That's tried on random devices.
+- That whatever lists the devices send, a newcomer has its floor and a lower figure is reached within 10 s, and when rationing starts and ends.
 - The total that a refusal names.
 - That equal priorities share evenly. The model makes the moves one at a time.
 - Who gets how much of a floor when they don't all fit, and that an offer isn't repeated once a new list has put it below a floor that the device has.

@@ -8,6 +8,7 @@ import ./allotment
 import ./controller { Controller, PortNumber }
 import ./link { Link }
 import ./power { Milliwatts, Rating, starting_power }
+import ./rationing { Rationing }
 import ./sharing
 import ./state { PortState }
 import ./status { Status }
@@ -43,6 +44,7 @@ pub unique type Dock {
   // The latest figure that was accepted, which is what's shared out.
   pub readonly target_supply: Milliwatts,
   timing: Timing,
+  rationing: Rationing,
   ports: List<PortState>,                // in the order that they're served
   configs: ProofOnly<List<PortConfig>>,  // what `Dock.new` was given
 }
@@ -125,7 +127,14 @@ pub fn Dock.new(supply: Milliwatts, ports: [PortConfig], timing: Timing = Timing
   prove allotment.total_guaranteed(states)
     == numbers.sum(number => ports[number].counted_guarantee())
   prove allotment.total_guaranteed(states) == needed
-  Dock { supply, target_supply: supply, timing, ports: states, configs: proof_only(copy ports) }
+  Dock {
+    supply,
+    target_supply: supply,
+    timing,
+    rationing: Rationing.new(supply),
+    ports: states,
+    configs: proof_only(copy ports),
+  }
 }
 
 // Gives the dock a new supply to share out. It sends nothing and never waits, so it can't take back
@@ -169,7 +178,9 @@ pub fn Dock.poll(edit self, now: Duration) uses Controller {
   // The budgets follow priority, and no device is left waiting for power that's free.
   claim every at in 0..@ports.size { allotment.has_its_budget(@ports, at, @target_supply) }
   claim every at in 0..@ports.size { sharing.has_only_unwanted_power(@ports, at, @target_supply) }
-  claim every port in @ports { not sharing.is_neglected(port, @ports, @target_supply) }
+  claim every port in @ports {
+    not sharing.is_neglected(port, @ports, @target_supply, @rationing.is_on)
+  }
 
   // A device that has its floor is meant to keep at least that. One that takes its offers is meant
   // to get it, unless a port that isn't being served holds power.
@@ -199,6 +210,8 @@ pub fn Dock.poll(edit self, now: Duration) uses Controller {
   claim before Link.read(_, time) { time == now }
   claim before Link.send(_, _, time) { time == now }
 
+  @rationing.update(edit @ports, @supply, @target_supply, now, @timing)
+
   // Even shares take a search, which most polls can skip.
   var has_changed = false
   for at in 0..@ports.size {
@@ -220,7 +233,7 @@ pub fn Dock.poll(edit self, now: Duration) uses Controller {
     proof sharing.stays_planned(@ports, old @ports, @target_supply)
   }
 
-  sharing.divide(edit @ports, @target_supply, now, @timing)
+  sharing.divide(edit @ports, @target_supply, @rationing.is_on, now, @timing)
 
   // The supply still covers the ports, and comes down by what they've given back.
   prove sharing.total_promised(@ports) <= sharing.total_held(@ports)
@@ -255,7 +268,7 @@ pub fn Dock.status(self, number: PortNumber) -> Status? {
 
   port = try @ports.first_where(each => each.link.number == number)
   free = sharing.free_power(@ports, @target_supply)
-  status.of(port, @target_supply, sharing.held_by_stuck_ports(@ports), free)
+  status.of(port, @target_supply, sharing.held_by_stuck_ports(@ports), free, @rationing.is_on)
 }
 
 // A line for the supply and one for each port, which says why any device is charging slowly.
@@ -263,7 +276,8 @@ pub fn Dock.report(self) -> Text {
   var text = "{status.watts(@promised())} of {status.watts(@supply)} promised"
   stuck_power = sharing.held_by_stuck_ports(@ports)
   free = sharing.free_power(@ports, @target_supply)
-  var lines = @ports.map(port => status.of(port, @target_supply, stuck_power, free))
+  var lines =
+    @ports.map(port => status.of(port, @target_supply, stuck_power, free, @rationing.is_on))
   lines.sort_by_int(line => line.number)
   for line in lines { text.add("\n{line}") }
   text

@@ -77,8 +77,13 @@ pub proof fn stays_planned(ports: [PortState], earlier: [PortState], supply: Mil
 }
 
 // Whether a device is waiting for power that no port holds.
-pub spec fn is_neglected(port: PortState, ports: [PortState], supply: Milliwatts) -> Bool {
-  port.is_served() and port.can_pursue(port.target(), max(supply - total_held(ports), 0))
+pub spec fn is_neglected(
+  port: PortState,
+  ports: [PortState],
+  supply: Milliwatts,
+  is_rationing: Bool,
+) -> Bool {
+  port.is_served() and port.can_pursue(port.aim(is_rationing), max(supply - total_held(ports), 0))
 }
 
 // Works out the shares, and what's then left for each device that's backing off. It offers nothing.
@@ -117,13 +122,19 @@ pub fn plan(edit ports: [PortState], supply: Milliwatts) {
 
 // Lets each port move toward its share, as far as the power that's free allows. The ports are in
 // order of priority.
-pub fn divide(edit ports: [PortState], supply: Milliwatts, now: Duration, timing: Timing) {
+pub fn divide(
+  edit ports: [PortState],
+  supply: Milliwatts,
+  is_rationing: Bool,
+  now: Duration,
+  timing: Timing,
+) {
   proved require every port in ports { port.is_valid() }
   proved require is_planned(ports, supply)
   claim every port in ports { port.is_valid() }
   claim is_allotted(ports, supply)
   claim every at in 0..ports.size { has_only_unwanted_power(ports, at, supply) }
-  claim every port in ports { not is_neglected(port, ports, supply) }
+  claim every port in ports { not is_neglected(port, ports, supply, is_rationing) }
 
   // The ports may hold more than a supply that has just been lowered, and then no promise grows.
   claim total_held(ports) <= supply or hold_the_same(ports, old ports)
@@ -134,7 +145,7 @@ pub fn divide(edit ports: [PortState], supply: Milliwatts, now: Duration, timing
   // A new offer is of the level that was chosen for the port's budget.
   claim every at in 0..ports.size {
     if ports[at].phase is :offering(level) and ports[at].phase != (old ports)[at].phase {
-      level == ports[at].target()
+      level == ports[at].aim(is_rationing)
     }
   }
 
@@ -143,14 +154,14 @@ pub fn divide(edit ports: [PortState], supply: Milliwatts, now: Duration, timing
     invariant every i in 0..ports.size { is_planned_alike(ports[i], (old ports)[i]) }
     invariant every i in 0..ports.size {
       if ports[i].phase is :offering(level) and ports[i].phase != (old ports)[i].phase {
-        i < at and not ports[i].is_backing_off() and level == ports[i].target()
+        i < at and not ports[i].is_backing_off() and level == ports[i].aim(is_rationing)
       }
     }
 
     invariant free == max(supply - total_held(ports), 0)
     invariant every i in 0..at {
       if ports[i].is_served() and not ports[i].is_backing_off() {
-        not ports[i].can_pursue(ports[i].target(), free)
+        not ports[i].can_pursue(ports[i].aim(is_rationing), free)
       }
     }
 
@@ -159,21 +170,21 @@ pub fn divide(edit ports: [PortState], supply: Milliwatts, now: Duration, timing
 
     edit port = ports[at]
     if not port.is_served() or port.is_backing_off() { continue }
-    port.pursue(port.share, edit free, now, timing)
+    port.pursue(port.aim(is_rationing), edit free, now, timing)
   }
 
   for at in 0..ports.size {
     invariant every i in 0..ports.size { is_planned_alike(ports[i], (old ports)[i]) }
     invariant every i in 0..ports.size {
       if ports[i].phase is :offering(level) and ports[i].phase != (old ports)[i].phase {
-        (i < at or not ports[i].is_backing_off()) and level == ports[i].target()
+        (i < at or not ports[i].is_backing_off()) and level == ports[i].aim(is_rationing)
       }
     }
 
     invariant free == max(supply - total_held(ports), 0)
     invariant every i in 0..ports.size {
       if ports[i].is_served() and (i < at or not ports[i].is_backing_off()) {
-        not ports[i].can_pursue(ports[i].target(), free)
+        not ports[i].can_pursue(ports[i].aim(is_rationing), free)
       }
     }
 
@@ -182,7 +193,7 @@ pub fn divide(edit ports: [PortState], supply: Milliwatts, now: Duration, timing
 
     edit port = ports[at]
     if not port.is_served() or not port.is_backing_off() { continue }
-    port.pursue(port.target(), edit free, now, timing)
+    port.pursue(port.aim(is_rationing), edit free, now, timing)
   }
 
   proof stays_planned(ports, old ports, supply)

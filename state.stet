@@ -90,8 +90,9 @@ pub data Device {
   shortfall: Shortfall? = none,
 
   // What it passes up by falling short: what was due to it at its latest offer, or that offer if it
-  // was of less and came during a back-off.
+  // was of less and came during a back-off, or was a ration that it took part of.
   at_stake: Level = starting_level,
+  is_rationed: Bool = false,  // whether its latest offer was of less than its share
   back_off: BackOff? = none,
   back_off_ends: Duration = 0s,
   partial_takes: u8 = 0,           // during this back-off, since it last listed its levels
@@ -153,6 +154,9 @@ pub type PortState {
 
   // What the device may draw. It only applies from `:asking` on.
   pub readonly contract: Level = starting_level,
+
+  // How long the device has waited for the power to start, and then for its floor.
+  pub waited: Duration = 0s,
 
   // The rest are worked out with the shares. This is what was set aside for the device's floor.
   pub reserved: Milliwatts = 0,
@@ -263,7 +267,26 @@ pub fn PortState.target(self) -> Level {
   if not @is_backing_off() or @device.kept_instead_of(@due) is not none { return @share }
 
   best = @best_offer(u32(min(Int(@budget), Int(@share.cost()) + @unwanted)))
-  offer = if @device.has_tries_left() and best.cost() > @share.cost() { best } else { @share }
+  @unless_passed_up(
+    if @device.has_tries_left() and best.cost() > @share.cost() { best } else { @share }
+  )
+}
+
+// The level to offer now. It's the target, unless that's beyond the guarantee while power is
+// rationed.
+pub fn PortState.aim(self, is_rationing: Bool) -> Level {
+  target = @target()
+  if is_rationing and target.cost() > @guarantee { @unless_passed_up(@floor()) } else { target }
+}
+
+// Whether the device is due to start, or to be offered its floor, and the power isn't promised yet.
+pub fn PortState.is_waiting_for_floor(self) -> Bool {
+  @phase is :waiting
+    or (@link.promised < @reserved and @phase.is_powered() and @link.promised < @aim(true).cost())
+}
+
+// A device that has passed up an offer stays as it is, and isn't sent that one again.
+fn PortState.unless_passed_up(self, offer: Level) -> Level {
   present = @present_level()
   if @device.kept_instead_of(offer) == present and present.cost() <= offer.cost() {
     present
@@ -457,6 +480,7 @@ pub fn PortState.pursue(
     // The device may stay where it is or take the offer, so both have to be covered.
     @link.promise(max(@link.promised, target.cost()))
     @note_stake(target)
+    @device.is_rationed = target.cost() < @share.cost()
     @device.has_listed_since_offer = false
     if target.cost() < @contract.cost() { @device.offers_of_less += 1 }
     @enter(:offering(target), now, timing)
@@ -636,7 +660,13 @@ fn PortState.receive_request(
 
 // Starts a change to the level that the device has requested from an offer.
 fn PortState.accept(edit self, offer: Level, level: Level, now: Duration, timing: Timing) {
-  if level != offer { @device.shortfall = :took_less(level) }
+  if level != offer {
+    @device.shortfall = :took_less(level)
+
+    // It hasn't passed up its share, so it's offered that once the rationing ends.
+    if @device.is_rationed { @device.at_stake = offer }
+  }
+
   if offer.cost() > @contract.cost() {
     if level == offer {
       @device.back_off = none

@@ -119,7 +119,13 @@ const unlimited = Limits {
 }
 
 // `stuck_power` is what's held for all the ports that are stuck, and `free` is what no port holds.
-internal fn of(port: PortState, supply: Milliwatts, stuck_power: Int, free: Milliwatts) -> Status {
+internal fn of(
+  port: PortState,
+  supply: Milliwatts,
+  stuck_power: Int,
+  free: Milliwatts,
+  is_rationing: Bool,
+) -> Status {
   proved require if port.phase.is_powered() { port.has_fair_share() }
 
   // A device that has no power, or less than it could use, is never left without a reason.
@@ -180,7 +186,7 @@ internal fn of(port: PortState, supply: Milliwatts, stuck_power: Int, free: Mill
     level: if port.phase.is_powered() { port.contract } else { none },
     wanted,
     promised: port.link.promised,
-    reasons: explain(port, wanted, supply, stuck_power, free),
+    reasons: explain(port, wanted, supply, stuck_power, free, is_rationing),
     floor: if port.link.plug is not none { port.floor() } else { none },
   }
 }
@@ -206,6 +212,7 @@ fn explain(
   supply: Milliwatts,
   stuck_power: Int,
   free: Milliwatts,
+  is_rationing: Bool,
 ) -> List<Reason> {
   if port.phase is :stuck { return [:stuck] }
   plug = port.link.plug else return []
@@ -218,11 +225,11 @@ fn explain(
   offer = port.best_offer(port.budget)
   hardware_limits(port, plug.cable, levels.tops_above(offer))
     + supply_limits(port, wish, supply, stuck_power)
-    + delays(port, free)
+    + delays(port, free, is_rationing)
 }
 
 // Why the device hasn't got the best level that its budget allows.
-fn delays(port: PortState, free: Milliwatts) -> List<Reason> {
+fn delays(port: PortState, free: Milliwatts, is_rationing: Bool) -> List<Reason> {
   claim every level: Level {
     if port.has_fair_share()
         and port.contract.milliwatts()
@@ -239,7 +246,7 @@ fn delays(port: PortState, free: Milliwatts) -> List<Reason> {
 
   if port.target() != port.contract {
     // Just after a change of supply, the offer may only be waiting for the next poll.
-    is_waiting = port.phase is :steady and not port.can_pursue(port.target(), free)
+    is_waiting = port.phase is :steady and not port.can_pursue(port.aim(is_rationing), free)
     reasons.push(if is_waiting { :waiting_for_power } else { :negotiating })
   }
 

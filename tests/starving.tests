@@ -1,7 +1,8 @@
 // Devices that keep changing their lists while power is wanted back.
 import random
 import ../power { Currents, Levels }
-import ./desk { Desk, laptop, phone, port }
+import ../simulator { Device }
+import ./desk { Desk, laptop, offers_to, phone, port }
 import ./model
 
 fn up_to(milliamps: Int) -> Levels { Levels { v20: Currents { max: u16(milliamps) } } }
@@ -31,6 +32,12 @@ test "a device that keeps changing its list can't keep a guaranteed port off" {
     seesaw(edit desk, poll, 4999 - poll / 9 % 2, 4876 + poll / 9 % 2)
     if poll >= 2199 { expect (desk.status(2).level?.milliwatts() else 0) >= 45_000 }
   }
+
+  // Once the lists stop, every device has its whole share again.
+  desk.board.change_levels(0, laptop.levels)
+  desk.settle()
+  expected = model.settled_outputs(200_000, ports, [laptop, laptop, laptop])
+  expect List.filled_by(3, number => desk.board.output(number)) == expected
 }
 
 test "a device that keeps changing its list can't hold the supply above a lower figure" {
@@ -78,4 +85,70 @@ test "whatever rhythm a device lists in, a floor and a lower figure are reached 
       has_had_floor[number] = has_floor
     }
   }
+}
+
+test "a device that takes part of a ration gets back what it had before" {
+  var desk = Desk.of(222_500, [port(1, 0), port(0, 0), port(2, 15_000)])
+  desk.board.plug(2, Device { ..phone, request_limit: 2500 })
+  desk.board.plug(0, laptop)
+  desk.board.plug(1, laptop)
+  desk.settle(12s)
+  expect desk.powers() == [100_000, 100_000, 22_500]
+
+  var least = 22_500
+  for poll in 0..2002 {
+    if poll == 2 { desk.set_supply(142_500) }
+    seesaw(edit desk, poll, 4999 - poll / 9, 1001 + poll / 9)
+    least = min(least, desk.powers()[2])
+  }
+
+  expect desk.dock.supply == 142_500 and least == 12_500 and desk.powers()[2] == 22_500
+}
+
+test "a device that's held to its floor while a newcomer starts reads as waiting" {
+  var desk = with_two_laptops(Desk.new(200_000, [1, 0, 2])), lines = Set<Text>()
+  for poll in 0..2000 {
+    if poll == 200 { desk.board.plug(2, Device { ..phone, manner: :silent }) }
+    seesaw(edit desk, poll, 4999 - poll / 9 % 2, 4876 + poll / 9 % 2)
+    if desk.powers()[1] == 2500 and desk.status(1).reasons.has(:waiting_for_power) {
+      lines.add("{desk.status(2)}")
+    }
+  }
+
+  expect lines.has("port 2: 2.5 W (5 V at 500 mA): it's still connecting")
+  expect desk.powers()[1] >= 97_500
+}
+
+test "nothing is rationed because polls are slow, or one is late" {
+  var desk = Desk.new(100_000, [0, 0])
+  desk.board.plug(0, laptop)
+  desk.settle()
+  desk.board.plug(1, laptop)
+  desk.run(120ms)
+  period = each(1s, 1m)
+  desk.run(period * 30, period)
+  expect offers_to(0).all(offer => offer >= 50_000) and offers_to(1) == [50_000]
+  expect desk.powers() == [50_000, 50_000]
+}
+
+test "nothing is rationed while the supply keeps up with a figure that falls on every poll" {
+  var desk = with_two_laptops(Desk.new(200_000, [0, 0]))
+  for poll in 1..=2000 {
+    desk.set_supply(u32(200_000 - 40 * poll))
+    desk.settle(5ms)
+  }
+
+  expect (offers_to(0) + offers_to(1)).all(offer => offer >= 60_000)
+}
+
+test "a newcomer that has waited for a faulty port is offered its whole share when that's mended" {
+  var desk = Desk.of(100_000, [port(0, 0), port(1, 45_000)])
+  desk.board.plug(0, laptop)
+  desk.settle()
+  desk.board.set_defect(0, :dead)
+  desk.board.plug(1, laptop)
+  desk.run(1m)
+  desk.board.set_defect(0, none)
+  desk.run(3s)
+  expect offers_to(1) == [97_500]
 }
