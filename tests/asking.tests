@@ -1,0 +1,53 @@
+// Devices that owe the dock their levels, while changes of supply keep bringing them offers.
+import ../controller { Controller }
+import ../simulator { Device }
+import ./desk { Desk, laptop, phone }
+
+fn questions() -> Int {
+  Controller.send.calls.count(call => call.args.message is :ask_levels)
+}
+
+// Polls once, on a supply that goes between 60 W and 65 W every 5 s.
+fn poll_while_alternating(edit desk: Desk) {
+  desk.set_supply(if desk.board.now / 5s % 2 == 0 { 65_000 } else { 60_000 })
+  desk.run(5ms)
+}
+
+test "a device that missed its question after a fault is asked again, though the supply changes" {
+  var desk = Desk.new(65_000, [0])
+  desk.board.plug(0, laptop)
+  desk.run(1s)
+  desk.board.set_defect(0, :dead)
+  desk.run(100ms)
+  desk.board.set_defect(0, none)
+  desk.board.change_manner(0, :silent)
+  desk.board.change_levels(0, phone.levels)
+  while questions() < 2 { poll_while_alternating(edit desk) }
+
+  // It ignores the offers from its old list, and takes the one from its new list.
+  deadline = desk.board.now + 12s
+  desk.board.change_manner(0, :indecisive)
+  while questions() < 3 {
+    poll_while_alternating(edit desk)
+    expect desk.board.now <= deadline
+  }
+
+  desk.board.change_manner(0, :cooperative)
+  for _ in 0..100 { poll_while_alternating(edit desk) }
+  expect desk.powers() == [27_000]
+}
+
+test "a device that ignores every offer is asked within 12 s of each, though the supply changes" {
+  var desk = Desk.new(65_000, [0]), deadline: Duration? = none
+  desk.board.plug(0, Device { ..laptop, manner: :indecisive })
+  while desk.board.now < 10m {
+    sent = Controller.send.calls.size
+    poll_while_alternating(edit desk)
+    for call in Controller.send.calls[sent..] {
+      if call.args.message is :ask_levels { deadline = none }
+      if call.args.message is :offer(_, _) { deadline = deadline else (desk.board.now + 12s) }
+    }
+
+    if deadline is some(time) { expect desk.board.now <= time }
+  }
+}
