@@ -1,6 +1,7 @@
 // Devices that owe the dock their levels, while changes of supply keep bringing them offers.
+import random
 import ../controller { Controller }
-import ../simulator { Device }
+import ../simulator { Device, Manner }
 import ./desk { Desk, laptop, phone }
 
 fn questions() -> Int {
@@ -40,14 +41,55 @@ test "a device that missed its question after a fault is asked again, though the
 test "a device that ignores every offer is asked within 12 s of each, though the supply changes" {
   var desk = Desk.new(65_000, [0]), deadline: Duration? = none
   desk.board.plug(0, Device { ..laptop, manner: :indecisive })
-  while desk.board.now < 10m {
+  for _ in 0..400 {
     sent = Controller.send.calls.size
-    poll_while_alternating(edit desk)
+    start = desk.board.now
+    for _ in 0..100 { poll_while_alternating(edit desk) }
     for call in Controller.send.calls[sent..] {
       if call.args.message is :ask_levels { deadline = none }
-      if call.args.message is :offer(_, _) { deadline = deadline else (desk.board.now + 12s) }
+      if call.args.message is :offer(_, _) { deadline = deadline else (start + 12s) }
     }
 
     if deadline is some(time) { expect desk.board.now <= time }
   }
+}
+
+test "however fast the offers come, and however they're answered, a question comes on time" (
+  seed: u32,
+) {
+  set_time_limit(120s)
+  var rng = random.new(seed), desk = Desk.new(100_000, [0])
+  desk.board.plug(0, laptop)
+  desk.run(1s)
+
+  // It comes to owe its levels by ignoring an offer of more, or the question after a fault.
+  if rng.chance(0.5) {
+    desk.board.change_manner(0, :silent)
+    desk.board.set_defect(0, :dead)
+    desk.run(100ms)
+    desk.board.set_defect(0, none)
+    while desk.status(0).level is none { desk.run(5ms) }
+  } else {
+    desk.board.change_levels(0, phone.levels)
+    desk.run(1s)
+    desk.board.change_manner(0, :indecisive)
+    desk.board.change_levels(0, laptop.levels)
+    desk.run(5ms)
+  }
+
+  // The supply only rises, so that no offer that's ignored ends in a cut.
+  desk.run(500ms)
+  asked = questions()
+  desk.board.change_manner(0, [Manner.cooperative, :modest, :greedy, :indecisive][rng.below(4)])
+  desk.set_supply(50_000)
+  gap = [1, 1, 20, 200, 1000][rng.below(5)]
+
+  // It's due after 10 s, and a negotiation that's under way then takes half a second at most.
+  for poll in 1..=2105 {
+    if poll == 2000 { expect questions() == asked }
+    if poll % gap == 0 { desk.set_supply(u32(50_000 + 20 * poll)) }
+    desk.run(5ms)
+  }
+
+  expect questions() == asked + 1
 }
