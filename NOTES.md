@@ -18,6 +18,7 @@
 15. A port that has been cut three times for too high a starting voltage isn't switched on again for that plug.
 16. The supply never falls to less than the ports hold, even if nothing is promised. It comes down to a lower figure only as power is given back.
 17. No device can keep another from its floor. With the default timing, a poll every 5 ms and no faulty port, a newcomer that takes its offers has its floor, and a lower figure is reached, within 10 s, whatever the other devices send.
+18. A device that's due to be asked for its levels every 10 s is asked, however many offers come between. Only a negotiation that's under way may delay the question.
 
 ## Other rules
 - A running dock can be given a new figure for its supply between any two polls. One below the guarantees' total is refused, naming that total, and changes nothing. The latest that was accepted counts, and giving it again changes nothing.
@@ -45,7 +46,7 @@
 - Power is counted at the nominal voltage.
 - A device that requests less than it's offered keeps that, and the rest goes to other ports. It gets a new offer of more when its share changes or it lists its levels again, as far as its wait allows. What devices of equal or lower priority pass up doesn't count as such a change, and if it has to give way meanwhile, it later gets back no more than it had kept.
 - While the floors don't all fit, a device that has had its floor isn't given another try just because a request, its own or a neighbor's, took it above or below that floor.
-- A device that ignores an offer of more is asked for its levels every 10 s until it lists them. A list that was read while the offer was open counts.
+- A device that ignores an offer of more is asked for its levels every 10 s until it lists them, even if it takes a later offer. The 10 s count from the first offer that lapsed, or the latest question that did. A list that was read while the offer was open counts.
 - While a device waits after passing up an offer of more, its status says how it passed the offer up. An offer of power that nobody else wants counts like any other, so passing it up starts the wait again, doubled. A cut doesn't end the wait, and it doesn't run out while an offer is open.
 - An offer counts as taken, in full or in part, when the request is read, even if the change then fails or is abandoned.
 - A device that's waiting and drops its voltage from its list is offered its best level within the power that it has.

@@ -186,7 +186,7 @@ These are about the dock's plan for the latest accepted supply. A device's *shar
 - Power is counted at the nominal voltage. What an earlier driver left on is taken to be within the port's rating.
 
 ## What's only tested
-- That every poll reads every port, that a device comes to be served, that its list is remembered or asked for again, and that the steps add up to its getting its power. Random storms of plugs, bad devices, faults, lost messages, changes of supply and restarts of the driver have to settle where a plain model says. Today a device isn't asked again while changes of supply keep bringing it offers (bug 2 in REVIEWS.md).
+- That every poll reads every port, that a device comes to be served, that its list is remembered or asked for again, and that the steps add up to its getting its power. Random storms of plugs, bad devices, faults, lost messages, changes of supply and restarts of the driver have to settle where a plain model says.
 - That every offer is of the device's target, and so that a device which has its floor is never offered less.
 - That changes of supply cut off no device that takes its offers, and leave the same levels and report as a dock that was made with the last figure.
 - That with no faults, the default timing and a poll every 5 ms, the supply is down to a lower figure within 3 s. That's tried on random devices.

@@ -84,7 +84,11 @@ const max_overvoltages = 3
 pub data Device {
   is_debounced: Bool = false,
   levels: Levels? = none,
-  has_listed: Bool = false,  // since the port last started, so its levels aren't just remembered
+
+  // Whether it hasn't listed its levels since the port started, or since it ignored an offer. It's
+  // then asked at this time, which no offer puts off.
+  owes_levels: Bool = true,
+  ask_at: Duration = 0s,
   has_listed_since_offer: Bool = false,
   offers_of_less: u8 = 0,  // since it last completed a change, or the port started
   shortfall: Shortfall? = none,
@@ -107,8 +111,7 @@ pub data Device {
 // There's no lower level to try, so starting again would only harm the device.
 pub fn Device.is_kept_off(self) -> Bool { @overvoltages >= max_overvoltages }
 
-// Whether the device has to be asked for its levels again.
-fn Device.owes_an_answer(self) -> Bool { not @has_listed or @shortfall is some(:no_request(_)) }
+fn Device.is_due_a_question(self, now: Duration) -> Bool { @owes_levels and now >= @ask_at }
 
 // Whether the device's latest list has any current at this voltage.
 fn Device.lists(self, voltage: Voltage) -> Bool {
@@ -470,7 +473,7 @@ pub fn PortState.pursue(
   if @phase is :waiting and free >= starting_power {
     @link.promise(starting_power)
     @contract = starting_level
-    @device.has_listed = false
+    @device.owes_levels = true
     @device.offers_of_less = 0
     @enter(:starting, now, timing)
   } else if @phase is :steady
@@ -516,7 +519,9 @@ fn PortState.settle(edit self, contract: Level, now: Duration, timing: Timing) {
   @contract = contract
   @device.most_had = max(@device.most_had, contract.cost())
   @link.promise(contract.cost())
-  @enter(:steady, now, timing)
+
+  // A question that's due goes first, since the next offer could follow in this very poll.
+  @enter(if @device.is_due_a_question(now) { :asking } else { :steady }, now, timing)
 }
 
 // Cuts the output. The device starts again from the starting level, after a rest.
@@ -613,7 +618,7 @@ fn PortState.fail_voltage(edit self, now: Duration, timing: Timing) {
 
 fn PortState.receive_levels(edit self, levels: Levels, now: Duration, timing: Timing) {
   @device.levels = levels
-  @device.has_listed = true
+  @device.owes_levels = false
   @device.has_listed_since_offer = true
   @device.partial_takes = 0
   @device.shortfall = none
@@ -762,8 +767,7 @@ fn PortState.wait(self, timing: Timing) -> Duration {
     :asking => timing.attachment
     :offering(_) => timing.request
     :accepting(_) => timing.easing
-    :steady => timing.ask_again
-    :unknown | :waiting | :opening(_) | :confirming(_) | :resuming => 0s
+    :unknown | :waiting | :steady | :opening(_) | :confirming(_) | :resuming => 0s
   }
 }
 
@@ -809,9 +813,10 @@ fn PortState.follow(edit self, reading: Reading, now: Duration, timing: Timing) 
     }
     :asking => if is_late {
       if @device.levels is none { @device.shortfall = :no_levels }
+      @device.ask_at = now + timing.ask_again
       @enter(:steady, now, timing)
     }
-    :steady => if is_late and @device.owes_an_answer() { @enter(:asking, now, timing) }
+    :steady => if @device.is_due_a_question(now) { @enter(:asking, now, timing) }
     :offering(offer) => if is_late { @lapse(offer, now, timing) }
     :accepting(level) => if is_late { @begin_change(level, now, timing) }
     :changing(level) => if @has_arrived(level, reading.millivolts) {
@@ -857,7 +862,12 @@ fn PortState.lapse(edit self, offer: Level, now: Duration, timing: Timing) {
     }
 
     // A list that crossed the offer counts just as one that follows it would.
-    if not @device.has_listed_since_offer { @device.shortfall = :no_request(@contract) }
+    if not @device.has_listed_since_offer {
+      @device.shortfall = :no_request(@contract)
+      if not @device.owes_levels { @device.ask_at = now + timing.ask_again }
+      @device.owes_levels = true
+    }
+
     @settle(@contract, now, timing)
   }
 }
