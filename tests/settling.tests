@@ -102,3 +102,11 @@ test "however the supply changes, a device that takes part of its offers isn't p
     desk.set_supply(u32(75_000 + 5000 * rng.below(12)))
   }
 }
+
+test "two devices that take part of their offers and give nothing back stop cutting each other" {
+  var desk = Desk.of(95_000, [port(0, 15_000), port(1, 30_000)])
+  desk.board.plug(0, Device { ..monitor, manner: :stubborn, request_limit: 2500 })
+  desk.run(1s)
+  desk.board.plug(1, Device { ..monitor, manner: :stubborn, request_limit: 4600 })
+  expect_to_settle(edit desk)
+}
