@@ -110,3 +110,19 @@ test "two devices that take part of their offers and give nothing back stop cutt
   desk.board.plug(1, Device { ..monitor, manner: :stubborn, request_limit: 4600 })
   expect_to_settle(edit desk)
 }
+
+test "whatever devices that give nothing back take of their offers, the cuts stop" (seed: u32) {
+  set_time_limit(120s)
+  var rng = random.new(seed)
+  ports = List.filled_by(2 + rng.below(2), _ => port(rng.below(2), u32(15_000 * rng.below(2))))
+  var desk = Desk.of(u32(50_000 + 5000 * rng.below(12)), ports)
+  for number in 0..ports.size {
+    limit = u16(1000 + 250 * rng.below(16))
+    device = [laptop, monitor, monitor][rng.below(3)]
+    desk.board.plug(number, Device { ..device, manner: :stubborn, request_limit: limit })
+    desk.run(1s, period: 50ms)
+  }
+
+  desk.run(2m, period: 50ms)
+  expect Controller.discharge.calls.size <= 12 * ports.size
+}
