@@ -74,6 +74,10 @@ const max_offers_of_less = 2
 // Why a port's output was cut while its device was still plugged in.
 pub type Fault = kept_power | bad_voltage | no_response
 
+// A device that's cut off for keeping power starts afresh, and may then get another cut off in the
+// same way. So what it has passed up is forgotten only this often.
+const max_fresh_starts = 2
+
 // How often a change that the controller didn't respond to is tried again.
 const max_retries = 2
 
@@ -105,11 +109,17 @@ pub data Device {
   retries: [u8; 8] = [0; 8],       // for each voltage, since a change to it was last completed
   fault: Fault? = none,            // until the port has started again
   overvoltages: u8 = 0,            // cuts for too high a voltage on the starting level
+  refusals: u8 = 0,                // cuts for keeping power, counted until they're too many
   most_had: Milliwatts = 0,        // the most power that it has been left with
 }
 
 // There's no lower level to try, so starting again would only harm the device.
 pub fn Device.is_kept_off(self) -> Bool { @overvoltages >= max_overvoltages }
+
+// Whether the part of an offer that the device took is remembered through a cut for keeping power.
+fn Device.is_held_to_its_part(self) -> Bool {
+  @refusals > max_fresh_starts and @shortfall is some(:took_less(_))
+}
 
 fn Device.is_due_a_question(self, now: Duration) -> Bool { @owes_levels and now >= @ask_at }
 
@@ -529,7 +539,8 @@ fn PortState.restart(edit self, fault: Fault, now: Duration, timing: Timing) {
   // A port that fails before it has started may never start, so its share goes to the others.
   if not @phase.is_powered() { @device.levels = none }
   @device.fault = fault
-  @device.shortfall = none
+  if fault is :kept_power and @device.refusals <= max_fresh_starts { @device.refusals += 1 }
+  if fault is not :kept_power or not @device.is_held_to_its_part() { @device.shortfall = none }
   @enter(:discharging, now, timing)
 }
 
@@ -617,11 +628,15 @@ fn PortState.fail_voltage(edit self, now: Duration, timing: Timing) {
 }
 
 fn PortState.receive_levels(edit self, levels: Levels, now: Duration, timing: Timing) {
+  // A list earns a new offer, unless it only repeats the old one when asked after too many cuts.
+  if not (@device.is_held_to_its_part() and @device.owes_levels and @device.levels == levels) {
+    @device.partial_takes = 0
+    @device.shortfall = none
+  }
+
   @device.levels = levels
   @device.owes_levels = false
   @device.has_listed_since_offer = true
-  @device.partial_takes = 0
-  @device.shortfall = none
   match @phase {
     :asking => @enter(:steady, now, timing)
 

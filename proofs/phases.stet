@@ -154,7 +154,7 @@ spec fn PortState.has_fair_shortfall(self) -> Bool {
       :offering(level) => max(@contract.cost(), level.cost()) <= kept.cost()
       :accepting(level) | :changing(level) | :opening(level) | :confirming(level) =>
         level.cost() <= kept.cost()
-      else => false
+      else => not @phase.is_powered()
     }
   }
 }
