@@ -62,6 +62,12 @@ pub unique type Dock {
   claim every pub method { @supply >= min(old @supply, sharing.total_held(@ports)) }
 
   claim every port in @ports { port.is_valid() }
+
+  // A port that has been cut three times for too high a starting voltage is off, or being drained.
+  claim every port in @ports {
+    port.device.overvoltages < 3 or port.phase is :unknown | :discharging | :stuck | :off
+  }
+
   claim @ports.size * starting_power <= @target_supply
   claim allotment.total_guaranteed(@ports) <= @target_supply
   claim allotment.total_guaranteed(@ports) == @configs.sum(port => port.counted_guarantee())
@@ -190,6 +196,21 @@ pub fn Dock.poll(edit self, now: Duration) uses Controller {
           or (port.takes_its_offers()
             and every other in @ports { other.is_served() or other.link.held == 0 })) {
       port.target().cost() >= port.floor().cost()
+    }
+  }
+
+  // Rationing takes no device below a floor that it has. While it lasts, no promise grows beyond
+  // its guarantee, and no device is left with more than that unless something is under way.
+  claim every port in @ports {
+    if port.is_served() and port.has_floor() {
+      port.aim(@rationing.is_on).cost() >= port.floor().cost()
+    }
+  }
+
+  claim if @rationing.is_on { sharing.keep_to_guarantees(@ports, old @ports) }
+  claim every port in @ports {
+    if @rationing.is_on and port.phase is :steady and port.contact is :answering {
+      port.link.promised <= port.guarantee
     }
   }
 

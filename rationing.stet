@@ -4,7 +4,6 @@
 // is large just when it's ready for an offer. Then no power comes back. So if a floor or a lower
 // figure is overdue, nobody is offered more than its guarantee, and the guarantees always fit.
 import ./power { Milliwatts }
-import ./sharing
 import ./state { PortState }
 import ./timing { Timing }
 
@@ -35,6 +34,8 @@ pub fn Rationing.update(
   now: Duration,
   timing: Timing,
 ) {
+  claim every at in 0..ports.size { ports[at].has_only_waited((old ports)[at]) }
+
   // A negotiation takes several polls, so slow ones are no sign that a device is stalling.
   limit = patience(timing)
   elapsed = min(now - @polled_at, max(limit / 64, 1ms))
@@ -63,7 +64,19 @@ pub fn Rationing.update(
 // Whether stuck ports hold so much that there would be too little even with every device on its
 // floor.
 fn is_up_to_a_fault(ports: [PortState], target: Milliwatts) -> Bool {
-  held = sharing.held_by_stuck_ports(ports)
-  held > 0
-    and held + ports.sum(port => if port.is_served() { Int(port.reserved) } else { 0 }) > target
+  var left = target
+  for port in ports {
+    needed = if port.phase is :stuck {
+      port.link.held
+    } else if port.is_served() {
+      port.reserved
+    } else {
+      0
+    }
+
+    if needed > left { return true }
+    left -= needed
+  }
+
+  false
 }

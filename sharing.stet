@@ -27,11 +27,18 @@ spec fn hold_the_same(ports: [PortState], earlier: [PortState]) -> Bool {
   }
 }
 
+// Whether no promise has grown beyond its port's guarantee.
+pub spec fn keep_to_guarantees(ports: [PortState], earlier: [PortState]) -> Bool {
+  ports.size == earlier.size and every at in 0..ports.size {
+    ports[at].link.promised <= max(earlier[at].link.promised, ports[at].guarantee)
+  }
+}
+
 // Brings `supply` to `target`, but never down to less than the ports hold.
 pub fn supply_needed(ports: [PortState], supply: Milliwatts, target: Milliwatts) -> Milliwatts {
   claim result == max(target, min(supply, total_held(ports)))
 
-  max(target, u32(min(Int(supply), ports.sum(port => Int(port.link.held)))))
+  max(target, supply - free_power(ports, supply))
 }
 
 // What a device that's backing off takes of the power that's in nobody's share.
@@ -142,6 +149,8 @@ pub fn divide(
     total_promised(ports) <= supply and is_covered(ports, supply)
   }
 
+  claim if is_rationing { keep_to_guarantees(ports, old ports) }
+
   // A new offer is of the level that was chosen for the port's budget.
   claim every at in 0..ports.size {
     if ports[at].phase is :offering(level) and ports[at].phase != (old ports)[at].phase {
@@ -167,10 +176,11 @@ pub fn divide(
 
     invariant total_held(ports) <= supply or hold_the_same(ports, old ports)
     invariant every port in ports { port.is_valid() }
+    invariant if is_rationing { keep_to_guarantees(ports, old ports) }
 
     edit port = ports[at]
     if not port.is_served() or port.is_backing_off() { continue }
-    port.pursue(port.aim(is_rationing), edit free, now, timing)
+    port.pursue(is_rationing, edit free, now, timing)
   }
 
   for at in 0..ports.size {
@@ -190,10 +200,11 @@ pub fn divide(
 
     invariant total_held(ports) <= supply or hold_the_same(ports, old ports)
     invariant every port in ports { port.is_valid() }
+    invariant if is_rationing { keep_to_guarantees(ports, old ports) }
 
     edit port = ports[at]
     if not port.is_served() or not port.is_backing_off() { continue }
-    port.pursue(port.aim(is_rationing), edit free, now, timing)
+    port.pursue(is_rationing, edit free, now, timing)
   }
 
   proof stays_planned(ports, old ports, supply)

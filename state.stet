@@ -100,7 +100,7 @@ pub data Device {
   // What it passes up by falling short: what was due to it at its latest offer, or that offer if it
   // was of less and came during a back-off, or was a ration that it took part of.
   at_stake: Level = starting_level,
-  is_rationed: Bool = false,  // whether its latest offer was of less than its share
+  is_rationed: Bool = false,  // whether its latest offer was of less than its target
   back_off: BackOff? = none,
   back_off_ends: Duration = 0s,
   partial_takes: u8 = 0,           // during this back-off, since it last listed its levels
@@ -288,6 +288,11 @@ pub fn PortState.target(self) -> Level {
 // The level to offer now. It's the target, unless that's beyond the guarantee while power is
 // rationed.
 pub fn PortState.aim(self, is_rationing: Bool) -> Level {
+  claim if @is_valid() and @has_fair_share() { @may_aim_for(result) }
+  claim if is_rationing { result.cost() <= @guarantee } else { result == @target() }
+  claim result == @target() or result.cost() < @target().cost()
+  claim if @has_floor() and @target().cost() >= @floor().cost() { result.cost() >= @floor().cost() }
+
   target = @target()
   if is_rationing and target.cost() > @guarantee { @unless_passed_up(@floor()) } else { target }
 }
@@ -384,6 +389,22 @@ pub fn PortState.service(edit self, now: Duration, timing: Timing) {
       or (@phase is :offering(_) and @deadline == old @offer_lapses)
   }
 
+  // Each reading above 5.5 V on the starting level is counted against the plug, and no other is.
+  claim if last Link.read returned some(reading) {
+    is_high = (old self).is_on_starting_level() and reading.millivolts > 5500
+    @device.overvoltages
+      == if reading.plug != old @link.plug {
+        0
+      } else {
+        old @device.overvoltages + if is_high { 1 } else { 0 }
+      }
+  } else {
+    @device.overvoltages == old @device.overvoltages
+  }
+
+  // From the third, the output isn't switched on.
+  claim before Link.drive(_) { old @device.overvoltages < 3 }
+
   // A port that fails to start, for any reason, leaves all but the starting power to the others.
   claim if old @phase is :off | :waiting | :starting and @phase is :discharging {
     every budget: Milliwatts { @share_of(@best_offer(budget)) == starting_level }
@@ -455,31 +476,34 @@ pub fn PortState.can_pursue(self, target: Level, free: Int) -> Bool {
   }
 }
 
-// Starts the port or makes an offer, if it's ready to and enough power is free. What it promises is
+// Starts the port or offers its aim, if it's ready to and enough power is free. What it promises is
 // taken out of `free`.
 pub fn PortState.pursue(
   edit self,
-  target: Level,
+  is_rationing: Bool,
   edit free: Milliwatts,
   now: Duration,
   timing: Timing,
 ) {
-  proved require @is_valid() and @may_aim_for(target)
+  proved require @is_valid() and @has_fair_share()
   claim @is_valid() and 0 <= @link.promised - old @link.promised == old free - free
   claim @link.held - old @link.held == @link.promised - old @link.promised
   claim before Link.send(_, _, time) { time == now }
+  claim before Link.drive(_) { old @device.overvoltages < 3 }
   claim @is_served() == (old self).is_served() and @budget == old @budget
   claim @is_backing_off() == (old self).is_backing_off() and @unwanted == old @unwanted
-  claim if target == (old self).target() { @target() == target }
+  claim @target() == (old self).target() and @aim(is_rationing) == (old self).aim(is_rationing)
+  claim if is_rationing { @link.promised <= max(old @link.promised, @guarantee) }
   claim @floor() == (old self).floor() and @present_level() == (old self).present_level()
-  claim if (old self).has_fair_share() { @has_fair_share() }
-  claim if (old self).can_pursue(target, old free) {
-    @phase == if old @phase is :waiting { Phase.starting } else { :offering(target) }
+  claim @has_fair_share() and @device.overvoltages == old @device.overvoltages
+  claim if (old self).can_pursue((old self).aim(is_rationing), old free) {
+    @phase == if old @phase is :waiting { Phase.starting } else { :offering(@aim(is_rationing)) }
   } else {
     identical(self, old self)
   }
 
   before = @link.promised
+  aim = @aim(is_rationing)
   if @phase is :waiting and free >= starting_power {
     @link.promise(starting_power)
     @contract = starting_level
@@ -488,15 +512,16 @@ pub fn PortState.pursue(
     @enter(:starting, now, timing)
   } else if @phase is :steady
       and @contact is :answering
-      and target != @contract
-      and Int(target.cost()) - @link.promised <= free {
+      and aim != @contract
+      and Int(aim.cost()) - @link.promised <= free {
+    @device.is_rationed = aim != @target()
+    @note_stake(aim)
+
     // The device may stay where it is or take the offer, so both have to be covered.
-    @link.promise(max(@link.promised, target.cost()))
-    @note_stake(target)
-    @device.is_rationed = target.cost() < @share.cost()
+    @link.promise(max(@link.promised, aim.cost()))
     @device.has_listed_since_offer = false
-    if target.cost() < @contract.cost() { @device.offers_of_less += 1 }
-    @enter(:offering(target), now, timing)
+    if aim.cost() < @contract.cost() { @device.offers_of_less += 1 }
+    @enter(:offering(aim), now, timing)
 
     // This can't wait for the next poll, whose reading might hold a request that answers nothing.
     @send_command(now, timing)
@@ -506,9 +531,11 @@ pub fn PortState.pursue(
 }
 
 // Records what the device would be passing up. If it has passed up what's due to it already, then
-// this offer only follows other ports' needs, and doesn't earn it another try at the rest.
+// this offer only follows other ports' needs, and doesn't earn it another try at the rest. Nor does
+// a ration that takes power back.
 fn PortState.note_stake(edit self, offer: Level) {
   if @device.kept_instead_of(@due) is not none { return }
+  if @device.is_rationed and offer.cost() < @contract.cost() { return }
   @device.shortfall = none
   @device.at_stake = match @due {
     some(due) if not @is_backing_off() or offer.cost() >= due.cost() => due
@@ -563,7 +590,8 @@ fn PortState.miss_reading(edit self, now: Duration, timing: Timing) {
   proved require @is_valid()
   claim @is_valid() and @link.promised <= old @link.promised and @link.held <= old @link.held
   claim @link.plug == old @link.plug and @keeps_to_deadlines(old self, now, timing)
-  claim @yields_if_not_started(old self)
+  claim @yields_if_not_started(old self) and @device.overvoltages == old @device.overvoltages
+  claim before Link.drive(_) { false }
 
   match @contact {
     :answering => @contact = :missing(now + timing.controller)
@@ -729,6 +757,8 @@ fn PortState.send_command(edit self, now: Duration, timing: Timing) {
   claim before Link.send(_, _, time) { time == now }
   claim @link.plug == old @link.plug and @keeps_to_deadlines(old self, now, timing)
   claim @yields_if_not_started(old self)
+  claim @device.overvoltages == old @device.overvoltages
+  claim before Link.drive(_) { old @phase is :starting or old @phase.is_powered() }
   claim if old @is_acknowledged { identical(self, old self) }
   claim if @is_timed() and not @is_acknowledged and @phase == old @phase { now < @deadline }
 
@@ -793,7 +823,7 @@ fn PortState.follow(edit self, reading: Reading, now: Duration, timing: Timing) 
   proved require if now < @deadline { @is_offer_open() }
   claim @is_valid() and @link.promised <= old @link.promised and @link.held <= old @link.held
   claim @link.plug == old @link.plug and @keeps_to_deadlines(old self, now, timing)
-  claim @yields_if_not_started(old self)
+  claim @yields_if_not_started(old self) and @device.overvoltages == old @device.overvoltages
   claim if @is_timed() {
     if @phase == old @phase { @is_acknowledged and now < @deadline } else { not @is_acknowledged }
   }

@@ -50,7 +50,9 @@ spec fn can_trade(ports: [PortState], spare: Int) -> Bool {
 
 // What's set aside for a device before it's known how far the floors fit.
 spec fn has_first_claim(port: PortState) -> Bool {
-  port.reserved == if port.has_floor() { port.floor().cost() } else { starting_power }
+  floor = port.floor().cost()
+  is_first = port.has_floor() or (port.due is none and port.has_lost(floor))
+  port.reserved == if is_first { floor } else { starting_power }
 }
 
 // Whether no device has been curbed since `earlier`, because each would take its share.

@@ -17,6 +17,7 @@ spec fn PortState.is_consistent(self) -> Bool {
   (@link.held == promised or is_untouched)
     and (@link.plug is not none or @phase is :unknown | :discharging | :stuck | :off)
     and (@device.is_debounced or @phase is :unknown | :discharging | :stuck | :off)
+    and (@device.overvoltages < 3 or @phase is :unknown | :discharging | :stuck | :off)
     and @has_fair_shortfall()
     and @knows_offer()
     and @counts_offers_of_less()

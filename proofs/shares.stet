@@ -80,3 +80,8 @@ pub spec fn PortState.is_reallotted(self, earlier: PortState) -> Bool {
 pub spec fn PortState.is_replanned(self, earlier: PortState) -> Bool {
   @is_reallotted(PortState { ..earlier, unwanted: @unwanted })
 }
+
+// Whether a port differs from an earlier one only in how long it has waited.
+pub spec fn PortState.has_only_waited(self, earlier: PortState) -> Bool {
+  identical(self, PortState { ..earlier, waited: @waited })
+}
