@@ -47,7 +47,7 @@
 - A device that requests less than it's offered keeps that, and the rest goes to other ports. It gets a new offer of more when its share changes or it lists its levels again, as far as its wait allows. What devices of equal or lower priority pass up doesn't count as such a change, and if it has to give way meanwhile, it later gets back no more than it had kept.
 - From its third cut for keeping power since the plug changed, a device that took part of an offer is held to that part through such a cut. Listing the same levels when it's asked earns it no new offer, but a changed or unasked list does.
 - While the floors don't all fit, a device that has had its floor isn't given another try just because a request, its own or a neighbor's, took it above or below that floor.
-- A device that ignores an offer of more is asked for its levels every 10 s until it lists them, even if it takes a later offer. The 10 s count from the first offer that lapsed, or the latest question that did. A list that was read while the offer was open counts.
+- A device that ignores an offer of more is asked for its levels every 10 s until it lists them, even if it takes a later offer. The 10 s count from the first offer that lapsed, or the latest question that did. A list that was read while the offer was open counts. Each list earns it another offer, so one that always answers the question, and never the offer, goes on getting them.
 - While a device waits after passing up an offer of more, its status says how it passed the offer up. An offer of power that nobody else wants counts like any other, so passing it up starts the wait again, doubled. A cut doesn't end the wait, and it doesn't run out while an offer is open.
 - An offer counts as taken, in full or in part, when the request is read, even if the change then fails or is abandoned.
 - A device that's waiting and drops its voltage from its list is offered its best level within the power that it has.

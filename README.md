@@ -129,7 +129,7 @@ A new dock starts with the figure that it's given, though each port counts as ho
 
 Every device gets its floor, and the rest of the supply goes to each priority in turn. If a faulty or discharging port holds so much that the floors don't all fit, a device that has its floor keeps it, even if a newcomer can't start. The others get 2.5 W, and then as much of their floors as fits, by priority and then port number.
 
-A device can keep every share moving by changing its list. So if a floor or a lower figure has been waited for for about 3 s, power is *rationed*: until that wait is over, no device is offered more than its guarantee. With the default timing, a poll every 5 ms and no faulty port, a newcomer that takes its offers has its floor, and a lower figure is reached, within 10 s.
+A device can keep every share moving by changing its list. So if a device has waited about 3 s for its floor, or the supply has stayed above a lower figure that long, power is *rationed*. Until that wait is over, no device is offered more than its guarantee, and one that has more is offered its floor. With the default timing, a poll every 5 ms and no faulty port, a newcomer that takes its offers has its floor, and a lower figure is reached, within 10 s.
 
 A port that was cut off is discharged, rests for a second and starts again. A voltage is also given up if three changes to it in a row are cut because the controller didn't respond.
 
@@ -139,7 +139,7 @@ A new list can cross an offer. If it drops a voltage that the port hasn't begun 
 
 A device that ignores an offer of more, or takes only part of one, backs off for 10 s, however often it lists its levels. Meanwhile it keeps what it has, as far as its priority allows, and is offered more only from power that no other device wants. Each further offer of more that it passes up doubles the wait, up to 160 s. Taking one in full, or a change of plug, ends the wait and the doubling. A guarantee doesn't shorten the wait, and what a device passes up goes to the others even if it's guaranteed.
 
-A port's state is 224 bytes. In bench/main.stet, a poll averaged about 150 ns for 4 ports, under 1 µs for 16 and 50 µs for 1,000, including the simulated controllers. The shares are worked out only when the supply is changed, or on a poll in which a port has, which takes about 5 µs for 16 laptops of one priority, and several times that if they take only part of their offers.
+A port's state is 256 bytes. In bench/main.stet, a poll averaged about 150 ns for 4 ports, under 1 µs for 16 and 50 µs for 1,000, including the simulated controllers. The shares are worked out only when the supply is changed, or on a poll in which a port has, which takes about 5 µs for 16 laptops of one priority, and several times that if they take only part of their offers.
 
 ## What's proved
 These hold for any number of ports, any readings and messages, and any lost acknowledgments.
@@ -157,20 +157,22 @@ These hold for any number of ports, any readings and messages, and any lost ackn
 - An output is set beyond the starting level only when the present plug has requested that voltage, and at least that current, in answer to the offer that was open, and has been told that it's accepted. A request is good for one change, and for none after a rejection, a new offer, a step down or a discharge.
 - An output is never set to a higher voltage, beyond 5 V, that's missing from the latest list that the driver has read, unless the controller has already acknowledged that voltage.
 - At startup, and once a reading shows that the plug has changed, the port isn't switched on and sends nothing until it has been switched off and measured at 0.8 V or less.
+- Each reading above 5.5 V while a port is starting, or holding the starting level, is counted against its plug, and nothing else is. From the third, the port isn't switched on until the plug changes. Which steps count as holding that level is only tested (state.stet).
 - No offer is more than the port or the cable is rated for. Each is either the starting level, or is on the latest list that the driver has read from the present plug.
 - Once its controller has acknowledged two offers of less than a device has, the device is sent no more of them until it completes a change or is cut off. Any change counts, however little it gives back.
 
 **Sharing** (dockpower.stet, allotment.stet, sharing.stet and state.stet)
 
-These are about the dock's plan for the latest accepted supply. A device's *share* is the level that it's entitled to. Its *target* is the level that the dock means to offer it, which is its share unless it's backing off. That every offer is of the target, and that the device comes to have it, are only tested. Any level under 2.5 W counts as 2.5 W.
-- A device that has at least its floor has a target of at least its floor, whatever happens on other ports.
-- Unless an empty, stuck or newly plugged port holds power, the share of every device that hasn't passed up an offer is at least its floor.
+These are about the dock's plan for the latest accepted supply. A device's *share* is the level that it's entitled to. Its *target* is the level that the dock means to offer it, which is its share unless it's backing off. Its *aim* is the level to offer now, which is its target unless power is rationed. That every offer is of the aim, and that the device comes to have it, are only tested. Any level under 2.5 W counts as 2.5 W.
+- A device that has at least its floor has a target and an aim of at least its floor, whatever happens on other ports.
+- Unless a port that's empty, stuck, kept off or newly plugged holds power, the share of every device that hasn't passed up an offer is at least its floor.
 - Each device that's being served has a *budget*: the supply, less what those ports hold, the other shares of equal and higher priorities, and what's set aside for the floors of the rest. It's never less than the device's own share.
 - If a device hasn't passed up an offer, its share is its most powerful usable level within its budget, and it couldn't have a better one on power that's in nobody's share.
 - A device that's backing off has a share of no more than it has. If its target is more, the difference comes from what's left once every port has its share.
 - A port that fails to start goes back to a share of 2.5 W.
-- Apart from the starting level, a target that's offered is never at a voltage that has been given up.
-- No poll ends with a port that's ready to start, or to offer its target, while the power for that is free.
+- Apart from the starting level, an aim that's offered is never at a voltage that has been given up.
+- No poll ends with a port that's ready to start, or to offer its aim, while the power for that is free.
+- While power is rationed, no promise grows beyond its port's guarantee, and no poll leaves a device idle on more than that, if its controller is answering.
 
 **Deadlines and reasons** (state.stet and status.stet)
 - Each command, and each wait for a discharge, a list, a request or a voltage, gets no more than its own time. Nothing that a device sends extends it, and the first reading after its deadline ends it.
@@ -187,19 +189,20 @@ These are about the dock's plan for the latest accepted supply. A device's *shar
 
 ## What's only tested
 - That every poll reads every port, that a device comes to be served, that its list is remembered or asked for again, and that the steps add up to its getting its power. Random storms of plugs, bad devices, faults, lost messages, changes of supply and restarts of the driver have to settle where a plain model says.
-- That every offer is of the device's target, and so that a device which has its floor is never offered less.
+- That every offer is of the device's aim, and so that a device which has its floor is never offered less.
 - That changes of supply cut off no device that takes its offers, and leave the same levels and report as a dock that was made with the last figure.
 - That with no faults, the default timing and a poll every 5 ms, the supply is down to a lower figure within 3 s. That's tried on random devices.
 - That whatever lists the devices send, a newcomer has its floor and a lower figure is reached within 10 s, and when rationing starts and ends.
 - The total that a refusal names.
 - That equal priorities share evenly. The model makes the moves one at a time.
 - Who gets how much of a floor when they don't all fit, and that an offer isn't repeated once a new list has put it below a floor that the device has.
-- Who gets the power that a device passes up, when that device gets a new offer, and that the dock then settles.
+- Who gets the power that a device passes up, when that device gets a new offer, and that the dock then settles, even beside a dead controller, or with devices that give nothing back.
 - What follows a missed deadline, including who gets a second offer of less, that no step gets too little time, and the pauses for a new plug, after a fault and before a device is asked again.
+- That a device which is due to be asked for its levels is asked, however many offers come between.
 - That a device whose rise was abandoned stays on, and gets a level from its new list.
 - When a port starts and stops counting as silent.
 - When a device starts and stops backing off, and for how long.
-- That a port is cut off if its voltage is wrong or its controller stops answering, and which voltages are then given up.
+- That a port is cut off if its voltage is wrong or its controller stops answering, which voltages are then given up, and that the power of a port that's kept off goes to the others.
 - That a status gives no reason that's untrue, such as blaming a device for its controller's fault, that it names the least that a device needs, and the report's wording.
 - The tables in power.stet that give each voltage its volts and its place in a list, which the claims rely on too.
 
