@@ -232,6 +232,11 @@ fn share_among(edit peers: [PortState], edit spare: Milliwatts) {
     if not curb(edit peers, edit spare) { break }
   }
 
+  // Without this, the proof that the budgets don't overflow only just passes.
+  prove every at in 0..peers.size { spare + in_share(peers[at]) <= u32.max_value() } by {
+    fits(peers, at, spare)
+  }
+
   for edit port in peers {
     if port.is_served() { port.budget = port.share.cost() + spare }
   }
