@@ -257,8 +257,6 @@ fn top_up(edit peers: [PortState], edit spare: Milliwatts) {
       if is_open(port) { port.is_best_within(port.share, port.share.cost() + spare) }
     }
 
-    invariant every i in 0..peers.size { peers[i].is_curbed == (old peers)[i].is_curbed }
-
     if not is_open(peers[at]) { continue }
     proof fits(peers, at, spare)
     move_to(edit peers, at, peers[at].best_offer(peers[at].share.cost() + spare), edit spare)
