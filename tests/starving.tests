@@ -55,9 +55,10 @@ test "whatever rhythm a device lists in, a floor and a lower figure are reached 
 ) {
   set_time_limit(120s)
   var rng = random.new(seed)
-  ports = List.filled_by(3, _ => port(rng.below(3), [u32(0), 15_000, 45_000][rng.below(3)]))
+  priorities = [1 + rng.below(2), rng.below(2), rng.below(4)]
+  ports = priorities.map(priority => port(priority, [u32(0), 15_000, 45_000][rng.below(3)]))
   var desk = with_two_laptops(Desk.of(200_000, ports))
-  figure = [u32(200_000), 200_000, 135_000, 170_000][rng.below(4)]
+  figure = [u32(200_000), 135_000, 135_000, 150_000][rng.below(4)]
   newcomer = [laptop, phone][rng.below(2)]
   devices = [laptop, laptop, newcomer]
   floors = List.filled_by(3, number => model.floor_of(devices[number], ports[number]).milliwatts())
@@ -67,18 +68,20 @@ test "whatever rhythm a device lists in, a floor and a lower figure are reached 
   drop_at = 1 + rng.below(period - 1)
   low = [2250, 2250 + rng.below(2700)][rng.below(2)]
   plugs_at = rng.below(600)
-  lowers_at = rng.below(600)
+  lowers_at = [rng.below(600), 2 + period * rng.below(20)][rng.below(2)]
+  has_newcomer = figure == 200_000 or rng.chance(0.3)
+  steps = [2, 1000][rng.below(2)]
   var has_had_floor = [true, true, false]
   for poll in 0..2700 {
-    wobble = poll / period % 2
+    wobble = poll / period % steps
     if poll % period == 0 { desk.board.change_levels(0, up_to(4999 - wobble)) }
     if poll % period == drop_at { desk.board.change_levels(0, up_to(low + wobble)) }
-    if poll == plugs_at { desk.board.plug(2, newcomer) }
+    if has_newcomer and poll == plugs_at { desk.board.plug(2, newcomer) }
     if poll == lowers_at { desk.set_supply(figure) }
     desk.settle(5ms)
 
     if poll >= lowers_at + 1999 { expect desk.dock.supply == figure }
-    if poll >= plugs_at + 1999 { expect has_had_floor[2] }
+    if has_newcomer and poll >= plugs_at + 1999 { expect has_had_floor[2] }
     for number, floor in floors {
       has_floor = (desk.status(number).level?.milliwatts() else 0) >= floor
       expect has_floor or not has_had_floor[number]
