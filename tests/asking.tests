@@ -15,9 +15,7 @@ fn poll_while_alternating(edit desk: Desk) {
 }
 
 test "a device that missed its question after a fault is asked again, though the supply changes" {
-  var desk = Desk.new(65_000, [0])
-  desk.board.plug(0, laptop)
-  desk.run(1s)
+  var desk = Desk.alone(laptop, 65_000)
   desk.board.set_defect(0, :dead)
   desk.run(100ms)
   desk.board.set_defect(0, none)
@@ -58,9 +56,7 @@ test "however fast the offers come, and however they're answered, a question com
   seed: u32,
 ) {
   set_time_limit(120s)
-  var rng = random.new(seed), desk = Desk.new(100_000, [0])
-  desk.board.plug(0, laptop)
-  desk.run(1s)
+  var rng = random.new(seed), desk = Desk.alone(laptop)
 
   // It comes to owe its levels by ignoring an offer of more, or the question after a fault.
   if rng.chance(0.5) {

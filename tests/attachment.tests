@@ -34,9 +34,7 @@ test "a plug that keeps bouncing gets nothing" {
 }
 
 test "an unplugged port keeps its power until it has drained" {
-  var desk = Desk.new(2500, [0])
-  desk.board.plug(0, laptop)
-  desk.run(1s)
+  var desk = Desk.alone(laptop, 2500)
   desk.board.unplug(0)
   desk.run(40ms)
   expect desk.board.millivolts(0) > 800 and desk.dock.promised() == 2500
@@ -45,9 +43,7 @@ test "an unplugged port keeps its power until it has drained" {
 }
 
 test "a port is discharged even if its device is swapped between two polls" {
-  var desk = Desk.new(2500, [0])
-  desk.board.plug(0, laptop)
-  desk.run(1s)
+  var desk = Desk.alone(laptop, 2500)
   desk.board.plug(0, phone)
   desk.run(100ms)
   expect desk.board.millivolts(0) == 0

@@ -9,9 +9,7 @@ const full_laptop = Levels { v20: Currents { min: 500, max: 2000 } }
 // A 100 W dock on which a laptop has all the power, on port 0, and has just heard an offer of 97.5
 // W that it hasn't answered. A phone is waiting on port 1.
 fn desk_with_offer_of_less(priorities: [Int]) -> Desk {
-  var desk = Desk.new(100_000, priorities)
-  desk.board.plug(0, laptop)
-  desk.run(1s)
+  var desk = Desk.busy(priorities)
   desk.board.change_manner(0, :indecisive)
   desk.board.plug(1, phone)
   while desk.board.offer(0) is none { desk.run(5ms) }
@@ -28,9 +26,7 @@ test "a laptop whose list crosses an offer of less gets an offer from that list"
 }
 
 test "a laptop isn't cut off because a late poll found its list ahead of its request" {
-  var desk = Desk.new(100_000, [2, 1])
-  desk.board.plug(1, laptop)
-  desk.run(1s)
+  var desk = Desk.busy([2, 1], laptop_on: 1)
   desk.board.change_manner(1, :indecisive)
   desk.board.plug(0, phone)
   while desk.board.offer(1) is none { desk.run(5ms) }
@@ -86,9 +82,7 @@ test "the second offer is earned again by completing a change, and not by being 
 }
 
 test "a list from before an offer of less earns no second one" {
-  var desk = Desk.new(100_000, [0])
-  desk.board.plug(0, Device { ..laptop, manner: :stubborn })
-  desk.run(1s)
+  var desk = Desk.alone(Device { ..laptop, manner: :stubborn })
   desk.board.change_levels(0, full_laptop)
   expect desk.count_cuts(0, 505ms) == 1
 }
@@ -171,9 +165,7 @@ test "a rise that wasn't acknowledged isn't repeated once the voltage has been d
 
 // A dock whose device has 45 W at 9 V, and has just requested an offer of 20 W at 20 V.
 fn desk_with_rise_to_less() -> Desk {
-  var desk = Desk.new(45_000, [0])
-  desk.board.plug(0, Device { levels: Levels { v9: Currents { max: 5000 } } })
-  desk.run(1s)
+  var desk = Desk.alone(Device { levels: Levels { v9: Currents { max: 5000 } } }, 45_000)
   desk.board.change_levels(0, Levels { v20: Currents { max: 1000 } })
   run_until_offered(edit desk, level(:v20, 1000))
   desk

@@ -1,9 +1,8 @@
 // Each step keeps to its own deadline. They're all different here, so no two can be confused.
-import dockpower { Dock, PortConfig }
 import ../power { starting_level }
-import ../simulator { Board, Device }
+import ../simulator { Device }
 import ../timing { Timing }
-import ./desk { Desk, laptop, level, port_rating }
+import ./desk { Desk, laptop, level, port }
 
 const times = Timing {
   debounce: 30ms,
@@ -19,9 +18,9 @@ const times = Timing {
   back_off: 70ms,
 }
 
-fn desk_with(device: Device) -> Desk {
-  dock = Dock.new(100_000, [PortConfig { rating: port_rating }], times)
-  var desk = Desk { dock, board: Board.new(100_000, 1) }
+// A dock of one port that keeps to these times, and hasn't been polled yet.
+fn timed_desk(device: Device) -> Desk {
+  var desk = Desk.of(100_000, [port(0, 0)], times)
   desk.board.plug(0, device)
   desk
 }
@@ -42,7 +41,7 @@ fn is_offering(desk: Desk) -> Bool { desk.dock.promised() == 100_000 }
 fn is_on(desk: Desk) -> Bool { desk.board.output(0) is not none }
 
 test "attachment" {
-  var desk = desk_with(Device { ..laptop, manner: :silent })
+  var desk = timed_desk(Device { ..laptop, manner: :silent })
   expect time_until(edit desk, is_on) == times.debounce + 3ms
   _ = time_until(edit desk, d => d.status(0).level is not none)
   expect time_until(edit desk, d => d.status(0).reasons == [:no_levels]) == times.attachment
@@ -52,15 +51,13 @@ test "attachment" {
 }
 
 test "a request" {
-  var desk = desk_with(Device { ..laptop, manner: :indecisive })
+  var desk = timed_desk(Device { ..laptop, manner: :indecisive })
   _ = time_until(edit desk, is_offering)
   expect time_until(edit desk, d => not is_offering(d)) == times.request
 }
 
 test "the wait after an offer that was passed up, which doubles four times" {
-  ports = [1, 0].map(priority => PortConfig { rating: port_rating, priority })
-  dock = Dock.new(100_000, ports, Timing { ..times, ask_again: 0s })
-  var desk = Desk { dock, board: Board.new(100_000, 2) }
+  var desk = Desk.of(100_000, [port(1, 0), port(0, 0)], Timing { ..times, ask_again: 0s })
   desk.board.plug(0, Device { ..laptop, manner: :indecisive })
   desk.board.plug(1, laptop)
   for factor in [1, 2, 4, 8, 16, 16] {
@@ -72,7 +69,7 @@ test "the wait after an offer that was passed up, which doubles four times" {
 }
 
 test "an offer that may not have arrived is still covered until its request is due" {
-  var desk = desk_with(laptop)
+  var desk = timed_desk(laptop)
   _ = time_until(edit desk, d => d.status(0).level is not none)
   desk.board.set_defect(0, :deaf)
   _ = time_until(edit desk, is_offering)
@@ -80,7 +77,7 @@ test "an offer that may not have arrived is still covered until its request is d
 }
 
 test "a voltage change, and the rest after it fails" {
-  var desk = desk_with(laptop)
+  var desk = timed_desk(laptop)
   desk.board.set_defect(0, :sags(5000))
   _ = time_until(edit desk, is_offering)
   expect time_until(edit desk, d => d.board.output(0) != starting_level) == times.easing + 1ms
@@ -92,14 +89,14 @@ test "a voltage change, and the rest after it fails" {
 }
 
 test "a command" {
-  var desk = desk_with(laptop)
+  var desk = timed_desk(laptop)
   _ = time_until(edit desk, d => d.dock.promised() > 0)
   desk.board.set_defect(0, :deaf)
   expect time_until(edit desk, d => d.status(0).reasons == [:no_response]) == times.controller
 }
 
 test "a discharge" {
-  var desk = desk_with(laptop)
+  var desk = timed_desk(laptop)
   desk.run(1s)
   desk.board.set_defect(0, :welded)
   desk.board.unplug(0)

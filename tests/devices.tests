@@ -2,7 +2,7 @@
 import ../controller { Controller, Reading }
 import ../power { Levels, starting_level }
 import ../simulator { Defect, Device, Manner }
-import ./desk { Desk, laptop, level, phone }
+import ./desk { Desk, laptop, level, offers, phone }
 
 // A 100 W dock, with a laptop on port 0 and a phone of lower priority on port 1.
 fn laptop_and_phone(manner: Manner) -> Desk {
@@ -35,12 +35,8 @@ test "a device that wakes up late is asked again" {
 }
 
 test "a device that wakes up late after a fault is asked again, though it has listed before" {
-  var desk = Desk.new(100_000, [0])
-  desk.board.plug(0, Device { levels: each(Levels {}, phone.levels) })
-  desk.run(1s)
-  desk.board.set_defect(0, :dead)
-  desk.run(55ms)
-  desk.board.set_defect(0, none)
+  var desk = Desk.alone(Device { levels: each(Levels {}, phone.levels) })
+  desk.cut_off(0)
   desk.board.change_manner(0, :silent)
   desk.board.change_levels(0, laptop.levels)
   desk.run(1600ms)
@@ -79,9 +75,7 @@ test "listing its levels again and again doesn't let a device keep its power" {
 }
 
 test "changing its levels on every poll doesn't let a device keep its power" {
-  var desk = Desk.new(100_000, [1, 2])
-  desk.board.plug(0, laptop)
-  desk.run(1s)
+  var desk = Desk.busy([1, 2])
   desk.board.change_manner(0, :indecisive)
   desk.board.set_defect(0, each(none, Defect.loses_acknowledgments))
   desk.board.plug(1, phone)
@@ -120,7 +114,7 @@ test "a request that's made at any moment counts only if it's read after its off
 
   var expected = starting_level
   for _ in 0..60 {
-    was_offered = Controller.send.calls.any(call => call.args.message is :offer(_, _))
+    was_offered = offers().size > 0
     desk.run(5ms)
     answer = Controller.read.calls.last()?.result
     if was_offered and answer is some(some(Reading { message: some(:request(_, _)), .. })) {
@@ -132,9 +126,7 @@ test "a request that's made at any moment counts only if it's read after its off
 }
 
 test "a device that has stepped down to 5 V can't go back up by repeating its old request" {
-  var desk = Desk.new(60_000, [0])
-  desk.board.plug(0, laptop)
-  desk.run(1s)
+  var desk = Desk.alone(laptop, 60_000)
   desk.board.change_levels(0, Levels {})
   desk.run(1s)
   desk.board.say(0, :request(level(:v20, 3000), 3000))

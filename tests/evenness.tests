@@ -7,7 +7,7 @@ import ./desk { Desk, laptop, level, offers_to, phone, port }
 import ./model
 
 // Four equal ports, once these devices have been plugged in one at a time, in every order.
-fn desk_with(devices: [Device]) -> Desk {
+fn plugged_in_any_order(devices: [Device]) -> Desk {
   var desk = Desk.new(100_000, [0, 0, 0, 0]), numbers = List.filled_by(devices.size, at => at)
   while not numbers.is_empty() {
     number = numbers.remove(each(0..numbers.size))
@@ -19,11 +19,11 @@ fn desk_with(devices: [Device]) -> Desk {
 }
 
 test "two laptops have half each" {
-  expect desk_with([laptop, laptop]).powers() == [50_000, 50_000, 0, 0]
+  expect plugged_in_any_order([laptop, laptop]).powers() == [50_000, 50_000, 0, 0]
 }
 
 test "what a phone can't use is shared between the laptops" {
-  desk = desk_with([laptop, laptop, phone])
+  desk = plugged_in_any_order([laptop, laptop, phone])
   expect desk.powers() == [36_495, 36_495, 27_000, 0]
   for number in 0..2 {
     expect "{desk.status(number)}"
@@ -33,18 +33,18 @@ test "what a phone can't use is shared between the laptops" {
 }
 
 test "a laptop whose first level isn't covered stays where it is, and the others go on" {
-  expect desk_with([laptop; 4]).powers() == [32_505, 32_505, 32_490, 2500]
+  expect plugged_in_any_order([laptop; 4]).powers() == [32_505, 32_505, 32_490, 2500]
 }
 
 test "a laptop moves up to its first level while it has the least, though that passes the phones" {
-  expect desk_with([phone, phone, phone, laptop]).powers() == [23_337, 23_328, 23_328, 30_000]
+  expect plugged_in_any_order([phone, phone, phone, laptop]).powers()
+    == [23_337, 23_328, 23_328, 30_000]
 }
 
 test "a guarantee is where a device starts from, and isn't added to an even share" {
   supply = each(u32(100_000), 130_000)
   var desk = Desk.of(supply, [port(0, 0), port(0, 60_000)])
-  for number in 0..2 { desk.board.plug(number, laptop) }
-  desk.settle()
+  desk.plug_all([laptop, laptop])
   expect [desk.board.contract(0), desk.board.contract(1)]
     == if supply == 100_000 {
       [level(:v15, 2666), level(:v20, 3000)]
@@ -55,8 +55,7 @@ test "a guarantee is where a device starts from, and isn't added to an even shar
 
 test "devices are offered the outcome, and none of the steps" {
   var desk = Desk.new(100_000, [0, 0, 0])
-  for number, device in [laptop, laptop, phone] { desk.board.plug(number, device) }
-  desk.settle()
+  desk.plug_all([laptop, laptop, phone])
   expect offers_to(0) == [36_495] and offers_to(1) == [36_495] and offers_to(2) == [27_000]
 }
 
@@ -71,7 +70,7 @@ test "the largest ratings and levels are shared, up to the largest supply" {
 }
 
 // Narrow ranges make many gaps, and round numbers make many ties.
-fn some_currents(edit rng: Rng, step: Int) -> Currents {
+fn narrow_currents(edit rng: Rng, step: Int) -> Currents {
   if rng.chance(0.4) { return Currents {} }
   least = rng.below(12) * step
   Currents { min: u16(least), max: u16(least + rng.below(3) * rng.below(3) * step) }
@@ -83,10 +82,10 @@ test "any dock ends up where the model's single moves do" (seed: u32) {
   for _ in 0..2 + rng.below(7) {
     ports.push(port(rng.below(5) / 3, u32(rng.below(2) * rng.below(100 * step))))
     levels = Levels {
-      v5: some_currents(edit rng, step),
-      v9: some_currents(edit rng, step),
-      v15: some_currents(edit rng, step),
-      v20: some_currents(edit rng, step),
+      v5: narrow_currents(edit rng, step),
+      v9: narrow_currents(edit rng, step),
+      v15: narrow_currents(edit rng, step),
+      v20: narrow_currents(edit rng, step),
     }
 
     devices.push(if rng.chance(0.9) { Device { levels } } else { none })

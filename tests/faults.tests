@@ -1,20 +1,7 @@
 // Ports and controllers that are broken.
-import ../controller { Controller }
 import ../power { Currents, Levels, starting_level }
 import ../simulator { Defect, Device }
-import ./desk { Desk, laptop, level, phone }
-
-// A 100 W dock on which a laptop has all the power, on port 0. Port 1 has the higher priority.
-fn busy_desk() -> Desk {
-  var desk = Desk.new(100_000, [1, 2])
-  desk.board.plug(0, laptop)
-  desk.run(1s)
-  desk
-}
-
-fn offers_sent() -> Int {
-  Controller.send.calls.count(call => call.args.message is :offer(_, _))
-}
+import ./desk { Desk, laptop, level, offers, phone }
 
 test "a voltage that can't be reached is given up until the device is plugged in again" {
   var desk = Desk.new(100_000, [0])
@@ -73,7 +60,7 @@ test "a change to another voltage doesn't clear the count, whether it fails or n
 }
 
 test "an output that strays by more than a tenth is cut on the next poll" {
-  var desk = busy_desk()
+  var desk = Desk.busy([1, 2])
   desk.board.set_defect(0, :sags(18_000))
   desk.run(100ms)
   expect desk.board.output(0) == level(:v20, 5000)
@@ -83,7 +70,7 @@ test "an output that strays by more than a tenth is cut on the next poll" {
 }
 
 test "an output that has strayed by less than a tenth can still change its current" {
-  var desk = busy_desk()
+  var desk = Desk.busy([1, 2])
   desk.board.set_defect(0, :sags(each(u16(18_000), 18_999)))
   desk.board.plug(1, phone)
   desk.run(1s)
@@ -105,7 +92,7 @@ test "a new voltage has to come within a twentieth" {
 }
 
 test "a shorted port leaves its share to the others, and recovers by itself" {
-  var desk = busy_desk()
+  var desk = Desk.busy([1, 2])
   desk.board.plug(1, phone)
   desk.run(1s)
   desk.board.set_defect(1, :sags(0))
@@ -122,9 +109,7 @@ fn desk_with_resting_port() -> Desk {
   var desk = Desk.new(100_000, [2, 1])
   for number in 0..2 { desk.board.plug(number, laptop) }
   desk.run(1s)
-  desk.board.set_defect(0, :dead)
-  desk.run(55ms)
-  desk.board.set_defect(0, none)
+  desk.cut_off(0)
   desk
 }
 
@@ -143,16 +128,14 @@ test "a port whose controller keeps dropping out before it can start leaves its 
   var desk = desk_with_resting_port()
   for _ in 0..6 {
     desk.run(500ms)
-    desk.board.set_defect(0, :dead)
-    desk.run(55ms)
-    desk.board.set_defect(0, none)
+    desk.cut_off(0)
   }
 
   expect desk.board.output(0) is none and desk.board.contract(1) == level(:v20, 4875)
 }
 
 test "a port that won't switch off keeps its power until it does" {
-  var desk = busy_desk()
+  var desk = Desk.busy([1, 2])
   desk.board.set_defect(0, each(Defect.welded, :dead, :deaf, :loses_acknowledgments))
   desk.board.unplug(0)
   desk.board.plug(1, phone)
@@ -175,7 +158,7 @@ test "the other ports share what a stuck one leaves" {
 }
 
 test "a controller may miss readings for a moment, but no longer" {
-  var desk = busy_desk()
+  var desk = Desk.busy([1, 2])
   for _ in 0..3 {
     desk.board.set_defect(0, :dead)
     desk.run(50ms)
@@ -184,6 +167,7 @@ test "a controller may miss readings for a moment, but no longer" {
     expect desk.board.output(0) == level(:v20, 5000)
   }
 
+  // The 50 ms count from the first reading that it misses, so one more poll is too many.
   desk.board.set_defect(0, :dead)
   desk.run(55ms)
   desk.board.set_defect(0, none)
@@ -200,7 +184,7 @@ test "a port that has never been seen discharged is assumed to supply its rating
 }
 
 test "a new driver switches off what the last one left on" {
-  var desk = busy_desk()
+  var desk = Desk.busy([1, 2])
   desk.dock = Desk.new(100_000, [1, 2]).dock
   desk.board.plug(1, laptop)
   desk.run(5ms)
@@ -210,7 +194,7 @@ test "a new driver switches off what the last one left on" {
 }
 
 test "a new driver promises nothing that a port which it can't switch off may be using" {
-  var desk = busy_desk()
+  var desk = Desk.busy([1, 2])
   desk.board.set_defect(0, each(Defect.welded, :dead, :deaf))
   desk.dock = Desk.new(100_000, [1, 2]).dock
   desk.board.plug(1, phone)
@@ -235,13 +219,13 @@ test "a negotiation recovers if its controller fails at any moment" {
 }
 
 test "no offer is made on a poll that got no reading" {
-  var desk = busy_desk()
+  var desk = Desk.busy([1, 2])
   desk.board.plug(1, phone)
   desk.run(100ms)
   desk.board.set_defect(0, :dead)
   desk.run(40ms)
   expect desk.status(1).reasons == [:waiting_for_power]
-  expect offers_sent() == 1
+  expect offers().size == 1
 }
 
 // A desk whose laptop has just heard an offer of 100 W. The controller didn't say that it was sent.
@@ -251,7 +235,7 @@ fn desk_with_unacknowledged_offer() -> Desk {
   while desk.status(0).level is none { desk.run(5ms) }
   desk.board.set_defect(0, :loses_acknowledgments)
   desk.run(5ms)
-  expect offers_sent() == 1 and desk.dock.promised() == 100_000
+  expect offers().size == 1 and desk.dock.promised() == 100_000
   desk
 }
 
@@ -259,20 +243,20 @@ test "an offer is repeated if the device's new list still has it" {
   var desk = desk_with_unacknowledged_offer()
   desk.board.change_levels(0, Levels { v20: Currents { min: 5000, max: 5000 } })
   desk.run(5ms)
-  expect offers_sent() == 2
+  expect offers().size == 2
 }
 
 test "an offer that's no longer listed isn't repeated, but is covered until it lapses" {
   var desk = desk_with_unacknowledged_offer()
   desk.board.change_levels(0, phone.levels)
   desk.run(495ms)
-  expect offers_sent() == 1 and desk.dock.promised() == 100_000
+  expect offers().size == 1 and desk.dock.promised() == 100_000
   desk.run(5ms)
-  expect offers_sent() == 2 and desk.dock.promised() == 27_000
+  expect offers().size == 2 and desk.dock.promised() == 27_000
 }
 
 test "a list that's read along with a bad voltage replaces the old one" {
-  var desk = busy_desk()
+  var desk = Desk.busy([1, 2])
   desk.board.change_levels(0, phone.levels)
   desk.board.change_manner(0, :silent)
   desk.board.set_defect(0, :sags(16_000))

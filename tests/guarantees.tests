@@ -38,8 +38,7 @@ test "each device gets its floor first, and the rest of a guarantee is lent" {
 
 test "a guarantee that none of a device's levels fits is lent too" {
   var desk = Desk.of(100_000, [port(1, 0), port(0, 20_000)])
-  for number in 0..2 { desk.board.plug(number, laptop) }
-  desk.settle()
+  desk.plug_all([laptop, laptop])
   expect desk.powers() == [97_500, 2500]
 }
 
@@ -93,8 +92,7 @@ test "floors that don't all fit go by priority and then port number, each as far
   desk.run(1s)
 
   // 35 W are left, which isn't enough for the laptop's floor once each phone has 2.5 W.
-  for number, device in [phone, phone, phone, laptop] { desk.board.plug(number, device) }
-  desk.settle()
+  desk.plug_all([phone, phone, phone, laptop])
   expect desk.powers() == [10_000, 2500, 19_998, 2500, 65_000]
 }
 

@@ -1,43 +1,35 @@
-import dockpower { Dock, PortConfig }
+import dockpower { PortConfig }
 import ../power { Currents, Levels, Rating, starting_level }
-import ../simulator { Board, Device }
+import ../simulator { Device }
 import ./desk { Desk, laptop, level, phone }
 
-// A dock of one port, a second after the device was plugged in.
-fn desk_with(device: Device, supply: u32 = 100_000) -> Desk {
-  var desk = Desk.new(supply, [0])
-  desk.board.plug(0, device)
-  desk.run(1s)
-  desk
-}
-
 test "a laptop negotiates its best level" {
-  desk = desk_with(laptop)
+  desk = Desk.alone(laptop)
   expect desk.board.contract(0) == level(:v20, 5000) and desk.board.output(0) == level(:v20, 5000)
   expect desk.board.millivolts(0) == 20_000 and desk.dock.promised() == 100_000
 }
 
 test "the supply, the cable and the port each limit the offer" {
-  expect desk_with(laptop, 65_000).board.contract(0) == level(:v20, 3250)
+  expect Desk.alone(laptop, 65_000).board.contract(0) == level(:v20, 3250)
 
   thin = Device { ..laptop, cable: Rating { voltage: :v20, milliamps: 3000 } }
-  expect desk_with(thin).board.contract(0) == level(:v20, 3000)
+  expect Desk.alone(thin).board.contract(0) == level(:v20, 3000)
 
   workstation = Device {
     levels: Levels { ..laptop.levels, v48: Currents { max: 5000 } },
     cable: Rating { voltage: :v48, milliamps: 5000 },
   }
 
-  expect desk_with(workstation, 240_000).board.contract(0) == level(:v20, 5000)
+  expect Desk.alone(workstation, 240_000).board.contract(0) == level(:v20, 5000)
 }
 
 test "a device stays on the starting level if none of its own fits" {
-  desk = desk_with(laptop, 29_999)
+  desk = Desk.alone(laptop, 29_999)
   expect desk.board.output(0) == starting_level and desk.dock.promised() == 2500
 }
 
 test "a device that wants less gives the rest back" {
-  var desk = desk_with(laptop)
+  var desk = Desk.alone(laptop)
   desk.board.change_levels(0, Levels { v15: Currents { max: 1000 } })
   desk.run(1s)
   expect desk.board.output(0) == level(:v15, 1000) and desk.dock.promised() == 15_000
@@ -49,7 +41,7 @@ test "a device that wants less gives the rest back" {
 
 // 20 V at the new 3 A would be 60 W, which the referee would stop.
 test "the current doesn't rise until the voltage has fallen" {
-  var desk = desk_with(Device { levels: Levels { v20: Currents { max: 2000 } } }, 40_000)
+  var desk = Desk.alone(Device { levels: Levels { v20: Currents { max: 2000 } } }, 40_000)
   desk.board.change_levels(0, phone.levels)
   desk.run(50ms)
   expect desk.board.output(0) == level(:v9, 2000) and desk.board.millivolts(0) > 15_000
@@ -85,8 +77,7 @@ test "a dock that's polled only once a second still gets there" {
 
 test "the largest supply, ratings and levels are negotiated in full" {
   rating = Rating { voltage: :v48, milliamps: u16.max_value() }
-  supply = u32.max_value()
-  var desk = Desk { dock: Dock.new(supply, [PortConfig { rating }]), board: Board.new(supply, 1) }
+  var desk = Desk.of(u32.max_value(), [PortConfig { rating }])
   levels = Levels { v48: Currents { max: u16.max_value() } }
   desk.board.plug(0, Device { levels, cable: rating })
   desk.run(1s)
@@ -111,7 +102,7 @@ test "each port keeps its own rating, whatever order the priorities put them in"
 
   priorities = [each(0..3), each(0..3), each(0..3)]
   ports = List.filled_by(3, at => PortConfig { rating: ratings[at], priority: priorities[at] })
-  var desk = Desk { dock: Dock.new(300_000, ports), board: Board.new(300_000, 3) }
+  var desk = Desk.of(300_000, ports)
   for number in 0..3 { desk.board.plug(number, laptop) }
   desk.run(400ms)
   for number, rating in ratings {

@@ -3,7 +3,7 @@ import random
 import ../controller { Controller }
 import ../power { starting_level }
 import ../simulator { Device }
-import ./desk { Desk, laptop, phone, port }
+import ./desk { Desk, lamp, laptop, phone, port }
 
 const kept_off = "port 0: no power: it's kept off because the voltage was too high"
 
@@ -39,7 +39,7 @@ test "a port that puts 20 V on a phone is switched on three times, and no more f
 
 test "a lamp starts again after two high readings, however far apart, and not after the third" {
   var desk = Desk.new(100_000, [0])
-  desk.board.plug(0, Device { ..phone, manner: :silent })
+  desk.board.plug(0, lamp)
   for _ in 0..3 {
     desk.run(1m)
     expect desk.board.output(0) == starting_level
@@ -71,12 +71,7 @@ test "whatever else cuts a port, it's kept off just from its third high start un
   seed: u32,
 ) {
   var rng = random.new(seed), desk = Desk.new(100_000, [0])
-  devices = [
-    phone,
-    laptop,
-    Device { ..phone, manner: :silent },
-    Device { ..phone, manner: :greedy },
-  ]
+  devices = [phone, laptop, lamp, Device { ..phone, manner: :greedy }]
   desk.board.plug(0, devices[rng.below(4)])
 
   // A port that has accepted a request may have left the starting level, so that cut needn't count.

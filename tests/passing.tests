@@ -1,7 +1,6 @@
 // Devices that pass up an even share or a guarantee.
 import dockpower { PortConfig }
 import random
-import ../controller { Controller }
 import ../power { Currents, Levels }
 import ../simulator { Device, Manner }
 import ./desk { Desk, laptop, level, offers_to, phone, port }
@@ -9,13 +8,6 @@ import ./model
 
 // It takes 45 W of any offer at 20 V.
 const frugal = Device { ..laptop, request_limit: 2250 }
-
-// Runs the dock for as long as `time`, and returns whether it made an offer.
-fn makes_offers(edit desk: Desk, time: Duration, period: Duration) -> Bool {
-  sent = Controller.send.calls.size
-  desk.run(time, period)
-  Controller.send.calls[sent..].any(call => call.args.message is :offer(_, _))
-}
 
 test "guaranteed power that's passed up goes to a neighbor of any priority, and the dock settles" {
   newcomer = each(0, 1)
@@ -31,7 +23,7 @@ test "guaranteed power that's passed up goes to a neighbor of any priority, and 
   // A neighbor of lower priority counts only for its floor.
   left: u32 = if priorities[newcomer] > priorities[neighbor] { 50_000 } else { 45_000 }
   expect desk.status(newcomer).reasons == [:shared_supply(left), :took_less]
-  expect not makes_offers(edit desk, 9m, 5ms)
+  expect desk.count_offers(9m) == 0
 }
 
 test "what a device passes up is shared evenly among its equals" {
@@ -77,7 +69,7 @@ test "power that was passed up isn't offered again just because a neighbor has u
   desk.board.plug(1, frugal)
   desk.settle()
   expect desk.powers() == [42_000, 45_000] and offers_to(1) == [70_000]
-  expect not makes_offers(edit desk, 3m, 50ms)
+  expect desk.count_offers(3m, period: 50ms) == 0
 }
 
 test "a device that gave way gets back what it had taken, and no more" {
@@ -116,7 +108,7 @@ test "whatever devices pass up, the dock settles, and the others have all that t
   }
 
   // It has settled once it makes no offer in more than the longest wait.
-  while makes_offers(edit desk, 170s, 400ms) { expect desk.board.now < 2h }
+  while desk.count_offers(170s, period: 400ms) > 0 { expect desk.board.now < 2h }
 
   unused = Int(desk.dock.supply) - desk.dock.promised()
   for number, device in devices {
@@ -138,5 +130,5 @@ test "waiting devices that take part of each offer don't leave each other new po
   desk.run(1s)
   desk.board.plug(2, Device { levels: last, manner: :modest })
   desk.run(10m, period: 100ms)
-  expect not makes_offers(edit desk, 3m, 100ms)
+  expect desk.count_offers(3m, period: 100ms) == 0
 }

@@ -5,10 +5,7 @@ import ./desk { Desk, laptop, level, phone, port }
 
 // The line for a device, once it has settled by itself on a dock of one port.
 fn line_for(device: Device, supply: u32 = 100_000) -> Text {
-  var desk = Desk.new(supply, [0])
-  desk.board.plug(0, device)
-  desk.run(1s)
-  "{desk.status(0)}"
+  "{Desk.alone(device, supply).status(0)}"
 }
 
 const thin_cable = Rating { voltage: :v20, milliamps: 3000 }
@@ -44,8 +41,7 @@ test "every obstacle to full speed is named" {
 
 test "a device that none of its levels fits is told the least that it needs" {
   var desk = Desk.of(100_000, [port(1, 0), port(0, 20_000)])
-  for number in 0..2 { desk.board.plug(number, laptop) }
-  desk.settle()
+  desk.plug_all([laptop, laptop])
   expect "{desk.status(1)}"
     == "port 1: 2.5 W (5 V at 500 mA), but it can use 100 W: "
       + "other ports leave only 2.5 W; it needs at least 30 W"
@@ -79,8 +75,7 @@ test "a device with no usable level isn't said to need more power" {
 test "other ports leave what equal and higher shares and lower floors don't take" {
   ports = [port(2, 0), port(1, 0), port(1, 0), port(0, 20_000), port(0, 10_000)]
   var desk = Desk.of(120_000, ports)
-  for number, device in [phone, laptop, laptop, phone] { desk.board.plug(number, device) }
-  desk.settle()
+  desk.plug_all([phone, laptop, laptop, phone])
   expect desk.powers() == [27_000, 36_495, 36_495, 20_007, 0]
   expect desk.status(1).reasons == [:shared_supply(120_000 - 27_000 - 36_495 - 19_998)]
   expect desk.status(3).reasons == [:shared_supply(120_000 - 27_000 - 2 * 36_495)]
@@ -88,8 +83,7 @@ test "other ports leave what equal and higher shares and lower floors don't take
 
 test "the status gives each device's floor" {
   var desk = Desk.of(100_000, [port(0, 50_010), port(0, 20_000), port(0, 15_000), port(0, 10_000)])
-  for number, device in [laptop, laptop, phone] { desk.board.plug(number, device) }
-  desk.settle()
+  desk.plug_all([laptop, laptop, phone])
   expect List.filled_by(4, number => desk.status(number).floor)
     == [level(:v20, 2500), starting_level, level(:v5, 3000), none]
 }
@@ -185,9 +179,7 @@ test "a device isn't blamed for ignoring a question or an offer that never reach
 }
 
 test "a device isn't blamed for keeping power that it was never asked to give back" {
-  var desk = Desk.new(100_000, [1, 2])
-  desk.board.plug(0, laptop)
-  desk.run(1s)
+  var desk = Desk.busy([1, 2])
   desk.board.set_defect(0, :deaf)
   desk.board.plug(1, phone)
   desk.run(300ms)
@@ -267,12 +259,10 @@ test "a port that dies once it has been seen empty is unknown too, but holds not
 }
 
 test "a dead port doesn't describe a laptop that may have gone, and is known at its next answer" {
-  var desk = Desk.new(65_000, [0])
-  desk.board.plug(0, laptop)
-  desk.run(1s)
+  var desk = Desk.alone(laptop, 65_000)
   desk.board.set_defect(0, :dead)
   desk.board.unplug(0)
-  desk.run(55ms)
+  desk.run(55ms)  // It misses a reading after 5 ms, and counts as silent 50 ms later.
   expect "{desk.status(0)}"
     == "port 0: unknown: its controller doesn't answer, so 65 W is held for it"
 

@@ -1,24 +1,15 @@
 // Docks that have a faulty port, and devices that take only part of their offers.
-import dockpower { Dock, PortConfig }
-import random { Rng }
+import dockpower { PortConfig }
+import random
 import ../controller { Controller }
-import ../power { Currents, Levels }
-import ../simulator { Board, Device }
+import ../simulator { Device }
 import ../timing { Timing }
-import ./desk { Desk, laptop, offers_to, phone, port }
-
-const monitor = Device { levels: Levels { v20: Currents { max: 5000 } } }
-
-fn expect_no_offers(edit desk: Desk, time: Duration) {
-  sent = Controller.send.calls.size
-  desk.run(time, period: 50ms)
-  expect not Controller.send.calls[sent..].any(call => call.args.message is :offer(_, _))
-}
+import ./desk { Desk, laptop, monitor, offers_to, phone, port }
 
 // Runs the dock for an hour, in which no offer may come after the first five minutes.
 fn expect_to_settle(edit desk: Desk) {
   desk.run(5m)
-  expect_no_offers(edit desk, 55m)
+  expect desk.count_offers(55m, period: 50ms) == 0
 }
 
 test "beside a dead controller, a phone isn't switched between two voltages for ever" {
@@ -58,8 +49,7 @@ test "however little a dead controller leaves, and whatever the devices take of 
 
   // The longest wait is 4 s here, so that the test needn't run for minutes.
   supply = u32(105_000 + 5000 * rng.below(14))
-  dock = Dock.new(supply, ports, Timing { back_off: 250ms })
-  var desk = Desk { dock, board: Board.new(supply, ports.size) }
+  var desk = Desk.of(supply, ports, Timing { back_off: 250ms })
   desk.board.plug(0, laptop)
   desk.run(500ms, period: 25ms)
   desk.board.set_defect(0, :dead)
@@ -70,7 +60,7 @@ test "however little a dead controller leaves, and whatever the devices take of 
   }
 
   desk.run(15s, period: 25ms)
-  expect_no_offers(edit desk, 5s)
+  expect desk.count_offers(5s, period: 50ms) == 0
 }
 
 test "after a change of supply, a waiting device isn't sent the same offer again and again" {

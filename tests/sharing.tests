@@ -1,17 +1,8 @@
 import ../power { Currents, Levels, starting_level }
 import ./desk { Desk, laptop, level, phone }
 
-// A 100 W dock on which a laptop has all the power, on port 1.
-fn busy_desk(priorities: [Int]) -> Desk {
-  var desk = Desk.new(100_000, priorities)
-  desk.board.plug(1, laptop)
-  desk.run(1s)
-  expect desk.board.contract(1) == level(:v20, 5000)
-  desk
-}
-
 test "a laptop gives way to a phone of higher priority, and gets its power back afterward" {
-  var desk = busy_desk([2, 1])
+  var desk = Desk.busy([2, 1], laptop_on: 1)
   desk.board.plug(0, phone)
   desk.run(1s)
   expect desk.board.contract(0) == level(:v9, 3000) and desk.board.contract(1) == level(:v20, 3650)
@@ -22,14 +13,14 @@ test "a laptop gives way to a phone of higher priority, and gets its power back 
 }
 
 test "a device of lower priority takes only the starting power" {
-  var desk = busy_desk([1, 2])
+  var desk = Desk.busy([1, 2], laptop_on: 1)
   desk.board.plug(0, phone)
   desk.run(1s)
   expect desk.board.output(0) == starting_level and desk.board.contract(1) == level(:v20, 4875)
 }
 
 test "a newcomer isn't switched on until the laptop has stepped down" {
-  var desk = busy_desk([2, 1])
+  var desk = Desk.busy([2, 1], laptop_on: 1)
   desk.board.plug(0, phone)
   while desk.board.contract(1) == level(:v20, 5000) {
     expect desk.board.output(0) is none
@@ -38,7 +29,7 @@ test "a newcomer isn't switched on until the laptop has stepped down" {
 }
 
 test "a laptop never loses power while it gives way" {
-  var desk = busy_desk([2, 1])
+  var desk = Desk.busy([2, 1], laptop_on: 1)
   desk.board.plug(0, laptop)
   for _ in 0..200 {
     desk.run(5ms)
@@ -49,7 +40,7 @@ test "a laptop never loses power while it gives way" {
 }
 
 test "equal priorities share evenly, whichever was plugged in first" {
-  var desk = busy_desk([0, 0])
+  var desk = Desk.busy([0, 0], laptop_on: 1)
   desk.board.plug(0, laptop)
   desk.run(1s)
   expect desk.board.contract(0) == level(:v20, 2500) and desk.board.contract(1) == level(:v20, 2500)
@@ -65,7 +56,7 @@ test "power that one device can't use goes to the next" {
 }
 
 test "a laptop that's full leaves its power to the others" {
-  var desk = busy_desk([1, 2])
+  var desk = Desk.busy([1, 2], laptop_on: 1)
   desk.board.plug(0, phone)
   desk.run(1s)
   desk.board.change_levels(1, Levels { v20: Currents { max: 1000 } })
@@ -74,7 +65,7 @@ test "a laptop that's full leaves its power to the others" {
 }
 
 test "a bouncing plug takes nothing from the others" {
-  var desk = busy_desk([2, 1])
+  var desk = Desk.busy([2, 1], laptop_on: 1)
   for _ in 0..10 {
     desk.board.plug(0, phone)
     desk.run(90ms)

@@ -2,7 +2,7 @@
 import random
 import ../power { Currents, Levels }
 import ../simulator { Device }
-import ./desk { Desk, laptop, offers_to, phone, port }
+import ./desk { Desk, lamp, laptop, offers_to, phone, port }
 import ./model
 
 fn up_to(milliamps: Int) -> Levels { Levels { v20: Currents { max: u16(milliamps) } } }
@@ -16,9 +16,7 @@ fn seesaw(edit desk: Desk, poll: Int, high: Int, low: Int) {
 }
 
 fn with_two_laptops(take desk: Desk) -> Desk {
-  desk.board.plug(0, laptop)
-  desk.board.plug(1, laptop)
-  desk.settle()
+  desk.plug_all([laptop, laptop])
   expect desk.powers()[..2] == [100_000, 100_000]
   desk
 }
@@ -111,7 +109,7 @@ test "a device that takes part of a ration gets back what it had before" {
 test "a device that's held to its floor while a newcomer starts reads as waiting" {
   var desk = with_two_laptops(Desk.new(200_000, [1, 0, 2])), lines = Set<Text>()
   for poll in 0..2000 {
-    if poll == 200 { desk.board.plug(2, Device { ..phone, manner: :silent }) }
+    if poll == 200 { desk.board.plug(2, lamp) }
     seesaw(edit desk, poll, 4999 - poll / 9 % 2, 4876 + poll / 9 % 2)
     if desk.powers()[1] == 2500 and desk.status(1).reasons.has(:waiting_for_power) {
       lines.add("{desk.status(2)}")

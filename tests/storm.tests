@@ -4,8 +4,8 @@ import dockpower { Dock, PortConfig, SupplyTooSmall }
 import random { Rng }
 import ../controller { Controller }
 import ../power { Currents, Level, Levels, Milliwatts, Rating, Voltage }
-import ../simulator { Board, Defect, Device, Manner }
-import ./desk { Desk, laptop, phone, port_rating }
+import ../simulator { Defect, Device, Manner }
+import ./desk { Desk, laptop, offers, phone, port_rating }
 import ./model
 
 fn pick<T: Copy>(edit rng: Rng, choices: [T]) -> T { choices[rng.below(choices.size)] }
@@ -66,7 +66,7 @@ fn Storm.new(seed: Int) -> Storm {
     ports.push(PortConfig { rating, priority: rng.below(3), guarantee: u32(2500 + extra) })
   }
 
-  desk = Desk { dock: Dock.new(supply, ports), board: Board.new(supply, ports.size) }
+  desk = Desk.of(supply, ports)
   devices = List<Device?>.filled(ports.size, none)
   no_port = List.filled(ports.size, false)
   cuts = List.filled(ports.size, 0)
@@ -143,11 +143,11 @@ fn Storm.poll(edit self, period: Duration) {
   had_power = List.filled_by(@ports.size, number => @desk.status(number).level is not none)
   sent = Controller.send.calls.size
   @desk.run(period, period)
-  for call in Controller.send.calls[sent..] {
-    :offer(offer, _) = call.args.message else continue
-    status = @desk.status(call.args.number)
+  for offer in offers(sent) {
+    status = @desk.status(offer.number)
     if status.level is some(level) and status.floor is some(floor) {
-      expect offer.milliwatts() >= floor.milliwatts() or level.milliwatts() < floor.milliwatts()
+      expect offer.level.milliwatts() >= floor.milliwatts()
+        or level.milliwatts() < floor.milliwatts()
     }
   }
 
@@ -422,7 +422,7 @@ test "whatever list crosses an offer of less, and however late the poll, nobody 
 test "whatever a device sends, power that's wanted back is free after two offers" (seed: u32) {
   var rng = random.new(seed)
   (start, _) = desk_with_offer_of_less(edit rng)
-  var desk = take start, offers = 1
+  var desk = take start, count = 1
   chatter = pick(edit rng, [0.02, 0.2, 0.9])
   deadline = desk.board.now + 1500ms
   while desk.status(0).promised == desk.dock.supply {
@@ -434,8 +434,8 @@ test "whatever a device sends, power that's wanted back is free after two offers
 
     desk.run(5ms)
     has_all_it_had = desk.status(0).promised == desk.dock.supply
-    if has_all_it_had and desk.board.offer(0) is some(offer) and offer != old_offer { offers += 1 }
-    expect offers <= 2 and desk.board.now < deadline
+    if has_all_it_had and desk.board.offer(0) is some(offer) and offer != old_offer { count += 1 }
+    expect count <= 2 and desk.board.now < deadline
   }
 }
 

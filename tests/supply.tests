@@ -7,15 +7,10 @@ import ./desk { Desk, laptop, offers_to, phone, port }
 
 const guaranteed_ports = [port(3, 45_000), port(2, 30_000), port(1, 15_000)]
 
-fn plug_all(edit desk: Desk, devices: [Device]) {
-  for number, device in devices { desk.board.plug(number, device) }
-  desk.settle()
-}
-
 // A settled dock with two ports of equal priority.
-fn desk_with(supply: Milliwatts, devices: [Device]) -> Desk {
+fn two_equal_ports(supply: Milliwatts, devices: [Device]) -> Desk {
   var desk = Desk.new(supply, [0, 0])
-  plug_all(edit desk, devices)
+  desk.plug_all(devices)
   desk
 }
 
@@ -27,7 +22,7 @@ fn change(edit desk: Desk, supply: Milliwatts) {
 fn heading(desk: Desk) -> Text { desk.dock.report().cut('\n').0 }
 
 test "a laptop gets a larger supply without being switched off" {
-  var desk = desk_with(65_000, [laptop])
+  var desk = two_equal_ports(65_000, [laptop])
   expect desk.powers() == [65_000, 0]
   desk.set_supply(100_000)
   expect desk.dock.supply == 100_000 and desk.count_cuts(0, 3s) == 0
@@ -37,7 +32,7 @@ test "a laptop gets a larger supply without being switched off" {
 
 test "a new supply goes by guarantees and priority, and a share that stays put brings no offer" {
   var desk = Desk.of(100_000, guaranteed_ports)
-  plug_all(edit desk, [laptop, laptop, phone])
+  desk.plug_all([laptop, laptop, phone])
   expect desk.powers() == [55_000, 30_000, 15_000]
   change(edit desk, 160_000)
   expect desk.powers() == [100_000, 45_000, 15_000] and offers_to(2) == [15_000]
@@ -54,7 +49,7 @@ test "a figure below the guarantees' total is refused, naming the total" {
   desk.settle()
   expect heading(desk) == "0 W of 100 W promised"
   change(edit desk, 90_000)
-  plug_all(edit desk, [laptop, laptop, phone])
+  desk.plug_all([laptop, laptop, phone])
   expect desk.powers() == [45_000, 30_000, 15_000]
 }
 
@@ -66,14 +61,14 @@ test "a smaller supply that covers the promises applies at once, and to a newcom
   expect heading(desk) == "27 W of 60 W promised"
   desk.settle()
   expect heading(desk) == "27 W of 60 W promised" and offers_to(1) == [27_000]
-  plug_all(edit desk, [laptop])
+  desk.plug_all([laptop])
   expect "{desk.status(0)}"
     == "port 0: 33 W (15 V at 2200 mA), but it can use 100 W: "
       + "the dock's supply is only 60 W; other ports leave only 33 W"
 }
 
 test "the same figure brings no offer, and of several only the latest counts" {
-  var desk = desk_with(100_000, [laptop, laptop])
+  var desk = two_equal_ports(100_000, [laptop, laptop])
   expect desk.powers() == [50_000, 50_000]
   change(edit desk, 100_000)
   expect offers_to(0) == [50_000] and offers_to(1) == [50_000]
@@ -95,7 +90,7 @@ test "a change doesn't bring back a voltage that was given up" {
 test "a larger supply starts a dock that a dead controller had kept off" {
   var desk = Desk.new(100_000, [0, 0])
   desk.board.set_defect(1, :dead)
-  plug_all(edit desk, [laptop])
+  desk.plug_all([laptop])
   expect desk.powers() == [0, 0]
   change(edit desk, 165_000)
   expect desk.powers() == [65_000, 0]
@@ -120,7 +115,7 @@ test "a change doesn't shorten a wait" {
 }
 
 test "the supply comes down to a figure below the promises only as they're given back" {
-  var desk = desk_with(100_000, [laptop])
+  var desk = two_equal_ports(100_000, [laptop])
   sent = Controller.send.calls.size
   desk.set_supply(each(100_000, 200_000, 5000))
   desk.set_supply(60_000)
@@ -135,7 +130,7 @@ test "the supply comes down to a figure below the promises only as they're given
 }
 
 test "an offer that's open when the supply is lowered stays covered, and can be taken" {
-  var desk = desk_with(65_000, [laptop])
+  var desk = two_equal_ports(65_000, [laptop])
   desk.set_supply(100_000)
   desk.settle(5ms)
   desk.set_supply(65_000)
@@ -145,7 +140,7 @@ test "an offer that's open when the supply is lowered stays covered, and can be 
 }
 
 test "a device that won't give power back to a smaller supply is cut off, and no other is" {
-  var desk = desk_with(100_000, [laptop, Device { ..laptop, manner: :stubborn }])
+  var desk = two_equal_ports(100_000, [laptop, Device { ..laptop, manner: :stubborn }])
   desk.set_supply(60_000)
   desk.settle(400ms)
   expect heading(desk) == "80 W of 80 W promised"
@@ -156,7 +151,7 @@ test "a device that won't give power back to a smaller supply is cut off, and no
 
 test "a faulty port keeps the supply above the figure, and its neighbor keeps its floor" {
   var desk = Desk.of(200_000, [port(0, 45_000), port(0, 0), port(0, 0)])
-  plug_all(edit desk, [laptop, laptop])
+  desk.plug_all([laptop, laptop])
   desk.board.set_defect(1, :welded)
   desk.board.unplug(1)
   desk.board.plug(2, phone)
@@ -175,7 +170,7 @@ test "what a port may be supplying from before counts even if nothing is promise
   expect heading(desk) == "0 W of 200 W promised"
   desk.settle()
   expect heading(desk) == "0 W of 165 W promised"
-  plug_all(edit desk, [laptop])
+  desk.plug_all([laptop])
   change(edit desk, 80_000)
   expect desk.powers() == [2500, 0] and heading(desk) == "2.5 W of 102.5 W promised"
   desk.board.unplug(0)
@@ -213,7 +208,7 @@ test "a supply that's already less than the ports hold doesn't fall, but rises a
 }
 
 test "before the next poll, a device is said to wait for another only if it has to" {
-  var desk = desk_with(50_000, [laptop, phone])
+  var desk = two_equal_ports(50_000, [laptop, phone])
   expect desk.powers() == [30_000, 19_998]
   desk.set_supply(80_000)
   expect desk.status(0).reasons == [:small_supply(80_000), :shared_supply(53_000), :negotiating]
@@ -227,7 +222,7 @@ test "before the next poll, a device is said to wait for another only if it has 
 test "before the next poll, a faulty port isn't blamed for a device that can now start" {
   var desk = Desk.new(100_000, [0, 0])
   desk.board.set_defect(1, :dead)
-  plug_all(edit desk, [laptop])
+  desk.plug_all([laptop])
   desk.set_supply(102_499)
   expect desk.status(0).reasons == [:stuck_elsewhere]
   desk.set_supply(102_500)
@@ -236,7 +231,7 @@ test "before the next poll, a faulty port isn't blamed for a device that can now
 
 test "before the next poll, a waiting device's status counts what nobody wants of the new supply" {
   var desk = Desk.new(65_000, [1, 0])
-  plug_all(edit desk, [Device { ..laptop, manner: :indecisive }, laptop])
+  desk.plug_all([Device { ..laptop, manner: :indecisive }, laptop])
   desk.set_supply(200_000)
   expect desk.status(0).reasons == [:no_request, :negotiating]
   desk.settle(5ms)
@@ -244,7 +239,7 @@ test "before the next poll, a waiting device's status counts what nobody wants o
 }
 
 test "a device that takes part of each offer has 32 tries in a wait, however the supply changes" {
-  var desk = desk_with(60_000, [Device { ..laptop, request_limit: 2250 }])
+  var desk = two_equal_ports(60_000, [Device { ..laptop, request_limit: 2250 }])
   for step in 1..=40 {
     desk.set_supply(u32(60_000 + step * 1000))
     desk.settle(200ms)

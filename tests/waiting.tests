@@ -6,9 +6,7 @@ import ./desk { Desk, laptop, level, phone }
 // A 100 W dock on which a laptop had all the power, on port 1. Port 0 has the higher priority, and
 // has just been given a laptop too.
 fn desk_with_newcomer(manner: Manner) -> Desk {
-  var desk = Desk.new(100_000, [2, 1])
-  desk.board.plug(1, laptop)
-  desk.run(1s)
+  var desk = Desk.busy([2, 1], laptop_on: 1)
   desk.board.plug(0, Device { ..laptop, manner })
   desk
 }
@@ -116,9 +114,7 @@ test "taking an offer in full ends the wait and the doubling, and so does a chan
 test "a cut doesn't end the wait" {
   var desk = desk_with_newcomer(:indecisive)
   desk.run(2s)
-  desk.board.set_defect(0, :dead)
-  desk.run(55ms)
-  desk.board.set_defect(0, none)
+  desk.cut_off(0)
   expect step_downs(edit desk, 8s) == []
 }
 
