@@ -1,8 +1,10 @@
-// Devices that owe the dock their levels, while changes of supply keep bringing them offers.
+// Devices that owe the dock their levels, after a fault or an offer that they ignored.
 import random
 import ../controller { Controller }
 import ../simulator { Device, Manner }
-import ./desk { Desk, laptop, phone }
+import ./desk { Desk, laptop, phone, port }
+import ./draws { some_levels }
+import ./model
 
 fn questions() -> Int {
   Controller.send.calls.count(call => call.args.message is :ask_levels)
@@ -88,4 +90,32 @@ test "however fast the offers come, and however they're answered, a question com
   }
 
   expect questions() == asked + 1
+}
+
+// A storm seldom lines up a restart, a change of levels and a lost question, so this does.
+test "however a device's levels change around a fault, the dock finds out" (seed: u32) {
+  var rng = random.new(seed), desk = Desk.new(100_000, [0]), device = laptop
+  device.levels = some_levels(edit rng)
+  desk.board.plug(0, device)
+  desk.run(1s)
+
+  // The device announces the change if it has power, but answers nothing until it wakes up.
+  device.levels = some_levels(edit rng)
+  desk.board.change_manner(0, :silent)
+  changes_at = rng.below(100)
+  fails_at = rng.below(50)
+  for poll in 0..100 + rng.below(100) {
+    desk.board.set_defect(0, if 0 <= poll - fails_at < 5 { :dead } else { none })
+    if poll == changes_at {
+      desk.board.change_levels(0, device.levels)
+      desk.board.say(0, :levels(device.levels))
+    }
+
+    desk.run(20ms, period: 20ms)
+  }
+
+  desk.board.change_manner(0, :cooperative)
+  desk.run(16s, period: 40ms)
+  expected = model.settled_outputs(100_000, [port(0, 0)], [device])
+  expect desk.board.output(0) == expected[0]
 }

@@ -1,19 +1,24 @@
 // Lists that cross an offer or a request.
+import random
 import ../controller { Controller }
-import ../power { Currents, Level, Levels }
+import ../power { Currents, Level, Levels, Milliwatts }
 import ../simulator { Defect, Device, Manner }
-import ./desk { Desk, laptop, level, phone }
+import ./desk { Desk, laptop, level, phone, port }
+import ./draws { pick, some_levels }
+import ./model
 
 const full_laptop = Levels { v20: Currents { min: 500, max: 2000 } }
 
-// A 100 W dock on which a laptop has all the power, on port 0, and has just heard an offer of 97.5
-// W that it hasn't answered. A phone is waiting on port 1.
-fn desk_with_offer_of_less(priorities: [Int]) -> Desk {
-  var desk = Desk.busy(priorities)
+// A dock on which a laptop has all the power, on port 0, and has just heard an offer of 2.5 W less
+// that it hasn't answered. A phone is waiting on port 1.
+fn desk_with_offer_of_less(priorities: [Int], supply: Milliwatts = 100_000) -> Desk {
+  var desk = Desk.new(supply, priorities)
+  desk.board.plug(0, laptop)
+  desk.run(1s)
   desk.board.change_manner(0, :indecisive)
   desk.board.plug(1, phone)
   while desk.board.offer(0) is none { desk.run(5ms) }
-  expect desk.board.offer(0)?.level == level(:v20, 4875)
+  expect desk.board.offer(0)?.level == model.best_level(laptop, port(0, 0), supply - 2500)
   desk
 }
 
@@ -190,4 +195,45 @@ test "a device that drops both offers of less is cut off" {
   desk.board.change_levels(0, only_5_volts)
   run_within(edit desk, 9, 25ms)
   expect desk.count_cuts(0, 5ms) == 1 and desk.status(0).reasons == [:kept_power]
+}
+
+const supplies: [Milliwatts; 3] = [45_000, 60_000, 100_000]
+
+test "whatever list crosses an offer of less, and however late the poll, nobody is cut off" (
+  seed: u32,
+) {
+  var rng = random.new(seed), device = laptop
+  var desk = desk_with_offer_of_less([1, 2], pick(edit rng, supplies))
+  offer = desk.board.offer(0)?.level else panic("port 0 has had no offer")
+  desk.run(rng.below(100) * 5ms)
+  if rng.chance(0.7) { device.levels = some_levels(edit rng) }
+  for _ in 0..=rng.below(3) { desk.board.change_levels(0, device.levels) }
+  if rng.chance(0.5) { desk.board.say(0, :request(offer, offer.milliamps)) }
+  desk.board.change_manner(0, :cooperative)
+
+  delay = pick(edit rng, [5ms, 300ms, 600ms, 5s])
+  desk.run(delay, period: delay)
+  expect desk.board.output(0) is not none and desk.count_cuts(0, 3s) == 0
+
+  expected = model.settled_outputs(desk.dock.supply, [port(1, 0), port(2, 0)], [device, phone])
+  expect [desk.board.output(0), desk.board.output(1)] == expected
+}
+
+test "whatever a device sends, power that's wanted back is free after two offers" (seed: u32) {
+  var rng = random.new(seed)
+  var desk = desk_with_offer_of_less([1, 2], pick(edit rng, supplies)), count = 1
+  chatter = pick(edit rng, [0.02, 0.2, 0.9])
+  deadline = desk.board.now + 1500ms
+  while desk.status(0).promised == desk.dock.supply {
+    old_offer = desk.board.offer(0)
+    if rng.chance(chatter) { desk.board.change_levels(0, some_levels(edit rng)) }
+    if old_offer is some(offer) and rng.chance(chatter) {
+      desk.board.say(0, :request(offer.level, u16(rng.below(offer.level.milliamps + 2))))
+    }
+
+    desk.run(5ms)
+    has_all_it_had = desk.status(0).promised == desk.dock.supply
+    if has_all_it_had and desk.board.offer(0) is some(offer) and offer != old_offer { count += 1 }
+    expect count <= 2 and desk.board.now < deadline
+  }
 }

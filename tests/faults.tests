@@ -1,7 +1,11 @@
 // Ports and controllers that are broken.
-import ../power { Currents, Levels, starting_level }
+import random
+import ../controller { Controller }
+import ../power { Currents, Levels, Voltage, starting_level }
 import ../simulator { Defect, Device }
-import ./desk { Desk, laptop, level, offers, phone }
+import ./desk { Desk, laptop, level, offers, phone, port }
+import ./draws { pick, some_levels }
+import ./model
 
 test "a voltage that can't be reached is given up until the device is plugged in again" {
   var desk = Desk.new(100_000, [0])
@@ -262,4 +266,55 @@ test "a list that's read along with a bad voltage replaces the old one" {
   desk.board.set_defect(0, :sags(16_000))
   desk.run(3s)
   expect desk.status(0).wanted == level(:v9, 3000)
+}
+
+// How far a change has come, as the board sees it.
+type Stage = offered | accepted | moving
+
+// The voltage that port 0 is changing to, if the change has come as far as `stage`.
+fn change_at(desk: Desk, stage: Stage) -> Voltage? {
+  // A port that's starting again has sent nothing since the change that was cut.
+  if desk.status(0).level is none { return none }
+  output = try desk.board.output(0)
+  match (try Controller.send.calls.last()).args.message {
+    :offer(level, _) if stage is :offered => level.voltage
+    :accept(level) if stage is :accepted => level.voltage
+    :accept(level) if stage is :moving and output.voltage == level.voltage => level.voltage
+    else => none
+  }
+}
+
+test "however changes to some voltages fail, each costs three cuts, and the best other is used" (
+  seed: u32,
+) {
+  var rng = random.new(seed), desk = Desk.new(100_000, [0])
+  device = Device { levels: some_levels(edit rng) }
+  bad = [Voltage.v9, :v12, :v15, :v20].filter(_ => rng.chance(0.7))
+  desk.board.plug(0, device)
+
+  // Each change to a bad voltage fails in a way of its own, and the cut mends the controller.
+  var cuts = List<Voltage>(), failing: Voltage? = none, stage = Stage.offered
+  for _ in 0..2000 {
+    desk.run(10ms, period: 10ms)
+    if failing is some(voltage) {
+      if desk.status(0).level is not none { continue }
+      cuts.push(voltage)
+      failing = none
+      stage = pick(edit rng, Stage.all)
+      desk.board.set_defect(0, none)
+    } else if change_at(desk, stage) is some(voltage) and bad.has(voltage) {
+      failing = voltage
+      desk.board.set_defect(
+        0,
+        if stage is :offered {
+          pick(edit rng, [Defect.deaf, :loses_acknowledgments, :refuses_to_drive])
+        } else {
+          pick(edit rng, [Defect.dead, :deaf, :loses_acknowledgments, :refuses_to_drive])
+        },
+      )
+    }
+  }
+
+  for voltage in cuts { expect cuts.count(other => other == voltage) == 3 }
+  expect desk.board.output(0) == model.best_level(device, port(0, 0), 100_000, except: bad)
 }

@@ -1,7 +1,9 @@
+import random
 import ../power { Currents, Levels, Rating, starting_level }
 import ../simulator { Defect, Device, Manner }
 import ../status { Status }
 import ./desk { Desk, laptop, level, phone, port }
+import ./draws { pick }
 
 // The line for a device, once it has settled by itself on a dock of one port.
 fn line_for(device: Device, supply: u32 = 100_000) -> Text {
@@ -269,4 +271,37 @@ test "a dead port doesn't describe a laptop that may have gone, and is known at 
   desk.board.set_defect(0, none)
   desk.run(5ms)
   expect "{desk.status(0)}" == "port 0: empty"
+}
+
+test "whatever a port was doing, it's unknown from 50 ms of silence until the next answer" (
+  seed: u32,
+) {
+  var rng = random.new(seed), desk = Desk.new(65_000, [0])
+  var is_dead = rng.chance(0.3), first_miss: Duration? = none
+  var was_discharged = not is_dead
+  if was_discharged { desk.run(10ms) }
+  for _ in 0..400 {
+    if rng.chance(0.02) { desk.board.plug(0, pick(edit rng, [laptop, phone])) }
+    if rng.chance(0.005) { desk.board.unplug(0) }
+    if rng.chance(if is_dead { 0.1 } else { 0.02 }) { is_dead = not is_dead }
+    desk.board.set_defect(0, if is_dead { :dead } else { none })
+    period = pick(edit rng, [1ms, 5ms, 5ms, 10ms, 49ms, 50ms])
+    desk.run(period, period)
+
+    first_miss = if is_dead { first_miss else desk.board.now } else { none }
+    line = "{desk.status(0)}"
+    if first_miss is some(time) and desk.board.now - time >= 50ms {
+      held = if was_discharged { desk.dock.promised() } else { 100_000 }
+      ending = if held == 0 { "" } else { ", so {F64(held) / 1000.0} W is held for it" }
+      expect line == "port 0: unknown: its controller doesn't answer{ending}"
+    } else {
+      expect not line.contains("unknown")
+    }
+
+    // It takes one more reading to see that the socket is discharged.
+    if not is_dead and not was_discharged {
+      desk.run(5ms)
+      was_discharged = true
+    }
+  }
 }

@@ -1,7 +1,10 @@
 // Devices that pass up an offer of more, and have to wait for the next.
+import random
 import ../power { Currents, Levels, starting_level }
 import ../simulator { Device, Manner }
-import ./desk { Desk, laptop, level, phone }
+import ./desk { Desk, laptop, level, phone, port }
+import ./draws { pick, some_levels }
+import ./model
 
 // A 100 W dock on which a laptop had all the power, on port 1. Port 0 has the higher priority, and
 // has just been given a laptop too.
@@ -132,4 +135,51 @@ test "a wait doesn't end in the middle of an offer, which would step the neighbo
   }
 
   expect desk.board.offer(0)?.level == level(:v5, 2000)
+}
+
+// A port that has negotiated nothing is on the starting level.
+fn power_on(desk: Desk, number: Size) -> Int {
+  max(desk.board.contract(number)?.milliwatts() else 0, 2500)
+}
+
+test "whatever a device lists and passes up, it takes from its neighbor only between waits" (
+  seed: u32,
+) {
+  var rng = random.new(seed)
+  supply = pick(edit rng, [u32(30_000), 65_000, 100_000])
+  var desk = Desk.new(supply, [2, 1])
+  neighbor = Device { levels: some_levels(edit rng) }
+  desk.board.plug(1, neighbor)
+  levels = some_levels(edit rng)
+  desk.board.plug(0, Device {
+    levels,
+    manner: pick(edit rng, [Manner.indecisive, :greedy, :modest]),
+  })
+
+  chance_of_list = pick(edit rng, [0.0, 0.005, 0.05, 0.3])
+
+  // Port 0 never takes an offer in full, so each offer of more starts a wait.
+  var wait = 10s, wait_ends = 0s, last_change = 0s
+  for _ in 0..4000 {
+    before = (power_on(desk, 0), power_on(desk, 1))
+    old_offer = desk.board.offer(0)
+    if rng.chance(chance_of_list) { desk.board.say(0, :levels(levels)) }
+    desk.run(20ms, period: 20ms)
+    now = desk.board.now
+    if before != (power_on(desk, 0), power_on(desk, 1)) { last_change = now }
+    if power_on(desk, 1) < before.1 { expect now >= wait_ends }
+
+    // The neighbor soon has all that it can use of what port 0 hasn't taken.
+    if now == last_change + 2s {
+      best = model.best_level(neighbor, port(0, 0), supply - before.0)
+      expect desk.board.output(1) == best
+    }
+
+    if desk.board.offer(0) is some(offer)
+        and offer != old_offer
+        and offer.level.milliwatts() > before.0 {
+      wait_ends = now + wait
+      wait = min(wait * 2, 160s)
+    }
+  }
 }
