@@ -56,7 +56,7 @@ test "a request" {
   expect time_until(edit desk, d => not is_offering(d)) == times.request
 }
 
-test "the wait after an offer that was passed up, which doubles four times" {
+test "the back-off after an offer that was passed up, which doubles four times" {
   var desk = Desk.of(100_000, [port(1, 0), port(0, 0)], Timing { ..times, ask_again: 0s })
   desk.board.plug(0, Device { ..laptop, manner: :indecisive })
   desk.board.plug(1, laptop)

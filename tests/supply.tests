@@ -96,7 +96,7 @@ test "a larger supply starts a dock that a dead controller had kept off" {
   expect desk.powers() == [65_000, 0]
 }
 
-test "a change doesn't shorten a wait" {
+test "a change doesn't shorten a back-off" {
   var desk = Desk.new(65_000, [1, 0])
   desk.board.plug(1, laptop)
   desk.settle()
@@ -229,7 +229,7 @@ test "before the next poll, a faulty port isn't blamed for a device that can now
   expect desk.status(0).reasons == [:connecting]
 }
 
-test "before the next poll, a waiting device's status counts what nobody wants of the new supply" {
+test "before the next poll, a device that's backing off is due what nobody wants of a new supply" {
   var desk = Desk.new(65_000, [1, 0])
   desk.plug_all([Device { ..laptop, manner: :indecisive }, laptop])
   desk.set_supply(200_000)
@@ -238,14 +238,14 @@ test "before the next poll, a waiting device's status counts what nobody wants o
   expect offers_to(0) == [62_500, 100_000]
 }
 
-test "a device that takes part of each offer has 32 tries in a wait, however the supply changes" {
+test "a device that takes part of each offer has 32 tries in a back-off, whatever the supply" {
   var desk = two_equal_ports(60_000, [Device { ..laptop, request_limit: 2250 }])
   for step in 1..=40 {
     desk.set_supply(u32(60_000 + step * 1000))
     desk.settle(200ms)
   }
 
-  // The first offer came before the wait, and started it.
+  // The first offer came before the back-off, and started it.
   expect offers_to(0).size == 1 + 32
 
   // It still has to give way, and isn't cut off.

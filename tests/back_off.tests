@@ -1,8 +1,8 @@
-// Devices that pass up an offer of more, and have to wait for the next.
+// Backing off: when it starts and ends, and what a device may have meanwhile.
 import random
 import ../power { Currents, Levels, starting_level }
 import ../simulator { Device, Manner }
-import ./desk { Desk, laptop, level, phone, port }
+import ./desk { Desk, laptop, level, offers_to, phone, port }
 import ./draws { pick, some_levels }
 import ./model
 
@@ -30,7 +30,7 @@ fn step_downs(edit desk: Desk, time: Duration) -> List<Duration> {
 test "a device that ignores offers disturbs its neighbor less and less, however often it lists" {
   var desk = desk_with_newcomer(:indecisive)
 
-  // Each round is a wait, and under a second for the neighbor to step down and the offer to lapse.
+  // Each round is a back-off, and under a second for the step down and for the offer to lapse.
   var times = List<Duration>()
   for _ in 0..10 {
     times += step_downs(edit desk, 60s)
@@ -47,7 +47,7 @@ test "a device that ignores offers disturbs its neighbor less and less, however 
   expect desk.board.contract(0) == level(:v20, 4875)
 }
 
-test "a device that's waiting is offered what nobody wants as soon as it lists its levels" {
+test "a device that's backing off is offered what nobody wants as soon as it lists its levels" {
   var desk = Desk.new(100_000, [0])
   desk.board.plug(0, Device { ..laptop, manner: :indecisive })
   desk.run(60s)
@@ -60,7 +60,7 @@ test "a device that's waiting is offered what nobody wants as soon as it lists i
   expect desk.board.contract(0) == level(:v20, 5000)
 }
 
-test "a device that took part of an offer keeps that while it waits, and its status says why" {
+test "a device that took part of an offer keeps that while it backs off, and its status says why" {
   var desk = desk_with_newcomer(:modest)
   desk.run(1s)
   desk.board.change_manner(0, :cooperative)
@@ -72,7 +72,7 @@ test "a device that took part of an offer keeps that while it waits, and its sta
   expect desk.board.contract(0) == level(:v20, 4875)
 }
 
-test "a device that's waiting gives way to a higher priority" {
+test "a device that's backing off gives way to a higher priority" {
   var desk = Desk.new(60_000, [1, 2])
   desk.board.plug(0, Device { ..laptop, manner: :modest })
   desk.run(1s)
@@ -82,7 +82,7 @@ test "a device that's waiting gives way to a higher priority" {
   expect desk.board.contract(0) == starting_level and desk.board.contract(1) == level(:v20, 2875)
 }
 
-test "a device that's waiting isn't left on a voltage that it has dropped" {
+test "a device that's backing off isn't left on a voltage that it has dropped" {
   var desk = desk_with_newcomer(:modest)
   desk.run(1s)
   desk.board.change_manner(0, :cooperative)
@@ -91,7 +91,7 @@ test "a device that's waiting isn't left on a voltage that it has dropped" {
   expect desk.board.contract(0) == level(:v12, 4063) and desk.board.contract(1) == level(:v20, 2562)
 }
 
-test "taking an offer in full ends the wait and the doubling, and so does a change of plug" {
+test "taking an offer in full ends the back-off and the doubling, and so does a change of plug" {
   var desk = desk_with_newcomer(:indecisive)
   expect step_downs(edit desk, 35s).size == 3
 
@@ -114,14 +114,14 @@ test "taking an offer in full ends the wait and the doubling, and so does a chan
   expect step_downs(edit desk, 12s).size == 2
 }
 
-test "a cut doesn't end the wait" {
+test "a cut doesn't end the back-off" {
   var desk = desk_with_newcomer(:indecisive)
   desk.run(2s)
   desk.cut_off(0)
   expect step_downs(edit desk, 8s) == []
 }
 
-test "a wait doesn't end in the middle of an offer, which would step the neighbor down for nothing" {
+test "a back-off doesn't end during an offer, which would step the neighbor down for nothing" {
   var desk = Desk.new(100_000, [2, 1])
   levels = Levels { ..laptop.levels, v5: Currents { max: 3000 } }
   desk.board.plug(0, Device { levels, manner: :indecisive })
@@ -137,12 +137,25 @@ test "a wait doesn't end in the middle of an offer, which would step the neighbo
   expect desk.board.offer(0)?.level == level(:v5, 2000)
 }
 
+test "a guarantee doesn't shorten a back-off, and is taken back when that's over" {
+  var desk = Desk.of(100_000, [port(1, 0), port(0, 45_000)])
+  desk.board.plug(0, laptop)
+  desk.board.plug(1, Device { ..laptop, manner: :indecisive })
+  desk.settle(1s)
+  desk.board.change_manner(1, :cooperative)
+  desk.board.change_levels(1, laptop.levels)
+  desk.settle(9500ms)
+  expect desk.powers() == [97_500, 2500] and offers_to(1) == [45_000]
+  desk.settle(1s)
+  expect desk.powers() == [55_000, 45_000]
+}
+
 // A port that has negotiated nothing is on the starting level.
 fn power_on(desk: Desk, number: Size) -> Int {
   max(desk.board.contract(number)?.milliwatts() else 0, 2500)
 }
 
-test "whatever a device lists and passes up, it takes from its neighbor only between waits" (
+test "whatever a device lists and passes up, it takes from its neighbor only between back-offs" (
   seed: u32,
 ) {
   var rng = random.new(seed)
@@ -158,8 +171,8 @@ test "whatever a device lists and passes up, it takes from its neighbor only bet
 
   chance_of_list = pick(edit rng, [0.0, 0.005, 0.05, 0.3])
 
-  // Port 0 never takes an offer in full, so each offer of more starts a wait.
-  var wait = 10s, wait_ends = 0s, last_change = 0s
+  // Port 0 never takes an offer in full, so each offer of more starts a back-off.
+  var back_off = 10s, back_off_ends = 0s, last_change = 0s
   for _ in 0..4000 {
     before = (power_on(desk, 0), power_on(desk, 1))
     old_offer = desk.board.offer(0)
@@ -167,7 +180,7 @@ test "whatever a device lists and passes up, it takes from its neighbor only bet
     desk.run(20ms, period: 20ms)
     now = desk.board.now
     if before != (power_on(desk, 0), power_on(desk, 1)) { last_change = now }
-    if power_on(desk, 1) < before.1 { expect now >= wait_ends }
+    if power_on(desk, 1) < before.1 { expect now >= back_off_ends }
 
     // The neighbor soon has all that it can use of what port 0 hasn't taken.
     if now == last_change + 2s {
@@ -178,8 +191,8 @@ test "whatever a device lists and passes up, it takes from its neighbor only bet
     if desk.board.offer(0) is some(offer)
         and offer != old_offer
         and offer.level.milliwatts() > before.0 {
-      wait_ends = now + wait
-      wait = min(wait * 2, 160s)
+      back_off_ends = now + back_off
+      back_off = min(back_off * 2, 160s)
     }
   }
 }
