@@ -150,6 +150,23 @@ test "a guarantee doesn't shorten a back-off, and is taken back when that's over
   expect desk.powers() == [55_000, 45_000]
 }
 
+test "devices that are backing off get what nobody wants by priority, and then by port number" {
+  (priorities, first) = each(([0, 0], 0), ([0, 1], 1))
+  second = 1 - first
+  var desk = Desk.new(65_000, priorities)
+  desk.plug_all([Device { ..laptop, manner: :indecisive }; 2])
+  expect desk.powers() == [2500, 2500]
+  for number in 0..2 { expect desk.status(number).reasons.has(:no_request) }
+
+  earlier_offers = offers_to(second)
+  for number in 0..2 { desk.board.change_manner(number, :cooperative) }
+  desk.set_supply(100_000)
+  desk.settle(1s)
+  expect desk.powers()[first] == 97_500 and offers_to(second) == earlier_offers
+  desk.settle(15s)
+  expect desk.powers() == if first == 0 { [50_000, 50_000] } else { [2500, 97_500] }
+}
+
 // A port that has negotiated nothing is on the starting level.
 fn power_on(desk: Desk, number: Size) -> Int {
   max(desk.board.contract(number)?.milliwatts() else 0, 2500)

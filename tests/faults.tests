@@ -3,7 +3,7 @@ import random
 import ../controller { Controller }
 import ../power { Currents, Levels, Voltage, starting_level }
 import ../simulator { Defect, Device }
-import ./desk { Desk, laptop, level, offers, phone, port }
+import ./desk { Desk, lamp, laptop, level, offers, phone, port }
 import ./draws { pick, some_levels }
 import ./model
 
@@ -159,6 +159,23 @@ test "the other ports share what a stuck one leaves" {
   desk.board.plug(1, laptop)
   desk.run(2s)
   expect desk.board.contract(1) == level(:v20, 3650)
+}
+
+test "beside a stuck port, a device that has started keeps its 2.5 W from a higher priority" {
+  var desk = Desk.new(102_500, [0, 0, 5])
+  desk.plug_all([lamp, laptop])
+  expect desk.powers() == [2500, 100_000, 0]
+  desk.board.set_defect(1, :dead)
+  desk.run(1s)
+  desk.board.plug(2, phone)
+  desk.run(3s)
+  expect desk.powers() == [2500, 100_000, 0]
+  expect "{desk.status(2)}" == "port 2: no power: power is held for a faulty port"
+
+  desk.board.unplug(0)
+  desk.run(3s)
+  expect "{desk.status(2)}"
+    == "port 2: 2.5 W (5 V at 500 mA), but it can use 27 W: power is held for a faulty port"
 }
 
 test "a controller may miss readings for a moment, but no longer" {

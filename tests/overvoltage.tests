@@ -1,9 +1,9 @@
 // Ports whose voltage is too high for the starting level.
 import random
 import ../controller { Controller }
-import ../power { starting_level }
+import ../power { Currents, Levels, starting_level }
 import ../simulator { Device }
-import ./desk { Desk, lamp, laptop, phone, port }
+import ./desk { Desk, lamp, laptop, level, phone, port }
 
 const kept_off = "port 0: no power: it's kept off because the voltage was too high"
 
@@ -49,6 +49,54 @@ test "a lamp starts again after two high readings, however far apart, and not af
 
   desk.run(1m)
   expect desk.board.output(0) is none and "{desk.status(0)}" == kept_off
+}
+
+test "a port stays off through a change of supply and a dead controller, until a new driver" {
+  var desk = Desk.new(100_000, [0])
+  desk.board.set_defect(0, :surges(20_000))
+  desk.board.plug(0, phone)
+  desk.run(10s)
+  expect drives_of_port_0() == 3
+
+  desk.set_supply(65_000)
+  desk.board.set_defect(0, :dead)
+  desk.run(1s)
+  expect "{desk.status(0)}" == "port 0: unknown: its controller doesn't answer"
+
+  // The controller is mended, and the output is as bad as before.
+  desk.board.set_defect(0, :surges(20_000))
+  desk.run(10s)
+  expect "{desk.status(0)}" == kept_off and drives_of_port_0() == 3
+
+  desk.dock = Desk.new(65_000, [0]).dock
+  desk.run(1m)
+  expect "{desk.status(0)}" == kept_off and drives_of_port_0() == 6
+}
+
+test "high readings give up each higher voltage first, and only then count toward keeping it off" {
+  currents = Currents { max: 3000 }
+  levels = Levels { v9: currents, v12: currents, v15: currents, v20: currents }
+  var desk = Desk.new(100_000, [0])
+  desk.plug_all([Device { levels }])
+  for next in [level(:v15, 3000), level(:v12, 3000), level(:v9, 3000), starting_level] {
+    misread(edit desk, 25_000)
+    desk.run(2995ms)
+    expect desk.board.output(0) == next
+  }
+
+  expect "{desk.status(0)}".ends_with(
+    "the port failed to hold 9 V; the port failed to hold 12 V; "
+      + "the port failed to hold 15 V; the port failed to hold 20 V"
+  )
+
+  for next in [some(starting_level), starting_level, none] {
+    misread(edit desk, 25_000)
+    expect desk.board.output(0) is none
+    desk.run(2995ms)
+    expect desk.board.output(0) == next
+  }
+
+  expect "{desk.status(0)}" == kept_off
 }
 
 test "a port that can't rise to the starting level is tried until it can" {

@@ -1,5 +1,6 @@
 import ../power { Currents, Levels, starting_level }
-import ./desk { Desk, laptop, level, phone }
+import ../simulator { Device }
+import ./desk { Desk, lamp, laptop, level, phone }
 
 test "a laptop gives way to a phone of higher priority, and gets its power back afterward" {
   var desk = Desk.busy([2, 1], laptop_on: 1)
@@ -71,4 +72,28 @@ test "a bouncing plug takes nothing from the others" {
     desk.run(90ms)
     expect desk.board.contract(1) == level(:v20, 5000)
   }
+}
+
+test "a device that takes less than the starting power is still promised that" {
+  var desk = Desk.new(100_000, [1, 0])
+  desk.plug_all([Device { levels: Levels { v5: Currents { max: 100 } } }])
+  expect desk.dock.report().lines()[..2]
+    == ["2.5 W of 100 W promised", "port 0: 0.5 W (5 V at 100 mA)"]
+
+  desk.board.plug(1, laptop)
+  desk.settle()
+  expect desk.powers() == [500, 97_500]
+}
+
+test "a device that can use only the whole supply loses it all to a lamp of lower priority" {
+  var desk = Desk.new(100_000, [1, 0])
+  desk.plug_all([Device { levels: Levels { v20: Currents { min: 5000, max: 5000 } } }])
+  expect desk.powers() == [100_000, 0]
+  desk.board.plug(1, lamp)
+  desk.settle()
+  expect desk.dock.report().lines()[..2] == [
+    "5 W of 100 W promised",
+    "port 0: 2.5 W (5 V at 500 mA), but it can use 100 W: "
+      + "other ports leave only 97.5 W; it needs at least 100 W",
+  ]
 }

@@ -146,7 +146,7 @@ fn Storm.calm(edit self) {
 }
 
 // Whether a device is still paying for an offer that it passed up.
-fn Storm.has_device_waiting(self) -> Bool {
+fn Storm.has_device_backing_off(self) -> Bool {
   List
     .filled_by(@ports.size, number => @desk.status(number))
     .any(
@@ -166,7 +166,7 @@ test "no storm breaks a rule, and afterward each device has its share" (seed: u3
 
   storm.calm()
   storm.desk.run(16s, period: 40ms)
-  if storm.has_device_waiting() { storm.desk.run(160s, period: 40ms) }
+  if storm.has_device_backing_off() { storm.desk.run(160s, period: 40ms) }
 
   expect storm.desk.dock.supply == storm.supply
   expected = model.settled_outputs(storm.supply, storm.ports, storm.devices)
