@@ -314,7 +314,7 @@ fn why_short(port: PortState) -> Reason? {
 
 fn why_unpowered(port: PortState, stuck_power: Int, free: Milliwatts) -> Reason {
   if port.device.is_kept_off() { return :kept_off }
-  if port.phase is :waiting and free < starting_power {
+  if port.phase is :queued and free < starting_power {
     return if stuck_power > 0 { :stuck_elsewhere } else { :waiting_for_power }
   }
 

@@ -3,7 +3,7 @@ part of state
 
 // Whether the port is in the middle of a step, which has to end by a deadline.
 spec fn PortState.is_timed(self) -> Bool {
-  @phase is not :unknown | :stuck | :off | :waiting | :steady
+  @phase is not :unknown | :stuck | :off | :queued | :steady
 }
 
 // A step is a command that's being repeated, or the wait that follows it.

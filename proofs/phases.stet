@@ -25,7 +25,7 @@ spec fn PortState.is_consistent(self) -> Bool {
     and match @phase {
       :unknown => true
       :discharging | :stuck => if @is_acknowledged { evidence.is_off }
-      :off | :waiting => @is_drained() and promised == 0
+      :off | :queued => @is_drained() and promised == 0
       :starting => @contract == starting_level
         and @is_within(@contract)
         and promised == starting_power
@@ -88,7 +88,7 @@ spec fn PortState.knows_offer(self) -> Bool {
 spec fn PortState.counts_offers_of_less(self) -> Bool {
   evidence = @link.evidence
   count = @device.offers_of_less
-  if @phase is :unknown | :discharging | :stuck | :off | :waiting { return true }
+  if @phase is :unknown | :discharging | :stuck | :off | :queued { return true }
   if @phase is :confirming(level) and @is_acknowledged {
     return evidence.confirmed == level and evidence.offers_of_less == 0
   }
@@ -176,7 +176,7 @@ spec fn PortState.has_just_read(self, reading: Reading, now: Duration) -> Bool {
 
 // A port that was cut off before it had started has nothing left that would give it a share.
 spec fn PortState.yields_if_not_started(self, earlier: PortState) -> Bool {
-  if earlier.phase is :off | :waiting | :starting and @phase is :discharging {
+  if earlier.phase is :off | :queued | :starting and @phase is :discharging {
     @device.levels is none and @device.shortfall is none
   }
 }
