@@ -38,7 +38,7 @@ pub fn PortState.share_of(self, offer: Level) -> Level {
   kept = @device.kept_instead_of(@due)
   if kept == present and offer.cost() >= present.cost() { return present }
   if @is_backing_off() and offer.cost() > present.cost() {
-    if present == starting_level or @device.lists(present.voltage) { return present }
+    if present == starting_level or @device.listing.has_voltage(present.voltage) { return present }
     return @best_offer(present.cost())
   }
 
@@ -102,7 +102,7 @@ spec fn PortState.may_aim_for(self, level: Level) -> Bool {
     and (if @device.kept_instead_of(@due) is some(kept) { level.cost() <= kept.cost() })
     and if @phase is :steady and level != @contract {
       @link.evidence.may_offer(level)
-        and (level == starting_level or not @device.failed[Int(level.voltage)])
+        and (level == starting_level or not @device.faults.failed[Int(level.voltage)])
     }
 }
 
@@ -117,12 +117,12 @@ spec fn PortState.is_as_good(self, level: Level, other: Level) -> Bool {
 
 // Whether the device has listed a level, and the port could give it that within a budget.
 pub spec fn PortState.could_have(self, level: Level, budget: Int) -> Bool {
-  some(levels) = @device.levels else return false
+  some(levels) = @device.listing.levels else return false
   currents = levels.at(level.voltage)
   @link.plug is not none
     and currents.min <= level.milliamps <= currents.max
     and @link.can_carry(level)
-    and not @device.failed[Int(level.voltage)]
+    and not @device.faults.failed[Int(level.voltage)]
     and level.milliwatts() <= budget
 }
 
@@ -131,8 +131,8 @@ pub fn PortState.best_offer(self, budget: Milliwatts) -> Level {
   claim @is_best_within(result, budget)
 
   plug = @link.plug else return starting_level
-  levels = @device.levels else return starting_level
-  limits = Limits { rating: @link.rating.weaker(plug.cable), budget, failed: @device.failed }
+  levels = @device.listing.levels else return starting_level
+  limits = Limits { rating: @link.rating.weaker(plug.cable), budget, failed: @device.faults.failed }
   levels.best(limits) else starting_level
 }
 
@@ -149,6 +149,6 @@ pub fn PortState.next_above(self, power: Milliwatts, budget: Milliwatts) -> Leve
   }
 
   plug = try @link.plug
-  limits = Limits { rating: @link.rating.weaker(plug.cable), budget, failed: @device.failed }
-  (try @device.levels).next_above(power, limits)
+  limits = Limits { rating: @link.rating.weaker(plug.cable), budget, failed: @device.faults.failed }
+  (try @device.listing.levels).next_above(power, limits)
 }

@@ -65,7 +65,7 @@ pub unique type Dock {
 
   // A port that has been cut three times for too high a starting voltage is off, or being drained.
   claim every port in @ports {
-    port.device.overvoltages < 3 or port.phase is :unknown | :discharging | :stuck | :off
+    port.device.faults.overvoltages < 3 or port.phase is :unknown | :discharging | :stuck | :off
   }
 
   claim @ports.size * starting_power <= @target_supply

@@ -25,18 +25,18 @@ pub fn PortState.service(edit self, now: Duration, timing: Timing) {
   // Each reading above 5.5 V on the starting level is counted against the plug, and no other is.
   claim if last Link.read returned some(reading) {
     is_high = (old self).is_on_starting_level() and reading.millivolts > 5500
-    @device.overvoltages
+    @device.faults.overvoltages
       == if reading.plug != old @link.plug {
         0
       } else {
-        old @device.overvoltages + if is_high { 1 } else { 0 }
+        old @device.faults.overvoltages + if is_high { 1 } else { 0 }
       }
   } else {
-    @device.overvoltages == old @device.overvoltages
+    @device.faults.overvoltages == old @device.faults.overvoltages
   }
 
   // From the third, the output isn't switched on.
-  claim before Link.drive(_) { old @device.overvoltages < 3 }
+  claim before Link.drive(_) { old @device.faults.overvoltages < 3 }
 
   // A port that fails to start, for any reason, leaves all but the starting power to the others.
   claim if old @phase is :off | :queued | :starting and @phase is :discharging {
@@ -45,8 +45,11 @@ pub fn PortState.service(edit self, now: Duration, timing: Timing) {
 
   // While its voltage isn't being moved, a port isn't blamed for one that's within 10%.
   claim if last Link.read returned some(reading) and (old self).is_holding_voltage(reading) {
-    (@device.failed == old @device.failed or @device.fault is some(:no_response))
-      and if @device.fault is some(:bad_voltage) { @device.fault == old @device.fault }
+    (@device.faults.failed == old @device.faults.failed
+        or @device.faults.latest is some(:no_response))
+      and if @device.faults.latest is some(:bad_voltage) {
+        @device.faults.latest == old @device.faults.latest
+      }
   }
 
   if @phase is :unknown { @enter(:discharging, now, timing) }
@@ -62,16 +65,10 @@ pub fn PortState.service(edit self, now: Duration, timing: Timing) {
 
   @contact = :answering
   if reading.plug != previous_plug {
-    @device = Device {}
+    @device = DeviceRecord {}
     @enter(:discharging, now, timing)
   } else if not @expects(reading.millivolts) {
-    // The device's levels are remembered through the restart, so they have to be its latest.
-    if reading.message is some(:levels(levels)) { @device.levels = levels }
-    if @is_on_starting_level() and reading.millivolts > starting_level.voltage.max_millivolts() {
-      @device.overvoltages += 1
-    }
-
-    @fail_voltage(now, timing)
+    @fail_reading(reading, now, timing)
   } else {
     match reading.message {
       some(:levels(levels)) => @receive_levels(levels, now, timing)
@@ -122,13 +119,13 @@ pub fn PortState.pursue(
   claim @is_valid() and 0 <= @link.promised - old @link.promised == old free - free
   claim @link.held - old @link.held == @link.promised - old @link.promised
   claim before Link.send(_, _, time) { time == now }
-  claim before Link.drive(_) { old @device.overvoltages < 3 }
+  claim before Link.drive(_) { old @device.faults.overvoltages < 3 }
   claim @is_served() == (old self).is_served() and @budget == old @budget
   claim @is_backing_off() == (old self).is_backing_off() and @unwanted == old @unwanted
   claim @target() == (old self).target() and @aim(is_rationing) == (old self).aim(is_rationing)
   claim if is_rationing { @link.promised <= max(old @link.promised, @guarantee) }
   claim @floor() == (old self).floor() and @present_level() == (old self).present_level()
-  claim @has_fair_share() and @device.overvoltages == old @device.overvoltages
+  claim @has_fair_share() and @device.faults.overvoltages == old @device.faults.overvoltages
   claim if (old self).can_pursue((old self).aim(is_rationing), old free) {
     @phase == if old @phase is :queued { Phase.starting } else { :offering(@aim(is_rationing)) }
   } else {
@@ -140,7 +137,7 @@ pub fn PortState.pursue(
   if @phase is :queued and free >= starting_power {
     @link.promise(starting_power)
     @contract = starting_level
-    @device.owes_levels = true
+    @device.listing.is_owed = true
     @device.offers_of_less = 0
     @enter(:starting, now, timing)
   } else if @phase is :steady
@@ -152,7 +149,7 @@ pub fn PortState.pursue(
 
     // The device may stay where it is or take the offer, so both have to be covered.
     @link.promise(max(@link.promised, aim.cost()))
-    @device.has_listed_since_offer = false
+    @device.listing.has_listed_since_offer = false
     if aim.cost() < @contract.cost() { @device.offers_of_less += 1 }
     @enter(:offering(aim), now, timing)
 
@@ -191,14 +188,15 @@ fn PortState.settle(edit self, contract: Level, now: Duration, timing: Timing) {
   @link.promise(contract.cost())
 
   // A question that's due goes first, since the next offer could follow in this very poll.
-  @enter(if @device.is_due_a_question(now) { :asking } else { :steady }, now, timing)
+  @enter(if @device.listing.is_due_a_question(now) { :asking } else { :steady }, now, timing)
 }
 
 // Cuts the output. The device starts again from the starting level, after a rest.
 fn PortState.restart(edit self, fault: Fault, now: Duration, timing: Timing) {
   // A port that fails before it has started may never start, so its share goes to the others.
-  if not @phase.is_powered() { @device.levels = none }
-  @device.fault = fault
+  if not @phase.is_powered() { @device.listing.levels = none }
+  @device.listing.has_missed_question = false
+  @device.faults.latest = fault
   if fault is :kept_power and @device.refusals <= max_fresh_starts { @device.refusals += 1 }
   if fault is not :kept_power or not @device.is_held_to_its_part() { @device.shortfall = none }
   @enter(:discharging, now, timing)
@@ -206,15 +204,7 @@ fn PortState.restart(edit self, fault: Fault, now: Duration, timing: Timing) {
 
 // Restarts a port whose controller didn't respond, and gives up a voltage that keeps failing so.
 fn PortState.fail_controller(edit self, now: Duration, timing: Timing) {
-  if @phase.next_level() is some(level) {
-    at = Int(level.voltage)
-    if @device.retries[at] < max_retries {
-      @device.retries[at] += 1
-    } else {
-      @device.failed[at] = true
-    }
-  }
-
+  if @phase.next_level() is some(level) { @device.faults.note_failed_change(level.voltage) }
   @restart(:no_response, now, timing)
 }
 
@@ -223,7 +213,8 @@ fn PortState.miss_reading(edit self, now: Duration, timing: Timing) {
   proved require @is_valid()
   claim @is_valid() and @link.promised <= old @link.promised and @link.held <= old @link.held
   claim @link.plug == old @link.plug and @keeps_to_deadlines(old self, now, timing)
-  claim @yields_if_not_started(old self) and @device.overvoltages == old @device.overvoltages
+  claim @yields_if_not_started(old self)
+    and @device.faults.overvoltages == old @device.faults.overvoltages
   claim before Link.drive(_) { false }
 
   match @contact {
@@ -269,6 +260,17 @@ fn PortState.is_on_starting_level(self) -> Bool {
   }
 }
 
+// Restarts a port whose reading is out of range, and counts one that's above the starting level.
+fn PortState.fail_reading(edit self, reading: Reading, now: Duration, timing: Timing) {
+  if @is_on_starting_level() and reading.millivolts > starting_level.voltage.max_millivolts() {
+    @device.faults.note_overvoltage()
+  }
+
+  // The device's levels are remembered through the restart, so they have to be its latest.
+  if reading.message is some(:levels(levels)) { @device.listing.levels = levels }
+  @fail_voltage(now, timing)
+}
+
 // Restarts a port whose voltage is wrong, and keeps it from failing in the same way again.
 fn PortState.fail_voltage(edit self, now: Duration, timing: Timing) {
   level = match @phase {
@@ -279,9 +281,9 @@ fn PortState.fail_voltage(edit self, now: Duration, timing: Timing) {
 
   if level == starting_level {
     // There's nothing lower to try. The device's share goes to the others until it can start.
-    @device.levels = none
+    @device.listing.levels = none
   } else {
-    @device.failed[Int(level.voltage)] = true
+    @device.faults.give_up(level.voltage)
   }
 
   @restart(:bad_voltage, now, timing)
@@ -289,14 +291,12 @@ fn PortState.fail_voltage(edit self, now: Duration, timing: Timing) {
 
 fn PortState.receive_levels(edit self, levels: Levels, now: Duration, timing: Timing) {
   // A list earns a new offer, unless it only repeats the old one when asked after too many cuts.
-  if not (@device.is_held_to_its_part() and @device.owes_levels and @device.levels == levels) {
+  if not (@device.is_held_to_its_part() and @device.listing.is_repeated_answer(levels)) {
     @device.partial_takes = 0
     @device.shortfall = none
   }
 
-  @device.levels = levels
-  @device.owes_levels = false
-  @device.has_listed_since_offer = true
+  @device.listing.receive(levels)
   match @phase {
     :asking => @enter(:steady, now, timing)
 
@@ -361,7 +361,7 @@ fn PortState.accept(edit self, offer: Level, level: Level, now: Duration, timing
 }
 
 fn PortState.is_unlisted_rise(self, level: Level) -> Bool {
-  level.voltage.volts > @contract.voltage.volts and not @device.lists(level.voltage)
+  level.voltage.volts > @contract.voltage.volts and not @device.listing.has_voltage(level.voltage)
 }
 
 // Starts moving the output, now that the device has had time to cut its draw, unless it has dropped
@@ -389,7 +389,7 @@ fn PortState.send_command(edit self, now: Duration, timing: Timing) {
   claim before Link.send(_, _, time) { time == now }
   claim @link.plug == old @link.plug and @keeps_to_deadlines(old self, now, timing)
   claim @yields_if_not_started(old self)
-  claim @device.overvoltages == old @device.overvoltages
+  claim @device.faults.overvoltages == old @device.faults.overvoltages
   claim before Link.drive(_) { old @phase is :starting or old @phase.is_powered() }
   claim if old @is_acknowledged { identical(self, old self) }
   claim if @is_timed() and not @is_acknowledged and @phase == old @phase { now < @deadline }
@@ -400,7 +400,7 @@ fn PortState.send_command(edit self, now: Duration, timing: Timing) {
   } else {
     @phase is :discharging
       and not @is_acknowledged
-      and @device.fault is some(:no_response)
+      and @device.faults.latest is some(:no_response)
       and (old @phase is :starting | :resuming or (old @phase).next_level() is not none)
   }
 
@@ -439,7 +439,7 @@ fn PortState.send_command(edit self, now: Duration, timing: Timing) {
 fn PortState.phase_duration(self, timing: Timing) -> Duration {
   match @phase {
     :discharging | :stuck => timing.discharge
-    :off => if @device.fault is none { timing.debounce } else { timing.rest }
+    :off => if @device.faults.latest is none { timing.debounce } else { timing.rest }
     :starting | :changing(_) | :retreating(_) => timing.voltage_change
     :asking => timing.attachment
     :offering(_) => timing.request
@@ -455,7 +455,8 @@ fn PortState.follow(edit self, reading: Reading, now: Duration, timing: Timing) 
   proved require if now < @deadline { @is_offer_open() }
   claim @is_valid() and @link.promised <= old @link.promised and @link.held <= old @link.held
   claim @link.plug == old @link.plug and @keeps_to_deadlines(old self, now, timing)
-  claim @yields_if_not_started(old self) and @device.overvoltages == old @device.overvoltages
+  claim @yields_if_not_started(old self)
+    and @device.faults.overvoltages == old @device.faults.overvoltages
   claim if @is_timed() {
     if @phase == old @phase { @is_acknowledged and now < @deadline } else { not @is_acknowledged }
   }
@@ -466,8 +467,10 @@ fn PortState.follow(edit self, reading: Reading, now: Duration, timing: Timing) 
   }
 
   claim if (old self).is_holding_voltage(reading) {
-    @device.failed == old @device.failed
-      and if @device.fault is some(:bad_voltage) { @device.fault == old @device.fault }
+    @device.faults.failed == old @device.faults.failed
+      and if @device.faults.latest is some(:bad_voltage) {
+        @device.faults.latest == old @device.faults.latest
+      }
   }
 
   is_late = now >= @deadline
@@ -478,22 +481,21 @@ fn PortState.follow(edit self, reading: Reading, now: Duration, timing: Timing) 
     } else if is_late {
       @enter(:stuck, now, timing)
     }
-    :off => if is_late and reading.plug is not none and not @device.is_kept_off() {
+    :off => if is_late and reading.plug is not none and not @device.faults.is_kept_off() {
       @device.is_debounced = true
       @enter(:queued, now, timing)
     }
     :starting => if starting_level.voltage.is_reached(reading.millivolts) {
-      @device.fault = none
+      @device.faults.latest = none
       @enter(:asking, now, timing)
     } else if is_late {
       @fail_voltage(now, timing)
     }
     :asking => if is_late {
-      if @device.levels is none { @device.shortfall = :no_levels }
-      @device.ask_at = now + timing.ask_again
+      @device.listing.miss_question(now + timing.ask_again)
       @enter(:steady, now, timing)
     }
-    :steady => if @device.is_due_a_question(now) { @enter(:asking, now, timing) }
+    :steady => if @device.listing.is_due_a_question(now) { @enter(:asking, now, timing) }
     :offering(offer) => if is_late { @lapse(offer, now, timing) }
     :accepting(level) => if is_late { @begin_change(level, now, timing) }
     :changing(level) => if @has_arrived(level, reading.millivolts) {
@@ -503,7 +505,7 @@ fn PortState.follow(edit self, reading: Reading, now: Duration, timing: Timing) 
     }
     :opening(level) => @enter(:confirming(level), now, timing)
     :confirming(level) => {
-      @device.retries[Int(level.voltage)] = 0
+      @device.faults.note_completed_change(level.voltage)
       @device.offers_of_less = 0
       @settle(level, now, timing)
     }
@@ -528,7 +530,7 @@ fn PortState.lapse(edit self, offer: Level, now: Duration, timing: Timing) {
   proved require @is_within(@contract) and @link.evidence.offer is none
 
   if offer.cost() < @contract.cost() {
-    if @device.has_listed_since_offer and @device.offers_of_less < max_offers_of_less {
+    if @device.listing.has_listed_since_offer and @device.offers_of_less < max_offers_of_less {
       @settle(@contract, now, timing)
     } else {
       @restart(if @was_delivered { :kept_power } else { :no_response }, now, timing)
@@ -539,10 +541,9 @@ fn PortState.lapse(edit self, offer: Level, now: Duration, timing: Timing) {
     }
 
     // A list that crossed the offer counts just as one that follows it would.
-    if not @device.has_listed_since_offer {
+    if not @device.listing.has_listed_since_offer {
       @device.shortfall = :no_request(@contract)
-      if not @device.owes_levels { @device.ask_at = now + timing.ask_again }
-      @device.owes_levels = true
+      @device.listing.schedule_question(now + timing.ask_again)
     }
 
     @settle(@contract, now, timing)

@@ -2,18 +2,16 @@
 part choice, negotiation, proofs/deadlines, proofs/phases, proofs/shares
 
 import ./controller { Plug, PortNumber, Reading }
+import ./faults { Fault, Faults }
 import ./link { Answer, Link, discharged_millivolts }
+import ./listing { Listing }
 import ./phase { Phase }
-import ./power {
-  Level, Levels, Limits, Milliwatts, Rating, Voltage, starting_level, starting_power,
-}
+import ./power { Level, Levels, Limits, Milliwatts, Rating, starting_level, starting_power }
 import ./timing { Timing }
 
 // How a device's answer fell short. It's forgotten when the device lists its levels, or gets an
 // offer after what's due to it has changed.
 pub type Shortfall =
-  | no_levels
-
   // These hold the level that the device was left with.
   | no_request(Level)
   | took_less(Level)
@@ -33,30 +31,13 @@ const max_partial_takes = 32
 // An offer of less may cross a new list, so a device can have a second before it's cut off.
 const max_offers_of_less = 2
 
-// Why a port's output was cut while its device was still plugged in.
-pub type Fault = kept_power | bad_voltage | no_response
-
 // A device that's cut off for keeping power starts afresh, and may then get another cut off in the
 // same way. So what it has passed up is forgotten only this often.
 const max_fresh_starts = 2
 
-// How often a change that the controller didn't respond to is tried again.
-const max_retries = 2
-
-// How often one plug may be given too high a voltage in place of the starting level.
-const max_overvoltages = 3
-
 // What's known of the device that's plugged in. It's forgotten when the plug changes.
-pub data Device {
-  is_debounced: Bool = false,
-  levels: Levels? = none,
-
-  // Whether it hasn't listed its levels since the port started, or since it ignored an offer. It's
-  // then asked at this time, which no offer puts off.
-  owes_levels: Bool = true,
-  ask_at: Duration = 0s,
-  has_listed_since_offer: Bool = false,
-  offers_of_less: u8 = 0,  // since it last completed a change, or the port started
+pub data DeviceRecord {
+  listing: Listing = Listing {},
   shortfall: Shortfall? = none,
 
   // What it passes up by falling short: what was due to it at its latest offer, or that offer if it
@@ -65,43 +46,31 @@ pub data Device {
   is_rationed: Bool = false,  // whether its latest offer was of less than its target
   back_off: BackOff? = none,
   back_off_ends: Duration = 0s,
-  partial_takes: u8 = 0,           // during this back-off, since it last listed its levels
-  doublings: Doublings = 0,        // of its next back-off
-  failed: [Bool; 8] = [false; 8],  // for each voltage, whether the port has failed to supply it
-  retries: [u8; 8] = [0; 8],       // for each voltage, since a change to it was last completed
-  fault: Fault? = none,            // until the port has started again
-  overvoltages: u8 = 0,            // cuts for too high a voltage on the starting level
-  refusals: u8 = 0,                // cuts for keeping power, counted until they're too many
-  most_had: Milliwatts = 0,        // the most power that it has been left with
+  partial_takes: u8 = 0,     // during this back-off, since it last listed its levels
+  doublings: Doublings = 0,  // of its next back-off
+  refusals: u8 = 0,          // cuts for keeping power, counted until they're too many
+  faults: Faults = Faults.new(),
+  is_debounced: Bool = false,
+  offers_of_less: u8 = 0,    // since it last completed a change, or the port started
+  most_had: Milliwatts = 0,  // the most power that it has been left with
 }
 
-// There's no lower level to try, so starting again would only harm the device.
-pub fn Device.is_kept_off(self) -> Bool { @overvoltages >= max_overvoltages }
-
 // Whether the part of an offer that the device took is remembered through a cut for keeping power.
-fn Device.is_held_to_its_part(self) -> Bool {
+fn DeviceRecord.is_held_to_its_part(self) -> Bool {
   @refusals > max_fresh_starts and @shortfall is some(:took_less(_))
 }
 
-fn Device.is_due_a_question(self, now: Duration) -> Bool { @owes_levels and now >= @ask_at }
-
-// Whether the device's latest list has any current at this voltage.
-fn Device.lists(self, voltage: Voltage) -> Bool {
-  currents = (@levels else return false).at(voltage)
-  currents.max > 0 and currents.min <= currents.max
-}
-
-fn Device.start_back_off(edit self, cause: BackOff, now: Duration, timing: Timing) {
+fn DeviceRecord.start_back_off(edit self, cause: BackOff, now: Duration, timing: Timing) {
   if @back_off is none { @partial_takes = 0 }
   @back_off = cause
   @back_off_ends = now + timing.back_off * (1 << @doublings)
   if @doublings < max_doublings { @doublings += 1 }
 }
 
-fn Device.has_tries_left(self) -> Bool { @partial_takes < max_partial_takes }
+fn DeviceRecord.has_tries_left(self) -> Bool { @partial_takes < max_partial_takes }
 
 // The level that the device was left with, if this is the one that it passed up.
-fn Device.kept_instead_of(self, level: Level?) -> Level? {
+fn DeviceRecord.kept_instead_of(self, level: Level?) -> Level? {
   match @shortfall {
     some(:no_request(kept) | :took_less(kept)) if level == @at_stake => kept
     else => none
@@ -122,7 +91,7 @@ pub type PortState {
   deadline: Duration = 0s,
   pub readonly contact: Contact = :answering,
   offer_lapses: Duration = 0s,  // counting from the latest attempt to send it
-  pub readonly device: Device = Device {},
+  pub readonly device: DeviceRecord = DeviceRecord {},
 
   // Whether the latest question or offer was acknowledged. If not, it may never have arrived.
   pub readonly was_delivered: Bool = true,
@@ -166,7 +135,13 @@ pub fn PortState.new(
 }
 
 // All that can change about a port, and that the shares depend on.
-pub data Demand { plug: Plug?, held: Milliwatts, phase: Phase, contract: Level, device: Device }
+pub data Demand {
+  plug: Plug?,
+  held: Milliwatts,
+  phase: Phase,
+  contract: Level,
+  device: DeviceRecord,
+}
 
 pub fn PortState.demand(self) -> Demand {
   Demand { plug: @link.plug, held: @link.held, phase: @phase, contract: @contract, device: @device }
@@ -174,7 +149,7 @@ pub fn PortState.demand(self) -> Demand {
 
 // Whether this port has a share of the supply coming to it.
 pub fn PortState.is_served(self) -> Bool {
-  @device.is_debounced and not @device.is_kept_off() and @phase is not :stuck
+  @device.is_debounced and not @device.faults.is_kept_off() and @phase is not :stuck
 }
 
 pub fn PortState.is_backing_off(self) -> Bool { @device.back_off is not none }

@@ -138,7 +138,9 @@ internal fn of(
 
   // The reasons account for each faster level that the device listed, and not only for its best.
   claim every level: Level {
-    if result.is_attached and result.level is some(present) and port.device.levels is some(levels) {
+    if result.is_attached
+        and result.level is some(present)
+        and port.device.listing.levels is some(levels) {
       if levels.has(level) and level.milliwatts() > present.milliwatts() {
         any reason in result.reasons { reason.accounts_for(level, port) }
       }
@@ -150,7 +152,7 @@ internal fn of(
   claim if result.level is some(level) { level == port.contract and port.phase.is_powered() }
   claim every level: Level {
     if result.is_known
-        and port.device.levels is some(levels)
+        and port.device.listing.levels is some(levels)
         and level.milliamps > 0
         and levels.has(level) {
       result.wanted is some(wish) and wish.milliwatts() >= level.milliwatts()
@@ -179,7 +181,7 @@ internal fn of(
     }
   }
 
-  wanted = if port.device.levels is some(levels) { levels.best(unlimited) } else { none }
+  wanted = if port.device.listing.levels is some(levels) { levels.best(unlimited) } else { none }
   Status {
     number: port.link.number,
     is_attached: port.link.plug is not none,
@@ -217,7 +219,7 @@ fn explain(
   if port.phase is :stuck { return [:stuck] }
   plug = port.link.plug else return []
   if not port.phase.is_powered() { return [why_unpowered(port, stuck_power, free)] }
-  levels = port.device.levels else return [why_unlisted(port)]
+  levels = port.device.listing.levels else return [why_unlisted(port)]
   wish = wanted else return []
   if port.contract.milliwatts() >= wish.milliwatts() { return [] }
 
@@ -283,19 +285,20 @@ fn hardware_limits(port: PortState, cable: Rating, missed: [Level]) -> List<Reas
   claim every level in missed {
     (port.link.rating.allows(level) or result.has(:port_rating(port.link.rating)))
       and (cable.allows(level) or result.has(:cable_rating(cable)))
-      and (not port.device.failed[Int(level.voltage)] or result.has(:failed_voltage(level.voltage)))
+      and (not port.device.faults.failed[Int(level.voltage)]
+        or result.has(:failed_voltage(level.voltage)))
   }
 
   rating = port.link.rating
   var reasons = List<Reason>()
   if missed.any(level => not rating.allows(level)) { reasons.push(:port_rating(rating)) }
   if missed.any(level => not cable.allows(level)) { reasons.push(:cable_rating(cable)) }
-  failed = missed.filter(level => port.device.failed[Int(level.voltage)])
+  failed = missed.filter(level => port.device.faults.failed[Int(level.voltage)])
   reasons + failed.map(level => Reason.failed_voltage(level.voltage))
 }
 
 fn why_unlisted(port: PortState) -> Reason {
-  if port.device.shortfall is none { return :connecting }
+  if not port.device.listing.has_missed_question { return :connecting }
   if port.was_delivered { :no_levels } else { :not_delivered }
 }
 
@@ -304,7 +307,7 @@ fn why_short(port: PortState) -> Reason? {
   match port.device.shortfall {
     some(:took_less(_)) => :took_less
     some(:no_request(_)) => if port.was_delivered { :no_request } else { :not_delivered }
-    some(:no_levels) | none => match try port.device.back_off {
+    none => match try port.device.back_off {
       :ignored => :no_request
       :never_delivered => :not_delivered
       :took_part => :took_less
@@ -313,12 +316,12 @@ fn why_short(port: PortState) -> Reason? {
 }
 
 fn why_unpowered(port: PortState, stuck_power: Int, free: Milliwatts) -> Reason {
-  if port.device.is_kept_off() { return :kept_off }
+  if port.device.faults.is_kept_off() { return :kept_off }
   if port.phase is :queued and free < starting_power {
     return if stuck_power > 0 { :stuck_elsewhere } else { :waiting_for_power }
   }
 
-  match port.device.fault {
+  match port.device.faults.latest {
     none => :connecting
     some(:kept_power) => :kept_power
     some(:bad_voltage) => :bad_voltage

@@ -17,11 +17,11 @@ spec fn PortState.is_consistent(self) -> Bool {
   (@link.held == promised or is_untouched)
     and (@link.plug is not none or @phase is :unknown | :discharging | :stuck | :off)
     and (@device.is_debounced or @phase is :unknown | :discharging | :stuck | :off)
-    and (@device.overvoltages < 3 or @phase is :unknown | :discharging | :stuck | :off)
+    and (@device.faults.overvoltages < 3 or @phase is :unknown | :discharging | :stuck | :off)
     and @has_fair_shortfall()
     and @knows_offer()
     and @counts_offers_of_less()
-    and (if @device.levels is some(levels) { levels == evidence.listed })
+    and (if @device.listing.levels is some(levels) { levels == evidence.listed })
     and match @phase {
       :unknown => true
       :discharging | :stuck => if @is_acknowledged { evidence.is_off }
@@ -177,6 +177,6 @@ spec fn PortState.has_just_read(self, reading: Reading, now: Duration) -> Bool {
 // A port that was cut off before it had started has nothing left that would give it a share.
 spec fn PortState.yields_if_not_started(self, earlier: PortState) -> Bool {
   if earlier.phase is :off | :queued | :starting and @phase is :discharging {
-    @device.levels is none and @device.shortfall is none
+    @device.listing.levels is none and @device.shortfall is none
   }
 }

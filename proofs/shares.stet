@@ -35,7 +35,7 @@ pub spec fn PortState.is_curbed_to(self, level: Level) -> Bool {
     and @would_take(level)
     and (@is_offerable(level) or level == present)
     and (if @device.kept_instead_of(@due) == present { level == present })
-    and if @is_backing_off() and @device.lists(present.voltage) { level == present }
+    and if @is_backing_off() and @device.listing.has_voltage(present.voltage) { level == present }
 }
 
 // Whether a level is no more than a device that's backing off has, and no more than one that has
