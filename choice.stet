@@ -35,7 +35,7 @@ pub fn PortState.share_of(self, offer: Level) -> Level {
   }
 
   present = @present_level()
-  kept = @device.kept_instead_of(@due)
+  kept = @device.passed_up.kept_instead_of(@due)
   if kept == present and offer.cost() >= present.cost() { return present }
   if @is_backing_off() and offer.cost() > present.cost() {
     if present == starting_level or @device.listing.has_voltage(present.voltage) { return present }
@@ -55,15 +55,17 @@ pub fn PortState.target(self) -> Level {
   claim if not @is_backing_off() { result == @share }
   claim every other: Level {
     if @is_backing_off() and @could_have(other, min(@budget, @share.cost() + @unwanted)) {
-      other.cost() <= @share.cost() or @is_as_good(result, other) or not @device.has_tries_left()
+      other.cost() <= @share.cost()
+        or @is_as_good(result, other)
+        or not @device.passed_up.has_tries_left()
     }
   }
 
-  if not @is_backing_off() or @device.kept_instead_of(@due) is not none { return @share }
+  if not @is_backing_off() or @device.passed_up.kept_instead_of(@due) is not none { return @share }
 
   best = @best_offer(u32(min(Int(@budget), Int(@share.cost()) + @unwanted)))
   @unless_passed_up(
-    if @device.has_tries_left() and best.cost() > @share.cost() { best } else { @share }
+    if @device.passed_up.has_tries_left() and best.cost() > @share.cost() { best } else { @share }
   )
 }
 
@@ -88,7 +90,7 @@ pub fn PortState.is_waiting_for_floor(self) -> Bool {
 // A device that has passed up an offer stays as it is, and isn't sent that one again.
 fn PortState.unless_passed_up(self, offer: Level) -> Level {
   present = @present_level()
-  if @device.kept_instead_of(offer) == present and present.cost() <= offer.cost() {
+  if @device.passed_up.kept_instead_of(offer) == present and present.cost() <= offer.cost() {
     present
   } else {
     offer
@@ -99,7 +101,7 @@ fn PortState.unless_passed_up(self, offer: Level) -> Level {
 spec fn PortState.may_aim_for(self, level: Level) -> Bool {
   @link.can_carry(level)
     and level.cost() <= max(@budget, starting_power)
-    and (if @device.kept_instead_of(@due) is some(kept) { level.cost() <= kept.cost() })
+    and (if @device.passed_up.kept_instead_of(@due) is some(kept) { level.cost() <= kept.cost() })
     and if @phase is :steady and level != @contract {
       @link.evidence.may_offer(level)
         and (level == starting_level or not @device.faults.failed[Int(level.voltage)])
@@ -110,9 +112,9 @@ spec fn PortState.may_aim_for(self, level: Level) -> Bool {
 // offer of that much.
 spec fn PortState.is_as_good(self, level: Level, other: Level) -> Bool {
   other.milliwatts() <= level.milliwatts()
-    or @device.kept_instead_of(@due) is not none
-    or (@device.shortfall is some(:no_request(_) | :took_less(_))
-      and other.milliwatts() <= @device.at_stake.milliwatts())
+    or @device.passed_up.kept_instead_of(@due) is not none
+    or (@device.passed_up.kept is not none
+      and other.milliwatts() <= @device.passed_up.stake.milliwatts())
 }
 
 // Whether the device has listed a level, and the port could give it that within a budget.

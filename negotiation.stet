@@ -4,6 +4,9 @@
 // poll until it's acknowledged, and the wait starts then. Each half has its own deadline.
 part of state
 
+// An offer of less may cross a new list, so a device can have a second before it's cut off.
+const max_offers_of_less = 2
+
 // Reads the controller, moves on if the reading or the time calls for it, and sends what's due.
 pub fn PortState.service(edit self, now: Duration, timing: Timing) {
   proved require @is_valid()
@@ -55,7 +58,7 @@ pub fn PortState.service(edit self, now: Duration, timing: Timing) {
   if @phase is :unknown { @enter(:discharging, now, timing) }
 
   // The answer to an open offer may start another back-off, so nobody is stepped down before that.
-  if now >= @device.back_off_ends and @phase is not :offering(_) { @device.back_off = none }
+  if @phase is not :offering(_) { @device.passed_up.end_back_off_if_due(now) }
 
   previous_plug = @link.plug
   reading = @link.read(now) else {
@@ -144,8 +147,8 @@ pub fn PortState.pursue(
       and @contact is :answering
       and aim != @contract
       and Int(aim.cost()) - @link.promised <= free {
-    @device.is_rationed = aim != @target()
-    @note_stake(aim)
+    is_ration = aim != @target()
+    @device.passed_up.note_offer(aim, @contract, @due, is_ration)
 
     // The device may stay where it is or take the offer, so both have to be covered.
     @link.promise(max(@link.promised, aim.cost()))
@@ -158,19 +161,6 @@ pub fn PortState.pursue(
   }
 
   free -= @link.promised - before
-}
-
-// Records what the device would be passing up. If it has passed up what's due to it already, then
-// this offer only follows other ports' needs, and doesn't earn it another try at the rest. Nor does
-// a ration that takes power back.
-fn PortState.note_stake(edit self, offer: Level) {
-  if @device.kept_instead_of(@due) is not none { return }
-  if @device.is_rationed and offer.cost() < @contract.cost() { return }
-  @device.shortfall = none
-  @device.at_stake = match @due {
-    some(due) if not @is_backing_off() or offer.cost() >= due.cost() => due
-    else => offer
-  }
 }
 
 fn PortState.enter(edit self, phase: Phase, now: Duration, timing: Timing) {
@@ -197,8 +187,7 @@ fn PortState.restart(edit self, fault: Fault, now: Duration, timing: Timing) {
   if not @phase.is_powered() { @device.listing.levels = none }
   @device.listing.has_missed_question = false
   @device.faults.latest = fault
-  if fault is :kept_power and @device.refusals <= max_fresh_starts { @device.refusals += 1 }
-  if fault is not :kept_power or not @device.is_held_to_its_part() { @device.shortfall = none }
+  @device.passed_up.note_cut(fault)
   @enter(:discharging, now, timing)
 }
 
@@ -290,12 +279,7 @@ fn PortState.fail_voltage(edit self, now: Duration, timing: Timing) {
 }
 
 fn PortState.receive_levels(edit self, levels: Levels, now: Duration, timing: Timing) {
-  // A list earns a new offer, unless it only repeats the old one when asked after too many cuts.
-  if not (@device.is_held_to_its_part() and @device.listing.is_repeated_answer(levels)) {
-    @device.partial_takes = 0
-    @device.shortfall = none
-  }
-
+  @device.passed_up.note_list(@device.listing.is_repeated_answer(levels))
   @device.listing.receive(levels)
   match @phase {
     :asking => @enter(:steady, now, timing)
@@ -332,32 +316,12 @@ fn PortState.receive_request(
   if @phase != :offering(offer) { return }
 
   if 0 < milliamps <= offer.milliamps {
-    @accept(offer, Level { voltage: offer.voltage, milliamps }, now, timing)
+    level = Level { voltage: offer.voltage, milliamps }
+    @device.passed_up.note_request(offer, level, @contract, now, timing)
+    @enter(:accepting(level), now, timing)
   } else {
     _ = @link.send(:reject, now)  // It's only a courtesy, since the offer lapses anyway.
   }
-}
-
-// Starts a change to the level that the device has requested from an offer.
-fn PortState.accept(edit self, offer: Level, level: Level, now: Duration, timing: Timing) {
-  if level != offer {
-    @device.shortfall = :took_less(level)
-
-    // It hasn't passed up its share, so it's offered that once the rationing ends.
-    if @device.is_rationed { @device.at_stake = offer }
-  }
-
-  if offer.cost() > @contract.cost() {
-    if level == offer {
-      @device.back_off = none
-      @device.doublings = 0
-    } else {
-      if @device.has_tries_left() { @device.partial_takes += 1 }
-      @device.start_back_off(:took_part, now, timing)
-    }
-  }
-
-  @enter(:accepting(level), now, timing)
 }
 
 fn PortState.is_unlisted_rise(self, level: Level) -> Bool {
@@ -370,7 +334,7 @@ fn PortState.begin_change(edit self, level: Level, now: Duration, timing: Timing
   if not @is_unlisted_rise(level) {
     @enter(:changing(level), now, timing)
   } else if @device.offers_of_less < max_offers_of_less {
-    @device.shortfall = none
+    @device.passed_up.note_abandoned_rise()
     @enter(:resuming, now, timing)
   } else {
     @restart(:kept_power, now, timing)
@@ -529,23 +493,14 @@ fn PortState.has_arrived(self, level: Level, millivolts: u16) -> Bool {
 fn PortState.lapse(edit self, offer: Level, now: Duration, timing: Timing) {
   proved require @is_within(@contract) and @link.evidence.offer is none
 
-  if offer.cost() < @contract.cost() {
-    if @device.listing.has_listed_since_offer and @device.offers_of_less < max_offers_of_less {
-      @settle(@contract, now, timing)
-    } else {
-      @restart(if @was_delivered { :kept_power } else { :no_response }, now, timing)
-    }
-  } else {
-    if offer.cost() > @contract.cost() {
-      @device.start_back_off(if @was_delivered { :ignored } else { :never_delivered }, now, timing)
-    }
-
-    // A list that crossed the offer counts just as one that follows it would.
-    if not @device.listing.has_listed_since_offer {
-      @device.shortfall = :no_request(@contract)
-      @device.listing.schedule_question(now + timing.ask_again)
-    }
-
+  was_crossed = @device.listing.has_listed_since_offer
+  if offer.cost() >= @contract.cost() {
+    @device.passed_up.note_lapse(offer, @contract, @was_delivered, was_crossed, now, timing)
+    if not was_crossed { @device.listing.schedule_question(now + timing.ask_again) }
     @settle(@contract, now, timing)
+  } else if was_crossed and @device.offers_of_less < max_offers_of_less {
+    @settle(@contract, now, timing)
+  } else {
+    @restart(if @was_delivered { :kept_power } else { :no_response }, now, timing)
   }
 }

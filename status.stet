@@ -304,14 +304,10 @@ fn why_unlisted(port: PortState) -> Reason {
 
 // How the device passed up an offer, if that's still held against it.
 fn why_short(port: PortState) -> Reason? {
-  match port.device.shortfall {
-    some(:took_less(_)) => :took_less
-    some(:no_request(_)) => if port.was_delivered { :no_request } else { :not_delivered }
-    none => match try port.device.back_off {
-      :ignored => :no_request
-      :never_delivered => :not_delivered
-      :took_part => :took_less
-    }
+  match try port.device.passed_up.response(port.was_delivered) {
+    :took_part => :took_less
+    :ignored => :no_request
+    :never_delivered => :not_delivered
   }
 }
 

@@ -18,7 +18,7 @@ spec fn PortState.is_consistent(self) -> Bool {
     and (@link.plug is not none or @phase is :unknown | :discharging | :stuck | :off)
     and (@device.is_debounced or @phase is :unknown | :discharging | :stuck | :off)
     and (@device.faults.overvoltages < 3 or @phase is :unknown | :discharging | :stuck | :off)
-    and @has_fair_shortfall()
+    and @is_within_what_it_kept()
     and @knows_offer()
     and @counts_offers_of_less()
     and (if @device.listing.levels is some(levels) { levels == evidence.listed })
@@ -148,13 +148,13 @@ spec fn PortState.is_set_to(self, level: Level) -> Bool {
 }
 
 // A device has, and is offered, no more than it was left with, for as long as that's remembered.
-spec fn PortState.has_fair_shortfall(self) -> Bool {
-  if @device.shortfall is some(:no_request(kept) | :took_less(kept)) {
+spec fn PortState.is_within_what_it_kept(self) -> Bool {
+  if @device.passed_up.kept is some(kept) {
     match @phase {
-      :asking | :steady => @contract.cost() <= kept.cost()
-      :offering(level) => max(@contract.cost(), level.cost()) <= kept.cost()
+      :asking | :steady => @contract.cost() <= kept.level.cost()
+      :offering(level) => max(@contract.cost(), level.cost()) <= kept.level.cost()
       :accepting(level) | :changing(level) | :opening(level) | :confirming(level) =>
-        level.cost() <= kept.cost()
+        level.cost() <= kept.level.cost()
       else => not @phase.is_powered()
     }
   }
@@ -177,6 +177,6 @@ spec fn PortState.has_just_read(self, reading: Reading, now: Duration) -> Bool {
 // A port that was cut off before it had started has nothing left that would give it a share.
 spec fn PortState.yields_if_not_started(self, earlier: PortState) -> Bool {
   if earlier.phase is :off | :queued | :starting and @phase is :discharging {
-    @device.listing.levels is none and @device.shortfall is none
+    @device.listing.levels is none and @device.passed_up.kept is none
   }
 }

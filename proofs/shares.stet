@@ -23,7 +23,7 @@ pub spec fn PortState.has_sound_share(self) -> Bool {
 pub spec fn PortState.has_floor(self) -> Bool { @present_level().cost() >= @floor().cost() }
 
 pub spec fn PortState.takes_its_offers(self) -> Bool {
-  not @is_backing_off() and @device.shortfall is not some(:no_request(_) | :took_less(_))
+  not @is_backing_off() and @device.passed_up.kept is none
 }
 
 // Whether the device has passed up an offer, and this is a fair share for it. It keeps all that
@@ -31,10 +31,10 @@ pub spec fn PortState.takes_its_offers(self) -> Bool {
 pub spec fn PortState.is_curbed_to(self, level: Level) -> Bool {
   present = @present_level()
   @due is not none
-    and (@is_backing_off() or @device.kept_instead_of(@due) is not none)
+    and (@is_backing_off() or @device.passed_up.kept_instead_of(@due) is not none)
     and @would_take(level)
     and (@is_offerable(level) or level == present)
-    and (if @device.kept_instead_of(@due) == present { level == present })
+    and (if @device.passed_up.kept_instead_of(@due) == present { level == present })
     and if @is_backing_off() and @device.listing.has_voltage(present.voltage) { level == present }
 }
 
@@ -42,7 +42,7 @@ pub spec fn PortState.is_curbed_to(self, level: Level) -> Bool {
 // passed up what's due to it was left with.
 pub spec fn PortState.would_take(self, level: Level) -> Bool {
   (if @is_backing_off() { level.cost() <= @present_level().cost() })
-    and if @device.kept_instead_of(@due) is some(kept) { level.cost() <= kept.cost() }
+    and if @device.passed_up.kept_instead_of(@due) is some(kept) { level.cost() <= kept.cost() }
 }
 
 // Whether a level is usable, or is the starting level.
@@ -58,9 +58,7 @@ pub spec fn PortState.is_best_within(self, level: Level, budget: Int) -> Bool {
 
 // The part of `is_valid` that the shares rely on.
 pub spec fn PortState.has_kept_its_level(self) -> Bool {
-  if @device.shortfall is some(:no_request(kept) | :took_less(kept)) {
-    @present_level().cost() <= kept.cost()
-  }
+  if @device.passed_up.kept is some(kept) { @present_level().cost() <= kept.level.cost() }
 }
 
 // Whether a port differs from an earlier one only in what's worked out with the shares.
