@@ -17,11 +17,11 @@ pub spec fn is_in_order(ports: [PortState]) -> Bool {
 
 // Each port counts for its share or its floor if it's being served, and else for what it holds.
 spec fn in_share(port: PortState) -> Int {
-  if port.is_served() { port.share.cost() } else { 0 }
+  if port.is_served() { port.plan.share.cost() } else { 0 }
 }
 
 spec fn in_floor(port: PortState) -> Int {
-  if port.is_served() { port.reserved } else { 0 }
+  if port.is_served() { port.plan.reserved } else { 0 }
 }
 
 spec fn withheld(port: PortState) -> Int {
@@ -42,7 +42,7 @@ spec fn taken(ports: [PortState], priority: Int) -> Int {
 // A device's budget is its share, and whatever else isn't taken.
 pub spec fn has_its_budget(ports: [PortState], at: Int, supply: Milliwatts) -> Bool {
   if 0 <= at < ports.size and ports[at].is_served() {
-    ports[at].budget - ports[at].share.cost()
+    ports[at].plan.budget - ports[at].plan.share.cost()
       == available(ports, supply) - taken(ports, ports[at].priority)
   }
 }
@@ -50,7 +50,7 @@ pub spec fn has_its_budget(ports: [PortState], at: Int, supply: Milliwatts) -> B
 // Unless power is withheld, the whole floor of each device that hasn't passed it up is set aside.
 pub spec fn has_its_floor(ports: [PortState], at: Int) -> Bool {
   if 0 <= at < ports.size and is_open(ports[at]) and every port in ports { withheld(port) == 0 } {
-    ports[at].reserved == ports[at].floor().cost()
+    ports[at].plan.reserved == ports[at].floor().cost()
   }
 }
 
@@ -78,9 +78,9 @@ pub fn remainder(power: Milliwatts, used: Milliwatts) -> Milliwatts { power - mi
 // Gives each device its share. The ports are in order of priority.
 pub fn allot(edit ports: [PortState], supply: Milliwatts) {
   proved require can_be_allotted(ports, supply)
-  claim are_reallotted(ports, old ports) and is_allotted(ports, supply)
+  claim are_replanned(ports, old ports) and is_allotted(ports, supply)
 
-  for edit port in ports { port.due = none }
+  for edit port in ports { port.plan.due = none }
   share_out(edit ports, supply)
 
   // A higher priority can have the guaranteed power that a device passes up, but that isn't known
@@ -90,15 +90,16 @@ pub fn allot(edit ports: [PortState], supply: Milliwatts) {
 
 // Whether power was set aside for a device that has passed it up, or for a floor that it has lost.
 fn has_too_much_reserved(port: PortState) -> Bool {
-  port.is_served() and (port.share.cost() < port.reserved or port.has_lost(port.reserved))
+  port.is_served()
+    and (port.plan.share.cost() < port.plan.reserved or port.has_lost(port.plan.reserved))
 }
 
 // Works every share out from the floors. The first call of the two also settles what's due.
 fn share_out(edit ports: [PortState], supply: Milliwatts) {
   proved require can_be_allotted(ports, supply)
-  claim are_reallotted(ports, old ports) and is_shared_out(ports, supply)
+  claim are_replanned(ports, old ports) and is_shared_out(ports, supply)
   claim every at in 0..ports.size {
-    if (old ports)[at].due is not none { keeps_reserve(ports[at]) }
+    if (old ports)[at].plan.due is not none { keeps_reserve(ports[at]) }
   }
 
   var spare = reserve_floors(edit ports, supply), start = 0
@@ -108,7 +109,7 @@ fn share_out(edit ports: [PortState], supply: Milliwatts) {
     invariant 0 <= start <= at and if at == ports.size { start == at }
     invariant have_traded(ports, spare, floors, rest)
     invariant every i in start..ports.size {
-      ports[i].share == floors[i].share
+      ports[i].plan.share == floors[i].plan.share
         and if i <= at { ports[i].priority == ports[start].priority }
     }
 
@@ -116,7 +117,7 @@ fn share_out(edit ports: [PortState], supply: Milliwatts) {
       (if start < ports.size { ports[i].priority > ports[start].priority })
         and if ports[i].is_served() {
           ports[i].has_fair_share()
-            and ports[i].budget - ports[i].share.cost()
+            and ports[i].plan.budget - ports[i].plan.share.cost()
               == available(floors, supply) - taken(ports, ports[i].priority)
         }
     }
@@ -143,20 +144,20 @@ fn share_out(edit ports: [PortState], supply: Milliwatts) {
 // so much that the floors don't all fit, those that the devices already have come first.
 fn reserve_floors(edit ports: [PortState], supply: Milliwatts) -> Milliwatts {
   proved require can_be_allotted(ports, supply)
-  claim are_reallotted(ports, old ports)
+  claim are_replanned(ports, old ports)
   claim result + ports.sum(in_share) == available(ports, supply) <= supply
   claim every at in 0..ports.size {
     is_sound(ports[at]) and has_its_floor(ports, at) and in_share(ports[at]) == in_floor(ports[at])
   }
 
   claim every at in 0..ports.size {
-    if (old ports)[at].due is not none { keeps_reserve(ports[at]) }
+    if (old ports)[at].plan.due is not none { keeps_reserve(ports[at]) }
   }
 
   var spare = supply
   for at in 0..ports.size {
-    invariant every i in 0..ports.size { ports[i].due == (old ports)[i].due }
-    invariant are_reallotted(ports, old ports)
+    invariant every i in 0..ports.size { ports[i].plan.due == (old ports)[i].plan.due }
+    invariant are_replanned(ports, old ports)
     invariant spare == max(supply - ports[..at].sum(withheld) - ports[..at].sum(in_floor), 0)
     invariant every i in 0..at {
       if ports[i].is_served() { has_first_claim(ports[i]) }
@@ -167,16 +168,17 @@ fn reserve_floors(edit ports: [PortState], supply: Milliwatts) -> Milliwatts {
       // What's due mustn't turn on how a device answers, or each answer could earn another offer.
       // So until that's settled, a floor counts as the device's if it has ever had it.
       floor = port.floor_cost()
-      is_first = port.present_level().cost() >= floor or (port.due is none and port.has_lost(floor))
-      port.reserved = if is_first { floor } else { starting_power }
-      spare = remainder(spare, port.reserved)
+      is_first =
+        port.present_level().cost() >= floor or (port.plan.due is none and port.has_lost(floor))
+      port.plan.reserved = if is_first { floor } else { starting_power }
+      spare = remainder(spare, port.plan.reserved)
     } else {
       spare = remainder(spare, port.link.held)
     }
   }
 
   for at in 0..ports.size {
-    invariant are_reallotted(ports, old ports)
+    invariant are_replanned(ports, old ports)
     invariant spare + ports.sum(in_floor) == available(ports, supply)
     invariant every i in at..ports.size {
       if ports[i].is_served() { has_first_claim(ports[i]) }
@@ -187,27 +189,27 @@ fn reserve_floors(edit ports: [PortState], supply: Milliwatts) -> Milliwatts {
     }
 
     invariant every i in 0..ports.size {
-      ports[i].due == (old ports)[i].due
-        and if i < at and ports[i].due is not none { keeps_reserve(ports[i]) }
+      ports[i].plan.due == (old ports)[i].plan.due
+        and if i < at and ports[i].plan.due is not none { keeps_reserve(ports[i]) }
     }
 
     proof leaves_room(ports, at, supply)
     edit port = ports[at]
     if not port.is_served() { continue }
-    within_reach = port.reserved + spare
+    within_reach = port.plan.reserved + spare
     budget = min(port.guarantee, within_reach)
     floor = if budget == starting_power { starting_level } else { port.best_offer(budget) }
-    port.is_curbed = port.due is not none and port.share_of(floor).cost() < floor.cost()
-    port.share = if port.is_curbed { port.share_of(floor) } else { floor }
-    port.reserved = port.share.cost()
-    spare = within_reach - port.reserved
+    port.plan.is_curbed = port.plan.due is not none and port.share_of(floor).cost() < floor.cost()
+    port.plan.share = if port.plan.is_curbed { port.share_of(floor) } else { floor }
+    port.plan.reserved = port.plan.share.cost()
+    spare = within_reach - port.plan.reserved
   }
 
   spare
 }
 
 // Whether a device's share can still change.
-fn is_open(port: PortState) -> Bool { port.is_served() and not port.is_curbed }
+fn is_open(port: PortState) -> Bool { port.is_served() and not port.plan.is_curbed }
 
 // Gives the devices of one priority their shares, and takes what's beyond their floors from
 // `spare`. Whenever some of them wouldn't take theirs, the others share again.
@@ -217,7 +219,7 @@ fn share_among(edit peers: [PortState], edit spare: Milliwatts) {
   claim have_traded(peers, spare, old peers, old spare)
   claim every port in peers {
     if port.is_served() {
-      port.has_fair_share() and port.budget == port.share.cost() + spare
+      port.has_fair_share() and port.plan.budget == port.plan.share.cost() + spare
     }
   }
 
@@ -238,7 +240,7 @@ fn share_among(edit peers: [PortState], edit spare: Milliwatts) {
   }
 
   for edit port in peers {
-    if port.is_served() { port.budget = port.share.cost() + spare }
+    if port.is_served() { port.plan.budget = port.plan.share.cost() + spare }
   }
 }
 
@@ -246,20 +248,24 @@ fn share_among(edit peers: [PortState], edit spare: Milliwatts) {
 fn top_up(edit peers: [PortState], edit spare: Milliwatts) {
   proved require can_trade(peers, spare)
   claim have_traded(peers, spare, old peers, old spare)
-  claim every at in 0..peers.size { peers[at].is_curbed == (old peers)[at].is_curbed }
+  claim every at in 0..peers.size { peers[at].plan.is_curbed == (old peers)[at].plan.is_curbed }
   claim every port in peers {
-    if is_open(port) { port.is_best_within(port.share, port.share.cost() + spare) }
+    if is_open(port) {
+      port.is_best_within(port.plan.share, port.plan.share.cost() + spare)
+    }
   }
 
   for at in 0..peers.size {
     invariant have_traded(peers, spare, old peers, old spare)
     invariant every port in peers[..at] {
-      if is_open(port) { port.is_best_within(port.share, port.share.cost() + spare) }
+      if is_open(port) {
+        port.is_best_within(port.plan.share, port.plan.share.cost() + spare)
+      }
     }
 
     if not is_open(peers[at]) { continue }
     proof fits(peers, at, spare)
-    move_to(edit peers, at, peers[at].best_offer(peers[at].share.cost() + spare), edit spare)
+    move_to(edit peers, at, peers[at].best_offer(peers[at].plan.share.cost() + spare), edit spare)
   }
 }
 
@@ -287,12 +293,12 @@ fn curb(edit peers: [PortState], edit spare: Milliwatts) -> Bool {
     proof fits(peers, at, spare)
     edit port = peers[at]
     if not is_open(port) { continue }
-    if port.due is none { port.due = port.share }
-    share = port.share_of(port.share)
-    if share == port.share { continue }
-    spare += port.share.cost() - share.cost()
-    port.share = share
-    port.is_curbed = true
+    if port.plan.due is none { port.plan.due = port.plan.share }
+    share = port.share_of(port.plan.share)
+    if share == port.plan.share { continue }
+    spare += port.plan.share.cost() - share.cost()
+    port.plan.share = share
+    port.plan.is_curbed = true
     is_any_curbed = true
   }
 
@@ -311,7 +317,7 @@ fn raise_evenly(edit peers: [PortState], edit spare: Milliwatts) {
 
   for at in 0..peers.size {
     if is_open(peers[at]) {
-      move_to(edit peers, at, peers[at].best_offer(peers[at].reserved), edit spare)
+      move_to(edit peers, at, peers[at].best_offer(peers[at].plan.reserved), edit spare)
     }
   }
 
@@ -324,7 +330,7 @@ fn raise_evenly(edit peers: [PortState], edit spare: Milliwatts) {
     for at in 0..peers.size {
       invariant have_traded(peers, spare, old peers, old spare)
 
-      if not is_open(peers[at]) or peers[at].share.milliwatts() != line { continue }
+      if not is_open(peers[at]) or peers[at].plan.share.milliwatts() != line { continue }
       if next_move(peers[at], spare) is some(level) { move_to(edit peers, at, level, edit spare) }
     }
   }
@@ -337,7 +343,7 @@ fn mark_rising(edit peers: [PortState], spare: Milliwatts) -> (Milliwatts, Milli
   claim have_traded(peers, spare, old peers, spare)
   claim if result is some((lowest, highest)) {
     highest + spare <= u32.max_value() and every port in peers {
-      if port.is_rising { is_open(port) and lowest <= port.share.milliwatts() }
+      if port.plan.is_rising { is_open(port) and lowest <= port.plan.share.milliwatts() }
     }
   }
 
@@ -346,16 +352,18 @@ fn mark_rising(edit peers: [PortState], spare: Milliwatts) -> (Milliwatts, Milli
     invariant have_traded(peers, spare, old peers, spare)
     invariant rising <= at and highest + spare <= u32.max_value()
     invariant every i in 0..at {
-      if peers[i].is_rising { is_open(peers[i]) and lowest <= peers[i].share.milliwatts() }
+      if peers[i].plan.is_rising {
+        is_open(peers[i]) and lowest <= peers[i].plan.share.milliwatts()
+      }
     }
 
     proof fits(peers, at, spare)
     edit port = peers[at]
-    port.is_rising = is_open(port) and next_move(port, spare) is not none
-    if not port.is_rising { continue }
+    port.plan.is_rising = is_open(port) and next_move(port, spare) is not none
+    if not port.plan.is_rising { continue }
     rising += 1
-    lowest = min(lowest, port.share.milliwatts())
-    highest = max(highest, port.share.cost())
+    lowest = min(lowest, port.plan.share.milliwatts())
+    highest = max(highest, port.plan.share.cost())
   }
 
   if rising > 1 { (lowest, highest) } else { none }
@@ -363,21 +371,21 @@ fn mark_rising(edit peers: [PortState], spare: Milliwatts) -> (Milliwatts, Milli
 
 // The level just above the port's share, if `spare` covers the move to it.
 fn next_move(port: PortState, spare: Milliwatts) -> Level? {
-  port.next_above(port.share.milliwatts(), port.share.cost() + spare)
+  port.next_above(port.plan.share.milliwatts(), port.plan.share.cost() + spare)
 }
 
 // Where a device would be once it had made every move from less power than `line`.
 fn level_at(port: PortState, line: Milliwatts) -> Level {
-  claim if port.is_offerable(port.share) {
-    port.is_offerable(result) and result.cost() >= port.share.cost()
+  claim if port.is_offerable(port.plan.share) {
+    port.is_offerable(result) and result.cost() >= port.plan.share.cost()
   }
 
-  if port.share.milliwatts() >= line { return port.share }
+  if port.plan.share.milliwatts() >= line { return port.plan.share }
   port.next_above(line - 1, u32.max_value()) else port.best_offer(line)
 }
 
 fn cost_of_line(port: PortState, line: Milliwatts) -> Int {
-  if port.is_rising { Int(level_at(port, line).cost()) - port.share.cost() } else { 0 }
+  if port.plan.is_rising { Int(level_at(port, line).cost()) - port.plan.share.cost() } else { 0 }
 }
 
 // The highest line from `lowest` to `limit` that `spare` would bring all the rising devices to.
@@ -389,7 +397,7 @@ fn highest_line(
 ) -> Milliwatts {
   proved require every port in peers { cost_of_line(port, lowest) == 0 }
   proved require every port in peers {
-    if port.is_rising { port.is_offerable(port.share) }
+    if port.plan.is_rising { port.is_offerable(port.plan.share) }
   }
 
   claim peers.sum(port => cost_of_line(port, result)) <= spare
@@ -406,7 +414,7 @@ fn highest_line(
 
 fn covers_line(peers: [PortState], spare: Milliwatts, line: Milliwatts) -> Bool {
   proved require every port in peers {
-    if port.is_rising { port.is_offerable(port.share) }
+    if port.plan.is_rising { port.is_offerable(port.plan.share) }
   }
 
   claim if result { peers.sum(port => cost_of_line(port, line)) <= spare }
@@ -425,7 +433,7 @@ fn covers_line(peers: [PortState], spare: Milliwatts, line: Milliwatts) -> Bool 
 fn raise_to(edit peers: [PortState], line: Milliwatts, edit spare: Milliwatts) {
   proved require can_trade(peers, spare) and peers.sum(port => cost_of_line(port, line)) <= spare
   proved require every port in peers {
-    if port.is_rising { is_open(port) }
+    if port.plan.is_rising { is_open(port) }
   }
 
   claim have_traded(peers, spare, old peers, old spare)
@@ -436,7 +444,7 @@ fn raise_to(edit peers: [PortState], line: Milliwatts, edit spare: Milliwatts) {
     invariant (old peers)[at..].sum(port => cost_of_line(port, line)) <= spare
 
     prove (old peers)[at + 1..].sum(port => cost_of_line(port, line)) >= 0
-    if peers[at].is_rising {
+    if peers[at].plan.is_rising {
       move_to(edit peers, at, level_at(peers[at], line), edit spare)
     }
   }
@@ -446,13 +454,13 @@ fn raise_to(edit peers: [PortState], line: Milliwatts, edit spare: Milliwatts) {
 fn move_to(edit peers: [PortState], at: Size, level: Level, edit spare: Milliwatts) {
   proved require can_trade(peers, spare) and at < peers.size and is_open(peers[at])
   proved require peers[at].is_offerable(level)
-  proved require peers[at].reserved <= level.cost() <= peers[at].share.cost() + spare
+  proved require peers[at].plan.reserved <= level.cost() <= peers[at].plan.share.cost() + spare
   claim have_traded(peers, spare, old peers, old spare)
-  claim spare + level.cost() == old spare + (old peers)[at].share.cost()
-  claim peers[at].share == level and is_open(peers[at])
+  claim spare + level.cost() == old spare + (old peers)[at].plan.share.cost()
+  claim peers[at].plan.share == level and is_open(peers[at])
   claim every i in 0..peers.size { i == at or identical(peers[i], (old peers)[i]) }
 
   proof fits(peers, at, spare)
-  spare = spare + peers[at].share.cost() - level.cost()
-  peers[at].share = level
+  spare = spare + peers[at].plan.share.cost() - level.cost()
+  peers[at].plan.share = level
 }

@@ -4,6 +4,28 @@
 // adds any power that nobody else wants, and its aim is as much of that as rationing allows.
 part of state
 
+// What the planner has worked out for a port. It only applies while the port is being served.
+pub data Plan {
+  reserved: Milliwatts = 0,  // what was set aside for the device's floor
+
+  // What the other ports left for this one, and the level that the device is entitled to from that.
+  budget: Milliwatts = 0,
+  share: Level = starting_level,
+
+  // If the device is backing off, what was left for it once every port had its share.
+  unwanted: Milliwatts = 0,
+
+  // What its share would be if no device of equal or lower priority had passed anything up. An
+  // offer is repeated only when this changes, so no two devices can keep setting off each other's.
+  due: Level? = none,
+
+  // Whether its share stops short of what there's power for, because it has passed up an offer.
+  is_curbed: Bool = false,
+
+  // While its priority is being shared out, whether there may be power for its next level.
+  is_rising: Bool = false,
+}
+
 // The level that the device gets before any other port has more, whatever their priorities.
 pub fn PortState.floor(self) -> Level { @best_offer(@guarantee) }
 
@@ -23,7 +45,7 @@ pub fn PortState.has_lost(self, power: Milliwatts) -> Bool {
 // more than it was left with, so the rest goes to the other ports.
 pub fn PortState.share_of(self, offer: Level) -> Level {
   claim result.cost() <= offer.cost()
-  claim if @has_kept_its_level() and @is_offerable(offer) and @due is not none {
+  claim if @has_kept_its_level() and @is_offerable(offer) and @plan.due is not none {
     if result == offer { @would_take(result) } else { @is_curbed_to(result) }
   }
 
@@ -35,7 +57,7 @@ pub fn PortState.share_of(self, offer: Level) -> Level {
   }
 
   present = @present_level()
-  kept = @device.passed_up.kept_instead_of(@due)
+  kept = @device.passed_up.kept_instead_of(@plan.due)
   if kept == present and offer.cost() >= present.cost() { return present }
   if @is_backing_off() and offer.cost() > present.cost() {
     if present == starting_level or @device.listing.has_voltage(present.voltage) { return present }
@@ -49,23 +71,31 @@ pub fn PortState.share_of(self, offer: Level) -> Level {
 // can use some power that no other wants.
 pub fn PortState.target(self) -> Level {
   claim if @is_valid() and @has_fair_share() {
-    @may_aim_for(result) and @share.cost() <= result.cost() <= @share.cost() + @unwanted
+    @may_aim_for(result)
+      and @plan.share.cost() <= result.cost() <= @plan.share.cost() + @plan.unwanted
   }
 
-  claim if not @is_backing_off() { result == @share }
+  claim if not @is_backing_off() { result == @plan.share }
   claim every other: Level {
-    if @is_backing_off() and @could_have(other, min(@budget, @share.cost() + @unwanted)) {
-      other.cost() <= @share.cost()
+    if @is_backing_off()
+        and @could_have(other, min(@plan.budget, @plan.share.cost() + @plan.unwanted)) {
+      other.cost() <= @plan.share.cost()
         or @is_as_good(result, other)
         or not @device.passed_up.has_tries_left()
     }
   }
 
-  if not @is_backing_off() or @device.passed_up.kept_instead_of(@due) is not none { return @share }
+  if not @is_backing_off() or @device.passed_up.kept_instead_of(@plan.due) is not none {
+    return @plan.share
+  }
 
-  best = @best_offer(u32(min(Int(@budget), Int(@share.cost()) + @unwanted)))
+  best = @best_offer(u32(min(Int(@plan.budget), Int(@plan.share.cost()) + @plan.unwanted)))
   @unless_passed_up(
-    if @device.passed_up.has_tries_left() and best.cost() > @share.cost() { best } else { @share }
+    if @device.passed_up.has_tries_left() and best.cost() > @plan.share.cost() {
+      best
+    } else {
+      @plan.share
+    }
   )
 }
 
@@ -84,7 +114,9 @@ pub fn PortState.aim(self, is_rationing: Bool) -> Level {
 // Whether the device is due to start, or to be offered its floor, and the power isn't promised yet.
 pub fn PortState.is_waiting_for_floor(self) -> Bool {
   @phase is :queued
-    or (@link.promised < @reserved and @phase.is_powered() and @link.promised < @aim(true).cost())
+    or (@link.promised < @plan.reserved
+      and @phase.is_powered()
+      and @link.promised < @aim(true).cost())
 }
 
 // A device that has passed up an offer stays as it is, and isn't sent that one again.
@@ -100,8 +132,10 @@ fn PortState.unless_passed_up(self, offer: Level) -> Level {
 // Whether a level is within the port's limits, and could be offered if the port hasn't got it.
 spec fn PortState.may_aim_for(self, level: Level) -> Bool {
   @link.can_carry(level)
-    and level.cost() <= max(@budget, starting_power)
-    and (if @device.passed_up.kept_instead_of(@due) is some(kept) { level.cost() <= kept.cost() })
+    and level.cost() <= max(@plan.budget, starting_power)
+    and (if @device.passed_up.kept_instead_of(@plan.due) is some(kept) {
+      level.cost() <= kept.cost()
+    })
     and if @phase is :steady and level != @contract {
       @link.evidence.may_offer(level)
         and (level == starting_level or not @device.faults.failed[Int(level.voltage)])
@@ -112,7 +146,7 @@ spec fn PortState.may_aim_for(self, level: Level) -> Bool {
 // offer of that much.
 spec fn PortState.is_as_good(self, level: Level, other: Level) -> Bool {
   other.milliwatts() <= level.milliwatts()
-    or @device.passed_up.kept_instead_of(@due) is not none
+    or @device.passed_up.kept_instead_of(@plan.due) is not none
     or (@device.passed_up.kept is not none
       and other.milliwatts() <= @device.passed_up.stake.milliwatts())
 }

@@ -76,7 +76,7 @@ pub unique type Dock {
   claim sharing.is_planned(@ports, @target_supply)
 
   // Each port that was configured has one record, with the settings that it was given.
-  claim @ports.size == @configs.size
+  claim @ports.size == @configs.size and @rationing.floor_delays.size == @configs.size
   claim every number in 0..@configs.size {
     any port in @ports { port.link.number == number }
   }
@@ -137,7 +137,7 @@ pub fn Dock.new(supply: Milliwatts, ports: [PortConfig], timing: Timing = Timing
     supply,
     target_supply: supply,
     timing,
-    rationing: Rationing.new(supply),
+    rationing: Rationing.new(supply, ports.size),
     ports: states,
     configs: proof_only(copy ports),
   }
@@ -231,7 +231,7 @@ pub fn Dock.poll(edit self, now: Duration) uses Controller {
   claim before Link.read(_, time) { time == now }
   claim before Link.send(_, _, time) { time == now }
 
-  @rationing.update(edit @ports, @supply, @target_supply, now, @timing)
+  @rationing.update(@ports, @supply, @target_supply, now, @timing)
 
   // Even shares take a search, which most polls can skip.
   var has_changed = false
@@ -267,7 +267,8 @@ pub fn Dock.poll(edit self, now: Duration) uses Controller {
 
   prove every at in 0..@ports.size {
     if @ports[at].is_served() {
-      @ports[at].share.cost() + allotment.unshared(@ports, @target_supply) <= @ports[at].budget
+      @ports[at].plan.share.cost() + allotment.unshared(@ports, @target_supply)
+        <= @ports[at].plan.budget
     }
   } by {
     if @ports[at].is_served() { allotment.wastes_nothing(@ports, at, @target_supply) }

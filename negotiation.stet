@@ -123,8 +123,8 @@ pub fn PortState.pursue(
   claim @link.held - old @link.held == @link.promised - old @link.promised
   claim before Link.send(_, _, time) { time == now }
   claim before Link.drive(_) { old @device.faults.overvoltages < 3 }
-  claim @is_served() == (old self).is_served() and @budget == old @budget
-  claim @is_backing_off() == (old self).is_backing_off() and @unwanted == old @unwanted
+  claim @is_served() == (old self).is_served() and @plan.budget == old @plan.budget
+  claim @is_backing_off() == (old self).is_backing_off() and @plan.unwanted == old @plan.unwanted
   claim @target() == (old self).target() and @aim(is_rationing) == (old self).aim(is_rationing)
   claim if is_rationing { @link.promised <= max(old @link.promised, @guarantee) }
   claim @floor() == (old self).floor() and @present_level() == (old self).present_level()
@@ -148,7 +148,7 @@ pub fn PortState.pursue(
       and aim != @contract
       and Int(aim.cost()) - @link.promised <= free {
     is_ration = aim != @target()
-    @device.passed_up.note_offer(aim, @contract, @due, is_ration)
+    @device.passed_up.note_offer(aim, @contract, @plan.due, is_ration)
 
     // The device may stay where it is or take the offer, so both have to be covered.
     @link.promise(max(@link.promised, aim.cost()))

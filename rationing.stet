@@ -14,10 +14,15 @@ pub type Rationing {
   // How long the supply has been above this figure. A later one is timed once this is reached, so
   // that a supply which follows a falling figure is never overdue.
   figure: Milliwatts,
-  waited: Duration = 0s,
+  supply_delay: Duration = 0s,
+
+  // For each port, how long its device has lacked the power to start, and then its floor.
+  pub readonly floor_delays: List<Duration>,
 }
 
-pub fn Rationing.new(supply: Milliwatts) -> Rationing { Rationing { figure: supply } }
+pub fn Rationing.new(supply: Milliwatts, port_count: Size) -> Rationing {
+  Rationing { figure: supply, floor_delays: List.filled(port_count, 0s) }
+}
 
 // Time enough for a port to finish one negotiation, and then give power back in another, even if
 // each takes all the time that it may and ends in a cut.
@@ -25,16 +30,17 @@ fn patience(timing: Timing) -> Duration {
   (timing.request + timing.easing + timing.voltage_change + timing.discharge) * 2
 }
 
-// Adds the time since the last poll to each wait that it left, and sees whether any is overdue.
+// Adds the time since the last poll to each delay that it left, and sees whether any is overdue.
 pub fn Rationing.update(
   edit self,
-  edit ports: [PortState],
+  ports: [PortState],
   supply: Milliwatts,
   target: Milliwatts,
   now: Duration,
   timing: Timing,
 ) {
-  claim every at in 0..ports.size { ports[at].has_only_waited((old ports)[at]) }
+  proved require @floor_delays.size == ports.size
+  claim @floor_delays.size == ports.size
 
   // A negotiation takes several polls, so slow ones are no sign that a device is stalling.
   limit = patience(timing)
@@ -42,22 +48,23 @@ pub fn Rationing.update(
   counted = if is_up_to_a_fault(ports, target) { 0s } else { elapsed }
   @polled_at = now
 
-  if supply == target or (supply <= @figure and @waited <= limit) {
+  if supply == target or (supply <= @figure and @supply_delay <= limit) {
     @figure = target
-    @waited = 0s
+    @supply_delay = 0s
   } else {
-    @waited += counted
+    @supply_delay += counted
   }
 
-  @is_on = @waited > limit
-  for edit port in ports {
+  @is_on = @supply_delay > limit
+  for at, port in ports {
+    edit delay = @floor_delays[at]
     if port.is_waiting_for_floor() {
-      port.waited += counted
+      delay += counted
     } else if port.phase is not :starting | :asking {
-      port.waited = 0s
+      delay = 0s
     }
 
-    if port.waited > limit { @is_on = true }
+    if delay > limit { @is_on = true }
   }
 }
 
@@ -69,7 +76,7 @@ fn is_up_to_a_fault(ports: [PortState], target: Milliwatts) -> Bool {
     needed = if port.phase is :stuck {
       port.link.held
     } else if port.is_served() {
-      port.reserved
+      port.plan.reserved
     } else {
       0
     }

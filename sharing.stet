@@ -44,7 +44,7 @@ pub fn supply_needed(ports: [PortState], supply: Milliwatts, target: Milliwatts)
 // What a device that's backing off takes of the power that's in nobody's share.
 spec fn beyond_share(port: PortState) -> Int {
   if port.is_served() and port.is_backing_off() {
-    port.target().cost() - port.share.cost()
+    port.target().cost() - port.plan.share.cost()
   } else {
     0
   }
@@ -54,7 +54,7 @@ spec fn beyond_share(port: PortState) -> Int {
 // and those before it that are backing off have added to theirs.
 pub spec fn has_only_unwanted_power(ports: [PortState], at: Int, supply: Milliwatts) -> Bool {
   if 0 <= at < ports.size and ports[at].is_served() and ports[at].is_backing_off() {
-    ports[at].unwanted == unshared(ports, supply) - ports[..at].sum(beyond_share)
+    ports[at].plan.unwanted == unshared(ports, supply) - ports[..at].sum(beyond_share)
   }
 }
 
@@ -67,7 +67,7 @@ pub spec fn is_planned(ports: [PortState], supply: Milliwatts) -> Bool {
 pub spec fn is_planned_alike(port: PortState, earlier: PortState) -> Bool {
   is_allotted_alike(port, earlier)
     and port.is_backing_off() == earlier.is_backing_off()
-    and port.unwanted == earlier.unwanted
+    and port.plan.unwanted == earlier.plan.unwanted
     and beyond_share(port) == beyond_share(earlier)
 }
 
@@ -106,7 +106,7 @@ pub fn plan(edit ports: [PortState], supply: Milliwatts) {
   for at, port in ports {
     invariant spare == unshared(ports[..at], supply)
 
-    spare = remainder(spare, if port.is_served() { port.share.cost() } else { port.link.held })
+    spare = remainder(spare, if port.is_served() { port.plan.share.cost() } else { port.link.held })
   }
 
   for at in 0..ports.size {
@@ -119,9 +119,9 @@ pub fn plan(edit ports: [PortState], supply: Milliwatts) {
 
     edit port = ports[at]
     if not port.is_served() or not port.is_backing_off() { continue }
-    port.unwanted = spare
+    port.plan.unwanted = spare
     prove port.is_valid() and port.has_fair_share()
-    spare -= port.target().cost() - port.share.cost()
+    spare -= port.target().cost() - port.plan.share.cost()
   }
 
   proof stays_allotted(ports, allotted, supply)

@@ -42,29 +42,7 @@ pub type PortState {
   offer_lapses: Duration = 0s,  // counting from the latest attempt to send it
   pub readonly contact: Contact = :answering,
   pub readonly device: DeviceRecord = DeviceRecord {},
-
-  // How long the device has waited for the power to start, and then for its floor.
-  pub waited: Duration = 0s,
-
-  // The rest are worked out with the shares. This is what was set aside for the device's floor.
-  pub reserved: Milliwatts = 0,
-
-  // What the other ports left for this one, and the level that the device is entitled to from that.
-  pub budget: Milliwatts = 0,
-  pub share: Level = starting_level,
-
-  // What its share would be if no device of equal or lower priority had passed anything up. An
-  // offer is repeated only when this changes, so no two devices can keep setting off each other's.
-  pub due: Level? = none,
-
-  // Whether its share stops short of what there's power for, because it has passed up an offer.
-  pub is_curbed: Bool = false,
-
-  // While its priority is being shared out, whether there may be power for its next level.
-  pub is_rising: Bool = false,
-
-  // If the device is backing off, what was left for it once every port had its share.
-  pub unwanted: Milliwatts = 0,
+  pub plan: Plan = Plan {},
 }
 
 pub fn PortState.new(

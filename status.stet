@@ -199,11 +199,11 @@ spec fn Reason.accounts_for(self, level: Level, port: PortState) -> Bool {
     :port_rating(rating) | :cable_rating(rating) => not rating.allows(level)
     :failed_voltage(voltage) => level.voltage == voltage
     :small_supply(power) | :shared_supply(power) => level.milliwatts() > power
-    :stuck_elsewhere => level.milliwatts() > port.budget
+    :stuck_elsewhere => level.milliwatts() > port.plan.budget
 
     // These are no excuse for more than the port would offer.
     :negotiating | :waiting_for_power | :not_delivered | :no_request | :took_less =>
-      level.milliwatts() <= port.best_offer(port.budget).milliwatts()
+      level.milliwatts() <= port.best_offer(port.plan.budget).milliwatts()
     else => false
   }
 }
@@ -224,7 +224,7 @@ fn explain(
   if port.contract.milliwatts() >= wish.milliwatts() { return [] }
 
   // Every obstacle is listed, since the device stays slow until all of them are gone.
-  offer = port.best_offer(port.budget)
+  offer = port.best_offer(port.plan.budget)
   hardware_limits(port, plug.cable, levels.tops_above(offer))
     + supply_limits(port, wish, supply, stuck_power)
     + delays(port, free, is_rationing)
@@ -236,13 +236,13 @@ fn delays(port: PortState, free: Milliwatts, is_rationing: Bool) -> List<Reason>
     if port.has_fair_share()
         and port.contract.milliwatts()
           < level.milliwatts()
-          <= port.best_offer(port.budget).milliwatts() {
+          <= port.best_offer(port.plan.budget).milliwatts() {
       any reason in result { reason.accounts_for(level, port) }
     }
   }
 
   var reasons = List<Reason>()
-  if (port.is_curbed or port.is_backing_off()) and why_short(port) is some(reason) {
+  if (port.plan.is_curbed or port.is_backing_off()) and why_short(port) is some(reason) {
     reasons.push(reason)
   }
 
@@ -263,17 +263,17 @@ fn supply_limits(
   stuck_power: Int,
 ) -> List<Reason> {
   claim every level: Level {
-    if port.budget < level.milliwatts() <= wish.milliwatts() {
+    if port.plan.budget < level.milliwatts() <= wish.milliwatts() {
       any reason in result { reason.accounts_for(level, port) }
     }
   }
 
-  if port.budget >= wish.milliwatts() { return [] }
+  if port.plan.budget >= wish.milliwatts() { return [] }
   var reasons = List<Reason>()
   if supply < wish.milliwatts() { reasons.push(:small_supply(supply)) }
-  if Int(supply) - port.budget > stuck_power { reasons.push(:shared_supply(port.budget)) }
+  if Int(supply) - port.plan.budget > stuck_power { reasons.push(:shared_supply(port.plan.budget)) }
   if stuck_power > 0 { reasons.push(:stuck_elsewhere) }
-  if port.next_above(0, u32.max_value()) is some(least) and least.milliwatts() > port.budget {
+  if port.next_above(0, u32.max_value()) is some(least) and least.milliwatts() > port.plan.budget {
     reasons.push(:needs_at_least(least))
   }
 

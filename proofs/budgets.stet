@@ -7,8 +7,8 @@ pub spec fn can_be_allotted(ports: [PortState], supply: Milliwatts) -> Bool {
     and every port in ports { port.has_kept_its_level() }
 }
 
-spec fn are_reallotted(ports: [PortState], earlier: [PortState]) -> Bool {
-  ports.size == earlier.size and every at in 0..ports.size { ports[at].is_reallotted(earlier[at]) }
+spec fn are_replanned(ports: [PortState], earlier: [PortState]) -> Bool {
+  ports.size == earlier.size and every at in 0..ports.size { ports[at].is_replanned(earlier[at]) }
 }
 
 spec fn is_sound(port: PortState) -> Bool {
@@ -18,11 +18,11 @@ spec fn is_sound(port: PortState) -> Bool {
 // Whether what's set aside for a device already leaves out what it has passed up.
 spec fn keeps_reserve(port: PortState) -> Bool {
   if port.is_served() {
-    port.due is not none
-      and if port.is_curbed {
-        port.reserved <= port.share.cost()
+    port.plan.due is not none
+      and if port.plan.is_curbed {
+        port.plan.reserved <= port.plan.share.cost()
       } else {
-        port.would_take(port.best_offer(port.reserved))
+        port.would_take(port.best_offer(port.plan.reserved))
       }
   }
 }
@@ -34,13 +34,13 @@ spec fn have_traded(
   earlier: [PortState],
   earlier_spare: Int,
 ) -> Bool {
-  are_reallotted(ports, earlier)
+  are_replanned(ports, earlier)
     and spare + ports.sum(in_share) == earlier_spare + earlier.sum(in_share)
     and every at in 0..ports.size {
       is_sound(ports[at])
-        and ports[at].reserved == earlier[at].reserved
+        and ports[at].plan.reserved == earlier[at].plan.reserved
         and (if keeps_reserve(earlier[at]) { keeps_reserve(ports[at]) })
-        and if earlier[at].is_curbed { ports[at].is_curbed }
+        and if earlier[at].plan.is_curbed { ports[at].plan.is_curbed }
     }
 }
 
@@ -51,17 +51,17 @@ spec fn can_trade(ports: [PortState], spare: Int) -> Bool {
 // What's set aside for a device before it's known how far the floors fit.
 spec fn has_first_claim(port: PortState) -> Bool {
   floor = port.floor().cost()
-  is_first = port.has_floor() or (port.due is none and port.has_lost(floor))
-  port.reserved == if is_first { floor } else { starting_power }
+  is_first = port.has_floor() or (port.plan.due is none and port.has_lost(floor))
+  port.plan.reserved == if is_first { floor } else { starting_power }
 }
 
 // Whether no device has been curbed since `earlier`, because each would take its share.
 spec fn are_content(ports: [PortState], earlier: [PortState]) -> Bool {
   ports.size == earlier.size and every at in 0..ports.size {
-    ports[at].share == earlier[at].share
-      and ports[at].is_curbed == earlier[at].is_curbed
+    ports[at].plan.share == earlier[at].plan.share
+      and ports[at].plan.is_curbed == earlier[at].plan.is_curbed
       and if is_open(ports[at]) {
-        ports[at].due is not none and ports[at].would_take(ports[at].share)
+        ports[at].plan.due is not none and ports[at].would_take(ports[at].plan.share)
       }
   }
 }
@@ -124,10 +124,10 @@ pub spec fn is_allotted_alike(port: PortState, earlier: PortState) -> Bool {
   port.is_served() == earlier.is_served()
     and withheld(port) == withheld(earlier)
     and port.priority == earlier.priority
-    and port.reserved == earlier.reserved
-    and port.share == earlier.share
-    and port.budget == earlier.budget
-    and port.is_curbed == earlier.is_curbed
+    and port.plan.reserved == earlier.plan.reserved
+    and port.plan.share == earlier.plan.share
+    and port.plan.budget == earlier.plan.budget
+    and port.plan.is_curbed == earlier.plan.is_curbed
     and port.floor() == earlier.floor()
     and if earlier.has_fair_share() { port.has_fair_share() }
 }
@@ -135,7 +135,7 @@ pub spec fn is_allotted_alike(port: PortState, earlier: PortState) -> Bool {
 // Every device's budget includes the power that's in nobody's share.
 pub proof fn wastes_nothing(ports: [PortState], at: Int, supply: Milliwatts) {
   require is_allotted(ports, supply) and 0 <= at < ports.size and ports[at].is_served()
-  claim ports[at].share.cost() + unshared(ports, supply) <= ports[at].budget
+  claim ports[at].plan.share.cost() + unshared(ports, supply) <= ports[at].plan.budget
 }
 
 proof fn opens_none(ports: [PortState], earlier: [PortState]) {

@@ -3,20 +3,25 @@ part of state
 
 // What's true of a served port's share between polls.
 pub spec fn PortState.has_fair_share(self) -> Bool {
-  @due is not none
-    and @share.cost() <= @budget
+  @plan.due is not none
+    and @plan.share.cost() <= @plan.budget
     and @has_sound_share()
-    and if not @is_curbed { @would_take(@share) and @is_best_within(@share, @budget) }
+    and if not @plan.is_curbed {
+      @would_take(@plan.share) and @is_best_within(@plan.share, @plan.budget)
+    }
 }
 
 // What's true of it even while the shares are being worked out.
 pub spec fn PortState.has_sound_share(self) -> Bool {
-  @reserved <= @floor().cost()
-    and (if @has_floor() { @reserved == @floor().cost() and @reserved <= @share.cost() })
-    and if @is_curbed {
-      @is_curbed_to(@share)
+  @plan.reserved <= @floor().cost()
+    and (if @has_floor() {
+      @plan.reserved == @floor().cost() and @plan.reserved <= @plan.share.cost()
+    })
+    and if @plan.is_curbed {
+      @is_curbed_to(@plan.share)
     } else {
-      @is_offerable(@share) and @best_offer(@reserved).cost() == @reserved <= @share.cost()
+      @is_offerable(@plan.share)
+        and @best_offer(@plan.reserved).cost() == @plan.reserved <= @plan.share.cost()
     }
 }
 
@@ -30,11 +35,11 @@ pub spec fn PortState.takes_its_offers(self) -> Bool {
 // it has if it was left with that, or if it's backing off and still lists the voltage.
 pub spec fn PortState.is_curbed_to(self, level: Level) -> Bool {
   present = @present_level()
-  @due is not none
-    and (@is_backing_off() or @device.passed_up.kept_instead_of(@due) is not none)
+  @plan.due is not none
+    and (@is_backing_off() or @device.passed_up.kept_instead_of(@plan.due) is not none)
     and @would_take(level)
     and (@is_offerable(level) or level == present)
-    and (if @device.passed_up.kept_instead_of(@due) == present { level == present })
+    and (if @device.passed_up.kept_instead_of(@plan.due) == present { level == present })
     and if @is_backing_off() and @device.listing.has_voltage(present.voltage) { level == present }
 }
 
@@ -42,7 +47,9 @@ pub spec fn PortState.is_curbed_to(self, level: Level) -> Bool {
 // passed up what's due to it was left with.
 pub spec fn PortState.would_take(self, level: Level) -> Bool {
   (if @is_backing_off() { level.cost() <= @present_level().cost() })
-    and if @device.passed_up.kept_instead_of(@due) is some(kept) { level.cost() <= kept.cost() }
+    and if @device.passed_up.kept_instead_of(@plan.due) is some(kept) {
+      level.cost() <= kept.cost()
+    }
 }
 
 // Whether a level is usable, or is the starting level.
@@ -61,25 +68,7 @@ pub spec fn PortState.has_kept_its_level(self) -> Bool {
   if @device.passed_up.kept is some(kept) { @present_level().cost() <= kept.level.cost() }
 }
 
-// Whether a port differs from an earlier one only in what's worked out with the shares.
-pub spec fn PortState.is_reallotted(self, earlier: PortState) -> Bool {
-  identical(self, PortState {
-    ..earlier,
-    reserved: @reserved,
-    budget: @budget,
-    share: @share,
-    due: @due,
-    is_curbed: @is_curbed,
-    is_rising: @is_rising,
-  })
-}
-
-// The same, except that what's left for a device that's backing off may differ too.
+// Whether a port differs from an earlier one only in its plan.
 pub spec fn PortState.is_replanned(self, earlier: PortState) -> Bool {
-  @is_reallotted(PortState { ..earlier, unwanted: @unwanted })
-}
-
-// Whether a port differs from an earlier one only in how long it has waited.
-pub spec fn PortState.has_only_waited(self, earlier: PortState) -> Bool {
-  identical(self, PortState { ..earlier, waited: @waited })
+  identical(self, PortState { ..earlier, plan: @plan })
 }
