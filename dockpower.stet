@@ -4,12 +4,13 @@
 
 pub module
 
-import ./allotment
 import ./controller { Controller, PortNumber }
+import ./ledger
 import ./link { Link }
+import ./offering
+import ./planner
 import ./power { Milliwatts, Rating, starting_power }
 import ./rationing { Rationing }
-import ./sharing
 import ./state { PortState }
 import ./status { Status }
 import ./timing { Timing }
@@ -49,17 +50,17 @@ pub unique type Dock {
   configs: ProofOnly<List<PortConfig>>,  // what `Dock.new` was given
 }
   // Promised milliwatts never total more than the supply provides.
-  claim sharing.total_promised(@ports) <= @supply
+  claim ledger.total_promised(@ports) <= @supply
 
   // Nor do they when they're added to what any port may be supplying from before the driver
   // started.
-  claim sharing.is_covered(@ports, @supply)
+  claim ledger.is_covered(@ports, @supply)
 
   // The supply is the target, unless the ports hold more, and then it's no more than they hold.
-  claim @target_supply <= @supply <= max(@target_supply, sharing.total_held(@ports))
+  claim @target_supply <= @supply <= max(@target_supply, ledger.total_held(@ports))
 
   // Power that a port may be using is never said to be free to take away.
-  claim every pub method { @supply >= min(old @supply, sharing.total_held(@ports)) }
+  claim every pub method { @supply >= min(old @supply, ledger.total_held(@ports)) }
 
   claim every port in @ports { port.is_valid() }
 
@@ -69,11 +70,11 @@ pub unique type Dock {
   }
 
   claim @ports.size * starting_power <= @target_supply
-  claim allotment.total_guaranteed(@ports) <= @target_supply
-  claim allotment.total_guaranteed(@ports) == @configs.sum(port => port.counted_guarantee())
+  claim planner.total_guaranteed(@ports) <= @target_supply
+  claim planner.total_guaranteed(@ports) == @configs.sum(port => port.counted_guarantee())
 
   // The shares are never out of date, though most polls don't work them out.
-  claim sharing.is_planned(@ports, @target_supply)
+  claim planner.is_planned(@ports, @target_supply)
 
   // Each port that was configured has one record, with the settings that it was given.
   claim @ports.size == @configs.size and @rationing.floor_delays.size == @configs.size
@@ -130,9 +131,8 @@ pub fn Dock.new(supply: Milliwatts, ports: [PortConfig], timing: Timing = Timing
     range_list(0, ports.size),
     number => ports[number].counted_guarantee(),
   )
-  prove allotment.total_guaranteed(states)
-    == numbers.sum(number => ports[number].counted_guarantee())
-  prove allotment.total_guaranteed(states) == needed
+  prove planner.total_guaranteed(states) == numbers.sum(number => ports[number].counted_guarantee())
+  prove planner.total_guaranteed(states) == needed
   Dock {
     supply,
     target_supply: supply,
@@ -166,8 +166,8 @@ pub fn Dock.set_supply(edit self, supply: Milliwatts) fails SupplyTooSmall uses 
   if supply == @target_supply { return }
 
   @target_supply = supply
-  @supply = sharing.supply_needed(@ports, @supply, supply)
-  sharing.plan(edit @ports, supply)
+  @supply = ledger.supply_needed(@ports, @supply, supply)
+  planner.plan(edit @ports, supply)
 }
 
 // Reads each controller once, and takes the next step on each port. It never waits. `now` is the
@@ -182,10 +182,10 @@ pub fn Dock.poll(edit self, now: Duration) uses Controller {
   }
 
   // The budgets follow priority, and no device is left waiting for power that's free.
-  claim every at in 0..@ports.size { allotment.has_its_budget(@ports, at, @target_supply) }
-  claim every at in 0..@ports.size { sharing.has_only_unwanted_power(@ports, at, @target_supply) }
+  claim every at in 0..@ports.size { planner.has_its_budget(@ports, at, @target_supply) }
+  claim every at in 0..@ports.size { planner.has_only_unwanted_power(@ports, at, @target_supply) }
   claim every port in @ports {
-    not sharing.is_neglected(port, @ports, @target_supply, @rationing.is_on)
+    not offering.is_neglected(port, @ports, @target_supply, @rationing.is_on)
   }
 
   // A device that has its floor is meant to keep at least that. One that takes its offers is meant
@@ -207,7 +207,7 @@ pub fn Dock.poll(edit self, now: Duration) uses Controller {
     }
   }
 
-  claim if @rationing.is_on { sharing.keep_to_guarantees(@ports, old @ports) }
+  claim if @rationing.is_on { offering.keep_to_guarantees(@ports, old @ports) }
   claim every port in @ports {
     if @rationing.is_on and port.phase is :steady and port.contact is :answering {
       port.link.promised <= port.guarantee
@@ -219,7 +219,7 @@ pub fn Dock.poll(edit self, now: Duration) uses Controller {
     if port.is_served() and port.takes_its_offers() {
       port.is_best_within(
         port.target(),
-        port.target().cost() + allotment.unshared(@ports, @target_supply),
+        port.target().cost() + planner.unshared(@ports, @target_supply),
       )
     }
   }
@@ -237,7 +237,7 @@ pub fn Dock.poll(edit self, now: Duration) uses Controller {
   var has_changed = false
   for at in 0..@ports.size {
     invariant every i in 0..@ports.size {
-      has_changed or sharing.is_planned_alike(@ports[i], (old @ports)[i])
+      has_changed or planner.is_planned_alike(@ports[i], (old @ports)[i])
     }
 
     invariant every i in 0..@ports.size { @ports[i].link.promised <= (old @ports)[i].link.promised }
@@ -249,35 +249,35 @@ pub fn Dock.poll(edit self, now: Duration) uses Controller {
   }
 
   if has_changed {
-    sharing.plan(edit @ports, @target_supply)
+    planner.plan(edit @ports, @target_supply)
   } else {
-    proof sharing.stays_planned(@ports, old @ports, @target_supply)
+    proof planner.stays_planned(@ports, old @ports, @target_supply)
   }
 
-  sharing.divide(edit @ports, @target_supply, @rationing.is_on, now, @timing)
+  offering.make_offers(edit @ports, @target_supply, @rationing.is_on, now, @timing)
 
   // The supply still covers the ports, and comes down by what they've given back.
-  prove sharing.total_promised(@ports) <= sharing.total_held(@ports)
-  prove sharing.is_covered(@ports, @supply)
+  prove ledger.total_promised(@ports) <= ledger.total_held(@ports)
+  prove ledger.is_covered(@ports, @supply)
   if @supply > @target_supply {
-    @supply = sharing.supply_needed(@ports, @supply, @target_supply)
+    @supply = ledger.supply_needed(@ports, @supply, @target_supply)
   }
 
-  prove sharing.total_promised(@ports) <= @supply
+  prove ledger.total_promised(@ports) <= @supply
 
   prove every at in 0..@ports.size {
     if @ports[at].is_served() {
-      @ports[at].plan.share.cost() + allotment.unshared(@ports, @target_supply)
+      @ports[at].plan.share.cost() + planner.unshared(@ports, @target_supply)
         <= @ports[at].plan.budget
     }
   } by {
-    if @ports[at].is_served() { allotment.wastes_nothing(@ports, at, @target_supply) }
+    if @ports[at].is_served() { planner.wastes_nothing(@ports, at, @target_supply) }
   }
 }
 
 // The power that's promised to all the ports together.
 pub fn Dock.promised(self) -> Int {
-  claim result == sharing.total_promised(@ports) and result <= @supply
+  claim result == ledger.total_promised(@ports) and result <= @supply
 
   @ports.sum(port => Int(port.link.promised))
 }
@@ -289,15 +289,15 @@ pub fn Dock.status(self, number: PortNumber) -> Status? {
   claim if result is some(found) { found.number == number }
 
   port = try @ports.first_where(each => each.link.number == number)
-  free = sharing.free_power(@ports, @target_supply)
-  status.of(port, @target_supply, sharing.held_by_stuck_ports(@ports), free, @rationing.is_on)
+  free = ledger.free_power(@ports, @target_supply)
+  status.of(port, @target_supply, ledger.held_by_stuck_ports(@ports), free, @rationing.is_on)
 }
 
 // A line for the supply and one for each port, which says why any device is charging slowly.
 pub fn Dock.report(self) -> Text {
   var text = "{status.watts(@promised())} of {status.watts(@supply)} promised"
-  stuck_power = sharing.held_by_stuck_ports(@ports)
-  free = sharing.free_power(@ports, @target_supply)
+  stuck_power = ledger.held_by_stuck_ports(@ports)
+  free = ledger.free_power(@ports, @target_supply)
   var lines =
     @ports.map(port => status.of(port, @target_supply, stuck_power, free, @rationing.is_on))
   lines.sort_by_int(line => line.number)

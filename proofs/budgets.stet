@@ -1,7 +1,7 @@
 // The facts that the proofs carry from one step of working out the shares to the next.
-part of allotment
+part of planner
 
-pub spec fn can_be_allotted(ports: [PortState], supply: Milliwatts) -> Bool {
+spec fn can_be_allotted(ports: [PortState], supply: Milliwatts) -> Bool {
   is_in_order(ports)
     and total_guaranteed(ports) <= supply
     and every port in ports { port.has_kept_its_level() }
@@ -107,7 +107,7 @@ proof fn has_the_same_available(a: [PortState], b: [PortState], supply: Milliwat
 }
 
 // The shares stay right for as long as no port's demand changes.
-pub proof fn stays_allotted(ports: [PortState], earlier: [PortState], supply: Milliwatts) {
+proof fn stays_allotted(ports: [PortState], earlier: [PortState], supply: Milliwatts) {
   require is_allotted(earlier, supply) and ports.size == earlier.size
   require every at in 0..ports.size { is_allotted_alike(ports[at], earlier[at]) }
   claim is_allotted(ports, supply) and unshared(ports, supply) == unshared(earlier, supply)
@@ -120,7 +120,7 @@ pub proof fn stays_allotted(ports: [PortState], earlier: [PortState], supply: Mi
   }
 }
 
-pub spec fn is_allotted_alike(port: PortState, earlier: PortState) -> Bool {
+spec fn is_allotted_alike(port: PortState, earlier: PortState) -> Bool {
   port.is_served() == earlier.is_served()
     and withheld(port) == withheld(earlier)
     and port.priority == earlier.priority
@@ -145,4 +145,23 @@ proof fn opens_none(ports: [PortState], earlier: [PortState]) {
   }
 
   claim ports.count(is_open) <= earlier.count(is_open)
+}
+
+pub spec fn is_planned_alike(port: PortState, earlier: PortState) -> Bool {
+  is_allotted_alike(port, earlier)
+    and port.is_backing_off() == earlier.is_backing_off()
+    and port.plan.unwanted == earlier.plan.unwanted
+    and beyond_share(port) == beyond_share(earlier)
+}
+
+// The targets stay right for as long as no port's demand changes.
+pub proof fn stays_planned(ports: [PortState], earlier: [PortState], supply: Milliwatts) {
+  require is_planned(earlier, supply) and ports.size == earlier.size
+  require every at in 0..ports.size { is_planned_alike(ports[at], earlier[at]) }
+  claim is_planned(ports, supply)
+
+  stays_allotted(ports, earlier, supply)
+  prove every at in 0..ports.size {
+    ports[..at].sum(beyond_share) == earlier[..at].sum(beyond_share)
+  }
 }
