@@ -17,7 +17,7 @@ pub data Plan {
 
   // What its share would be if no device of equal or lower priority had passed anything up. An
   // offer is repeated only when this changes, so no two devices can keep setting off each other's.
-  due: Level? = none,
+  due: Level = starting_level,
 
   // Whether its share stops short of what there's power for, because it has passed up an offer.
   is_curbed: Bool = false,
@@ -45,7 +45,7 @@ pub fn PortState.has_lost(self, power: Milliwatts) -> Bool {
 // more than it was left with, so the rest goes to the other ports.
 pub fn PortState.share_of(self, offer: Level) -> Level {
   claim result.cost() <= offer.cost()
-  claim if @has_kept_its_level() and @is_offerable(offer) and @plan.due is not none {
+  claim if @has_kept_its_level() and @is_offerable(offer) {
     if result == offer { @would_take(result) } else { @is_curbed_to(result) }
   }
 

@@ -54,7 +54,7 @@ pub type PassedUp {
 pub fn PassedUp.new() -> PassedUp { PassedUp {} }
 
 // The level that the device was left with, if this is the one that it passed up.
-pub fn PassedUp.kept_instead_of(self, level: Level?) -> Level? {
+pub fn PassedUp.kept_instead_of(self, level: Level) -> Level? {
   if level == @stake { @kept?.level } else { none }
 }
 
@@ -71,7 +71,7 @@ pub fn PassedUp.response(self, was_delivered: Bool) -> Response? {
 
 // Sets the stake for a new offer. That's what is due to the device, unless it's backing off and the
 // offer falls short of that.
-pub fn PassedUp.note_offer(edit self, offer: Level, contract: Level, due: Level?, is_ration: Bool) {
+pub fn PassedUp.note_offer(edit self, offer: Level, contract: Level, due: Level, is_ration: Bool) {
   @is_ration = is_ration
 
   // These offers only follow other ports' needs, so they don't earn another try at the rest.
@@ -79,10 +79,7 @@ pub fn PassedUp.note_offer(edit self, offer: Level, contract: Level, due: Level?
   if is_ration and offer.cost() < contract.cost() { return }
 
   @kept = none
-  @stake = match due {
-    some(level) if @back_off is none or offer.cost() >= level.cost() => level
-    else => offer
-  }
+  @stake = if @back_off is none or offer.cost() >= due.cost() { due } else { offer }
 }
 
 // Records that a device with this contract has requested `level` from an offer.

@@ -6,7 +6,7 @@ part even_shares, proofs/budgets
 
 import ./ledger { remainder }
 import ./power { Level, Milliwatts, starting_level, starting_power }
-import ./state { PortState }
+import ./state { Plan, PortState }
 
 pub spec fn total_guaranteed(ports: [PortState]) -> Int { ports.sum(port => port.guarantee) }
 
@@ -130,17 +130,25 @@ pub fn plan(edit ports: [PortState], supply: Milliwatts) {
   proof stays_allotted(ports, allotted, supply)
 }
 
+// One round of working out all the shares.
+type Pass =
+  // The floors are set aside as if nothing had been passed up, and what each device then gets from
+  // its priority's first split is recorded as due to it.
+  | find_due
+
+  // What's due stays as it is, so the floors can leave out what has been passed up.
+  | keep_due
+
 // Gives each device its share. The ports are in order of priority.
 fn allot(edit ports: [PortState], supply: Milliwatts) {
   proved require can_be_allotted(ports, supply)
   claim are_replanned(ports, old ports) and is_allotted(ports, supply)
 
-  for edit port in ports { port.plan.due = none }
-  share_out(edit ports, supply)
+  share_out(edit ports, supply, :find_due)
 
   // A higher priority can have the guaranteed power that a device passes up, but that isn't known
-  // until the device's own turn has shown what's due to it.
-  if ports.any(has_too_much_reserved) { share_out(edit ports, supply) }
+  // until the device's own turn has shown what's due to it. Most plans don't need this second pass.
+  if ports.any(has_too_much_reserved) { share_out(edit ports, supply, :keep_due) }
 }
 
 // Whether power was set aside for a device that has passed it up, or for a floor that it has lost.
@@ -149,20 +157,21 @@ fn has_too_much_reserved(port: PortState) -> Bool {
     and (port.plan.share.cost() < port.plan.reserved or port.has_lost(port.plan.reserved))
 }
 
-// Works every share out from the floors. The first call of the two also settles what's due.
-fn share_out(edit ports: [PortState], supply: Milliwatts) {
+// Sets the floors aside, and gives the rest to each priority in turn.
+fn share_out(edit ports: [PortState], supply: Milliwatts, pass: Pass) {
   proved require can_be_allotted(ports, supply)
   claim are_replanned(ports, old ports) and is_shared_out(ports, supply)
-  claim every at in 0..ports.size {
-    if (old ports)[at].plan.due is not none { keeps_reserve(ports[at]) }
+  claim if pass is :keep_due {
+    every port in ports { keeps_reserve(port) }
   }
 
-  var spare = reserve_floors(edit ports, supply), start = 0
+  var spare = reserve_floors(edit ports, supply, pass), start = 0
   spec floors = ports
   spec rest = spare
   for at in 0..ports.size {
     invariant 0 <= start <= at and if at == ports.size { start == at }
-    invariant have_traded(ports, spare, floors, rest)
+    invariant have_moved_shares(ports, spare, floors, rest)
+    invariant if pass is :keep_due { keep_reserves(ports, floors) }
     invariant every i in start..ports.size {
       ports[i].plan.share == floors[i].plan.share
         and if i <= at { ports[i].priority == ports[start].priority }
@@ -180,7 +189,7 @@ fn share_out(edit ports: [PortState], supply: Milliwatts) {
     end = at + 1
     if end < ports.size and ports[end].priority == ports[at].priority { continue }
     spec before = ports
-    share_among(edit ports[start..end], edit spare)
+    share_among(edit ports[start..end], edit spare, pass)
     prove ports.sum(in_share) + spare == available(floors, supply)
     prove every i in 0..start {
       taken(ports, ports[i].priority) == taken(before, ports[i].priority)
@@ -197,7 +206,7 @@ fn share_out(edit ports: [PortState], supply: Milliwatts) {
 
 // Sets aside each device's floor, and returns what's left. If ports that aren't being served hold
 // so much that the floors don't all fit, those that the devices already have come first.
-fn reserve_floors(edit ports: [PortState], supply: Milliwatts) -> Milliwatts {
+fn reserve_floors(edit ports: [PortState], supply: Milliwatts, pass: Pass) -> Milliwatts {
   proved require can_be_allotted(ports, supply)
   claim are_replanned(ports, old ports)
   claim result + ports.sum(in_share) == available(ports, supply) <= supply
@@ -205,26 +214,25 @@ fn reserve_floors(edit ports: [PortState], supply: Milliwatts) -> Milliwatts {
     is_sound(ports[at]) and has_its_floor(ports, at) and in_share(ports[at]) == in_floor(ports[at])
   }
 
-  claim every at in 0..ports.size {
-    if (old ports)[at].plan.due is not none { keeps_reserve(ports[at]) }
+  claim if pass is :keep_due {
+    every port in ports { keeps_reserve(port) }
   }
 
   var spare = supply
   for at in 0..ports.size {
-    invariant every i in 0..ports.size { ports[i].plan.due == (old ports)[i].plan.due }
     invariant are_replanned(ports, old ports)
     invariant spare == max(supply - ports[..at].sum(withheld) - ports[..at].sum(in_floor), 0)
     invariant every i in 0..at {
-      if ports[i].is_served() { has_first_claim(ports[i]) }
+      if ports[i].is_served() { has_first_claim(ports[i], pass) }
     }
 
     edit port = ports[at]
     if port.is_served() {
       // What's due mustn't turn on how a device answers, or each answer could earn another offer.
-      // So until that's settled, a floor counts as the device's if it has ever had it.
+      // So while that's being found, a floor counts as the device's if it has ever had it.
       floor = port.floor_cost()
       is_first =
-        port.present_level().cost() >= floor or (port.plan.due is none and port.has_lost(floor))
+        port.present_level().cost() >= floor or (pass is :find_due and port.has_lost(floor))
       port.plan.reserved = if is_first { floor } else { starting_power }
       spare = remainder(spare, port.plan.reserved)
     } else {
@@ -236,16 +244,15 @@ fn reserve_floors(edit ports: [PortState], supply: Milliwatts) -> Milliwatts {
     invariant are_replanned(ports, old ports)
     invariant spare + ports.sum(in_floor) == available(ports, supply)
     invariant every i in at..ports.size {
-      if ports[i].is_served() { has_first_claim(ports[i]) }
+      if ports[i].is_served() { has_first_claim(ports[i], pass) }
     }
 
     invariant every i in 0..at {
       is_sound(ports[i]) and has_its_floor(ports, i) and in_share(ports[i]) == in_floor(ports[i])
     }
 
-    invariant every i in 0..ports.size {
-      ports[i].plan.due == (old ports)[i].plan.due
-        and if i < at and ports[i].plan.due is not none { keeps_reserve(ports[i]) }
+    invariant if pass is :keep_due {
+      every i in 0..at { keeps_reserve(ports[i]) }
     }
 
     proof leaves_room(ports, at, supply)
@@ -254,7 +261,7 @@ fn reserve_floors(edit ports: [PortState], supply: Milliwatts) -> Milliwatts {
     within_reach = port.plan.reserved + spare
     budget = min(port.guarantee, within_reach)
     floor = if budget == starting_power { starting_level } else { port.best_offer(budget) }
-    port.plan.is_curbed = port.plan.due is not none and port.share_of(floor).cost() < floor.cost()
+    port.plan.is_curbed = pass is :keep_due and port.share_of(floor).cost() < floor.cost()
     port.plan.share = if port.plan.is_curbed { port.share_of(floor) } else { floor }
     port.plan.reserved = port.plan.share.cost()
     spare = within_reach - port.plan.reserved
@@ -268,25 +275,27 @@ fn is_open(port: PortState) -> Bool { port.is_served() and not port.plan.is_curb
 
 // Gives the devices of one priority their shares, and takes what's beyond their floors from
 // `spare`. Whenever some of them wouldn't take theirs, the others share again.
-fn share_among(edit peers: [PortState], edit spare: Milliwatts) {
+fn share_among(edit peers: [PortState], edit spare: Milliwatts, pass: Pass) {
   proved require can_trade(peers, spare)
   claim terminates
-  claim have_traded(peers, spare, old peers, old spare)
+  claim have_moved_shares(peers, spare, old peers, old spare)
+  claim if pass is :keep_due { keep_reserves(peers, old peers) }
   claim every port in peers {
     if port.is_served() {
       port.has_fair_share() and port.plan.budget == port.plan.share.cost() + spare
     }
   }
 
+  split(edit peers, edit spare)
+  if pass is :find_due { record_due(edit peers) }
   loop {
-    invariant have_traded(peers, spare, old peers, old spare)
+    invariant have_moved_shares(peers, spare, old peers, old spare)
+    invariant if pass is :keep_due { keep_reserves(peers, old peers) }
+    invariant have_their_best(peers, spare)
     decreases peers.count(is_open)
 
-    spec before = peers
-    if peers.size > 1 { raise_evenly(edit peers, edit spare) }
-    top_up(edit peers, edit spare)
-    proof opens_none(peers, before)
     if not curb(edit peers, edit spare) { break }
+    split(edit peers, edit spare)
   }
 
   // Without this, the proof that the budgets don't overflow only just passes.
@@ -299,24 +308,35 @@ fn share_among(edit peers: [PortState], edit spare: Milliwatts) {
   }
 }
 
+// Shares `spare` evenly among the devices that haven't been curbed.
+fn split(edit peers: [PortState], edit spare: Milliwatts) {
+  proved require can_trade(peers, spare)
+  claim have_traded(peers, spare, old peers, old spare) and have_their_best(peers, spare)
+  claim peers.count(is_open) <= (old peers).count(is_open)
+
+  if peers.size > 1 { raise_evenly(edit peers, edit spare) }
+  top_up(edit peers, edit spare)
+  proof opens_none(peers, old peers)
+}
+
+fn record_due(edit peers: [PortState]) {
+  claim every at in 0..peers.size { has_recorded_due(peers[at], (old peers)[at]) }
+
+  for edit port in peers {
+    if is_open(port) { port.plan.due = port.plan.share }
+  }
+}
+
 // Gives each device its best level on what's spare. By now, one at most can still move up.
 fn top_up(edit peers: [PortState], edit spare: Milliwatts) {
   proved require can_trade(peers, spare)
   claim have_traded(peers, spare, old peers, old spare)
   claim every at in 0..peers.size { peers[at].plan.is_curbed == (old peers)[at].plan.is_curbed }
-  claim every port in peers {
-    if is_open(port) {
-      port.is_best_within(port.plan.share, port.plan.share.cost() + spare)
-    }
-  }
+  claim have_their_best(peers, spare)
 
   for at in 0..peers.size {
     invariant have_traded(peers, spare, old peers, old spare)
-    invariant every port in peers[..at] {
-      if is_open(port) {
-        port.is_best_within(port.plan.share, port.plan.share.cost() + spare)
-      }
-    }
+    invariant have_their_best(peers[..at], spare)
 
     if not is_open(peers[at]) { continue }
     proof fits(peers, at, spare)
@@ -348,7 +368,6 @@ fn curb(edit peers: [PortState], edit spare: Milliwatts) -> Bool {
     proof fits(peers, at, spare)
     edit port = peers[at]
     if not is_open(port) { continue }
-    if port.plan.due is none { port.plan.due = port.plan.share }
     share = port.share_of(port.plan.share)
     if share == port.plan.share { continue }
     spare += port.plan.share.cost() - share.cost()

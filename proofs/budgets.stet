@@ -18,17 +18,22 @@ spec fn is_sound(port: PortState) -> Bool {
 // Whether what's set aside for a device already leaves out what it has passed up.
 spec fn keeps_reserve(port: PortState) -> Bool {
   if port.is_served() {
-    port.plan.due is not none
-      and if port.plan.is_curbed {
-        port.plan.reserved <= port.plan.share.cost()
-      } else {
-        port.would_take(port.best_offer(port.plan.reserved))
-      }
+    if port.plan.is_curbed {
+      port.plan.reserved <= port.plan.share.cost()
+    } else {
+      port.would_take(port.best_offer(port.plan.reserved))
+    }
+  }
+}
+
+spec fn keep_reserves(ports: [PortState], earlier: [PortState]) -> Bool {
+  ports.size == earlier.size and every at in 0..ports.size {
+    if keeps_reserve(earlier[at]) { keeps_reserve(ports[at]) }
   }
 }
 
 // Whether shares have only been moved between these ports and `spare`, and are still sound.
-spec fn have_traded(
+spec fn have_moved_shares(
   ports: [PortState],
   spare: Int,
   earlier: [PortState],
@@ -39,9 +44,38 @@ spec fn have_traded(
     and every at in 0..ports.size {
       is_sound(ports[at])
         and ports[at].plan.reserved == earlier[at].plan.reserved
-        and (if keeps_reserve(earlier[at]) { keeps_reserve(ports[at]) })
         and if earlier[at].plan.is_curbed { ports[at].plan.is_curbed }
     }
+}
+
+// The same, for a step that leaves what's due alone.
+spec fn have_traded(
+  ports: [PortState],
+  spare: Int,
+  earlier: [PortState],
+  earlier_spare: Int,
+) -> Bool {
+  have_moved_shares(ports, spare, earlier, earlier_spare) and keep_reserves(ports, earlier)
+}
+
+// Whether no device that's open could have a better level on what's spare.
+spec fn have_their_best(ports: [PortState], spare: Int) -> Bool {
+  every port in ports {
+    if is_open(port) {
+      port.is_best_within(port.plan.share, port.plan.share.cost() + spare)
+    }
+  }
+}
+
+// Whether an open device's share has become what's due to it, and nothing else has changed.
+spec fn has_recorded_due(port: PortState, earlier: PortState) -> Bool {
+  port.is_replanned(earlier)
+    and port.plan
+      == if is_open(earlier) {
+        Plan { ..earlier.plan, due: earlier.plan.share }
+      } else {
+        earlier.plan
+      }
 }
 
 spec fn can_trade(ports: [PortState], spare: Int) -> Bool {
@@ -49,9 +83,9 @@ spec fn can_trade(ports: [PortState], spare: Int) -> Bool {
 }
 
 // What's set aside for a device before it's known how far the floors fit.
-spec fn has_first_claim(port: PortState) -> Bool {
+spec fn has_first_claim(port: PortState, pass: Pass) -> Bool {
   floor = port.floor().cost()
-  is_first = port.has_floor() or (port.plan.due is none and port.has_lost(floor))
+  is_first = port.has_floor() or (pass is :find_due and port.has_lost(floor))
   port.plan.reserved == if is_first { floor } else { starting_power }
 }
 
@@ -60,9 +94,7 @@ spec fn are_content(ports: [PortState], earlier: [PortState]) -> Bool {
   ports.size == earlier.size and every at in 0..ports.size {
     ports[at].plan.share == earlier[at].plan.share
       and ports[at].plan.is_curbed == earlier[at].plan.is_curbed
-      and if is_open(ports[at]) {
-        ports[at].plan.due is not none and ports[at].would_take(ports[at].plan.share)
-      }
+      and if is_open(ports[at]) { ports[at].would_take(ports[at].plan.share) }
   }
 }
 

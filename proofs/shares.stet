@@ -3,8 +3,7 @@ part of state
 
 // What's true of a served port's share between polls.
 pub spec fn PortState.has_fair_share(self) -> Bool {
-  @plan.due is not none
-    and @plan.share.cost() <= @plan.budget
+  @plan.share.cost() <= @plan.budget
     and @has_sound_share()
     and if not @plan.is_curbed {
       @would_take(@plan.share) and @is_best_within(@plan.share, @plan.budget)
@@ -35,8 +34,7 @@ pub spec fn PortState.takes_its_offers(self) -> Bool {
 // it has if it was left with that, or if it's backing off and still lists the voltage.
 pub spec fn PortState.is_curbed_to(self, level: Level) -> Bool {
   present = @present_level()
-  @plan.due is not none
-    and (@is_backing_off() or @device.passed_up.kept_instead_of(@plan.due) is not none)
+  (@is_backing_off() or @device.passed_up.kept_instead_of(@plan.due) is not none)
     and @would_take(level)
     and (@is_offerable(level) or level == present)
     and (if @device.passed_up.kept_instead_of(@plan.due) == present { level == present })
