@@ -12,7 +12,7 @@ import ./planner
 import ./power { Milliwatts, Rating, starting_power }
 import ./rationing { Rationing }
 import ./state { PortState }
-import ./status { Status }
+import ./status { Overview, Status }
 import ./timing { Timing }
 
 pub data PortConfig {
@@ -289,18 +289,24 @@ pub fn Dock.status(self, number: PortNumber) -> Status? {
   claim if result is some(found) { found.number == number }
 
   port = try @ports.first_where(each => each.link.number == number)
-  free = ledger.free_power(@ports, @target_supply)
-  status.of(port, @target_supply, ledger.held_by_stuck_ports(@ports), free, @rationing.is_on)
+  status.of(port, @overview())
 }
 
 // A line for the supply and one for each port, which says why any device is charging slowly.
 pub fn Dock.report(self) -> Text {
   var text = "{status.watts(@promised())} of {status.watts(@supply)} promised"
-  stuck_power = ledger.held_by_stuck_ports(@ports)
-  free = ledger.free_power(@ports, @target_supply)
-  var lines =
-    @ports.map(port => status.of(port, @target_supply, stuck_power, free, @rationing.is_on))
+  overview = @overview()
+  var lines = @ports.map(port => status.of(port, overview))
   lines.sort_by_int(line => line.number)
   for line in lines { text.add("\n{line}") }
   text
+}
+
+fn Dock.overview(self) -> Overview {
+  Overview {
+    supply: @target_supply,
+    stuck_power: ledger.held_by_stuck_ports(@ports),
+    free: ledger.free_power(@ports, @target_supply),
+    is_rationing: @rationing.is_on,
+  }
 }

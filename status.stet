@@ -118,14 +118,15 @@ const unlimited = Limits {
   budget: u32.max_value(),
 }
 
-// `stuck_power` is what's held for all the ports that are stuck, and `free` is what no port holds.
-internal fn of(
-  port: PortState,
-  supply: Milliwatts,
-  stuck_power: Int,
-  free: Milliwatts,
+// The facts about the whole dock that a port's status depends on.
+internal data Overview {
+  supply: Milliwatts,  // the latest figure that was accepted
+  stuck_power: Int,    // what's held for all the ports that are stuck
+  free: Milliwatts,    // what no port holds
   is_rationing: Bool,
-) -> Status {
+}
+
+internal fn of(port: PortState, dock: Overview) -> Status {
   proved require if port.phase.is_powered() { port.has_fair_share() }
 
   // A device that has no power, or less than it could use, is never left without a reason.
@@ -188,7 +189,7 @@ internal fn of(
     level: if port.phase.is_powered() { port.contract } else { none },
     wanted,
     promised: port.link.promised,
-    reasons: explain(port, wanted, supply, stuck_power, free, is_rationing),
+    reasons: explain(port, wanted, dock),
     floor: if port.link.plug is not none { port.floor() } else { none },
   }
 }
@@ -208,17 +209,10 @@ spec fn Reason.accounts_for(self, level: Level, port: PortState) -> Bool {
   }
 }
 
-fn explain(
-  port: PortState,
-  wanted: Level?,
-  supply: Milliwatts,
-  stuck_power: Int,
-  free: Milliwatts,
-  is_rationing: Bool,
-) -> List<Reason> {
+fn explain(port: PortState, wanted: Level?, dock: Overview) -> List<Reason> {
   if port.phase is :stuck { return [:stuck] }
   plug = port.link.plug else return []
-  if not port.phase.is_powered() { return [why_unpowered(port, stuck_power, free)] }
+  if not port.phase.is_powered() { return [why_unpowered(port, dock)] }
   levels = port.device.listing.levels else return [why_unlisted(port)]
   wish = wanted else return []
   if port.contract.milliwatts() >= wish.milliwatts() { return [] }
@@ -226,12 +220,12 @@ fn explain(
   // Every obstacle is listed, since the device stays slow until all of them are gone.
   offer = port.best_offer(port.plan.budget)
   hardware_limits(port, plug.cable, levels.tops_above(offer))
-    + supply_limits(port, wish, supply, stuck_power)
-    + delays(port, free, is_rationing)
+    + supply_limits(port, wish, dock)
+    + delays(port, dock)
 }
 
 // Why the device hasn't got the best level that its budget allows.
-fn delays(port: PortState, free: Milliwatts, is_rationing: Bool) -> List<Reason> {
+fn delays(port: PortState, dock: Overview) -> List<Reason> {
   claim every level: Level {
     if port.has_fair_share()
         and port.contract.milliwatts()
@@ -248,7 +242,8 @@ fn delays(port: PortState, free: Milliwatts, is_rationing: Bool) -> List<Reason>
 
   if port.target() != port.contract {
     // Just after a change of supply, the offer may only be waiting for the next poll.
-    is_waiting = port.phase is :steady and not port.can_pursue(port.aim(is_rationing), free)
+    is_waiting =
+      port.phase is :steady and not port.can_pursue(port.aim(dock.is_rationing), dock.free)
     reasons.push(if is_waiting { :waiting_for_power } else { :negotiating })
   }
 
@@ -256,12 +251,7 @@ fn delays(port: PortState, free: Milliwatts, is_rationing: Bool) -> List<Reason>
 }
 
 // Why the port's budget is less than the device wants, and what it would take to start charging.
-fn supply_limits(
-  port: PortState,
-  wish: Level,
-  supply: Milliwatts,
-  stuck_power: Int,
-) -> List<Reason> {
+fn supply_limits(port: PortState, wish: Level, dock: Overview) -> List<Reason> {
   claim every level: Level {
     if port.plan.budget < level.milliwatts() <= wish.milliwatts() {
       any reason in result { reason.accounts_for(level, port) }
@@ -270,9 +260,12 @@ fn supply_limits(
 
   if port.plan.budget >= wish.milliwatts() { return [] }
   var reasons = List<Reason>()
-  if supply < wish.milliwatts() { reasons.push(:small_supply(supply)) }
-  if Int(supply) - port.plan.budget > stuck_power { reasons.push(:shared_supply(port.plan.budget)) }
-  if stuck_power > 0 { reasons.push(:stuck_elsewhere) }
+  if dock.supply < wish.milliwatts() { reasons.push(:small_supply(dock.supply)) }
+  if Int(dock.supply) - port.plan.budget > dock.stuck_power {
+    reasons.push(:shared_supply(port.plan.budget))
+  }
+
+  if dock.stuck_power > 0 { reasons.push(:stuck_elsewhere) }
   if port.next_above(0, u32.max_value()) is some(least) and least.milliwatts() > port.plan.budget {
     reasons.push(:needs_at_least(least))
   }
@@ -311,10 +304,10 @@ fn why_short(port: PortState) -> Reason? {
   }
 }
 
-fn why_unpowered(port: PortState, stuck_power: Int, free: Milliwatts) -> Reason {
+fn why_unpowered(port: PortState, dock: Overview) -> Reason {
   if port.device.faults.is_kept_off() { return :kept_off }
-  if port.phase is :queued and free < starting_power {
-    return if stuck_power > 0 { :stuck_elsewhere } else { :waiting_for_power }
+  if port.phase is :queued and dock.free < starting_power {
+    return if dock.stuck_power > 0 { :stuck_elsewhere } else { :waiting_for_power }
   }
 
   match port.device.faults.latest {
