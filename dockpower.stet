@@ -4,6 +4,8 @@
 
 pub module
 
+part proofs/rules
+
 import ./controller { Controller, PortNumber }
 import ./ledger
 import ./link { Link }
@@ -69,7 +71,7 @@ pub unique type Dock {
     port.device.faults.overvoltages < 3 or port.phase is :unknown | :discharging | :stuck | :off
   }
 
-  claim @ports.size * starting_power <= @target_supply
+  // The guarantees always fit, and each is at least the starting power.
   claim planner.total_guaranteed(@ports) <= @target_supply
   claim planner.total_guaranteed(@ports) == @configs.sum(port => port.counted_guarantee())
 
@@ -175,59 +177,15 @@ pub fn Dock.set_supply(edit self, supply: Milliwatts) fails SupplyTooSmall uses 
 pub fn Dock.poll(edit self, now: Duration) uses Controller {
   claim @target_supply == old @target_supply and @timing == old @timing and @configs == old @configs
 
-  // The supply only moves down toward the target, and no promise grows until it's there.
-  claim @target_supply <= @supply <= old @supply
-  claim every at in 0..@ports.size {
-    @supply == @target_supply or @ports[at].link.promised <= (old @ports)[at].link.promised
-  }
+  // Each of these keeps one rule, which proofs/rules.stet spells out.
+  claim @lowers_supply_safely(old self)
+  claim @keeps_floors()
+  claim @follows_priority()
+  claim @wastes_no_power()
+  claim if @rationing.is_on { @keeps_to_rations(old self) }
 
-  // The budgets follow priority, and no device is left waiting for power that's free.
-  claim every at in 0..@ports.size { planner.has_its_budget(@ports, at, @target_supply) }
-  claim every at in 0..@ports.size { planner.has_only_unwanted_power(@ports, at, @target_supply) }
-  claim every port in @ports {
-    not offering.is_neglected(port, @ports, @target_supply, @rationing.is_on)
-  }
-
-  // A device that has its floor is meant to keep at least that. One that takes its offers is meant
-  // to get it, unless a port that isn't being served holds power.
-  claim every port in @ports {
-    if port.is_served()
-        and (port.has_floor()
-          or (port.takes_its_offers()
-            and every other in @ports { other.is_served() or other.link.held == 0 })) {
-      port.target().cost() >= port.floor().cost()
-    }
-  }
-
-  // Rationing takes no device below a floor that it has. While it lasts, no promise grows beyond
-  // its guarantee, and no device is left with more than that unless something is under way.
-  claim every port in @ports {
-    if port.is_served() and port.has_floor() {
-      port.aim(@rationing.is_on).cost() >= port.floor().cost()
-    }
-  }
-
-  claim if @rationing.is_on { offering.keep_to_guarantees(@ports, old @ports) }
-  claim every port in @ports {
-    if @rationing.is_on and port.phase is :steady and port.contact is :answering {
-      port.link.promised <= port.guarantee
-    }
-  }
-
-  // No device that takes its offers could have a better level on power that's in nobody's share.
-  claim every port in @ports {
-    if port.is_served() and port.takes_its_offers() {
-      port.is_best_within(
-        port.target(),
-        port.target().cost() + planner.unshared(@ports, @target_supply),
-      )
-    }
-  }
-
-  // No command can get around the rules in link.stet.
+  // No command can get around the rules in link.stet, and those are told the true time.
   claim never uses Controller except [Link.read, Link.discharge, Link.drive, Link.send]
-
-  // Those rules are told the true time.
   claim before Link.read(_, time) { time == now }
   claim before Link.send(_, _, time) { time == now }
 
