@@ -32,7 +32,11 @@ pub fn Faults.note_failed_change(edit self, voltage: Voltage) {
 
 pub fn Faults.note_completed_change(edit self, voltage: Voltage) { @retries[Int(voltage)] = 0 }
 
-pub fn Faults.note_overvoltage(edit self) { @overvoltages += 1 }
+pub fn Faults.note_overvoltage(edit self) {
+  proved require not @is_kept_off()
+
+  @overvoltages += 1
+}
 
 // There's no lower level to try, so starting again would only harm the device.
 pub fn Faults.is_kept_off(self) -> Bool { @overvoltages >= max_overvoltages }

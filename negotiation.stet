@@ -251,6 +251,8 @@ fn PortState.is_on_starting_level(self) -> Bool {
 
 // Restarts a port whose reading is out of range, and counts one that's above the starting level.
 fn PortState.fail_reading(edit self, reading: Reading, now: Duration, timing: Timing) {
+  proved require if @is_on_starting_level() { not @device.faults.is_kept_off() }
+
   if @is_on_starting_level() and reading.millivolts > starting_level.voltage.max_millivolts() {
     @device.faults.note_overvoltage()
   }

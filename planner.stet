@@ -259,15 +259,26 @@ fn reserve_floors(edit ports: [PortState], supply: Milliwatts, pass: Pass) -> Mi
     edit port = ports[at]
     if not port.is_served() { continue }
     within_reach = port.plan.reserved + spare
-    budget = min(port.guarantee, within_reach)
-    floor = if budget == starting_power { starting_level } else { port.best_offer(budget) }
-    port.plan.is_curbed = pass is :keep_due and port.share_of(floor).cost() < floor.cost()
-    port.plan.share = if port.plan.is_curbed { port.share_of(floor) } else { floor }
-    port.plan.reserved = port.plan.share.cost()
+    reserve_floor(edit port, min(port.guarantee, within_reach), pass)
     spare = within_reach - port.plan.reserved
   }
 
   spare
+}
+
+// Starts a device's share at as much of its floor as fits the budget, and sets that aside.
+fn reserve_floor(edit port: PortState, budget: Milliwatts, pass: Pass) {
+  proved require port.has_kept_its_level() and has_first_claim(port, pass)
+  proved require port.is_served() and port.plan.reserved <= budget <= port.guarantee
+  claim port.is_replanned(old port) and is_sound(port)
+  claim port.plan.reserved == port.plan.share.cost() <= budget
+  claim if is_open(port) and budget == port.guarantee { port.plan.reserved == port.floor().cost() }
+  claim if pass is :keep_due { keeps_reserve(port) }
+
+  floor = if budget == starting_power { starting_level } else { port.best_offer(budget) }
+  port.plan.is_curbed = pass is :keep_due and port.share_of(floor).cost() < floor.cost()
+  port.plan.share = if port.plan.is_curbed { port.share_of(floor) } else { floor }
+  port.plan.reserved = port.plan.share.cost()
 }
 
 // Whether a device's share can still change.
