@@ -171,6 +171,8 @@ fn share_out(edit ports: [PortState], supply: Milliwatts, pass: Pass) {
   for at in 0..ports.size {
     invariant 0 <= start <= at and if at == ports.size { start == at }
     invariant have_moved_shares(ports, spare, floors, rest)
+
+    // This is why no third pass is needed: no share now falls below what was reserved for it.
     invariant if pass is :keep_due { keep_reserves(ports, floors) }
     invariant every i in start..ports.size {
       ports[i].plan.share == floors[i].plan.share
@@ -327,7 +329,6 @@ fn split(edit peers: [PortState], edit spare: Milliwatts) {
 
   if peers.size > 1 { raise_evenly(edit peers, edit spare) }
   top_up(edit peers, edit spare)
-  proof opens_none(peers, old peers)
 }
 
 fn record_due(edit peers: [PortState]) {
@@ -400,7 +401,6 @@ fn move_to(edit peers: [PortState], at: Size, level: Level, edit spare: Milliwat
   claim peers[at].plan.share == level and is_open(peers[at])
   claim every i in 0..peers.size { i == at or identical(peers[i], (old peers)[i]) }
 
-  proof fits(peers, at, spare)
   spare = spare + peers[at].plan.share.cost() - level.cost()
   peers[at].plan.share = level
 }

@@ -170,15 +170,6 @@ pub proof fn wastes_nothing(ports: [PortState], at: Int, supply: Milliwatts) {
   claim ports[at].plan.share.cost() + unshared(ports, supply) <= ports[at].plan.budget
 }
 
-proof fn opens_none(ports: [PortState], earlier: [PortState]) {
-  require ports.size == earlier.size
-  require every at in 0..ports.size {
-    if is_open(ports[at]) { is_open(earlier[at]) }
-  }
-
-  claim ports.count(is_open) <= earlier.count(is_open)
-}
-
 pub spec fn is_planned_alike(port: PortState, earlier: PortState) -> Bool {
   is_allotted_alike(port, earlier)
     and port.is_backing_off() == earlier.is_backing_off()
