@@ -159,7 +159,7 @@ pub fn Dock.set_supply(edit self, supply: Milliwatts) fails SupplyTooSmall uses 
   claim never panics
   claim never allocates
 
-  // Only the shares change, so each port keeps its power, its step, its wait and its failed
+  // Only the shares change, so each port keeps its power, its step, its back-off and its failed
   // voltages.
   claim every at in 0..@ports.size { @ports[at].is_replanned((old @ports)[at]) }
 

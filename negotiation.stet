@@ -401,7 +401,7 @@ fn PortState.send_command(edit self, now: Duration, timing: Timing) {
   if @is_acknowledged { @deadline = now + @phase_duration(timing) }
 }
 
-// How long this phase waits, once its command has been acknowledged.
+// How long this phase may last, once its command has been acknowledged.
 fn PortState.phase_duration(self, timing: Timing) -> Duration {
   match @phase {
     :discharging | :stuck => timing.discharge

@@ -35,7 +35,7 @@ pub data Timing {
   // How often a device that didn't answer is asked for its levels again.
   ask_again: Wait = 10s,
 
-  // How long a device waits after it passes up an offer of more. Each further one that it passes up
-  // doubles the wait, up to 16 times this.
+  // How long a device backs off after it passes up an offer of more. Each further one that it
+  // passes up doubles that, up to 16 times this.
   back_off: Wait = 10s,
 }
