@@ -142,7 +142,7 @@ type Pass =
 // Gives each device its share. The ports are in order of priority.
 fn allot(edit ports: [PortState], supply: Milliwatts) {
   proved require can_be_allotted(ports, supply)
-  claim are_replanned(ports, old ports) and is_allotted(ports, supply)
+  claim are_reallotted(ports, old ports) and is_allotted(ports, supply)
 
   share_out(edit ports, supply, :find_due)
 
@@ -160,7 +160,7 @@ fn has_too_much_reserved(port: PortState) -> Bool {
 // Sets the floors aside, and gives the rest to each priority in turn.
 fn share_out(edit ports: [PortState], supply: Milliwatts, pass: Pass) {
   proved require can_be_allotted(ports, supply)
-  claim are_replanned(ports, old ports) and is_shared_out(ports, supply)
+  claim are_reallotted(ports, old ports) and is_shared_out(ports, supply)
   claim if pass is :keep_due {
     every port in ports { keeps_reserve(port) }
   }
@@ -210,7 +210,7 @@ fn share_out(edit ports: [PortState], supply: Milliwatts, pass: Pass) {
 // so much that the floors don't all fit, those that the devices already have come first.
 fn reserve_floors(edit ports: [PortState], supply: Milliwatts, pass: Pass) -> Milliwatts {
   proved require can_be_allotted(ports, supply)
-  claim are_replanned(ports, old ports)
+  claim are_reallotted(ports, old ports)
   claim result + ports.sum(in_share) == available(ports, supply) <= supply
   claim every at in 0..ports.size {
     is_sound(ports[at]) and has_its_floor(ports, at) and in_share(ports[at]) == in_floor(ports[at])
@@ -222,7 +222,7 @@ fn reserve_floors(edit ports: [PortState], supply: Milliwatts, pass: Pass) -> Mi
 
   var spare = supply
   for at in 0..ports.size {
-    invariant are_replanned(ports, old ports)
+    invariant are_reallotted(ports, old ports)
     invariant spare == max(supply - ports[..at].sum(withheld) - ports[..at].sum(in_floor), 0)
     invariant every i in 0..at {
       if ports[i].is_served() { has_first_claim(ports[i], pass) }
@@ -243,7 +243,7 @@ fn reserve_floors(edit ports: [PortState], supply: Milliwatts, pass: Pass) -> Mi
   }
 
   for at in 0..ports.size {
-    invariant are_replanned(ports, old ports)
+    invariant are_reallotted(ports, old ports)
     invariant spare + ports.sum(in_floor) == available(ports, supply)
     invariant every i in at..ports.size {
       if ports[i].is_served() { has_first_claim(ports[i], pass) }
@@ -272,7 +272,7 @@ fn reserve_floors(edit ports: [PortState], supply: Milliwatts, pass: Pass) -> Mi
 fn reserve_floor(edit port: PortState, budget: Milliwatts, pass: Pass) {
   proved require port.has_kept_its_level() and has_first_claim(port, pass)
   proved require port.is_served() and port.plan.reserved <= budget <= port.guarantee
-  claim port.is_replanned(old port) and is_sound(port)
+  claim is_reallotted(port, old port) and is_sound(port)
   claim port.plan.reserved == port.plan.share.cost() <= budget
   claim if is_open(port) and budget == port.guarantee { port.plan.reserved == port.floor().cost() }
   claim if pass is :keep_due { keeps_reserve(port) }

@@ -7,8 +7,13 @@ spec fn can_be_allotted(ports: [PortState], supply: Milliwatts) -> Bool {
     and every port in ports { port.has_kept_its_level() }
 }
 
-spec fn are_replanned(ports: [PortState], earlier: [PortState]) -> Bool {
-  ports.size == earlier.size and every at in 0..ports.size { ports[at].is_replanned(earlier[at]) }
+// Working out the shares changes only a port's plan, and not the unwanted power that's left for it.
+spec fn is_reallotted(port: PortState, earlier: PortState) -> Bool {
+  port.is_replanned(earlier) and port.plan.unwanted == earlier.plan.unwanted
+}
+
+spec fn are_reallotted(ports: [PortState], earlier: [PortState]) -> Bool {
+  ports.size == earlier.size and every at in 0..ports.size { is_reallotted(ports[at], earlier[at]) }
 }
 
 spec fn is_sound(port: PortState) -> Bool {
@@ -39,7 +44,7 @@ spec fn have_moved_shares(
   earlier: [PortState],
   earlier_spare: Int,
 ) -> Bool {
-  are_replanned(ports, earlier)
+  are_reallotted(ports, earlier)
     and spare + ports.sum(in_share) == earlier_spare + earlier.sum(in_share)
     and every at in 0..ports.size {
       is_sound(ports[at])

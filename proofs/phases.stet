@@ -174,9 +174,12 @@ spec fn PortState.has_just_read(self, reading: Reading, now: Duration) -> Bool {
     }
 }
 
-// A port that was cut off before it had started has nothing left that would give it a share.
+// A port that was cut off before it had started has nothing left that would give it a share, and
+// its device isn't blamed for an earlier question.
 spec fn PortState.yields_if_not_started(self, earlier: PortState) -> Bool {
   if earlier.phase is :off | :queued | :starting and @phase is :discharging {
-    @device.listing.levels is none and @device.passed_up.kept is none
+    @device.listing.levels is none
+      and @device.passed_up.kept is none
+      and not @device.listing.has_missed_question
   }
 }
